@@ -66,6 +66,22 @@ pub spec fn route_of(visits: [Visit], goal: Int) -> [Call] {
     + [Call { from: visits[visit.parent].node, site: visit.site, to: visit.node }]
 }
 
+pub fn route_to(visits: [Visit], goal: Size) -> List<Call> {
+  proved require goal < visits.size, every at in 1..visits.size { visits[at].parent < at }
+  claim result == route_of(visits, goal)
+
+  var backward = List<Call>(), at = goal
+  while at > 0 {
+    invariant at <= goal and route_of(visits, goal) == route_of(visits, at) + backward.reversed()
+
+    visit = visits[at]
+    backward.push(Call { from: visits[visit.parent].node, site: visit.site, to: visit.node })
+    at = visit.parent
+  }
+
+  backward.reversed()
+}
+
 // A search visits nothing that it has no route to.
 pub proof fn has_route(graph: CallGraph, root: Node, visits: [Visit], goal: Int) {
   require is_tree(graph, root, visits), 0 <= goal < visits.size
