@@ -1,0 +1,94 @@
+// The builder's list of the calls that start threads, hand work off, or are reserved for the main
+// thread. README.md describes the format.
+import glob
+
+// If several declarations match a call, the role that's first in this table wins.
+pub table Role | word: Str {
+  handoff      | "handoff"
+  thread       | "thread"
+  main_only    | "main-only"
+}
+
+// An argument of a call. Positions count from 0 here, and from 1 in the file.
+pub type Selector = position(Size) | keyword(Text)
+
+pub data Declaration {
+  line: Int,
+  role: Role,
+  pattern: Text,
+  work: List<Selector>,  // The arguments that hold the work. If it's empty, any of them may.
+}
+
+pub table Mistake   | message: Str {
+  unknown_role      | "a line begins with thread, handoff or main-only"
+  bad_name          | "expected a dotted name, such as threading.Thread or *.after"
+  bad_argument      | "an argument is a keyword, or a position that counts from 1"
+  needless_argument | "main-only takes just one name"
+}
+
+pub data InvalidLine { line: Int, mistake: Mistake }
+
+pub fn parse(text: Str) -> List<Declaration> {
+  var declarations = List<Declaration>()
+  for index, content in text.trim_prefix("\u{feff}").lines() {
+    line = index + 1
+    words = content.cut('#').0.words().list()
+    if words.is_empty() { continue }
+
+    declarations.push(parse_line(line, words) catch mistake { fail InvalidLine { line, mistake } })
+  }
+
+  declarations
+}
+
+fn parse_line(line: Int, words: [Str]) -> Declaration {
+  role = Role.all.first_where(known => known.word == words[0]) else fail Mistake.unknown_role
+  pattern = words.get(1) else fail Mistake.bad_name
+  if not is_pattern(pattern) { fail Mistake.bad_name }
+  if role is :main_only and words.size > 2 { fail Mistake.needless_argument }
+
+  var work = List<Selector>()
+  for word in words[2..] {
+    work.push(parse_selector(word) else fail Mistake.bad_argument)
+  }
+
+  Declaration { line, role, pattern, work }
+}
+
+fn is_identifier(word: Str) -> Bool {
+  word.get(0) is some(first)
+    and not first.is_digit()
+    and word.bytes.all(byte => byte.is_letter() or byte.is_digit() or byte == '_' or byte >= 0x80)
+}
+
+fn is_pattern(word: Str) -> Bool {
+  word.has('.')
+    and word.trim_suffix("=").split('.').all(part => is_identifier(part.replace("*", "_")))
+}
+
+fn parse_selector(word: Str) -> Selector? {
+  if is_identifier(word) { return :keyword(word) }
+  position = try Size.of(try word.to_u64())
+  :position(try Size.of(position - 1))
+}
+
+// Whether the pattern begins with `*.`, and so fits the end of a name whatever comes before.
+pub fn Declaration.fits_any_object(self) -> Bool { @pattern.starts_with("*.") }
+
+// Whether this declares a dotted name. The name of an assignment ends with `=`.
+pub fn Declaration.matches(self, name: Str) -> Bool {
+  if @pattern.ends_with("=") != name.ends_with("=") { return false }
+
+  (wanted, parts) = (@pattern.split('.').list(), name.split('.').list())
+  compared = if @fits_any_object() { parts.last_items(wanted.size) } else { parts[..] }
+  compared.size == wanted.size and begins(wanted, compared)
+}
+
+// Whether this spells out `name`, or something inside it, from its module on.
+pub fn Declaration.mentions(self, name: Str) -> Bool {
+  not @fits_any_object() and begins(@pattern.split('.').list(), name.split('.').list())
+}
+
+fn begins(wanted: [Str], parts: [Str]) -> Bool {
+  parts.size <= wanted.size and every at, part in parts { glob.matches_wildcard(wanted[at], part) }
+}
