@@ -1,0 +1,1 @@
+"""Turns Python source into the simple steps that python.stet declares."""

@@ -1,0 +1,82 @@
+"""Says which variable a name means, by the scopes that symtable finds."""
+
+import ast
+from collections import defaultdict, deque
+
+from .program import numbered
+
+
+def parameters_of(node):
+    args = node.args
+    every = [*args.posonlyargs, *args.args, args.vararg, *args.kwonlyargs, args.kwarg]
+    return [parameter.arg for parameter in every if parameter]
+
+
+def definitions_in(table):
+    """Yields the tables of the functions and classes in a scope, even inside its comprehensions."""
+    for child in table.get_children():
+        if child.get_type() in ("function", "class") and ".0" not in child.get_identifiers():
+            yield child
+        else:
+            yield from definitions_in(child)
+
+
+def assigned_globals(table):
+    for child in table.get_children():
+        for symbol in child.get_symbols():
+            if symbol.is_declared_global() and (symbol.is_assigned() or symbol.is_imported()):
+                yield symbol.get_name()
+        yield from assigned_globals(child)
+
+
+def names_bound_in(table):
+    symbols = table.get_symbols()
+    bound = [symbol for symbol in symbols if symbol.is_assigned() or symbol.is_imported() or symbol.is_parameter()]
+    if table.get_type() == "module":
+        return [symbol.get_name() for symbol in bound] + list(assigned_globals(table))
+    return [symbol.get_name() for symbol in bound if not (symbol.is_declared_global() or symbol.is_nonlocal())]
+
+
+class Scope:
+    """A module, a class or a function. `owner` is the function whose calls each get their own variables."""
+
+    def __init__(self, program, table, name, parent=None, owner=None):
+        self.program, self.name, self.owner = program, name, owner
+        self.module = parent.module if parent else self
+
+        # What's nested in a class doesn't see the class's names.
+        self.enclosing = parent.enclosing if parent and parent.is_class else parent
+        self.is_class = table.get_type() == "class"
+        self.class_name = table.get_name() if self.is_class else parent and parent.class_name
+        self.variables = {bound: self.new_variable() for bound in names_bound_in(table)}
+        self.globals = {symbol.get_name() for symbol in table.get_symbols() if symbol.is_declared_global()}
+        self.children = defaultdict(deque)
+        for child in definitions_in(table):
+            parameters = child.get_parameters() if child.get_type() == "function" else ()
+            self.children[child.get_lineno(), frozenset(parameters)].append(child)
+
+    def new_variable(self):
+        return numbered(self.program.owners, self.owner)
+
+    def enter(self, node, name, owner):
+        """Returns the scope of a def, a lambda or a class that's written in this one."""
+        parameters = [] if isinstance(node, ast.ClassDef) else parameters_of(node)
+        table = self.children[node.lineno, frozenset(map(self.mangle, parameters))].popleft()
+        return Scope(self.program, table, f"{self.name}.{name}", self, owner)
+
+    def mangle(self, name):
+        """Inside a class C, Python spells __x as _C__x."""
+        prefix = (self.class_name or "").lstrip("_")
+        is_private = name.startswith("__") and not name.endswith("__")
+        return f"_{prefix}{name}" if prefix and is_private else name
+
+    def find(self, name):
+        """Returns a name's variable, or None if the module never binds it."""
+        name, scope = self.mangle(name), self
+        while scope:
+            if name in scope.globals:
+                return self.module.variables.get(name)
+            if name in scope.variables:
+                return scope.variables[name]
+            scope = scope.enclosing
+        return None

@@ -1,0 +1,200 @@
+"""Walks a module's syntax tree, and writes each function's steps."""
+
+import ast
+import builtins
+
+from stet import Arguments, Attribute, Function, FunctionKind, Namespace, Parameter, Place, Site, Step
+
+from .program import NOTHING, numbered, prefixes
+from .scopes import Scope
+
+
+def spell(node):
+    """Returns a short form of an expression, such as self.labels[].config."""
+    match node:
+        case ast.Name():
+            return node.id
+        case ast.Attribute():
+            return f"{spell(node.value)}.{node.attr}"
+        case ast.Call():
+            return f"{spell(node.func)}()"
+        case ast.Subscript():
+            return f"{spell(node.value)}[]"
+    return "(…)"
+
+
+class ModuleReader(ast.NodeVisitor):
+    """Visiting an expression returns the variable that holds its value, if it may be of interest."""
+
+    def __init__(self, program, file, source):
+        self.program, self.file, self.lines = program, file, source.split("\n")
+
+    def read(self, tree, table):
+        name = self.file.module.removesuffix(".__init__")
+        self.scope, self.steps = Scope(self.program, table, name), []
+        self.returned = self.scope.new_variable()
+        self.visit(tree)
+        self.program.modules[name] = Namespace(self.scope.variables)
+        place = Place(self.file.path, 1, 1)
+        self.program.functions.append(Function(name, place, FunctionKind.top_level, [], self.returned, self.steps))
+
+    # Writing steps
+
+    def value(self, node):
+        return (node and self.visit(node)) or NOTHING
+
+    def visit_all(self, nodes):
+        for node in nodes:
+            self.visit(node)
+
+    def compute(self, step, *operands):
+        """Adds a step that has a result, and returns the variable that holds it."""
+        result = self.scope.new_variable()
+        self.steps.append(step(result, *operands))
+        return result
+
+    def assign(self, variable, source):
+        if source != NOTHING:
+            self.steps.append(Step.assign(variable, source))
+
+    def any_of(self, sources):
+        result = self.scope.new_variable()
+        for source in sources:
+            self.assign(result, source)
+        return result
+
+    def place(self, node):
+        # All the calls in a.b().c() begin at a, so an attribute is placed at its own name.
+        if isinstance(node, ast.Attribute):
+            line, offset, back = node.end_lineno, node.end_col_offset, len(node.attr)
+        else:
+            line, offset, back = node.lineno, node.col_offset, 0
+        text = self.lines[line - 1]
+        characters = offset if text.isascii() else len(text.encode()[:offset].decode(errors="ignore"))
+        return Place(self.file.path, line, characters - back + 1)
+
+    def site(self, node, text):
+        return numbered(self.program.sites, Site(self.place(node), text))
+
+    # Names and attributes
+
+    def visit_Name(self, node):
+        if variable := self.scope.find(node.id):
+            return variable
+        if hasattr(builtins, node.id):
+            return self.compute(Step.load_library, f"builtins.{node.id}")
+        return NOTHING
+
+    def attribute(self, node):
+        text = spell(node)
+        return Attribute(self.value(node.value), self.scope.mangle(node.attr), text, self.site(node, text))
+
+    def visit_Attribute(self, node):
+        return self.compute(Step.get_attribute, self.attribute(node))
+
+    def member(self, owner, name, spelling, node):
+        """Reads an attribute that isn't written with a dot of its own."""
+        return self.compute(Step.get_attribute, Attribute(owner, name, spelling, self.site(node, spelling)))
+
+    # Assignments
+
+    def bind(self, name, source):
+        if variable := self.scope.find(name):
+            self.assign(variable, source)
+
+    def store(self, target, source):
+        match target:
+            case ast.Name():
+                self.bind(target.id, source)
+            case ast.Attribute():
+                self.steps.append(Step.set_attribute(self.attribute(target), source))
+            case _:
+                self.visit(target)
+
+    def visit_Assign(self, node):
+        source = self.value(node.value)
+        for target in node.targets:
+            self.store(target, source)
+
+    def visit_AnnAssign(self, node):
+        if node.value:
+            self.store(node.target, self.value(node.value))
+
+    def visit_NamedExpr(self, node):
+        source = self.value(node.value)
+        self.store(node.target, source)
+        return source
+
+    def visit_IfExp(self, node):
+        self.visit(node.test)
+        return self.any_of([self.value(node.body), self.value(node.orelse)])
+
+    def visit_BoolOp(self, node):
+        return self.any_of([self.value(operand) for operand in node.values])
+
+    # Imports
+
+    def import_path(self, parts, node, level=0):
+        folders = prefixes(self.file.module)
+        if level > len(folders):
+            return self.compute(Step.load_library, "." * level)
+        if level:
+            module, done = self.compute(Step.load_module, folders[-level]), 0
+        elif own := self.program.find_module(parts[0], self.file.module):
+            module, done = self.compute(Step.load_module, own), 1
+        else:
+            module, done = self.compute(Step.load_library, parts[0]), 1
+        for at in range(done, len(parts)):
+            module = self.member(module, parts[at], ".".join(parts[: at + 1]), node)
+        return module
+
+    def visit_Import(self, node):
+        for alias in node.names:
+            parts = alias.name.split(".")
+            self.bind(alias.asname or parts[0], self.import_path(parts if alias.asname else parts[:1], node))
+
+    def visit_ImportFrom(self, node):
+        parts = node.module.split(".") if node.module else []
+        for alias in node.names:
+            self.bind(alias.asname or alias.name, self.import_path([*parts, alias.name], node, node.level))
+
+    # Functions and calls
+
+    def function(self, node, name, body, kind):
+        args = node.args
+        positional = [*args.posonlyargs, *args.args]
+        written = [*zip(reversed(positional), reversed(args.defaults)), *zip(args.kwonlyargs, args.kw_defaults)]
+        defaults = [(parameter.arg, self.value(default)) for parameter, default in written]
+
+        number = numbered(self.program.functions, None)
+        outer = self.scope, self.steps, self.returned
+        self.scope, self.steps = self.scope.enter(node, name, number), []
+        self.returned = self.scope.new_variable()
+        for parameter, default in defaults:
+            self.bind(parameter, default)
+        self.visit_all(body)
+
+        placed = [*enumerate(positional), *((None, parameter) for parameter in args.kwonlyargs)]
+        parameters = [Parameter(each.arg, position, self.scope.find(each.arg)) for position, each in placed]
+        self.program.functions[number] = Function(
+            self.scope.name, self.place(node), kind, parameters, self.returned, self.steps
+        )
+        self.scope, self.steps, self.returned = outer
+        return self.compute(Step.define, number)
+
+    def visit_FunctionDef(self, node):
+        self.bind(node.name, self.function(node, node.name, node.body, FunctionKind.plain))
+
+    visit_AsyncFunctionDef = visit_FunctionDef
+
+    def visit_Lambda(self, node):
+        return self.function(node, "<lambda>", [ast.Return(node.body)], FunctionKind.plain)
+
+    def visit_Return(self, node):
+        self.assign(self.returned, self.value(node.value))
+
+    def visit_Call(self, node):
+        callee = self.value(node.func)
+        positional = [self.value(argument) for argument in node.args]
+        named = [(keyword.arg, self.value(keyword.value)) for keyword in node.keywords if keyword.arg]
+        return self.compute(Step.call, callee, Arguments(positional, named), self.site(node.func, spell(node)))

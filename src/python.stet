@@ -1,0 +1,58 @@
+// Reads Python source with Python's own ast and symtable modules. python.py answers the port.
+//
+// The answer says how values move, and nothing else: each function is a list of simple steps on
+// numbered variables, in which order, conditions and arithmetic are left out.
+import ./calls { FunctionId, SiteId }
+
+pub type Variable = Size
+
+// A package's module is named after its file, as in "sensors.__init__".
+pub data SourceFile { path: Text, module: Text, contents: List<u8> }
+
+pub data Program {
+  modules: Map<Text, Namespace>,
+  functions: List<Function>,
+  sites: List<Site>,
+  // The function that each variable is local to, if any.
+  owners: List<FunctionId?>,
+}
+
+pub data Namespace { members: Map<Text, Variable> }
+
+// `line` and `column` count from 1, and `text` is a short form of what's written there.
+pub data Place { path: Text, line: Int, column: Int }
+pub data Site { place: Place, text: Text }
+
+pub type FunctionKind = top_level | plain
+
+pub data Function {
+  name: Text,
+  place: Place,
+  kind: FunctionKind,
+  parameters: List<Parameter>,
+  returned: Variable,
+  steps: List<Step>,
+}
+
+// A keyword-only parameter has no position.
+pub data Parameter { name: Text, position: Size?, variable: Variable }
+
+pub data Arguments { positional: List<Variable>, named: List<(Text, Variable)> }
+
+// `spelling` is the dotted name as it's written, such as self.label.config.
+pub data Attribute { owner: Variable, name: Text, spelling: Text, site: SiteId }
+
+pub type Step =
+  | assign(to: Variable, source: Variable)
+  | define(to: Variable, function: FunctionId)
+  | load_module(to: Variable, name: Text)
+  | load_library(to: Variable, name: Text)
+  | get_attribute(to: Variable, attribute: Attribute)
+  | set_attribute(attribute: Attribute, source: Variable)
+  | call(to: Variable, callee: Variable, arguments: Arguments, site: SiteId)
+
+pub data InvalidSource { path: Text, line: Int?, reason: Text }
+
+pub port Python {
+  read(files: [SourceFile]) readonly -> Program fails InvalidSource
+}
