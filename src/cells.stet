@@ -4,7 +4,7 @@
 pub type Cell = Size
 
 // Gives each distinct item a number, counting from 0.
-pub type Numbering<T: Key + Copy> {
+pub type Numbering<T: Key + Copy + Owned> {
   pub readonly items: List<T> = [],
   numbers: Map<T, Size> = Map(),
 }
@@ -22,7 +22,7 @@ pub fn Numbering.number(edit self, item: T) -> Size {
 
 type Contents { values: Set<Size> = Set(), uses: Set<Size> = Set() }
 
-pub type Cells<Location: Key + Copy, Value: Key + Copy, Use: Key + Copy> {
+pub type Cells<Location: Key + Copy + Owned, Value: Key + Copy + Owned, Use: Key + Copy + Owned> {
   locations: Numbering<Location> = Numbering(),
   values: Numbering<Value> = Numbering(),
   uses: Numbering<Use> = Numbering(),

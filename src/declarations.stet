@@ -72,6 +72,10 @@ fn parse_selector(word: Str) -> Selector? {
   :position(try Size.of(position - 1))
 }
 
+pub fn Declaration.selects(self, argument: Selector) -> Bool {
+  @work.is_empty() or @work.has(argument)
+}
+
 // Whether the pattern begins with `*.`, and so fits the end of a name whatever comes before.
 pub fn Declaration.fits_any_object(self) -> Bool { @pattern.starts_with("*.") }
 

@@ -27,7 +27,7 @@ pub type FunctionKind = top_level | plain
 
 pub data Function {
   name: Text,
-  place: Place,
+  site: SiteId,
   kind: FunctionKind,
   parameters: List<Parameter>,
   returned: Variable,

@@ -35,8 +35,8 @@ class ModuleReader(ast.NodeVisitor):
         self.returned = self.scope.new_variable()
         self.visit(tree)
         self.program.modules[name] = Namespace(self.scope.variables)
-        place = Place(self.file.path, 1, 1)
-        self.program.functions.append(Function(name, place, FunctionKind.top_level, [], self.returned, self.steps))
+        site = numbered(self.program.sites, Site(Place(self.file.path, 1, 1), name))
+        self.program.functions.append(Function(name, site, FunctionKind.top_level, [], self.returned, self.steps))
 
     # Writing steps
 
@@ -177,7 +177,7 @@ class ModuleReader(ast.NodeVisitor):
         placed = [*enumerate(positional), *((None, parameter) for parameter in args.kwonlyargs)]
         parameters = [Parameter(each.arg, position, self.scope.find(each.arg)) for position, each in placed]
         self.program.functions[number] = Function(
-            self.scope.name, self.place(node), kind, parameters, self.returned, self.steps
+            self.scope.name, self.site(node, name), kind, parameters, self.returned, self.steps
         )
         self.scope, self.steps, self.returned = outer
         return self.compute(Step.define, number)

@@ -1,0 +1,182 @@
+// Builds the call graph, by following functions as values to the places where they're called.
+//
+// This is a points-to analysis. Every variable has a cell with all the values that it may ever
+// hold, and each step of the program is a use of a cell, which acts on each value that arrives.
+import ./calls { Call, CallGraph, FunctionId, Node, SiteId, Thread }
+import ./cells { Cell, Cells, Numbering }
+import ./declarations { Declaration, Selector }
+import ./python { Program, Step, Variable }
+
+part tracer/attributes, tracer/invocations, tracer/boundaries
+
+type FrameId = Size
+type DeclarationId = Size
+
+// A function, with the frame whose variables it can see.
+type Closure { function: FunctionId, outer: FrameId? }
+
+// One copy of a function's variables. A function that calls one of its parameters has a copy for
+// each site that calls it, so that one caller's callback doesn't get another caller's thread.
+type Frame { closure: Closure, site: SiteId? = none }
+
+type Value =
+  | function(Closure)
+  | module(Text)
+  | library(Text)                  // Something in a library, by its dotted name.
+  | library_result(Text)           // What a call of that returned.
+  | unknown                        // Anything from a library that no declaration mentions.
+  | declared(DeclarationId, Cell)  // The cell's values, read by a name that a `*.` pattern fits.
+
+type Location =
+  | variable(FrameId?, Variable)
+  | field(Value, Text)
+  | behind_pattern(Cell)
+  | without_work(Cell)
+  | discarded
+
+type Use = copy_to(Cell) | copy_unless_work(Cell) | get(Access) | set(Access) | call(Invocation)
+
+type Tracer {
+  program: read Program,
+  declarations: [Declaration],
+  called_variables: Set<Variable>,
+  cells: Cells<Location, Value, Use> = Cells(),
+  frames: Numbering<Frame> = Numbering(),
+  frames_begun: Size = 0,
+  defined: Deque<Closure> = Deque(),
+  entered: Set<Closure> = Set(),
+  unchecked_calls: Deque<(Cell, Invocation)> = Deque(),
+  calls: Set<Call> = Set(),
+  applied_lines: Set<Int> = Set(),
+}
+
+pub data Trace { graph: CallGraph, unused: List<Declaration> }
+
+pub fn follow(program: Program, declared: [Declaration]) -> Trace {
+  var tracer = Tracer {
+    program,
+    declarations: declared,
+    called_variables: called_variables(program),
+  }
+
+  for function, definition in program.functions {
+    if definition.kind is not :top_level { continue }
+    frame = tracer.enter(Frame { closure: Closure { function, outer: none } })
+    tracer.link(:code(:main), definition.site, :body(function, frame))
+  }
+
+  while tracer.advance() {}
+
+  Trace {
+    graph: CallGraph.of(tracer.calls.keys()),
+    unused: declared.filter(declaration => not tracer.applied_lines.has(declaration.line)),
+  }
+}
+
+fn called_variables(program: Program) -> Set<Variable> {
+  var called = Set<Variable>()
+  for function in program.functions {
+    for step in function.steps {
+      if step is :call(_, callee, _, _) { called.add(callee) }
+    }
+  }
+
+  called
+}
+
+// Does one piece of work, or returns false if there's none left. The later kinds act on what hasn't
+// been found, so they wait until the earlier ones have nothing more to find.
+fn Tracer.advance(edit self) -> Bool {
+  if @cells.next() is some((use, value)) {
+    @apply(use, value)
+  } else if @frames_begun < @frames.items.size {
+    @begin(@frames_begun)
+    @frames_begun += 1
+  } else if @defined.pop_front() is some(closure) {
+    // A library may call it, and then the threads that it starts are real.
+    if not @entered.has(closure) { _ = @enter(Frame { closure }) }
+  } else if @unchecked_calls.pop_front() is some((callee, invocation)) {
+    if @cells.values_in(callee).is_empty() { @call_outside(none, invocation) }
+  } else {
+    return false
+  }
+
+  true
+}
+
+fn Tracer.enter(edit self, frame: Frame) -> FrameId {
+  @entered.add(frame.closure)
+  @frames.number(frame)
+}
+
+fn Tracer.begin(edit self, frame: FrameId) {
+  (program, function) = (@program, @frames.items[frame].closure.function)
+  for step in program.functions[function].steps {
+    @take_step(frame, :code(:body(function, frame)), step)
+  }
+}
+
+fn Tracer.take_step(edit self, frame: FrameId, caller: Caller, step: Step) {
+  match step {
+    :assign(to, source) => @flow(@variable(frame, source), @variable(frame, to))
+    :define(to, function) => {
+      closure = Closure { function, outer: frame }
+      @defined.push_back(closure)
+      @cells.add(@variable(frame, to), :function(closure))
+    }
+    :load_module(to, name) => @cells.add(@variable(frame, to), :module(name))
+    :load_library(to, name) => @cells.add(@variable(frame, to), @library(name))
+    :get_attribute(to, attribute) => {
+      cell = @behind_pattern(@variable(frame, to), attribute.spelling)
+      access = Access { caller, site: attribute.site, name: attribute.name, cell }
+      @cells.watch(@variable(frame, attribute.owner), :get(access))
+    }
+    :set_attribute(attribute, source) => {
+      access = Access {
+        caller,
+        site: attribute.site,
+        name: attribute.name,
+        cell: @variable(frame, source),
+      }
+
+      @assign_declared(@declaration_of_spelling("{attribute.spelling}="), access)
+      @cells.watch(@variable(frame, attribute.owner), :set(access))
+    }
+    :call(to, callee, passed, site) => {
+      invocation = Invocation {
+        caller,
+        site,
+        arguments: @arguments(frame, passed),
+        result: @variable(frame, to),
+      }
+
+      @call_or_guess(@variable(frame, callee), invocation)
+    }
+  }
+}
+
+fn Tracer.apply(edit self, use: Use, value: Value) {
+  match use {
+    :copy_to(cell) => @cells.add(cell, value)
+    :copy_unless_work(cell) => if not is_work(value) { @cells.add(cell, value) }
+    :call(invocation) => @call(value, invocation)
+    _ if value is :declared(_, cell) => @cells.watch(cell, use)
+    :get(access) => @get(value, access)
+    :set(access) => @set(value, access)
+  }
+}
+
+// Returns a variable's cell, as it's seen from a frame.
+fn Tracer.variable(edit self, frame: FrameId, variable: Variable) -> Cell {
+  owner = @program.owners[variable] else return @global(variable)
+  var holder = frame
+  while @frames.items[holder].closure.function != owner {
+    holder = @frames.items[holder].closure.outer else panic("a variable is used inside its owner")
+  }
+
+  @cells.at(:variable(holder, variable))
+}
+
+fn Tracer.global(edit self, variable: Variable) -> Cell { @cells.at(:variable(none, variable)) }
+
+fn Tracer.flow(edit self, from: Cell, to: Cell) { @cells.watch(from, :copy_to(to)) }

@@ -1,0 +1,112 @@
+import ./sample_code {
+  app, labels_in, labels_of_work, polled, program_of, usual_declarations, violating_lines,
+}
+
+test "a function has the label of each thread that reaches it" {
+  expect labels_of_work("") == ""
+  expect labels_of_work("work()") == "main"
+  expect labels_of_work(polled("def poll(): work(); poll()\nwork()\nTimer(1, work)"))
+    == "main poll work"
+}
+
+test "one place that starts two functions starts two threads" {
+  expect labels_of_work("""
+    def spawn(job): Thread(target=job).start()
+    def heat(): work()
+    def light(): work()
+    spawn(heat); spawn(light)
+    """)
+    == "heat light"
+}
+
+test "a thread counts even if nothing is seen to call the code that starts it" {
+  expect labels_of_work("def on_start(): Timer(1, function=work)") == "work"
+}
+
+test "a callback is followed through variables, parameters, results and closures" {
+  source = each(
+    "def poll(): (job := None or work)()",
+    "def poll(job=work): job()",
+    "def run(*, job): job()\ndef poll(): run(job=work)",
+    "def wrap(job): return lambda: job()\npoll_once = wrap(work)\ndef poll(): poll_once()",
+    "def keep():\n  global job\n  job = work\ndef poll(): job()",
+    "def poll():\n  job = None\n  def keep():\n    nonlocal job\n    job = work\n  job()",
+    "def poll(): library.each(work)",
+    "def poll(stranger): stranger.each(work)",
+  )
+
+  expect labels_of_work(polled(source)) == "poll"
+}
+
+test "a local name hides a global one" {
+  expect labels_of_work(polled("def poll():\n  work()\n  work = None")) == ""
+}
+
+test "a helper runs each caller's callback on that caller's thread alone" {
+  expect labels_of_work(polled("def retry(job): job()\ndef poll(): retry(poll)\nretry(work)"))
+    == "main"
+}
+
+test "work that's handed off runs on the main thread" {
+  source = each(
+    "def poll(): tkinter.Tk().after(0, work)",
+    "def poll(root): root.after(0, lambda: work())",
+    "later = library.root.after\ndef poll(): later(0, work)",
+    "def run(job): job()\ndef poll(): library.root.after(0, run, work)",
+    "def post(job): job()\ndef poll(): post(work)",
+    "def poll(): pass\ndef unused(root): root.after(0, work)",
+  )
+
+  expect labels_of_work(polled(source)) == "main"
+  expect violating_lines(polled(source)) == []
+}
+
+test "a handoff's arguments and its own body run on the caller's thread" {
+  expect labels_of_work(polled("def poll(): library.root.after(0, work())")) == "poll"
+  expect labels_of_work(polled("def post(job): work()\ndef poll(): post(None)")) == "poll"
+}
+
+test "a handoff doesn't excuse a direct call of the same function" {
+  expect labels_of_work(polled("def poll(root): root.after(0, work); work()")) == "main poll"
+}
+
+test "a reserved operation is found by whatever name it's called" {
+  source = each(
+    "def poll(): label.config()\nlabel = tkinter.Label()",
+    "def poll(): Text().config()\nfrom tkinter import Label as Text",
+    "def poll(surface): surface.blit()",
+    "def poll(): draw()\ndraw = library.surface.blit",
+    "Timer(1, tkinter.Tk().destroy)",
+  )
+
+  expect violating_lines(polled(source)) == [1]
+  expect violating_lines("tkinter.Label().config()") == []
+}
+
+test "an assignment can be reserved, or can start a thread" {
+  source = "def press(label): label.text = 1\nlibrary.Button().when_pressed = press"
+  expect violating_lines(source, "thread library.Button.when_pressed=\nmain-only *.text=") == [1]
+}
+
+test "calls are followed between modules" {
+  source = each(
+    "import kiosk.screen\nkiosk.screen.show()",
+    "import kiosk.screen as s\ns.show()",
+    "from kiosk.screen import show as s\ns()",
+    "from . import screen\nscreen.show()",
+    "from ..kiosk.screen import show\nshow()",
+    "import screen\nscreen.show()",
+  )
+
+  program = program_of([("kiosk.app", source), ("kiosk.screen", "def show(): pass")])
+  expect labels_in(program, "kiosk.screen.show") == "main"
+}
+
+test "inside a package, a module doesn't hide the library that it's named after" {
+  program = program_of([
+    ("kiosk.__init__", "import threading\ndef poll(): pass\nthreading.Thread(target=poll)"),
+    ("kiosk.threading", ""),
+  ])
+
+  expect labels_in(program, "kiosk.poll") == "kiosk.poll"
+}

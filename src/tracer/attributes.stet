@@ -1,0 +1,55 @@
+// Reading and assigning attributes.
+part of tracer
+
+// `cell` gets the value that's read, or has the one that's assigned.
+type Access { caller: Caller, site: SiteId, name: Text, cell: Cell }
+
+// Only the names that matter are kept, or a loop such as `node = node.next` would make names
+// forever.
+fn Tracer.library(self, name: Str) -> Value {
+  if @declarations.any(declaration => declaration.mentions(name)) {
+    :library(name)
+  } else {
+    :unknown
+  }
+}
+
+fn Tracer.get(edit self, owner: Value, access: Access) {
+  match owner {
+    :module(name) => {
+      inner = if name.is_empty() { copy access.name } else { "{name}.{access.name}" }
+      if @program.modules.has(inner) { @cells.add(access.cell, :module(inner)) }
+      @flow(@field(owner, access.name), access.cell)
+    }
+    :library(name) | :library_result(name) =>
+      @cells.add(access.cell, @library("{name}.{access.name}"))
+    :unknown => @cells.add(access.cell, :unknown)
+    else => @flow(@field(owner, access.name), access.cell)
+  }
+}
+
+fn Tracer.set(edit self, owner: Value, access: Access) {
+  match owner {
+    :library(name) | :library_result(name) =>
+      @assign_declared(@declaration_of("{name}.{access.name}="), access)
+    :unknown => {}
+    else => @flow(access.cell, @field(owner, access.name))
+  }
+}
+
+fn Tracer.as_invocation(edit self, assignment: Access) -> Invocation {
+  Invocation {
+    caller: assignment.caller,
+    site: assignment.site,
+    arguments: Arguments { positional: [assignment.cell] },
+    result: @cells.at(:discarded),
+  }
+}
+
+fn Tracer.field(edit self, owner: Value, name: Str) -> Cell {
+  if owner is :module(module) and @program.modules[module].members.get(name) is some(variable) {
+    return @global(variable)
+  }
+
+  @cells.at(:field(owner, name))
+}

@@ -1,0 +1,98 @@
+// What the declarations mean: a call that starts a thread, hands work off or updates the screen.
+part of tracer
+
+fn Tracer.declaration_of(self, name: Str) -> DeclarationId? {
+  @strongest_where(declaration => declaration.matches(name))
+}
+
+// How something is written only counts for a `*.` pattern. A local variable that happens to have a
+// module's name doesn't make a handoff.
+fn Tracer.declaration_of_spelling(self, spelling: Str) -> DeclarationId? {
+  @strongest_where(declaration => declaration.fits_any_object() and declaration.matches(spelling))
+}
+
+fn Tracer.strongest_where(self, fits: fn(Declaration) -> Bool) -> DeclarationId? {
+  var found: DeclarationId? = none
+  for id, declaration in @declarations {
+    if fits(declaration) { found = @stronger(found, id) }
+  }
+
+  found
+}
+
+fn Tracer.stronger(self, first: DeclarationId?, second: DeclarationId?) -> DeclarationId? {
+  (some(a), some(b)) = (first, second) else return first else second
+  if (Int(@declarations[a].role), a) < (Int(@declarations[b].role), b) { a } else { b }
+}
+
+// Returns the cell that an attribute should be read into. If a `*.` pattern fits how it's written,
+// `to` gets a value that carries the declaration to wherever it's called.
+fn Tracer.behind_pattern(edit self, to: Cell, spelling: Str) -> Cell {
+  id = @declaration_of_spelling(spelling) else return to
+  behind = @cells.at(:behind_pattern(to))
+  @cells.add(to, :declared(id, behind))
+  behind
+}
+
+// A declared assignment acts as a call whose one argument is the assigned value.
+fn Tracer.assign_declared(edit self, declaration: DeclarationId?, access: Access) {
+  if declaration is none { return }
+  _ = @cross_boundary(none, Invocation { ..@as_invocation(access), declaration })
+}
+
+// Does what's declared of a call. If its work goes to another thread, this returns the declaration.
+fn Tracer.cross_boundary(edit self, name: Str?, invocation: Invocation) -> DeclarationId? {
+  by_name = if name is some(known) { @declaration_of(known) } else { none }
+  id = try @stronger(by_name, invocation.declaration)
+  @applied_lines.add(@declarations[id].line)
+  runner: Caller = match @declarations[id].role {
+    :handoff => :code(:main)
+    :thread => :new_thread
+    :main_only => {
+      @link(invocation.caller, invocation.site, :screen)
+      return none
+    }
+  }
+
+  for (selector, cell) in @passed(invocation) {
+    if @declarations[id].selects(selector) { @run_work(runner, invocation, selector, cell) }
+  }
+
+  id
+}
+
+// Calls code that can't be seen. Unless it's declared, it runs its callbacks on the caller's
+// thread.
+fn Tracer.call_outside(edit self, name: Str?, invocation: Invocation) {
+  if @cross_boundary(name, invocation) is not none { return }
+  for (selector, cell) in @passed(invocation) {
+    @run_work(invocation.caller, invocation, selector, cell)
+  }
+}
+
+// Has `runner` call one argument of a call with the arguments after it, as `after(0, show, 5)`
+// does.
+fn Tracer.run_work(edit self, runner: Caller, carrier: Invocation, selector: Selector, work: Cell) {
+  var run = Invocation { caller: runner, site: carrier.site, result: @cells.at(:discarded) }
+  if selector is :position(position) {
+    run.arguments = carrier.arguments
+    run.shift = carrier.shift - position - 1
+  }
+
+  @cells.watch(work, :call(run))
+}
+
+// A declared function's own body doesn't get the work, so however it's written, the work only runs
+// where it's declared to.
+fn Tracer.without_work(edit self, argument: Cell) -> Cell {
+  rest = @cells.at(:without_work(argument))
+  @cells.watch(argument, :copy_unless_work(rest))
+  rest
+}
+
+fn is_work(value: Value) -> Bool {
+  match value {
+    :function(_) | :library(_) | :declared(_, _) => true
+    :module(_) | :library_result(_) | :unknown => false
+  }
+}

@@ -1,0 +1,104 @@
+// Calling a value, and passing arguments to parameters.
+part of tracer
+
+type Caller = code(Node) | new_thread
+
+type Arguments { positional: List<Cell> = [], named: List<(Text, Cell)> = [] }
+
+type Invocation {
+  caller: Caller,
+  site: SiteId,
+  arguments: Arguments = Arguments {},
+  // This is added to each argument's position. One that ends up below 0 isn't passed.
+  shift: Int = 0,
+  result: Cell,
+  // The declaration that fits the way that the callee was written, if any does.
+  declaration: DeclarationId? = none,
+}
+
+fn Tracer.arguments(edit self, frame: FrameId, passed: python.Arguments) -> Arguments {
+  Arguments {
+    positional: passed.positional.map(variable => @variable(frame, variable)),
+    named: passed.named.map(((name, variable)) => (copy name, @variable(frame, variable))),
+  }
+}
+
+// Returns the arguments as the callee sees them.
+fn Tracer.passed(edit self, invocation: Invocation) -> List<(Selector, Cell)> {
+  var passed = List<(Selector, Cell)>()
+  for index, cell in invocation.arguments.positional {
+    if Size.of(index + invocation.shift) is some(position) {
+      passed.push((:position(position), cell))
+    }
+  }
+
+  for (name, cell) in invocation.arguments.named { passed.push((:keyword(name), cell)) }
+
+  passed
+}
+
+fn Tracer.link(edit self, caller: Caller, site: SiteId, to: Node) {
+  from: Node = match caller {
+    :code(node) => node
+    :new_thread => :start(Thread { site, entry: to.function() })
+  }
+
+  @calls.add(Call { from, site, to })
+}
+
+// Calls what's in a cell. If nothing ever arrives there, it's taken for a library's function.
+fn Tracer.call_or_guess(edit self, callee: Cell, invocation: Invocation) {
+  @cells.watch(callee, :call(invocation))
+  @unchecked_calls.push_back((callee, invocation))
+}
+
+fn Tracer.call(edit self, callee: Value, invocation: Invocation) {
+  match callee {
+    :function(closure) => @call_function(closure, invocation)
+    :declared(id, cell) => {
+      @call_or_guess(cell, Invocation {
+        ..invocation,
+        declaration: @stronger(id, invocation.declaration),
+      })
+    }
+    :library(name) => {
+      @call_outside(name, invocation)
+      @cells.add(invocation.result, :library_result(name))
+    }
+    :library_result(_) | :unknown => {
+      @call_outside(none, invocation)
+      @cells.add(invocation.result, :unknown)
+    }
+    :module(_) => {}
+  }
+}
+
+fn Tracer.call_function(edit self, closure: Closure, invocation: Invocation) {
+  program = @program
+  function = program.functions[closure.function]
+  takes_callback = function.parameters.any(parameter => @called_variables.has(parameter.variable))
+  frame = @enter(Frame { closure, site: if takes_callback { invocation.site } else { none } })
+  handed_on = @cross_boundary(function.name, invocation)
+  for (selector, cell) in @passed(invocation) {
+    is_handed_on = handed_on is some(id) and @declarations[id].selects(selector)
+    @pass(frame, function, selector, if is_handed_on { @without_work(cell) } else { cell })
+  }
+
+  @link(invocation.caller, invocation.site, :body(closure.function, frame))
+  @flow(@variable(frame, function.returned), invocation.result)
+}
+
+fn Tracer.pass(
+  edit self,
+  frame: FrameId,
+  function: python.Function,
+  selector: Selector,
+  cell: Cell,
+) {
+  receiver = function.parameters.first_where(parameter => match selector {
+    :position(position) => parameter.position == position
+    :keyword(name) => parameter.name == name
+  })
+
+  if receiver is some(parameter) { @flow(cell, @variable(frame, parameter.variable)) }
+}
