@@ -21,6 +21,8 @@ pub data Namespace { members: Map<Text, Variable> }
 
 // `line` and `column` count from 1, and `text` is a short form of what's written there.
 pub data Place { path: Text, line: Int, column: Int }
+Place is Ordered
+
 pub data Site { place: Place, text: Text }
 
 pub type FunctionKind = top_level | plain
