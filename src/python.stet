@@ -23,7 +23,10 @@ pub data Namespace { members: Map<Text, Variable> }
 pub data Place { path: Text, line: Int, column: Int }
 Place is Ordered
 
-pub data Site { place: Place, text: Text }
+pub data Site { place: Place, text: Text, purpose: Purpose }
+
+// In `@route("/")` the call makes a decorator, which is then called to decorate.
+pub type Purpose = compute | make_decorator | decorate
 
 pub type FunctionKind = top_level | plain
 

@@ -9,8 +9,11 @@ test "functions are named after where they're nested" {
 }
 
 test "a call is placed at its name, counting characters" {
-  expect read_bytes("é = a.b().c()").sites.first_where(site => site.text == "a.b().c()")
-    == Site { place: Place { path: "app.py", line: 1, column: 11 }, text: "a.b().c()" }
+  expect read_bytes("é = a.b().c()").sites.first_where(site => site.text == "a.b().c()") == Site {
+    place: Place { path: "app.py", line: 1, column: 11 },
+    text: "a.b().c()",
+    purpose: :compute,
+  }
 }
 
 test "a global that only a function assigns is a member of the module" {

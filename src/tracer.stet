@@ -7,7 +7,7 @@ import ./cells { Cell, Cells, Numbering }
 import ./declarations { Declaration, Selector }
 import ./python { Program, Step, Variable }
 
-part tracer/attributes, tracer/invocations, tracer/boundaries
+part tracer/attributes, tracer/invocations, tracer/boundaries, tracer/standard
 
 type FrameId = Size
 type DeclarationId = Size
@@ -21,25 +21,29 @@ type Frame { closure: Closure, site: SiteId? = none }
 
 type Value =
   | function(Closure)
+  | partial(target: Cell, arguments: Arguments, shift: Int)
   | module(Text)
-  | library(Text)                  // Something in a library, by its dotted name.
-  | library_result(Text)           // What a call of that returned.
-  | unknown                        // Anything from a library that no declaration mentions.
-  | declared(DeclarationId, Cell)  // The cell's values, read by a name that a `*.` pattern fits.
+  | standard(Standard)
+  | library(Text)                   // Something in a library, by its dotted name.
+  | library_result(Text)            // What a call of that returned.
+  | unknown                         // Anything from a library that no declaration mentions.
+  | declared(DeclarationId, Cell)   // The cell's values, read by a name that a `*.` pattern fits.
+  | crossing(Caller, SiteId, Cell)  // A function under a declared decorator, and who runs it.
 
 type Location =
   | variable(FrameId?, Variable)
   | field(Value, Text)
   | behind_pattern(Cell)
   | without_work(Cell)
-  | discarded
+  | discarded  // This is never read.
+  | empty      // This is never written.
 
 type Use = copy_to(Cell) | copy_unless_work(Cell) | get(Access) | set(Access) | call(Invocation)
 
 type Tracer {
   program: read Program,
   declarations: [Declaration],
-  called_variables: Set<Variable>,
+  survey: Survey,
   cells: Cells<Location, Value, Use> = Cells(),
   frames: Numbering<Frame> = Numbering(),
   frames_begun: Size = 0,
@@ -53,11 +57,7 @@ type Tracer {
 pub data Trace { graph: CallGraph, unused: List<Declaration> }
 
 pub fn follow(program: Program, declared: [Declaration]) -> Trace {
-  var tracer = Tracer {
-    program,
-    declarations: declared,
-    called_variables: called_variables(program),
-  }
+  var tracer = Tracer { program, declarations: declared, survey: Survey.of(program) }
 
   for function, definition in program.functions {
     if definition.kind is not :top_level { continue }
@@ -73,15 +73,21 @@ pub fn follow(program: Program, declared: [Declaration]) -> Trace {
   }
 }
 
-fn called_variables(program: Program) -> Set<Variable> {
-  var called = Set<Variable>()
+// What's known of the whole program before it's traced.
+type Survey { called_variables: Set<Variable> = Set(), most_arguments: Size = 0 }
+
+fn Survey.of(program: Program) -> Survey {
+  var survey = Survey {}
   for function in program.functions {
+    survey.most_arguments = max(survey.most_arguments, function.parameters.size)
     for step in function.steps {
-      if step is :call(_, callee, _, _) { called.add(callee) }
+      :call(_, callee, arguments, _) = step else continue
+      survey.called_variables.add(callee)
+      survey.most_arguments = max(survey.most_arguments, arguments.positional.size)
     }
   }
 
-  called
+  survey
 }
 
 // Does one piece of work, or returns false if there's none left. The later kinds act on what hasn't

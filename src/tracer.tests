@@ -110,3 +110,54 @@ test "inside a package, a module doesn't hide the library that it's named after"
 
   expect labels_in(program, "kiosk.poll") == "kiosk.poll"
 }
+
+test "a partial runs on the thread that calls it, and not the one that made it" {
+  source = each(
+    "job = partial(work, 1)\ndef poll(): job()",
+    "job = partial(lambda a, b: a(), work)\ndef poll(): job(1)",
+    "job = partial(lambda a, b: b(), 1)\ndef poll(): job(work)",
+    "job = work\nwhile True: job = partial(job, 1)\ndef poll(): job()",
+  )
+
+  expect labels_of_work(polled("from functools import partial\n{source}")) == "poll"
+  expect labels_of_work(
+    polled("import functools\ndef poll(root): functools.partial(root.after, 0)(work)")
+  ) == "main"
+}
+
+test "a built-in function doesn't run what it only looks at" {
+  expect labels_of_work("print(work, callable(work))") == ""
+}
+
+test "functions that share a decorator don't share threads" {
+  program = app(polled("""
+    import functools
+    def logged(job):
+      @functools.wraps(job)
+      def wrapper(): return job()
+      return wrapper
+    @logged
+    @library.cache(5)
+    def read(): pass
+    @logged
+    def draw(): pass
+    def poll(): read()
+    draw()
+    """))
+
+  expect labels_in(program, "app.read") == "poll" and labels_in(program, "app.draw") == "main"
+}
+
+test "a decorator can be a handoff, or can start a thread" {
+  declared = "handoff library.mainthread\nthread *.route"
+  program = app("""
+    @library.mainthread
+    def draw(then): then()
+    def done(): pass
+    @library.Server().route("/")
+    def page(): draw(done)
+    """)
+
+  expect labels_in(program, "app.page", declared) == "page"
+  expect labels_in(program, each("app.draw", "app.done"), declared) == "main"
+}

@@ -3,7 +3,7 @@
 import ast
 import builtins
 
-from stet import Arguments, Attribute, Function, FunctionKind, Namespace, Parameter, Place, Site, Step
+from stet import Arguments, Attribute, Function, FunctionKind, Namespace, Parameter, Place, Purpose, Site, Step
 
 from .program import NOTHING, numbered, prefixes
 from .scopes import Scope
@@ -35,7 +35,7 @@ class ModuleReader(ast.NodeVisitor):
         self.returned = self.scope.new_variable()
         self.visit(tree)
         self.program.modules[name] = Namespace(self.scope.variables)
-        site = numbered(self.program.sites, Site(Place(self.file.path, 1, 1), name))
+        site = numbered(self.program.sites, Site(Place(self.file.path, 1, 1), name, Purpose.compute))
         self.program.functions.append(Function(name, site, FunctionKind.top_level, [], self.returned, self.steps))
 
     # Writing steps
@@ -73,8 +73,8 @@ class ModuleReader(ast.NodeVisitor):
         characters = offset if text.isascii() else len(text.encode()[:offset].decode(errors="ignore"))
         return Place(self.file.path, line, characters - back + 1)
 
-    def site(self, node, text):
-        return numbered(self.program.sites, Site(self.place(node), text))
+    def site(self, node, text, purpose=Purpose.compute):
+        return numbered(self.program.sites, Site(self.place(node), text, purpose))
 
     # Names and attributes
 
@@ -182,8 +182,16 @@ class ModuleReader(ast.NodeVisitor):
         self.scope, self.steps, self.returned = outer
         return self.compute(Step.define, number)
 
+    def decorate_and_bind(self, node, defined):
+        for written in reversed(node.decorator_list):
+            is_made = isinstance(written, ast.Call)
+            decorator = self.visit_Call(written, Purpose.make_decorator) if is_made else self.value(written)
+            site = self.site(written, f"@{spell(written)}", Purpose.decorate)
+            defined = self.compute(Step.call, decorator, Arguments([defined], []), site)
+        self.bind(node.name, defined)
+
     def visit_FunctionDef(self, node):
-        self.bind(node.name, self.function(node, node.name, node.body, FunctionKind.plain))
+        self.decorate_and_bind(node, self.function(node, node.name, node.body, FunctionKind.plain))
 
     visit_AsyncFunctionDef = visit_FunctionDef
 
@@ -193,8 +201,8 @@ class ModuleReader(ast.NodeVisitor):
     def visit_Return(self, node):
         self.assign(self.returned, self.value(node.value))
 
-    def visit_Call(self, node):
+    def visit_Call(self, node, purpose=Purpose.compute):
         callee = self.value(node.func)
         positional = [self.value(argument) for argument in node.args]
         named = [(keyword.arg, self.value(keyword.value)) for keyword in node.keywords if keyword.arg]
-        return self.compute(Step.call, callee, Arguments(positional, named), self.site(node.func, spell(node)))
+        return self.compute(Step.call, callee, Arguments(positional, named), self.site(node.func, spell(node), purpose))

@@ -7,8 +7,10 @@ type Access { caller: Caller, site: SiteId, name: Text, cell: Cell }
 // Only the names that matter are kept, or a loop such as `node = node.next` would make names
 // forever.
 fn Tracer.library(self, name: Str) -> Value {
-  if @declarations.any(declaration => declaration.mentions(name)) {
+  if standard_modules.has(name) or @declarations.any(declaration => declaration.mentions(name)) {
     :library(name)
+  } else if standard_named(name) is some(function) {
+    :standard(function)
   } else {
     :unknown
   }

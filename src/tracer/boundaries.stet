@@ -54,6 +54,16 @@ fn Tracer.cross_boundary(edit self, name: Str?, invocation: Invocation) -> Decla
     }
   }
 
+  purpose = @program.sites[invocation.site].purpose
+  if purpose is :make_decorator {
+    @cells.add(invocation.result, :declared(id, @cells.at(:empty)))
+  }
+
+  if purpose is :decorate and invocation.argument(0) is some(function) {
+    @cells.add(invocation.result, :crossing(runner, invocation.site, function))
+    @run_work(runner, invocation, :position(0), function)
+  }
+
   for (selector, cell) in @passed(invocation) {
     if @declarations[id].selects(selector) { @run_work(runner, invocation, selector, cell) }
   }
@@ -63,8 +73,22 @@ fn Tracer.cross_boundary(edit self, name: Str?, invocation: Invocation) -> Decla
 
 // Calls code that can't be seen. Unless it's declared, it runs its callbacks on the caller's
 // thread.
-fn Tracer.call_outside(edit self, name: Str?, invocation: Invocation) {
-  if @cross_boundary(name, invocation) is not none { return }
+fn Tracer.call_outside(edit self, name: Str?, invocation: Invocation, returned: Value? = none) {
+  is_handed_on = @cross_boundary(name, invocation) is not none
+  purpose = @program.sites[invocation.site].purpose
+  if purpose is :decorate {
+    // A library's decorator is taken to leave the function as it is.
+    if not is_handed_on and invocation.argument(0) is some(function) {
+      @flow(function, invocation.result)
+    }
+
+    return
+  }
+
+  if is_handed_on and purpose is :make_decorator { return }
+  if returned is some(value) { @cells.add(invocation.result, value) }
+  if is_handed_on { return }
+
   for (selector, cell) in @passed(invocation) {
     @run_work(invocation.caller, invocation, selector, cell)
   }
@@ -92,7 +116,7 @@ fn Tracer.without_work(edit self, argument: Cell) -> Cell {
 
 fn is_work(value: Value) -> Bool {
   match value {
-    :function(_) | :library(_) | :declared(_, _) => true
-    :module(_) | :library_result(_) | :unknown => false
+    :function(_) | :partial(_, _, _) | :library(_) | :declared(_, _) | :crossing(_, _, _) => true
+    :module(_) | :standard(_) | :library_result(_) | :unknown => false
   }
 }

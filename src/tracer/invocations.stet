@@ -16,6 +16,10 @@ type Invocation {
   declaration: DeclarationId? = none,
 }
 
+fn Invocation.argument(self, position: Size) -> Cell? {
+  @arguments.positional.get(position - @shift)
+}
+
 fn Tracer.arguments(edit self, frame: FrameId, passed: python.Arguments) -> Arguments {
   Arguments {
     positional: passed.positional.map(variable => @variable(frame, variable)),
@@ -61,14 +65,12 @@ fn Tracer.call(edit self, callee: Value, invocation: Invocation) {
         declaration: @stronger(id, invocation.declaration),
       })
     }
-    :library(name) => {
-      @call_outside(name, invocation)
-      @cells.add(invocation.result, :library_result(name))
-    }
-    :library_result(_) | :unknown => {
-      @call_outside(none, invocation)
-      @cells.add(invocation.result, :unknown)
-    }
+    :crossing(caller, site, work) =>
+      @cells.watch(work, :call(Invocation { ..invocation, caller, site }))
+    :partial(target, arguments, shift) => @call_partial(target, arguments, shift, invocation)
+    :standard(function) => @call_standard(function, invocation)
+    :library(name) => @call_outside(name, invocation, :library_result(name))
+    :library_result(_) | :unknown => @call_outside(none, invocation, :unknown)
     :module(_) => {}
   }
 }
@@ -76,7 +78,8 @@ fn Tracer.call(edit self, callee: Value, invocation: Invocation) {
 fn Tracer.call_function(edit self, closure: Closure, invocation: Invocation) {
   program = @program
   function = program.functions[closure.function]
-  takes_callback = function.parameters.any(parameter => @called_variables.has(parameter.variable))
+  takes_callback =
+    function.parameters.any(parameter => @survey.called_variables.has(parameter.variable))
   frame = @enter(Frame { closure, site: if takes_callback { invocation.site } else { none } })
   handed_on = @cross_boundary(function.name, invocation)
   for (selector, cell) in @passed(invocation) {
