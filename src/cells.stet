@@ -62,6 +62,8 @@ pub fn Cells.next(edit self) -> (Use, Value)? {
   (@uses.items[use], @values.items[value])
 }
 
+pub fn Cells.is_empty(self, cell: Cell) -> Bool { @contents[cell].values.is_empty() }
+
 pub fn Cells.values_in(self, cell: Cell) -> List<Value> {
   @contents[cell].values.map(value => @values.items[value])
 }

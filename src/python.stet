@@ -5,6 +5,7 @@
 import ./calls { FunctionId, SiteId }
 
 pub type Variable = Size
+pub type ClassId = Size
 
 // A package's module is named after its file, as in "sensors.__init__".
 pub data SourceFile { path: Text, module: Text, contents: List<u8> }
@@ -12,6 +13,7 @@ pub data SourceFile { path: Text, module: Text, contents: List<u8> }
 pub data Program {
   modules: Map<Text, Namespace>,
   functions: List<Function>,
+  classes: List<Class>,
   sites: List<Site>,
   // The function that each variable is local to, if any.
   owners: List<FunctionId?>,
@@ -28,7 +30,10 @@ pub data Site { place: Place, text: Text, purpose: Purpose }
 // In `@route("/")` the call makes a decorator, which is then called to decorate.
 pub type Purpose = compute | make_decorator | decorate
 
-pub type FunctionKind = top_level | plain
+pub data Class { name: Text, site: SiteId, namespace: Namespace }
+
+// A static method or a class method is plain here, since it doesn't take an instance.
+pub type FunctionKind = top_level | plain | method(class_id: ClassId)
 
 pub data Function {
   name: Text,
@@ -50,6 +55,7 @@ pub data Attribute { owner: Variable, name: Text, spelling: Text, site: SiteId }
 pub type Step =
   | assign(to: Variable, source: Variable)
   | define(to: Variable, function: FunctionId)
+  | define_class(to: Variable, class_id: ClassId)
   | load_module(to: Variable, name: Text)
   | load_library(to: Variable, name: Text)
   | get_attribute(to: Variable, attribute: Attribute)

@@ -5,9 +5,9 @@
 import ./calls { Call, CallGraph, FunctionId, Node, SiteId, Thread }
 import ./cells { Cell, Cells, Numbering }
 import ./declarations { Declaration, Selector }
-import ./python { Program, Step, Variable }
+import ./python { ClassId, Program, Step, Variable }
 
-part tracer/attributes, tracer/invocations, tracer/boundaries, tracer/standard
+part tracer/attributes, tracer/invocations, tracer/boundaries, tracer/classes, tracer/standard
 
 type FrameId = Size
 type DeclarationId = Size
@@ -15,12 +15,16 @@ type DeclarationId = Size
 // A function, with the frame whose variables it can see.
 type Closure { function: FunctionId, outer: FrameId? }
 
-// One copy of a function's variables. A function that calls one of its parameters has a copy for
-// each site that calls it, so that one caller's callback doesn't get another caller's thread.
-type Frame { closure: Closure, site: SiteId? = none }
+// One copy of a function's variables. A method has a copy for each object, and a function that
+// calls one of its parameters has a copy for each site that calls it. That way one user's callback
+// doesn't get another user's thread.
+type Frame { closure: Closure, receiver: Object? = none, site: SiteId? = none }
 
 type Value =
   | function(Closure)
+  | object(Object)
+  | method(function: Cell, receiver: Object)
+  | descriptor(Descriptor, function: Cell)
   | partial(target: Cell, arguments: Arguments, shift: Int)
   | module(Text)
   | standard(Standard)
@@ -33,12 +37,22 @@ type Value =
 type Location =
   | variable(FrameId?, Variable)
   | field(Value, Text)
+  | method(Value, Text)
+  | constant(Value)
+  | instances(ClassId)
   | behind_pattern(Cell)
   | without_work(Cell)
   | discarded  // This is never read.
   | empty      // This is never written.
 
-type Use = copy_to(Cell) | copy_unless_work(Cell) | get(Access) | set(Access) | call(Invocation)
+type Use =
+  | copy_to(Cell)
+  | copy_unless_work(Cell)
+  | get(Access)
+  | set(Access)
+  | call(Invocation)
+  | bind(Lookup)
+  | trace_method(Closure)
 
 type Tracer {
   program: read Program,
@@ -50,6 +64,7 @@ type Tracer {
   defined: Deque<Closure> = Deque(),
   entered: Set<Closure> = Set(),
   unchecked_calls: Deque<(Cell, Invocation)> = Deque(),
+  needing_instances: Deque<ClassId> = Deque(),
   calls: Set<Call> = Set(),
   applied_lines: Set<Int> = Set(),
 }
@@ -99,10 +114,11 @@ fn Tracer.advance(edit self) -> Bool {
     @begin(@frames_begun)
     @frames_begun += 1
   } else if @defined.pop_front() is some(closure) {
-    // A library may call it, and then the threads that it starts are real.
-    if not @entered.has(closure) { _ = @enter(Frame { closure }) }
+    if not @entered.has(closure) { @trace_uncalled(closure) }
   } else if @unchecked_calls.pop_front() is some((callee, invocation)) {
-    if @cells.values_in(callee).is_empty() { @call_outside(none, invocation) }
+    if @cells.is_empty(callee) { @call_outside(none, invocation) }
+  } else if @needing_instances.pop_front() is some(class) {
+    @ensure_instance(class)
   } else {
     return false
   }
@@ -130,6 +146,7 @@ fn Tracer.take_step(edit self, frame: FrameId, caller: Caller, step: Step) {
       @defined.push_back(closure)
       @cells.add(@variable(frame, to), :function(closure))
     }
+    :define_class(to, class) => @cells.add(@variable(frame, to), :object(Object { class }))
     :load_module(to, name) => @cells.add(@variable(frame, to), :module(name))
     :load_library(to, name) => @cells.add(@variable(frame, to), @library(name))
     :get_attribute(to, attribute) => {
@@ -164,8 +181,10 @@ fn Tracer.take_step(edit self, frame: FrameId, caller: Caller, step: Step) {
 fn Tracer.apply(edit self, use: Use, value: Value) {
   match use {
     :copy_to(cell) => @cells.add(cell, value)
-    :copy_unless_work(cell) => if not is_work(value) { @cells.add(cell, value) }
+    :copy_unless_work(cell) => if not @is_work(value) { @cells.add(cell, value) }
     :call(invocation) => @call(value, invocation)
+    :bind(lookup) => @bind(value, lookup)
+    :trace_method(closure) => @trace_method(closure, value)
     _ if value is :declared(_, cell) => @cells.watch(cell, use)
     :get(access) => @get(value, access)
     :set(access) => @set(value, access)
@@ -184,5 +203,11 @@ fn Tracer.variable(edit self, frame: FrameId, variable: Variable) -> Cell {
 }
 
 fn Tracer.global(edit self, variable: Variable) -> Cell { @cells.at(:variable(none, variable)) }
+
+fn Tracer.constant(edit self, value: Value) -> Cell {
+  cell = @cells.at(:constant(value))
+  @cells.add(cell, value)
+  cell
+}
 
 fn Tracer.flow(edit self, from: Cell, to: Cell) { @cells.watch(from, :copy_to(to)) }

@@ -25,7 +25,7 @@ def numbered(items, item):
 class ProgramBuilder:
     def __init__(self, file_modules):
         self.files = set(file_modules)
-        self.functions, self.sites, self.owners = [], [], [None]
+        self.functions, self.classes, self.sites, self.owners = [], [], [], [None]
 
         # A folder can be imported even if it has no __init__.py.
         self.modules = {folder: Namespace({}) for name in file_modules for folder in prefixes(name)}
@@ -43,4 +43,4 @@ class ProgramBuilder:
         return None
 
     def finish(self):
-        return Program(self.modules, self.functions, self.sites, self.owners)
+        return Program(self.modules, self.functions, self.classes, self.sites, self.owners)

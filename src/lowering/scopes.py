@@ -48,6 +48,7 @@ class Scope:
         self.enclosing = parent.enclosing if parent and parent.is_class else parent
         self.is_class = table.get_type() == "class"
         self.class_name = table.get_name() if self.is_class else parent and parent.class_name
+        self.class_id = None  # A class's number in the program.
         self.variables = {bound: self.new_variable() for bound in names_bound_in(table)}
         self.globals = {symbol.get_name() for symbol in table.get_symbols() if symbol.is_declared_global()}
         self.children = defaultdict(deque)

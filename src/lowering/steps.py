@@ -3,7 +3,7 @@
 import ast
 import builtins
 
-from stet import Arguments, Attribute, Function, FunctionKind, Namespace, Parameter, Place, Purpose, Site, Step
+from stet import Arguments, Attribute, Class, Function, FunctionKind, Namespace, Parameter, Place, Purpose, Site, Step
 
 from .program import NOTHING, numbered, prefixes
 from .scopes import Scope
@@ -80,7 +80,9 @@ class ModuleReader(ast.NodeVisitor):
 
     def visit_Name(self, node):
         if variable := self.scope.find(node.id):
-            return variable
+            # In a class, `show = show` reads the global.
+            shadowed = self.scope.is_class and self.scope.module.find(node.id)
+            return self.any_of([variable, shadowed]) if shadowed else variable
         if hasattr(builtins, node.id):
             return self.compute(Step.load_library, f"builtins.{node.id}")
         return NOTHING
@@ -191,7 +193,10 @@ class ModuleReader(ast.NodeVisitor):
         self.bind(node.name, defined)
 
     def visit_FunctionDef(self, node):
-        self.decorate_and_bind(node, self.function(node, node.name, node.body, FunctionKind.plain))
+        is_static = any(spell(decorator) in ("staticmethod", "classmethod") for decorator in node.decorator_list)
+        is_method = self.scope.is_class and not is_static
+        kind = FunctionKind.method(self.scope.class_id) if is_method else FunctionKind.plain
+        self.decorate_and_bind(node, self.function(node, node.name, node.body, kind))
 
     visit_AsyncFunctionDef = visit_FunctionDef
 
@@ -206,3 +211,30 @@ class ModuleReader(ast.NodeVisitor):
         positional = [self.value(argument) for argument in node.args]
         named = [(keyword.arg, self.value(keyword.value)) for keyword in node.keywords if keyword.arg]
         return self.compute(Step.call, callee, Arguments(positional, named), self.site(node.func, spell(node), purpose))
+
+    # Classes
+
+    def visit_ClassDef(self, node):
+        self.visit_all([*node.bases, *node.keywords])
+        outer, scope = self.scope, self.scope.enter(node, node.name, None)
+        definition = Class(scope.name, self.site(node, f"class {node.name}"), Namespace(scope.variables))
+        scope.class_id = numbered(self.program.classes, definition)
+        self.scope = scope
+        self.visit_all(node.body)
+        self.scope = outer
+        self.decorate_and_bind(node, self.compute(Step.define_class, scope.class_id))
+
+    def call_method(self, owner, name, node):
+        """Makes a call that Python makes by itself on the value of `node`."""
+        spelling = f"{spell(node)}.{name}"
+        method = self.member(owner, name, spelling, node)
+        return self.compute(Step.call, method, Arguments([], []), self.site(node, f"{spelling}()"))
+
+    def visit_With(self, node):
+        for item in node.items:
+            manager = self.value(item.context_expr)
+            entered = self.call_method(manager, "__enter__", item.context_expr)
+            self.call_method(manager, "__exit__", item.context_expr)
+            if item.optional_vars:
+                self.store(item.optional_vars, entered)
+        self.visit_all(node.body)

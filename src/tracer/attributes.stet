@@ -21,12 +21,23 @@ fn Tracer.get(edit self, owner: Value, access: Access) {
     :module(name) => {
       inner = if name.is_empty() { copy access.name } else { "{name}.{access.name}" }
       if @program.modules.has(inner) { @cells.add(access.cell, :module(inner)) }
-      @flow(@field(owner, access.name), access.cell)
+    }
+    :object(receiver) => @look_up(Lookup { receiver, access })
+    :descriptor(_, _) => {
+      @cells.add(
+        access.cell,
+        :standard(:describe(if access.name == "setter" { :setter } else { :getter })),
+      )
     }
     :library(name) | :library_result(name) =>
       @cells.add(access.cell, @library("{name}.{access.name}"))
     :unknown => @cells.add(access.cell, :unknown)
-    else => @flow(@field(owner, access.name), access.cell)
+    else => {}
+  }
+
+  // A class's own fields are its members, which the lookup has bound.
+  if owner is not :object(Object { site: none, .. }) {
+    @flow(@field(owner, access.name), access.cell)
   }
 }
 
@@ -34,9 +45,11 @@ fn Tracer.set(edit self, owner: Value, access: Access) {
   match owner {
     :library(name) | :library_result(name) =>
       @assign_declared(@declaration_of("{name}.{access.name}="), access)
-    :unknown => {}
-    else => @flow(access.cell, @field(owner, access.name))
+    :object(receiver) => @look_up(Lookup { receiver, access, is_assignment: true })
+    else => {}
   }
+
+  @flow(access.cell, @field(owner, access.name))
 }
 
 fn Tracer.as_invocation(edit self, assignment: Access) -> Invocation {
@@ -48,10 +61,20 @@ fn Tracer.as_invocation(edit self, assignment: Access) -> Invocation {
   }
 }
 
-fn Tracer.field(edit self, owner: Value, name: Str) -> Cell {
-  if owner is :module(module) and @program.modules[module].members.get(name) is some(variable) {
-    return @global(variable)
-  }
+fn namespace_of(program: Program, owner: Value) -> read python.Namespace? {
+  from program
 
-  @cells.at(:field(owner, name))
+  match owner {
+    :module(name) => program.modules[name]
+    :object(Object { class, site: none }) => program.classes[class].namespace
+    else => none
+  }
+}
+
+fn Tracer.field(edit self, owner: Value, name: Str) -> Cell {
+  if namespace_of(@program, owner)?.members.get(name) is some(variable) { return @global(variable) }
+
+  // Libraries' objects can't be told apart, so what's stored on one may be read from any.
+  holder = if owner is :library(_) | :library_result(_) { Value.unknown } else { owner }
+  @cells.at(:field(holder, name))
 }

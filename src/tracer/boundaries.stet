@@ -114,9 +114,12 @@ fn Tracer.without_work(edit self, argument: Cell) -> Cell {
   rest
 }
 
-fn is_work(value: Value) -> Bool {
+fn Tracer.is_work(edit self, value: Value) -> Bool {
   match value {
-    :function(_) | :partial(_, _, _) | :library(_) | :declared(_, _) | :crossing(_, _, _) => true
-    :module(_) | :standard(_) | :library_result(_) | :unknown => false
+    :function(_) | :method(_, _) | :partial(_, _, _) | :crossing(_, _, _) => true
+    :library(_) | :declared(_, _) => true
+    :object(Object { class, site }) =>
+      site is none or @program.classes[class].namespace.members.has("__call__")
+    :module(_) | :descriptor(_, _) | :standard(_) | :library_result(_) | :unknown => false
   }
 }

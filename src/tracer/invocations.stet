@@ -1,13 +1,14 @@
 // Calling a value, and passing arguments to parameters.
 part of tracer
 
-type Caller = code(Node) | new_thread
+type Caller = code(Node) | new_thread | nobody
 
 type Arguments { positional: List<Cell> = [], named: List<(Text, Cell)> = [] }
 
 type Invocation {
   caller: Caller,
   site: SiteId,
+  receiver: Object? = none,
   arguments: Arguments = Arguments {},
   // This is added to each argument's position. One that ends up below 0 isn't passed.
   shift: Int = 0,
@@ -45,6 +46,7 @@ fn Tracer.link(edit self, caller: Caller, site: SiteId, to: Node) {
   from: Node = match caller {
     :code(node) => node
     :new_thread => :start(Thread { site, entry: to.function() })
+    :nobody => return
   }
 
   @calls.add(Call { from, site, to })
@@ -59,6 +61,10 @@ fn Tracer.call_or_guess(edit self, callee: Cell, invocation: Invocation) {
 fn Tracer.call(edit self, callee: Value, invocation: Invocation) {
   match callee {
     :function(closure) => @call_function(closure, invocation)
+    :method(function, receiver) =>
+      @cells.watch(function, :call(Invocation { ..invocation, receiver }))
+    :object(Object { class, site: none }) => @construct(class, invocation)
+    :object(_) => @call_method(callee, "__call__", invocation)
     :declared(id, cell) => {
       @call_or_guess(cell, Invocation {
         ..invocation,
@@ -71,7 +77,7 @@ fn Tracer.call(edit self, callee: Value, invocation: Invocation) {
     :standard(function) => @call_standard(function, invocation)
     :library(name) => @call_outside(name, invocation, :library_result(name))
     :library_result(_) | :unknown => @call_outside(none, invocation, :unknown)
-    :module(_) => {}
+    :module(_) | :descriptor(_, _) => {}
   }
 }
 
@@ -80,11 +86,21 @@ fn Tracer.call_function(edit self, closure: Closure, invocation: Invocation) {
   function = program.functions[closure.function]
   takes_callback =
     function.parameters.any(parameter => @survey.called_variables.has(parameter.variable))
-  frame = @enter(Frame { closure, site: if takes_callback { invocation.site } else { none } })
+  site: SiteId? = if takes_callback { invocation.site } else { none }
+  frame = @enter(Frame { closure, receiver: invocation.receiver, site })
+  if invocation.receiver is some(receiver) {
+    @pass(frame, function, :position(0), @constant(:object(receiver)))
+  }
+
   handed_on = @cross_boundary(function.name, invocation)
   for (selector, cell) in @passed(invocation) {
     is_handed_on = handed_on is some(id) and @declarations[id].selects(selector)
-    @pass(frame, function, selector, if is_handed_on { @without_work(cell) } else { cell })
+    parameter: Selector = match selector {
+      :position(position) if invocation.receiver is not none => :position(position + 1)
+      else => selector
+    }
+
+    @pass(frame, function, parameter, if is_handed_on { @without_work(cell) } else { cell })
   }
 
   @link(invocation.caller, invocation.site, :body(closure.function, frame))

@@ -1,0 +1,93 @@
+// Classes, their instances, and methods.
+part of tracer
+
+// The instances of a class that are made at one site. With no site, it's the class itself.
+type Object { class: ClassId, site: SiteId? = none }
+
+type Descriptor = static_method | class_method | getter | setter
+
+// A search for an attribute among the members of `receiver`'s class.
+type Lookup { receiver: Object, access: Access, is_assignment: Bool = false }
+
+fn Tracer.look_up(edit self, lookup: Lookup) {
+  @cells.watch(
+    @field(:object(Object { class: lookup.receiver.class }), lookup.access.name),
+    :bind(lookup),
+  )
+}
+
+// Does what Python does with a class's member when it's reached through an object.
+fn Tracer.bind(edit self, member: Value, lookup: Lookup) {
+  (receiver, access) = (lookup.receiver, lookup.access)
+  is_instance = receiver.site is not none
+  match member {
+    :descriptor(:setter, function) => if is_instance and lookup.is_assignment {
+      @cells.watch(function, :call(Invocation { ..@as_invocation(access), receiver }))
+    }
+    _ if lookup.is_assignment => {}
+    :descriptor(:getter, function) if is_instance => {
+      reading = Invocation {
+        caller: access.caller,
+        site: access.site,
+        receiver,
+        result: access.cell,
+      }
+
+      @cells.watch(function, :call(reading))
+    }
+    :descriptor(:static_method, function) => @flow(function, access.cell)
+    :descriptor(:class_method, function) =>
+      @cells.add(access.cell, :method(function, Object { class: receiver.class }))
+    :function(_) | :crossing(_, _, _) if is_instance =>
+      @cells.add(access.cell, :method(@constant(member), receiver))
+    else => @cells.add(access.cell, member)
+  }
+}
+
+// Calls a method that Python calls by itself, such as __init__.
+fn Tracer.call_method(edit self, owner: Value, name: Str, invocation: Invocation) {
+  cell = @cells.at(:method(owner, name))
+  @get(owner, Access { caller: invocation.caller, site: invocation.site, name, cell })
+  @cells.watch(cell, :call(invocation))
+}
+
+fn Tracer.construct(edit self, class: ClassId, invocation: Invocation) {
+  instance = Object { class, site: invocation.site }
+  @cells.add(invocation.result, :object(instance))
+  @cells.add(@cells.at(:instances(class)), :object(instance))
+
+  declaration = @stronger(@declaration_of(@program.classes[class].name), invocation.declaration)
+  setup = Invocation { ..invocation, declaration, result: @cells.at(:discarded) }
+  _ = @cross_boundary(none, setup)
+  @call_method(:object(instance), "__init__", setup)
+}
+
+// Traces a function that nothing was seen to call. A library may call it, and then the threads that
+// it starts are real. A method is traced for each instance of its class.
+fn Tracer.trace_uncalled(edit self, closure: Closure) {
+  if @program.functions[closure.function].kind is :method(class) {
+    @cells.watch(@cells.at(:instances(class)), :trace_method(closure))
+    @needing_instances.push_back(class)
+  } else {
+    _ = @enter(Frame { closure })
+  }
+}
+
+fn Tracer.trace_method(edit self, closure: Closure, instance: Value) {
+  :object(receiver) = instance else panic("a class's instances are objects")
+  @call_function(closure, Invocation {
+    ..@from_nowhere(@program.functions[closure.function].site),
+    receiver,
+  })
+}
+
+fn Tracer.ensure_instance(edit self, class: ClassId) {
+  instances = @cells.at(:instances(class))
+  if @cells.is_empty(instances) {
+    @construct(class, @from_nowhere(@program.classes[class].site))
+  }
+}
+
+fn Tracer.from_nowhere(edit self, site: SiteId) -> Invocation {
+  Invocation { caller: :nobody, site, result: @cells.at(:discarded) }
+}

@@ -1,0 +1,83 @@
+import ../sample_code { app, labels_in, labels_of_work, polled, violating_lines }
+
+test "every kind of method is followed" {
+  (member, use) = each(
+    ("def go(self, job): job()", "Dial().go(work)"),
+    ("def go(self, job): job()", "Dial.go(Dial(), work)"),
+    ("def __init__(self, job): self.job = job", "Dial(work).job()"),
+    ("def __call__(self, job): job()", "Dial()(work)"),
+    ("def __go(self): work()\n  def go(self): self.__go()", "Dial().go()"),
+    ("@staticmethod\n  def go(job): job()", "Dial().go(work)"),
+    ("@classmethod\n  def make(cls): return cls()\n  def go(self): work()", "Dial.make().go()"),
+    ("@property\n  def level(self): return work", "Dial().level()"),
+    ("level = property(None, lambda self, job: job())", "Dial().level = work"),
+    ("def __enter__(self): return work", "with Dial() as job: job()"),
+    ("def __exit__(self): work()", "with Dial(): pass"),
+    ("work = work", "Dial.work()"),
+  )
+
+  expect labels_of_work(polled("class Dial:\n  {member}\ndef poll():\n  {use}")) == "poll"
+}
+
+test "a property's setter runs when it's assigned, and its getter doesn't" {
+  expect violating_lines(polled("""
+    class Dial:
+      @property
+      def level(self): library.blit()
+      @level.setter
+      def level(self, value): library.blit()
+    def poll(): Dial().level = 3
+    """))
+    == [5]
+}
+
+test "two objects of a class don't share their callbacks' threads" {
+  expect labels_of_work(polled("""
+    class Signal:
+      def connect(self, job): self.job = job
+      def emit(self): self.job()
+    sensed, clicked = Signal(), Signal()
+    sensed.connect(lambda: None); clicked.connect(work)
+    def poll(): sensed.emit()
+    clicked.emit()
+    """))
+    == "main"
+}
+
+test "a method that only a library calls can start a thread" {
+  made = each("", "library.run(Kiosk())")
+  expect labels_of_work("""
+    class Kiosk:
+      def __init__(self): self.job = work
+      def on_start(self): Thread(target=self.job)
+    {made}
+    """)
+    == "work"
+}
+
+test "the exhibit's own methods can be declared, and self doesn't count as an argument" {
+  declared = "thread threading.Thread\nhandoff app.Screen.post 1\nmain-only app.Screen.show"
+  source = polled("""
+    class Screen:
+      def post(self, job, then): job(); then()
+      def show(self): pass
+    def poll(screen=Screen()):
+      screen.post(screen.show, work)
+      screen.show()
+    """)
+
+  expect violating_lines(source, declared) == [6] and labels_of_work(source, declared) == "poll"
+}
+
+test "a method under a handoff decorator still gets its self" {
+  program = app(polled("""
+    class Screen:
+      @library.mainthread
+      def update(self): self.show()
+      def show(self): pass
+    def poll(): Screen().update()
+    """))
+
+  expect labels_in(program, "app.Screen.show", "thread threading.Thread\nhandoff *.mainthread")
+    == "main"
+}
