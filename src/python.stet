@@ -19,7 +19,14 @@ pub data Program {
   owners: List<FunctionId?>,
 }
 
-pub data Namespace { members: Map<Text, Variable> }
+// The names in a module or a class.
+pub data Namespace {
+  members: Map<Text, Variable>,
+  // This holds a class's bases, or the modules that a module imports * from.
+  bases: Variable,
+  // Other names that don't come from those: what methods assign to self, or the built-ins in use.
+  own_names: Set<Text>,
+}
 
 // `line` and `column` count from 1, and `text` is a short form of what's written there.
 pub data Place { path: Text, line: Int, column: Int }
@@ -56,6 +63,7 @@ pub type Step =
   | assign(to: Variable, source: Variable)
   | define(to: Variable, function: FunctionId)
   | define_class(to: Variable, class_id: ClassId)
+  | load_super(to: Variable, class_id: ClassId, receiver: Variable)
   | load_module(to: Variable, name: Text)
   | load_library(to: Variable, name: Text)
   | get_attribute(to: Variable, attribute: Attribute)

@@ -7,7 +7,12 @@ import ./cells { Cell, Cells, Numbering }
 import ./declarations { Declaration, Selector }
 import ./python { ClassId, Program, Step, Variable }
 
-part tracer/attributes, tracer/invocations, tracer/boundaries, tracer/classes, tracer/standard
+part tracer/attributes
+part tracer/invocations
+part tracer/boundaries
+part tracer/classes
+part tracer/inheritance
+part tracer/standard
 
 type FrameId = Size
 type DeclarationId = Size
@@ -24,6 +29,7 @@ type Value =
   | function(Closure)
   | object(Object)
   | method(function: Cell, receiver: Object)
+  | super(above: ClassId, receiver: Object)
   | descriptor(Descriptor, function: Cell)
   | partial(target: Cell, arguments: Arguments, shift: Int)
   | module(Text)
@@ -52,6 +58,10 @@ type Use =
   | set(Access)
   | call(Invocation)
   | bind(Lookup)
+  | inherit(Lookup)
+  | inherit_from_library(Lookup)
+  | adopt(Object)
+  | make_super(above: ClassId, to: Cell)
   | trace_method(Closure)
 
 type Tracer {
@@ -61,6 +71,7 @@ type Tracer {
   cells: Cells<Location, Value, Use> = Cells(),
   frames: Numbering<Frame> = Numbering(),
   frames_begun: Size = 0,
+  unchecked_lookups: Deque<(Cell, Lookup)> = Deque(),
   defined: Deque<Closure> = Deque(),
   entered: Set<Closure> = Set(),
   unchecked_calls: Deque<(Cell, Invocation)> = Deque(),
@@ -113,6 +124,8 @@ fn Tracer.advance(edit self) -> Bool {
   } else if @frames_begun < @frames.items.size {
     @begin(@frames_begun)
     @frames_begun += 1
+  } else if @unchecked_lookups.pop_front() is some((searched, lookup)) {
+    @check_lookup(searched, lookup)
   } else if @defined.pop_front() is some(closure) {
     if not @entered.has(closure) { @trace_uncalled(closure) }
   } else if @unchecked_calls.pop_front() is some((callee, invocation)) {
@@ -146,7 +159,10 @@ fn Tracer.take_step(edit self, frame: FrameId, caller: Caller, step: Step) {
       @defined.push_back(closure)
       @cells.add(@variable(frame, to), :function(closure))
     }
-    :define_class(to, class) => @cells.add(@variable(frame, to), :object(Object { class }))
+    :define_class(to, class) => @cells.add(@variable(frame, to), class_value(class))
+    :load_super(to, class, receiver) => {
+      @cells.watch(@variable(frame, receiver), :make_super(class, @variable(frame, to)))
+    }
     :load_module(to, name) => @cells.add(@variable(frame, to), :module(name))
     :load_library(to, name) => @cells.add(@variable(frame, to), @library(name))
     :get_attribute(to, attribute) => {
@@ -185,9 +201,16 @@ fn Tracer.apply(edit self, use: Use, value: Value) {
     :call(invocation) => @call(value, invocation)
     :bind(lookup) => @bind(value, lookup)
     :trace_method(closure) => @trace_method(closure, value)
+    :adopt(instance) => @adopt(value, instance)
+    :inherit_from_library(lookup) => @inherit_from_library(value, lookup)
+    // The remaining uses look straight through a declaration.
     _ if value is :declared(_, cell) => @cells.watch(cell, use)
     :get(access) => @get(value, access)
     :set(access) => @set(value, access)
+    :inherit(lookup) => @inherit(value, lookup)
+    :make_super(class, to) => if value is :object(receiver) {
+      @cells.add(to, :super(class, receiver))
+    }
   }
 }
 

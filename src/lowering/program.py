@@ -28,7 +28,8 @@ class ProgramBuilder:
         self.functions, self.classes, self.sites, self.owners = [], [], [], [None]
 
         # A folder can be imported even if it has no __init__.py.
-        self.modules = {folder: Namespace({}) for name in file_modules for folder in prefixes(name)}
+        folders = [folder for name in file_modules for folder in prefixes(name)]
+        self.modules = {folder: Namespace({}, NOTHING, set()) for folder in folders}
 
     def find_module(self, name, importer):
         """Returns the exhibit's module that `import name` means in `importer`, or None for a library.

@@ -1,9 +1,13 @@
 """Says which variable a name means, by the scopes that symtable finds."""
 
 import ast
-from collections import defaultdict, deque
+from collections import defaultdict, deque, namedtuple
+
+from stet import Namespace
 
 from .program import numbered
+
+Method = namedtuple("Method", "class_scope receiver")
 
 
 def parameters_of(node):
@@ -49,6 +53,8 @@ class Scope:
         self.is_class = table.get_type() == "class"
         self.class_name = table.get_name() if self.is_class else parent and parent.class_name
         self.class_id = None  # A class's number in the program.
+        self.method = parent and parent.method  # The nearest method's class and first parameter.
+        self.bases, self.own_names = self.new_variable(), set()
         self.variables = {bound: self.new_variable() for bound in names_bound_in(table)}
         self.globals = {symbol.get_name() for symbol in table.get_symbols() if symbol.is_declared_global()}
         self.children = defaultdict(deque)
@@ -63,7 +69,13 @@ class Scope:
         """Returns the scope of a def, a lambda or a class that's written in this one."""
         parameters = [] if isinstance(node, ast.ClassDef) else parameters_of(node)
         table = self.children[node.lineno, frozenset(map(self.mangle, parameters))].popleft()
-        return Scope(self.program, table, f"{self.name}.{name}", self, owner)
+        scope = Scope(self.program, table, f"{self.name}.{name}", self, owner)
+        if self.is_class and parameters:
+            scope.method = Method(self, scope.find(parameters[0]))
+        return scope
+
+    def namespace(self):
+        return Namespace(self.variables, self.bases, self.own_names)
 
     def mangle(self, name):
         """Inside a class C, Python spells __x as _C__x."""

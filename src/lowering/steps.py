@@ -3,7 +3,7 @@
 import ast
 import builtins
 
-from stet import Arguments, Attribute, Class, Function, FunctionKind, Namespace, Parameter, Place, Purpose, Site, Step
+from stet import Arguments, Attribute, Class, Function, FunctionKind, Parameter, Place, Purpose, Site, Step
 
 from .program import NOTHING, numbered, prefixes
 from .scopes import Scope
@@ -33,8 +33,9 @@ class ModuleReader(ast.NodeVisitor):
         name = self.file.module.removesuffix(".__init__")
         self.scope, self.steps = Scope(self.program, table, name), []
         self.returned = self.scope.new_variable()
+        self.has_star_import = any(isinstance(node, ast.alias) and node.name == "*" for node in ast.walk(tree))
         self.visit(tree)
-        self.program.modules[name] = Namespace(self.scope.variables)
+        self.program.modules[name] = self.scope.namespace()
         site = numbered(self.program.sites, Site(Place(self.file.path, 1, 1), name, Purpose.compute))
         self.program.functions.append(Function(name, site, FunctionKind.top_level, [], self.returned, self.steps))
 
@@ -83,9 +84,13 @@ class ModuleReader(ast.NodeVisitor):
             # In a class, `show = show` reads the global.
             shadowed = self.scope.is_class and self.scope.module.find(node.id)
             return self.any_of([variable, shadowed]) if shadowed else variable
+        module, meanings = self.scope.module, []
         if hasattr(builtins, node.id):
-            return self.compute(Step.load_library, f"builtins.{node.id}")
-        return NOTHING
+            module.own_names.add(node.id)
+            meanings.append(self.compute(Step.load_library, f"builtins.{node.id}"))
+        if self.has_star_import:
+            meanings.append(self.member(self.compute(Step.load_module, module.name), node.id, node.id, node))
+        return self.any_of(meanings)
 
     def attribute(self, node):
         text = spell(node)
@@ -109,7 +114,10 @@ class ModuleReader(ast.NodeVisitor):
             case ast.Name():
                 self.bind(target.id, source)
             case ast.Attribute():
-                self.steps.append(Step.set_attribute(self.attribute(target), source))
+                attribute, method = self.attribute(target), self.scope.method
+                self.steps.append(Step.set_attribute(attribute, source))
+                if method and attribute.owner == method.receiver:
+                    method.class_scope.own_names.add(attribute.name)
             case _:
                 self.visit(target)
 
@@ -158,7 +166,10 @@ class ModuleReader(ast.NodeVisitor):
     def visit_ImportFrom(self, node):
         parts = node.module.split(".") if node.module else []
         for alias in node.names:
-            self.bind(alias.asname or alias.name, self.import_path([*parts, alias.name], node, node.level))
+            if alias.name == "*":
+                self.assign(self.scope.bases, self.import_path(parts, node, node.level))
+            else:
+                self.bind(alias.asname or alias.name, self.import_path([*parts, alias.name], node, node.level))
 
     # Functions and calls
 
@@ -207,6 +218,9 @@ class ModuleReader(ast.NodeVisitor):
         self.assign(self.returned, self.value(node.value))
 
     def visit_Call(self, node, purpose=Purpose.compute):
+        match node.func:
+            case ast.Name("super") if method := self.scope.method:
+                return self.compute(Step.load_super, method.class_scope.class_id, method.receiver)
         callee = self.value(node.func)
         positional = [self.value(argument) for argument in node.args]
         named = [(keyword.arg, self.value(keyword.value)) for keyword in node.keywords if keyword.arg]
@@ -215,10 +229,12 @@ class ModuleReader(ast.NodeVisitor):
     # Classes
 
     def visit_ClassDef(self, node):
-        self.visit_all([*node.bases, *node.keywords])
+        bases = self.any_of([self.value(base) for base in node.bases])
+        self.visit_all(node.keywords)
         outer, scope = self.scope, self.scope.enter(node, node.name, None)
-        definition = Class(scope.name, self.site(node, f"class {node.name}"), Namespace(scope.variables))
+        definition = Class(scope.name, self.site(node, f"class {node.name}"), scope.namespace())
         scope.class_id = numbered(self.program.classes, definition)
+        self.assign(scope.bases, bases)
         self.scope = scope
         self.visit_all(node.body)
         self.scope = outer

@@ -16,40 +16,46 @@ fn Tracer.library(self, name: Str) -> Value {
   }
 }
 
+fn Tracer.library_attribute(self, owner: Value, attribute: Str) -> Value {
+  match owner {
+    :library(_) if attribute == "__init__" => owner
+    :library(name) | :library_result(name) => @library("{name}.{attribute}")
+    else => :unknown
+  }
+}
+
 fn Tracer.get(edit self, owner: Value, access: Access) {
   match owner {
     :module(name) => {
       inner = if name.is_empty() { copy access.name } else { "{name}.{access.name}" }
       if @program.modules.has(inner) { @cells.add(access.cell, :module(inner)) }
+      @look_up(Lookup { owner, access })
     }
-    :object(receiver) => @look_up(Lookup { receiver, access })
+    :object(_) => @look_up(Lookup { owner, access })
+    :super(class, receiver) => @look_up_above(class, Lookup { owner: :object(receiver), access })
     :descriptor(_, _) => {
-      @cells.add(
-        access.cell,
-        :standard(:describe(if access.name == "setter" { :setter } else { :getter })),
-      )
+      kind: Descriptor = if access.name == "setter" { :setter } else { :getter }
+      @cells.add(access.cell, :standard(:describe(kind)))
     }
-    :library(name) | :library_result(name) =>
-      @cells.add(access.cell, @library("{name}.{access.name}"))
-    :unknown => @cells.add(access.cell, :unknown)
+    :library(_) | :library_result(_) | :unknown =>
+      @cells.add(access.cell, @library_attribute(owner, access.name))
     else => {}
   }
 
-  // A class's own fields are its members, which the lookup has bound.
-  if owner is not :object(Object { site: none, .. }) {
-    @flow(@field(owner, access.name), access.cell)
-  }
+  // The lookup has already found the fields of a class or a module.
+  if namespace_of(@program, owner) is none { @flow(@field(owner, access.name), access.cell) }
 }
 
 fn Tracer.set(edit self, owner: Value, access: Access) {
-  match owner {
-    :library(name) | :library_result(name) =>
-      @assign_declared(@declaration_of("{name}.{access.name}="), access)
-    :object(receiver) => @look_up(Lookup { receiver, access, is_assignment: true })
-    else => {}
-  }
-
+  if owner is :object(_) { @look_up(Lookup { owner, access, is_assignment: true }) }
+  @set_declared(owner, access)
   @flow(access.cell, @field(owner, access.name))
+}
+
+fn Tracer.set_declared(edit self, owner: Value, access: Access) {
+  if owner is :library(name) | :library_result(name) {
+    @assign_declared(@declaration_of("{name}.{access.name}="), access)
+  }
 }
 
 fn Tracer.as_invocation(edit self, assignment: Access) -> Invocation {

@@ -118,8 +118,8 @@ fn Tracer.is_work(edit self, value: Value) -> Bool {
   match value {
     :function(_) | :method(_, _) | :partial(_, _, _) | :crossing(_, _, _) => true
     :library(_) | :declared(_, _) => true
-    :object(Object { class, site }) =>
-      site is none or @program.classes[class].namespace.members.has("__call__")
-    :module(_) | :descriptor(_, _) | :standard(_) | :library_result(_) | :unknown => false
+    :object(Object { class, site }) => site is none or @defines([class_value(class)], "__call__")
+    :module(_) | :super(_, _) | :descriptor(_, _) => false
+    :standard(_) | :library_result(_) | :unknown => false
   }
 }

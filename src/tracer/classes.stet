@@ -6,19 +6,10 @@ type Object { class: ClassId, site: SiteId? = none }
 
 type Descriptor = static_method | class_method | getter | setter
 
-// A search for an attribute among the members of `receiver`'s class.
-type Lookup { receiver: Object, access: Access, is_assignment: Bool = false }
-
-fn Tracer.look_up(edit self, lookup: Lookup) {
-  @cells.watch(
-    @field(:object(Object { class: lookup.receiver.class }), lookup.access.name),
-    :bind(lookup),
-  )
-}
-
 // Does what Python does with a class's member when it's reached through an object.
 fn Tracer.bind(edit self, member: Value, lookup: Lookup) {
-  (receiver, access) = (lookup.receiver, lookup.access)
+  access = lookup.access
+  :object(receiver) = lookup.owner else return @cells.add(access.cell, member)
   is_instance = receiver.site is not none
   match member {
     :descriptor(:setter, function) => if is_instance and lookup.is_assignment {
@@ -54,7 +45,7 @@ fn Tracer.call_method(edit self, owner: Value, name: Str, invocation: Invocation
 fn Tracer.construct(edit self, class: ClassId, invocation: Invocation) {
   instance = Object { class, site: invocation.site }
   @cells.add(invocation.result, :object(instance))
-  @cells.add(@cells.at(:instances(class)), :object(instance))
+  @adopt(class_value(class), instance)
 
   declaration = @stronger(@declaration_of(@program.classes[class].name), invocation.declaration)
   setup = Invocation { ..invocation, declaration, result: @cells.at(:discarded) }

@@ -77,7 +77,7 @@ fn Tracer.call(edit self, callee: Value, invocation: Invocation) {
     :standard(function) => @call_standard(function, invocation)
     :library(name) => @call_outside(name, invocation, :library_result(name))
     :library_result(_) | :unknown => @call_outside(none, invocation, :unknown)
-    :module(_) | :descriptor(_, _) => {}
+    :module(_) | :super(_, _) | :descriptor(_, _) => {}
   }
 }
 

@@ -1,0 +1,68 @@
+import ../sample_code { app, labels_in, labels_of_work, polled, program_of, violating_lines }
+
+test "a base's method calls the override of the object that it's running on" {
+  program = app("""
+    class Sensor:
+      def loop(self): self.read()
+      def read(self): pass
+    class Heat(Sensor):
+      def read(self): super().read()
+    class Light(Sensor):
+      def read(self): pass
+    Thread(target=Heat().loop)
+    Light().loop()
+    """)
+
+  expect labels_in(program, each("app.Heat.read", "app.Sensor.read")) == "Sensor.loop"
+  expect labels_in(program, "app.Light.read") == "main"
+}
+
+test "a mixin reaches the next class by super" {
+  base = each("Dial", "tkinter.Label")
+  expect violating_lines(polled("""
+    class Dial:
+      def update(self): library.blit()
+    class Logged:
+      def update(self): super().update()
+    class Both(Logged, {base}): pass
+    def poll(both=Both()): both.update()
+    """))
+    == [if base == "Dial" { 2 } else { 4 }]
+}
+
+test "a subclass of a thread class runs its run method, or its target" {
+  declared = each("thread threading.Thread target", "thread *.Thread")
+  subclass = "class A(Thread): pass\nclass B(A):\n  "
+  expect labels_of_work("{subclass}def run(self): work()\nB().start()", declared) == "B.run"
+  expect labels_of_work("{subclass}def __init__(self): super().__init__(target=work)", declared)
+    == "work"
+}
+
+test "a widget's subclass inherits its reserved operations, but keeps its own attributes" {
+  expect violating_lines(polled("""
+    class Gauge(tkinter.Canvas):
+      def __init__(self): self.on_change = print
+      def sense(self):
+        self.on_change()
+        self.after(0, self.delete)
+        self.create_line()
+    def poll(gauge=Gauge()): gauge.sense()
+    """))
+    == [6]
+}
+
+test "an inherited attribute's assignment can be reserved" {
+  source = "class A(library.Label):\n  def show(self): self.text = 1\nThread(target=A().show)"
+  expect violating_lines(source, "thread threading.Thread\nmain-only library.Label.text=") == [2]
+}
+
+test "a star import brings in names from the exhibit and from libraries" {
+  expect violating_lines(polled("from tkinter import *\ndef poll(): Label().config()")) == [2]
+  program = program_of([
+    ("app", "from tkinter import *\nfrom tools import *\nkeep(idle); len(idle); open()"),
+    ("tools", "def keep(job): pass\ndef idle(): pass\ndef open(): pass"),
+  ])
+
+  expect labels_in(program, each("tools.keep", "tools.open")) == "main"
+  expect labels_in(program, "tools.idle") == ""
+}
