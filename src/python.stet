@@ -3,6 +3,7 @@
 // The answer says how values move, and nothing else: each function is a list of simple steps on
 // numbered variables, in which order, conditions and arithmetic are left out.
 import ./calls { FunctionId, SiteId }
+import ./declarations { Selector }
 
 pub type Variable = Size
 pub type ClassId = Size
@@ -68,6 +69,13 @@ pub type Step =
   | load_library(to: Variable, name: Text)
   | get_attribute(to: Variable, attribute: Attribute)
   | set_attribute(attribute: Attribute, source: Variable)
+  | make_container(to: Variable, is_dict: Bool)
+  | add_entry(container: Variable, key: Selector?, key_source: Variable, source: Variable)
+  | copy_container(to: Variable, source: Variable)  // It does nothing if the source isn't one.
+  // Each of these three names the method that Python would call, such as __getitem__.
+  | get_item(to: Variable, method: Attribute, key: Selector?)
+  | set_item(method: Attribute, key: Selector?, key_source: Variable, source: Variable)
+  | iterate(to: Variable, method: Attribute, position: Selector?)
   | call(to: Variable, callee: Variable, arguments: Arguments, site: SiteId)
 
 pub data InvalidSource { path: Text, line: Int?, reason: Text }

@@ -12,7 +12,7 @@ part tracer/invocations
 part tracer/boundaries
 part tracer/classes
 part tracer/inheritance
-part tracer/standard
+part tracer/containers, tracer/standard
 
 type FrameId = Size
 type DeclarationId = Size
@@ -32,6 +32,9 @@ type Value =
   | super(above: ClassId, receiver: Object)
   | descriptor(Descriptor, function: Cell)
   | partial(target: Cell, arguments: Arguments, shift: Int)
+  | container(Container)
+  | container_method(Container, ContainerMethod)
+  | entry(key: Selector?, Cell)  // This is only found in a container's `:entries`.
   | module(Text)
   | standard(Standard)
   | library(Text)                   // Something in a library, by its dotted name.
@@ -46,6 +49,12 @@ type Location =
   | method(Value, Text)
   | constant(Value)
   | instances(ClassId)
+  | entries(Container)
+  | entry(Container, key: Selector?)
+  | keys(Container)
+  | items(Container)
+  | pairs_for(Container)
+  | iterator_for(Cell)
   | behind_pattern(Cell)
   | without_work(Cell)
   | discarded  // This is never read.
@@ -56,6 +65,13 @@ type Use =
   | copy_unless_work(Cell)
   | get(Access)
   | set(Access)
+  | get_item(Access, key: Selector?)
+  | set_item(Access, key: Selector?, key_cell: Cell)
+  | iterate(Access, position: Selector?)
+  | add_entry(key: Selector?, key_cell: Cell, cell: Cell)
+  | copy_container(to: Cell)
+  | fill_dict(Container, Caller, SiteId)
+  | entry(EntryUse)
   | call(Invocation)
   | bind(Lookup)
   | inherit(Lookup)
@@ -167,19 +183,35 @@ fn Tracer.take_step(edit self, frame: FrameId, caller: Caller, step: Step) {
     :load_library(to, name) => @cells.add(@variable(frame, to), @library(name))
     :get_attribute(to, attribute) => {
       cell = @behind_pattern(@variable(frame, to), attribute.spelling)
-      access = Access { caller, site: attribute.site, name: attribute.name, cell }
-      @cells.watch(@variable(frame, attribute.owner), :get(access))
+      @cells.watch(@variable(frame, attribute.owner), :get(Access.of(caller, attribute, cell)))
     }
     :set_attribute(attribute, source) => {
-      access = Access {
-        caller,
-        site: attribute.site,
-        name: attribute.name,
-        cell: @variable(frame, source),
-      }
-
+      access = Access.of(caller, attribute, @variable(frame, source))
       @assign_declared(@declaration_of_spelling("{attribute.spelling}="), access)
       @cells.watch(@variable(frame, attribute.owner), :set(access))
+    }
+    :make_container(to, is_dict) => _ = @new_container(@variable(frame, to), is_dict)
+    :add_entry(container, key, key_source, source) => {
+      use = Use.add_entry(key, @variable(frame, key_source), @variable(frame, source))
+      @cells.watch(@variable(frame, container), use)
+    }
+    :copy_container(to, source) =>
+      @cells.watch(@variable(frame, source), :copy_container(@variable(frame, to)))
+    :get_item(to, method, key) => {
+      access = Access.of(caller, method, @variable(frame, to))
+      @cells.watch(@variable(frame, method.owner), :get_item(access, key))
+    }
+    :set_item(method, key, key_source, source) => {
+      access = Access.of(caller, method, @variable(frame, source))
+      @assign_declared(@declaration_of_spelling(method.spelling), access)
+      @cells.watch(
+        @variable(frame, method.owner),
+        :set_item(access, key, @variable(frame, key_source)),
+      )
+    }
+    :iterate(to, method, position) => {
+      access = Access.of(caller, method, @variable(frame, to))
+      @cells.watch(@variable(frame, method.owner), :iterate(access, position))
     }
     :call(to, callee, passed, site) => {
       invocation = Invocation {
@@ -207,6 +239,18 @@ fn Tracer.apply(edit self, use: Use, value: Value) {
     _ if value is :declared(_, cell) => @cells.watch(cell, use)
     :get(access) => @get(value, access)
     :set(access) => @set(value, access)
+    :get_item(access, key) => @get_item(value, access, key)
+    :set_item(access, key, key_cell) => @set_item(value, access, key, key_cell)
+    :iterate(access, position) => @iterate(value, access, position)
+    :add_entry(key, key_cell, cell) => if value is :container(container) {
+      @add_entry(container, key, key_cell, cell)
+    }
+    :copy_container(to) => if value is :container(source) {
+      @merge(source, @new_container(to, source.is_dict))
+    }
+    :fill_dict(dict, caller, site) =>
+      @fill_dict(value, dict, Invocation { ..@from_nowhere(site), caller })
+    :entry(entry_use) => @use_entry(entry_use, value)
     :inherit(lookup) => @inherit(value, lookup)
     :make_super(class, to) => if value is :object(receiver) {
       @cells.add(to, :super(class, receiver))

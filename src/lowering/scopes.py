@@ -1,6 +1,7 @@
 """Says which variable a name means, by the scopes that symtable finds."""
 
 import ast
+import copy
 from collections import defaultdict, deque, namedtuple
 
 from stet import Namespace
@@ -72,6 +73,15 @@ class Scope:
         scope = Scope(self.program, table, f"{self.name}.{name}", self, owner)
         if self.is_class and parameters:
             scope.method = Method(self, scope.find(parameters[0]))
+        return scope
+
+    def enter_comprehension(self, node):
+        """Python's versions differ on whether one has a table, so its names come from the tree."""
+        scope = copy.copy(self)
+        scope.enclosing, scope.is_class, scope.globals = self, False, set()
+        parts = [part for loop in node.generators for part in ast.walk(loop.target)]
+        names = [part.id for part in parts if isinstance(part, ast.Name) and isinstance(part.ctx, ast.Store)]
+        scope.variables = {self.mangle(name): self.new_variable() for name in names}
         return scope
 
     def namespace(self):

@@ -3,7 +3,7 @@
 import ast
 import builtins
 
-from stet import Arguments, Attribute, Class, Function, FunctionKind, Parameter, Place, Purpose, Site, Step
+from stet import Arguments, Attribute, Class, Function, FunctionKind, Parameter, Place, Purpose, Selector, Site, Step
 
 from .program import NOTHING, numbered, prefixes
 from .scopes import Scope
@@ -21,6 +21,28 @@ def spell(node):
         case ast.Subscript():
             return f"{spell(node.value)}[]"
     return "(…)"
+
+
+def literal_key(node):
+    match node:
+        case ast.Constant(str() as text):
+            return Selector.keyword(text.encode(errors="backslashreplace").decode())
+    return None
+
+
+def literal_position(node):
+    match node:
+        case ast.Constant(int() as index) if index < 2**32:
+            return Selector.position(int(index))
+    return None
+
+
+def positions(elements):
+    """Pairs each element of a tuple with its position, which isn't known from the first * on."""
+    is_known = True
+    for at, element in enumerate(elements):
+        is_known = is_known and not isinstance(element, ast.Starred)
+        yield Selector.position(at) if is_known else None, element
 
 
 class ModuleReader(ast.NodeVisitor):
@@ -99,6 +121,11 @@ class ModuleReader(ast.NodeVisitor):
     def visit_Attribute(self, node):
         return self.compute(Step.get_attribute, self.attribute(node))
 
+    def special(self, owner, name, node):
+        """Returns a method, such as __iter__, that Python calls by itself on the value of `node`."""
+        spelling = f"{spell(node)}.{name}"
+        return Attribute(owner, name, spelling, self.site(node, f"{spelling}()"))
+
     def member(self, owner, name, spelling, node):
         """Reads an attribute that isn't written with a dot of its own."""
         return self.compute(Step.get_attribute, Attribute(owner, name, spelling, self.site(node, spelling)))
@@ -118,8 +145,18 @@ class ModuleReader(ast.NodeVisitor):
                 self.steps.append(Step.set_attribute(attribute, source))
                 if method and attribute.owner == method.receiver:
                     method.class_scope.own_names.add(attribute.name)
-            case _:
-                self.visit(target)
+            case ast.Subscript(slice=ast.Slice()):
+                self.visit(target.slice)
+                self.put(self.value(target.value), self.iterate(source, target), target.value)
+            case ast.Subscript(slice=key):
+                self.put(self.value(target.value), source, target.value, literal_key(key), self.value(key))
+            case ast.Tuple() | ast.List():
+                for position, element in positions(target.elts):
+                    self.store(element, self.iterate(source, target, position))
+            case ast.Starred():
+                rest = self.compute(Step.make_container, False)
+                self.steps.append(Step.add_entry(rest, None, NOTHING, source))
+                self.store(target.value, rest)
 
     def visit_Assign(self, node):
         source = self.value(node.value)
@@ -129,6 +166,20 @@ class ModuleReader(ast.NodeVisitor):
     def visit_AnnAssign(self, node):
         if node.value:
             self.store(node.target, self.value(node.value))
+
+    def visit_AugAssign(self, node):
+        # The target is only visited once, since it may have a call or a lambda in it.
+        match node.target:
+            case ast.Attribute():
+                attribute = self.attribute(node.target)
+                before = self.compute(Step.get_attribute, attribute)
+                self.steps.append(Step.set_attribute(attribute, self.join(before, self.value(node.value))))
+            case ast.Subscript(value=written, slice=key):
+                owner, key_source = self.value(written), self.value(key)
+                before = self.compute(Step.get_item, self.special(owner, "__getitem__", written), literal_key(key))
+                self.put(owner, self.join(before, self.value(node.value)), written, literal_key(key), key_source)
+            case _:
+                self.store(node.target, self.join(self.value(node.target), self.value(node.value)))
 
     def visit_NamedExpr(self, node):
         source = self.value(node.value)
@@ -141,6 +192,71 @@ class ModuleReader(ast.NodeVisitor):
 
     def visit_BoolOp(self, node):
         return self.any_of([self.value(operand) for operand in node.values])
+
+    # Containers and loops
+
+    def put(self, container, source, node, key=None, key_source=NOTHING):
+        self.steps.append(Step.set_item(self.special(container, "__setitem__", node), key, key_source, source))
+
+    def iterate(self, source, node, position=None):
+        return self.compute(Step.iterate, self.special(source, "__iter__", node), position)
+
+    def join(self, *sources):
+        return self.compute(Step.copy_container, self.any_of(sources))
+
+    def sequence(self, elements, is_tuple=False):
+        container = self.compute(Step.make_container, False)
+        for position, element in positions(elements):
+            source = self.value(element)
+            if source != NOTHING:
+                self.steps.append(Step.add_entry(container, position if is_tuple else None, NOTHING, source))
+        return container
+
+    def visit_List(self, node):
+        return self.sequence(node.elts, isinstance(node, ast.Tuple))
+
+    visit_Set = visit_Tuple = visit_List
+
+    def visit_Starred(self, node):
+        return self.iterate(self.value(node.value), node.value)
+
+    def visit_Dict(self, node):
+        container = self.compute(Step.make_container, True)
+        for key, value in zip(node.keys, node.values):
+            if key:
+                self.steps.append(Step.add_entry(container, literal_key(key), self.value(key), self.value(value)))
+            else:
+                self.steps.append(Step.copy_container(container, self.value(value)))
+        return container
+
+    def visit_BinOp(self, node):
+        return self.join(self.value(node.left), self.value(node.right))
+
+    def visit_Subscript(self, node):
+        owner = self.value(node.value)
+        self.visit(node.slice)
+        if isinstance(node.slice, ast.Slice):
+            return self.join(owner)
+        key = literal_key(node.slice) or literal_position(node.slice)
+        return self.compute(Step.get_item, self.special(owner, "__getitem__", node.value), key)
+
+    def visit_For(self, node):
+        self.store(node.target, self.iterate(self.value(node.iter), node.iter))
+        self.visit_all([*node.body, *node.orelse])
+
+    def visit_ListComp(self, node):
+        outer, inner = self.scope, self.scope.enter_comprehension(node)
+        for loop in node.generators:
+            item = self.iterate(self.value(loop.iter), loop.iter)
+            self.scope = inner  # The first iterable is evaluated outside.
+            self.store(loop.target, item)
+            self.visit_all(loop.ifs)
+        is_dict = isinstance(node, ast.DictComp)
+        result = self.visit(ast.Dict([node.key], [node.value])) if is_dict else self.sequence([node.elt])
+        self.scope = outer
+        return result
+
+    visit_SetComp = visit_DictComp = visit_GeneratorExp = visit_ListComp
 
     # Imports
 
@@ -241,10 +357,8 @@ class ModuleReader(ast.NodeVisitor):
         self.decorate_and_bind(node, self.compute(Step.define_class, scope.class_id))
 
     def call_method(self, owner, name, node):
-        """Makes a call that Python makes by itself on the value of `node`."""
-        spelling = f"{spell(node)}.{name}"
-        method = self.member(owner, name, spelling, node)
-        return self.compute(Step.call, method, Arguments([], []), self.site(node, f"{spelling}()"))
+        method = self.special(owner, name, node)
+        return self.compute(Step.call, self.compute(Step.get_attribute, method), Arguments([], []), method.site)
 
     def visit_With(self, node):
         for item in node.items:

@@ -4,6 +4,14 @@ part of tracer
 // `cell` gets the value that's read, or has the one that's assigned.
 type Access { caller: Caller, site: SiteId, name: Text, cell: Cell }
 
+fn Access.of(caller: Caller, attribute: python.Attribute, cell: Cell) -> Access {
+  Access { caller, site: attribute.site, name: attribute.name, cell }
+}
+
+fn Access.as_reading(self) -> Invocation {
+  Invocation { caller: @caller, site: @site, result: @cell }
+}
+
 // Only the names that matter are kept, or a loop such as `node = node.next` would make names
 // forever.
 fn Tracer.library(self, name: Str) -> Value {
@@ -33,6 +41,8 @@ fn Tracer.get(edit self, owner: Value, access: Access) {
     }
     :object(_) => @look_up(Lookup { owner, access })
     :super(class, receiver) => @look_up_above(class, Lookup { owner: :object(receiver), access })
+    :container(container) =>
+      @cells.add(access.cell, :container_method(container, container_method(access.name)))
     :descriptor(_, _) => {
       kind: Descriptor = if access.name == "setter" { :setter } else { :getter }
       @cells.add(access.cell, :standard(:describe(kind)))

@@ -17,14 +17,7 @@ fn Tracer.bind(edit self, member: Value, lookup: Lookup) {
     }
     _ if lookup.is_assignment => {}
     :descriptor(:getter, function) if is_instance => {
-      reading = Invocation {
-        caller: access.caller,
-        site: access.site,
-        receiver,
-        result: access.cell,
-      }
-
-      @cells.watch(function, :call(reading))
+      @cells.watch(function, :call(Invocation { ..access.as_reading(), receiver }))
     }
     :descriptor(:static_method, function) => @flow(function, access.cell)
     :descriptor(:class_method, function) =>

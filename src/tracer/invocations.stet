@@ -74,10 +74,12 @@ fn Tracer.call(edit self, callee: Value, invocation: Invocation) {
     :crossing(caller, site, work) =>
       @cells.watch(work, :call(Invocation { ..invocation, caller, site }))
     :partial(target, arguments, shift) => @call_partial(target, arguments, shift, invocation)
+    :container_method(container, method) => @call_container_method(container, method, invocation)
+    :container(work) => @cells.watch(@items(work), :call(invocation))  // As in post([a, b]).
     :standard(function) => @call_standard(function, invocation)
     :library(name) => @call_outside(name, invocation, :library_result(name))
     :library_result(_) | :unknown => @call_outside(none, invocation, :unknown)
-    :module(_) | :super(_, _) | :descriptor(_, _) => {}
+    :module(_) | :super(_, _) | :descriptor(_, _) | :entry(_, _) => {}
   }
 }
 

@@ -1,0 +1,181 @@
+// Lists, tuples, sets, dicts and queues.
+part of tracer
+
+// A container is known by the cell that it was first put in.
+type Container { origin: Cell, is_dict: Bool = false }
+
+// An entry's key is only kept if it's a tuple's position or a literal string. An entry with no key
+// may be found under any, and a search with no key finds every entry.
+fn keys_may_match(a: Selector?, b: Selector?) -> Bool { a is none or b is none or a == b }
+
+fn Tracer.new_container(edit self, origin: Cell, is_dict: Bool = false) -> Container {
+  container = Container { origin, is_dict }
+  @cells.add(origin, :container(container))
+  container
+}
+
+// Returns the cell for what's stored under a key.
+fn Tracer.entry(edit self, container: Container, key: Selector? = none) -> Cell {
+  cell = @cells.at(:entry(container, key))
+  @cells.add(@cells.at(:entries(container)), :entry(key, cell))
+  cell
+}
+
+fn Tracer.keys(edit self, container: Container) -> Cell { @cells.at(:keys(container)) }
+
+fn Tracer.add_entry(edit self, container: Container, key: Selector?, key_cell: Cell, cell: Cell) {
+  @flow(key_cell, @keys(container))
+  @flow(cell, @entry(container, key))
+}
+
+// What to do with each entry of a container.
+type EntryUse = read(key: Selector?, to: Cell) | copy_into(Container)
+
+fn Tracer.each_entry(edit self, container: Container, use: EntryUse) {
+  @cells.watch(@cells.at(:entries(container)), :entry(use))
+}
+
+fn Tracer.items(edit self, container: Container) -> Cell {
+  items = @cells.at(:items(container))
+  @each_entry(container, :read(none, items))
+  items
+}
+
+fn Tracer.use_entry(edit self, use: EntryUse, entry: Value) {
+  :entry(key, cell) = entry else panic("a container's entries are all entries")
+  match use {
+    :read(wanted, to) => if keys_may_match(key, wanted) { @flow(cell, to) }
+    // Joining and slicing move a tuple's items.
+    :copy_into(other) =>
+      @flow(cell, @entry(other, if key is some(:keyword(_)) { key } else { none }))
+  }
+}
+
+fn Tracer.merge(edit self, source: Container, into: Container) {
+  @each_entry(source, :copy_into(into))
+  @flow(@keys(source), @keys(into))
+}
+
+fn Tracer.get_item(edit self, owner: Value, access: Access, key: Selector?) {
+  match owner {
+    :container(container) => @each_entry(container, :read(key, access.cell))
+    :object(Object { site: none, .. }) => @cells.add(access.cell, owner)  // As in Sensor[float].
+    :object(_) => @call_method(owner, "__getitem__", access.as_reading())
+    :library(_) | :library_result(_) | :unknown => @cells.add(access.cell, :unknown)
+    else => {}
+  }
+}
+
+fn Tracer.set_item(edit self, owner: Value, access: Access, key: Selector?, key_cell: Cell) {
+  if owner is :container(container) {
+    @add_entry(container, key, key_cell, access.cell)
+  } else {
+    arguments = Arguments { positional: [key_cell, access.cell] }
+    @call_method(owner, "__setitem__", Invocation { ..@as_invocation(access), arguments })
+  }
+}
+
+// Finds what a loop over `owner` gets, or just the item that's unpacked at a position.
+fn Tracer.iterate(edit self, owner: Value, access: Access, position: Selector?) {
+  match owner {
+    :container(container) if container.is_dict => @flow(@keys(container), access.cell)
+    :object(Object { site: some(_), .. }) => {
+      iterator = @cells.at(:iterator_for(access.cell))
+      @call_method(owner, "__iter__", Invocation { ..access.as_reading(), result: iterator })
+      @call_method(owner, "__next__", access.as_reading())
+      @cells.watch(iterator, :iterate(access, position))
+    }
+    else => @get_item(owner, access, position)
+  }
+}
+
+// Loops over one of a call's arguments, and puts the items in `to`.
+fn Tracer.drain(
+  edit self,
+  argument: Cell,
+  invocation: Invocation,
+  to: Cell,
+  position: Selector? = none,
+) {
+  access = Access { caller: invocation.caller, site: invocation.site, name: "__iter__", cell: to }
+  @cells.watch(argument, :iterate(access, position))
+}
+
+// Makes `result` a list of tuples, and returns the one that stands for them all.
+fn Tracer.list_of_tuples(edit self, result: Cell) -> Container {
+  @new_container(@entry(@new_container(result)))
+}
+
+type ContainerMethod =
+  | add
+  | extend
+  | fetch
+  | set_default
+  | duplicate
+  | keys
+  | values
+  | items
+  | other
+
+table container_method(name: Str) -> ContainerMethod {
+  "append" or "appendleft" or "add" or "insert" or "put" or "put_nowait" => :add
+  "extend" or "extendleft" or "update" => :extend
+  "get" or "get_nowait" or "pop" or "popleft" => :fetch
+  "setdefault"                         => :set_default
+  "copy"                               => :duplicate
+  "keys"                               => :keys
+  "values"                             => :values
+  "items"                              => :items
+  _                                    => :other
+}
+
+fn Tracer.call_container_method(
+  edit self,
+  container: Container,
+  method: ContainerMethod,
+  invocation: Invocation,
+) {
+  (result, passed) = (invocation.result, @passed(invocation))
+
+  // If it's declared, as a queue's `put` may be, the work doesn't go to whoever empties it too.
+  if @cross_boundary(none, invocation) is not none { return }
+  match method {
+    :add => for (_, cell) in passed { @flow(cell, @entry(container)) }
+    :extend => @fill(container, invocation)
+    :fetch | :set_default => {
+      @flow(@items(container), result)
+      fallback = invocation.argument(1) else return
+      @flow(fallback, if method is :set_default { @entry(container) } else { result })
+    }
+    :duplicate => @merge(container, @new_container(result, container.is_dict))
+    :keys => @flow(@keys(container), @entry(@new_container(result)))
+    :values => @flow(@items(container), @entry(@new_container(result)))
+    :items => {
+      pair = @list_of_tuples(result)
+      @flow(@keys(container), @entry(pair, :position(0)))
+      @flow(@items(container), @entry(pair, :position(1)))
+    }
+    :other => {}
+  }
+}
+
+// Adds the items of a call's arguments to a container, as list() and dict() do.
+fn Tracer.fill(edit self, container: Container, invocation: Invocation) {
+  for (selector, cell) in @passed(invocation) {
+    match selector {
+      :keyword(_) => if container.is_dict { @flow(cell, @entry(container, selector)) }
+      :position(_) if container.is_dict =>
+        @cells.watch(cell, :fill_dict(container, invocation.caller, invocation.site))
+      :position(_) => @drain(cell, invocation, @entry(container))
+    }
+  }
+}
+
+// A dict is filled from another dict, or from pairs.
+fn Tracer.fill_dict(edit self, source: Value, dict: Container, invocation: Invocation) {
+  if source is :container(other) and other.is_dict { return @merge(other, dict) }
+  pairs = @cells.at(:pairs_for(dict))
+  @drain(@constant(source), invocation, pairs)
+  @drain(pairs, invocation, @keys(dict), :position(0))
+  @drain(pairs, invocation, @entry(dict), :position(1))
+}

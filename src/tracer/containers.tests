@@ -1,0 +1,45 @@
+import ../sample_code { labels_of_work, polled, violating_lines }
+
+// The main thread runs `setup`, and a background thread runs `use`.
+fn labels_after(setup: Str, use: Str) -> Text {
+  labels_of_work(polled("{setup}\ndef poll():\n  {use}"))
+}
+
+test "a stored callback runs on the thread that takes it out" {
+  (setup, use) = each(
+    ("jobs = [work]", "for job in jobs[:]: job()"),
+    ("jobs = []; jobs.append(work)", "jobs.copy().pop()()"),
+    ("jobs = []; jobs.extend([*(work,)])", "[job() for job in jobs]"),
+    ("jobs = (1,); jobs += (work,)", "jobs[1]()"),
+    ("_, *jobs = 1, work", "jobs[0]()"),
+    (`jobs = {**{"hot": work}}`, `jobs["hot"]()`),
+    (`jobs = {}; jobs[library.name] = work`, `jobs["hot"]()`),
+    (`jobs = {}; jobs.update(hot=work)`, "for job in jobs.values(): job()"),
+    (`jobs = {}; jobs.update([("hot", work)])`, "jobs.get(1)()"),
+    (`jobs = {job: 1 for job in [work]}`, "for job, _ in jobs.items(): job()"),
+    (`jobs = {}; jobs.setdefault("hot", []).append(work)`, `for job in jobs["hot"]: job()`),
+    ("class Jobs:\n  def __getitem__(self, key): return work", "Jobs()[1]()"),
+    ("class Jobs:\n  def __next__(self): return work", "for job in Jobs(): job()"),
+  )
+
+  expect labels_after(setup, use) == "poll"
+}
+
+test "what's stored beside a callback isn't taken for it" {
+  (setup, use) = each(
+    ("first, second = print, work", "first()"),
+    (`jobs = {"hot": work, "cold": print}`, `jobs["cold"]()`),
+    (`jobs = {"hot": work}`, "for name, _ in jobs.items(): library.log(name)"),
+    ("[job for job in [work]]; job = print", "job()"),
+  )
+
+  expect labels_after(setup, use) == ""
+}
+
+test "a list of work can be handed off" {
+  expect labels_after("def post(jobs): jobs[0]()", "post([work])") == "main"
+}
+
+test "assigning a widget's item is one of its operations" {
+  expect violating_lines(polled(`def poll(): tkinter.Label()["text"] += "!"`)) == [1]
+}
