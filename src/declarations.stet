@@ -72,8 +72,14 @@ fn parse_selector(word: Str) -> Selector? {
   :position(try Size.of(position - 1))
 }
 
-pub fn Declaration.selects(self, argument: Selector) -> Bool {
-  @work.is_empty() or @work.has(argument)
+// Whether a keyword holds the work's own arguments, as in Thread(target=poll, args=(port,)).
+pub fn is_for_arguments(keyword: Str) -> Bool { keyword is "args" | "kwargs" }
+
+// Whether an argument may hold the work. One whose place isn't known always may.
+pub fn Declaration.selects(self, argument: Selector?) -> Bool {
+  selector = argument else return true
+  if not @work.is_empty() { return @work.has(selector) }
+  not (selector is :keyword(keyword) and is_for_arguments(keyword))
 }
 
 // Whether the pattern begins with `*.`, and so fits the end of a name whatever comes before.

@@ -48,6 +48,8 @@ pub data Function {
   site: SiteId,
   kind: FunctionKind,
   parameters: List<Parameter>,
+  more_positional: Variable?,  // *args
+  more_named: Variable?,       // **kwargs
   returned: Variable,
   steps: List<Step>,
 }
@@ -55,7 +57,12 @@ pub data Function {
 // A keyword-only parameter has no position.
 pub data Parameter { name: Text, position: Size?, variable: Variable }
 
-pub data Arguments { positional: List<Variable>, named: List<(Text, Variable)> }
+// `spread` has what's passed with * or **.
+pub data Arguments {
+  positional: List<Variable>,
+  named: List<(Text, Variable)>,
+  spread: List<Variable>,
+}
 
 // `spelling` is the dotted name as it's written, such as self.label.config.
 pub data Attribute { owner: Variable, name: Text, spelling: Text, site: SiteId }

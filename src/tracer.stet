@@ -9,7 +9,7 @@ import ./python { ClassId, Program, Step, Variable }
 
 part tracer/attributes
 part tracer/invocations
-part tracer/boundaries
+part tracer/arguments, tracer/boundaries
 part tracer/classes
 part tracer/inheritance
 part tracer/containers, tracer/standard
@@ -72,6 +72,7 @@ type Use =
   | copy_container(to: Cell)
   | fill_dict(Container, Caller, SiteId)
   | entry(EntryUse)
+  | spread(Recipient, shift: Int)
   | call(Invocation)
   | bind(Lookup)
   | inherit(Lookup)
@@ -251,6 +252,9 @@ fn Tracer.apply(edit self, use: Use, value: Value) {
     :fill_dict(dict, caller, site) =>
       @fill_dict(value, dict, Invocation { ..@from_nowhere(site), caller })
     :entry(entry_use) => @use_entry(entry_use, value)
+    :spread(recipient, shift) => if value is :container(container) {
+      @each_entry(container, :deliver(recipient, shift))
+    }
     :inherit(lookup) => @inherit(value, lookup)
     :make_super(class, to) => if value is :object(receiver) {
       @cells.add(to, :super(class, receiver))

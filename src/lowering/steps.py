@@ -59,7 +59,8 @@ class ModuleReader(ast.NodeVisitor):
         self.visit(tree)
         self.program.modules[name] = self.scope.namespace()
         site = numbered(self.program.sites, Site(Place(self.file.path, 1, 1), name, Purpose.compute))
-        self.program.functions.append(Function(name, site, FunctionKind.top_level, [], self.returned, self.steps))
+        top_level = Function(name, site, FunctionKind.top_level, [], None, None, self.returned, self.steps)
+        self.program.functions.append(top_level)
 
     # Writing steps
 
@@ -305,8 +306,9 @@ class ModuleReader(ast.NodeVisitor):
 
         placed = [*enumerate(positional), *((None, parameter) for parameter in args.kwonlyargs)]
         parameters = [Parameter(each.arg, position, self.scope.find(each.arg)) for position, each in placed]
+        more = [each and self.scope.find(each.arg) for each in (args.vararg, args.kwarg)]
         self.program.functions[number] = Function(
-            self.scope.name, self.site(node, name), kind, parameters, self.returned, self.steps
+            self.scope.name, self.site(node, name), kind, parameters, *more, self.returned, self.steps
         )
         self.scope, self.steps, self.returned = outer
         return self.compute(Step.define, number)
@@ -316,7 +318,7 @@ class ModuleReader(ast.NodeVisitor):
             is_made = isinstance(written, ast.Call)
             decorator = self.visit_Call(written, Purpose.make_decorator) if is_made else self.value(written)
             site = self.site(written, f"@{spell(written)}", Purpose.decorate)
-            defined = self.compute(Step.call, decorator, Arguments([defined], []), site)
+            defined = self.compute(Step.call, decorator, Arguments([defined], [], []), site)
         self.bind(node.name, defined)
 
     def visit_FunctionDef(self, node):
@@ -333,14 +335,26 @@ class ModuleReader(ast.NodeVisitor):
     def visit_Return(self, node):
         self.assign(self.returned, self.value(node.value))
 
+    def arguments(self, call):
+        plain = [argument for position, argument in positions(call.args) if position]
+        positional = [self.value(argument) for argument in plain]
+        match call.args[len(plain) :]:
+            case []:
+                spread = []
+            case [starred]:
+                spread = [self.value(starred.value)]
+            case several:
+                spread = [self.sequence(several)]
+        keywords = [(keyword.arg, self.value(keyword.value)) for keyword in call.keywords]
+        spread += [source for name, source in keywords if not name]
+        return Arguments(positional, [(name, source) for name, source in keywords if name], spread)
+
     def visit_Call(self, node, purpose=Purpose.compute):
         match node.func:
             case ast.Name("super") if method := self.scope.method:
                 return self.compute(Step.load_super, method.class_scope.class_id, method.receiver)
         callee = self.value(node.func)
-        positional = [self.value(argument) for argument in node.args]
-        named = [(keyword.arg, self.value(keyword.value)) for keyword in node.keywords if keyword.arg]
-        return self.compute(Step.call, callee, Arguments(positional, named), self.site(node.func, spell(node), purpose))
+        return self.compute(Step.call, callee, self.arguments(node), self.site(node.func, spell(node), purpose))
 
     # Classes
 
@@ -358,7 +372,7 @@ class ModuleReader(ast.NodeVisitor):
 
     def call_method(self, owner, name, node):
         method = self.special(owner, name, node)
-        return self.compute(Step.call, self.compute(Step.get_attribute, method), Arguments([], []), method.site)
+        return self.compute(Step.call, self.compute(Step.get_attribute, method), Arguments([], [], []), method.site)
 
     def visit_With(self, node):
         for item in node.items:

@@ -64,10 +64,7 @@ fn Tracer.cross_boundary(edit self, name: Str?, invocation: Invocation) -> Decla
     @run_work(runner, invocation, :position(0), function)
   }
 
-  for (selector, cell) in @passed(invocation) {
-    if @declarations[id].selects(selector) { @run_work(runner, invocation, selector, cell) }
-  }
-
+  @deliver_all(invocation, :work(runner, invocation, id))
   id
 }
 
@@ -89,21 +86,34 @@ fn Tracer.call_outside(edit self, name: Str?, invocation: Invocation, returned: 
   if returned is some(value) { @cells.add(invocation.result, value) }
   if is_handed_on { return }
 
-  for (selector, cell) in @passed(invocation) {
-    @run_work(invocation.caller, invocation, selector, cell)
-  }
+  @deliver_all(invocation, :work(invocation.caller, invocation, none))
 }
 
-// Has `runner` call one argument of a call with the arguments after it, as `after(0, show, 5)`
-// does.
-fn Tracer.run_work(edit self, runner: Caller, carrier: Invocation, selector: Selector, work: Cell) {
-  var run = Invocation { caller: runner, site: carrier.site, result: @cells.at(:discarded) }
-  if selector is :position(position) {
-    run.arguments = carrier.arguments
-    run.shift = carrier.shift - position - 1
+// Has `runner` call one argument of `carrier` with the arguments after it, as `after(0, show, 5)`
+// does, or with those in `args` and `kwargs`, as a Thread does.
+fn Tracer.run_work(
+  edit self,
+  runner: Caller,
+  carrier: Invocation,
+  selector: Selector?,
+  work: Cell,
+) {
+  run = Invocation { ..@from_nowhere(carrier.site), caller: runner }
+  var packed = carrier.arguments.named
+    .filter(((name, _)) => declarations.is_for_arguments(name))
+    .map(((_, cell)) => cell)
+  if selector is some(:position(position)) {
+    @cells.watch(work, :call(Invocation {
+      ..run,
+      arguments: carrier.arguments,
+      shift: carrier.shift - position - 1,
+    }))
+
+    // Timer(1, show, [5]) packs them too, and can't be told from submit(show, [5]).
+    if runner is :new_thread and carrier.argument(position + 1) is some(next) { packed.push(next) }
   }
 
-  @cells.watch(work, :call(run))
+  @cells.watch(work, :call(Invocation { ..run, arguments: Arguments { spread: packed } }))
 }
 
 // A declared function's own body doesn't get the work, so however it's written, the work only runs

@@ -29,7 +29,10 @@ fn Tracer.add_entry(edit self, container: Container, key: Selector?, key_cell: C
 }
 
 // What to do with each entry of a container.
-type EntryUse = read(key: Selector?, to: Cell) | copy_into(Container)
+type EntryUse =
+  | read(key: Selector?, to: Cell)
+  | copy_into(Container)
+  | deliver(Recipient, shift: Int)
 
 fn Tracer.each_entry(edit self, container: Container, use: EntryUse) {
   @cells.watch(@cells.at(:entries(container)), :entry(use))
@@ -45,6 +48,7 @@ fn Tracer.use_entry(edit self, use: EntryUse, entry: Value) {
   :entry(key, cell) = entry else panic("a container's entries are all entries")
   match use {
     :read(wanted, to) => if keys_may_match(key, wanted) { @flow(cell, to) }
+    :deliver(recipient, shift) => @deliver_entry(recipient, shift, key, cell)
     // Joining and slicing move a tuple's items.
     :copy_into(other) =>
       @flow(cell, @entry(other, if key is some(:keyword(_)) { key } else { none }))
@@ -135,12 +139,12 @@ fn Tracer.call_container_method(
   method: ContainerMethod,
   invocation: Invocation,
 ) {
-  (result, passed) = (invocation.result, @passed(invocation))
+  result = invocation.result
 
   // If it's declared, as a queue's `put` may be, the work doesn't go to whoever empties it too.
   if @cross_boundary(none, invocation) is not none { return }
   match method {
-    :add => for (_, cell) in passed { @flow(cell, @entry(container)) }
+    :add => for (_, cell) in invocation.passed() { @flow(cell, @entry(container)) }
     :extend => @fill(container, invocation)
     :fetch | :set_default => {
       @flow(@items(container), result)
@@ -161,7 +165,7 @@ fn Tracer.call_container_method(
 
 // Adds the items of a call's arguments to a container, as list() and dict() do.
 fn Tracer.fill(edit self, container: Container, invocation: Invocation) {
-  for (selector, cell) in @passed(invocation) {
+  for (selector, cell) in invocation.passed() {
     match selector {
       :keyword(_) => if container.is_dict { @flow(cell, @entry(container, selector)) }
       :position(_) if container.is_dict =>

@@ -1,9 +1,7 @@
-// Calling a value, and passing arguments to parameters.
+// Calling a value.
 part of tracer
 
 type Caller = code(Node) | new_thread | nobody
-
-type Arguments { positional: List<Cell> = [], named: List<(Text, Cell)> = [] }
 
 type Invocation {
   caller: Caller,
@@ -15,31 +13,6 @@ type Invocation {
   result: Cell,
   // The declaration that fits the way that the callee was written, if any does.
   declaration: DeclarationId? = none,
-}
-
-fn Invocation.argument(self, position: Size) -> Cell? {
-  @arguments.positional.get(position - @shift)
-}
-
-fn Tracer.arguments(edit self, frame: FrameId, passed: python.Arguments) -> Arguments {
-  Arguments {
-    positional: passed.positional.map(variable => @variable(frame, variable)),
-    named: passed.named.map(((name, variable)) => (copy name, @variable(frame, variable))),
-  }
-}
-
-// Returns the arguments as the callee sees them.
-fn Tracer.passed(edit self, invocation: Invocation) -> List<(Selector, Cell)> {
-  var passed = List<(Selector, Cell)>()
-  for index, cell in invocation.arguments.positional {
-    if Size.of(index + invocation.shift) is some(position) {
-      passed.push((:position(position), cell))
-    }
-  }
-
-  for (name, cell) in invocation.arguments.named { passed.push((:keyword(name), cell)) }
-
-  passed
 }
 
 fn Tracer.link(edit self, caller: Caller, site: SiteId, to: Node) {
@@ -91,35 +64,10 @@ fn Tracer.call_function(edit self, closure: Closure, invocation: Invocation) {
   site: SiteId? = if takes_callback { invocation.site } else { none }
   frame = @enter(Frame { closure, receiver: invocation.receiver, site })
   if invocation.receiver is some(receiver) {
-    @pass(frame, function, :position(0), @constant(:object(receiver)))
+    @pass(frame, :position(0), @constant(:object(receiver)))
   }
 
-  handed_on = @cross_boundary(function.name, invocation)
-  for (selector, cell) in @passed(invocation) {
-    is_handed_on = handed_on is some(id) and @declarations[id].selects(selector)
-    parameter: Selector = match selector {
-      :position(position) if invocation.receiver is not none => :position(position + 1)
-      else => selector
-    }
-
-    @pass(frame, function, parameter, if is_handed_on { @without_work(cell) } else { cell })
-  }
-
+  @deliver_all(invocation, :parameters(frame, @cross_boundary(function.name, invocation)))
   @link(invocation.caller, invocation.site, :body(closure.function, frame))
   @flow(@variable(frame, function.returned), invocation.result)
-}
-
-fn Tracer.pass(
-  edit self,
-  frame: FrameId,
-  function: python.Function,
-  selector: Selector,
-  cell: Cell,
-) {
-  receiver = function.parameters.first_where(parameter => match selector {
-    :position(position) => parameter.position == position
-    :keyword(name) => parameter.name == name
-  })
-
-  if receiver is some(parameter) { @flow(cell, @variable(frame, parameter.variable)) }
 }

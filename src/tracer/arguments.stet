@@ -1,0 +1,104 @@
+// Passing a call's arguments on, including those that are spread with * or **.
+part of tracer
+
+type Arguments {
+  positional: List<Cell> = [],
+  named: List<(Text, Cell)> = [],
+  // The containers in these are spread. The items of a sequence come after `positional`.
+  spread: List<Cell> = [],
+}
+
+type Recipient =
+  | parameters(FrameId, handed_on: DeclarationId?)
+  | work(runner: Caller, carrier: Invocation, declared: DeclarationId?)
+
+fn Tracer.arguments(edit self, frame: FrameId, passed: python.Arguments) -> Arguments {
+  Arguments {
+    positional: passed.positional.map(variable => @variable(frame, variable)),
+    named: passed.named.map(((name, variable)) => (copy name, @variable(frame, variable))),
+    spread: passed.spread.map(variable => @variable(frame, variable)),
+  }
+}
+
+fn Invocation.argument(self, position: Size) -> Cell? {
+  @arguments.positional.get(position - @shift)
+}
+
+// Returns the arguments that aren't spread, as the callee sees them.
+fn Invocation.passed(self) -> List<(Selector, Cell)> {
+  var passed = List<(Selector, Cell)>()
+  for index, cell in @arguments.positional {
+    if Size.of(index + @shift) is some(position) { passed.push((:position(position), cell)) }
+  }
+
+  for (name, cell) in @arguments.named { passed.push((:keyword(name), cell)) }
+
+  passed
+}
+
+fn Tracer.deliver_all(edit self, invocation: Invocation, recipient: Recipient) {
+  for (selector, cell) in invocation.passed() { @deliver(recipient, selector, cell) }
+
+  use = Use.spread(recipient, invocation.arguments.positional.size + invocation.shift)
+  for cell in invocation.arguments.spread { @cells.watch(cell, use) }
+}
+
+fn Tracer.deliver_entry(edit self, recipient: Recipient, shift: Int, key: Selector?, cell: Cell) {
+  some(:position(index)) = key else return @deliver(recipient, key, cell)
+  if Size.of(index + shift) is some(position) { @deliver(recipient, :position(position), cell) }
+}
+
+// An argument has no selector if it was spread from an entry with no key. It may then be any of
+// them.
+fn Tracer.deliver(edit self, recipient: Recipient, selector: Selector?, cell: Cell) {
+  match recipient {
+    :parameters(frame, handed_on) => {
+      is_handed_on = handed_on is some(id) and @declarations[id].selects(selector)
+      has_receiver = @frames.items[frame].receiver is not none
+      parameter: Selector? = match selector {
+        some(:position(position)) if has_receiver => :position(position + 1)
+        else => selector
+      }
+
+      @pass(frame, parameter, if is_handed_on { @without_work(cell) } else { cell })
+    }
+    :work(runner, carrier, declared) => {
+      if declared is some(id) and not @declarations[id].selects(selector) { return }
+      @run_work(runner, carrier, selector, cell)
+    }
+  }
+}
+
+fn Tracer.pass(edit self, frame: FrameId, selector: Selector?, cell: Cell) {
+  (program, has_receiver) = (@program, @frames.items[frame].receiver is not none)
+  function = program.functions[@frames.items[frame].closure.function]
+  var is_taken = false
+  for parameter in function.parameters {
+    fits = match selector {
+      some(:position(position)) => parameter.position == position
+      some(:keyword(name)) => parameter.name == name
+      none => not (has_receiver and parameter.position == 0)
+    }
+
+    if not fits { continue }
+    @flow(cell, @variable(frame, parameter.variable))
+    is_taken = selector is not none
+  }
+
+  if is_taken { return }
+  if function.more_named is some(variable) and selector is not some(:position(_)) {
+    @flow(cell, @entry(@new_container(@variable(frame, variable), is_dict: true), selector))
+  }
+
+  if function.more_positional is some(variable) and selector is not some(:keyword(_)) {
+    // Without the bound, `def f(*more): f(1, *more)` would make positions forever.
+    key: Selector? = match selector {
+      some(:position(position)) if position <= @survey.most_arguments => {
+        :position(position - function.parameters.count(parameter => parameter.position is not none))
+      }
+      else => none
+    }
+
+    @flow(cell, @entry(@new_container(@variable(frame, variable)), key))
+  }
+}
