@@ -349,10 +349,22 @@ class ModuleReader(ast.NodeVisitor):
         spread += [source for name, source in keywords if not name]
         return Arguments(positional, [(name, source) for name, source in keywords if name], spread)
 
+    def reflect(self, function, attribute, last_argument):
+        """Does getattr or setattr, for a name that's written out."""
+        if function == "getattr":
+            return self.any_of([self.compute(Step.get_attribute, attribute), last_argument])
+        self.steps.append(Step.set_attribute(attribute, last_argument))
+        return NOTHING
+
     def visit_Call(self, node, purpose=Purpose.compute):
-        match node.func:
-            case ast.Name("super") if method := self.scope.method:
+        match node:
+            case ast.Call(ast.Name("super")) if method := self.scope.method:
                 return self.compute(Step.load_super, method.class_scope.class_id, method.receiver)
+            case ast.Call(ast.Name("getattr" | "setattr" as name), [owner, ast.Constant(str() as text), *rest]):
+                if text.isidentifier() and not self.scope.find(name):
+                    spelling = f"{spell(owner)}.{text}"
+                    attribute = Attribute(self.value(owner), text, spelling, self.site(node, spelling))
+                    return self.reflect(name, attribute, self.any_of([self.value(each) for each in rest]))
         callee = self.value(node.func)
         return self.compute(Step.call, callee, self.arguments(node), self.site(node.func, spell(node), purpose))
 

@@ -123,14 +123,14 @@ type ContainerMethod =
 
 table container_method(name: Str) -> ContainerMethod {
   "append" or "appendleft" or "add" or "insert" or "put" or "put_nowait" => :add
-  "extend" or "extendleft" or "update" => :extend
-  "get" or "get_nowait" or "pop" or "popleft" => :fetch
-  "setdefault"                         => :set_default
-  "copy"                               => :duplicate
-  "keys"                               => :keys
-  "values"                             => :values
-  "items"                              => :items
-  _                                    => :other
+  "extend" or "extendleft" or "update" or "sort" => :extend
+  "get" or "get_nowait" or "pop" or "popleft" or "__getitem__" => :fetch
+  "setdefault" or "__setitem__" => :set_default
+  "copy"                        => :duplicate
+  "keys"                        => :keys
+  "values" or "__iter__"        => :values
+  "items"                       => :items
+  _                             => :other
 }
 
 fn Tracer.call_container_method(
@@ -167,7 +167,10 @@ fn Tracer.call_container_method(
 fn Tracer.fill(edit self, container: Container, invocation: Invocation) {
   for (selector, cell) in invocation.passed() {
     match selector {
-      :keyword(_) => if container.is_dict { @flow(cell, @entry(container, selector)) }
+      :keyword(_) if container.is_dict => @flow(cell, @entry(container, selector))
+      :keyword(name) => if name == "key" {
+        @call_back(cell, invocation, [@items(container)], @cells.at(:discarded))
+      }
       :position(_) if container.is_dict =>
         @cells.watch(cell, :fill_dict(container, invocation.caller, invocation.site))
       :position(_) => @drain(cell, invocation, @entry(container))

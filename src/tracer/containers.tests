@@ -43,3 +43,24 @@ test "a list of work can be handed off" {
 test "assigning a widget's item is one of its operations" {
   expect violating_lines(polled(`def poll(): tkinter.Label()["text"] += "!"`)) == [1]
 }
+
+test "the standard library's containers and loops are followed" {
+  (setup, use) = each(
+    ("import queue; jobs = queue.Queue(); jobs.put((1, work))", "jobs.get()[1]()"),
+    ("from collections import *; jobs = defaultdict(list); jobs[1].append(work)", "jobs[1][0]()"),
+    ("jobs = dict(zip([1], [work]))", "next(iter(jobs.values()))()"),
+    ("jobs = list(reversed([work]))", "for _, job in enumerate(jobs): job()"),
+    ("jobs = filter(None, [work])", "list(map(lambda job: job(), jobs))"),
+    ("jobs = [work]", "jobs.sort(key=lambda job: job())"),
+    ("class Event(list): pass\njobs = Event(); jobs.append(work)", "for job in jobs: job()"),
+    ("setattr(library.state, 'job', work)", "getattr(library.state, 'job', None)()"),
+  )
+
+  expect labels_after(setup, use) == "poll"
+}
+
+test "a queue can be declared as a handoff" {
+  source = polled("import queue; jobs = queue.Queue()\ndef poll(): jobs.put(work); jobs.get()()")
+  handoff = each("queue.Queue.put", "*.put")
+  expect labels_of_work(source, "thread threading.Thread\nhandoff {handoff}") == "main"
+}

@@ -52,6 +52,9 @@ fn Tracer.inherit_from_library(edit self, holder: Value, lookup: Lookup) {
     :library(_) | :unknown if lookup.is_assignment => @set_declared(holder, lookup.access)
     :library(_) | :unknown =>
       @cells.add(lookup.access.cell, @library_attribute(holder, lookup.access.name))
+    :standard(:collect | :dict) if not lookup.is_assignment => {
+      @get(:container(Container { origin: @constant(lookup.owner) }), lookup.access)
+    }
     :declared(_, _) if lookup.access.name == "__init__" => @cells.add(lookup.access.cell, holder)
     :declared(_, behind) => @cells.watch(behind, :inherit_from_library(lookup))
     else => @watch_bases(holder, :inherit_from_library(lookup))

@@ -5,34 +5,100 @@ type Standard =
   | partial
   | describe(Descriptor)
   | property
+  | collect  // It makes a container of its arguments' items.
+  | dict
+  | default_dict
+  | pick  // It returns one of its argument's items.
+  | enumerate
+  | zip
+  | map
+  | filter
   | opaque  // It returns a library's object, and doesn't call its arguments.
   | inert   // It returns nothing of interest, and doesn't call its arguments.
 
 table standard_named(name: Str) -> Standard? {
-  "functools.partial"     => :partial
+  "functools.partial"       => :partial
   "functools.wraps" or "functools.update_wrapper" or "builtins.open" => :opaque
-  "builtins.staticmethod" => :describe(:static_method)
-  "builtins.classmethod"  => :describe(:class_method)
+  "builtins.staticmethod"   => :describe(:static_method)
+  "builtins.classmethod"    => :describe(:class_method)
   "builtins.property" or "functools.cached_property" => :property
-  _                       => if name.starts_with("builtins.") { :inert } else { none }
+  "builtins.list" or "builtins.tuple" or "builtins.set" or "builtins.frozenset" => :collect
+  "builtins.sorted" or "builtins.reversed" or "builtins.iter" => :collect
+  "builtins.sum" or "builtins.any" or "builtins.all" => :collect
+  "queue.Queue" or "queue.SimpleQueue" or "asyncio.Queue" => :collect
+  "queue.LifoQueue" or "queue.PriorityQueue" or "collections.deque" => :collect
+  "itertools.chain" or "itertools.cycle" or "weakref.WeakSet" => :collect
+  "builtins.dict" or "collections.OrderedDict" => :dict
+  "collections.defaultdict" => :default_dict
+  "builtins.next" or "builtins.min" or "builtins.max" or "random.choice" => :pick
+  "builtins.enumerate"      => :enumerate
+  "builtins.zip"            => :zip
+  "builtins.map"            => :map
+  "builtins.filter"         => :filter
+  _                         => if name.starts_with("builtins.") { :inert } else { none }
 }
 
-const standard_modules: List<Text> = ["functools"]
+const standard_modules: List<Text> = [
+  "asyncio", "collections", "functools", "itertools", "queue", "random", "weakref",
+]
 
 fn Tracer.call_standard(edit self, function: Standard, invocation: Invocation) {
+  result = invocation.result
   match function {
     :partial => {
       target = invocation.argument(0) else return
-      @cells.add(invocation.result, :partial(target, invocation.arguments, invocation.shift - 1))
+      @cells.add(result, :partial(target, invocation.arguments, invocation.shift - 1))
     }
-    :describe(kind) => @describe(kind, invocation.argument(0), invocation.result)
+    :describe(kind) => @describe(kind, invocation.argument(0), result)
     :property => {
-      @describe(:getter, invocation.argument(0), invocation.result)
-      @describe(:setter, invocation.argument(1), invocation.result)
+      @describe(:getter, invocation.argument(0), result)
+      @describe(:setter, invocation.argument(1), result)
     }
-    :opaque => @cells.add(invocation.result, :unknown)
+    :collect => @fill(@new_container(result), invocation)
+    :dict => @fill(@new_container(result, is_dict: true), invocation)
+    :default_dict => {
+      entry = @entry(@new_container(result, is_dict: true))
+      @call_back(invocation.argument(0), invocation, [], entry)
+    }
+    :pick => {
+      choices = Container { origin: result }
+      @fill(choices, invocation)
+      @flow(@items(choices), result)
+    }
+    :enumerate | :zip => {
+      tuple = @list_of_tuples(result)
+      for (selector, cell) in invocation.passed() {
+        :position(position) = selector else continue
+        @drain(cell, invocation, @entry(tuple, :position(position + Int(function is :enumerate))))
+      }
+    }
+    :map | :filter => {
+      (items, output) = (@cells.at(:iterator_for(result)), @entry(@new_container(result)))
+      if invocation.argument(1) is some(input) { @drain(input, invocation, items) }
+      if function is :filter { @flow(items, output) }
+      @call_back(invocation.argument(0), invocation, [items], output)
+    }
+    :opaque => @cells.add(result, :unknown)
     :inert => {}
   }
+}
+
+// Calls a function that was passed to `carrier`, such as a sort key.
+fn Tracer.call_back(
+  edit self,
+  function: Cell?,
+  carrier: Invocation,
+  positional: [Cell],
+  result: Cell,
+) {
+  invocation = Invocation {
+    caller: carrier.caller,
+    site: carrier.site,
+    arguments: Arguments { positional },
+    result,
+  }
+
+  if function is some(cell) { @cells.watch(cell, :call(invocation)) }
 }
 
 fn Tracer.describe(edit self, kind: Descriptor, function: Cell?, result: Cell) {
