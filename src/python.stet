@@ -47,6 +47,9 @@ pub data Function {
   name: Text,
   site: SiteId,
   kind: FunctionKind,
+  // A generator or a coroutine, which runs when it's looped over or awaited, and not when it's
+  // called.
+  is_lazy: Bool,
   parameters: List<Parameter>,
   more_positional: Variable?,  // *args
   more_named: Variable?,       // **kwargs

@@ -27,6 +27,7 @@ type Frame { closure: Closure, receiver: Object? = none, site: SiteId? = none }
 
 type Value =
   | function(Closure)
+  | paused(FrameId)  // A generator or a coroutine that's been made.
   | object(Object)
   | method(function: Cell, receiver: Object)
   | super(above: ClassId, receiver: Object)

@@ -161,3 +161,21 @@ test "a decorator can be a handoff, or can start a thread" {
   expect labels_in(program, "app.page", declared) == "page"
   expect labels_in(program, each("app.draw", "app.done"), declared) == "main"
 }
+
+test "a generator or a coroutine runs on the thread that resumes it" {
+  source = each(
+    "def jobs(): yield work()\nmade = jobs()\ndef poll(): next(made)",
+    "def jobs(): yield from [work]\ndef poll():\n  for job in jobs(): job()",
+    "def jobs(): yield work()\ndef poll(): library.log(*jobs())",
+    "@library.contextmanager\ndef held(): yield work\ndef poll():\n  with held() as job: job()",
+    "async def a(): return work\nasync def b(): (await a())()\ndef poll(): library.run(b())",
+    "class A:\n  async def __aexit__(self): work()\nasync def poll():\n  async with A(): pass",
+  )
+
+  expect labels_of_work(polled(source)) == "poll"
+}
+
+test "a coroutine that's handed off runs on the main thread" {
+  source = "async def show(): work()\ndef poll(): library.after(0, show())"
+  expect labels_of_work(polled(source)) == "main"
+}

@@ -45,6 +45,20 @@ def positions(elements):
         yield Selector.position(at) if is_known else None, element
 
 
+def own_nodes(function):
+    """Yields what's in a function, apart from what's in the functions inside it."""
+    waiting = list(ast.iter_child_nodes(function))
+    while waiting:
+        yield (node := waiting.pop())
+        if not isinstance(node, ast.FunctionDef | ast.AsyncFunctionDef | ast.Lambda):
+            waiting.extend(ast.iter_child_nodes(node))
+
+
+def is_lazy(function):
+    has_yield = any(isinstance(node, ast.Yield | ast.YieldFrom) for node in own_nodes(function))
+    return has_yield or isinstance(function, ast.AsyncFunctionDef)
+
+
 class ModuleReader(ast.NodeVisitor):
     """Visiting an expression returns the variable that holds its value, if it may be of interest."""
 
@@ -59,7 +73,7 @@ class ModuleReader(ast.NodeVisitor):
         self.visit(tree)
         self.program.modules[name] = self.scope.namespace()
         site = numbered(self.program.sites, Site(Place(self.file.path, 1, 1), name, Purpose.compute))
-        top_level = Function(name, site, FunctionKind.top_level, [], None, None, self.returned, self.steps)
+        top_level = Function(name, site, FunctionKind.top_level, False, [], None, None, self.returned, self.steps)
         self.program.functions.append(top_level)
 
     # Writing steps
@@ -245,6 +259,8 @@ class ModuleReader(ast.NodeVisitor):
         self.store(node.target, self.iterate(self.value(node.iter), node.iter))
         self.visit_all([*node.body, *node.orelse])
 
+    visit_AsyncFor = visit_For
+
     def visit_ListComp(self, node):
         outer, inner = self.scope, self.scope.enter_comprehension(node)
         for loop in node.generators:
@@ -308,7 +324,7 @@ class ModuleReader(ast.NodeVisitor):
         parameters = [Parameter(each.arg, position, self.scope.find(each.arg)) for position, each in placed]
         more = [each and self.scope.find(each.arg) for each in (args.vararg, args.kwarg)]
         self.program.functions[number] = Function(
-            self.scope.name, self.site(node, name), kind, parameters, *more, self.returned, self.steps
+            self.scope.name, self.site(node, name), kind, is_lazy(node), parameters, *more, self.returned, self.steps
         )
         self.scope, self.steps, self.returned = outer
         return self.compute(Step.define, number)
@@ -334,6 +350,16 @@ class ModuleReader(ast.NodeVisitor):
 
     def visit_Return(self, node):
         self.assign(self.returned, self.value(node.value))
+
+    visit_Yield = visit_Return
+
+    def visit_YieldFrom(self, node):
+        item = self.visit_Await(node)
+        self.assign(self.returned, item)
+        return item
+
+    def visit_Await(self, node):
+        return self.iterate(self.value(node.value), node.value)
 
     def arguments(self, call):
         plain = [argument for position, argument in positions(call.args) if position]
@@ -382,15 +408,19 @@ class ModuleReader(ast.NodeVisitor):
         self.scope = outer
         self.decorate_and_bind(node, self.compute(Step.define_class, scope.class_id))
 
-    def call_method(self, owner, name, node):
-        method = self.special(owner, name, node)
-        return self.compute(Step.call, self.compute(Step.get_attribute, method), Arguments([], [], []), method.site)
+    def call_method(self, owner, name, node, is_async):
+        method = self.special(owner, f"__a{name}__" if is_async else f"__{name}__", node)
+        result = self.compute(Step.call, self.compute(Step.get_attribute, method), Arguments([], [], []), method.site)
+        return self.any_of([result, self.iterate(result, node)]) if is_async else result
 
     def visit_With(self, node):
+        is_async = isinstance(node, ast.AsyncWith)
         for item in node.items:
             manager = self.value(item.context_expr)
-            entered = self.call_method(manager, "__enter__", item.context_expr)
-            self.call_method(manager, "__exit__", item.context_expr)
+            entered = self.call_method(manager, "enter", item.context_expr, is_async)
+            self.call_method(manager, "exit", item.context_expr, is_async)
             if item.optional_vars:
                 self.store(item.optional_vars, entered)
         self.visit_all(node.body)
+
+    visit_AsyncWith = visit_With

@@ -40,7 +40,10 @@ fn Tracer.deliver_all(edit self, invocation: Invocation, recipient: Recipient) {
   for (selector, cell) in invocation.passed() { @deliver(recipient, selector, cell) }
 
   use = Use.spread(recipient, invocation.arguments.positional.size + invocation.shift)
-  for cell in invocation.arguments.spread { @cells.watch(cell, use) }
+  for cell in invocation.arguments.spread {
+    @cells.watch(cell, use)
+    @drain(cell, invocation, @cells.at(:discarded))  // It may be a generator.
+  }
 }
 
 fn Tracer.deliver_entry(edit self, recipient: Recipient, shift: Int, key: Selector?, cell: Cell) {

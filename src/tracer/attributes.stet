@@ -40,6 +40,7 @@ fn Tracer.get(edit self, owner: Value, access: Access) {
       @look_up(Lookup { owner, access })
     }
     :object(_) => @look_up(Lookup { owner, access })
+    :paused(_) => @cells.add(access.cell, owner)  // Its methods, such as send, all resume it.
     :super(class, receiver) => @look_up_above(class, Lookup { owner: :object(receiver), access })
     :container(container) =>
       @cells.add(access.cell, :container_method(container, container_method(access.name)))

@@ -83,6 +83,7 @@ fn Tracer.set_item(edit self, owner: Value, access: Access, key: Selector?, key_
 fn Tracer.iterate(edit self, owner: Value, access: Access, position: Selector?) {
   match owner {
     :container(container) if container.is_dict => @flow(@keys(container), access.cell)
+    :paused(frame) => @run(frame, access.as_reading())
     :object(Object { site: some(_), .. }) => {
       iterator = @cells.at(:iterator_for(access.cell))
       @call_method(owner, "__iter__", Invocation { ..access.as_reading(), result: iterator })

@@ -34,6 +34,7 @@ fn Tracer.call_or_guess(edit self, callee: Cell, invocation: Invocation) {
 fn Tracer.call(edit self, callee: Value, invocation: Invocation) {
   match callee {
     :function(closure) => @call_function(closure, invocation)
+    :paused(frame) => @run(frame, invocation)
     :method(function, receiver) =>
       @cells.watch(function, :call(Invocation { ..invocation, receiver }))
     :object(Object { class, site: none }) => @construct(class, invocation)
@@ -68,6 +69,17 @@ fn Tracer.call_function(edit self, closure: Closure, invocation: Invocation) {
   }
 
   @deliver_all(invocation, :parameters(frame, @cross_boundary(function.name, invocation)))
-  @link(invocation.caller, invocation.site, :body(closure.function, frame))
-  @flow(@variable(frame, function.returned), invocation.result)
+
+  // Whoever is given a lazy function as work runs it too.
+  if function.is_lazy and invocation.result != @cells.at(:discarded) {
+    @cells.add(invocation.result, :paused(frame))
+  } else {
+    @run(frame, invocation)
+  }
+}
+
+fn Tracer.run(edit self, frame: FrameId, invocation: Invocation) {
+  function = @frames.items[frame].closure.function
+  @link(invocation.caller, invocation.site, :body(function, frame))
+  @flow(@variable(frame, @program.functions[function].returned), invocation.result)
 }
