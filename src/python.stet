@@ -82,10 +82,11 @@ pub type Step =
   | make_container(to: Variable, is_dict: Bool)
   | add_entry(container: Variable, key: Selector?, key_source: Variable, source: Variable)
   | copy_container(to: Variable, source: Variable)  // It does nothing if the source isn't one.
-  // Each of these three names the method that Python would call, such as __getitem__.
+  // Each of these four names the method that Python would call, such as __getitem__.
   | get_item(to: Variable, method: Attribute, key: Selector?)
   | set_item(method: Attribute, key: Selector?, key_source: Variable, source: Variable)
   | iterate(to: Variable, method: Attribute, position: Selector?)
+  | wait_for(to: Variable, method: Attribute)
   | call(to: Variable, callee: Variable, arguments: Arguments, site: SiteId)
 
 pub data InvalidSource { path: Text, line: Int?, reason: Text }

@@ -56,6 +56,7 @@ type Location =
   | items(Container)
   | pairs_for(Container)
   | iterator_for(Cell)
+  | awaited_for(Cell)
   | behind_pattern(Cell)
   | without_work(Cell)
   | discarded  // This is never read.
@@ -69,6 +70,7 @@ type Use =
   | get_item(Access, key: Selector?)
   | set_item(Access, key: Selector?, key_cell: Cell)
   | iterate(Access, position: Selector?)
+  | wait_for(Access)
   | add_entry(key: Selector?, key_cell: Cell, cell: Cell)
   | copy_container(to: Cell)
   | fill_dict(Container, Caller, SiteId)
@@ -215,6 +217,12 @@ fn Tracer.take_step(edit self, frame: FrameId, caller: Caller, step: Step) {
       access = Access.of(caller, method, @variable(frame, to))
       @cells.watch(@variable(frame, method.owner), :iterate(access, position))
     }
+    :wait_for(to, method) => {
+      @cells.watch(
+        @variable(frame, method.owner),
+        :wait_for(Access.of(caller, method, @variable(frame, to))),
+      )
+    }
     :call(to, callee, passed, site) => {
       invocation = Invocation {
         caller,
@@ -256,6 +264,7 @@ fn Tracer.apply(edit self, use: Use, value: Value) {
     :spread(recipient, shift) => if value is :container(container) {
       @each_entry(container, :deliver(recipient, shift))
     }
+    :wait_for(access) => @wait_for(value, access)
     :inherit(lookup) => @inherit(value, lookup)
     :make_super(class, to) => if value is :object(receiver) {
       @cells.add(to, :super(class, receiver))

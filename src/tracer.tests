@@ -169,6 +169,8 @@ test "a generator or a coroutine runs on the thread that resumes it" {
     "def jobs(): yield work()\ndef poll(): library.log(*jobs())",
     "@library.contextmanager\ndef held(): yield work\ndef poll():\n  with held() as job: job()",
     "async def a(): return work\nasync def b(): (await a())()\ndef poll(): library.run(b())",
+    "class A:\n  async def __anext__(self): return work\nasync def poll():\n  async for job in A(): job()",
+    "import asyncio; q = asyncio.Queue(); q.put_nowait(work)\nasync def poll(): (await q.get())()",
     "class A:\n  async def __aexit__(self): work()\nasync def poll():\n  async with A(): pass",
   )
 

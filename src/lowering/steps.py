@@ -354,12 +354,15 @@ class ModuleReader(ast.NodeVisitor):
     visit_Yield = visit_Return
 
     def visit_YieldFrom(self, node):
-        item = self.visit_Await(node)
+        item = self.iterate(self.value(node.value), node.value)
         self.assign(self.returned, item)
         return item
 
+    def wait_for(self, source, node):
+        return self.compute(Step.wait_for, self.special(source, "__await__", node))
+
     def visit_Await(self, node):
-        return self.iterate(self.value(node.value), node.value)
+        return self.wait_for(self.value(node.value), node.value)
 
     def arguments(self, call):
         plain = [argument for position, argument in positions(call.args) if position]
@@ -411,7 +414,7 @@ class ModuleReader(ast.NodeVisitor):
     def call_method(self, owner, name, node, is_async):
         method = self.special(owner, f"__a{name}__" if is_async else f"__{name}__", node)
         result = self.compute(Step.call, self.compute(Step.get_attribute, method), Arguments([], [], []), method.site)
-        return self.any_of([result, self.iterate(result, node)]) if is_async else result
+        return self.wait_for(result, node) if is_async else result
 
     def visit_With(self, node):
         is_async = isinstance(node, ast.AsyncWith)

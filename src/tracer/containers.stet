@@ -86,8 +86,17 @@ fn Tracer.iterate(edit self, owner: Value, access: Access, position: Selector?) 
     :paused(frame) => @run(frame, access.as_reading())
     :object(Object { site: some(_), .. }) => {
       iterator = @cells.at(:iterator_for(access.cell))
-      @call_method(owner, "__iter__", Invocation { ..access.as_reading(), result: iterator })
-      @call_method(owner, "__next__", access.as_reading())
+      awaited = @cells.at(:awaited_for(access.cell))
+      for (name, result) in [
+        ("__iter__", iterator),
+        ("__aiter__", iterator),
+        ("__next__", access.cell),
+        ("__anext__", awaited),
+      ] {
+        @call_method(owner, name, Invocation { ..access.as_reading(), result })
+      }
+
+      @cells.watch(awaited, :wait_for(access))
       @cells.watch(iterator, :iterate(access, position))
     }
     else => @get_item(owner, access, position)

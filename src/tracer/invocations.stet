@@ -83,3 +83,13 @@ fn Tracer.run(edit self, frame: FrameId, invocation: Invocation) {
   @link(invocation.caller, invocation.site, :body(function, frame))
   @flow(@variable(frame, @program.functions[function].returned), invocation.result)
 }
+
+// Anything but a coroutine stands for its own result, as what an asyncio queue's `get` returns
+// does.
+fn Tracer.wait_for(edit self, awaited: Value, access: Access) {
+  if awaited is :paused(frame) {
+    @run(frame, access.as_reading())
+  } else {
+    @cells.add(access.cell, awaited)
+  }
+}
