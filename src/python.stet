@@ -38,7 +38,8 @@ pub data Site { place: Place, text: Text, purpose: Purpose }
 // In `@route("/")` the call makes a decorator, which is then called to decorate.
 pub type Purpose = compute | make_decorator | decorate
 
-pub data Class { name: Text, site: SiteId, namespace: Namespace }
+// `fields` are the names that are annotated in the class, as a dataclass's are.
+pub data Class { name: Text, site: SiteId, namespace: Namespace, fields: List<Text> }
 
 // A static method or a class method is plain here, since it doesn't take an instance.
 pub type FunctionKind = top_level | plain | method(class_id: ClassId)

@@ -92,6 +92,7 @@ type Tracer {
   frames: Numbering<Frame> = Numbering(),
   frames_begun: Size = 0,
   unchecked_lookups: Deque<(Cell, Lookup)> = Deque(),
+  unchecked_instances: Deque<(Object, Invocation)> = Deque(),
   defined: Deque<Closure> = Deque(),
   entered: Set<Closure> = Set(),
   unchecked_calls: Deque<(Cell, Invocation)> = Deque(),
@@ -146,6 +147,8 @@ fn Tracer.advance(edit self) -> Bool {
     @frames_begun += 1
   } else if @unchecked_lookups.pop_front() is some((searched, lookup)) {
     @check_lookup(searched, lookup)
+  } else if @unchecked_instances.pop_front() is some((instance, invocation)) {
+    @fill_fields(instance, invocation)
   } else if @defined.pop_front() is some(closure) {
     if not @entered.has(closure) { @trace_uncalled(closure) }
   } else if @unchecked_calls.pop_front() is some((callee, invocation)) {

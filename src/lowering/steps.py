@@ -201,6 +201,32 @@ class ModuleReader(ast.NodeVisitor):
         self.store(node.target, source)
         return source
 
+    def visit_Match(self, node):
+        subject = self.value(node.subject)
+        for case in node.cases:
+            self.capture(case.pattern, subject)
+            self.value(case.guard)
+            self.visit_all(case.body)
+
+    def capture(self, pattern, source):
+        match pattern:
+            case ast.MatchAs(inner, name):
+                self.capture(inner, source)
+                if name:
+                    self.bind(name, source)
+            case ast.MatchOr(choices):
+                for inner in choices:
+                    self.capture(inner, source)
+            case ast.MatchSequence(parts) | ast.MatchMapping(_, parts):
+                item = self.compute(Step.get_item, self.special(source, "__getitem__", pattern), None)
+                for inner in parts:
+                    self.capture(inner, self.join(source) if isinstance(inner, ast.MatchStar) else item)
+            case ast.MatchStar(str() as name):
+                self.bind(name, source)
+            case ast.MatchClass(kwd_attrs=names, kwd_patterns=parts):
+                for name, inner in zip(names, parts):
+                    self.capture(inner, self.member(source, name, name, inner))
+
     def visit_IfExp(self, node):
         self.visit(node.test)
         return self.any_of([self.value(node.body), self.value(node.orelse)])
@@ -403,7 +429,8 @@ class ModuleReader(ast.NodeVisitor):
         bases = self.any_of([self.value(base) for base in node.bases])
         self.visit_all(node.keywords)
         outer, scope = self.scope, self.scope.enter(node, node.name, None)
-        definition = Class(scope.name, self.site(node, f"class {node.name}"), scope.namespace())
+        fields = [spell(line.target) for line in node.body if isinstance(line, ast.AnnAssign)]
+        definition = Class(scope.name, self.site(node, f"class {node.name}"), scope.namespace(), fields)
         scope.class_id = numbered(self.program.classes, definition)
         self.assign(scope.bases, bases)
         self.scope = scope

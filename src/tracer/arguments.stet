@@ -10,6 +10,7 @@ type Arguments {
 
 type Recipient =
   | parameters(FrameId, handed_on: DeclarationId?)
+  | fields(Object, names: List<Text>)
   | work(runner: Caller, carrier: Invocation, declared: DeclarationId?)
 
 fn Tracer.arguments(edit self, frame: FrameId, passed: python.Arguments) -> Arguments {
@@ -64,6 +65,11 @@ fn Tracer.deliver(edit self, recipient: Recipient, selector: Selector?, cell: Ce
       }
 
       @pass(frame, parameter, if is_handed_on { @without_work(cell) } else { cell })
+    }
+    :fields(instance, names) => for position, name in names {
+      if keys_may_match(selector, :position(position)) or selector == :keyword(name) {
+        @flow(cell, @field(:object(instance), name))
+      }
     }
     :work(runner, carrier, declared) => {
       if declared is some(id) and not @declarations[id].selects(selector) { return }

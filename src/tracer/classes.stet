@@ -44,6 +44,23 @@ fn Tracer.construct(edit self, class: ClassId, invocation: Invocation) {
   setup = Invocation { ..invocation, declaration, result: @cells.at(:discarded) }
   _ = @cross_boundary(none, setup)
   @call_method(:object(instance), "__init__", setup)
+  @unchecked_instances.push_back((instance, setup))
+}
+
+// A class with no __init__ of its own is taken for a dataclass or a named tuple.
+fn Tracer.fill_fields(edit self, instance: Object, invocation: Invocation) {
+  if @defines([class_value(instance.class)], "__init__") { return }
+
+  var names = Set<Text>()
+  for ancestor in reverse @ancestry([class_value(instance.class)]) {
+    if ancestor is :object(base) { names.extend(@program.classes[base.class].fields) }
+  }
+
+  @deliver_all(invocation, :fields(instance, names.keys()))
+  @call_method(:object(instance), "__post_init__", Invocation {
+    ..invocation,
+    arguments: Arguments {},
+  })
 }
 
 // Traces a function that nothing was seen to call. A library may call it, and then the threads that

@@ -81,3 +81,25 @@ test "a method under a handoff decorator still gets its self" {
   expect labels_in(program, "app.Screen.show", "thread threading.Thread\nhandoff *.mainthread")
     == "main"
 }
+
+test "a callback is followed through a dataclass, and through a match" {
+  use = each(
+    "Alarm(1, work).job()",
+    "Alarm(job=work).job()",
+    "a = Alarm(); a.more.append(work); a.more[0]()",
+    "match [Alarm(1, work)]:\n    case [Alarm(job=job), *_]: job()",
+  )
+
+  expect labels_of_work(polled("""
+    from dataclasses import dataclass, field
+    @dataclass
+    class Named: name: str
+    @dataclass
+    class Alarm(Named):
+      job: object
+      more: list = field(default_factory=list)
+    def poll():
+      {use}
+    """))
+    == "poll"
+}

@@ -5,6 +5,7 @@ type Standard =
   | partial
   | describe(Descriptor)
   | property
+  | dataclass_field
   | collect  // It makes a container of its arguments' items.
   | dict
   | default_dict
@@ -32,6 +33,7 @@ table standard_named(name: Str) -> Standard? {
   "collections.defaultdict" => :default_dict
   "builtins.next" or "builtins.min" or "builtins.max" or "random.choice" => :pick
   "builtins.enumerate"      => :enumerate
+  "dataclasses.field"       => :dataclass_field
   "builtins.zip"            => :zip
   "builtins.map"            => :map
   "builtins.filter"         => :filter
@@ -53,6 +55,10 @@ fn Tracer.call_standard(edit self, function: Standard, invocation: Invocation) {
     :property => {
       @describe(:getter, invocation.argument(0), result)
       @describe(:setter, invocation.argument(1), result)
+    }
+    :dataclass_field => for (name, cell) in invocation.arguments.named {
+      if name == "default" { @flow(cell, result) }
+      if name == "default_factory" { @call_back(cell, invocation, [], result) }
     }
     :collect => @fill(@new_container(result), invocation)
     :dict => @fill(@new_container(result, is_dict: true), invocation)
