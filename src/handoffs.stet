@@ -9,7 +9,7 @@ import ./reach
 // What makes a call a bad one to hand off.
 pub data Obstacles {
   blocking: Set<FunctionId> = Set(),  // These functions could hold up the main thread.
-  needs_result: Set<SiteId> = Set(),  // A handoff doesn't return what these sites need.
+  unsuitable: Set<SiteId> = Set(),    // Such as a call whose result is needed.
 }
 
 pub fn suggest(graph: CallGraph, obstacles: Obstacles) -> Set<SiteId> {
@@ -71,7 +71,7 @@ fn blocking_nodes(all: [Call], blocking: Set<FunctionId>) -> Set<Node> {
 // Returns the sites that may be suggested. A screen update itself always may, so there is a cut.
 fn candidates(all: [Call], obstacles: Obstacles) -> Set<SiteId> {
   blocking = blocking_nodes(all, obstacles.blocking)
-  var unsuitable = copy obstacles.needs_result
+  var unsuitable = copy obstacles.unsuitable
   for call in all {
     if call.from is :start(_) or blocking.has(call.to) { unsuitable.add(call.site) }
   }

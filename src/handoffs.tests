@@ -15,13 +15,13 @@ test "one handoff covers two updates, as near to them as it can be" {
   expect suggest(chain(), Obstacles {}) == Set.of([2])
 }
 
-test "a call whose result is needed is passed over" {
-  expect suggest(chain(), Obstacles { needs_result: Set.of([2]) }) == Set.of([1])
+test "an unsuitable call is passed over" {
+  expect suggest(chain(), Obstacles { unsuitable: Set.of([2]) }) == Set.of([1])
 }
 
 test "neither a whole thread nor a blocking function is moved to the main thread" {
   expect suggest(chain(), Obstacles { blocking: Set.of([2]) }) == Set.of([3, 4])
-  expect suggest(chain(), Obstacles { needs_result: Set.of([1, 2, 3]) }) == Set.of([3, 4])
+  expect suggest(chain(), Obstacles { unsuitable: Set.of([1, 2, 3]) }) == Set.of([3, 4])
 }
 
 test "the check refuses a cut that leaves a route" {
@@ -36,12 +36,12 @@ fn cures(all: [Call], cut: [SiteId]) -> Bool {
 test "whatever is in the way, the handoffs leave no violation" (
   samples: List<Sample>,
   blocking: List<u8>,
-  needs_result: List<u8>,
+  unsuitable: List<u8>,
 ) {
   all = calls_of(samples)
   obstacles = Obstacles {
     blocking: Set.of(blocking.map(function => Size(function % 5))),
-    needs_result: Set.of(needs_result.map(site => Size(site % 16))),
+    unsuitable: Set.of(unsuitable.map(site => Size(site % 16))),
   }
 
   expect cures(all, suggest(CallGraph.of(all), obstacles).keys())

@@ -35,8 +35,12 @@ Place is Ordered
 
 pub data Site { place: Place, text: Text, purpose: Purpose }
 
-// In `@route("/")` the call makes a decorator, which is then called to decorate.
-pub type Purpose = compute | make_decorator | decorate
+pub type Purpose =
+  | compute
+  | act             // A call whose result isn't used.
+  | repeat          // What a `for` statement loops over.
+  | make_decorator  // The call in `@route("/")`.
+  | decorate
 
 // `fields` are the names that are annotated in the class, as a dataclass's are.
 pub data Class { name: Text, site: SiteId, namespace: Namespace, fields: List<Text> }
@@ -51,6 +55,7 @@ pub data Function {
   // A generator or a coroutine, which runs when it's looped over or awaited, and not when it's
   // called.
   is_lazy: Bool,
+  has_while_loop: Bool,
   parameters: List<Parameter>,
   more_positional: Variable?,  // *args
   more_named: Variable?,       // **kwargs

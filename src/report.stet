@@ -13,7 +13,7 @@ type Violation { thread: Thread, site: SiteId, route: List<Call> }
 
 pub fn write(program: Program, trace: Trace) -> Report {
   found = find_violations(trace.graph).sorted_by(violation => program.sites[violation.site].place)
-  suggested = handoffs.suggest(trace.graph, handoffs.Obstacles {})
+  suggested = handoffs.suggest(trace.graph, trace.obstacles)
   unreached = unreached_updates(trace.graph, found)
   sections = [
     section("Functions and their threads", function_lines(program, trace.graph)),

@@ -1,6 +1,7 @@
 // Traces a piece of Python, and sums up the answer in a line.
 import ./calls { Node }
 import ./declarations
+import ./handoffs
 import ./labels
 import ./python { Program, Python, SourceFile }
 import ./tracer
@@ -59,4 +60,12 @@ pub fn violating_lines(source: Str, declared: Str = usual_declarations) -> List<
   graph = tracer.follow(program, declarations.parse(declared)).graph
   sites = graph.threads.flat_map(thread => violations.updates_made_by(graph, :start(thread)).keys())
   Set.of(sites.map(site => program.sites[site].place.line)).keys().sorted()
+}
+
+pub fn suggested_lines(source: Str) -> List<Int> {
+  program = app(source)
+  trace = tracer.follow(program, declarations.parse(usual_declarations))
+  handoffs.suggest(trace.graph, trace.obstacles)
+    .map(site => program.sites[site].place.line)
+    .sorted()
 }

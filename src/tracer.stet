@@ -5,6 +5,7 @@
 import ./calls { Call, CallGraph, FunctionId, Node, SiteId, Thread }
 import ./cells { Cell, Cells, Numbering }
 import ./declarations { Declaration, Selector }
+import ./handoffs { Obstacles }
 import ./python { ClassId, Program, Step, Variable }
 
 part tracer/attributes
@@ -98,15 +99,17 @@ type Tracer {
   unchecked_calls: Deque<(Cell, Invocation)> = Deque(),
   needing_instances: Deque<ClassId> = Deque(),
   calls: Set<Call> = Set(),
+  obstacles: Obstacles = Obstacles {},
   applied_lines: Set<Int> = Set(),
 }
 
-pub data Trace { graph: CallGraph, unused: List<Declaration> }
+pub data Trace { graph: CallGraph, obstacles: Obstacles, unused: List<Declaration> }
 
 pub fn follow(program: Program, declared: [Declaration]) -> Trace {
   var tracer = Tracer { program, declarations: declared, survey: Survey.of(program) }
 
   for function, definition in program.functions {
+    if definition.has_while_loop { tracer.obstacles.blocking.add(function) }
     if definition.kind is not :top_level { continue }
     frame = tracer.enter(Frame { closure: Closure { function, outer: none } })
     tracer.link(:code(:main), definition.site, :body(function, frame))
@@ -114,8 +117,13 @@ pub fn follow(program: Program, declared: [Declaration]) -> Trace {
 
   while tracer.advance() {}
 
+  for id, site in program.sites {
+    if site.purpose is not :act { tracer.obstacles.unsuitable.add(id) }
+  }
+
   Trace {
     graph: CallGraph.of(tracer.calls.keys()),
+    obstacles: tracer.obstacles,
     unused: declared.filter(declaration => not tracer.applied_lines.has(declaration.line)),
   }
 }

@@ -1,5 +1,5 @@
 import ./sample_code {
-  app, labels_in, labels_of_work, polled, program_of, usual_declarations, violating_lines,
+  app, labels_in, labels_of_work, polled, program_of, suggested_lines, violating_lines,
 }
 
 test "a function has the label of each thread that reaches it" {
@@ -180,4 +180,29 @@ test "a generator or a coroutine runs on the thread that resumes it" {
 test "a coroutine that's handed off runs on the main thread" {
   source = "async def show(): work()\ndef poll(): library.after(0, show())"
   expect labels_of_work(polled(source)) == "main"
+}
+
+test "a call isn't suggested if it could freeze the main thread, or if its result is needed" {
+  (extra, call, lines): (Str, Str, List<Int>) = each(
+    ("pass", "sense()", [6]),
+    ("for _ in range(3): pass", "sense()", [6]),
+    ("while True: pass", "sense()", [3, 4]),
+    ("time.sleep(1)", "sense()", [3, 4]),
+    ("for line in library.Serial(): pass", "sense()", [3, 4]),
+    ("for color in itertools.cycle([1, 2]): pass", "sense()", [3, 4]),
+    ("for line in iter(library.readline, ''): pass", "sense()", [3, 4]),
+    ("for _, line in enumerate(library.Serial()): pass", "sense()", [3, 4]),
+    ("pass", "level = sense()", [3, 4]),
+    ("pass", "library.repeat(sense)", [3, 4]),
+  )
+
+  expect suggested_lines(polled("""
+    import itertools, time
+    def sense():
+      library.blit()
+      library.blit()
+      {extra}
+    def poll(): {call}
+    """))
+    == lines
 }

@@ -73,13 +73,17 @@ class ModuleReader(ast.NodeVisitor):
         self.visit(tree)
         self.program.modules[name] = self.scope.namespace()
         site = numbered(self.program.sites, Site(Place(self.file.path, 1, 1), name, Purpose.compute))
-        top_level = Function(name, site, FunctionKind.top_level, False, [], None, None, self.returned, self.steps)
+        top_level = Function(name, site, FunctionKind.top_level, False, False, [], None, None, self.returned, self.steps)
         self.program.functions.append(top_level)
 
     # Writing steps
 
     def value(self, node):
         return (node and self.visit(node)) or NOTHING
+
+    def value_for(self, purpose, node):
+        """Like value, but says what it's for, if it's a call."""
+        return self.visit_Call(node, purpose) if isinstance(node, ast.Call) else self.value(node)
 
     def visit_all(self, nodes):
         for node in nodes:
@@ -136,10 +140,10 @@ class ModuleReader(ast.NodeVisitor):
     def visit_Attribute(self, node):
         return self.compute(Step.get_attribute, self.attribute(node))
 
-    def special(self, owner, name, node):
+    def special(self, owner, name, node, purpose=Purpose.compute):
         """Returns a method, such as __iter__, that Python calls by itself on the value of `node`."""
         spelling = f"{spell(node)}.{name}"
-        return Attribute(owner, name, spelling, self.site(node, f"{spelling}()"))
+        return Attribute(owner, name, spelling, self.site(node, f"{spelling}()", purpose))
 
     def member(self, owner, name, spelling, node):
         """Reads an attribute that isn't written with a dot of its own."""
@@ -282,7 +286,8 @@ class ModuleReader(ast.NodeVisitor):
         return self.compute(Step.get_item, self.special(owner, "__getitem__", node.value), key)
 
     def visit_For(self, node):
-        self.store(node.target, self.iterate(self.value(node.iter), node.iter))
+        method = self.special(self.value_for(Purpose.repeat, node.iter), "__iter__", node.iter, Purpose.repeat)
+        self.store(node.target, self.compute(Step.iterate, method, None))
         self.visit_all([*node.body, *node.orelse])
 
     visit_AsyncFor = visit_For
@@ -332,7 +337,7 @@ class ModuleReader(ast.NodeVisitor):
 
     # Functions and calls
 
-    def function(self, node, name, body, kind):
+    def function(self, node, name, kind):
         args = node.args
         positional = [*args.posonlyargs, *args.args]
         written = [*zip(reversed(positional), reversed(args.defaults)), *zip(args.kwonlyargs, args.kw_defaults)]
@@ -344,21 +349,25 @@ class ModuleReader(ast.NodeVisitor):
         self.returned = self.scope.new_variable()
         for parameter, default in defaults:
             self.bind(parameter, default)
-        self.visit_all(body)
+        if isinstance(node, ast.Lambda):
+            # A lambda that's just a call is usually there for the call's effect.
+            self.assign(self.returned, self.value_for(Purpose.act, node.body))
+        else:
+            self.visit_all(node.body)
 
         placed = [*enumerate(positional), *((None, parameter) for parameter in args.kwonlyargs)]
         parameters = [Parameter(each.arg, position, self.scope.find(each.arg)) for position, each in placed]
         more = [each and self.scope.find(each.arg) for each in (args.vararg, args.kwarg)]
+        has_while_loop = any(isinstance(inner, ast.While) for inner in own_nodes(node))
         self.program.functions[number] = Function(
-            self.scope.name, self.site(node, name), kind, is_lazy(node), parameters, *more, self.returned, self.steps
+            self.scope.name, self.site(node, name), kind, is_lazy(node), has_while_loop, parameters, *more, self.returned, self.steps
         )
         self.scope, self.steps, self.returned = outer
         return self.compute(Step.define, number)
 
     def decorate_and_bind(self, node, defined):
         for written in reversed(node.decorator_list):
-            is_made = isinstance(written, ast.Call)
-            decorator = self.visit_Call(written, Purpose.make_decorator) if is_made else self.value(written)
+            decorator = self.value_for(Purpose.make_decorator, written)
             site = self.site(written, f"@{spell(written)}", Purpose.decorate)
             defined = self.compute(Step.call, decorator, Arguments([defined], [], []), site)
         self.bind(node.name, defined)
@@ -367,12 +376,12 @@ class ModuleReader(ast.NodeVisitor):
         is_static = any(spell(decorator) in ("staticmethod", "classmethod") for decorator in node.decorator_list)
         is_method = self.scope.is_class and not is_static
         kind = FunctionKind.method(self.scope.class_id) if is_method else FunctionKind.plain
-        self.decorate_and_bind(node, self.function(node, node.name, node.body, kind))
+        self.decorate_and_bind(node, self.function(node, node.name, kind))
 
     visit_AsyncFunctionDef = visit_FunctionDef
 
     def visit_Lambda(self, node):
-        return self.function(node, "<lambda>", [ast.Return(node.body)], FunctionKind.plain)
+        return self.function(node, "<lambda>", FunctionKind.plain)
 
     def visit_Return(self, node):
         self.assign(self.returned, self.value(node.value))
@@ -410,6 +419,9 @@ class ModuleReader(ast.NodeVisitor):
             return self.any_of([self.compute(Step.get_attribute, attribute), last_argument])
         self.steps.append(Step.set_attribute(attribute, last_argument))
         return NOTHING
+
+    def visit_Expr(self, node):
+        self.value_for(Purpose.act, node.value)
 
     def visit_Call(self, node, purpose=Purpose.compute):
         match node:

@@ -71,6 +71,7 @@ fn Tracer.cross_boundary(edit self, name: Str?, invocation: Invocation) -> Decla
 // Calls code that can't be seen. Unless it's declared, it runs its callbacks on the caller's
 // thread.
 fn Tracer.call_outside(edit self, name: Str?, invocation: Invocation, returned: Value? = none) {
+  @obstacles.unsuitable.add(invocation.site)  // It may never return, as in asyncio.run(serve()).
   is_handed_on = @cross_boundary(name, invocation) is not none
   purpose = @program.sites[invocation.site].purpose
   if purpose is :decorate {

@@ -81,6 +81,10 @@ fn Tracer.set_item(edit self, owner: Value, access: Access, key: Selector?, key_
 
 // Finds what a loop over `owner` gets, or just the item that's unpacked at a position.
 fn Tracer.iterate(edit self, owner: Value, access: Access, position: Selector?) {
+  // A loop such as `for line in port` may never end.
+  is_outside = owner is :library(_) | :library_result(_) | :unknown
+  if is_outside and @program.sites[access.site].purpose is :repeat { @mark_blocking(access.caller) }
+
   match owner {
     :container(container) if container.is_dict => @flow(@keys(container), access.cell)
     :paused(frame) => @run(frame, access.as_reading())

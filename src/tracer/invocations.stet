@@ -25,6 +25,10 @@ fn Tracer.link(edit self, caller: Caller, site: SiteId, to: Node) {
   @calls.add(Call { from, site, to })
 }
 
+fn Tracer.mark_blocking(edit self, caller: Caller) {
+  if caller is :code(:body(function, _)) { @obstacles.blocking.add(function) }
+}
+
 // Calls what's in a cell. If nothing ever arrives there, it's taken for a library's function.
 fn Tracer.call_or_guess(edit self, callee: Cell, invocation: Invocation) {
   @cells.watch(callee, :call(invocation))

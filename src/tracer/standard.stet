@@ -7,41 +7,45 @@ type Standard =
   | property
   | dataclass_field
   | collect  // It makes a container of its arguments' items.
+  | endless  // The same, but a loop over it may never end.
   | dict
   | default_dict
   | pick  // It returns one of its argument's items.
   | enumerate
   | zip
+  | sleep
   | map
   | filter
   | opaque  // It returns a library's object, and doesn't call its arguments.
   | inert   // It returns nothing of interest, and doesn't call its arguments.
 
 table standard_named(name: Str) -> Standard? {
-  "functools.partial"       => :partial
+  "functools.partial"                      => :partial
   "functools.wraps" or "functools.update_wrapper" or "builtins.open" => :opaque
-  "builtins.staticmethod"   => :describe(:static_method)
-  "builtins.classmethod"    => :describe(:class_method)
+  "builtins.staticmethod"                  => :describe(:static_method)
+  "builtins.classmethod"                   => :describe(:class_method)
   "builtins.property" or "functools.cached_property" => :property
   "builtins.list" or "builtins.tuple" or "builtins.set" or "builtins.frozenset" => :collect
-  "builtins.sorted" or "builtins.reversed" or "builtins.iter" => :collect
+  "builtins.sorted" or "builtins.reversed" => :collect
   "builtins.sum" or "builtins.any" or "builtins.all" => :collect
   "queue.Queue" or "queue.SimpleQueue" or "asyncio.Queue" => :collect
   "queue.LifoQueue" or "queue.PriorityQueue" or "collections.deque" => :collect
-  "itertools.chain" or "itertools.cycle" or "weakref.WeakSet" => :collect
+  "builtins.iter" or "itertools.cycle"     => :endless
+  "itertools.chain" or "weakref.WeakSet"   => :collect
   "builtins.dict" or "collections.OrderedDict" => :dict
-  "collections.defaultdict" => :default_dict
+  "collections.defaultdict"                => :default_dict
   "builtins.next" or "builtins.min" or "builtins.max" or "random.choice" => :pick
-  "builtins.enumerate"      => :enumerate
-  "dataclasses.field"       => :dataclass_field
-  "builtins.zip"            => :zip
-  "builtins.map"            => :map
-  "builtins.filter"         => :filter
-  _                         => if name.starts_with("builtins.") { :inert } else { none }
+  "builtins.enumerate"                     => :enumerate
+  "dataclasses.field"                      => :dataclass_field
+  "time.sleep"                             => :sleep
+  "builtins.zip"                           => :zip
+  "builtins.map"                           => :map
+  "builtins.filter"                        => :filter
+  _                                        => if name.starts_with("builtins.") { :inert } else { none }
 }
 
 const standard_modules: List<Text> = [
-  "asyncio", "collections", "functools", "itertools", "queue", "random", "weakref",
+  "asyncio", "collections", "functools", "itertools", "queue", "random", "time", "weakref",
 ]
 
 fn Tracer.call_standard(edit self, function: Standard, invocation: Invocation) {
@@ -61,6 +65,10 @@ fn Tracer.call_standard(edit self, function: Standard, invocation: Invocation) {
       if name == "default_factory" { @call_back(cell, invocation, [], result) }
     }
     :collect => @fill(@new_container(result), invocation)
+    :endless => {
+      @mark_blocking(invocation.caller)
+      @fill(@new_container(result), invocation)
+    }
     :dict => @fill(@new_container(result, is_dict: true), invocation)
     :default_dict => {
       entry = @entry(@new_container(result, is_dict: true))
@@ -84,6 +92,7 @@ fn Tracer.call_standard(edit self, function: Standard, invocation: Invocation) {
       if function is :filter { @flow(items, output) }
       @call_back(invocation.argument(0), invocation, [items], output)
     }
+    :sleep => @mark_blocking(invocation.caller)
     :opaque => @cells.add(result, :unknown)
     :inert => {}
   }
