@@ -2,6 +2,7 @@
 //
 // This is a points-to analysis. Every variable has a cell with all the values that it may ever
 // hold, and each step of the program is a use of a cell, which acts on each value that arrives.
+import graph
 import ./calls { Call, CallGraph, FunctionId, Node, SiteId, Thread }
 import ./cells { Cell, Cells, Numbering }
 import ./declarations { Declaration, Selector }
@@ -51,10 +52,13 @@ type Location =
   | method(Value, Text)
   | constant(Value)
   | instances(ClassId)
+  | members(holders: Cell, name: Text)
+  | outside_bases(holders: Cell)
   | entries(Container)
   | entry(Container, key: Selector?)
   | keys(Container)
   | items(Container)
+  | contents(Container)
   | pairs_for(Container)
   | iterator_for(Cell)
   | awaited_for(Cell)
@@ -79,7 +83,9 @@ type Use =
   | spread(Recipient, shift: Int)
   | call(Invocation)
   | bind(Lookup)
-  | inherit(Lookup)
+  | inherit(name: Text, to: Cell)
+  | find_outside_bases(to: Cell)
+  | flatten(to: Cell)
   | inherit_from_library(Lookup)
   | adopt(Object)
   | make_super(above: ClassId, to: Cell)
@@ -254,6 +260,12 @@ fn Tracer.apply(edit self, use: Use, value: Value) {
     :call(invocation) => @call(value, invocation)
     :bind(lookup) => @bind(value, lookup)
     :trace_method(closure) => @trace_method(closure, value)
+    :flatten(to) => if value is :container(inner) {
+      @flow(@contents(inner), to)
+    } else {
+      @cells.add(to, value)
+    }
+    :find_outside_bases(to) => @find_outside_bases(value, to)
     :adopt(instance) => @adopt(value, instance)
     :inherit_from_library(lookup) => @inherit_from_library(value, lookup)
     // The remaining uses look straight through a declaration.
@@ -276,7 +288,7 @@ fn Tracer.apply(edit self, use: Use, value: Value) {
       @each_entry(container, :deliver(recipient, shift))
     }
     :wait_for(access) => @wait_for(value, access)
-    :inherit(lookup) => @inherit(value, lookup)
+    :inherit(name, to) => @inherit(value, name, to)
     :make_super(class, to) => if value is :object(receiver) {
       @cells.add(to, :super(class, receiver))
     }

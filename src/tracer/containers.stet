@@ -44,24 +44,33 @@ fn Tracer.items(edit self, container: Container) -> Cell {
   items
 }
 
+// Returns what's in a container at any depth, apart from other containers.
+fn Tracer.contents(edit self, container: Container) -> Cell {
+  contents = @cells.at(:contents(container))
+  @cells.watch(@items(container), :flatten(contents))
+  contents
+}
+
 fn Tracer.use_entry(edit self, use: EntryUse, entry: Value) {
   :entry(key, cell) = entry else panic("a container's entries are all entries")
   match use {
     :read(wanted, to) => if keys_may_match(key, wanted) { @flow(cell, to) }
     :deliver(recipient, shift) => @deliver_entry(recipient, shift, key, cell)
-    // Joining and slicing move a tuple's items.
-    :copy_into(other) =>
-      @flow(cell, @entry(other, if key is some(:keyword(_)) { key } else { none }))
+    :copy_into(other) => @flow(cell, @entry(other, key))
   }
 }
 
 fn Tracer.merge(edit self, source: Container, into: Container) {
+  // Joining and slicing move a tuple's items, so their positions are dropped.
+  if not source.is_dict { return @flow(@items(source), @entry(into)) }
+
   @each_entry(source, :copy_into(into))
   @flow(@keys(source), @keys(into))
 }
 
 fn Tracer.get_item(edit self, owner: Value, access: Access, key: Selector?) {
   match owner {
+    :container(container) if key is none => @flow(@items(container), access.cell)
     :container(container) => @each_entry(container, :read(key, access.cell))
     :object(Object { site: none, .. }) => @cells.add(access.cell, owner)  // As in Sensor[float].
     :object(_) => @call_method(owner, "__getitem__", access.as_reading())

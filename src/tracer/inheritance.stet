@@ -23,56 +23,71 @@ fn Tracer.watch_bases(edit self, holder: Value, use: Use) {
   if @bases_of(holder) is some(bases) { @cells.watch(bases, use) }
 }
 
-fn Tracer.look_up(edit self, lookup: Lookup) {
-  @inherit(lookup.start(), lookup)
-  @unchecked_lookups.push_back((@constant(lookup.start()), lookup))
-}
+fn Tracer.look_up(edit self, lookup: Lookup) { @look_in(@constant(lookup.start()), lookup) }
 
 fn Tracer.look_up_above(edit self, class: ClassId, lookup: Lookup) {
-  bases = @global(@program.classes[class].namespace.bases)
-  @cells.watch(bases, :inherit(lookup))
-  @unchecked_lookups.push_back((bases, lookup))
+  @look_in(@global(@program.classes[class].namespace.bases), lookup)
 }
 
-fn Tracer.inherit(edit self, holder: Value, lookup: Lookup) {
-  is_member = namespace_of(@program, holder)?.members.has(lookup.access.name) else return
-  @cells.watch(@field(holder, lookup.access.name), :bind(lookup))
-  if not is_member { @watch_bases(holder, :inherit(lookup)) }
+fn Tracer.look_in(edit self, holders: Cell, lookup: Lookup) {
+  @cells.watch(@members_of(holders, lookup.access.name), :bind(lookup))
+  @unchecked_lookups.push_back((holders, lookup))
+}
+
+// Returns the members with a name that some classes have or inherit. All lookups share this search.
+fn Tracer.members_of(edit self, holders: Cell, name: Str) -> Cell {
+  members = @cells.at(:members(holders, name))
+  @cells.watch(holders, :inherit(name, members))
+  members
+}
+
+fn Tracer.inherit(edit self, holder: Value, name: Str, to: Cell) {
+  is_member = namespace_of(@program, holder)?.members.has(name) else return
+  @flow(@field(holder, name), to)
+  if not is_member and @bases_of(holder) is some(bases) { @flow(@members_of(bases, name), to) }
 }
 
 // A library's base may have any name, so it's only asked for those that the exhibit doesn't define.
-fn Tracer.check_lookup(edit self, searched: Cell, lookup: Lookup) {
-  if lookup.is_assignment or not @defines(@cells.values_in(searched), lookup.access.name) {
-    @inherit_from_library(lookup.start(), lookup)
+fn Tracer.check_lookup(edit self, holders: Cell, lookup: Lookup) {
+  name = lookup.access.name
+  if not lookup.is_assignment and @defines(@cells.values_in(holders), name) { return }
+  @cells.watch(@outside_bases(@constant(lookup.start())), :inherit_from_library(lookup))
+}
+
+// Returns the ancestors of some classes that aren't the exhibit's own.
+fn Tracer.outside_bases(edit self, holders: Cell) -> Cell {
+  found = @cells.at(:outside_bases(holders))
+  @cells.watch(holders, :find_outside_bases(found))
+  found
+}
+
+fn Tracer.find_outside_bases(edit self, holder: Value, to: Cell) {
+  if @bases_of(holder) is some(bases) { @flow(@outside_bases(bases), to) }
+  if holder is :library(_) | :unknown | :declared(_, _) | :standard(:collect | :dict) {
+    @cells.add(to, holder)
   }
 }
 
-fn Tracer.inherit_from_library(edit self, holder: Value, lookup: Lookup) {
-  match holder {
-    :library(_) | :unknown if lookup.is_assignment => @set_declared(holder, lookup.access)
-    :library(_) | :unknown =>
-      @cells.add(lookup.access.cell, @library_attribute(holder, lookup.access.name))
-    :standard(:collect | :dict) if not lookup.is_assignment => {
-      @get(:container(Container { origin: @constant(lookup.owner) }), lookup.access)
-    }
-    :declared(_, _) if lookup.access.name == "__init__" => @cells.add(lookup.access.cell, holder)
-    :declared(_, behind) => @cells.watch(behind, :inherit_from_library(lookup))
-    else => @watch_bases(holder, :inherit_from_library(lookup))
+fn Tracer.inherit_from_library(edit self, base: Value, lookup: Lookup) {
+  access = lookup.access
+  match base {
+    :declared(_, _) if access.name == "__init__" => @cells.add(access.cell, base)
+    :declared(_, behind) => @cells.watch(@outside_bases(behind), :inherit_from_library(lookup))
+    _ if lookup.is_assignment => @set_declared(base, access)
+    :library(_) | :unknown => @cells.add(access.cell, @library_attribute(base, access.name))
+    :standard(:collect | :dict) =>
+      @get(:container(Container { origin: @constant(lookup.owner) }), access)
+    else => {}
   }
 }
 
 // Returns some classes or modules, followed by all that they inherit from, nearest first.
 fn Tracer.ancestry(edit self, holders: [Value]) -> List<Value> {
-  var found = copy holders, done: Size = 0
-  while done < found.size {
-    if @bases_of(found[done]) is some(bases) {
-      for base in @cells.values_in(bases) { found.push_unique(base) }
-    }
-
-    done += 1
-  }
-
-  found
+  graph
+    .reachable(holders, holder => {
+      if @bases_of(holder) is some(bases) { @cells.values_in(bases) } else { [] }
+    })
+    .keys()
 }
 
 fn Tracer.defines(edit self, holders: [Value], name: Str) -> Bool {
