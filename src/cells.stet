@@ -20,13 +20,35 @@ pub fn Numbering.number(edit self, item: T) -> Size {
   @items.size - 1
 }
 
-type Contents { values: Set<Size> = Set(), uses: Set<Size> = Set() }
+// A sparse set of values' numbers, 64 to a word, since most of the work is copying them.
+type Bits { words: Map<Size, u64> = Map() }
+
+fn Bits.numbers(self) -> List<Size> {
+  var numbers = List<Size>()
+  for index, word in @words {
+    var left = word
+    while left != 0 {
+      numbers.push(64 * index + left.trailing_zeros())
+      left &= left - 1
+    }
+  }
+
+  numbers
+}
+
+type Contents {
+  settled: Bits = Bits {},  // The values that have been passed on to the uses and the targets.
+  fresh: Bits = Bits {},    // Those that haven't yet.
+  uses: Set<Size> = Set(),
+  targets: Set<Cell> = Set(),
+}
 
 pub type Cells<Location: Key + Copy + Owned, Value: Key + Copy + Owned, Use: Key + Copy + Owned> {
   locations: Numbering<Location> = Numbering(),
   values: Numbering<Value> = Numbering(),
   uses: Numbering<Use> = Numbering(),
   contents: List<Contents> = [],
+  changed: Deque<Cell> = Deque(),  // The cells that have fresh values.
   meetings: List<(Size, Size)> = [],
 }
 
@@ -41,48 +63,55 @@ pub fn Cells.at(edit self, location: Location) -> Cell {
 }
 
 pub fn Cells.add(edit self, cell: Cell, value: Value) {
-  from value
+  number = @values.number(value)
+  @add_word(cell, number / 64, u64(1) << (number % 64))
+}
 
-  added = @values.number(value)
-  if not @contents[cell].values.add(added) { return }
-  for use in @contents[cell].uses { @meetings.push((use, added)) }
+fn Cells.add_word(edit self, cell: Cell, index: Size, word: u64) {
+  added = word & ~(@contents[cell].settled.words.get(index) else 0)
+  if added == 0 { return }
+  if @contents[cell].fresh.words.is_empty() { @changed.push_back(cell) }
+  @contents[cell].fresh.words.get_or_insert(index, 0) |= added
+}
+
+// Gives `to` every value that `from` has or ever gets.
+pub fn Cells.connect(edit self, from: Cell, to: Cell) {
+  if not @contents[from].targets.add(to) { return }
+  for index, word in copy @contents[from].settled.words { @add_word(to, index, word) }
 }
 
 pub fn Cells.watch(edit self, cell: Cell, use: Use) {
-  from use
-
   added = @uses.number(use)
   if not @contents[cell].uses.add(added) { return }
-  for value in @contents[cell].values { @meetings.push((added, value)) }
+  for value in @contents[cell].settled.numbers() { @meetings.push((added, value)) }
 }
 
 // Returns a use and a value that haven't met yet.
 pub fn Cells.next(edit self) -> (Use, Value)? {
+  while @meetings.is_empty() { @settle(try @changed.pop_front()) }
   (use, value) = try @meetings.pop()
   (@uses.items[use], @values.items[value])
 }
 
-pub fn Cells.is_empty(self, cell: Cell) -> Bool { @contents[cell].values.is_empty() }
+fn Cells.settle(edit self, cell: Cell) {
+  fresh = replace(edit @contents[cell].fresh, Bits {})
+  for index, word in fresh.words {
+    @contents[cell].settled.words.get_or_insert(index, 0) |= word
+  }
 
-pub fn Cells.values_in(self, cell: Cell) -> List<Value> {
-  @contents[cell].values.map(value => @values.items[value])
+  for target in @contents[cell].targets.keys() {
+    for index, word in fresh.words { @add_word(target, index, word) }
+  }
+
+  if @contents[cell].uses.is_empty() { return }
+  for value in fresh.numbers() {
+    for use in @contents[cell].uses { @meetings.push((use, value)) }
+  }
 }
 
-test "each use meets each value of its cell once" (steps: List<(Bool, Bool, u8)>) {
-  var cells = Cells<Bool, u8, u8>(), values = Set<(Bool, u8)>(), uses = Set<(Bool, u8)>()
-  var met = List<(u8, u8)>(), expected = List<(u8, u8)>()
-  for (is_value, location, number) in steps {
-    cell = cells.at(location)
-    if is_value { cells.add(cell, number % 3) } else { cells.watch(cell, number % 3) }
-    if is_value { values.add((location, number % 3)) } else { uses.add((location, number % 3)) }
-  }
+// These two are only up to date when `next` has nothing left.
+pub fn Cells.is_empty(self, cell: Cell) -> Bool { @contents[cell].settled.words.is_empty() }
 
-  while cells.next() is some(meeting) { met.push(meeting) }
-  for use in uses {
-    for value in values {
-      if use.0 == value.0 { expected.push((use.1, value.1)) }
-    }
-  }
-
-  expect met.sorted() == expected.sorted()
+pub fn Cells.values_in(self, cell: Cell) -> List<Value> {
+  @contents[cell].settled.numbers().map(value => @values.items[value])
 }

@@ -68,7 +68,6 @@ type Location =
   | empty      // This is never written.
 
 type Use =
-  | copy_to(Cell)
   | copy_unless_work(Cell)
   | get(Access)
   | set(Access)
@@ -255,7 +254,6 @@ fn Tracer.take_step(edit self, frame: FrameId, caller: Caller, step: Step) {
 
 fn Tracer.apply(edit self, use: Use, value: Value) {
   match use {
-    :copy_to(cell) => @cells.add(cell, value)
     :copy_unless_work(cell) => if not @is_work(value) { @cells.add(cell, value) }
     :call(invocation) => @call(value, invocation)
     :bind(lookup) => @bind(value, lookup)
@@ -314,4 +312,4 @@ fn Tracer.constant(edit self, value: Value) -> Cell {
   cell
 }
 
-fn Tracer.flow(edit self, from: Cell, to: Cell) { @cells.watch(from, :copy_to(to)) }
+fn Tracer.flow(edit self, from: Cell, to: Cell) { @cells.connect(from, to) }
