@@ -58,7 +58,7 @@ type Location =
   | entry(Container, key: Selector?)
   | keys(Container)
   | items(Container)
-  | contents(Container)
+  | work_in(Cell)
   | pairs_for(Container)
   | iterator_for(Cell)
   | awaited_for(Cell)
@@ -84,11 +84,10 @@ type Use =
   | bind(Lookup)
   | inherit(name: Text, to: Cell)
   | find_outside_bases(to: Cell)
-  | flatten(to: Cell)
+  | gather_work(to: Cell)
   | inherit_from_library(Lookup)
   | adopt(Object)
   | make_super(above: ClassId, to: Cell)
-  | trace_method(Closure)
 
 type Tracer {
   program: read Program,
@@ -100,6 +99,7 @@ type Tracer {
   unchecked_lookups: Deque<(Cell, Lookup)> = Deque(),
   unchecked_instances: Deque<(Object, Invocation)> = Deque(),
   defined: Deque<Closure> = Deque(),
+  methods_sought: Set<Cell> = Set(),
   entered: Set<Closure> = Set(),
   unchecked_calls: Deque<(Cell, Invocation)> = Deque(),
   needing_instances: Deque<ClassId> = Deque(),
@@ -257,12 +257,7 @@ fn Tracer.apply(edit self, use: Use, value: Value) {
     :copy_unless_work(cell) => if not @is_work(value) { @cells.add(cell, value) }
     :call(invocation) => @call(value, invocation)
     :bind(lookup) => @bind(value, lookup)
-    :trace_method(closure) => @trace_method(closure, value)
-    :flatten(to) => if value is :container(inner) {
-      @flow(@contents(inner), to)
-    } else {
-      @cells.add(to, value)
-    }
+    :gather_work(to) => @gather_work(value, to)
     :find_outside_bases(to) => @find_outside_bases(value, to)
     :adopt(instance) => @adopt(value, instance)
     :inherit_from_library(lookup) => @inherit_from_library(value, lookup)

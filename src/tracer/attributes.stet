@@ -42,8 +42,10 @@ fn Tracer.get(edit self, owner: Value, access: Access) {
     :object(_) => @look_up(Lookup { owner, access })
     :paused(_) => @cells.add(access.cell, owner)  // Its methods, such as send, all resume it.
     :super(class, receiver) => @look_up_above(class, Lookup { owner: :object(receiver), access })
-    :container(container) =>
-      @cells.add(access.cell, :container_method(container, container_method(access.name)))
+    :container(container) => @cells.add(access.cell, match container_method(access.name) {
+      some(method) => :container_method(container, method)
+      none => :standard(:inert)
+    })
     :descriptor(_, _) => {
       kind: Descriptor = if access.name == "setter" { :setter } else { :getter }
       @cells.add(access.cell, :standard(:describe(kind)))

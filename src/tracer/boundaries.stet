@@ -97,8 +97,9 @@ fn Tracer.run_work(
   runner: Caller,
   carrier: Invocation,
   selector: Selector?,
-  work: Cell,
+  argument: Cell,
 ) {
+  work = @work_in(argument)
   run = Invocation { ..@from_nowhere(carrier.site), caller: runner }
   var packed = carrier.arguments.named
     .filter(((name, _)) => declarations.is_for_arguments(name))
@@ -115,6 +116,21 @@ fn Tracer.run_work(
   }
 
   @cells.watch(work, :call(Invocation { ..run, arguments: Arguments { spread: packed } }))
+}
+
+// Returns what can be run in a cell, or in its containers at any depth, as in post([a, b]).
+fn Tracer.work_in(edit self, cell: Cell) -> Cell {
+  work = @cells.at(:work_in(cell))
+  @cells.watch(cell, :gather_work(work))
+  work
+}
+
+fn Tracer.gather_work(edit self, value: Value, to: Cell) {
+  if value is :container(container) {
+    @flow(@work_in(@items(container)), to)
+  } else if value is :unknown or @is_work(value) {
+    @cells.add(to, value)
+  }
 }
 
 // A declared function's own body doesn't get the work, so however it's written, the work only runs

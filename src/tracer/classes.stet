@@ -31,7 +31,10 @@ fn Tracer.bind(edit self, member: Value, lookup: Lookup) {
 // Calls a method that Python calls by itself, such as __init__.
 fn Tracer.call_method(edit self, owner: Value, name: Str, invocation: Invocation) {
   cell = @cells.at(:method(owner, name))
-  @get(owner, Access { caller: invocation.caller, site: invocation.site, name, cell })
+  if @methods_sought.add(cell) {
+    @get(owner, Access { caller: :nobody, site: invocation.site, name, cell })
+  }
+
   @cells.watch(cell, :call(invocation))
 }
 
@@ -64,22 +67,14 @@ fn Tracer.fill_fields(edit self, instance: Object, invocation: Invocation) {
 }
 
 // Traces a function that nothing was seen to call. A library may call it, and then the threads that
-// it starts are real. A method is traced for each instance of its class.
+// it starts are real. A method gets every instance of its class, all in one frame, since a large
+// base class may have hundreds of methods that its subclasses never use.
 fn Tracer.trace_uncalled(edit self, closure: Closure) {
+  frame = @enter(Frame { closure })
   if @program.functions[closure.function].kind is :method(class) {
-    @cells.watch(@cells.at(:instances(class)), :trace_method(closure))
+    @pass(frame, :position(0), @cells.at(:instances(class)))
     @needing_instances.push_back(class)
-  } else {
-    _ = @enter(Frame { closure })
   }
-}
-
-fn Tracer.trace_method(edit self, closure: Closure, instance: Value) {
-  :object(receiver) = instance else panic("a class's instances are objects")
-  @call_function(closure, Invocation {
-    ..@from_nowhere(@program.functions[closure.function].site),
-    receiver,
-  })
 }
 
 fn Tracer.ensure_instance(edit self, class: ClassId) {

@@ -44,13 +44,6 @@ fn Tracer.items(edit self, container: Container) -> Cell {
   items
 }
 
-// Returns what's in a container at any depth, apart from other containers.
-fn Tracer.contents(edit self, container: Container) -> Cell {
-  contents = @cells.at(:contents(container))
-  @cells.watch(@items(container), :flatten(contents))
-  contents
-}
-
 fn Tracer.use_entry(edit self, use: EntryUse, entry: Value) {
   :entry(key, cell) = entry else panic("a container's entries are all entries")
   match use {
@@ -133,18 +126,9 @@ fn Tracer.list_of_tuples(edit self, result: Cell) -> Container {
   @new_container(@entry(@new_container(result)))
 }
 
-type ContainerMethod =
-  | add
-  | extend
-  | fetch
-  | set_default
-  | duplicate
-  | keys
-  | values
-  | items
-  | other
+type ContainerMethod = add | extend | fetch | set_default | duplicate | keys | values | items
 
-table container_method(name: Str) -> ContainerMethod {
+table container_method(name: Str) -> ContainerMethod? {
   "append" or "appendleft" or "add" or "insert" or "put" or "put_nowait" => :add
   "extend" or "extendleft" or "update" or "sort" => :extend
   "get" or "get_nowait" or "pop" or "popleft" or "__getitem__" => :fetch
@@ -153,7 +137,7 @@ table container_method(name: Str) -> ContainerMethod {
   "keys"                        => :keys
   "values" or "__iter__"        => :values
   "items"                       => :items
-  _                             => :other
+  _                             => none
 }
 
 fn Tracer.call_container_method(
@@ -182,7 +166,6 @@ fn Tracer.call_container_method(
       @flow(@keys(container), @entry(pair, :position(0)))
       @flow(@items(container), @entry(pair, :position(1)))
     }
-    :other => {}
   }
 }
 

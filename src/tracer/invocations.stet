@@ -53,14 +53,10 @@ fn Tracer.call(edit self, callee: Value, invocation: Invocation) {
       @cells.watch(work, :call(Invocation { ..invocation, caller, site }))
     :partial(target, arguments, shift) => @call_partial(target, arguments, shift, invocation)
     :container_method(container, method) => @call_container_method(container, method, invocation)
-    :container(work) => {  // As in post([a, b]).
-      run = Invocation { ..@from_nowhere(invocation.site), caller: invocation.caller }
-      @cells.watch(@contents(work), :call(run))
-    }
     :standard(function) => @call_standard(function, invocation)
     :library(name) => @call_outside(name, invocation, :library_result(name))
     :library_result(_) | :unknown => @call_outside(none, invocation, :unknown)
-    :module(_) | :super(_, _) | :descriptor(_, _) | :entry(_, _) => {}
+    :module(_) | :super(_, _) | :descriptor(_, _) | :container(_) | :entry(_, _) => {}
   }
 }
 
