@@ -186,6 +186,7 @@ test "a call isn't suggested if it could freeze the main thread, or if its resul
   (extra, call, lines): (Str, Str, List<Int>) = each(
     ("pass", "sense()", [6]),
     ("for _ in range(3): pass", "sense()", [6]),
+    ("for _ in tkinter.Tk().winfo_children(): pass", "sense()", [6]),
     ("while True: pass", "sense()", [3, 4]),
     ("time.sleep(1)", "sense()", [3, 4]),
     ("for line in library.Serial(): pass", "sense()", [3, 4]),
@@ -205,4 +206,14 @@ test "a call isn't suggested if it could freeze the main thread, or if its resul
     def poll(): {call}
     """))
     == lines
+}
+
+test "a library's object keeps its name through a with statement" {
+  source = "with library.Pool() as pool: pool.submit(work)"
+  expect labels_of_work(source, "thread library.Pool.submit") == "work"
+}
+
+test "a pattern for widgets doesn't reserve a dict's methods" {
+  source = polled("def poll(window):\n  dict().update()\n  window.update()")
+  expect violating_lines(source, "thread threading.Thread\nmain-only *.update") == [3]
 }

@@ -27,6 +27,7 @@ fn Tracer.library(self, name: Str) -> Value {
 fn Tracer.library_attribute(self, owner: Value, attribute: Str) -> Value {
   match owner {
     :library(_) if attribute == "__init__" => owner
+    :library_result(name) if attribute is "__enter__" | "__aenter__" => :standard(:enter(name))
     :library(name) | :library_result(name) => @library("{name}.{attribute}")
     else => :unknown
   }

@@ -83,9 +83,9 @@ fn Tracer.set_item(edit self, owner: Value, access: Access, key: Selector?, key_
 
 // Finds what a loop over `owner` gets, or just the item that's unpacked at a position.
 fn Tracer.iterate(edit self, owner: Value, access: Access, position: Selector?) {
-  // A loop such as `for line in port` may never end.
-  is_outside = owner is :library(_) | :library_result(_) | :unknown
-  if is_outside and @program.sites[access.site].purpose is :repeat { @mark_blocking(access.caller) }
+  if @program.sites[access.site].purpose is :repeat and @may_be_endless(owner) {
+    @mark_blocking(access.caller)
+  }
 
   match owner {
     :container(container) if container.is_dict => @flow(@keys(container), access.cell)
@@ -106,6 +106,17 @@ fn Tracer.iterate(edit self, owner: Value, access: Access, position: Selector?) 
       @cells.watch(iterator, :iterate(access, position))
     }
     else => @get_item(owner, access, position)
+  }
+}
+
+// A loop such as `for line in port` may never end. What the display returns isn't a sensor's
+// stream.
+fn Tracer.may_be_endless(self, value: Value) -> Bool {
+  match value {
+    :library_result(name) =>
+      not (@declaration_of(name) is some(id) and @declarations[id].role is :main_only)
+    :library(_) | :unknown => true
+    else => false
   }
 }
 
@@ -148,8 +159,13 @@ fn Tracer.call_container_method(
 ) {
   result = invocation.result
 
-  // If it's declared, as a queue's `put` may be, the work doesn't go to whoever empties it too.
-  if @cross_boundary(none, invocation) is not none { return }
+  // A queue's `put` may be a handoff, but a dict's `update` isn't a widget's, whatever fits its
+  // name.
+  if invocation.declaration is some(id) and @declarations[id].role is not :main_only {
+    _ = @cross_boundary(none, invocation)
+    return
+  }
+
   match method {
     :add => for (_, cell) in invocation.passed() { @flow(cell, @entry(container)) }
     :extend => @fill(container, invocation)

@@ -14,6 +14,7 @@ type Standard =
   | enumerate
   | zip
   | sleep
+  | enter(Text)  // The __enter__ of a library's object, which is taken to return that object.
   | map
   | filter
   | opaque  // It returns a library's object, and doesn't call its arguments.
@@ -49,6 +50,8 @@ const standard_modules: List<Text> = [
 ]
 
 fn Tracer.call_standard(edit self, function: Standard, invocation: Invocation) {
+  if function is not :inert and @cross_boundary(none, invocation) is not none { return }
+
   result = invocation.result
   match function {
     :partial => {
@@ -92,6 +95,7 @@ fn Tracer.call_standard(edit self, function: Standard, invocation: Invocation) {
       if function is :filter { @flow(items, output) }
       @call_back(invocation.argument(0), invocation, [items], output)
     }
+    :enter(name) => @cells.add(result, :library_result(name))
     :sleep => @mark_blocking(invocation.caller)
     :opaque => @cells.add(result, :unknown)
     :inert => {}
