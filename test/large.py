@@ -1,0 +1,27 @@
+#!/usr/bin/env python3
+"""Runs the built program, $PROGRAM, on about 50,000 lines: 200 sensor threads and a very deep chain."""
+
+import os
+import subprocess
+from pathlib import Path
+
+SENSORS, STAGES, DEPTH = 200, 100, 5000
+
+
+def chain(length, last_call):
+    links = "".join(f"def f{at}(value):\n    f{at + 1}(value)\n" for at in range(length))
+    start = "threading.Thread(target=f0, args=(1,))"
+    return f"import threading, display\n{links}def f{length}(value):\n    {last_call}\n{start}\n"
+
+
+kiosk = Path("kiosk")
+kiosk.mkdir()
+Path("calls").write_text("thread threading.Thread target\nmain-only pygame.display.*\n")
+(kiosk / "display.py").write_text("import pygame\ndef show(value):\n    pygame.display.flip()\n")
+(kiosk / "deep.py").write_text(chain(DEPTH, "display.show(value)"))
+for number in range(SENSORS):
+    (kiosk / f"sensor{number}.py").write_text(chain(STAGES, "display.show(value)"))
+
+run = subprocess.run([os.environ["PROGRAM"], "--calls", "calls", kiosk], capture_output=True, text=True, timeout=60)
+assert run.returncode == 1, run.stderr
+assert run.stdout.endswith(f"{SENSORS + 1} violations, which 1 handoff would cure.\n"), run.stdout[-500:]
