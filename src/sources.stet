@@ -31,7 +31,14 @@ fn read_file(file: cli.File) -> SourceFile {
 }
 
 fn read_folder(folder: cli.File) -> List<SourceFile> {
-  entries = io.walk(folder.path(), below => not is_skipped(last_part(below))).filter(entry => {
+  listed = io.walk(folder.path(), below => not is_skipped(last_part(below)))
+  for entry in listed {
+    if entry.stat.kind is :link and not last_part(entry.name).has('.') {
+      io.print_error("thread-boundaries: not following the link {entry.name}, in {folder.text()}")
+    }
+  }
+
+  entries = listed.filter(entry => {
     entry.name.ends_with(".py")
       and entry.stat.kind is not :folder
       and not is_skipped(last_part(entry.name))

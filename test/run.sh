@@ -24,6 +24,9 @@ check 1 'kiosk/app.py:3:48: pygame.display.flip() updates the screen'
 test ! -e was-run
 test "$(ls -A kiosk)" = app.py
 
+ln -s .. kiosk/shared
+check 1 'not following the link shared, in kiosk'
+
 # A file that can't be read stops the check.
 ln -s missing.py kiosk/broken.py
 check 2 'kiosk/broken.py: no such file or folder'
