@@ -427,6 +427,8 @@ class ModuleReader(ast.NodeVisitor):
         match node:
             case ast.Call(ast.Name("super")) if method := self.scope.method:
                 return self.compute(Step.load_super, method.class_scope.class_id, method.receiver)
+            case ast.Call(ast.Name("type"), [instance]) if not self.scope.find("type"):
+                return self.member(self.value(instance), "__class__", spell(node), node)
             case ast.Call(ast.Name("getattr" | "setattr" as name), [owner, ast.Constant(str() as text), *rest]):
                 if text.isidentifier() and not self.scope.find(name):
                     spelling = f"{spell(owner)}.{text}"

@@ -40,6 +40,8 @@ fn Tracer.get(edit self, owner: Value, access: Access) {
       if @program.modules.has(inner) { @cells.add(access.cell, :module(inner)) }
       @look_up(Lookup { owner, access })
     }
+    :object(object) if access.name == "__class__" =>
+      @cells.add(access.cell, class_value(object.class))
     :object(_) => @look_up(Lookup { owner, access })
     :paused(_) => @cells.add(access.cell, owner)  // Its methods, such as send, all resume it.
     :super(class, receiver) => @look_up_above(class, Lookup { owner: :object(receiver), access })

@@ -14,6 +14,7 @@ test "every kind of method is followed" {
     ("def __enter__(self): return work", "with Dial() as job: job()"),
     ("def __exit__(self): work()", "with Dial(): pass"),
     ("work = work", "Dial.work()"),
+    ("job = work", "type(Dial()).job()"),
   )
 
   expect labels_of_work(polled("class Dial:\n  {member}\ndef poll():\n  {use}")) == "poll"
