@@ -14,3 +14,25 @@
 4. The suggested handoffs together cut every route from a background thread to the display.
 5. Code that couldn't be read is never reported as clean.
 6. The exhibit's code is only read. It's never run or changed.
+
+## Other rules
+- A background thread is known by its entry function and the place that starts it. Threads that one
+  place starts on the same function, as in a loop, share a label.
+- A thread start or a handoff counts wherever it's written, even if nothing is seen to call that
+  code, or to call the thread's `start`.
+- Every module's top level runs on the main thread, wherever it's imported.
+- If several declarations fit a call, a handoff wins over a thread start, and both over main-only.
+- A declared handoff's own body runs on its caller's thread. Only the work moves.
+- Passing a reserved operation to a library call that isn't listed counts as calling it.
+- A library's decorator that isn't listed leaves its function as it is.
+- A generator or a coroutine runs on the thread that resumes it, but a generator expression counts
+  where it's written.
+- There's one violation for each screen update and thread, shown with one of its shortest routes.
+- A screen update itself can always be suggested for a handoff. Any other call is only suggested if
+  it's a statement or a lambda's body, calls only the exhibit's own code, and can't reach a `while`
+  loop, `time.sleep`, `iter`, `itertools.cycle` or a `for` loop over a library's object. Other
+  waiting, such as one blocking read, isn't noticed.
+- Of equally small sets of handoffs, the one nearest the screen is suggested.
+- In a folder, hidden names and site-packages are skipped, and links to folders aren't followed. A
+  folder with an `__init__.py` is a package. A file that's named by itself is a top-level module.
+- Screen updates that no known thread runs, and unused declarations, don't change the exit code.

@@ -1,0 +1,3 @@
+thread     threading.Thread  target
+handoff    *.after           2
+main-only  tkinter.*.*
