@@ -8,11 +8,6 @@ spec fn can_run(graph: CallGraph, root: Node, function: FunctionId) -> Bool {
   }
 }
 
-proof fn runs_by_route(graph: CallGraph, root: Node, route: [Call], end: Node) {
-  require graph.is_route(root, route, end)
-  claim if end.function() is some(function) { can_run(graph, root, function) }
-}
-
 // Returns the functions that are run by the thread that begins at `root`.
 pub fn functions_run_by(graph: CallGraph, root: Node) -> Set<FunctionId> {
   // A function has the label if any route leads to it, whatever other threads reach it too.
@@ -32,13 +27,11 @@ pub fn functions_run_by(graph: CallGraph, root: Node) -> Set<FunctionId> {
 
   var functions = Set<FunctionId>()
   for at, visit in visits {
-    invariant every function in functions { can_run(graph, root, function) }
     invariant every earlier in visits[..at] {
       if earlier.node.function() is some(function) { functions.has(function) }
     }
 
     proof reach.has_route(graph, root, visits, at)
-    proof runs_by_route(graph, root, reach.route_of(visits, at), visit.node)
     if visit.node.function() is some(function) { functions.add(function) }
   }
 

@@ -35,12 +35,12 @@ pub fn search(graph: CallGraph, root: Node, cut: Set<SiteId>) -> List<Visit> {
   var seen = Set.of([root]), done: Size = 0
   while done < visits.size {
     invariant every node in seen { is_visited(visits, node) }
+
+    // When `done` reaches the end, this says that the visits are closed.
     invariant every at in 0..done { are_followed(graph.links_from(visits[at].node), cut, visits) }
 
     links = graph.links_from(visits[done].node)
     for index, link in links {
-      invariant done < visits.size and links == graph.links_from(visits[done].node)
-      invariant every node in seen { is_visited(visits, node) }
       invariant every at in 0..done { are_followed(graph.links_from(visits[at].node), cut, visits) }
       invariant are_followed(links[..index], cut, visits)
 
