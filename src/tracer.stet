@@ -98,6 +98,7 @@ type Tracer {
   frames_begun: Size = 0,
   unchecked_lookups: Deque<(Cell, Lookup)> = Deque(),
   unchecked_instances: Deque<(Object, Invocation)> = Deque(),
+  unchecked_arguments: Deque<(Cell, Value)> = Deque(),
   defined: Deque<Closure> = Deque(),
   methods_sought: Set<Cell> = Set(),
   entered: Set<Closure> = Set(),
@@ -160,6 +161,8 @@ fn Tracer.advance(edit self) -> Bool {
     @frames_begun += 1
   } else if @unchecked_lookups.pop_front() is some((searched, lookup)) {
     @check_lookup(searched, lookup)
+  } else if @unchecked_arguments.pop_front() is some((cell, value)) {
+    if not @is_work(value) { @cells.add(cell, value) }
   } else if @unchecked_instances.pop_front() is some((instance, invocation)) {
     @fill_fields(instance, invocation)
   } else if @defined.pop_front() is some(closure) {
@@ -254,7 +257,7 @@ fn Tracer.take_step(edit self, frame: FrameId, caller: Caller, step: Step) {
 
 fn Tracer.apply(edit self, use: Use, value: Value) {
   match use {
-    :copy_unless_work(cell) => if not @is_work(value) { @cells.add(cell, value) }
+    :copy_unless_work(cell) => @unchecked_arguments.push_back((cell, value))
     :call(invocation) => @call(value, invocation)
     :bind(lookup) => @bind(value, lookup)
     :gather_work(to) => @gather_work(value, to)

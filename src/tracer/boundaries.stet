@@ -128,6 +128,12 @@ fn Tracer.work_in(edit self, cell: Cell) -> Cell {
 fn Tracer.gather_work(edit self, value: Value, to: Cell) {
   if value is :container(container) {
     @flow(@work_in(@items(container)), to)
+  } else if value is :object(Object { class, site: some(site) }) {
+    access = Access { caller: :nobody, site, name: "__call__", cell: to }
+    @cells.watch(
+      @members_of(@constant(class_value(class)), access.name),
+      :bind(Lookup { owner: value, access }),
+    )
   } else if value is :unknown or @is_work(value) {
     @cells.add(to, value)
   }

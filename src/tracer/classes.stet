@@ -60,6 +60,7 @@ fn Tracer.fill_fields(edit self, instance: Object, invocation: Invocation) {
   }
 
   @deliver_all(invocation, :fields(instance, names.keys()))
+  if not @defines([class_value(instance.class)], "__post_init__") { return }
   @call_method(:object(instance), "__post_init__", Invocation {
     ..invocation,
     arguments: Arguments {},

@@ -66,3 +66,14 @@ test "a star import brings in names from the exhibit and from libraries" {
   expect labels_in(program, each("tools.keep", "tools.open")) == "main"
   expect labels_in(program, "tools.idle") == ""
 }
+
+test "an object is run as work even if its __call__ is found late, and a widget isn't" {
+  program = program_of([
+    ("app", "from tools import *\nclass Poll(Job): pass\nlibrary.run(Poll())\nimport library"),
+    ("tools", "from kiosk.parts.jobs import Job"),
+    ("kiosk.parts.jobs", "class Job:\n  def __call__(self): pass"),
+  ])
+
+  expect labels_in(program, "kiosk.parts.jobs.Job.__call__") == "main"
+  expect violating_lines(polled("class A(tkinter.Tk): pass\ndef poll(): library.log(A())")) == []
+}
