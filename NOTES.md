@@ -1,11 +1,7 @@
 # Notes
 
 ## Open questions
-- SPEC.md doesn't say which thread runs a callback that's given to a library call that isn't listed.
-  It counts as running on the caller's thread, as a sort key does. If the library really calls it
-  from a thread of its own, the builder has to list that call.
-- "A few places" is taken to mean as few as can be found, but never a place that would move a
-  sensor's own loop to the main thread, since that would freeze the exhibit too.
+None.
 
 ## Rules that must always hold
 1. A function carries the label of every thread that can reach it, and of no other.
@@ -23,11 +19,14 @@
 - Every module's top level runs on the main thread, wherever it's imported.
 - If several declarations fit a call, a handoff wins over a thread start, and both over main-only.
 - A declared handoff's own body runs on its caller's thread. Only the work moves.
+- A callback that's given to a library call that isn't listed runs on its caller's thread, as a sort
+  key does. If the library really calls it from a thread of its own, the builder has to list that call.
 - Passing a reserved operation to a library call that isn't listed counts as calling it.
 - A library's decorator that isn't listed leaves its function as it is.
 - A generator or a coroutine runs on the thread that resumes it, but a generator expression counts
   where it's written.
 - There's one violation for each screen update and thread, shown with one of its shortest routes.
+- Suggestions are as few as can be found without moving a sensor's loop to the main thread.
 - A screen update itself can always be suggested for a handoff. Any other call is only suggested if
   it's a statement or a lambda's body, calls only the exhibit's own code, and can't reach a `while`
   loop, `time.sleep`, `iter`, `itertools.cycle` or a `for` loop over a library's object. Other
