@@ -101,6 +101,28 @@ test "a package can import itself by name" with scenarios {
   })
 }
 
+test "an __init__.py that's named among the files doesn't hide them from each other"
+    with scenarios {
+  with_exhibit(() => {
+    write_file("kiosk/__init__.py", "")
+    expect run_command("--calls calls kiosk/__init__.py kiosk/app.py kiosk/display.py")
+      == run_command("--calls calls kiosk/app.py kiosk/display.py")
+  })
+}
+
+test "a folder that's added to the import path is checked by naming it too" with scenarios {
+  folder = each("shared", "kiosk/lib")
+  with_exhibit(() => {
+    write_file("kiosk/__init__.py", "")
+    write_file("{folder}/panel.py", display)
+    write_file("kiosk/app.py", app.replace("threading, display", "threading, panel as display"))
+    expect run_command("--calls calls kiosk").exit_code == 0
+    for named in [folder, "{folder}/panel.py"] {
+      expect run_command("--calls calls kiosk {named}").stdout.contains("runs panel.show\n")
+    }
+  })
+}
+
 test "hidden files and installed libraries are left out" with scenarios {
   with_exhibit(() => {
     write_file("kiosk/._app.py", "(")

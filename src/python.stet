@@ -83,6 +83,8 @@ pub type Step =
   | load_super(to: Variable, class_id: ClassId, receiver: Variable)
   | load_module(to: Variable, name: Text)
   | load_library(to: Variable, name: Text)
+  // It loads the module beside the importing file, unless the list of calls names the library.
+  | load_neighbor(to: Variable, name: Text, library: Text)
   | get_attribute(to: Variable, attribute: Attribute)
   | set_attribute(attribute: Attribute, source: Variable)
   | make_container(to: Variable, is_dict: Bool)

@@ -204,6 +204,10 @@ fn Tracer.take_step(edit self, frame: FrameId, caller: Caller, step: Step) {
     }
     :load_module(to, name) => @cells.add(@variable(frame, to), :module(name))
     :load_library(to, name) => @cells.add(@variable(frame, to), @library(name))
+    :load_neighbor(to, name, library) => {
+      value: Value = if @is_listed(library) { :library(library) } else { :module(name) }
+      @cells.add(@variable(frame, to), value)
+    }
     :get_attribute(to, attribute) => {
       cell = @behind_pattern(@variable(frame, to), attribute.spelling)
       @cells.watch(@variable(frame, attribute.owner), :get(Access.of(caller, attribute, cell)))

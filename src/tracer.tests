@@ -111,6 +111,46 @@ test "inside a package, a module doesn't hide the library that it's named after"
   expect labels_in(program, "kiosk.poll") == "kiosk.poll"
 }
 
+test "a plain import in a package means what's beside it, unless that's named like a library" {
+  (importer, name, labels) = each(
+    ("app", "ui", "main"),
+    ("app", "after", "main"),  // Neither part of `*.after` names a library.
+    ("app", "__init__", "main"),
+    ("hall.app", "ui", ""),
+    ("app", "json", ""),
+    ("app", "tkinter", ""),
+    ("app", "serial", ""),
+    ("app", "pygame", ""),
+  )
+
+  var modules = Map.of_pairs([("kiosk.__init__", "")])
+  modules["kiosk.{name}"] = "def show(): pass"
+  modules["kiosk.{importer}"] = "import {name}\n{name}.show()"
+  program = program_of(modules.map((module, source) => (module[..], source[..])))
+  shown = "kiosk.{name}".trim_suffix(".__init__") + ".show"
+  expect labels_in(program, shown, "handoff *.after\nthread serial.Reader\nmain-only py*.flip")
+    == labels
+}
+
+test "a file in a package that imports its own name gets the library" {
+  program = program_of([
+    ("kiosk.__init__", ""),
+    ("kiosk.serial", "import serial\ndef read(): pass\nserial.read()"),
+  ])
+
+  expect labels_in(program, "kiosk.serial.read") == ""
+}
+
+test "what an import finds outside a package comes before what's beside it" {
+  program = program_of([
+    ("kiosk.__init__", "import ui\nui.show()"),
+    ("kiosk.ui", "def show(): pass"),
+    ("ui", "def show(): pass"),
+  ])
+
+  expect labels_in(program, "ui.show") == "main" and labels_in(program, "kiosk.ui.show") == ""
+}
+
 test "a partial runs on the thread that calls it, and not the one that made it" {
   source = each(
     "job = partial(work, 1)\ndef poll(): job()",

@@ -1,5 +1,7 @@
 """What the modules of one program share: their names, and the numbering of everything in them."""
 
+import sys
+
 from stet import Namespace, Program
 
 # The variable that stands for a value of no interest, such as a number. Nothing is assigned to it.
@@ -32,7 +34,7 @@ class ProgramBuilder:
         self.modules = {folder: Namespace({}, NOTHING, set()) for folder in folders}
 
     def find_module(self, name, importer):
-        """Returns the exhibit's module that `import name` means in `importer`, or None for a library.
+        """Returns the exhibit's module that `import name` surely means in `importer`, or None.
 
         A script imports what's beside it, so any folder above it that isn't a package may be a root.
         """
@@ -42,6 +44,14 @@ class ProgramBuilder:
             if is_root and (found in self.files or found in self.modules):
                 return found
         return None
+
+    def find_neighbor(self, name, importer):
+        """Returns the module beside `importer` that `import name` means if a package is run as scripts."""
+        folder, _, own_name = importer.rpartition(".")
+        found = join(folder, name)
+        if name == own_name or name in sys.stdlib_module_names:
+            return None
+        return found.removesuffix(".__init__") if found in self.files or found in self.modules else None
 
     def finish(self):
         return Program(self.modules, self.functions, self.classes, self.sites, self.owners)

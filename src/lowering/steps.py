@@ -316,6 +316,8 @@ class ModuleReader(ast.NodeVisitor):
             module, done = self.compute(Step.load_module, folders[-level]), 0
         elif own := self.program.find_module(parts[0], self.file.module):
             module, done = self.compute(Step.load_module, own), 1
+        elif neighbor := self.program.find_neighbor(parts[0], self.file.module):
+            module, done = self.compute(Step.load_neighbor, neighbor, parts[0]), 1
         else:
             module, done = self.compute(Step.load_library, parts[0]), 1
         for at in range(done, len(parts)):

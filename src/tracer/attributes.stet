@@ -15,13 +15,17 @@ fn Access.as_reading(self) -> Invocation {
 // Only the names that matter are kept, or a loop such as `node = node.next` would make names
 // forever.
 fn Tracer.library(self, name: Str) -> Value {
-  if standard_modules.has(name) or @declarations.any(declaration => declaration.mentions(name)) {
+  if standard_modules.has(name) or @is_listed(name) {
     :library(name)
   } else if standard_named(name) is some(function) {
     :standard(function)
   } else {
     :unknown
   }
+}
+
+fn Tracer.is_listed(self, name: Str) -> Bool {
+  @declarations.any(declaration => declaration.mentions(name))
 }
 
 fn Tracer.library_attribute(self, owner: Value, attribute: Str) -> Value {
