@@ -257,3 +257,85 @@ test "a file in a package doesn't hide a standard or a listed library" with scen
 
     """)
 }
+
+test "a worker can take its jobs from iter(jobs.get, None)" with scenarios {
+  files: List<(Str, Str)> = [
+    (
+      "calls",
+      """
+        thread threading.Thread target
+        main-only tkinter.Label.config
+        """,
+    ),
+    (
+      "kiosk/app.py",
+      """
+        import queue, threading, tkinter
+        label = tkinter.Label()
+        jobs = queue.Queue()
+        def show():
+            label.config(text='hot')
+        def work():
+            for job in iter(jobs.get, None):
+                job()
+        jobs.put(show)
+        threading.Thread(target=work).start()
+        """,
+    ),
+  ]
+
+  expect_report(files, exit_code: 1, report: """
+    Functions and their threads:
+      kiosk/app.py:4: app.show: app.work@kiosk/app.py:10
+      kiosk/app.py:6: app.work: app.work@kiosk/app.py:10
+
+    Violations:
+      kiosk/app.py:5:11: label.config() updates the screen from app.work@kiosk/app.py:10
+        kiosk/app.py:10:11: threading.Thread() starts app.work
+        kiosk/app.py:8:9: job() runs app.show
+
+    Hand these to the main thread:
+      kiosk/app.py:5:11: label.config()
+
+    1 violation, which 1 handoff would cure.
+
+    """)
+}
+
+test "a job from iter(next_job, None) can be handed off" with scenarios {
+  files: List<(Str, Str)> = [
+    (
+      "calls",
+      """
+        thread threading.Thread target
+        main-only tkinter.Label.config
+        handoff *.after 2
+        """,
+    ),
+    (
+      "kiosk/app.py",
+      """
+        import threading, tkinter
+        label = tkinter.Label()
+        def show():
+            label.config(text='hot')
+        def next_job():
+            return show
+        def work():
+            for job in iter(next_job, None):
+                label.after(0, job)
+        threading.Thread(target=work).start()
+        """,
+    ),
+  ]
+
+  expect_report(files, exit_code: 0, report: """
+    Functions and their threads:
+      kiosk/app.py:3: app.show: main
+      kiosk/app.py:5: app.next_job: app.work@kiosk/app.py:10
+      kiosk/app.py:7: app.work: app.work@kiosk/app.py:10
+
+    No violations found.
+
+    """)
+}
