@@ -24,13 +24,17 @@ None.
 - Passing a reserved operation to a library call that isn't listed counts as calling it.
 - A library's decorator that isn't listed leaves its function as it is.
 - A generator or a coroutine runs on the thread that resumes it, but a generator expression counts
-  where it's written.
+  where it's written, and so does the function that's given to `map` or `filter`.
+- `iter(function, sentinel)` calls the function on the thread that loops over it, even through
+  `enumerate`, `zip`, `map`, `filter`, `chain` or `cycle`, and its items are what the function returns.
+  The loop isn't suggested for a handoff, unless the function is itself a reserved operation. Then the
+  loop is the screen update, and rule 4 may leave no other place.
 - There's one violation for each screen update and thread, shown with one of its shortest routes.
 - Suggestions are as few as can be found without moving a sensor's loop to the main thread.
 - A screen update itself can always be suggested for a handoff. Any other call is only suggested if
   it's a statement or a lambda's body, calls only the exhibit's own code, and can't reach a `while`
-  loop, `time.sleep`, `iter`, `itertools.cycle` or a `for` loop over a library's object. Other
-  waiting, such as one blocking read, isn't noticed.
+  loop, `time.sleep`, `iter` or a use of one with a sentinel, `itertools.cycle` or a `for` loop over
+  a library's object. Other waiting, such as one blocking read, isn't noticed.
 - Of equally small sets of handoffs, the one nearest the screen is suggested.
 - In a folder, hidden names and site-packages are skipped, and links to folders aren't followed. A
   folder with an `__init__.py` is a package. A file that's named by itself is a top-level module.

@@ -30,6 +30,9 @@ type Frame { closure: Closure, receiver: Object? = none, site: SiteId? = none }
 type Value =
   | function(Closure)
   | paused(FrameId)  // A generator or a coroutine that's been made.
+  // What iter(function, sentinel) makes. A loop over it calls the function, whose results go in
+  // `items`. The loop gets them from a container that's always beside this value.
+  | repeater(function: Cell, items: Cell)
   | object(Object)
   | method(function: Cell, receiver: Object)
   | super(above: ClassId, receiver: Object)
@@ -74,6 +77,8 @@ type Use =
   | get_item(Access, key: Selector?)
   | set_item(Access, key: Selector?, key_cell: Cell)
   | iterate(Access, position: Selector?)
+  | wrap(Access, wrapper: Cell)
+  | run_repeater(Caller, SiteId)
   | wait_for(Access)
   | add_entry(key: Selector?, key_cell: Cell, cell: Cell)
   | copy_container(to: Cell)
@@ -275,6 +280,11 @@ fn Tracer.apply(edit self, use: Use, value: Value) {
     :get_item(access, key) => @get_item(value, access, key)
     :set_item(access, key, key_cell) => @set_item(value, access, key, key_cell)
     :iterate(access, position) => @iterate(value, access, position)
+    :wrap(_, wrapper) if value is :repeater(_, _) => @cells.add(wrapper, value)
+    :wrap(access, _) => @iterate(value, access, none)
+    :run_repeater(caller, site) => if value is :repeater(_, _) {
+      @call(value, Invocation { ..@from_nowhere(site), caller })
+    }
     :add_entry(key, key_cell, cell) => if value is :container(container) {
       @add_entry(container, key, key_cell, cell)
     }

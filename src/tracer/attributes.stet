@@ -48,6 +48,7 @@ fn Tracer.get(edit self, owner: Value, access: Access) {
       @cells.add(access.cell, class_value(object.class))
     :object(_) => @look_up(Lookup { owner, access })
     :paused(_) => @cells.add(access.cell, owner)  // Its methods, such as send, all resume it.
+    :repeater(_, _) if access.name == "__next__" => @cells.add(access.cell, owner)
     :super(class, receiver) => @look_up_above(class, Lookup { owner: :object(receiver), access })
     :container(container) => @cells.add(access.cell, match container_method(access.name) {
       some(method) => :container_method(container, method)

@@ -90,6 +90,7 @@ fn Tracer.iterate(edit self, owner: Value, access: Access, position: Selector?) 
   match owner {
     :container(container) if container.is_dict => @flow(@keys(container), access.cell)
     :paused(frame) => @run(frame, access.as_reading())
+    :repeater(_, _) => @call(owner, access.as_reading())
     :object(Object { site: some(_), .. }) => {
       iterator = @cells.at(:iterator_for(access.cell))
       awaited = @cells.at(:awaited_for(access.cell))
@@ -128,8 +129,17 @@ fn Tracer.drain(
   to: Cell,
   position: Selector? = none,
 ) {
-  access = Access { caller: invocation.caller, site: invocation.site, name: "__iter__", cell: to }
-  @cells.watch(argument, :iterate(access, position))
+  @cells.watch(argument, :iterate(invocation.as_loop(to), position))
+}
+
+// The same, for a call such as enumerate(), which leaves a repeater to whoever loops over its
+// result.
+fn Tracer.wrap(edit self, argument: Cell, invocation: Invocation, to: Cell) {
+  @cells.watch(argument, :wrap(invocation.as_loop(to), invocation.result))
+}
+
+fn Invocation.as_loop(self, items: Cell) -> Access {
+  Access { caller: @caller, site: @site, name: "__iter__", cell: items }
 }
 
 // Makes `result` a list of tuples, and returns the one that stands for them all.
@@ -142,7 +152,7 @@ type ContainerMethod = add | extend | fetch | set_default | duplicate | keys | v
 table container_method(name: Str) -> ContainerMethod? {
   "append" or "appendleft" or "add" or "insert" or "put" or "put_nowait" => :add
   "extend" or "extendleft" or "update" or "sort" => :extend
-  "get" or "get_nowait" or "pop" or "popleft" or "__getitem__" => :fetch
+  "get" or "get_nowait" or "pop" or "popleft" or "__getitem__" or "__next__" => :fetch
   "setdefault" or "__setitem__" => :set_default
   "copy"                        => :duplicate
   "keys"                        => :keys

@@ -64,3 +64,30 @@ test "a queue can be declared as a handoff" {
   handoff = each("queue.Queue.put", "*.put")
   expect labels_of_work(source, "thread threading.Thread\nhandoff {handoff}") == "main"
 }
+
+test "iter with a sentinel calls its function on the thread that loops, and on no other" {
+  (setup, use) = each(
+    ("readings = iter(work, None)", "for _ in readings: pass"),
+    ("readings = iter(work, None)", "readings.__next__()"),
+    ("readings = iter(work, None)", `"".join(readings)`),
+    ("readings = iter(work, None)", "print(*readings)"),
+    ("readings = iter(work, None)", "bytes(readings)"),
+    ("import itertools; readings = itertools.cycle(iter(work, None))", "next(readings)"),
+    ("def jobs(): yield from iter(work, None)", "for _ in jobs(): pass"),
+    ("jobs = iter(lambda: work, None)", "jobs.__next__()()"),
+    ("jobs = iter(lambda: work, None)", "library.run_all(jobs)"),
+    ("jobs = iter(lambda: (1, work), None)", "for _, job in jobs: job()"),
+  )
+
+  expect labels_after(setup, use) == "poll"
+}
+
+test "iter with a sentinel runs nothing until it's looped over, and never runs the sentinel" {
+  expect labels_after("readings = iter(work, None)", "pass") == ""
+  expect labels_after("", "for job in iter(library.next_job, work): job()") == ""
+}
+
+test "iter with a sentinel can be handed off, or can call a reserved operation" {
+  expect labels_after("def post(jobs): list(jobs)", "post(iter(work, None))") == "main"
+  expect violating_lines(polled("def poll(): list(iter(tkinter.Entry().get, ''))")) == [1]
+}

@@ -39,6 +39,10 @@ fn Tracer.call(edit self, callee: Value, invocation: Invocation) {
   match callee {
     :function(closure) => @call_function(closure, invocation)
     :paused(frame) => @run(frame, invocation)
+    :repeater(function, items) => {
+      @mark_blocking(invocation.caller)
+      @call_back(function, invocation, [], items)
+    }
     :method(function, receiver) =>
       @cells.watch(function, :call(Invocation { ..invocation, receiver }))
     :object(Object { class, site: none }) => @construct(class, invocation)

@@ -7,7 +7,10 @@ type Standard =
   | property
   | dataclass_field
   | collect  // It makes a container of its arguments' items.
-  | endless  // The same, but a loop over it may never end.
+  | chain    // The same, but it's an iterator.
+  | endless  // The same again, and a loop over it may never end.
+  | iter     // It's endless, or with a sentinel it makes a repeater.
+  | bytes    // It uses up an iterator, and is otherwise inert.
   | dict
   | default_dict
   | pick  // It returns one of its argument's items.
@@ -31,8 +34,11 @@ table standard_named(name: Str) -> Standard? {
   "builtins.sum" or "builtins.any" or "builtins.all" => :collect
   "queue.Queue" or "queue.SimpleQueue" or "asyncio.Queue" => :collect
   "queue.LifoQueue" or "queue.PriorityQueue" or "collections.deque" => :collect
-  "builtins.iter" or "itertools.cycle"     => :endless
-  "itertools.chain" or "weakref.WeakSet"   => :collect
+  "weakref.WeakSet"                        => :collect
+  "itertools.chain"                        => :chain
+  "itertools.cycle"                        => :endless
+  "builtins.iter"                          => :iter
+  "builtins.bytes" or "builtins.bytearray" => :bytes
   "builtins.dict" or "collections.OrderedDict" => :dict
   "collections.defaultdict"                => :default_dict
   "builtins.next" or "builtins.min" or "builtins.max" or "random.choice" => :pick
@@ -46,11 +52,14 @@ table standard_named(name: Str) -> Standard? {
 }
 
 const standard_modules: List<Text> = [
-  "asyncio", "collections", "functools", "itertools", "queue", "random", "time", "weakref",
+  "asyncio", "builtins", "collections", "functools", "itertools", "queue", "random", "time",
+  "weakref",
 ]
 
 fn Tracer.call_standard(edit self, function: Standard, invocation: Invocation) {
-  if function is not :inert and @cross_boundary(none, invocation) is not none { return }
+  if function is not :inert | :bytes and @cross_boundary(none, invocation) is not none { return }
+  exhaust = Use.run_repeater(invocation.caller, invocation.site)
+  for cell in invocation.arguments.spread { @cells.watch(cell, exhaust) }
 
   result = invocation.result
   match function {
@@ -68,10 +77,16 @@ fn Tracer.call_standard(edit self, function: Standard, invocation: Invocation) {
       if name == "default_factory" { @call_back(cell, invocation, [], result) }
     }
     :collect => @fill(@new_container(result), invocation)
-    :endless => {
-      @mark_blocking(invocation.caller)
-      @fill(@new_container(result), invocation)
+    :chain | :endless | :iter => {
+      if function is not :chain { @mark_blocking(invocation.caller) }
+      items = @entry(@new_container(result))
+      if function is :iter and invocation.argument(1) is not none {
+        @cells.add(result, :repeater(invocation.argument(0) else return, items))
+      } else {
+        for (_, cell) in invocation.passed() { @wrap(cell, invocation, items) }
+      }
     }
+    :bytes => for (_, cell) in invocation.passed() { @cells.watch(cell, exhaust) }
     :dict => @fill(@new_container(result, is_dict: true), invocation)
     :default_dict => {
       entry = @entry(@new_container(result, is_dict: true))
@@ -86,12 +101,12 @@ fn Tracer.call_standard(edit self, function: Standard, invocation: Invocation) {
       tuple = @list_of_tuples(result)
       for (selector, cell) in invocation.passed() {
         :position(position) = selector else continue
-        @drain(cell, invocation, @entry(tuple, :position(position + Int(function is :enumerate))))
+        @wrap(cell, invocation, @entry(tuple, :position(position + Int(function is :enumerate))))
       }
     }
     :map | :filter => {
       (items, output) = (@cells.at(:iterator_for(result)), @entry(@new_container(result)))
-      if invocation.argument(1) is some(input) { @drain(input, invocation, items) }
+      if invocation.argument(1) is some(input) { @wrap(input, invocation, items) }
       if function is :filter { @flow(items, output) }
       @call_back(invocation.argument(0), invocation, [items], output)
     }
