@@ -339,3 +339,129 @@ test "a job from iter(next_job, None) can be handed off" with scenarios {
 
     """)
 }
+
+test "a widget is found in a SimpleNamespace, and isn't mistaken for the field beside it"
+    with scenarios {
+  files: List<(Str, Str)> = [
+    (
+      "calls",
+      """
+        thread threading.Thread target
+        main-only tkinter.Label.config
+        """,
+    ),
+    (
+      "kiosk/app.py",
+      """
+        import threading, tkinter, types, serial
+        ui = types.SimpleNamespace(score=tkinter.Label(), port=serial.Serial())
+        def poll():
+            ui.port.config()
+            ui.score.config(text='9')
+        threading.Thread(target=poll).start()
+        """,
+    ),
+  ]
+
+  expect_report(files, exit_code: 1, report: """
+    Functions and their threads:
+      kiosk/app.py:3: app.poll: app.poll@kiosk/app.py:6
+
+    Violations:
+      kiosk/app.py:5:14: ui.score.config() updates the screen from app.poll@kiosk/app.py:6
+        kiosk/app.py:6:11: threading.Thread() starts app.poll
+
+    Hand these to the main thread:
+      kiosk/app.py:5:14: ui.score.config()
+
+    1 violation, which 1 handoff would cure.
+
+    """)
+}
+
+test "a named tuple's callbacks each run on the thread that takes them out" with scenarios {
+  files: List<(Str, Str)> = [
+    (
+      "calls",
+      """
+        thread threading.Thread target
+        main-only tkinter.Label.config
+        """,
+    ),
+    (
+      "kiosk/app.py",
+      """
+        import collections, threading, tkinter
+        label = tkinter.Label()
+        Sensor = collections.namedtuple('Sensor', 'on_wave on_reset')
+        def show():
+            label.config(text='hot')
+        def clear():
+            label.config(text='')
+        tank = Sensor(show, on_reset=clear)
+        def poll():
+            tank.on_wave()
+        threading.Thread(target=poll).start()
+        _, reset = tank
+        reset()
+        """,
+    ),
+  ]
+
+  expect_report(files, exit_code: 1, report: """
+    Functions and their threads:
+      kiosk/app.py:4: app.show: app.poll@kiosk/app.py:11
+      kiosk/app.py:6: app.clear: main
+      kiosk/app.py:9: app.poll: app.poll@kiosk/app.py:11
+
+    Violations:
+      kiosk/app.py:5:11: label.config() updates the screen from app.poll@kiosk/app.py:11
+        kiosk/app.py:11:11: threading.Thread() starts app.poll
+        kiosk/app.py:10:10: tank.on_wave() runs app.show
+
+    Hand these to the main thread:
+      kiosk/app.py:5:11: label.config()
+
+    1 violation, which 1 handoff would cure.
+
+    """)
+}
+
+test "a callback in a SimpleNamespace can be handed off" with scenarios {
+  files: List<(Str, Str)> = [
+    (
+      "calls",
+      """
+        thread threading.Thread target
+        main-only tkinter.Label.config
+        handoff *.after 2
+        """,
+    ),
+    (
+      "kiosk/app.py",
+      """
+        import threading, tkinter, types
+        label = tkinter.Label()
+        def show():
+            label.config(text='hot')
+        def log():
+            print('wave')
+        hooks = types.SimpleNamespace(draw=show, note=log)
+        def poll():
+            hooks.note()
+            label.after(0, hooks.draw)
+        threading.Thread(target=poll).start()
+        """,
+    ),
+  ]
+
+  expect_report(files, exit_code: 0, report: """
+    Functions and their threads:
+      kiosk/app.py:3: app.show: main
+      kiosk/app.py:5: app.log: app.poll@kiosk/app.py:11
+      kiosk/app.py:8: app.poll: app.poll@kiosk/app.py:11
+
+    No violations found.
+
+    """)
+}
