@@ -14,7 +14,7 @@ part tracer/invocations
 part tracer/arguments, tracer/boundaries
 part tracer/classes
 part tracer/inheritance
-part tracer/containers, tracer/standard
+part tracer/containers, tracer/records, tracer/standard
 
 type FrameId = Size
 type DeclarationId = Size
@@ -41,6 +41,7 @@ type Value =
   | container(Container)
   | container_method(Container, ContainerMethod)
   | entry(key: Selector?, Cell)  // This is only found in a container's `:entries`.
+  | record(Record)
   | module(Text)
   | standard(Standard)
   | library(Text)                   // Something in a library, by its dotted name.
@@ -83,6 +84,7 @@ type Use =
   | add_entry(key: Selector?, key_cell: Cell, cell: Cell)
   | copy_container(to: Cell)
   | fill_dict(Container, Caller, SiteId)
+  | get_fields(to: Cell)
   | entry(EntryUse)
   | spread(Recipient, shift: Int)
   | call(Invocation)
@@ -167,6 +169,7 @@ fn Tracer.advance(edit self) -> Bool {
   } else if @unchecked_lookups.pop_front() is some((searched, lookup)) {
     @check_lookup(searched, lookup)
   } else if @unchecked_arguments.pop_front() is some((cell, value)) {
+    if value is :record(record) { @cells.add(cell, :record(@record_without_work(record))) }
     if not @is_work(value) { @cells.add(cell, value) }
   } else if @unchecked_instances.pop_front() is some((instance, invocation)) {
     @fill_fields(instance, invocation)
@@ -293,6 +296,7 @@ fn Tracer.apply(edit self, use: Use, value: Value) {
     }
     :fill_dict(dict, caller, site) =>
       @fill_dict(value, dict, Invocation { ..@from_nowhere(site), caller })
+    :get_fields(to) => if value is :record(record) { @cells.add(to, :container(@fields(record))) }
     :entry(entry_use) => @use_entry(entry_use, value)
     :spread(recipient, shift) => if value is :container(container) {
       @each_entry(container, :deliver(recipient, shift))

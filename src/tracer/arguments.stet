@@ -11,6 +11,7 @@ type Arguments {
 type Recipient =
   | parameters(FrameId, handed_on: DeclarationId?)
   | fields(Object, names: List<Text>)
+  | record(Record)
   | work(runner: Caller, carrier: Invocation, declared: DeclarationId?)
 
 fn Tracer.arguments(edit self, frame: FrameId, passed: python.Arguments) -> Arguments {
@@ -71,6 +72,7 @@ fn Tracer.deliver(edit self, recipient: Recipient, selector: Selector?, cell: Ce
         @flow(cell, @field(:object(instance), name))
       }
     }
+    :record(record) => @put_field(record, selector, cell)
     :work(runner, carrier, declared) => {
       if declared is some(id) and not @declarations[id].selects(selector) { return }
       @run_work(runner, carrier, selector, cell)

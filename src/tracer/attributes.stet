@@ -54,6 +54,7 @@ fn Tracer.get(edit self, owner: Value, access: Access) {
       some(method) => :container_method(container, method)
       none => :standard(:inert)
     })
+    :record(record) => return @get_field(record, access)
     :descriptor(_, _) => {
       kind: Descriptor = if access.name == "setter" { :setter } else { :getter }
       @cells.add(access.cell, :standard(:describe(kind)))
@@ -68,6 +69,10 @@ fn Tracer.get(edit self, owner: Value, access: Access) {
 }
 
 fn Tracer.set(edit self, owner: Value, access: Access) {
+  if owner is :record(record) {
+    return @put_field(record, :keyword(access.name), access.cell)
+  }
+
   if owner is :object(_) { @look_up(Lookup { owner, access, is_assignment: true }) }
   @set_declared(owner, access)
   @flow(access.cell, @field(owner, access.name))

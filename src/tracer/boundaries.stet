@@ -128,6 +128,8 @@ fn Tracer.work_in(edit self, cell: Cell) -> Cell {
 fn Tracer.gather_work(edit self, value: Value, to: Cell) {
   if value is :container(container) {
     @flow(@work_in(@items(container)), to)
+  } else if value is :record(record) {
+    @flow(@work_in(@items(@fields(record))), to)
   } else if value is :object(Object { class, site: some(site) }) {
     access = Access { caller: :nobody, site, name: "__call__", cell: to }
     @cells.watch(
@@ -151,7 +153,7 @@ fn Tracer.is_work(edit self, value: Value) -> Bool {
   match value {
     :function(_) | :paused(_) | :method(_, _) | :partial(_, _, _) | :crossing(_, _, _) => true
     :library(_) | :declared(_, _) | :container(_) | :container_method(_, _) => true
-    :repeater(_, _) => true
+    :repeater(_, _) | :record(_) => true
     :object(Object { class, site }) => site is none or @defines([class_value(class)], "__call__")
     :module(_) | :super(_, _) | :descriptor(_, _) | :entry(_, _) => false
     :standard(_) | :library_result(_) | :unknown => false

@@ -32,6 +32,7 @@ fn Tracer.add_entry(edit self, container: Container, key: Selector?, key_cell: C
 type EntryUse =
   | read(key: Selector?, to: Cell)
   | copy_into(Container)
+  | copy_without_work(Container)
   | deliver(Recipient, shift: Int)
 
 fn Tracer.each_entry(edit self, container: Container, use: EntryUse) {
@@ -50,6 +51,7 @@ fn Tracer.use_entry(edit self, use: EntryUse, entry: Value) {
     :read(wanted, to) => if keys_may_match(key, wanted) { @flow(cell, to) }
     :deliver(recipient, shift) => @deliver_entry(recipient, shift, key, cell)
     :copy_into(other) => @flow(cell, @entry(other, key))
+    :copy_without_work(other) => @flow(@without_work(cell), @entry(other, key))
   }
 }
 

@@ -61,6 +61,7 @@ fn Tracer.call(edit self, callee: Value, invocation: Invocation) {
     :library(name) => @call_outside(name, invocation, :library_result(name))
     :library_result(_) | :unknown => @call_outside(none, invocation, :unknown)
     :module(_) | :super(_, _) | :descriptor(_, _) | :container(_) | :entry(_, _) => {}
+    :record(_) => {}
   }
 }
 

@@ -13,6 +13,8 @@ type Standard =
   | bytes    // It uses up an iterator, and is otherwise inert.
   | dict
   | default_dict
+  | namespace
+  | vars
   | pick  // It returns one of its argument's items.
   | enumerate
   | zip
@@ -41,6 +43,8 @@ table standard_named(name: Str) -> Standard? {
   "builtins.bytes" or "builtins.bytearray" => :bytes
   "builtins.dict" or "collections.OrderedDict" => :dict
   "collections.defaultdict"                => :default_dict
+  "types.SimpleNamespace"                  => :namespace
+  "builtins.vars"                          => :vars
   "builtins.next" or "builtins.min" or "builtins.max" or "random.choice" => :pick
   "builtins.enumerate"                     => :enumerate
   "dataclasses.field"                      => :dataclass_field
@@ -53,7 +57,7 @@ table standard_named(name: Str) -> Standard? {
 
 const standard_modules: List<Text> = [
   "asyncio", "builtins", "collections", "functools", "itertools", "queue", "random", "time",
-  "weakref",
+  "types", "weakref",
 ]
 
 fn Tracer.call_standard(edit self, function: Standard, invocation: Invocation) {
@@ -92,6 +96,8 @@ fn Tracer.call_standard(edit self, function: Standard, invocation: Invocation) {
       entry = @entry(@new_container(result, is_dict: true))
       @call_back(invocation.argument(0), invocation, [], entry)
     }
+    :namespace => @fill_record(@new_record(Record { origin: result }), invocation)
+    :vars => @cells.watch(invocation.argument(0) else return, :get_fields(result))
     :pick => {
       choices = Container { origin: result }
       @fill(choices, invocation)
