@@ -18,7 +18,12 @@ pub data Program {
   sites: List<Site>,
   // The function that each variable is local to, if any.
   owners: List<FunctionId?>,
+  // The calls whose arguments would define a named tuple, if that's what they turn out to call.
+  tuple_shapes: Map<SiteId, TupleShape>,
 }
+
+// The last fields have defaults. `default_count` is only known if they're written out in the call.
+pub data TupleShape { names: List<Text>, default_count: Size? }
 
 // The names in a module or a class.
 pub data Namespace {

@@ -14,7 +14,8 @@ part tracer/invocations
 part tracer/arguments, tracer/boundaries
 part tracer/classes
 part tracer/inheritance
-part tracer/containers, tracer/records, tracer/standard
+part tracer/containers, tracer/standard
+part tracer/records, tracer/named_tuples
 
 type FrameId = Size
 type DeclarationId = Size
@@ -291,14 +292,14 @@ fn Tracer.apply(edit self, use: Use, value: Value) {
     :add_entry(key, key_cell, cell) => if value is :container(container) {
       @add_entry(container, key, key_cell, cell)
     }
-    :copy_container(to) => if value is :container(source) {
+    :copy_container(to) => if @as_container(value) is some(source) {
       @merge(source, @new_container(to, source.is_dict))
     }
     :fill_dict(dict, caller, site) =>
       @fill_dict(value, dict, Invocation { ..@from_nowhere(site), caller })
     :get_fields(to) => if value is :record(record) { @cells.add(to, :container(@fields(record))) }
     :entry(entry_use) => @use_entry(entry_use, value)
-    :spread(recipient, shift) => if value is :container(container) {
+    :spread(recipient, shift) => if @as_container(value) is some(container) {
       @each_entry(container, :deliver(recipient, shift))
     }
     :wait_for(access) => @wait_for(value, access)

@@ -28,6 +28,7 @@ class ProgramBuilder:
     def __init__(self, file_modules):
         self.files = set(file_modules)
         self.functions, self.classes, self.sites, self.owners = [], [], [], [None]
+        self.tuple_shapes = {}
 
         # A folder can be imported even if it has no __init__.py.
         folders = [folder for name in file_modules for folder in prefixes(name)]
@@ -54,4 +55,4 @@ class ProgramBuilder:
         return found.removesuffix(".__init__") if found in self.files or found in self.modules else None
 
     def finish(self):
-        return Program(self.modules, self.functions, self.classes, self.sites, self.owners)
+        return Program(self.modules, self.functions, self.classes, self.sites, self.owners, self.tuple_shapes)

@@ -5,6 +5,7 @@ import builtins
 
 from stet import Arguments, Attribute, Class, Function, FunctionKind, Parameter, Place, Purpose, Selector, Site, Step
 
+from .field_names import constants_in, passed_as, shape_in
 from .program import NOTHING, numbered, prefixes
 from .scopes import Scope
 
@@ -69,7 +70,9 @@ class ModuleReader(ast.NodeVisitor):
         name = self.file.module.removesuffix(".__init__")
         self.scope, self.steps = Scope(self.program, table, name), []
         self.returned = self.scope.new_variable()
-        self.has_star_import = any(isinstance(node, ast.alias) and node.name == "*" for node in ast.walk(tree))
+        nodes = list(ast.walk(tree))
+        self.has_star_import = any(isinstance(node, ast.alias) and node.name == "*" for node in nodes)
+        self.constants = constants_in(tree, nodes)
         self.visit(tree)
         self.program.modules[name] = self.scope.namespace()
         site = numbered(self.program.sites, Site(Place(self.file.path, 1, 1), name, Purpose.compute))
@@ -401,9 +404,14 @@ class ModuleReader(ast.NodeVisitor):
     def visit_Await(self, node):
         return self.wait_for(self.value(node.value), node.value)
 
-    def arguments(self, call):
+    def arguments(self, call, row):
+        """`row` is the argument, if any, that fills a named tuple. Even a list keeps its positions there."""
+
+        def value(node):
+            return self.sequence(node.elts, True) if node is row and isinstance(node, ast.List) else self.value(node)
+
         plain = [argument for position, argument in positions(call.args) if position]
-        positional = [self.value(argument) for argument in plain]
+        positional = [value(argument) for argument in plain]
         match call.args[len(plain) :]:
             case []:
                 spread = []
@@ -411,7 +419,7 @@ class ModuleReader(ast.NodeVisitor):
                 spread = [self.value(starred.value)]
             case several:
                 spread = [self.sequence(several)]
-        keywords = [(keyword.arg, self.value(keyword.value)) for keyword in call.keywords]
+        keywords = [(keyword.arg, value(keyword.value)) for keyword in call.keywords]
         spread += [source for name, source in keywords if not name]
         return Arguments(positional, [(name, source) for name, source in keywords if name], spread)
 
@@ -436,8 +444,17 @@ class ModuleReader(ast.NodeVisitor):
                     spelling = f"{spell(owner)}.{text}"
                     attribute = Attribute(self.value(owner), text, spelling, self.site(node, spelling))
                     return self.reflect(name, attribute, self.any_of([self.value(each) for each in rest]))
-        callee = self.value(node.func)
-        return self.compute(Step.call, callee, self.arguments(node), self.site(node.func, spell(node), purpose))
+        shape = shape_in(node, self.constants)
+        match node:
+            case ast.Call(ast.Attribute(attr="_make"), [row]):
+                pass
+            case _:
+                row = shape and passed_as(node, "defaults")
+        callee, arguments = self.value(node.func), self.arguments(node, row)
+        site = self.site(node.func, spell(node), purpose)
+        if shape:
+            self.program.tuple_shapes[site] = shape
+        return self.compute(Step.call, callee, arguments, site)
 
     # Classes
 

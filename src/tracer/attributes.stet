@@ -55,6 +55,8 @@ fn Tracer.get(edit self, owner: Value, access: Access) {
       none => :standard(:inert)
     })
     :record(record) => return @get_field(record, access)
+    :standard(:make_tuple(class)) if access.name == "_make" =>
+      @cells.add(access.cell, :standard(:make_from_row(class)))
     :descriptor(_, _) => {
       kind: Descriptor = if access.name == "setter" { :setter } else { :getter }
       @cells.add(access.cell, :standard(:describe(kind)))
@@ -69,10 +71,7 @@ fn Tracer.get(edit self, owner: Value, access: Access) {
 }
 
 fn Tracer.set(edit self, owner: Value, access: Access) {
-  if owner is :record(record) {
-    return @put_field(record, :keyword(access.name), access.cell)
-  }
-
+  if owner is :record(record) { return @set_field(record, access) }
   if owner is :object(_) { @look_up(Lookup { owner, access, is_assignment: true }) }
   @set_declared(owner, access)
   @flow(access.cell, @field(owner, access.name))

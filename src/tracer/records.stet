@@ -1,9 +1,11 @@
-// Plain records, such as a SimpleNamespace. A record keeps its fields in a dict.
+// Plain records: a SimpleNamespace, or a named tuple. A record keeps its fields in a dict.
 part of tracer
 
-// A record is known by the cell that it was first put in. If it hides work, it's the view of that
-// record that a declared function's own body gets.
-type Record { origin: Cell, hides_work: Bool = false }
+type Record {
+  origin: Cell,               // A record is known by the cell that it was first put in.
+  class: TupleClass? = none,  // A namespace has none.
+  hides_work: Bool = false,   // This is the view of it that a declared function's own body gets.
+}
 
 fn Tracer.fields(edit self, record: Record) -> Container {
   Container { origin: @constant(:record(record)), is_dict: true }
@@ -14,7 +16,7 @@ fn Tracer.new_record(edit self, record: Record) -> Record {
   record
 }
 
-fn Tracer.fill_record(edit self, record: Record, invocation: Invocation) {
+fn Tracer.fill_namespace(edit self, record: Record, invocation: Invocation) {
   @deliver_all(invocation, :record(record))
   if invocation.argument(0) is some(mapping) {
     @cells.watch(mapping, :fill_dict(@fields(record), invocation.caller, invocation.site))
@@ -22,12 +24,22 @@ fn Tracer.fill_record(edit self, record: Record, invocation: Invocation) {
 }
 
 fn Tracer.put_field(edit self, record: Record, selector: Selector?, cell: Cell) {
-  if selector is some(:position(_)) { return }
-  @flow(cell, @entry(@fields(Record { ..record, hides_work: false }), selector))
+  if record.class is some(class) {
+    @flow(cell, @entry(@fields(record), class.name_for(selector)))
+    @flow(cell, @entry(@positions(record), class.position_for(selector)))
+  } else if selector is not some(:position(_)) {
+    @flow(cell, @entry(@fields(record), selector))
+  }
+}
+
+fn Tracer.set_field(edit self, record: Record, access: Access) {
+  if record.class is not none { return }  // A tuple can't be changed.
+  @put_field(Record { ..record, hides_work: false }, :keyword(access.name), access.cell)
 }
 
 fn Tracer.get_field(edit self, record: Record, access: Access) {
   if access.name == "__dict__" { return @cells.add(access.cell, :container(@fields(record))) }
+  if @tuple_method(record, access.name) is some(method) { return @cells.add(access.cell, method) }
   @each_entry(@fields(record), :read(:keyword(access.name), access.cell))
 }
 
@@ -35,6 +47,7 @@ fn Tracer.record_without_work(edit self, record: Record) -> Record {
   view = Record { ..record, hides_work: true }
   if not record.hides_work {
     @each_entry(@fields(record), :copy_without_work(@fields(view)))
+    @each_entry(@positions(record), :copy_without_work(@positions(view)))
   }
 
   view

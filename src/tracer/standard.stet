@@ -15,6 +15,10 @@ type Standard =
   | default_dict
   | namespace
   | vars
+  | named_tuple
+  | make_tuple(TupleClass)  // The class that namedtuple() returns.
+  | make_from_row(TupleClass)
+  | replace(TupleClass, fields: Container)
   | pick  // It returns one of its argument's items.
   | enumerate
   | zip
@@ -44,6 +48,7 @@ table standard_named(name: Str) -> Standard? {
   "builtins.dict" or "collections.OrderedDict" => :dict
   "collections.defaultdict"                => :default_dict
   "types.SimpleNamespace"                  => :namespace
+  "collections.namedtuple" or "typing.NamedTuple" => :named_tuple
   "builtins.vars"                          => :vars
   "builtins.next" or "builtins.min" or "builtins.max" or "random.choice" => :pick
   "builtins.enumerate"                     => :enumerate
@@ -57,7 +62,7 @@ table standard_named(name: Str) -> Standard? {
 
 const standard_modules: List<Text> = [
   "asyncio", "builtins", "collections", "functools", "itertools", "queue", "random", "time",
-  "types", "weakref",
+  "types", "typing", "weakref",
 ]
 
 fn Tracer.call_standard(edit self, function: Standard, invocation: Invocation) {
@@ -96,8 +101,12 @@ fn Tracer.call_standard(edit self, function: Standard, invocation: Invocation) {
       entry = @entry(@new_container(result, is_dict: true))
       @call_back(invocation.argument(0), invocation, [], entry)
     }
-    :namespace => @fill_record(@new_record(Record { origin: result }), invocation)
+    :namespace => @fill_namespace(@new_record(Record { origin: result }), invocation)
     :vars => @cells.watch(invocation.argument(0) else return, :get_fields(result))
+    :named_tuple => @define_tuple_class(invocation)
+    :make_tuple(class) => @fill_tuple(@new_tuple(class, invocation), invocation, class.defaults)
+    :replace(class, fields) => @fill_tuple(@new_tuple(class, invocation), invocation, fields)
+    :make_from_row(class) => @make_from_row(class, invocation)
     :pick => {
       choices = Container { origin: result }
       @fill(choices, invocation)

@@ -1,0 +1,69 @@
+import ../sample_code { labels_of_work, polled, violating_lines }
+
+// The main thread runs `setup`, and a background thread runs `use`.
+fn exhibit(setup: Str, use: Str) -> Text {
+  polled("from collections import namedtuple\n{setup}\ndef poll():\n  {use}")
+}
+
+fn labels_after(setup: Str, use: Str) -> Text { labels_of_work(exhibit(setup, use)) }
+
+const pair = "Pair = namedtuple('Pair', 'cold hot')"
+
+test "a named tuple's field is found by its name, its position or unpacking, and no other is" {
+  made = each(
+    "Pair(print, work)",
+    "Pair(hot=work, cold=print)",
+    "Pair._make([print, work])",
+    "Pair(work, print)._replace(cold=print, hot=work)",
+    "Pair(work, work)._replace(cold=print)",
+    "type(Pair(work, print))(*Pair(print, work))",
+  )
+
+  (hot, cold) = each(
+    ("r.hot()", "r.cold()"),
+    ("r[1]()", "r[0]()"),
+    ("_, job = r; job()", "job, _ = r; job()"),
+    ("r._asdict()['hot']()", "r._asdict()['cold']()"),
+  )
+
+  expect labels_after("{pair}; r = {made}", hot) == "poll"
+  expect labels_after("{pair}; r = {made}", cold) == ""
+}
+
+test "a named tuple is still a tuple" {
+  use = each(
+    "for job in r: job()",
+    "for job in r[1:] + (): job()",
+    "r[library.index]()",
+    "dict([r]).get(1)()",
+    "library.call(lambda cold, hot: hot(), *r)",
+  )
+
+  expect labels_after("{pair}; r = Pair(print, work)", use) == "poll"
+  expect labels_after("{pair}\ndef post(task): task[1]()", "post(Pair(1, work))") == "main"
+}
+
+test "a default is in its own field, unless that's given" {
+  setup = "R = namedtuple('R', 'a b c', defaults={each("[work, print]", "(work, print)")})"
+  expect labels_after(setup, "R(1).b()") == "poll"
+  expect labels_after(setup, "R(1).a(); R(1).c(); R(1, print).b(); R(1, b=print)[1]()") == ""
+  expect labels_after("R = namedtuple('R', 'a b', defaults=(work,) * 2)", "R()[1]()") == "poll"
+}
+
+test "if the names aren't written out, nothing is lost" {
+  definition = each(
+    "Pair = namedtuple('Pair', library.names)",
+    "names = ['hot']; names.insert(0, 'cold'); Pair = namedtuple('Pair', names)",
+    "names = 'hot cold'; names = 'cold hot'; Pair = namedtuple('Pair', names)",
+    "names = 'hot cold'\ndef define(names): return namedtuple('Pair', names)\nPair = define('cold hot')",
+  )
+
+  made = each("Pair(1, work)", "Pair(1, hot=work)", "Pair._make([1, work])._replace(cold=2)")
+  expect labels_after("{definition}\nr = {made}", each("r.hot()", "r[1]()")) == "poll"
+  expect labels_after(definition, "Pair(1, work)[0](); Pair(cold=1, hot=work).cold()") == ""
+}
+
+test "a widget is found in a named tuple" {
+  setup = "{pair}; r = Pair(library.Port(), tkinter.Label())"
+  expect violating_lines(exhibit(setup, "r.cold.config()\n  r.hot.config()")) == [5]
+}
