@@ -47,8 +47,9 @@ pub type Purpose =
   | make_decorator  // The call in `@route("/")`.
   | decorate
 
-// `fields` are the names that are annotated in the class, as a dataclass's are.
-pub data Class { name: Text, site: SiteId, namespace: Namespace, fields: List<Text> }
+// `fields` are the names that are annotated in the class, as a dataclass's are, with the variables
+// that hold their defaults.
+pub data Class { name: Text, site: SiteId, namespace: Namespace, fields: Map<Text, Variable> }
 
 // A static method or a class method is plain here, since it doesn't take an instance.
 pub type FunctionKind = top_level | plain | method(class_id: ClassId)

@@ -15,7 +15,7 @@ part tracer/arguments, tracer/boundaries
 part tracer/classes
 part tracer/inheritance
 part tracer/containers, tracer/standard
-part tracer/records, tracer/named_tuples
+part tracer/records, tracer/named_tuples, tracer/record_classes
 
 type FrameId = Size
 type DeclarationId = Size
@@ -57,6 +57,7 @@ type Location =
   | method(Value, Text)
   | constant(Value)
   | instances(ClassId)
+  | record_of(Object)
   | members(holders: Cell, name: Text)
   | outside_bases(holders: Cell)
   | entries(Container)
@@ -85,6 +86,7 @@ type Use =
   | add_entry(key: Selector?, key_cell: Cell, cell: Cell)
   | copy_container(to: Cell)
   | fill_dict(Container, Caller, SiteId)
+  | fill_record(Invocation)
   | get_fields(to: Cell)
   | entry(EntryUse)
   | spread(Recipient, shift: Int)
@@ -297,6 +299,7 @@ fn Tracer.apply(edit self, use: Use, value: Value) {
     }
     :fill_dict(dict, caller, site) =>
       @fill_dict(value, dict, Invocation { ..@from_nowhere(site), caller })
+    :fill_record(invocation) => if value is :record(record) { @fill_record(record, invocation) }
     :get_fields(to) => if value is :record(record) { @cells.add(to, :container(@fields(record))) }
     :entry(entry_use) => @use_entry(entry_use, value)
     :spread(recipient, shift) => if @as_container(value) is some(container) {

@@ -84,8 +84,9 @@ class Scope:
         scope.variables = {self.mangle(name): self.new_variable() for name in names}
         return scope
 
-    def namespace(self):
-        return Namespace(self.variables, self.bases, self.own_names)
+    def namespace(self, without=()):
+        members = {name: variable for name, variable in self.variables.items() if name not in without}
+        return Namespace(members, self.bases, self.own_names)
 
     def mangle(self, name):
         """Inside a class C, Python spells __x as _C__x."""

@@ -462,8 +462,12 @@ class ModuleReader(ast.NodeVisitor):
         bases = self.any_of([self.value(base) for base in node.bases])
         self.visit_all(node.keywords)
         outer, scope = self.scope, self.scope.enter(node, node.name, None)
-        fields = [spell(line.target) for line in node.body if isinstance(line, ast.AnnAssign)]
-        definition = Class(scope.name, self.site(node, f"class {node.name}"), scope.namespace(), fields)
+        names = [spell(line.target) for line in node.body if isinstance(line, ast.AnnAssign)]
+        fields = {name: scope.variables.get(name, NOTHING) for name in names}
+        # A named tuple's defaults don't stay in its class, as a dataclass's do.
+        is_tuple = any(spell(base).split(".")[-1] == "NamedTuple" for base in node.bases)
+        namespace = scope.namespace(without=names if is_tuple else ())
+        definition = Class(scope.name, self.site(node, f"class {node.name}"), namespace, fields)
         scope.class_id = numbered(self.program.classes, definition)
         self.assign(scope.bases, bases)
         self.scope = scope

@@ -55,8 +55,7 @@ fn Tracer.get(edit self, owner: Value, access: Access) {
       none => :standard(:inert)
     })
     :record(record) => return @get_field(record, access)
-    :standard(:make_tuple(class)) if access.name == "_make" =>
-      @cells.add(access.cell, :standard(:make_from_row(class)))
+    :standard(function) => @get_from_record_class(function, access)
     :descriptor(_, _) => {
       kind: Descriptor = if access.name == "setter" { :setter } else { :getter }
       @cells.add(access.cell, :standard(:describe(kind)))

@@ -38,11 +38,20 @@ fn Tracer.call_method(edit self, owner: Value, name: Str, invocation: Invocation
   @cells.watch(cell, :call(invocation))
 }
 
-fn Tracer.construct(edit self, class: ClassId, invocation: Invocation) {
+fn Tracer.new_instance(edit self, class: ClassId, invocation: Invocation) -> Object {
   instance = Object { class, site: invocation.site }
-  @cells.add(invocation.result, :object(instance))
+  @add_instance(invocation.result, instance)
   @adopt(class_value(class), instance)
+  instance
+}
 
+fn Tracer.add_instance(edit self, cell: Cell, instance: Object) {
+  @cells.add(cell, :object(instance))
+  @flow(@cells.at(:record_of(instance)), cell)
+}
+
+fn Tracer.construct(edit self, class: ClassId, invocation: Invocation) {
+  instance = @new_instance(class, invocation)
   declaration = @stronger(@declaration_of(@program.classes[class].name), invocation.declaration)
   setup = Invocation { ..invocation, declaration, result: @cells.at(:discarded) }
   _ = @cross_boundary(none, setup)
@@ -50,13 +59,14 @@ fn Tracer.construct(edit self, class: ClassId, invocation: Invocation) {
   @unchecked_instances.push_back((instance, setup))
 }
 
-// A class with no __init__ of its own is taken for a dataclass or a named tuple.
+// A class with no __init__ of its own is taken for a dataclass, unless it's a named tuple.
 fn Tracer.fill_fields(edit self, instance: Object, invocation: Invocation) {
+  if @begin_record(instance, invocation) { return }
   if @defines([class_value(instance.class)], "__init__") { return }
 
   var names = Set<Text>()
   for ancestor in reverse @ancestry([class_value(instance.class)]) {
-    if ancestor is :object(base) { names.extend(@program.classes[base.class].fields) }
+    if ancestor is :object(base) { names.extend(@program.classes[base.class].fields.keys()) }
   }
 
   @deliver_all(invocation, :fields(instance, names.keys()))

@@ -66,6 +66,8 @@ fn Tracer.find_outside_bases(edit self, holder: Value, to: Cell) {
   if holder is :library(_) | :unknown | :declared(_, _) | :standard(:collect | :dict) {
     @cells.add(to, holder)
   }
+
+  if holder is :standard(:namespace | :named_tuple | :make_tuple(_)) { @cells.add(to, holder) }
 }
 
 fn Tracer.inherit_from_library(edit self, base: Value, lookup: Lookup) {
@@ -77,6 +79,7 @@ fn Tracer.inherit_from_library(edit self, base: Value, lookup: Lookup) {
     :library(_) | :unknown => @cells.add(access.cell, @library_attribute(base, access.name))
     :standard(:collect | :dict) =>
       @get(:container(Container { origin: @constant(lookup.owner) }), access)
+    :standard(record_class) => @inherit_from_record(record_class, lookup)
     else => {}
   }
 }
@@ -102,7 +105,7 @@ fn Tracer.defines(edit self, holders: [Value], name: Str) -> Bool {
 fn Tracer.adopt(edit self, ancestor: Value, instance: Object) {
   site = instance.site else panic("only an instance is adopted")
   if ancestor is :object(Object { class, .. }) {
-    @cells.add(@cells.at(:instances(class)), :object(instance))
+    @add_instance(@cells.at(:instances(class)), instance)
     @watch_bases(ancestor, :adopt(instance))
   }
 

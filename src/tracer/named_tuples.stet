@@ -3,7 +3,7 @@ part of tracer
 
 // If the names aren't written out in the source, any position may be any name. `defaults` is a
 // dict.
-type TupleClass { names: List<Text>?, defaults: Container }
+type TupleClass { names: List<Text>?, defaults: Container, subclass: ClassId? = none }
 
 fn Tracer.positions(edit self, record: Record) -> Container {
   Container { origin: @constant(:record(record)) }
@@ -38,7 +38,8 @@ fn Tracer.define_tuple_class(edit self, invocation: Invocation) {
 }
 
 fn Tracer.new_tuple(edit self, class: TupleClass, invocation: Invocation) -> Record {
-  @new_record(Record { origin: invocation.result, class })
+  subclass = class.subclass else return @new_record(Record { origin: invocation.result, class })
+  @attach_record(@new_instance(subclass, invocation), class)
 }
 
 // The fields that a call doesn't give come from the dict `others`.

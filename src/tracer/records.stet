@@ -16,7 +16,8 @@ fn Tracer.new_record(edit self, record: Record) -> Record {
   record
 }
 
-fn Tracer.fill_namespace(edit self, record: Record, invocation: Invocation) {
+fn Tracer.fill_record(edit self, record: Record, invocation: Invocation) {
+  if record.class is some(class) { return @fill_tuple(record, invocation, class.defaults) }
   @deliver_all(invocation, :record(record))
   if invocation.argument(0) is some(mapping) {
     @cells.watch(mapping, :fill_dict(@fields(record), invocation.caller, invocation.site))

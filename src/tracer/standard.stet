@@ -18,6 +18,7 @@ type Standard =
   | named_tuple
   | make_tuple(TupleClass)  // The class that namedtuple() returns.
   | make_from_row(TupleClass)
+  | initialize
   | replace(TupleClass, fields: Container)
   | pick  // It returns one of its argument's items.
   | enumerate
@@ -101,12 +102,13 @@ fn Tracer.call_standard(edit self, function: Standard, invocation: Invocation) {
       entry = @entry(@new_container(result, is_dict: true))
       @call_back(invocation.argument(0), invocation, [], entry)
     }
-    :namespace => @fill_namespace(@new_record(Record { origin: result }), invocation)
+    :namespace => @fill_record(@new_record(Record { origin: result }), invocation)
     :vars => @cells.watch(invocation.argument(0) else return, :get_fields(result))
     :named_tuple => @define_tuple_class(invocation)
-    :make_tuple(class) => @fill_tuple(@new_tuple(class, invocation), invocation, class.defaults)
+    :make_tuple(class) => @fill_record(@new_tuple(class, invocation), invocation)
     :replace(class, fields) => @fill_tuple(@new_tuple(class, invocation), invocation, fields)
     :make_from_row(class) => @make_from_row(class, invocation)
+    :initialize => @initialize(invocation)
     :pick => {
       choices = Container { origin: result }
       @fill(choices, invocation)

@@ -1,0 +1,79 @@
+// The exhibit's own classes that are based on a record. Wherever an instance goes, a record goes
+// with it: the instance has the methods, and the record has the fields.
+part of tracer
+
+fn Tracer.attach_record(edit self, instance: Object, class: TupleClass?) -> Record {
+  record = @new_record(Record { origin: @cells.at(:record_of(instance)), class })
+  @flow(record.origin, @constant(:object(instance)))  // This is what its methods get as self.
+  record
+}
+
+// Gives a new instance its record, if it has one, and returns whether that's a named tuple.
+fn Tracer.begin_record(edit self, instance: Object, invocation: Invocation) -> Bool {
+  ancestors = @ancestry([class_value(instance.class)])
+  if ancestors.has(:standard(:namespace)) { _ = @attach_record(instance, none) }
+  class = @tuple_class_of(instance.class, ancestors) else return false
+  record = @attach_record(instance, class)
+  if @defines([class_value(instance.class)], "__new__") {
+    @call_method(:object(instance), "__new__", invocation)
+  } else {
+    @fill_record(record, invocation)
+  }
+
+  true
+}
+
+fn Tracer.tuple_class_of(edit self, subclass: ClassId, ancestors: [Value]) -> TupleClass? {
+  program = @program
+  for ancestor in ancestors {
+    if ancestor is :standard(:make_tuple(base)) { return TupleClass { ..base, subclass } }
+
+    // A class that's directly based on typing.NamedTuple annotates its fields.
+    :object(Object { class, .. }) = ancestor else continue
+    definition = program.classes[class]
+    bases = @cells.values_in(@global(definition.namespace.bases))
+    if not bases.has(:standard(:named_tuple)) { continue }
+    defaults = Container { origin: @constant(ancestor), is_dict: true }
+    for name, variable in definition.fields {
+      @flow(@global(variable), @entry(defaults, :keyword(name)))
+    }
+
+    return TupleClass { names: definition.fields.keys(), defaults, subclass }
+  }
+
+  none
+}
+
+fn Tracer.inherit_from_record(edit self, base: Standard, lookup: Lookup) {
+  :object(owner) = lookup.owner else return
+  access = lookup.access
+  if base is :namespace and access.name == "__init__" and owner.site is not none {
+    @cells.add(access.cell, :method(@constant(:standard(:initialize)), owner))
+  } else if @tuple_class_of(owner.class, @ancestry([lookup.start()])) is some(class) {
+    @get_from_record_class(:make_tuple(class), access)
+  } else {
+    @get_from_record_class(base, access)
+  }
+}
+
+fn Tracer.get_from_record_class(edit self, class: Standard, access: Access) {
+  method: Standard = match (class, access.name[..]) {
+    (:namespace, "__init__") | (:make_tuple(_), "__new__") => :initialize
+    (:make_tuple(tuple), "_make") => :make_from_row(tuple)
+    else => return
+  }
+
+  @cells.add(access.cell, :standard(method))
+}
+
+// Does a namespace's __init__ or a named tuple's __new__, for a subclass. Its own __new__ was given
+// the instance in place of the class.
+fn Tracer.initialize(edit self, invocation: Invocation) {
+  if invocation.receiver is some(receiver) {
+    return @cells.watch(@constant(:object(receiver)), :fill_record(invocation))
+  }
+
+  instance = invocation.argument(0) else return
+  @cells.watch(instance, :fill_record(Invocation { ..invocation, shift: invocation.shift - 1 }))
+  @flow(instance, invocation.result)
+}
