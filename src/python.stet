@@ -82,6 +82,9 @@ pub data Arguments {
 // `spelling` is the dotted name as it's written, such as self.label.config.
 pub data Attribute { owner: Variable, name: Text, spelling: Text, site: SiteId }
 
+// The part of a named tuple that's taken, counted as Python's `[start:stop]` is.
+pub data Span { start: Int, stop: Int? }
+
 pub type Step =
   | assign(to: Variable, source: Variable)
   | define(to: Variable, function: FunctionId)
@@ -95,11 +98,13 @@ pub type Step =
   | set_attribute(attribute: Attribute, source: Variable)
   | make_container(to: Variable, is_dict: Bool)
   | add_entry(container: Variable, key: Selector?, key_source: Variable, source: Variable)
-  | copy_container(to: Variable, source: Variable)  // It does nothing if the source isn't one.
+  // Each of these two does nothing if the source isn't what it's meant for.
+  | copy_container(to: Variable, source: Variable, span: Span?)
+  | get_tuple_field(to: Variable, source: Variable, position: Size)
   // Each of these four names the method that Python would call, such as __getitem__.
-  | get_item(to: Variable, method: Attribute, key: Selector?)
+  | get_item(to: Variable, method: Attribute, key: Selector?, span: Span?)
   | set_item(method: Attribute, key: Selector?, key_source: Variable, source: Variable)
-  | iterate(to: Variable, method: Attribute, position: Selector?)
+  | iterate(to: Variable, method: Attribute, position: Selector?, span: Span?)
   | wait_for(to: Variable, method: Attribute)
   | call(to: Variable, callee: Variable, arguments: Arguments, site: SiteId)
 

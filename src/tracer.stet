@@ -7,7 +7,7 @@ import ./calls { Call, CallGraph, FunctionId, Node, SiteId, Thread }
 import ./cells { Cell, Cells, Numbering }
 import ./declarations { Declaration, Selector }
 import ./handoffs { Obstacles }
-import ./python { ClassId, Program, Step, Variable }
+import ./python { ClassId, Program, Span, Step, Variable }
 
 part tracer/attributes
 part tracer/invocations
@@ -84,7 +84,8 @@ type Use =
   | run_repeater(Caller, SiteId)
   | wait_for(Access)
   | add_entry(key: Selector?, key_cell: Cell, cell: Cell)
-  | copy_container(to: Cell)
+  | copy_container(to: Cell, Span?)
+  | get_tuple_field(to: Cell, position: Size)
   | fill_dict(Container, Caller, SiteId)
   | fill_record(Invocation)
   | get_fields(to: Cell)
@@ -233,10 +234,12 @@ fn Tracer.take_step(edit self, frame: FrameId, caller: Caller, step: Step) {
       use = Use.add_entry(key, @variable(frame, key_source), @variable(frame, source))
       @cells.watch(@variable(frame, container), use)
     }
-    :copy_container(to, source) =>
-      @cells.watch(@variable(frame, source), :copy_container(@variable(frame, to)))
-    :get_item(to, method, key) => {
-      access = Access.of(caller, method, @variable(frame, to))
+    :copy_container(to, source, span) =>
+      @cells.watch(@variable(frame, source), :copy_container(@variable(frame, to), span))
+    :get_tuple_field(to, source, position) =>
+      @cells.watch(@variable(frame, source), :get_tuple_field(@variable(frame, to), position))
+    :get_item(to, method, key, span) => {
+      access = Access { ..Access.of(caller, method, @variable(frame, to)), span }
       @cells.watch(@variable(frame, method.owner), :get_item(access, key))
     }
     :set_item(method, key, key_source, source) => {
@@ -247,8 +250,8 @@ fn Tracer.take_step(edit self, frame: FrameId, caller: Caller, step: Step) {
         :set_item(access, key, @variable(frame, key_source)),
       )
     }
-    :iterate(to, method, position) => {
-      access = Access.of(caller, method, @variable(frame, to))
+    :iterate(to, method, position, span) => {
+      access = Access { ..Access.of(caller, method, @variable(frame, to)), span }
       @cells.watch(@variable(frame, method.owner), :iterate(access, position))
     }
     :wait_for(to, method) => {
@@ -294,16 +297,23 @@ fn Tracer.apply(edit self, use: Use, value: Value) {
     :add_entry(key, key_cell, cell) => if value is :container(container) {
       @add_entry(container, key, key_cell, cell)
     }
-    :copy_container(to) => if @as_container(value) is some(source) {
+    :copy_container(to, span) => if value is :container(source) {
       @merge(source, @new_container(to, source.is_dict))
+    } else if value is :record(record) {
+      @read_positions(record, none, span, @entry(@new_container(to)))
+    }
+    :get_tuple_field(to, position) => if value is :record(record) {
+      @read_positions(record, :position(position), none, to)
     }
     :fill_dict(dict, caller, site) =>
       @fill_dict(value, dict, Invocation { ..@from_nowhere(site), caller })
     :fill_record(invocation) => if value is :record(record) { @fill_record(record, invocation) }
     :get_fields(to) => if value is :record(record) { @cells.add(to, :container(@fields(record))) }
     :entry(entry_use) => @use_entry(entry_use, value)
-    :spread(recipient, shift) => if @as_container(value) is some(container) {
+    :spread(recipient, shift) => if value is :container(container) {
       @each_entry(container, :deliver(recipient, shift))
+    } else if value is :record(record) {
+      @each_entry(@positions(record), :deliver(recipient, shift))
     }
     :wait_for(access) => @wait_for(value, access)
     :inherit(name, to) => @inherit(value, name, to)

@@ -3,7 +3,7 @@
 import ast
 import builtins
 
-from stet import Arguments, Attribute, Class, Function, FunctionKind, Parameter, Place, Purpose, Selector, Site, Step
+from stet import Arguments, Attribute, Class, Function, FunctionKind, Parameter, Place, Purpose, Selector, Site, Span, Step
 
 from .field_names import constants_in, passed_as, shape_in
 from .program import NOTHING, numbered, prefixes
@@ -32,10 +32,8 @@ def literal_key(node):
 
 
 def literal_position(node):
-    match node:
-        case ast.Constant(int() as index) if index < 2**32:
-            return Selector.position(int(index))
-    return None
+    index = literal_index(node)
+    return None if index is None or index < 0 else Selector.position(index)
 
 
 def positions(elements):
@@ -44,6 +42,32 @@ def positions(elements):
     for at, element in enumerate(elements):
         is_known = is_known and not isinstance(element, ast.Starred)
         yield Selector.position(at) if is_known else None, element
+
+
+def literal_index(node):
+    match node:
+        case ast.Constant(int() as index) if index < 2**32:
+            return int(index)
+        case ast.UnaryOp(ast.USub(), ast.Constant(int() as index)) if index < 2**32:
+            return -index
+    return None
+
+
+def literal_span(node):
+    """Returns what an index or a slice takes, if its numbers are written out."""
+    match node:
+        case ast.Slice(lower, upper, None):
+            start, stop = literal_index(lower) if lower else 0, literal_index(upper)
+            return None if start is None or (upper and stop is None) else Span(start, stop)
+    index = literal_index(node)
+    return None if index is None else Span(index, index + 1 or None)
+
+
+def spans(targets):
+    """Returns what each target of an unpacking takes. From a * on, that's counted from the end."""
+    count = len(targets)
+    star = next((at for at, each in enumerate(targets) if isinstance(each, ast.Starred | ast.MatchStar)), count)
+    return [Span(at if at <= star else at - count, at + 1 if at < star else at + 1 - count or None) for at in range(count)]
 
 
 def own_nodes(function):
@@ -173,8 +197,8 @@ class ModuleReader(ast.NodeVisitor):
             case ast.Subscript(slice=key):
                 self.put(self.value(target.value), source, target.value, literal_key(key), self.value(key))
             case ast.Tuple() | ast.List():
-                for position, element in positions(target.elts):
-                    self.store(element, self.iterate(source, target, position))
+                for (position, element), span in zip(positions(target.elts), spans(target.elts)):
+                    self.store(element, self.iterate(source, target, position, span))
             case ast.Starred():
                 rest = self.compute(Step.make_container, False)
                 self.steps.append(Step.add_entry(rest, None, NOTHING, source))
@@ -198,7 +222,7 @@ class ModuleReader(ast.NodeVisitor):
                 self.steps.append(Step.set_attribute(attribute, self.join(before, self.value(node.value))))
             case ast.Subscript(value=written, slice=key):
                 owner, key_source = self.value(written), self.value(key)
-                before = self.compute(Step.get_item, self.special(owner, "__getitem__", written), literal_key(key))
+                before = self.compute(Step.get_item, self.special(owner, "__getitem__", written), literal_key(key), None)
                 self.put(owner, self.join(before, self.value(node.value)), written, literal_key(key), key_source)
             case _:
                 self.store(node.target, self.join(self.value(node.target), self.value(node.value)))
@@ -225,12 +249,17 @@ class ModuleReader(ast.NodeVisitor):
                 for inner in choices:
                     self.capture(inner, source)
             case ast.MatchSequence(parts) | ast.MatchMapping(_, parts):
-                item = self.compute(Step.get_item, self.special(source, "__getitem__", pattern), None)
-                for inner in parts:
-                    self.capture(inner, self.join(source) if isinstance(inner, ast.MatchStar) else item)
+                method = self.special(source, "__getitem__", pattern)
+                for inner, span in zip(parts, spans(parts)):
+                    if isinstance(inner, ast.MatchStar):
+                        self.capture(inner, self.compute(Step.copy_container, source, span))
+                    else:
+                        self.capture(inner, self.compute(Step.get_item, method, None, span))
             case ast.MatchStar(str() as name):
                 self.bind(name, source)
-            case ast.MatchClass(kwd_attrs=names, kwd_patterns=parts):
+            case ast.MatchClass(_, positional, names, parts):
+                for position, inner in enumerate(positional):
+                    self.capture(inner, self.compute(Step.get_tuple_field, source, position))
                 for name, inner in zip(names, parts):
                     self.capture(inner, self.member(source, name, name, inner))
 
@@ -246,11 +275,11 @@ class ModuleReader(ast.NodeVisitor):
     def put(self, container, source, node, key=None, key_source=NOTHING):
         self.steps.append(Step.set_item(self.special(container, "__setitem__", node), key, key_source, source))
 
-    def iterate(self, source, node, position=None):
-        return self.compute(Step.iterate, self.special(source, "__iter__", node), position)
+    def iterate(self, source, node, position=None, span=None):
+        return self.compute(Step.iterate, self.special(source, "__iter__", node), position, span)
 
     def join(self, *sources):
-        return self.compute(Step.copy_container, self.any_of(sources))
+        return self.compute(Step.copy_container, self.any_of(sources), None)
 
     def sequence(self, elements, is_tuple=False):
         container = self.compute(Step.make_container, False)
@@ -274,7 +303,7 @@ class ModuleReader(ast.NodeVisitor):
             if key:
                 self.steps.append(Step.add_entry(container, literal_key(key), self.value(key), self.value(value)))
             else:
-                self.steps.append(Step.copy_container(container, self.value(value)))
+                self.steps.append(Step.copy_container(container, self.value(value), None))
         return container
 
     def visit_BinOp(self, node):
@@ -283,14 +312,15 @@ class ModuleReader(ast.NodeVisitor):
     def visit_Subscript(self, node):
         owner = self.value(node.value)
         self.visit(node.slice)
+        span = literal_span(node.slice)
         if isinstance(node.slice, ast.Slice):
-            return self.join(owner)
+            return self.compute(Step.copy_container, owner, span)
         key = literal_key(node.slice) or literal_position(node.slice)
-        return self.compute(Step.get_item, self.special(owner, "__getitem__", node.value), key)
+        return self.compute(Step.get_item, self.special(owner, "__getitem__", node.value), key, span)
 
     def visit_For(self, node):
         method = self.special(self.value_for(Purpose.repeat, node.iter), "__iter__", node.iter, Purpose.repeat)
-        self.store(node.target, self.compute(Step.iterate, method, None))
+        self.store(node.target, self.compute(Step.iterate, method, None, None))
         self.visit_all([*node.body, *node.orelse])
 
     visit_AsyncFor = visit_For

@@ -2,7 +2,7 @@
 part of tracer
 
 // `cell` gets the value that's read, or has the one that's assigned.
-type Access { caller: Caller, site: SiteId, name: Text, cell: Cell }
+type Access { caller: Caller, site: SiteId, name: Text, cell: Cell, span: Span? = none }
 
 fn Access.of(caller: Caller, attribute: python.Attribute, cell: Cell) -> Access {
   Access { caller, site: attribute.site, name: attribute.name, cell }

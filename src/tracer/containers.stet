@@ -67,7 +67,7 @@ fn Tracer.get_item(edit self, owner: Value, access: Access, key: Selector?) {
   match owner {
     :container(container) if key is none => @flow(@items(container), access.cell)
     :container(container) => @each_entry(container, :read(key, access.cell))
-    :record(_) => @get_item(:container(@as_container(owner) else return), access, key)
+    :record(record) => @read_positions(record, key, access.span, access.cell)
     :object(Object { site: none, .. }) => @cells.add(access.cell, owner)  // As in Sensor[float].
     :object(_) => @call_method(owner, "__getitem__", access.as_reading())
     :library(_) | :library_result(_) | :unknown => @cells.add(access.cell, :unknown)

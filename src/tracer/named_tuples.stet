@@ -5,17 +5,25 @@ part of tracer
 // dict.
 type TupleClass { names: List<Text>?, defaults: Container, subclass: ClassId? = none }
 
+// A namespace has nothing in this.
 fn Tracer.positions(edit self, record: Record) -> Container {
   Container { origin: @constant(:record(record)) }
 }
 
-// Returns the container that a value is, or that it acts as.
-fn Tracer.as_container(edit self, value: Value) -> Container? {
-  match value {
-    :container(container) => container
-    :record(record) if record.class is not none => @positions(record)
-    else => none
+// A span says more than a key does, but it needs the tuple's size.
+fn Tracer.read_positions(edit self, record: Record, key: Selector?, span: Span?, to: Cell) {
+  positions = @positions(record)
+  (some(taken), some(size)) =
+    (span, record.class?.names?.size) else return @each_entry(positions, :read(key, to))
+
+  (start, stop) = (counted_forward(taken.start, size), counted_forward(taken.stop else size, size))
+  for at in 0..size {
+    if start <= at < stop { @each_entry(positions, :read(:position(at), to)) }
   }
+}
+
+fn counted_forward(index: Int, size: Size) -> Int {
+  if index < 0 { index + size } else { index }
 }
 
 fn Tracer.define_tuple_class(edit self, invocation: Invocation) {

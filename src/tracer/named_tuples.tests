@@ -67,3 +67,19 @@ test "a widget is found in a named tuple" {
   setup = "{pair}; r = Pair(library.Port(), tkinter.Label())"
   expect violating_lines(exhibit(setup, "r.cold.config()\n  r.hot.config()")) == [5]
 }
+
+test "a named tuple's position may be counted from the end, be in a slice or be matched" {
+  (found, missed) = each(
+    ("r[-2]()", "r[-1](); r[-3](); r[-9]()"),
+    ("*_, job, _ = r; job()", "*_, job = r; job()"),
+    ("_, *jobs = r; jobs[0]()", "_, _, *jobs = r; jobs[0]()"),
+    ("r[1:-1][0]()", "r[:1][0](); r[-1:][0]()"),
+    ("r[:library.stop][1]()", "r[2:99][0]()"),
+    ("match r:\n    case (_, job, _): job()", "match r:\n    case (*_, job): job()"),
+    ("match r:\n    case (*jobs, _): jobs[1]()", "match r:\n    case (*jobs, _, _): jobs[0]()"),
+    ("match r:\n    case R(_, job): job()", "match r:\n    case R(job): job()"),
+  )
+
+  setup = "R = namedtuple('R', 'a b c'); r = R(print, work, print)"
+  expect labels_after(setup, found) == "poll" and labels_after(setup, missed) == ""
+}
