@@ -152,9 +152,19 @@ fn Survey.of(program: Program) -> Survey {
   var survey = Survey {}
   for function in program.functions {
     survey.most_arguments = max(survey.most_arguments, function.parameters.size)
+    var holding_iter = Set<Variable>()
     for step in function.steps {
+      if step is :load_library(to, name) and standard_named(name) is some(:iter) {
+        holding_iter.add(to)
+      }
+
+      if step is :assign(to, source) and holding_iter.has(source) { holding_iter.add(to) }
       :call(_, callee, arguments, _) = step else continue
       survey.called_variables.add(callee)
+      if holding_iter.has(callee) and arguments.positional is [repeated, _] {
+        survey.called_variables.add(repeated)
+      }
+
       survey.most_arguments = max(survey.most_arguments, arguments.positional.size)
     }
   }

@@ -91,3 +91,8 @@ test "iter with a sentinel can be handed off, or can call a reserved operation" 
   expect labels_after("def post(jobs): list(jobs)", "post(iter(work, None))") == "main"
   expect violating_lines(polled("def poll(): list(iter(tkinter.Entry().get, ''))")) == [1]
 }
+
+test "a helper that loops over each caller's function runs it on that caller's thread alone" {
+  setup = "def drain(read):\n  for _ in iter(read, None): pass\ndrain(work)"
+  expect labels_after(setup, "drain(lambda: None)") == "main"
+}
