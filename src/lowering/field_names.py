@@ -7,21 +7,20 @@ from collections import Counter
 from stet import TupleShape
 
 
-def constants_in(tree, nodes):
-    """Returns what the top level assigns to each name that nothing else assigns or may change."""
-    changes = Counter()
+def constants_in(nodes):
+    """Returns what's assigned to each name that nothing else in the module binds or may change."""
+    assigned, changes = {}, Counter()
     for node in nodes:
         match node:
+            case ast.Assign([ast.Name(name)], value) | ast.AnnAssign(ast.Name(name), _, value):
+                assigned[name] = value
             case ast.Name(name, ast.Store()) | ast.arg(name) | ast.Subscript(ast.Name(name), _, ast.Store() | ast.Del()):
                 changes[name] += 1
             case ast.Attribute(ast.Name(name), method) if method != "split":
                 changes[name] += 1
-    constants = {}
-    for line in tree.body:
-        match line:
-            case ast.Assign([ast.Name(name)], value) | ast.AnnAssign(ast.Name(name), _, value) if changes[name] == 1:
-                constants[name] = value
-    return constants
+            case ast.alias(name, alias):
+                changes[alias or name] += 1
+    return {name: value for name, value in assigned.items() if changes[name] == 1}
 
 
 def name_in(node):

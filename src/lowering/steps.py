@@ -96,7 +96,7 @@ class ModuleReader(ast.NodeVisitor):
         self.returned = self.scope.new_variable()
         nodes = list(ast.walk(tree))
         self.has_star_import = any(isinstance(node, ast.alias) and node.name == "*" for node in nodes)
-        self.constants = constants_in(tree, nodes)
+        self.constants = constants_in(nodes)
         self.visit(tree)
         self.program.modules[name] = self.scope.namespace()
         site = numbered(self.program.sites, Site(Place(self.file.path, 1, 1), name, Purpose.compute))

@@ -50,10 +50,21 @@ test "a default is in its own field, unless that's given" {
   expect labels_after("R = namedtuple('R', 'a b', defaults=(work,) * 2)", "R()[1]()") == "poll"
 }
 
+test "the names may be in a variable that's only assigned once" {
+  definition = each(
+    "NAMES: str = 'cold,hot'; Pair = namedtuple('Pair', NAMES.split(','))",
+    "def define():\n  names = ['cold', 'hot']\n  return namedtuple('Pair', names)\nPair = define()",
+  )
+
+  expect labels_after(definition, "Pair(print, work).hot()") == "poll"
+  expect labels_after(definition, "Pair(print, work).cold()") == ""
+}
+
 test "if the names aren't written out, nothing is lost" {
   definition = each(
     "Pair = namedtuple('Pair', library.names)",
     "names = ['hot']; names.insert(0, 'cold'); Pair = namedtuple('Pair', names)",
+    "from library import names\ndef other(): names = 'hot cold'\nPair = namedtuple('Pair', names)",
     "names = 'hot cold'; names = 'cold hot'; Pair = namedtuple('Pair', names)",
     "names = 'hot cold'\ndef define(names): return namedtuple('Pair', names)\nPair = define('cold hot')",
   )
