@@ -29,6 +29,11 @@ None.
   `enumerate`, `zip`, `map`, `filter`, `chain` or `cycle`, and its items are what the function returns.
   The loop isn't suggested for a handoff, unless the function is itself a reserved operation. Then the
   loop is the screen update, and rule 4 may leave no other place.
+- Making a `SimpleNamespace` or a named tuple runs nothing. What's put in a field comes out of that
+  field alone, by name, or for a named tuple by position or unpacking too. That goes for
+  `typing.NamedTuple` and for subclasses. The items of a slice or a `*rest` aren't told apart.
+- A record that's handed off, or given to a library call, takes all its callbacks along, as a tuple or
+  a dict does.
 - There's one violation for each screen update and thread, shown with one of its shortest routes.
 - Suggestions are as few as can be found without moving a sensor's loop to the main thread.
 - A screen update itself can always be suggested for a handoff. Any other call is only suggested if
