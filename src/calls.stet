@@ -23,18 +23,38 @@ pub fn Node.function(self) -> FunctionId? {
 pub data Link { site: SiteId, to: Node }
 pub data Call { from: Node, site: SiteId, to: Node }
 
-pub data CallGraph { links: Map<Node, List<Link>> = Map(), threads: List<Thread> = [] }
+pub type CallGraph { pub readonly links: Map<Node, List<Link>>, pub readonly threads: List<Thread> }
+  // Every thread that starts in the graph is listed, just once, and no other is.
+  claim every thread: Thread { @threads.count_of(thread) == Int(@links.has(:start(thread))) }
 
 // Builds a graph, with its threads in the order of their sites.
 pub fn CallGraph.of(calls: [Call]) -> CallGraph {
-  var graph = CallGraph {}
-  for call in calls {
-    if call.from is :start(thread) and not graph.links.has(call.from) { graph.threads.push(thread) }
-    graph.links.get_or_insert(call.from, []).push(Link { site: call.site, to: call.to })
+  // No call is lost, and none is made up.
+  claim every call: Call { result.has_call(call) == calls.has(call) }
+
+  claim every thread in result.threads {
+    any call in calls { call.from == :start(thread) }
   }
 
-  graph.threads.sort_by(thread => (thread.site, thread.entry else -1))
-  graph
+  var links = Map<Node, List<Link>>(), threads = List<Thread>()
+  for at, call in calls {
+    invariant every thread: Thread { threads.count_of(thread) == Int(links.has(:start(thread))) }
+    invariant every node, _ in links {
+      any done in calls[..at] { done.from == node }
+    }
+
+    invariant every other: Call {
+      calls[..at].has(other)
+        == (links.get(other.from) is some(known)
+          and known.has(Link { site: other.site, to: other.to }))
+    }
+
+    if call.from is :start(thread) and not links.has(call.from) { threads.push(thread) }
+    links.get_or_insert(call.from, []).push(Link { site: call.site, to: call.to })
+  }
+
+  threads.sort_by(thread => (thread.site, thread.entry else -1))
+  CallGraph { links, threads }
 }
 
 pub fn CallGraph.links_from(self, node: Node) -> [Link] {

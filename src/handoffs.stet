@@ -3,7 +3,7 @@
 // The places are a minimum cut between the background threads and the screen. The flow algorithm
 // only proposes them, and the proved search then checks that no route is left.
 import graph as graphs
-import ./calls { Call, CallGraph, FunctionId, Node, SiteId }
+import ./calls { Call, CallGraph, FunctionId, Node, SiteId, Thread }
 import ./reach
 
 // What makes a call a bad one to hand off.
@@ -13,7 +13,7 @@ pub data Obstacles {
 }
 
 pub fn suggest(graph: CallGraph, obstacles: Obstacles) -> Set<SiteId> {
-  claim every thread in graph.threads { cuts_every_route(graph, :start(thread), result) }
+  claim every thread: Thread { cuts_every_route(graph, :start(thread), result) }
 
   cut = minimum_cut(background_calls(graph), obstacles)
   for thread in graph.threads {
