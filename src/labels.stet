@@ -2,10 +2,8 @@
 import ./calls { Call, CallGraph, FunctionId, Node, SiteId }
 import ./reach
 
-spec fn can_run(graph: CallGraph, root: Node, function: FunctionId) -> Bool {
-  any route: [Call], end: Node {
-    end.function() == function and graph.is_route(root, route, end)
-  }
+pub spec fn can_run(graph: CallGraph, root: Node, function: FunctionId) -> Bool {
+  any route: [Call], frame: Size { graph.is_route(root, route, :body(function, frame)) }
 }
 
 // Returns the functions that are run by the thread that begins at `root`.

@@ -1,18 +1,17 @@
 // Works out the findings from a trace, and writes them for a person to read.
 import printf
-import ./calls { Call, CallGraph, FunctionId, Node, SiteId, Thread }
+import ./calls { CallGraph, SiteId }
+import ./findings { Label, Violation }
 import ./handoffs
-import ./labels
 import ./python { Program }
 import ./tracer { Trace }
 import ./violations
 
 pub data Report { text: Text, has_violations: Bool }
 
-type Violation { thread: Thread, site: SiteId, route: List<Call> }
-
 pub fn write(program: Program, trace: Trace) -> Report {
-  found = find_violations(trace.graph).sorted_by(violation => program.sites[violation.site].place)
+  found =
+    findings.all_violations(trace.graph).sorted_by(violation => program.sites[violation.site].place)
   suggested = handoffs.suggest(trace.graph, trace.obstacles)
   unreached = unreached_updates(trace.graph, found)
   sections = [
@@ -29,13 +28,6 @@ pub fn write(program: Program, trace: Trace) -> Report {
     text: sections.join("") + summary(found.size, suggested.size),
     has_violations: not found.is_empty(),
   }
-}
-
-fn find_violations(graph: CallGraph) -> List<Violation> {
-  graph.threads.flat_map(thread => {
-    violations.updates_made_by(graph, :start(thread))
-      .map((site, route) => Violation { thread, site, route })
-  })
 }
 
 // These may be dead code, or be called in a way that the tracer can't follow.
@@ -58,32 +50,28 @@ fn summary(violation_count: Int, handoff_count: Int) -> Text {
 }
 
 fn function_lines(program: Program, graph: CallGraph) -> List<Text> {
-  var carried = List.filled(program.functions.size, List<Text>())
-  for function in labels.functions_run_by(graph, :main) { carried[function].push("main") }
-  for thread in graph.threads {
-    label = thread_label(program, thread)
-    for function in labels.functions_run_by(graph, :start(thread)) { carried[function].push(label) }
-  }
-
+  carried = findings.labels_by_function(graph, program.functions.size)
   var lines = List<(python.Place, Text)>()
   for id, function in program.functions {
     if function.kind is :top_level { continue }
     place = program.sites[function.site].place
-    threads = if carried[id].is_empty() { "(none known)" } else { carried[id].join(", ") }
+    names = carried[id].map(label => label_text(program, label))
+    threads = if names.is_empty() { "(none known)" } else { names.join(", ") }
     lines.push((place, "{place.path}:{place.line}: {function.name}: {threads}"))
   }
 
   lines.sorted().map(((_, line)) => line)
 }
 
-fn thread_label(program: Program, thread: Thread) -> Text {
+fn label_text(program: Program, label: Label) -> Text {
+  :background(thread) = label else return "main"
   name = if thread.entry is some(entry) { program.functions[entry].name } else { "thread" }
   place = program.sites[thread.site].place
   "{name}@{place.path}:{place.line}"
 }
 
 fn violation_lines(program: Program, violation: Violation) -> List<Text> {
-  label = thread_label(program, violation.thread)
+  label = label_text(program, :background(violation.thread))
   var lines: List<Text> = ["{site_line(program, violation.site)} updates the screen from {label}"]
   for call in violation.route {
     callee = call.to.function() else continue  // The last call is the update itself.

@@ -2,7 +2,7 @@
 import ./calls { Call, CallGraph, Link, Node, SiteId }
 import ./reach
 
-spec fn leads_to_update(graph: CallGraph, root: Node, route: [Call], site: SiteId) -> Bool {
+pub spec fn leads_to_update(graph: CallGraph, root: Node, route: [Call], site: SiteId) -> Bool {
   route.size > 0 and graph.is_route(root, route, :screen) and route[route.size - 1].site == site
 }
 
