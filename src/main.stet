@@ -22,6 +22,20 @@ type Sources = List<cli.File> where it.size > 0
 Options is cli.Cli { calls as "--calls FILE", sources as "SOURCE" }
 
 fn check(options: Options) -> Report {
+  // The report is on all the files that were read, by the list of calls that was read.
+  claim before Python.read(files) { last sources.read_all returned found and found == files }
+  claim before tracer.follow(_, declared) {
+    last declarations.parse returned parsed and parsed == declared
+  }
+
+  claim before report.write(program, trace) {
+    last Python.read returned lowered
+      and identical(lowered, program)
+      and any tracer.follow(followed, _) returned traced {
+        identical(followed, program) and identical(traced, trace)
+      }
+  }
+
   declared = declarations.parse(io.read_text(options.calls.path()))
   program = Python.read(sources.read_all(options.sources))
   report.write(program, tracer.follow(program, declared))
@@ -32,6 +46,26 @@ fn report_error(exit_code: u8, message: Str) -> u8 {
 }
 
 fn main() -> u8 {
+  // Unless its output is lost, it prints the report and nothing else, and the exit code agrees.
+  claim every report.write(_, trace) returned written {
+    if io.with_stdout failed _ {
+      result == 3
+    } else {
+      io.printed() == written.text.bytes and result == Int(report.can_freeze(trace.graph))
+    }
+  }
+
+  // There's always a report, unless it was asked for help or had to refuse something.
+  claim report.write returned _ or cli.read<Options> failed _ or (check failed _ and result == 2)
+
+  // Code that couldn't be read is never reported as clean.
+  claim before report.write(_, _) {
+    io.read never failed
+      and io.read_text never failed
+      and io.walk never failed
+      and Python.read never failed
+  }
+
   options = cli.read<Options>("thread-boundaries") catch e { return cli.report(e) }
   findings = check(options) catch failure {
     message: Text = match failure {

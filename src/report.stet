@@ -1,22 +1,51 @@
 // Writes the findings for a person to read.
 import printf
-import ./calls { FunctionId, SiteId }
+import ./calls { Call, CallGraph, FunctionId, SiteId, Thread }
 import ./findings { Label, Violation }
 import ./outline { Entry }
 import ./python { Program }
 import ./tracer { Trace }
+import ./violations
 
 pub data Report { text: Text, has_violations: Bool }
 
+// Whether any chain of calls leads from a background thread to the screen.
+pub spec fn can_freeze(graph: CallGraph) -> Bool {
+  any thread: Thread, route: [Call] { graph.is_route(:start(thread), route, :screen) }
+}
+
 pub fn write(program: Program, trace: Trace) -> Report {
+  claim result.has_violations == can_freeze(trace.graph)
+
+  // The text is the outline's entries, each once and in order, and nothing else.
+  claim result.text == outline.of(program, trace).map(entry => wording(program, entry)).join("")
+
+  claim result.text.ends_with("No violations found.\n") == not can_freeze(trace.graph)
+
   entries = outline.of(program, trace)
-  Report {
-    text: entries.map(entry => wording(program, entry)).join(""),
-    has_violations: entries.any(entry => entry is :violation(_)),
+  prove every thread: Thread, route: [Call] {
+    if trace.graph.is_route(:start(thread), route, :screen) {
+      violations.leads_to_update(trace.graph, :start(thread), route, route[route.size - 1].site)
+    }
   }
+
+  parts = entries.map(entry => wording(program, entry))
+  text = parts.join("")
+  has_violations = entries.any(entry => entry is :violation(_))
+  prove has_violations == can_freeze(trace.graph)
+  spec last_part = parts[parts.size - 1]
+  prove last_part.ends_with(
+    if has_violations { " would cure.\n" } else { "No violations found.\n" }
+  )
+  prove text.ends_with(last_part)
+  Report { text, has_violations }
 }
 
 fn wording(program: Program, entry: Entry) -> Text {
+  claim if entry is :summary(count, _) {
+    result.ends_with(if count == 0 { "No violations found.\n" } else { " would cure.\n" })
+  }
+
   match entry {
     :heading(section) => "{section.title}:\n"
     :function(function, carried) => indented(function_line(program, function, carried))
