@@ -1,19 +1,38 @@
 // What the declarations mean: a call that starts a thread, hands work off or updates the screen.
 part of tracer
 
+spec fn is_handoff(declared: [Declaration], id: DeclarationId?) -> Bool {
+  id is some(at) and declared.get(at) is some(declaration) and declaration.role is :handoff
+}
+
 fn Tracer.declaration_of(self, name: Str) -> DeclarationId? {
+  // A handoff that fits is never passed over, whatever else fits and wherever it's listed.
+  claim is_handoff(@declarations, result) == any declaration in @declarations {
+    declaration.role is :handoff and declaration.matches(name)
+  }
+
   @strongest_where(declaration => declaration.matches(name))
 }
 
 // How something is written only counts for a `*.` pattern. A local variable that happens to have a
 // module's name doesn't make a handoff.
 fn Tracer.declaration_of_spelling(self, spelling: Str) -> DeclarationId? {
+  claim is_handoff(@declarations, result) == any declaration in @declarations {
+    declaration.role is :handoff and declaration.fits_any_object() and declaration.matches(spelling)
+  }
+
   @strongest_where(declaration => declaration.fits_any_object() and declaration.matches(spelling))
 }
 
 fn Tracer.strongest_where(self, fits: fn(Declaration) -> Bool) -> DeclarationId? {
+  claim is_handoff(@declarations, result)
+    == any declaration in @declarations { declaration.role is :handoff and fits(declaration) }
+
   var found: DeclarationId? = none
   for id, declaration in @declarations {
+    invariant is_handoff(@declarations, found)
+      == any earlier in @declarations[..id] { earlier.role is :handoff and fits(earlier) }
+
     if fits(declaration) { found = @stronger(found, id) }
   }
 
@@ -21,6 +40,9 @@ fn Tracer.strongest_where(self, fits: fn(Declaration) -> Bool) -> DeclarationId?
 }
 
 fn Tracer.stronger(self, first: DeclarationId?, second: DeclarationId?) -> DeclarationId? {
+  claim is_handoff(@declarations, result)
+    == (is_handoff(@declarations, first) or is_handoff(@declarations, second))
+
   (some(a), some(b)) = (first, second) else return first else second
   if (Int(@declarations[a].role), a) < (Int(@declarations[b].role), b) { a } else { b }
 }
