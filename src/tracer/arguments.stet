@@ -12,7 +12,7 @@ type Recipient =
   | parameters(FrameId, handed_on: DeclarationId?)
   | fields(Object, names: List<Text>)
   | record(Record)
-  | work(runner: Caller, carrier: Invocation, declared: DeclarationId?)
+  | work(carrier: Invocation, declared: DeclarationId?)
 
 fn Tracer.arguments(edit self, frame: FrameId, passed: python.Arguments) -> Arguments {
   Arguments {
@@ -39,6 +39,10 @@ fn Invocation.passed(self) -> List<(Selector, Cell)> {
 }
 
 fn Tracer.deliver_all(edit self, invocation: Invocation, recipient: Recipient) {
+  claim every (selector, cell) in invocation.passed() {
+    Tracer.deliver(_, recipient, selector, cell) called
+  }
+
   for (selector, cell) in invocation.passed() { @deliver(recipient, selector, cell) }
 
   use = Use.spread(recipient, invocation.arguments.positional.size + invocation.shift)
@@ -56,6 +60,28 @@ fn Tracer.deliver_entry(edit self, recipient: Recipient, shift: Int, key: Select
 // An argument has no selector if it was spread from an entry with no key. It may then be any of
 // them.
 fn Tracer.deliver(edit self, recipient: Recipient, selector: Selector?, cell: Cell) {
+  // What can be run in a handoff's argument is called from the main thread, and from no other.
+  claim if recipient is :work(_, some(id))
+      and is_handoff(@declarations, id)
+      and @declarations[id].selects(selector) {
+    any Cells<Location, Value, Use>.watch(_, watched, use) returned _ {
+      use is :call(_) and Tracer.work_in(_, cell) returned watched
+    }
+  }
+
+  claim before Cells<Location, Value, Use>.watch(_, _, use) {
+    if recipient is :work(_, declared) and is_handoff(old @declarations, declared) {
+      use.runs_work_on_main(old @declarations)
+    }
+  }
+
+  // If the handoff is the exhibit's own function, its body only gets the rest of that argument.
+  claim before Tracer.pass(_, _, _, passed) {
+    if recipient is :parameters(_, some(id)) and (old @declarations)[id].selects(selector) {
+      Tracer.without_work(_, cell) returned passed
+    }
+  }
+
   match recipient {
     :parameters(frame, handed_on) => {
       is_handed_on = handed_on is some(id) and @declarations[id].selects(selector)
@@ -73,9 +99,9 @@ fn Tracer.deliver(edit self, recipient: Recipient, selector: Selector?, cell: Ce
       }
     }
     :record(record) => @put_field(record, selector, cell)
-    :work(runner, carrier, declared) => {
+    :work(carrier, declared) => {
       if declared is some(id) and not @declarations[id].selects(selector) { return }
-      @run_work(runner, carrier, selector, cell)
+      @run_work(@runner(carrier, declared), carrier, selector, cell)
     }
   }
 }

@@ -62,18 +62,58 @@ fn Tracer.assign_declared(edit self, declaration: DeclarationId?, access: Access
   _ = @cross_boundary(none, Invocation { ..@as_invocation(access), declaration })
 }
 
+// Who runs the work that's given to `carrier`, which is a call with that declaration or with none.
+fn Tracer.runner(self, carrier: Invocation, declared: DeclarationId?) -> Caller {
+  id = declared else return carrier.caller
+  match @declarations[id].role {
+    :handoff => :code(:main)
+    :thread => :new_thread
+    :main_only => carrier.caller
+  }
+}
+
+// Whether a handoff is declared for a call, by the callee's name or by the way that it's written.
+spec fn is_handed_off(declared: [Declaration], name: Str?, invocation: Invocation) -> Bool {
+  is_handoff(declared, invocation.declaration)
+    or name is some(known) and any declaration in declared {
+      declaration.role is :handoff and declaration.matches(known)
+    }
+}
+
+// Whether any work that the use runs, now or once an argument is spread, runs on the main thread.
+spec fn Use.runs_work_on_main(self, declared: [Declaration]) -> Bool {
+  match self {
+    :call(run) => run.caller is :code(:main)
+    :spread(:work(_, declaration), _) => is_handoff(declared, declaration)
+    else => true
+  }
+}
+
 // Does what's declared of a call. If its work goes to another thread, this returns the declaration.
 fn Tracer.cross_boundary(edit self, name: Str?, invocation: Invocation) -> DeclarationId? {
+  claim if is_handed_off(old @declarations, name, invocation) {
+    is_handoff(@declarations, result)
+      and Tracer.deliver_all(_, invocation, :work(invocation, result)) called
+  }
+
+  claim before Cells<Location, Value, Use>.watch(_, _, use) {
+    if is_handed_off(old @declarations, name, invocation) {
+      use.runs_work_on_main(old @declarations)
+    }
+  }
+
+  claim before Cells<Location, Value, Use>.add(_, _, value) {
+    if is_handed_off(old @declarations, name, invocation) and value is :crossing(runner, _, _) {
+      runner is :code(:main)
+    }
+  }
+
   by_name = if name is some(known) { @declaration_of(known) } else { none }
   id = try @stronger(by_name, invocation.declaration)
   @applied_lines.add(@declarations[id].line)
-  runner: Caller = match @declarations[id].role {
-    :handoff => :code(:main)
-    :thread => :new_thread
-    :main_only => {
-      @link(invocation.caller, invocation.site, :screen)
-      return none
-    }
+  if @declarations[id].role is :main_only {
+    @link(invocation.caller, invocation.site, :screen)
+    return none
   }
 
   purpose = @program.sites[invocation.site].purpose
@@ -82,17 +122,34 @@ fn Tracer.cross_boundary(edit self, name: Str?, invocation: Invocation) -> Decla
   }
 
   if purpose is :decorate and invocation.argument(0) is some(function) {
+    runner = @runner(invocation, id)
     @cells.add(invocation.result, :crossing(runner, invocation.site, function))
     @run_work(runner, invocation, :position(0), function)
   }
 
-  @deliver_all(invocation, :work(runner, invocation, id))
+  @deliver_all(invocation, :work(invocation, id))
   id
 }
 
 // Calls code that can't be seen. Unless it's declared, it runs its callbacks on the caller's
 // thread.
 fn Tracer.call_outside(edit self, name: Str?, invocation: Invocation, returned: Value? = none) {
+  // A library's handoff gives its work to the main thread, and to no other.
+  claim if is_handed_off(old @declarations, name, invocation) {
+    Tracer.link never called
+      and any Tracer.deliver_all(_, call, recipient) returned _ {
+        call == invocation
+          and recipient is :work(_, declared)
+          and is_handoff(@declarations, declared)
+      }
+  }
+
+  claim before Cells<Location, Value, Use>.watch(_, _, use) {
+    if is_handed_off(old @declarations, name, invocation) {
+      use.runs_work_on_main(old @declarations)
+    }
+  }
+
   @obstacles.unsuitable.add(invocation.site)  // It may never return, as in asyncio.run(serve()).
   is_handed_on = @cross_boundary(name, invocation) is not none
   purpose = @program.sites[invocation.site].purpose
@@ -109,7 +166,7 @@ fn Tracer.call_outside(edit self, name: Str?, invocation: Invocation, returned: 
   if returned is some(value) { @cells.add(invocation.result, value) }
   if is_handed_on { return }
 
-  @deliver_all(invocation, :work(invocation.caller, invocation, none))
+  @deliver_all(invocation, :work(invocation, none))
 }
 
 // Has `runner` call one argument of `carrier` with the arguments after it, as `after(0, show, 5)`

@@ -66,6 +66,17 @@ fn Tracer.call(edit self, callee: Value, invocation: Invocation) {
 }
 
 fn Tracer.call_function(edit self, closure: Closure, invocation: Invocation) {
+  claim before Tracer.deliver_all(_, _, recipient) {
+    if is_handed_off(
+      old @declarations,
+      (old @program).functions[closure.function].name,
+      invocation,
+    ) {
+      recipient is :work(_, declared) | :parameters(_, declared)
+        and is_handoff(old @declarations, declared)
+    }
+  }
+
   program = @program
   function = program.functions[closure.function]
   takes_callback =
