@@ -100,6 +100,29 @@ type Use =
   | adopt(Object)
   | make_super(above: ClassId, to: Cell)
 
+// The code that's running when a use acts. A use that can't run anything has none.
+spec fn Use.caller(self) -> Caller {
+  match self {
+    :get(access) | :set(access) | :get_item(access, _) | :set_item(access, _, _) => access.caller
+    :iterate(access, _) | :wrap(access, _) | :wait_for(access) => access.caller
+    :run_repeater(caller, _) | :fill_dict(_, caller, _) => caller
+    :call(invocation) | :fill_record(invocation) => invocation.caller
+    :bind(lookup) | :inherit_from_library(lookup) => lookup.access.caller
+    :spread(:work(carrier, _), _) | :entry(:deliver(:work(carrier, _), _)) => carrier.caller
+    else => :nobody
+  }
+}
+
+// Whether `next` acts for the same caller, or only looks something up, or runs a declared call's
+// work.
+spec fn may_follow(caller: Caller, next: Use) -> Bool {
+  next.caller() == caller
+    or (next.caller() is :nobody and next is not :call(_))
+    or any Tracer.runner(_, _, declared) returned runner {
+      declared is not none and next.caller() == runner
+    }
+}
+
 type Tracer {
   program: read Program,
   declarations: [Declaration],
@@ -213,6 +236,9 @@ fn Tracer.begin(edit self, frame: FrameId) {
 }
 
 fn Tracer.take_step(edit self, frame: FrameId, caller: Caller, step: Step) {
+  claim before Tracer.link(_, linked, _, _) { linked == caller }
+  claim before Cells<Location, Value, Use>.watch(_, _, next) { may_follow(caller, next) }
+
   match step {
     :assign(to, source) => @flow(@variable(frame, source), @variable(frame, to))
     :define(to, function) => {
@@ -284,6 +310,15 @@ fn Tracer.take_step(edit self, frame: FrameId, caller: Caller, step: Step) {
 }
 
 fn Tracer.apply(edit self, use: Use, value: Value) {
+  // Work stays with its caller, unless a declared call, decorator or base class moves it. So what a
+  // handoff has given to the main thread is never linked to the code that passed it.
+  claim before Tracer.link(_, linked, _, _) { linked == use.caller() }
+  claim before Cells<Location, Value, Use>.watch(_, _, next) {
+    may_follow(use.caller(), next)
+      or (value is :crossing(runner, _, _) and next.caller() == runner)
+      or (use is :adopt(_) and next.caller() is :new_thread)
+  }
+
   match use {
     :copy_unless_work(cell) => @unchecked_arguments.push_back((cell, value))
     :call(invocation) => @call(value, invocation)

@@ -16,6 +16,17 @@ type Invocation {
 }
 
 fn Tracer.link(edit self, caller: Caller, site: SiteId, to: Node) {
+  claim every call: Call {
+    @calls.has(call)
+      == ((old @calls).has(call)
+        or (call.site == site and call.to == to and match caller {
+          :code(node) => call.from == node
+          :new_thread =>
+            call.from is :start(thread) and thread.site == site and thread.entry == to.function()
+          :nobody => false
+        }))
+  }
+
   from: Node = match caller {
     :code(node) => node
     :new_thread => :start(Thread { site, entry: to.function() })
