@@ -8,11 +8,14 @@ pub type Numbering<T: Key + Copy + Owned> {
   pub readonly items: List<T> = [],
   numbers: Map<T, Size> = Map(),
 }
+  claim every item, number in @numbers { number < @items.size and @items[number] == item }
 
 pub fn Numbering.new() -> Numbering<T> { Numbering {} }
 
 pub fn Numbering.number(edit self, item: T) -> Size {
   from item
+  claim result < @items.size and @items[result] == item
+  claim (old @items).is_prefix_of(@items)
 
   if @numbers.get(item) is some(number) { return number }
   @numbers[item] = @items.size

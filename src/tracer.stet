@@ -206,8 +206,7 @@ fn Tracer.advance(edit self) -> Bool {
   } else if @unchecked_lookups.pop_front() is some((searched, lookup)) {
     @check_lookup(searched, lookup)
   } else if @unchecked_arguments.pop_front() is some((cell, value)) {
-    if value is :record(record) { @cells.add(cell, :record(@record_without_work(record))) }
-    if not @is_work(value) { @cells.add(cell, value) }
+    @add_unless_work(cell, value)
   } else if @unchecked_instances.pop_front() is some((instance, invocation)) {
     @fill_fields(instance, invocation)
   } else if @defined.pop_front() is some(closure) {

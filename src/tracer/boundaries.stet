@@ -204,7 +204,14 @@ fn Tracer.work_in(edit self, cell: Cell) -> Cell {
   work
 }
 
+// The values that run the exhibit's code, apart from a class or an object that can be called.
+spec fn Value.is_callback(self) -> Bool {
+  self is :function(_) | :method(_, _) | :partial(_, _, _) | :paused(_) | :crossing(_, _, _)
+}
+
 fn Tracer.gather_work(edit self, value: Value, to: Cell) {
+  claim if value.is_callback() { Cells<Location, Value, Use>.add(_, to, value) called }
+
   if value is :container(container) {
     @flow(@work_in(@items(container)), to)
   } else if value is :record(record) {
@@ -226,6 +233,13 @@ fn Tracer.without_work(edit self, argument: Cell) -> Cell {
   rest = @cells.at(:without_work(argument))
   @cells.watch(argument, :copy_unless_work(rest))
   rest
+}
+
+fn Tracer.add_unless_work(edit self, cell: Cell, value: Value) {
+  claim if value.is_callback() or value is :container(_) { Cells.add never called }
+
+  if value is :record(record) { @cells.add(cell, :record(@record_without_work(record))) }
+  if not @is_work(value) { @cells.add(cell, value) }
 }
 
 fn Tracer.is_work(edit self, value: Value) -> Bool {

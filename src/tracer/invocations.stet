@@ -47,6 +47,13 @@ fn Tracer.call_or_guess(edit self, callee: Cell, invocation: Invocation) {
 }
 
 fn Tracer.call(edit self, callee: Value, invocation: Invocation) {
+  claim if callee is :function(closure) { Tracer.call_function(_, closure, invocation) called }
+  claim before Tracer.link(_, linked, _, _) { linked == invocation.caller }
+  claim before Cells<Location, Value, Use>.watch(_, _, next) {
+    may_follow(invocation.caller, next)
+      or (callee is :crossing(runner, _, _) and next.caller() == runner)
+  }
+
   match callee {
     :function(closure) => @call_function(closure, invocation)
     :paused(frame) => @run(frame, invocation)
@@ -77,6 +84,15 @@ fn Tracer.call(edit self, callee: Value, invocation: Invocation) {
 }
 
 fn Tracer.call_function(edit self, closure: Closure, invocation: Invocation) {
+  claim if not @program.functions[closure.function].is_lazy {
+    any Tracer.link(_, caller, site, to) returned _ {
+      caller == invocation.caller
+        and site == invocation.site
+        and to is :body(function, _)
+        and function == closure.function
+    }
+  }
+
   claim before Tracer.deliver_all(_, _, recipient) {
     if is_handed_off(
       old @declarations,
