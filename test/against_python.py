@@ -1,5 +1,8 @@
 #!/usr/bin/env python3
-"""Compares the built program with real runs of random exhibits that pass callbacks in many ways."""
+"""Compares the built program with real runs of random exhibits that pass callbacks in many ways.
+
+Their calls, thread starts and handoffs may form cycles.
+"""
 
 import random
 
@@ -40,12 +43,13 @@ CROSSINGS = ["kit.spawn({})", "kit.spawn(job={})", "kit.later({})"]
 
 
 def make_exhibit(rng):
-    """A function only uses later ones, so that the run ends, and each one is used."""
-    bodies = [["kit.note()"] + ["kit.draw()"] * rng.randrange(3) for _ in range(FUNCTIONS)]
-    for number in range(1, FUNCTIONS):
-        for _ in range(rng.randint(1, 3)):
-            form = rng.choice(CROSSINGS if rng.random() < 0.35 else CALLS)
-            bodies[rng.randrange(number)].append(form.format(f"f{number}"))
+    """Each function is used by an earlier one, and a few are also used by a later one or by themselves."""
+    bodies = [["if kit.note(): return"] + ["kit.draw()"] * rng.randrange(3) for _ in range(FUNCTIONS)]
+    uses = [(rng.randrange(used), used) for used in range(1, FUNCTIONS) for _ in range(rng.randint(1, 3))]
+    uses += [(user, rng.randint(0, user)) for user in rng.choices(range(FUNCTIONS), k=rng.randrange(5))]
+    for user, used in uses:
+        form = rng.choice(CROSSINGS if rng.random() < 0.35 else CALLS)
+        bodies[user].append(form.format(f"f{used}"))
     lines = PRELUDE.splitlines()
     for number, body in enumerate(bodies):
         lines += [f"def f{number}():", *(f"    {statement}" for statement in body)]

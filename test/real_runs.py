@@ -1,8 +1,9 @@
 """Compares the built program, $PROGRAM, with what really happens when an exhibit runs.
 
 The exhibit is run by Python, with a stand-in library that keeps track of the current thread. The
-labels and violations have to be exactly those seen. An exhibit is a dict of paths and their lines,
-and the first is its script. A function's label is compared if it begins with kit.note().
+labels and violations have to be exactly those seen, and each route has to be a chain of calls that
+its thread made. An exhibit is a dict of paths and their lines, and the first is its script. A
+function's label is compared if it begins with kit.note().
 """
 
 import importlib
@@ -18,14 +19,26 @@ from pathlib import Path
 sys.dont_write_bytecode = True
 
 
+def is_exhibit(frame):
+    return "kiosk" in frame.f_code.co_filename.split(os.sep)
+
+
+def exhibit_frame(frame):
+    """Returns the nearest frame of the exhibit's own functions. A comprehension isn't one."""
+    while not is_exhibit(frame) or frame.f_code.co_name == "<listcomp>":
+        frame = frame.f_back
+    return frame
+
+
 def place(frame):
+    frame = exhibit_frame(frame)
     return f"{os.path.relpath(frame.f_code.co_filename)}:{frame.f_lineno}"
 
 
 def report_name(code):
     root = "." if Path("kiosk/__init__.py").exists() else "kiosk"
     module = os.path.relpath(code.co_filename, root).removesuffix(".py").removesuffix("/__init__")
-    return f"{module.replace('/', '.')}.{code.co_name}"
+    return f"{module.replace('/', '.')}.{code.co_qualname.replace('.<locals>', '')}"
 
 
 class Kit:
@@ -33,6 +46,14 @@ class Kit:
 
     def __init__(self):
         self.thread, self.labels, self.violations = "main", defaultdict(set), set()
+        self.calls = set()
+
+    def record_call(self, frame, callee):
+        self.calls.add((self.thread, place(frame), report_name(exhibit_frame(frame).f_code), callee))
+
+    def profile(self, frame, event, _):
+        if event == "call" and self.thread != "main" and is_exhibit(frame):
+            self.record_call(frame.f_back, report_name(frame.f_code))
 
     def run_on(self, thread, job):
         before, self.thread = self.thread, thread
@@ -49,11 +70,16 @@ class Kit:
         self.run_on(f"{report_name(job.__code__)}@{place(sys._getframe(1))}", job)
 
     def note(self):
-        self.labels[report_name(sys._getframe(1).f_code)].add(self.thread)
+        """Returns whether this thread has been here before, so that a cycle of calls can end."""
+        threads = self.labels[report_name(sys._getframe(1).f_code)]
+        is_repeat = self.thread in threads
+        threads.add(self.thread)
+        return is_repeat
 
     def draw(self):
         if self.thread != "main":
             self.violations.add((place(sys._getframe(1)), self.thread))
+            self.record_call(sys._getframe(1), "screen")
 
 
 def write(exhibit):
@@ -67,11 +93,26 @@ def run_script(script):
     kit = sys.modules["kit"] = Kit()
     sys.path.insert(0, os.path.dirname(script))
     importlib.invalidate_caches()
+    sys.setprofile(kit.profile)
     runpy.run_path(script)
+    sys.setprofile(None)
     sys.path[:] = path
     for name in set(sys.modules) - modules:
         del sys.modules[name]
     return kit
+
+
+def false_steps(report, kit):
+    """Yields each step of the report's routes that isn't a call that the one before it really made."""
+    for update, thread, route in re.findall(r"(\S+):\d+: \S+ updates the screen from (.*)\n((?:    .*\n)*)", report):
+        (start, entry), *steps = re.findall(r"(\S+):\d+: \S+ (?:starts|runs) (.*)", route)
+        if f"{entry}@{start}" != thread:
+            yield thread, start, entry
+        caller = entry
+        for site, callee in [*steps, (update, "screen")]:
+            if (thread, site, caller, callee) not in kit.calls:
+                yield thread, site, callee
+            caller = callee
 
 
 def compare(exhibit):
@@ -90,6 +131,7 @@ def compare(exhibit):
     expected = (int(bool(kit.violations)), dict(kit.labels), kit.violations)
     source = "\n".join(f"# {path}\n" + "\n".join(lines) for path, lines in exhibit.items())
     assert (run.returncode, labels, violations) == expected, f"{source}\n{run.stdout}{run.stderr}\n{expected}"
+    assert not (steps := list(false_steps(run.stdout, kit))), f"{source}\n{run.stdout}\n{steps}"
 
     suggestions = run.stdout.partition("Hand these to the main thread:")[2].partition("\n\n")[0]
     return set(re.findall(r"(\S+\.py):(\d+)", suggestions)), kit
