@@ -18,6 +18,8 @@ from pathlib import Path
 
 sys.dont_write_bytecode = True
 
+USUAL_CALLS = ["thread kit.spawn", "handoff kit.later", "main-only kit.draw"]
+
 
 def is_exhibit(frame):
     return "kiosk" in frame.f_code.co_filename.split(os.sep)
@@ -41,8 +43,29 @@ def report_name(code):
     return f"{module.replace('/', '.')}.{code.co_qualname.replace('.<locals>', '')}"
 
 
+class Widget:
+    def after(self, delay, job, *arguments):
+        sys.modules["kit"].later(lambda: job(*arguments))
+
+    def config(self):
+        sys.modules["kit"].draw()
+
+    def __setattr__(self, name, value):
+        kit = sys.modules["kit"]
+        {"text": lambda _: kit.draw(), "when_pressed": kit.spawn, "on_idle": kit.later}[name](value)
+
+    text = ""
+
+
+class Thread:
+    def start(self):
+        sys.modules["kit"].spawn(self.run)
+
+
 class Kit:
     """Runs everything at once, but under the name of the thread that would have run it."""
+
+    Widget, Thread = Widget, Thread
 
     def __init__(self):
         self.thread, self.labels, self.violations = "main", defaultdict(set), set()
@@ -65,6 +88,14 @@ class Kit:
 
     def later(self, job):
         self.run_on("main", job)
+
+    unlisted_later = later
+
+    def mainthread(self, job):
+        return lambda: self.later(job)
+
+    def Timer(self, delay, function):
+        self.spawn(function)
 
     def spawn(self, job):
         self.run_on(f"{report_name(job.__code__)}@{place(sys._getframe(1))}", job)
@@ -115,10 +146,10 @@ def false_steps(report, kit):
             caller = callee
 
 
-def compare(exhibit):
+def compare(exhibit, calls=USUAL_CALLS):
     """Returns the places where handoffs are suggested, and the Kit of the real run."""
     shutil.rmtree("kiosk", ignore_errors=True)
-    write({"calls": ["thread kit.spawn", "handoff kit.later", "main-only kit.draw"], **exhibit})
+    write({"calls": calls, **exhibit})
     kit = run_script(next(iter(exhibit)))
 
     run = subprocess.run([os.environ["PROGRAM"], "--calls", "calls", "kiosk"], capture_output=True, text=True)
@@ -129,7 +160,7 @@ def compare(exhibit):
     }
     violations = set(re.findall(r"(\S+\.py:\d+):\d+: \S+ updates the screen from (.*)", run.stdout))
     expected = (int(bool(kit.violations)), dict(kit.labels), kit.violations)
-    source = "\n".join(f"# {path}\n" + "\n".join(lines) for path, lines in exhibit.items())
+    source = "\n".join(f"# {path}\n" + "\n".join(lines) for path, lines in {"calls": calls, **exhibit}.items())
     assert (run.returncode, labels, violations) == expected, f"{source}\n{run.stdout}{run.stderr}\n{expected}"
     assert not (steps := list(false_steps(run.stdout, kit))), f"{source}\n{run.stdout}\n{steps}"
 
@@ -137,15 +168,16 @@ def compare(exhibit):
     return set(re.findall(r"(\S+\.py):(\d+)", suggestions)), kit
 
 
-def compare_and_cure(exhibit):
+def compare_and_cure(exhibit, calls=USUAL_CALLS):
     """Compares, then writes the suggested handoffs into the source, and expects no violation.
 
     Returns the Kits of the runs before and after.
     """
-    suggested, before = compare(exhibit)
+    suggested, before = compare(exhibit, calls)
     for path, line in suggested:
         lines, at = exhibit[path], int(line) - 1
-        lines[at] = re.sub(r"\S.*", r"kit.later(lambda: \g<0>)", lines[at])
-    suggested, after = compare(exhibit)
+        as_call = re.sub(r"(\S+)\.(\w+) = (.*)", r"setattr(\1, '\2', \3)", lines[at])
+        lines[at] = re.sub(r"\S.*", r"kit.later(lambda: \g<0>)", as_call)
+    suggested, after = compare(exhibit, calls)
     assert not suggested and not after.violations, exhibit
     return before, after
