@@ -51,5 +51,6 @@ def make_exhibit(rng):
     return exhibit
 
 
-frozen = sum(bool(compare(make_exhibit(random.Random(seed)))[1].violations) for seed in range(EXHIBITS))
-assert frozen > EXHIBITS / 2, "too few exhibits had a violation"
+if __name__ == "__main__":
+    frozen = sum(bool(compare(make_exhibit(random.Random(seed)))[1].violations) for seed in range(EXHIBITS))
+    assert frozen > EXHIBITS / 2, "too few exhibits had a violation"

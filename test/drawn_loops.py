@@ -96,9 +96,10 @@ def reads_on_main(kit):
     return {name for name, threads in kit.labels.items() if name.startswith("app.read") and "main" in threads}
 
 
-for seed in range(EXHIBITS):
-    rng = random.Random(seed)
-    workers = [re.sub(r"N\b", str(number), make_worker(rng)) for number in range(WORKERS)]
-    lines = (PRELUDE + "".join(workers)).splitlines()
-    before, after = compare_and_cure({"kiosk/app.py": lines})
-    assert reads_on_main(after) == reads_on_main(before), "\n".join(lines)
+if __name__ == "__main__":
+    for seed in range(EXHIBITS):
+        rng = random.Random(seed)
+        workers = [re.sub(r"N\b", str(number), make_worker(rng)) for number in range(WORKERS)]
+        lines = (PRELUDE + "".join(workers)).splitlines()
+        before, after = compare_and_cure({"kiosk/app.py": lines})
+        assert reads_on_main(after) == reads_on_main(before), "\n".join(lines)

@@ -73,27 +73,36 @@ STARRED = {"a": "job, *_ = rN", "b": "_, *jobs, _ = rN; job = jobs[0]", "c": "*_
 USES = ["job()", "job()", "kit.later(job)", "kit.spawn(job)", "pass"]
 
 
-def make_record(rng):
+def choose_class(rng):
+    """Returns a class's definition, a way to make it, its fields in order, and whether it's a tuple."""
     is_tuple = rng.random() < 0.7
     definition = rng.choice(TUPLES if is_tuple else NAMESPACES)
     make = rng.choice(MAKE_ANY + (MAKE_TUPLE if is_tuple else MAKE_NAMESPACE))
     while "__new__" in definition and "_make" in make:  # That would swap a and b.
         make = rng.choice(MAKE_TUPLE)
-    order = "bac" if "__new__" in definition else "abc"
+    return definition, make, "bac" if "__new__" in definition else "abc", is_tuple
 
+
+def choose_take(rng, order, at, is_tuple):
+    take = rng.choice(TAKE_ANY + (TAKE_TUPLE + [STARRED["abc"[at]]] * 2 if is_tuple else TAKE_NAMESPACE))
+    target = ", ".join("job" if other == order[at] else f"_{other}" for other in order)
+    words = {"F": order[at], "P": str(at), "E": str(at - 3), "T": target}
+    return re.sub(r"\b[FPET]\b", lambda word: words[word[0]], take)
+
+
+def make_record(rng):
+    definition, make, order, is_tuple = choose_class(rng)
     lines = [f"def {name}N():\n    kit.note()\n    kit.draw()" for name in ["a", "b", "c", "spare"]]
     lines += [definition, f"def makeN():\n    global rN\n    {make}", rng.choice(["makeN()", "kit.spawn(makeN)"])]
     for at, field in enumerate(order):
-        take = rng.choice(TAKE_ANY + (TAKE_TUPLE + [STARRED["abc"[at]]] * 2 if is_tuple else TAKE_NAMESPACE))
-        target = ", ".join("job" if other == field else f"_{other}" for other in order)
-        words = {"F": field, "P": str(at), "E": str(at - 3), "T": target}
-        take = re.sub(r"\b[FPET]\b", lambda word: words[word[0]], take)
+        take = choose_take(rng, order, at, is_tuple)
         lines += [f"def use_{field}N():\n    {take}\n    {rng.choice(USES)}"]
         lines += [rng.choice([f"use_{field}N()", f"kit.spawn(use_{field}N)"])]
     return "\n".join(lines)
 
 
-for seed in range(EXHIBITS):
-    rng = random.Random(seed)
-    records = [re.sub(r"N\b", str(number), make_record(rng)) for number in range(RECORDS)]
-    compare({"kiosk/app.py": "\n".join(["import collections, functools, types, typing, kit", *records]).splitlines()})
+if __name__ == "__main__":
+    for seed in range(EXHIBITS):
+        rng = random.Random(seed)
+        records = [re.sub(r"N\b", str(number), make_record(rng)) for number in range(RECORDS)]
+        compare({"kiosk/app.py": "\n".join(["import collections, functools, types, typing, kit", *records]).splitlines()})

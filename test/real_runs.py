@@ -161,7 +161,9 @@ def compare(exhibit, calls=USUAL_CALLS):
     violations = set(re.findall(r"(\S+\.py:\d+):\d+: \S+ updates the screen from (.*)", run.stdout))
     expected = (int(bool(kit.violations)), dict(kit.labels), kit.violations)
     source = "\n".join(f"# {path}\n" + "\n".join(lines) for path, lines in {"calls": calls, **exhibit}.items())
-    assert (run.returncode, labels, violations) == expected, f"{source}\n{run.stdout}{run.stderr}\n{expected}"
+    differing = {name: kit.labels.get(name) for name in {*labels, *kit.labels} if labels.get(name) != kit.labels.get(name)}
+    message = f"{source}\n{run.stdout}{run.stderr}\nReal labels: {differing}. In just one: {violations ^ kit.violations}"
+    assert (run.returncode, labels, violations) == expected, message
     assert not (steps := list(false_steps(run.stdout, kit))), f"{source}\n{run.stdout}\n{steps}"
 
     suggestions = run.stdout.partition("Hand these to the main thread:")[2].partition("\n\n")[0]
