@@ -104,3 +104,34 @@ test "a callback is followed through a dataclass, and through a match" {
     """))
     == "poll"
 }
+
+test "what a dataclass's field holds runs on the thread that takes it out" {
+  (field, setup, use) = each(
+    ("field(default_factory=list)", "alarm.jobs.append(work)", "for job in alarm.jobs: job()"),
+    ("field(default_factory=queue.Queue)", "alarm.jobs.put(work)", "alarm.jobs.get()()"),
+    ("field(default_factory=lambda: [work])", "", "alarm.jobs[0]()"),
+    ("field(default=(work,))", "", "alarm.jobs[0]()"),
+  )
+
+  expect labels_of_work(polled("""
+    import queue
+    from dataclasses import dataclass, field
+    @dataclass
+    class Alarm: jobs: object = {field}
+    alarm = Alarm()
+    {setup}
+    def poll():
+      {use}
+    """))
+    == "poll"
+}
+
+test "a dataclass's __post_init__ runs on the thread that makes it" {
+  expect labels_of_work(polled("""
+    class Alarm:
+      job: object
+      def __post_init__(self): self.job()
+    def poll(): Alarm(work)
+    """))
+    == "poll"
+}

@@ -62,9 +62,16 @@ table standard_named(name: Str) -> Standard? {
 }
 
 const standard_modules: List<Text> = [
-  "asyncio", "builtins", "collections", "functools", "itertools", "queue", "random", "time",
-  "types", "typing", "weakref",
+  "asyncio", "builtins", "collections", "dataclasses", "functools", "itertools", "queue", "random",
+  "time", "types", "typing", "weakref",
 ]
+
+// An import only leads to one of those functions if its module is among these.
+pub proof fn standard_modules_are_complete(name: Str) {
+  claim if standard_named(name) is not none {
+    standard_modules.any(module => name.starts_with(module.bytes + "."))
+  }
+}
 
 fn Tracer.call_standard(edit self, function: Standard, invocation: Invocation) {
   if function is not :inert | :bytes and @cross_boundary(none, invocation) is not none { return }
