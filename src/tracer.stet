@@ -45,10 +45,11 @@ type Value =
   | record(Record)
   | module(Text)
   | standard(Standard)
-  | library(Text)                   // Something in a library, by its dotted name.
-  | library_result(Text)            // What a call of that returned.
-  | unknown                         // Anything from a library that no declaration mentions.
-  | declared(DeclarationId, Cell)   // The cell's values, read by a name that a `*.` pattern fits.
+  | library(Text)  // Something in a library, by its dotted name.
+  | library_result(Text)  // What a call of that returned.
+  | unknown  // Anything from a library that no declaration mentions.
+  | withheld  // What a declared function's own body gets in place of its work.
+  | declared(DeclarationId, Cell)  // The cell's values, read by a name that a `*.` pattern fits.
   | crossing(Caller, SiteId, Cell)  // A function under a declared decorator, and who runs it.
 
 type Location =

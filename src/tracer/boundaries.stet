@@ -236,10 +236,15 @@ fn Tracer.without_work(edit self, argument: Cell) -> Cell {
 }
 
 fn Tracer.add_unless_work(edit self, cell: Cell, value: Value) {
-  claim if value.is_callback() or value is :container(_) { Cells.add never called }
+  claim before Cells<Location, Value, Use>.add(_, _, added) {
+    if value.is_callback() or value is :container(_) { added is :withheld }
+  }
 
   if value is :record(record) { @cells.add(cell, :record(@record_without_work(record))) }
-  if not @is_work(value) { @cells.add(cell, value) }
+
+  // If the cell were left empty, a call of it would be taken for a library's, and run its
+  // arguments.
+  @cells.add(cell, if @is_work(value) { :withheld } else { value })
 }
 
 fn Tracer.is_work(edit self, value: Value) -> Bool {
@@ -249,6 +254,6 @@ fn Tracer.is_work(edit self, value: Value) -> Bool {
     :repeater(_, _) | :record(_) => true
     :object(Object { class, site }) => site is none or @defines([class_value(class)], "__call__")
     :module(_) | :super(_, _) | :descriptor(_, _) | :entry(_, _) => false
-    :standard(_) | :library_result(_) | :unknown => false
+    :standard(_) | :library_result(_) | :unknown | :withheld => false
   }
 }

@@ -71,6 +71,7 @@ fn Tracer.get_item(edit self, owner: Value, access: Access, key: Selector?) {
     :object(Object { site: none, .. }) => @cells.add(access.cell, owner)  // As in Sensor[float].
     :object(_) => @call_method(owner, "__getitem__", access.as_reading())
     :library(_) | :library_result(_) | :unknown => @cells.add(access.cell, :unknown)
+    :withheld => @cells.add(access.cell, owner)
     else => {}
   }
 }

@@ -78,6 +78,7 @@ fn Tracer.call(edit self, callee: Value, invocation: Invocation) {
     :standard(function) => @call_standard(function, invocation)
     :library(name) => @call_outside(name, invocation, :library_result(name))
     :library_result(_) | :unknown => @call_outside(none, invocation, :unknown)
+    :withheld => _ = @cross_boundary(none, invocation)
     :module(_) | :super(_, _) | :descriptor(_, _) | :container(_) | :entry(_, _) => {}
     :record(_) => {}
   }

@@ -1,0 +1,22 @@
+import ../sample_code { labels_of_work, polled }
+
+// The exhibit's `post` is declared as `declaration`, and a background thread runs `use`.
+fn labels_with(declaration: Str, post: Str, use: Str) -> Text {
+  labels_of_work(polled("{post}\ndef poll(): {use}"), "thread threading.Thread\n{declaration}")
+}
+
+test "a handoff that may run its work at once doesn't run the work's arguments either" {
+  (post, use) = each(
+    ("def post(job, *more): job(*more)", "post(lambda then: then(), work)"),
+    ("def post(jobs, more):\n  for job in jobs: job(more)", "post([lambda then: then()], work)"),
+    ("def post(jobs, more): jobs[0](more)", "post([lambda then: then()], work)"),
+  )
+
+  expect labels_with("handoff app.post 1", post, use) == "main"
+  expect labels_with("thread app.post 1", post, use) == "poll.<lambda>"
+}
+
+test "a handoff's body still runs a callback that isn't its work" {
+  expect labels_with("handoff app.post 1", "def post(job, done): done()", "post(print, work)")
+    == "poll"
+}
