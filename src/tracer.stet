@@ -261,8 +261,9 @@ fn Tracer.take_step(edit self, frame: FrameId, caller: Caller, step: Step) {
       @cells.watch(@variable(frame, attribute.owner), :get(Access.of(caller, attribute, cell)))
     }
     :set_attribute(attribute, source) => {
-      access = Access.of(caller, attribute, @variable(frame, source))
-      @assign_declared(@declaration_of_spelling("{attribute.spelling}="), access)
+      declaration = @declaration_of_spelling("{attribute.spelling}=")
+      access = Access { ..Access.of(caller, attribute, @variable(frame, source)), declaration }
+      @assign_declared(access)
       @cells.watch(@variable(frame, attribute.owner), :set(access))
     }
     :make_container(to, is_dict) => _ = @new_container(@variable(frame, to), is_dict)
@@ -279,8 +280,9 @@ fn Tracer.take_step(edit self, frame: FrameId, caller: Caller, step: Step) {
       @cells.watch(@variable(frame, method.owner), :get_item(access, key))
     }
     :set_item(method, key, key_source, source) => {
-      access = Access.of(caller, method, @variable(frame, source))
-      @assign_declared(@declaration_of_spelling(method.spelling), access)
+      declaration = @declaration_of_spelling(method.spelling)
+      access = Access { ..Access.of(caller, method, @variable(frame, source)), declaration }
+      @assign_declared(access)
       @cells.watch(
         @variable(frame, method.owner),
         :set_item(access, key, @variable(frame, key_source)),

@@ -2,7 +2,15 @@
 part of tracer
 
 // `cell` gets the value that's read, or has the one that's assigned.
-type Access { caller: Caller, site: SiteId, name: Text, cell: Cell, span: Span? = none }
+type Access {
+  caller: Caller,
+  site: SiteId,
+  name: Text,
+  cell: Cell,
+  span: Span? = none,
+  // The declaration that fits the way that an assignment was written, if any does.
+  declaration: DeclarationId? = none,
+}
 
 fn Access.of(caller: Caller, attribute: python.Attribute, cell: Cell) -> Access {
   Access { caller, site: attribute.site, name: attribute.name, cell }
@@ -78,7 +86,8 @@ fn Tracer.set(edit self, owner: Value, access: Access) {
 
 fn Tracer.set_declared(edit self, owner: Value, access: Access) {
   if owner is :library(name) | :library_result(name) {
-    @assign_declared(@declaration_of("{name}.{access.name}="), access)
+    declaration = @stronger(@declaration_of("{name}.{access.name}="), access.declaration)
+    @assign_declared(Access { ..access, declaration })
   }
 }
 
@@ -88,6 +97,7 @@ fn Tracer.as_invocation(edit self, assignment: Access) -> Invocation {
     site: assignment.site,
     arguments: Arguments { positional: [assignment.cell] },
     result: @cells.at(:discarded),
+    declaration: assignment.declaration,
   }
 }
 

@@ -57,9 +57,9 @@ fn Tracer.behind_pattern(edit self, to: Cell, spelling: Str) -> Cell {
 }
 
 // A declared assignment acts as a call whose one argument is the assigned value.
-fn Tracer.assign_declared(edit self, declaration: DeclarationId?, access: Access) {
-  if declaration is none { return }
-  _ = @cross_boundary(none, Invocation { ..@as_invocation(access), declaration })
+fn Tracer.assign_declared(edit self, access: Access) {
+  if access.declaration is none { return }
+  _ = @cross_boundary(none, @as_invocation(access))
 }
 
 // Who runs the work that's given to `carrier`, which is a call with that declaration or with none.

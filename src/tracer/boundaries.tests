@@ -20,3 +20,22 @@ test "a handoff's body still runs a callback that isn't its work" {
   expect labels_with("handoff app.post 1", "def post(job, done): done()", "post(print, work)")
     == "poll"
 }
+
+test "a declared assignment's work is kept from the setter that it calls" {
+  (declaration, post, use) = each(
+    (
+      "handoff *.on_idle=",
+      "class A:\n  def keep(self, job): job()\n  on_idle = property(None, keep)",
+      "A().on_idle = work",
+    ),
+    (
+      "handoff *.__setitem__",
+      "class A:\n  def __setitem__(self, key, job): job()",
+      "A()['idle'] = work",
+    ),
+    ("handoff *.__setitem__", "", "library.hooks['idle'] = work"),
+    ("handoff *.__setitem__ 2", "", "library.hooks['idle'] = work"),
+  )
+
+  expect labels_with(declaration, post, use) == "main"
+}
