@@ -69,10 +69,9 @@ type Location =
   | pairs_for(Container)
   | iterator_for(Cell)
   | awaited_for(Cell)
-  | behind_pattern(Cell)
+  | behind_declaration(Cell)
   | without_work(Cell)
   | discarded  // This is never read.
-  | empty      // This is never written.
 
 type Use =
   | copy_unless_work(Cell)

@@ -10,7 +10,7 @@ type Arguments {
 
 type Recipient =
   | parameters(FrameId, handed_on: DeclarationId?)
-  | fields(Object, names: List<Text>)
+  | fields(Object, names: List<Text>, handed_on: DeclarationId?)
   | record(Record)
   | work(carrier: Invocation, declared: DeclarationId?)
 
@@ -84,18 +84,17 @@ fn Tracer.deliver(edit self, recipient: Recipient, selector: Selector?, cell: Ce
 
   match recipient {
     :parameters(frame, handed_on) => {
-      is_handed_on = handed_on is some(id) and @declarations[id].selects(selector)
       has_receiver = @frames.items[frame].receiver is not none
       parameter: Selector? = match selector {
         some(:position(position)) if has_receiver => :position(position + 1)
         else => selector
       }
 
-      @pass(frame, parameter, if is_handed_on { @without_work(cell) } else { cell })
+      @pass(frame, parameter, @left_for_callee(handed_on, selector, cell))
     }
-    :fields(instance, names) => for position, name in names {
+    :fields(instance, names, handed_on) => for position, name in names {
       if keys_may_match(selector, :position(position)) or selector == :keyword(name) {
-        @flow(cell, @field(:object(instance), name))
+        @flow(@left_for_callee(handed_on, selector, cell), @field(:object(instance), name))
       }
     }
     :record(record) => @put_field(record, selector, cell)
@@ -104,6 +103,17 @@ fn Tracer.deliver(edit self, recipient: Recipient, selector: Selector?, cell: Ce
       @run_work(@runner(carrier, declared), carrier, selector, cell)
     }
   }
+}
+
+// Returns what the callee's own code gets of an argument.
+fn Tracer.left_for_callee(
+  edit self,
+  handed_on: DeclarationId?,
+  selector: Selector?,
+  cell: Cell,
+) -> Cell {
+  is_handed_on = handed_on is some(id) and @declarations[id].selects(selector)
+  if is_handed_on { @without_work(cell) } else { cell }
 }
 
 fn Tracer.pass(edit self, frame: FrameId, selector: Selector?, cell: Cell) {

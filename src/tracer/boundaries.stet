@@ -51,7 +51,7 @@ fn Tracer.stronger(self, first: DeclarationId?, second: DeclarationId?) -> Decla
 // `to` gets a value that carries the declaration to wherever it's called.
 fn Tracer.behind_pattern(edit self, to: Cell, spelling: Str) -> Cell {
   id = @declaration_of_spelling(spelling) else return to
-  behind = @cells.at(:behind_pattern(to))
+  behind = @cells.at(:behind_declaration(to))
   @cells.add(to, :declared(id, behind))
   behind
 }
@@ -118,7 +118,7 @@ fn Tracer.cross_boundary(edit self, name: Str?, invocation: Invocation) -> Decla
 
   purpose = @program.sites[invocation.site].purpose
   if purpose is :make_decorator {
-    @cells.add(invocation.result, :declared(id, @cells.at(:empty)))
+    @cells.add(invocation.result, :declared(id, @cells.at(:behind_declaration(invocation.result))))
   }
 
   if purpose is :decorate and invocation.argument(0) is some(function) {

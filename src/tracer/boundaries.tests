@@ -39,3 +39,21 @@ test "a declared assignment's work is kept from the setter that it calls" {
 
   expect labels_with(declaration, post, use) == "main"
 }
+
+test "a declared class's work is kept from its own methods" {
+  post = each(
+    "class Post:\n  def __init__(self, job): job()",
+    "class Post:\n  job: object\n  def __post_init__(self): self.job()",
+  )
+
+  expect labels_with("handoff app.Post", post, "Post(work)") == "main"
+}
+
+test "a declared decorator's work is kept from its own wrapper" {
+  wrap = "def wrap(job): return lambda *more: job(*more)"
+  decorator = each("post = wrap\n@post", "def post(delay): return wrap\n@post(1)")
+  post = "{wrap}\n{decorator}\ndef show(then): then()"
+  name = if decorator.starts_with("def") { "app.post" } else { "app.wrap" }
+  expect labels_with("handoff {name}", post, "show(work)") == "main"
+  expect labels_with("thread {name}", post, "show(work)") == "show"
+}

@@ -69,7 +69,7 @@ fn Tracer.fill_fields(edit self, instance: Object, invocation: Invocation) {
     if ancestor is :object(base) { names.extend(@program.classes[base.class].fields.keys()) }
   }
 
-  @deliver_all(invocation, :fields(instance, names.keys()))
+  @deliver_all(invocation, :fields(instance, names.keys(), @cross_boundary(none, invocation)))
   if not @defines([class_value(instance.class)], "__post_init__") { return }
   @call_method(:object(instance), "__post_init__", Invocation {
     ..invocation,

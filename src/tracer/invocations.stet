@@ -115,11 +115,18 @@ fn Tracer.call_function(edit self, closure: Closure, invocation: Invocation) {
     @pass(frame, :position(0), @constant(:object(receiver)))
   }
 
-  @deliver_all(invocation, :parameters(frame, @cross_boundary(function.name, invocation)))
+  handed_on = @cross_boundary(function.name, invocation)
+  @deliver_all(invocation, :parameters(frame, handed_on))
 
   // Whoever is given a lazy function as work runs it too.
   if function.is_lazy and invocation.result != @cells.at(:discarded) {
     @cells.add(invocation.result, :paused(frame))
+  } else if handed_on is not none and program.sites[invocation.site].purpose is :make_decorator {
+    // The declaration goes for the decorator that it returns too.
+    @run(frame, Invocation {
+      ..invocation,
+      result: @cells.at(:behind_declaration(invocation.result)),
+    })
   } else {
     @run(frame, invocation)
   }
