@@ -66,6 +66,7 @@ type Location =
   | keys(Container)
   | items(Container)
   | work_in(Cell)
+  | spread_from(Cell)
   | pairs_for(Container)
   | iterator_for(Cell)
   | awaited_for(Cell)

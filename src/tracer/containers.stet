@@ -142,6 +142,15 @@ fn Tracer.wrap(edit self, argument: Cell, invocation: Invocation, to: Cell) {
   @cells.watch(argument, :wrap(invocation.as_loop(to), invocation.result))
 }
 
+// The same, for all the arguments that are spread into such a call, as in chain(*rows).
+fn Tracer.wrap_spread(edit self, invocation: Invocation, to: Cell) {
+  for cell in invocation.arguments.spread {
+    arguments = @cells.at(:spread_from(cell))
+    @drain(cell, invocation, arguments)
+    @wrap(arguments, invocation, to)
+  }
+}
+
 fn Invocation.as_loop(self, items: Cell) -> Access {
   Access { caller: @caller, site: @site, name: "__iter__", cell: items }
 }
@@ -211,6 +220,11 @@ fn Tracer.fill(edit self, container: Container, invocation: Invocation) {
         @cells.watch(cell, :fill_dict(container, invocation.caller, invocation.site))
       :position(_) => @drain(cell, invocation, @entry(container))
     }
+  }
+
+  if not container.is_dict { return }
+  for cell in invocation.arguments.spread {
+    @cells.watch(cell, :fill_dict(container, invocation.caller, invocation.site))
   }
 }
 

@@ -96,3 +96,25 @@ test "a helper that loops over each caller's function runs it on that caller's t
   setup = "def drain(read):\n  for _ in iter(read, None): pass\ndrain(work)"
   expect labels_after(setup, "drain(lambda: None)") == "main"
 }
+
+test "a callback is followed through what's spread into a dict, chain or zip" {
+  (setup, use) = each(
+    ("jobs = dict(**\{'a': work})", "jobs['a']()"),
+    ("jobs = dict(); jobs.update(**dict(a=work))", "jobs['a']()"),
+    ("import itertools; rows = [[work]]", "for job in itertools.chain(*rows): job()"),
+    ("rows = [[1], [work]]", "for _, job in zip(*rows): job()"),
+  )
+
+  expect labels_after(setup, use) == "poll"
+  expect labels_after("jobs = dict(**dict(a=work, b=print))", "jobs['b']()") == ""
+}
+
+test "a callback is followed through a dict's keys, and through a fallback" {
+  (setup, use) = each(
+    ("jobs = \{work: 1}", "for job in jobs.keys(): job()"),
+    ("jobs = dict()", "jobs.get('a', work)()"),
+    ("jobs = dict(); jobs.setdefault('a', work)", "jobs['a']()"),
+  )
+
+  expect labels_after(setup, use) == "poll"
+}

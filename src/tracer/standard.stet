@@ -101,6 +101,7 @@ fn Tracer.call_standard(edit self, function: Standard, invocation: Invocation) {
         @cells.add(result, :repeater(invocation.argument(0) else return, items))
       } else {
         for (_, cell) in invocation.passed() { @wrap(cell, invocation, items) }
+        @wrap_spread(invocation, items)
       }
     }
     :bytes => for (_, cell) in invocation.passed() { @cells.watch(cell, exhaust) }
@@ -127,6 +128,8 @@ fn Tracer.call_standard(edit self, function: Standard, invocation: Invocation) {
         :position(position) = selector else continue
         @wrap(cell, invocation, @entry(tuple, :position(position + Int(function is :enumerate))))
       }
+
+      @wrap_spread(invocation, @entry(tuple))
     }
     :map | :filter => {
       (items, output) = (@cells.at(:iterator_for(result)), @entry(@new_container(result)))
