@@ -465,3 +465,50 @@ test "a callback in a SimpleNamespace can be handed off" with scenarios {
 
     """)
 }
+
+test "a report words every kind of label, and can't be forged by a file's name" with scenarios {
+  files: List<(Str, Str)> = [
+    ("calls", "thread *.start\nmain-only *.blit"),
+    (
+      "kiosk/a\nb.py",
+      """
+        import board
+        def show(): board.screen.blit()
+        def spare(): board.screen.blit()
+        def greet(): board.screen.blit()
+        board.start(show)
+        board.start(show)
+        board.start(board.screen.blit)
+        greet()
+        """,
+    ),
+  ]
+
+  expect_report(
+    files,
+    exit_code: 1,
+    report: """
+      Functions and their threads:
+        kiosk/a?b.py:2: a?b.show: a?b.show@kiosk/a?b.py:5, a?b.show@kiosk/a?b.py:6
+        kiosk/a?b.py:3: a?b.spare: (none known)
+        kiosk/a?b.py:4: a?b.greet: main
+
+      Violations:
+        kiosk/a?b.py:2:26: board.screen.blit() updates the screen from a?b.show@kiosk/a?b.py:5
+          kiosk/a?b.py:5:7: board.start() starts a?b.show
+        kiosk/a?b.py:2:26: board.screen.blit() updates the screen from a?b.show@kiosk/a?b.py:6
+          kiosk/a?b.py:6:7: board.start() starts a?b.show
+        kiosk/a?b.py:7:7: board.start() updates the screen from thread@kiosk/a?b.py:7
+
+      Hand these to the main thread:
+        kiosk/a?b.py:2:26: board.screen.blit()
+        kiosk/a?b.py:7:7: board.start()
+
+      Screen updates that no known thread runs:
+        kiosk/a?b.py:3:27: board.screen.blit()
+
+      3 violations, which 2 handoffs would cure.
+
+      """.replace("?", "\u{fffd}"),
+  )
+}

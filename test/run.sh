@@ -24,6 +24,14 @@ check 1 'kiosk/app.py:3:48: pygame.display.flip() updates the screen'
 test ! -e was-run
 test "$(ls -A kiosk)" = app.py
 
+# A report that's lost isn't taken for one that was given.
+if [ -w /dev/full ]; then
+  code=0
+  "$PROGRAM" --calls calls kiosk > /dev/full 2> out || code=$?
+  test "$code" = 3
+  grep -qF 'the output is incomplete' out
+fi
+
 ln -s .. kiosk/shared
 check 1 'not following the link shared, in kiosk'
 

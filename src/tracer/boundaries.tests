@@ -57,3 +57,21 @@ test "a declared decorator's work is kept from its own wrapper" {
   expect labels_with("handoff {name}", post, "show(work)") == "main"
   expect labels_with("thread {name}", post, "show(work)") == "show"
 }
+
+test "an argument whose place isn't known may be a handoff's work" {
+  post = "class Screen:\n  def post(self, delay, job): job()"
+  use = each("Screen().post(*[0, work])", "library.Screen().post(*[0, work])")
+  expect labels_with("handoff *.post 2", post, use) == "main"
+}
+
+test "an argument is only work if the list names it the way that it's passed" {
+  post = "def post(job): job()"
+  expect labels_with("handoff app.post 1", post, "post(job=work)") == "poll"
+  expect labels_with("handoff app.post 1 job", post, "post(job=work)") == "main"
+  expect labels_with("handoff library.post 1", "", "library.post(job=work)") == ""
+}
+
+test "a generator under a handoff's decorator also runs on the thread that resumes it" {
+  post = "@library.mainthread\ndef show(): yield work()"
+  expect labels_with("handoff library.mainthread", post, "next(show())") == "main poll"
+}
