@@ -108,6 +108,9 @@ fn Tracer.cross_boundary(edit self, name: Str?, invocation: Invocation) -> Decla
     }
   }
 
+  claim before Tracer.link(_, linked, _, _) { linked == invocation.caller }
+  claim before Cells<Location, Value, Use>.watch(_, _, next) { may_follow(invocation.caller, next) }
+
   by_name = if name is some(known) { @declaration_of(known) } else { none }
   id = try @stronger(by_name, invocation.declaration)
   @applied_lines.add(@declarations[id].line)
