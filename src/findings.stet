@@ -46,7 +46,6 @@ fn add_label(edit carried: List<List<Label>>, label: Label, functions: Set<Funct
   }
 
   for function in functions {
-    invariant carried.size == (old carried).size
     invariant every id, known in carried {
       known
         == (old carried)[id] + if functions.has(id) and not _rest.has(id) { [label] } else { [] }

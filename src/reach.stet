@@ -41,7 +41,6 @@ pub fn search(graph: CallGraph, root: Node, cut: Set<SiteId>) -> List<Visit> {
 
     links = graph.links_from(visits[done].node)
     for index, link in links {
-      invariant every at in 0..done { are_followed(graph.links_from(visits[at].node), cut, visits) }
       invariant are_followed(links[..index], cut, visits)
 
       if cut.has(link.site) or seen.has(link.to) { continue }

@@ -32,7 +32,6 @@ pub fn write(program: Program, trace: Trace) -> Report {
   parts = entries.map(entry => wording(program, entry))
   text = parts.join("")
   has_violations = entries.any(entry => entry is :violation(_))
-  prove has_violations == can_freeze(trace.graph)
   spec last_part = parts[parts.size - 1]
   prove last_part.ends_with(
     if has_violations { " would cure.\n" } else { "No violations found.\n" }

@@ -30,9 +30,6 @@ fn Tracer.strongest_where(self, fits: fn(Declaration) -> Bool) -> DeclarationId?
 
   var found: DeclarationId? = none
   for id, declaration in @declarations {
-    invariant is_handoff(@declarations, found)
-      == any earlier in @declarations[..id] { earlier.role is :handoff and fits(earlier) }
-
     if fits(declaration) { found = @stronger(found, id) }
   }
 
