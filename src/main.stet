@@ -62,6 +62,7 @@ fn main() -> u8 {
   claim before report.write(_, _) {
     io.read never failed
       and io.read_text never failed
+      and io.stat never failed
       and io.walk never failed
       and Python.read never failed
   }

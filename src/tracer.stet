@@ -110,7 +110,9 @@ spec fn Use.caller(self) -> Caller {
     :call(invocation) | :fill_record(invocation) => invocation.caller
     :bind(lookup) | :inherit_from_library(lookup) => lookup.access.caller
     :spread(:work(carrier, _), _) | :entry(:deliver(:work(carrier, _), _)) => carrier.caller
-    else => :nobody
+    :spread(_, _) | :entry(_) | :add_entry(_, _, _) | :copy_container(_, _) => :nobody
+    :copy_unless_work(_) | :gather_work(_) | :get_fields(_) | :get_tuple_field(_, _) => :nobody
+    :inherit(_, _) | :find_outside_bases(_) | :adopt(_) | :make_super(_, _) => :nobody
   }
 }
 
