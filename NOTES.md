@@ -1,7 +1,9 @@
 # Notes
 
 ## Open questions
-None.
+- A generator or a coroutine under a handoff's decorator counts as running on the main thread, and also on
+  any thread that resumes it. Rule 2 could be read as "on the main thread alone", but a decorator that
+  just returns the generator does leave its body to that thread. The safer reading is kept. Is it right?
 
 ## Rules that must always hold
 1. A function carries the label of every thread that can reach it, and of no other.
@@ -18,7 +20,10 @@ None.
   code, or to call the thread's `start`.
 - Every module's top level runs on the main thread, wherever it's imported.
 - If several declarations fit a call, a handoff wins over a thread start, and both over main-only.
-- A declared handoff's own body runs on its caller's thread. Only the work moves.
+- A declared handoff's own body runs on its caller's thread. Only the work moves. That goes for
+  a declared class, a decorator's wrapper and the setter behind a declared assignment too.
+- If the list doesn't name an argument the way that it's passed, it isn't work. The exhibit's own handoff
+  or thread start then gets it like any other argument, and a library's is taken not to run it.
 - A callback that's given to a library call that isn't listed runs on its caller's thread, as a sort
   key does. If the library really calls it from a thread of its own, the builder has to list that call.
 - Passing a reserved operation to a library call that isn't listed counts as calling it.
@@ -29,6 +34,8 @@ None.
   `enumerate`, `zip`, `map`, `filter`, `chain` or `cycle`, and its items are what the function returns.
   The loop isn't suggested for a handoff, unless the function is itself a reserved operation. Then the
   loop is the screen update, and rule 4 may leave no other place.
+- A dataclass's `default_factory` counts as run where the class is defined, and what it makes is shared
+  by all the instances, as a plain default is.
 - Making a `SimpleNamespace` or a named tuple runs nothing. What's put in a field comes out of that
   field alone, by name, or for a named tuple by position or unpacking too. That goes for
   `typing.NamedTuple` and for subclasses. The items of a slice or a `*rest` aren't told apart.
