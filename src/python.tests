@@ -47,3 +47,7 @@ test "deep code is read as far as Python would, and is refused far beyond that" 
 
   expect read_bytes("x = " + "-".repeat(100_000) + "1") fails InvalidSource { .. }
 }
+
+test "lambdas on one line are read, whichever of them Python comes to first" {
+  expect read_bytes("jobs[(lambda: 1)()] = lambda: (lambda x: x)").functions.size == 4
+}
