@@ -12,7 +12,7 @@ LINES = [
     "jobs[L] = jobs[L] = L",
     "jobs[L]: L = L",
     "{L: L, L: L}",
-    "{L: L for _ in [L] if L}",
+    "{L: L for _ in [lambda: 1] if L}",
     "L if L else L",
     "max(key=(L, id)[1], *[L, L])",
     "for jobs[L] in [L]: L",

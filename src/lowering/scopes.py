@@ -2,13 +2,17 @@
 
 import ast
 import copy
-from collections import defaultdict, deque, namedtuple
+import symtable
+from collections import namedtuple
 
 from stet import Namespace
 
 from .program import numbered
 
 Method = namedtuple("Method", "class_scope receiver")
+
+# The tables of lambdas on one line can't be told apart, so a lambda's names come from the tree.
+[EMPTY_LAMBDA] = symtable.symtable("lambda: None", "<exhibit>", "eval").get_children()
 
 
 def parameters_of(node):
@@ -18,12 +22,20 @@ def parameters_of(node):
 
 
 def definitions_in(table):
-    """Yields the tables of the functions and classes in a scope, even inside its comprehensions."""
+    """Yields the tables of the functions and classes in a scope, even those with type parameters."""
     for child in table.get_children():
-        if child.get_type() in ("function", "class") and ".0" not in child.get_identifiers():
+        if child.get_type() in ("function", "class"):
             yield child
         else:
             yield from definitions_in(child)
+
+
+def assigned_in(expression):
+    """Yields the names that := binds, apart from those in the bodies of lambdas."""
+    if isinstance(expression, ast.NamedExpr):
+        yield expression.target.id
+    for part in [expression.args] if isinstance(expression, ast.Lambda) else ast.iter_child_nodes(expression):
+        yield from assigned_in(part)
 
 
 def assigned_globals(table):
@@ -58,19 +70,20 @@ class Scope:
         self.bases, self.own_names = self.new_variable(), set()
         self.variables = {bound: self.new_variable() for bound in names_bound_in(table)}
         self.globals = {symbol.get_name() for symbol in table.get_symbols() if symbol.is_declared_global()}
-        self.children = defaultdict(deque)
-        for child in definitions_in(table):
-            parameters = child.get_parameters() if child.get_type() == "function" else ()
-            self.children[child.get_lineno(), frozenset(parameters)].append(child)
+        self.children = {(child.get_lineno(), child.get_name()): child for child in definitions_in(table)}
 
     def new_variable(self):
         return numbered(self.program.owners, self.owner)
 
     def enter(self, node, name, owner):
         """Returns the scope of a def, a lambda or a class that's written in this one."""
+        is_lambda = isinstance(node, ast.Lambda)
         parameters = [] if isinstance(node, ast.ClassDef) else parameters_of(node)
-        table = self.children[node.lineno, frozenset(map(self.mangle, parameters))].popleft()
+        table = EMPTY_LAMBDA if is_lambda else self.children[node.lineno, node.name]
         scope = Scope(self.program, table, f"{self.name}.{name}", self, owner)
+        if is_lambda:
+            names = [*parameters, *assigned_in(node.body)]
+            scope.variables = {self.mangle(bound): scope.new_variable() for bound in names}
         if self.is_class and parameters:
             scope.method = Method(self, scope.find(parameters[0]))
         return scope
