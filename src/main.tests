@@ -131,6 +131,15 @@ test "hidden files and installed libraries are left out" with scenarios {
   })
 }
 
+test "a .pyw script is read, and doesn't hide the module that it's named after" with scenarios {
+  with_exhibit(() => {
+    write_file("kiosk/app.py", "from display import show")
+    write_file("kiosk/app.pyw", "import app, threading\nthreading.Thread(target=app.show)")
+    expect run_command("--calls calls kiosk").stdout
+      .contains("kiosk/app.pyw:2:11: threading.Thread() starts display.show\n")
+  })
+}
+
 fn refusal(message: Str) -> CommandResult {
   CommandResult { exit_code: 2, stderr: "thread-boundaries: {message}\n" }
 }

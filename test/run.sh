@@ -34,6 +34,8 @@ fi
 
 ln -s .. kiosk/shared
 check 1 'not following the link shared, in kiosk'
+ln -s .. kiosk/shared.v2
+check 1 'not following the link shared.v2, in kiosk'
 
 # A file that can't be read stops the check.
 ln -s missing.py kiosk/broken.py
