@@ -40,3 +40,22 @@ check 1 'not following the link shared.v2, in kiosk'
 # A file that can't be read stops the check.
 ln -s missing.py kiosk/broken.py
 check 2 'kiosk/broken.py: no such file or folder'
+
+# Whatever a freezing script and its folder are called, it's either reported or said to be left out.
+mv kiosk/app.py freezing
+for folder in lib lib.v2 lib.py 'old lib'; do
+  for file in app.py app.pyw app.v2.py; do
+    rm -rf kiosk
+    mkdir -p "kiosk/$folder"
+    : > kiosk/empty.py
+    cp freezing "kiosk/$folder/$file"
+    check 1 "kiosk/$folder/$file:3:48"
+
+    mv "kiosk/$folder" kiosk/.elsewhere
+    ln -s .elsewhere "kiosk/$folder"
+    case $folder in
+      *.py) check 2 "kiosk/$folder" ;;
+      *) check 0 "not following the link $folder, in kiosk" ;;
+    esac
+  done
+done
