@@ -48,6 +48,7 @@
   loop, `time.sleep`, `iter` or a use of one with a sentinel, `itertools.cycle` or a `for` loop over
   a library's object. Other waiting, such as one blocking read, isn't noticed.
 - Of equally small sets of handoffs, the one nearest the screen is suggested.
-- In a folder, hidden names and site-packages are skipped, and links to folders aren't followed. A
-  folder with an `__init__.py` is a package. A file that's named by itself is a top-level module.
+- In a folder, the .py and .pyw files are read, and app.pyw is the module `app_pyw`. Hidden names and
+  site-packages are skipped. So are links to anything but a Python file, each with a warning.
+- A folder with an `__init__.py` is a package. A file that's named by itself is a top-level module.
 - Screen updates that no known thread runs, and unused declarations, don't change the exit code.

@@ -31,19 +31,16 @@ fn read_file(file: cli.File) -> SourceFile {
 }
 
 fn read_folder(folder: cli.File) -> List<SourceFile> {
-  listed = io.walk(folder.path(), below => not is_skipped(last_part(below)))
+  listed = io
+    .walk(folder.path(), below => not is_skipped(last_part(below)))
+    .filter(entry => entry.stat.kind is not :folder and not is_skipped(last_part(entry.name)))
   for entry in listed {
-    if entry.stat.kind is :link and not last_part(entry.name).has('.') {
+    if entry.stat.kind is :link and not is_python(entry.name) {
       io.print_error("thread-boundaries: not following the link {entry.name}, in {folder.text()}")
     }
   }
 
-  entries = listed.filter(entry => {
-    entry.name.ends_with(".py")
-      and entry.stat.kind is not :folder
-      and not is_skipped(last_part(entry.name))
-  })
-
+  entries = listed.filter(entry => is_python(entry.name))
   if entries.is_empty() {
     fail BadSource { message: "{folder.text()} has no Python files" }
   }
@@ -68,6 +65,8 @@ fn read_folder(folder: cli.File) -> List<SourceFile> {
 
   files
 }
+
+fn is_python(name: Str) -> Bool { name.ends_with(".py") or name.ends_with(".pyw") }
 
 // Hidden files and installed libraries aren't the exhibit's code.
 fn is_skipped(name: Str) -> Bool { name.starts_with(".") or name == "site-packages" }
