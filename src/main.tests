@@ -123,6 +123,22 @@ test "a folder that's added to the import path is checked by naming it too" with
   })
 }
 
+test "a folder or a file that Python wouldn't import doesn't hide a library" with scenarios {
+  with_exhibit(() => {
+    write_file("kiosk/display.py", "from screens.panel import *")
+    write_file("kiosk/screens/panel.py", display)
+    write_file(each("kiosk/tkinter/demo.py", "kiosk/screens/tkinter.py"), "")
+    expect run_command("--calls calls kiosk").exit_code == 1
+  })
+}
+
+test "a folder can import itself by name, even with no __init__.py" with scenarios {
+  with_exhibit(() => {
+    write_file("kiosk/app.py", app.replace(", display\n", "; from kiosk import display\n"))
+    expect run_command("--calls calls kiosk").stdout.contains("runs display.show\n")
+  })
+}
+
 test "hidden files and installed libraries are left out" with scenarios {
   with_exhibit(() => {
     write_file("kiosk/._app.py", "(")

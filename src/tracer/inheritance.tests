@@ -77,3 +77,12 @@ test "an object is run as work even if its __call__ is found late, and a widget 
   expect labels_in(program, "kiosk.parts.jobs.Job.__call__") == "main"
   expect violating_lines(polled("class A(tkinter.Tk): pass\ndef poll(): library.log(A())")) == []
 }
+
+test "a star import's name is kept if it's only rebound sometimes, and fits a *. pattern" {
+  (rebinding, labels) = each(("if off:\n  def show(): pass", "main"), ("def show(): pass", ""))
+  program =
+    program_of([("app", "from tools import *\n{rebinding}\nshow()"), ("tools", "def show(): pass")])
+
+  expect labels_in(program, "tools.show") == labels
+  expect labels_of_work("from sensors import *\nwatch(work)", "thread *.watch") == "work"
+}
