@@ -8,7 +8,7 @@ import random
 
 from real_runs import compare
 
-EXHIBITS, FUNCTIONS = 40, 7
+EXHIBITS, FUNCTIONS = 60, 7
 
 # Where a function is kept, how it's imported, and what it's then called. N is the function's number.
 HOMES = [
@@ -21,11 +21,20 @@ HOMES = [
     ("pN/mN.py", "from pN import mN", "mN.fN"),
     ("pN/mN.py", "from pN.mN import fN", "fN"),
 ]
-CALLS = ["{}()", "functools.partial({})()", "kit.spawn({})", "kit.spawn({})", "kit.later({})"]
+MISLEADING_HOMES = [
+    ("pN/kit.py", "from pN.kit import fN", "fN"),
+    ("pN/functools.py", "import pN.functools", "pN.functools.fN"),
+    ("mN.py", "try: from mN import *\nexcept ImportError: fN = print", "fN"),
+    ("mN.py", "from TOP import mN", "mN.fN"),
+    ("mN.py", "import TOP.mN", "TOP.mN.fN"),
+]
+CALLS = ["{}()", "functools.partial({})()", "kit.spawn({})", "spawn({})", "kit.later({})"]
+DECLARATIONS = ["thread {}.spawn", "handoff {}.later", "main-only {}.draw"]
 
 
 def module(number, rng):
-    return ["import functools, kit", f"def f{number}():", "    kit.note()", *["    kit.draw()"] * rng.randrange(2)]
+    imports = ["import functools, kit", rng.choice(["from kit import spawn", "from kit import *"])]
+    return [*imports, f"def f{number}():", "    kit.note()", *["    kit.draw()"] * rng.randrange(2)]
 
 
 def make_exhibit(rng):
@@ -33,9 +42,10 @@ def make_exhibit(rng):
     script = module(0, rng)
     exhibit, importers = {f"{top}/app.py": script}, [script]
     for number in range(1, FUNCTIONS):
-        path, statement, name = (part.replace("N", str(number)) for part in rng.choice(HOMES))
+        home = [part.replace("N", str(number)) for part in rng.choice(HOMES + MISLEADING_HOMES)]
+        path, statement, name = (part.replace("TOP", top.replace("/", ".")) for part in home)
         importer = rng.choice(importers)
-        importer.insert(0, statement)
+        importer[:0] = statement.splitlines()
         importer.append("    " + rng.choice(CALLS).format(name))
         exhibit[f"{top}/{path}"] = module(number, rng)
         if "/" not in path:
@@ -48,9 +58,21 @@ def make_exhibit(rng):
     if f"{top}/__init__.py" in exhibit:
         # The real run has already loaded these libraries, so the files don't hide them.
         exhibit |= {f"{top}/{library}.py": [] for library in ("functools", "kit") if rng.random() < 0.5}
+
+    # Nor does a folder with no __init__.py hide a library, or a file in a folder that no script is run from.
+    for library in ("functools", "kit"):
+        for path in (f"{top}/{library}/demo.py", f"{top}/p{rng.randrange(FUNCTIONS)}/{library}.py"):
+            if rng.random() < 0.5:
+                exhibit.setdefault(path, [])
     return exhibit
 
 
+def freezes(rng):
+    # A library that's neither standard nor named in the list can't be told from the exhibit's own module.
+    owners = rng.sample(["kit", "*", rng.choice(["kit", "*"])], 3)
+    return bool(compare(make_exhibit(rng), list(map(str.format, DECLARATIONS, owners)))[1].violations)
+
+
 if __name__ == "__main__":
-    frozen = sum(bool(compare(make_exhibit(random.Random(seed)))[1].violations) for seed in range(EXHIBITS))
+    frozen = sum(freezes(random.Random(seed)) for seed in range(EXHIBITS))
     assert frozen > EXHIBITS / 2, "too few exhibits had a violation"

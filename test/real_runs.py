@@ -65,6 +65,7 @@ class Thread:
 class Kit:
     """Runs everything at once, but under the name of the thread that would have run it."""
 
+    __all__ = ["spawn"]
     Widget, Thread = Widget, Thread
 
     def __init__(self):
@@ -122,7 +123,7 @@ def write(exhibit):
 def run_script(script):
     modules, path = set(sys.modules), list(sys.path)
     kit = sys.modules["kit"] = Kit()
-    sys.path.insert(0, os.path.dirname(script))
+    sys.path[:0] = [os.path.dirname(script), "."]
     importlib.invalidate_caches()
     sys.setprofile(kit.profile)
     runpy.run_path(script)
