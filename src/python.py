@@ -18,7 +18,7 @@ sys.setrecursionlimit(20_000)
 
 
 def read(files):
-    program = ProgramBuilder([file.module for file in files])
+    program = ProgramBuilder(files)
     for file in files:
         try:
             source, tree, table = parse(file)

@@ -94,6 +94,8 @@ pub type Step =
   | load_library(to: Variable, name: Text)
   // It loads the module beside the importing file, unless the list of calls names the library.
   | load_neighbor(to: Variable, name: Text, library: Text)
+  // It loads what the exhibit's own modules among `bases` have by that name.
+  | inherit(to: Variable, bases: Variable, name: Text)
   | get_attribute(to: Variable, attribute: Attribute)
   | set_attribute(attribute: Attribute, source: Variable)
   | make_container(to: Variable, is_dict: Bool)

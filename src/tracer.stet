@@ -258,6 +258,8 @@ fn Tracer.take_step(edit self, frame: FrameId, caller: Caller, step: Step) {
       value: Value = if @is_listed(library) { :library(library) } else { :module(name) }
       @cells.add(@variable(frame, to), value)
     }
+    :inherit(to, bases, name) =>
+      @flow(@members_of(@variable(frame, bases), name), @variable(frame, to))
     :get_attribute(to, attribute) => {
       cell = @behind_pattern(@variable(frame, to), attribute.spelling)
       @cells.watch(@variable(frame, attribute.owner), :get(Access.of(caller, attribute, cell)))

@@ -24,35 +24,54 @@ def numbered(items, item):
     return len(items) - 1
 
 
+def named_folder(file):
+    """Returns the name of the folder that a file's module is counted from, if its path shows that."""
+    folders = file.path.split("/")[: -len(file.module.split("."))]
+    return folders[-1] if folders else None
+
+
 class ProgramBuilder:
-    def __init__(self, file_modules):
-        self.files = set(file_modules)
+    def __init__(self, files):
+        self.files = {file.module for file in files}
+        self.named_folders = {named_folder(file) for file in files}
         self.functions, self.classes, self.sites, self.owners = [], [], [], [None]
         self.tuple_shapes = {}
 
         # A folder can be imported even if it has no __init__.py.
-        folders = [folder for name in file_modules for folder in prefixes(name)]
+        folders = [folder for file in files for folder in prefixes(file.module)]
         self.modules = {folder: Namespace({}, NOTHING, set()) for folder in folders}
 
-    def find_module(self, name, importer):
-        """Returns the exhibit's module that `import name` surely means in `importer`, or None.
+    def has(self, module):
+        return module in self.files or module in self.modules
 
-        A script imports what's beside it, so any folder above it that isn't a package may be a root.
-        """
-        for folder in reversed(prefixes(importer)):
-            found = join(folder, name)
-            is_root = join(folder, "__init__") not in self.files
-            if is_root and (found in self.files or found in self.modules):
+    def candidates(self, name, importer):
+        """A script imports what's beside it, so any folder above it that isn't a package may be a root."""
+        roots = [folder for folder in reversed(prefixes(importer)) if join(folder, "__init__") not in self.files]
+        return [join(root, name) for root in roots]
+
+    def find_module(self, parts, importer):
+        """Returns the exhibit's module that the first part of an import means in `importer`, or None."""
+        name, inner = parts[0], parts[1:2]
+        candidates = self.candidates(name, importer)
+        for found in candidates:
+            is_namesake = found == importer != name  # As backends/pygame.py is, when it imports pygame.
+            if not is_namesake and (found in self.files or join(found, "__init__") in self.files):
                 return found
-        return None
+
+        # Python prefers any library to a folder with no __init__.py, so that has to have what's asked for.
+        folders = [*candidates, ""] if name in self.named_folders else candidates
+        return next((folder for folder in folders if inner and self.has(join(folder, *inner))), None)
 
     def find_neighbor(self, name, importer):
-        """Returns the module beside `importer` that `import name` means if a package is run as scripts."""
+        """Returns what else `import name` means, unless there's a library of that name.
+
+        That's what lies beside `importer`, since a package may be run as scripts, or any folder in a root.
+        """
         folder, _, own_name = importer.rpartition(".")
-        found = join(folder, name)
         if name == own_name or name in sys.stdlib_module_names:
             return None
-        return found.removesuffix(".__init__") if found in self.files or found in self.modules else None
+        found = next(filter(self.has, [join(folder, name), *self.candidates(name, importer)]), None)
+        return found and found.removesuffix(".__init__")
 
     def finish(self):
         return Program(self.modules, self.functions, self.classes, self.sites, self.owners, self.tuple_shapes)

@@ -2,6 +2,7 @@
 
 import ast
 import builtins
+import sys
 
 from stet import Arguments, Attribute, Class, Function, FunctionKind, Parameter, Place, Purpose, Selector, Site, Span, Step
 
@@ -98,6 +99,8 @@ class ModuleReader(ast.NodeVisitor):
         self.has_star_import = any(isinstance(node, ast.alias) and node.name == "*" for node in nodes)
         self.constants = constants_in(nodes)
         self.visit(tree)
+        if self.has_star_import:
+            self.keep_star_imports(tree)
         self.program.modules[name] = self.scope.namespace()
         site = numbered(self.program.sites, Site(Place(self.file.path, 1, 1), name, Purpose.compute))
         top_level = Function(name, site, FunctionKind.top_level, False, False, [], None, None, self.returned, self.steps)
@@ -157,7 +160,9 @@ class ModuleReader(ast.NodeVisitor):
             module.own_names.add(node.id)
             meanings.append(self.compute(Step.load_library, f"builtins.{node.id}"))
         if self.has_star_import:
-            meanings.append(self.member(self.compute(Step.load_module, module.name), node.id, node.id, node))
+            # It's spelled with its module so that a `*.` pattern fits, but `*.set` doesn't mean the built-in.
+            spelling = node.id if meanings else f"{module.name}.{node.id}"
+            meanings.append(self.member(self.compute(Step.load_module, module.name), node.id, spelling, node))
         return self.any_of(meanings)
 
     def attribute(self, node):
@@ -341,18 +346,27 @@ class ModuleReader(ast.NodeVisitor):
 
     # Imports
 
+    def import_first(self, parts):
+        name = parts[0]
+        own = self.program.find_module(parts, self.file.module)
+        if own is None:
+            neighbor = self.program.find_neighbor(name, self.file.module)
+            return self.compute(Step.load_neighbor, neighbor, name) if neighbor else self.compute(Step.load_library, name)
+        module = self.compute(Step.load_module, own)
+        if own != name:
+            # That only hides a library if a script is run from the right folder, so it may be either.
+            is_standard = name in sys.stdlib_module_names
+            self.steps.append(Step.load_library(module, name) if is_standard else Step.load_neighbor(module, own, name))
+        return module
+
     def import_path(self, parts, node, level=0):
         folders = prefixes(self.file.module)
         if level > len(folders):
             return self.compute(Step.load_library, "." * level)
         if level:
             module, done = self.compute(Step.load_module, folders[-level]), 0
-        elif own := self.program.find_module(parts[0], self.file.module):
-            module, done = self.compute(Step.load_module, own), 1
-        elif neighbor := self.program.find_neighbor(parts[0], self.file.module):
-            module, done = self.compute(Step.load_neighbor, neighbor, parts[0]), 1
         else:
-            module, done = self.compute(Step.load_library, parts[0]), 1
+            module, done = self.import_first(parts), 1
         for at in range(done, len(parts)):
             module = self.member(module, parts[at], ".".join(parts[: at + 1]), node)
         return module
@@ -360,7 +374,7 @@ class ModuleReader(ast.NodeVisitor):
     def visit_Import(self, node):
         for alias in node.names:
             parts = alias.name.split(".")
-            self.bind(alias.asname or parts[0], self.import_path(parts if alias.asname else parts[:1], node))
+            self.bind(alias.asname or parts[0], self.import_path(parts, node) if alias.asname else self.import_first(parts))
 
     def visit_ImportFrom(self, node):
         parts = node.module.split(".") if node.module else []
@@ -369,6 +383,13 @@ class ModuleReader(ast.NodeVisitor):
                 self.assign(self.scope.bases, self.import_path(parts, node, node.level))
             else:
                 self.bind(alias.asname or alias.name, self.import_path([*parts, alias.name], node, node.level))
+
+    def keep_star_imports(self, tree):
+        """A name that the module binds may hold what a star import gave it, unless it's plainly redefined."""
+        defined = {line.name for line in tree.body if isinstance(line, ast.FunctionDef | ast.AsyncFunctionDef | ast.ClassDef)}
+        for name, variable in self.scope.variables.items():
+            if name not in defined:
+                self.steps.append(Step.inherit(variable, self.scope.bases, name))
 
     # Functions and calls
 
