@@ -45,3 +45,15 @@ test "a wrapper around a handoff needs no declaration of its own" {
 
   expect labels_of_work(polled("{second}\n{later}")) == "main"
 }
+
+test "an argument reaches its parameter, whatever it's spread from or into" {
+  use = each(
+    "def jobs(): yield work\nsecond(1, *jobs())",
+    "partial(*(second, 1))(work)",
+    "partial(second, *[1])(work)",
+    "jobs = []; jobs.append(*[work]); jobs[0]()",
+    "def run(a, /, **named): named['a']()\nrun(1, a=work)",
+  )
+
+  expect labels_of_work("from functools import partial\n{second}\n{use}") == "main"
+}
