@@ -69,8 +69,8 @@ pub data Function {
   steps: List<Step>,
 }
 
-// A keyword-only parameter has no position.
-pub data Parameter { name: Text, position: Size?, variable: Variable }
+// A keyword-only parameter has no position, and a positional-only one has no keyword.
+pub data Parameter { keyword: Text?, position: Size?, variable: Variable }
 
 // `spread` has what's passed with * or **.
 pub data Arguments {

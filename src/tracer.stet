@@ -66,7 +66,9 @@ type Location =
   | keys(Container)
   | items(Container)
   | work_in(Cell)
-  | spread_from(Cell)
+  | spread_from(List<Cell>, position: Selector?)
+  | unrolled(Cell)
+  | unplaced(SiteId, result: Cell)
   | pairs_for(Container)
   | iterator_for(Cell)
   | awaited_for(Cell)
@@ -82,6 +84,7 @@ type Use =
   | set_item(Access, key: Selector?, key_cell: Cell)
   | iterate(Access, position: Selector?)
   | wrap(Access, wrapper: Cell)
+  | unroll(Access)  // It makes a list of the items of a generator or of an object.
   | run_repeater(Caller, SiteId)
   | wait_for(Access)
   | add_entry(key: Selector?, key_cell: Cell, cell: Cell)
@@ -105,7 +108,7 @@ type Use =
 spec fn Use.caller(self) -> Caller {
   match self {
     :get(access) | :set(access) | :get_item(access, _) | :set_item(access, _, _) => access.caller
-    :iterate(access, _) | :wrap(access, _) | :wait_for(access) => access.caller
+    :iterate(access, _) | :wrap(access, _) | :unroll(access) | :wait_for(access) => access.caller
     :run_repeater(caller, _) | :fill_dict(_, caller, _) => caller
     :call(invocation) | :fill_record(invocation) => invocation.caller
     :bind(lookup) | :inherit_from_library(lookup) => lookup.access.caller
@@ -342,6 +345,9 @@ fn Tracer.apply(edit self, use: Use, value: Value) {
     :iterate(access, position) => @iterate(value, access, position)
     :wrap(_, wrapper) if value is :repeater(_, _) => @cells.add(wrapper, value)
     :wrap(access, _) => @iterate(value, access, none)
+    :unroll(access) => if value is :paused(_) | :repeater(_, _) | :object(_) {
+      @iterate(value, Access { ..access, cell: @entry(@new_container(access.cell)) }, none)
+    }
     :run_repeater(caller, site) => if value is :repeater(_, _) {
       @call(value, Invocation { ..@from_nowhere(site), caller })
     }

@@ -412,7 +412,10 @@ class ModuleReader(ast.NodeVisitor):
             self.visit_all(node.body)
 
         placed = [*enumerate(positional), *((None, parameter) for parameter in args.kwonlyargs)]
-        parameters = [Parameter(each.arg, position, self.scope.find(each.arg)) for position, each in placed]
+        parameters = [
+            Parameter(None if each in args.posonlyargs else self.scope.mangle(each.arg), position, self.scope.find(each.arg))
+            for position, each in placed
+        ]
         more = [each and self.scope.find(each.arg) for each in (args.vararg, args.kwarg)]
         has_while_loop = any(isinstance(inner, ast.While) for inner in own_nodes(node))
         self.program.functions[number] = Function(

@@ -12,6 +12,7 @@ type Recipient =
   | parameters(FrameId, handed_on: DeclarationId?)
   | fields(Object, names: List<Text>, handed_on: DeclarationId?)
   | record(Record)
+  | items(Container)
   | work(carrier: Invocation, declared: DeclarationId?)
 
 fn Tracer.arguments(edit self, frame: FrameId, passed: python.Arguments) -> Arguments {
@@ -24,6 +25,31 @@ fn Tracer.arguments(edit self, frame: FrameId, passed: python.Arguments) -> Argu
 
 fn Invocation.argument(self, position: Size) -> Cell? {
   @arguments.positional.get(position - @shift)
+}
+
+// Returns what may be at a position, even if it's spread there.
+fn Tracer.argument(edit self, invocation: Invocation, position: Size) -> Cell? {
+  if invocation.argument(position) is some(cell) { return cell }
+  index = try Size.of(position - invocation.shift - invocation.arguments.positional.size)
+  @spread_items(invocation, :position(index))
+}
+
+// Returns the positional arguments. All those that are spread share the last cell.
+fn Tracer.positional(edit self, invocation: Invocation) -> List<Cell> {
+  var cells = List<Cell>()
+  for (selector, cell) in invocation.passed() {
+    if selector is :position(_) { cells.push(cell) }
+  }
+
+  if @spread_items(invocation, none) is some(items) { cells.push(items) }
+  cells
+}
+
+fn Tracer.spread_items(edit self, invocation: Invocation, position: Selector?) -> Cell? {
+  if invocation.arguments.spread.is_empty() { return none }
+  items = @cells.at(:spread_from(invocation.arguments.spread, position))
+  for cell in invocation.arguments.spread { @drain(cell, invocation, items, position) }
+  items
 }
 
 // Returns the arguments that aren't spread, as the callee sees them.
@@ -48,7 +74,8 @@ fn Tracer.deliver_all(edit self, invocation: Invocation, recipient: Recipient) {
   use = Use.spread(recipient, invocation.arguments.positional.size + invocation.shift)
   for cell in invocation.arguments.spread {
     @cells.watch(cell, use)
-    @drain(cell, invocation, @cells.at(:discarded))  // It may be a generator.
+    @cells.watch(cell, :unroll(invocation.as_loop(@cells.at(:unrolled(cell)))))
+    @cells.watch(@cells.at(:unrolled(cell)), use)
   }
 }
 
@@ -98,6 +125,7 @@ fn Tracer.deliver(edit self, recipient: Recipient, selector: Selector?, cell: Ce
       }
     }
     :record(record) => @put_field(record, selector, cell)
+    :items(container) => @flow(cell, @entry(container))
     :work(carrier, declared) => {
       if declared is some(id) and not @declarations[id].selects(selector) { return }
       @run_work(@runner(carrier, declared), carrier, selector, cell)
@@ -123,7 +151,7 @@ fn Tracer.pass(edit self, frame: FrameId, selector: Selector?, cell: Cell) {
   for parameter in function.parameters {
     fits = match selector {
       some(:position(position)) => parameter.position == position
-      some(:keyword(name)) => parameter.name == name
+      some(:keyword(name)) => parameter.keyword == name
       none => not (has_receiver and parameter.position == 0)
     }
 

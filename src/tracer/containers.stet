@@ -142,15 +142,6 @@ fn Tracer.wrap(edit self, argument: Cell, invocation: Invocation, to: Cell) {
   @cells.watch(argument, :wrap(invocation.as_loop(to), invocation.result))
 }
 
-// The same, for all the arguments that are spread into such a call, as in chain(*rows).
-fn Tracer.wrap_spread(edit self, invocation: Invocation, to: Cell) {
-  for cell in invocation.arguments.spread {
-    arguments = @cells.at(:spread_from(cell))
-    @drain(cell, invocation, arguments)
-    @wrap(arguments, invocation, to)
-  }
-}
-
 fn Invocation.as_loop(self, items: Cell) -> Access {
   Access { caller: @caller, site: @site, name: "__iter__", cell: items }
 }
@@ -190,11 +181,11 @@ fn Tracer.call_container_method(
   }
 
   match method {
-    :add => for (_, cell) in invocation.passed() { @flow(cell, @entry(container)) }
+    :add => @deliver_all(invocation, :items(container))
     :extend => @fill(container, invocation)
     :fetch | :set_default => {
       @flow(@items(container), result)
-      fallback = invocation.argument(1) else return
+      fallback = @argument(invocation, 1) else return
       @flow(fallback, if method is :set_default { @entry(container) } else { result })
     }
     :duplicate => @merge(container, @new_container(result, container.is_dict))
@@ -210,21 +201,20 @@ fn Tracer.call_container_method(
 
 // Adds the items of a call's arguments to a container, as list() and dict() do.
 fn Tracer.fill(edit self, container: Container, invocation: Invocation) {
-  for (selector, cell) in invocation.passed() {
-    match selector {
-      :keyword(_) if container.is_dict => @flow(cell, @entry(container, selector))
-      :keyword(name) => if name == "key" {
-        @call_back(cell, invocation, [@items(container)], @cells.at(:discarded))
-      }
-      :position(_) if container.is_dict =>
-        @cells.watch(cell, :fill_dict(container, invocation.caller, invocation.site))
-      :position(_) => @drain(cell, invocation, @entry(container))
+  for (name, cell) in invocation.arguments.named {
+    if container.is_dict {
+      @flow(cell, @entry(container, :keyword(name)))
+    } else if name == "key" {
+      @call_back(cell, invocation, [@items(container)], @cells.at(:discarded))
     }
   }
 
-  if not container.is_dict { return }
-  for cell in invocation.arguments.spread {
-    @cells.watch(cell, :fill_dict(container, invocation.caller, invocation.site))
+  if container.is_dict {
+    for cell in @positional(invocation) + invocation.arguments.spread {
+      @cells.watch(cell, :fill_dict(container, invocation.caller, invocation.site))
+    }
+  } else {
+    for cell in @positional(invocation) { @drain(cell, invocation, @entry(container)) }
   }
 }
 

@@ -76,12 +76,10 @@ pub proof fn standard_modules_are_complete(name: Str) {
 fn Tracer.call_standard(edit self, function: Standard, invocation: Invocation) {
   if function is not :inert | :bytes and @cross_boundary(none, invocation) is not none { return }
   exhaust = Use.run_repeater(invocation.caller, invocation.site)
-  for cell in invocation.arguments.spread { @cells.watch(cell, exhaust) }
-
-  result = invocation.result
+  (positional, result) = (@positional(invocation), invocation.result)
   match function {
     :partial => {
-      target = invocation.argument(0) else return
+      target = @argument(invocation, 0) else return
       @cells.add(result, :partial(target, invocation.arguments, invocation.shift - 1))
     }
     :describe(kind) => @describe(kind, invocation.argument(0), result)
@@ -100,8 +98,7 @@ fn Tracer.call_standard(edit self, function: Standard, invocation: Invocation) {
       if function is :iter and invocation.argument(1) is not none {
         @cells.add(result, :repeater(invocation.argument(0) else return, items))
       } else {
-        for (_, cell) in invocation.passed() { @wrap(cell, invocation, items) }
-        @wrap_spread(invocation, items)
+        for cell in positional { @wrap(cell, invocation, items) }
       }
     }
     :bytes => for (_, cell) in invocation.passed() { @cells.watch(cell, exhaust) }
@@ -129,7 +126,7 @@ fn Tracer.call_standard(edit self, function: Standard, invocation: Invocation) {
         @wrap(cell, invocation, @entry(tuple, :position(position + Int(function is :enumerate))))
       }
 
-      @wrap_spread(invocation, @entry(tuple))
+      if @spread_items(invocation, none) is some(rows) { @wrap(rows, invocation, @entry(tuple)) }
     }
     :map | :filter => {
       (items, output) = (@cells.at(:iterator_for(result)), @entry(@new_container(result)))
@@ -175,6 +172,14 @@ fn Tracer.call_partial(
   invocation: Invocation,
 ) {
   @call_or_guess(target, Invocation { ..invocation, arguments, shift })
+
+  // After a spread, the later arguments' positions aren't known.
+  if not arguments.spread.is_empty() {
+    unplaced = @new_container(@cells.at(:unplaced(invocation.site, invocation.result)))
+    for cell in @positional(invocation) { @flow(cell, @entry(unplaced)) }
+    spread = Arguments { spread: [unplaced.origin] }
+    @call_or_guess(target, Invocation { ..invocation, arguments: spread, shift: 0 })
+  }
 
   // Without the bound, `f = partial(f, x)` would push the later arguments along forever.
   later = min(invocation.shift + shift + arguments.positional.size, @survey.most_arguments)
