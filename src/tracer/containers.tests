@@ -118,3 +118,17 @@ test "a callback is followed through a dict's keys, and through a fallback" {
 
   expect labels_after(setup, use) == "poll"
 }
+
+test "a callback isn't lost in the standard library's other ways to keep it" {
+  (setup, use) = each(
+    ("import queue; jobs = queue.Queue[object](); jobs.put(work)", "jobs.get()()"),
+    ("class Jobs(dict): pass\njobs = Jobs(hot=work)", "jobs['hot']()"),
+    ("def add(to): to += [work]\njobs = []; add(jobs)", "jobs[0]()"),
+    ("jobs = dict(hot=work)", "jobs.popitem()[1]()"),
+    ("import heapq; jobs = []; heapq.heappush(jobs, (1, work))", "heapq.heappop(jobs)[1]()"),
+    ("import weakref; job = weakref.ref(work)", "job()()"),
+    ("import functools; job = functools.wraps(print)(work)", "job()"),
+  )
+
+  expect labels_after(setup, use) == "poll"
+}
