@@ -103,11 +103,12 @@ pub type Step =
   // Each of these two does nothing if the source isn't what it's meant for.
   | copy_container(to: Variable, source: Variable, span: Span?)
   | get_tuple_field(to: Variable, source: Variable, position: Size)
-  // Each of these four names the method that Python would call, such as __getitem__.
+  // Each of these five names the method that Python would call, such as __getitem__.
   | get_item(to: Variable, method: Attribute, key: Selector?, span: Span?)
   | set_item(method: Attribute, key: Selector?, key_source: Variable, source: Variable)
   | iterate(to: Variable, method: Attribute, position: Selector?, span: Span?)
   | wait_for(to: Variable, method: Attribute)
+  | operate(to: Variable, method: Attribute, operand: Variable)
   | call(to: Variable, callee: Variable, arguments: Arguments, site: SiteId)
 
 pub data InvalidSource { path: Text, line: Int?, reason: Text }

@@ -58,7 +58,7 @@ type Location =
   | method(Value, Text)
   | constant(Value)
   | instances(ClassId)
-  | record_of(Object)
+  | beside(Object)  // The record or the container that an instance is based on.
   | members(holders: Cell, name: Text)
   | outside_bases(holders: Cell)
   | entries(Container)
@@ -69,6 +69,7 @@ type Location =
   | spread_from(List<Cell>, position: Selector?)
   | unrolled(Cell)
   | unplaced(SiteId, result: Cell)
+  | rows_for(Cell)
   | pairs_for(Container)
   | iterator_for(Cell)
   | awaited_for(Cell)
@@ -85,7 +86,6 @@ type Use =
   | iterate(Access, position: Selector?)
   | wrap(Access, wrapper: Cell)
   | unroll(Access)  // It makes a list of the items of a generator or of an object.
-  | run_repeater(Caller, SiteId)
   | wait_for(Access)
   | add_entry(key: Selector?, key_cell: Cell, cell: Cell)
   | copy_container(to: Cell, Span?)
@@ -96,6 +96,7 @@ type Use =
   | entry(EntryUse)
   | spread(Recipient, shift: Int)
   | call(Invocation)
+  | operate(method: Text, Invocation)
   | bind(Lookup)
   | inherit(name: Text, to: Cell)
   | find_outside_bases(to: Cell)
@@ -109,8 +110,8 @@ spec fn Use.caller(self) -> Caller {
   match self {
     :get(access) | :set(access) | :get_item(access, _) | :set_item(access, _, _) => access.caller
     :iterate(access, _) | :wrap(access, _) | :unroll(access) | :wait_for(access) => access.caller
-    :run_repeater(caller, _) | :fill_dict(_, caller, _) => caller
-    :call(invocation) | :fill_record(invocation) => invocation.caller
+    :fill_dict(_, caller, _) => caller
+    :call(invocation) | :operate(_, invocation) | :fill_record(invocation) => invocation.caller
     :bind(lookup) | :inherit_from_library(lookup) => lookup.access.caller
     :spread(:work(carrier, _), _) | :entry(:deliver(:work(carrier, _), _)) => carrier.caller
     :spread(_, _) | :entry(_) | :add_entry(_, _, _) | :copy_container(_, _) => :nobody
@@ -305,6 +306,14 @@ fn Tracer.take_step(edit self, frame: FrameId, caller: Caller, step: Step) {
         :wait_for(Access.of(caller, method, @variable(frame, to))),
       )
     }
+    :operate(to, method, operand) => {
+      reading = Access.of(caller, method, @variable(frame, to)).as_reading()
+      arguments = Arguments { positional: [@variable(frame, operand)] }
+      @cells.watch(
+        @variable(frame, method.owner),
+        :operate(method.name, Invocation { ..reading, arguments }),
+      )
+    }
     :call(to, callee, passed, site) => {
       invocation = Invocation {
         caller,
@@ -338,6 +347,9 @@ fn Tracer.apply(edit self, use: Use, value: Value) {
     :inherit_from_library(lookup) => @inherit_from_library(value, lookup)
     // The remaining uses look straight through a declaration.
     _ if value is :declared(_, cell) => @cells.watch(cell, use)
+    // A subclass may override these, so they're left to its instance.
+    :get(_) | :get_item(_, _) | :set_item(_, _, _) | :iterate(_, _) | :wrap(_, _)
+      if value is :container(Container { is_inherited: true, .. }) => {}
     :get(access) => @get(value, access)
     :set(access) => @set(value, access)
     :get_item(access, key) => @get_item(value, access, key)
@@ -348,9 +360,7 @@ fn Tracer.apply(edit self, use: Use, value: Value) {
     :unroll(access) => if value is :paused(_) | :repeater(_, _) | :object(_) {
       @iterate(value, Access { ..access, cell: @entry(@new_container(access.cell)) }, none)
     }
-    :run_repeater(caller, site) => if value is :repeater(_, _) {
-      @call(value, Invocation { ..@from_nowhere(site), caller })
-    }
+    :operate(name, invocation) => @operate(value, name, invocation)
     :add_entry(key, key_cell, cell) => if value is :container(container) {
       @add_entry(container, key, key_cell, cell)
     }

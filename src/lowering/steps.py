@@ -10,6 +10,12 @@ from .field_names import constants_in, passed_as, shape_in
 from .program import NOTHING, numbered, prefixes
 from .scopes import Scope
 
+OPERATORS = {
+    ast.Add: "add", ast.Sub: "sub", ast.Mult: "mul", ast.MatMult: "matmul", ast.Div: "truediv",
+    ast.FloorDiv: "floordiv", ast.Mod: "mod", ast.Pow: "pow", ast.LShift: "lshift", ast.RShift: "rshift",
+    ast.BitOr: "or", ast.BitXor: "xor", ast.BitAnd: "and",
+}
+
 
 def spell(node):
     """Returns a short form of an expression, such as self.labels[].config."""
@@ -218,19 +224,27 @@ class ModuleReader(ast.NodeVisitor):
         if node.value:
             self.store(node.target, self.value(node.value))
 
+    def operate(self, owner, name, operand, node):
+        return self.compute(Step.operate, self.special(owner, f"__{name}__", node), operand)
+
+    def augment(self, before, node):
+        operand = self.value(node.value)
+        self.operate(before, f"i{OPERATORS[type(node.op)]}", operand, node.target)
+        return self.join(before, operand)
+
     def visit_AugAssign(self, node):
         # The target is only visited once, since it may have a call or a lambda in it.
         match node.target:
             case ast.Attribute():
                 attribute = self.attribute(node.target)
                 before = self.compute(Step.get_attribute, attribute)
-                self.steps.append(Step.set_attribute(attribute, self.join(before, self.value(node.value))))
+                self.steps.append(Step.set_attribute(attribute, self.augment(before, node)))
             case ast.Subscript(value=written, slice=key):
                 owner, key_source = self.value(written), self.value(key)
                 before = self.compute(Step.get_item, self.special(owner, "__getitem__", written), literal_key(key), None)
-                self.put(owner, self.join(before, self.value(node.value)), written, literal_key(key), key_source)
+                self.put(owner, self.augment(before, node), written, literal_key(key), key_source)
             case _:
-                self.store(node.target, self.join(self.value(node.target), self.value(node.value)))
+                self.store(node.target, self.augment(self.value(node.target), node))
 
     def visit_NamedExpr(self, node):
         source = self.value(node.value)

@@ -27,6 +27,13 @@ fn Invocation.argument(self, position: Size) -> Cell? {
   @arguments.positional.get(position - @shift)
 }
 
+fn Invocation.named(self, keyword: Str) -> Cell? {
+  (_, cell) = try @arguments.named.first_where(((name, _)) => name == keyword)
+  cell
+}
+
+fn Invocation.without_first(self) -> Invocation { Invocation { ..self, shift: @shift - 1 } }
+
 // Returns what may be at a position, even if it's spread there.
 fn Tracer.argument(edit self, invocation: Invocation, position: Size) -> Cell? {
   if invocation.argument(position) is some(cell) { return cell }

@@ -58,12 +58,13 @@ fn Tracer.get(edit self, owner: Value, access: Access) {
     :paused(_) => @cells.add(access.cell, owner)  // Its methods, such as send, all resume it.
     :repeater(_, _) if access.name == "__next__" => @cells.add(access.cell, owner)
     :super(class, receiver) => @look_up_above(class, Lookup { owner: :object(receiver), access })
+    :container(_) if access.name == "fromkeys" => @get_from_standard(:dict, access)
     :container(container) => @cells.add(access.cell, match container_method(access.name) {
       some(method) => :container_method(container, method)
       none => :standard(:inert)
     })
     :record(record) => return @get_field(record, access)
-    :standard(function) => @get_from_record_class(function, access)
+    :standard(function) => @get_from_standard(function, access)
     :descriptor(_, _) => {
       kind: Descriptor = if access.name == "setter" { :setter } else { :getter }
       @cells.add(access.cell, :standard(:describe(kind)))

@@ -41,13 +41,14 @@ fn Tracer.call_method(edit self, owner: Value, name: Str, invocation: Invocation
 fn Tracer.new_instance(edit self, class: ClassId, invocation: Invocation) -> Object {
   instance = Object { class, site: invocation.site }
   @add_instance(invocation.result, instance)
+  @add_instance(@constant(:object(instance)), instance)  // This is what its methods get as self.
   @adopt(class_value(class), instance)
   instance
 }
 
 fn Tracer.add_instance(edit self, cell: Cell, instance: Object) {
   @cells.add(cell, :object(instance))
-  @flow(@cells.at(:record_of(instance)), cell)
+  @flow(@cells.at(:beside(instance)), cell)
 }
 
 fn Tracer.construct(edit self, class: ClassId, invocation: Invocation) {

@@ -2,7 +2,12 @@
 part of tracer
 
 // A container is known by the cell that it was first put in.
-type Container { origin: Cell, is_dict: Bool = false }
+type Container {
+  origin: Cell,
+  is_dict: Bool = false,
+  // It has the items of an instance of the exhibit's own subclass, and goes wherever that does.
+  is_inherited: Bool = false,
+}
 
 // An entry's key is only kept if it's a tuple's position or a literal string. An entry with no key
 // may be found under any, and a search with no key finds every entry.
@@ -12,6 +17,14 @@ fn Tracer.new_container(edit self, origin: Cell, is_dict: Bool = false) -> Conta
   container = Container { origin, is_dict }
   @cells.add(origin, :container(container))
   container
+}
+
+fn Tracer.inherited_container(edit self, instance: Object, base: Standard) -> Container {
+  Container {
+    origin: @cells.at(:beside(instance)),
+    is_dict: base is not :collect,
+    is_inherited: true,
+  }
 }
 
 // Returns the cell for what's stored under a key.
@@ -69,6 +82,8 @@ fn Tracer.get_item(edit self, owner: Value, access: Access, key: Selector?) {
     :container(container) => @each_entry(container, :read(key, access.cell))
     :record(record) => @read_positions(record, key, access.span, access.cell)
     :object(Object { site: none, .. }) => @cells.add(access.cell, owner)  // As in Sensor[float].
+    :standard(_) => @cells.add(access.cell, owner)
+    :library(name) if standard_named(name) is not none => @cells.add(access.cell, owner)
     :object(_) => @call_method(owner, "__getitem__", access.as_reading())
     :library(_) | :library_result(_) | :unknown => @cells.add(access.cell, :unknown)
     :withheld => @cells.add(access.cell, owner)
@@ -151,18 +166,31 @@ fn Tracer.list_of_tuples(edit self, result: Cell) -> Container {
   @new_container(@entry(@new_container(result)))
 }
 
-type ContainerMethod = add | extend | fetch | set_default | duplicate | keys | values | items
+type ContainerMethod =
+  | add
+  | extend
+  | fetch
+  | set_default
+  | duplicate
+  | combine
+  | keys
+  | values
+  | items
+  | pop_item
 
 table container_method(name: Str) -> ContainerMethod? {
   "append" or "appendleft" or "add" or "insert" or "put" or "put_nowait" => :add
   "extend" or "extendleft" or "update" or "sort" => :extend
+  "__init__" or "__iadd__" or "__ior__" or "symmetric_difference_update" => :extend
   "get" or "get_nowait" or "pop" or "popleft" or "__getitem__" or "__next__" => :fetch
-  "setdefault" or "__setitem__" => :set_default
-  "copy"                        => :duplicate
-  "keys"                        => :keys
-  "values" or "__iter__"        => :values
-  "items"                       => :items
-  _                             => none
+  "setdefault" or "__setitem__"     => :set_default
+  "union" or "symmetric_difference" => :combine
+  "popitem"                         => :pop_item
+  "copy" or "difference" or "intersection" or "__iter__" => :duplicate
+  "keys"                            => :keys
+  "values"                          => :values
+  "items"                           => :items
+  _                                 => none
 }
 
 fn Tracer.call_container_method(
@@ -185,14 +213,22 @@ fn Tracer.call_container_method(
     :extend => @fill(container, invocation)
     :fetch | :set_default => {
       @flow(@items(container), result)
+      if method is :set_default {
+        @flow(@argument(invocation, 0) else return, @keys(container))
+      }
+
       fallback = @argument(invocation, 1) else return
       @flow(fallback, if method is :set_default { @entry(container) } else { result })
     }
-    :duplicate => @merge(container, @new_container(result, container.is_dict))
+    :duplicate | :combine => {
+      made = @new_container(result, container.is_dict)
+      @merge(container, made)
+      if method is :combine { @fill(made, invocation) }
+    }
     :keys => @flow(@keys(container), @entry(@new_container(result)))
     :values => @flow(@items(container), @entry(@new_container(result)))
-    :items => {
-      pair = @list_of_tuples(result)
+    :items | :pop_item => {
+      pair = if method is :items { @list_of_tuples(result) } else { @new_container(result) }
       @flow(@keys(container), @entry(pair, :position(0)))
       @flow(@items(container), @entry(pair, :position(1)))
     }
@@ -204,6 +240,8 @@ fn Tracer.fill(edit self, container: Container, invocation: Invocation) {
   for (name, cell) in invocation.arguments.named {
     if container.is_dict {
       @flow(cell, @entry(container, :keyword(name)))
+    } else if name == "iterable" {
+      @drain(cell, invocation, @entry(container))
     } else if name == "key" {
       @call_back(cell, invocation, [@items(container)], @cells.at(:discarded))
     }

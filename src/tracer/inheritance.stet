@@ -63,7 +63,10 @@ fn Tracer.outside_bases(edit self, holders: Cell) -> Cell {
 
 fn Tracer.find_outside_bases(edit self, holder: Value, to: Cell) {
   if @bases_of(holder) is some(bases) { @flow(@outside_bases(bases), to) }
-  if holder is :library(_) | :unknown | :declared(_, _) | :standard(:collect | :dict) {
+  if holder is :library(_)
+      | :unknown
+      | :declared(_, _)
+      | :standard(:collect | :dict | :default_dict) {
     @cells.add(to, holder)
   }
 
@@ -77,8 +80,9 @@ fn Tracer.inherit_from_library(edit self, base: Value, lookup: Lookup) {
     :declared(_, behind) => @cells.watch(@outside_bases(behind), :inherit_from_library(lookup))
     _ if lookup.is_assignment => @set_declared(base, access)
     :library(_) | :unknown => @cells.add(access.cell, @library_attribute(base, access.name))
-    :standard(:collect | :dict) =>
-      @get(:container(Container { origin: @constant(lookup.owner) }), access)
+    :standard(class) if class.makes_container() => if lookup.owner is :object(instance) {
+      @get(:container(@inherited_container(instance, class)), access)
+    }
     :standard(record_class) => @inherit_from_record(record_class, lookup)
     else => {}
   }
@@ -107,6 +111,11 @@ fn Tracer.adopt(edit self, ancestor: Value, instance: Object) {
   if ancestor is :object(Object { class, .. }) {
     @add_instance(@cells.at(:instances(class)), instance)
     @watch_bases(ancestor, :adopt(instance))
+  }
+
+  if ancestor is :standard(class) and class.makes_container() {
+    container = @inherited_container(instance, class)
+    @cells.add(container.origin, :container(container))
   }
 
   declaration: DeclarationId? = match ancestor {

@@ -138,6 +138,13 @@ fn Tracer.run(edit self, frame: FrameId, invocation: Invocation) {
   @flow(@variable(frame, @program.functions[function].returned), invocation.result)
 }
 
+// Calls the method behind an operator, if the owner is known to have it.
+fn Tracer.operate(edit self, owner: Value, name: Str, invocation: Invocation) {
+  if owner is :container(container) and container_method(name) is some(method) {
+    @call_container_method(container, method, invocation)
+  }
+}
+
 // Anything but a coroutine stands for its own result, as what an asyncio queue's `get` returns
 // does.
 fn Tracer.wait_for(edit self, awaited: Value, access: Access) {

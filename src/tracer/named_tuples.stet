@@ -35,7 +35,7 @@ fn Tracer.define_tuple_class(edit self, invocation: Invocation) {
     defaults,
   })))
 
-  (_, given) = invocation.arguments.named.first_where(((name, _)) => name == "defaults") else return
+  given = invocation.named("defaults") else return
   if shape is some(known) and known.default_count is some(count) {
     for at, name in known.names.last_items(count) {
       @drain(given, invocation, @entry(defaults, :keyword(name)), :position(at))

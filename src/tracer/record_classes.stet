@@ -3,9 +3,7 @@
 part of tracer
 
 fn Tracer.attach_record(edit self, instance: Object, class: TupleClass?) -> Record {
-  record = @new_record(Record { origin: @cells.at(:record_of(instance)), class })
-  @flow(record.origin, @constant(:object(instance)))  // This is what its methods get as self.
-  record
+  @new_record(Record { origin: @cells.at(:beside(instance)), class })
 }
 
 // Gives a new instance its record, if it has one, and returns whether that's a named tuple.
@@ -50,20 +48,10 @@ fn Tracer.inherit_from_record(edit self, base: Standard, lookup: Lookup) {
   if base is :namespace and access.name == "__init__" and owner.site is not none {
     @cells.add(access.cell, :method(@constant(:standard(:initialize)), owner))
   } else if @tuple_class_of(owner.class, @ancestry([lookup.start()])) is some(class) {
-    @get_from_record_class(:make_tuple(class), access)
+    @get_from_standard(:make_tuple(class), access)
   } else {
-    @get_from_record_class(base, access)
+    @get_from_standard(base, access)
   }
-}
-
-fn Tracer.get_from_record_class(edit self, class: Standard, access: Access) {
-  method: Standard = match (class, access.name[..]) {
-    (:namespace, "__init__") | (:make_tuple(_), "__new__") => :initialize
-    (:make_tuple(tuple), "_make") => :make_from_row(tuple)
-    else => return
-  }
-
-  @cells.add(access.cell, :standard(method))
 }
 
 // Does a namespace's __init__ or a named tuple's __new__, for a subclass. Its own __new__ was given
@@ -74,6 +62,6 @@ fn Tracer.initialize(edit self, invocation: Invocation) {
   }
 
   instance = invocation.argument(0) else return
-  @cells.watch(instance, :fill_record(Invocation { ..invocation, shift: invocation.shift - 1 }))
+  @cells.watch(instance, :fill_record(invocation.without_first()))
   @flow(instance, invocation.result)
 }

@@ -13,6 +13,14 @@ type Standard =
   | bytes    // It uses up an iterator, and is otherwise inert.
   | dict
   | default_dict
+  | from_keys
+  | flatten                // It chains the items of its argument's items.
+  | sum                    // The same, but at once.
+  | method_of_first(Text)  // It acts as that method of its first argument.
+  | same(position: Size)   // It returns that argument, or something that stands for it.
+  | wraps
+  | reference  // It returns a function that returns its argument.
+  | returns(Cell)
   | namespace
   | vars
   | named_tuple
@@ -20,7 +28,8 @@ type Standard =
   | make_from_row(TupleClass)
   | initialize
   | replace(TupleClass, fields: Container)
-  | pick  // It returns one of its argument's items.
+  | pick     // It returns one of its argument's items, or the next argument.
+  | extreme  // The same, or one of several arguments.
   | enumerate
   | zip
   | sleep
@@ -31,39 +40,50 @@ type Standard =
   | inert   // It returns nothing of interest, and doesn't call its arguments.
 
 table standard_named(name: Str) -> Standard? {
-  "functools.partial"                      => :partial
-  "functools.wraps" or "functools.update_wrapper" or "builtins.open" => :opaque
-  "builtins.staticmethod"                  => :describe(:static_method)
-  "builtins.classmethod"                   => :describe(:class_method)
+  "functools.partial"                       => :partial
+  "functools.wraps"                         => :wraps
+  "functools.update_wrapper" or "functools.cache" or "copy.copy" or "copy.deepcopy" => :same(0)
+  "weakref.proxy"                           => :same(0)
+  "typing.cast"                             => :same(1)
+  "weakref.ref" or "weakref.WeakMethod"     => :reference
+  "heapq.heappush" or "bisect.insort"       => :method_of_first("append")
+  "heapq.heappop"                           => :method_of_first("pop")
+  "heapq.heapify" or "random.shuffle"       => :inert
+  "builtins.open"                           => :opaque
+  "builtins.staticmethod"                   => :describe(:static_method)
+  "builtins.classmethod"                    => :describe(:class_method)
   "builtins.property" or "functools.cached_property" => :property
   "builtins.list" or "builtins.tuple" or "builtins.set" or "builtins.frozenset" => :collect
-  "builtins.sorted" or "builtins.reversed" => :collect
-  "builtins.sum" or "builtins.any" or "builtins.all" => :collect
+  "builtins.sorted" or "builtins.reversed"  => :collect
+  "builtins.any" or "builtins.all"          => :collect
+  "builtins.sum"                            => :sum
   "queue.Queue" or "queue.SimpleQueue" or "asyncio.Queue" => :collect
   "queue.LifoQueue" or "queue.PriorityQueue" or "collections.deque" => :collect
-  "weakref.WeakSet"                        => :collect
-  "itertools.chain"                        => :chain
-  "itertools.cycle"                        => :endless
-  "builtins.iter"                          => :iter
-  "builtins.bytes" or "builtins.bytearray" => :bytes
+  "weakref.WeakSet"                         => :collect
+  "itertools.chain" or "itertools.islice"   => :chain
+  "itertools.cycle"                         => :endless
+  "builtins.iter"                           => :iter
+  "builtins.bytes" or "builtins.bytearray"  => :bytes
   "builtins.dict" or "collections.OrderedDict" => :dict
-  "collections.defaultdict"                => :default_dict
-  "types.SimpleNamespace"                  => :namespace
+  "weakref.WeakKeyDictionary" or "weakref.WeakValueDictionary" => :dict
+  "collections.defaultdict"                 => :default_dict
+  "types.SimpleNamespace"                   => :namespace
   "collections.namedtuple" or "typing.NamedTuple" => :named_tuple
-  "builtins.vars"                          => :vars
-  "builtins.next" or "builtins.min" or "builtins.max" or "random.choice" => :pick
-  "builtins.enumerate"                     => :enumerate
-  "dataclasses.field"                      => :dataclass_field
-  "time.sleep"                             => :sleep
-  "builtins.zip"                           => :zip
-  "builtins.map"                           => :map
-  "builtins.filter"                        => :filter
-  _                                        => if name.starts_with("builtins.") { :inert } else { none }
+  "builtins.vars"                           => :vars
+  "builtins.next" or "random.choice"        => :pick
+  "builtins.min" or "builtins.max"          => :extreme
+  "builtins.enumerate"                      => :enumerate
+  "dataclasses.field"                       => :dataclass_field
+  "time.sleep"                              => :sleep
+  "builtins.zip" or "itertools.zip_longest" => :zip
+  "builtins.map"                            => :map
+  "builtins.filter"                         => :filter
+  _                                         => if name.starts_with("builtins.") { :inert } else { none }
 }
 
 const standard_modules: List<Text> = [
-  "asyncio", "builtins", "collections", "dataclasses", "functools", "itertools", "queue", "random",
-  "time", "types", "typing", "weakref",
+  "asyncio", "bisect", "builtins", "collections", "copy", "dataclasses", "functools", "heapq",
+  "itertools", "queue", "random", "time", "types", "typing", "weakref",
 ]
 
 // An import only leads to one of those functions if its module is among these.
@@ -75,7 +95,6 @@ pub proof fn standard_modules_are_complete(name: Str) {
 
 fn Tracer.call_standard(edit self, function: Standard, invocation: Invocation) {
   if function is not :inert | :bytes and @cross_boundary(none, invocation) is not none { return }
-  exhaust = Use.run_repeater(invocation.caller, invocation.site)
   (positional, result) = (@positional(invocation), invocation.result)
   match function {
     :partial => {
@@ -101,12 +120,36 @@ fn Tracer.call_standard(edit self, function: Standard, invocation: Invocation) {
         for cell in positional { @wrap(cell, invocation, items) }
       }
     }
-    :bytes => for (_, cell) in invocation.passed() { @cells.watch(cell, exhaust) }
+    :bytes => for cell in positional { @drain(cell, invocation, @cells.at(:discarded)) }
     :dict => @fill(@new_container(result, is_dict: true), invocation)
     :default_dict => {
-      entry = @entry(@new_container(result, is_dict: true))
-      @call_back(invocation.argument(0), invocation, [], entry)
+      dict = @new_container(result, is_dict: true)
+      @call_back(@argument(invocation, 0), invocation, [], @entry(dict))
+      @fill(dict, invocation.without_first())
     }
+    :from_keys => {
+      dict = @new_container(result, is_dict: true)
+      keys = invocation.named("iterable") else @argument(invocation, 0) else return
+      @drain(keys, invocation, @keys(dict))
+      @flow(@argument(invocation, 1) else return, @entry(dict))
+    }
+    :flatten => {
+      rows = @cells.at(:rows_for(result))
+      @wrap(@argument(invocation, 0) else return, invocation, rows)
+      @wrap(rows, invocation, @entry(@new_container(result)))
+    }
+    :sum => {
+      rows = @cells.at(:rows_for(result))
+      @cells.watch(rows, :copy_container(result, none))
+      @drain(@argument(invocation, 0) else return, invocation, rows)
+      @flow(@argument(invocation, 1) else return, result)
+    }
+    :method_of_first(name) =>
+      @cells.watch(@argument(invocation, 0) else return, :operate(name, invocation.without_first()))
+    :same(position) => @flow(@argument(invocation, position) else return, result)
+    :wraps => @cells.add(result, :standard(:same(0)))
+    :reference => @cells.add(result, :standard(:returns(@argument(invocation, 0) else return)))
+    :returns(cell) => @flow(cell, result)
     :namespace => @fill_record(@new_record(Record { origin: result }), invocation)
     :vars => @cells.watch(invocation.argument(0) else return, :get_fields(result))
     :named_tuple => @define_tuple_class(invocation)
@@ -114,10 +157,15 @@ fn Tracer.call_standard(edit self, function: Standard, invocation: Invocation) {
     :replace(class, fields) => @fill_tuple(@new_tuple(class, invocation), invocation, fields)
     :make_from_row(class) => @make_from_row(class, invocation)
     :initialize => @initialize(invocation)
-    :pick => {
+    :pick | :extreme => {
       choices = Container { origin: result }
       @fill(choices, invocation)
       @flow(@items(choices), result)
+      if invocation.named("default") is some(fallback) { @flow(fallback, result) }
+      @flow(@argument(invocation, 1) else return, result)
+      if function is :extreme {
+        for cell in positional { @flow(cell, @entry(choices)) }
+      }
     }
     :enumerate | :zip => {
       tuple = @list_of_tuples(result)
@@ -126,19 +174,42 @@ fn Tracer.call_standard(edit self, function: Standard, invocation: Invocation) {
         @wrap(cell, invocation, @entry(tuple, :position(position + Int(function is :enumerate))))
       }
 
-      if @spread_items(invocation, none) is some(rows) { @wrap(rows, invocation, @entry(tuple)) }
+      if (invocation.named("iterable") else @spread_items(invocation, none)) is some(rows) {
+        @wrap(rows, invocation, @entry(tuple))
+      }
     }
     :map | :filter => {
-      (items, output) = (@cells.at(:iterator_for(result)), @entry(@new_container(result)))
-      if invocation.argument(1) is some(input) { @wrap(input, invocation, items) }
-      if function is :filter { @flow(items, output) }
-      @call_back(invocation.argument(0), invocation, [items], output)
+      (row, output) =
+        (Container { origin: @cells.at(:rows_for(result)) }, @entry(@new_container(result)))
+      var items = List<Cell>()
+      for position in 1..max(positional.size, 2) {
+        item = @entry(row, :position(position))
+        @wrap(@argument(invocation, position) else break, invocation, item)
+        if function is :filter { @flow(item, output) }
+        items.push(item)
+      }
+
+      @call_back(@argument(invocation, 0), invocation, items, output)
     }
     :enter(name) => @cells.add(result, :library_result(name))
     :sleep => @mark_blocking(invocation.caller)
     :opaque => @cells.add(result, :unknown)
     :inert => {}
   }
+}
+
+fn Standard.makes_container(self) -> Bool { self is :collect | :dict | :default_dict }
+
+fn Tracer.get_from_standard(edit self, owner: Standard, access: Access) {
+  method: Standard = match (owner, access.name[..]) {
+    (:namespace, "__init__") | (:make_tuple(_), "__new__") => :initialize
+    (:make_tuple(tuple), "_make") => :make_from_row(tuple)
+    (:dict, "fromkeys") => :from_keys
+    (:chain, "from_iterable") => :flatten
+    else => return
+  }
+
+  @cells.add(access.cell, :standard(method))
 }
 
 // Calls a function that was passed to `carrier`, such as a sort key.
