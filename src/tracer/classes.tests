@@ -135,3 +135,29 @@ test "a dataclass's __post_init__ runs on the thread that makes it" {
     """))
     == "poll"
 }
+
+test "the methods that Python calls by itself are followed" {
+  (member, use) = each(
+    ("def __new__(cls): work()", "Dial()"),
+    ("def __setattr__(self, name, value): work()", "Dial().level = 1"),
+    ("def __getattr__(self, name): return work", "Dial().go()"),
+    ("def __iadd__(self, job): job()", "dial = Dial(); dial += work"),
+    ("level = property(fset=lambda self, job: job())", "Dial().level = work"),
+  )
+
+  expect labels_of_work(polled("class Dial:\n  {member}\ndef poll():\n  {use}")) == "poll"
+}
+
+test "a singleton has the callbacks that it was given anywhere" {
+  expect labels_of_work(polled("""
+    class Bus:
+      def __new__(cls):
+        if not hasattr(cls, "only"):
+          cls.only = super().__new__(cls)
+          cls.only.jobs = []
+        return cls.only
+    Bus().jobs.append(work)
+    def poll(): Bus().jobs[0]()
+    """))
+    == "poll"
+}
