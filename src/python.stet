@@ -49,7 +49,13 @@ pub type Purpose =
 
 // `fields` are the names that are annotated in the class, as a dataclass's are, with the variables
 // that hold their defaults.
-pub data Class { name: Text, site: SiteId, namespace: Namespace, fields: Map<Text, Variable> }
+pub data Class {
+  name: Text,
+  site: SiteId,
+  namespace: Namespace,
+  metaclass: Variable,
+  fields: Map<Text, Variable>,
+}
 
 // A static method or a class method is plain here, since it doesn't take an instance.
 pub type FunctionKind = top_level | plain | method(class_id: ClassId)

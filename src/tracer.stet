@@ -56,6 +56,7 @@ type Location =
   | variable(FrameId?, Variable)
   | field(Value, Text)
   | method(Value, Text)
+  | own_method(Object, Text)
   | constant(Value)
   | instances(ClassId)
   | beside(Object)  // The record or the container that an instance is based on.
@@ -75,6 +76,7 @@ type Location =
   | awaited_for(Cell)
   | behind_declaration(Cell)
   | without_work(Cell)
+  | nothing    // This is always empty.
   | discarded  // This is never read.
 
 type Use =
@@ -138,7 +140,7 @@ type Tracer {
   frames: Numbering<Frame> = Numbering(),
   frames_begun: Size = 0,
   unchecked_lookups: Deque<(Cell, Lookup)> = Deque(),
-  unchecked_instances: Deque<(Object, Invocation)> = Deque(),
+  unchecked_instances: Deque<(Object, Invocation, Cell)> = Deque(),
   unchecked_arguments: Deque<(Cell, Value)> = Deque(),
   defined: Deque<Closure> = Deque(),
   methods_sought: Set<Cell> = Set(),
@@ -214,8 +216,8 @@ fn Tracer.advance(edit self) -> Bool {
     @check_lookup(searched, lookup)
   } else if @unchecked_arguments.pop_front() is some((cell, value)) {
     @add_unless_work(cell, value)
-  } else if @unchecked_instances.pop_front() is some((instance, invocation)) {
-    @fill_fields(instance, invocation)
+  } else if @unchecked_instances.pop_front() is some((instance, setup, result)) {
+    @finish_instance(instance, setup, result)
   } else if @defined.pop_front() is some(closure) {
     if not @entered.has(closure) { @trace_uncalled(closure) }
   } else if @unchecked_calls.pop_front() is some((callee, invocation)) {

@@ -225,12 +225,21 @@ class ModuleReader(ast.NodeVisitor):
             self.store(node.target, self.value(node.value))
 
     def operate(self, owner, name, operand, node):
+        if owner == NOTHING:
+            return NOTHING
         return self.compute(Step.operate, self.special(owner, f"__{name}__", node), operand)
+
+    def combine(self, operator, left, left_node, right, right_node):
+        name, result = OPERATORS[type(operator)], self.join(left, right)
+        self.assign(result, self.operate(left, name, right, left_node))
+        self.assign(result, self.operate(right, f"r{name}", left, right_node))
+        return result
 
     def augment(self, before, node):
         operand = self.value(node.value)
-        self.operate(before, f"i{OPERATORS[type(node.op)]}", operand, node.target)
-        return self.join(before, operand)
+        result = self.combine(node.op, before, node.target, operand, node.value)
+        self.assign(result, self.operate(before, f"i{OPERATORS[type(node.op)]}", operand, node.target))
+        return result
 
     def visit_AugAssign(self, node):
         # The target is only visited once, since it may have a call or a lambda in it.
@@ -326,11 +335,21 @@ class ModuleReader(ast.NodeVisitor):
         return container
 
     def visit_BinOp(self, node):
-        return self.join(self.value(node.left), self.value(node.right))
+        return self.combine(node.op, self.value(node.left), node.left, self.value(node.right), node.right)
+
+    def visit_Compare(self, node):
+        left = self.value(node.left)
+        for operator, written in zip(node.ops, node.comparators):
+            right = self.value(written)
+            if isinstance(operator, ast.In | ast.NotIn):
+                self.operate(right, "contains", left, written)
+                self.iterate(right, written)
+            left = right
 
     def visit_Subscript(self, node):
-        owner = self.value(node.value)
-        self.visit(node.slice)
+        owner, key_source = self.value(node.value), self.value(node.slice)
+        if isinstance(node.ctx, ast.Del):
+            return self.operate(owner, "delitem", key_source, node.value)
         span = literal_span(node.slice)
         if isinstance(node.slice, ast.Slice):
             return self.compute(Step.copy_container, owner, span)
@@ -507,6 +526,9 @@ class ModuleReader(ast.NodeVisitor):
                 return self.compute(Step.load_super, method.class_scope.class_id, method.receiver)
             case ast.Call(ast.Name("type"), [instance]) if not self.scope.find("type"):
                 return self.member(self.value(instance), "__class__", spell(node), node)
+            case ast.Call(ast.Attribute(ast.Name("object"), "__setattr__"), [_, ast.Constant(), _]):
+                function = ast.copy_location(ast.Name("setattr"), node.func)
+                return self.visit_Call(ast.copy_location(ast.Call(function, node.args, []), node), purpose)
             case ast.Call(ast.Name("getattr" | "setattr" as name), [owner, ast.Constant(str() as text), *rest]):
                 if text.isidentifier() and not self.scope.find(name):
                     spelling = f"{spell(owner)}.{text}"
@@ -528,16 +550,17 @@ class ModuleReader(ast.NodeVisitor):
 
     def visit_ClassDef(self, node):
         bases = self.any_of([self.value(base) for base in node.bases])
-        self.visit_all(node.keywords)
+        keywords = {keyword.arg: self.value(keyword.value) for keyword in node.keywords}
         outer, scope = self.scope, self.scope.enter(node, node.name, None)
         names = [spell(line.target) for line in node.body if isinstance(line, ast.AnnAssign)]
         fields = {name: scope.variables.get(name, NOTHING) for name in names}
         # A named tuple's defaults don't stay in its class, as a dataclass's do.
         is_tuple = any(spell(base).split(".")[-1] == "NamedTuple" for base in node.bases)
         namespace = scope.namespace(without=names if is_tuple else ())
-        definition = Class(scope.name, self.site(node, f"class {node.name}"), namespace, fields)
+        definition = Class(scope.name, self.site(node, f"class {node.name}"), namespace, scope.new_variable(), fields)
         scope.class_id = numbered(self.program.classes, definition)
         self.assign(scope.bases, bases)
+        self.assign(definition.metaclass, keywords.get("metaclass", NOTHING))
         self.scope = scope
         self.visit_all(node.body)
         self.scope = outer

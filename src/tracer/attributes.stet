@@ -65,9 +65,15 @@ fn Tracer.get(edit self, owner: Value, access: Access) {
     })
     :record(record) => return @get_field(record, access)
     :standard(function) => @get_from_standard(function, access)
-    :descriptor(_, _) => {
-      kind: Descriptor = if access.name == "setter" { :setter } else { :getter }
-      @cells.add(access.cell, :standard(:describe(kind)))
+    :descriptor(kind, function) => match (kind, access.name[..]) {
+      (:getter, "fget") | (:setter, "fset") | (_, "__func__") => @flow(function, access.cell)
+      // These make a property that has the old one's parts too. `del` counts as reading.
+      (_, "getter" | "setter" | "deleter") => {
+        added: Descriptor = if access.name == "setter" { :setter } else { :getter }
+        @cells.add(access.cell, :standard(:describe(added)))
+        @cells.add(access.cell, :standard(:returns(@constant(owner))))
+      }
+      else => {}
     }
     :library(_) | :library_result(_) | :unknown =>
       @cells.add(access.cell, @library_attribute(owner, access.name))

@@ -216,12 +216,8 @@ fn Tracer.gather_work(edit self, value: Value, to: Cell) {
     @flow(@work_in(@items(container)), to)
   } else if value is :record(record) {
     @flow(@work_in(@items(@fields(record))), to)
-  } else if value is :object(Object { class, site: some(site) }) {
-    access = Access { caller: :nobody, site, name: "__call__", cell: to }
-    @cells.watch(
-      @members_of(@constant(class_value(class)), access.name),
-      :bind(Lookup { owner: value, access }),
-    )
+  } else if value is :object(object) and object.site is not none {
+    @flow(@own_method(object, "__call__"), to)
   } else if value is :unknown or @is_work(value) {
     @cells.add(to, value)
   }

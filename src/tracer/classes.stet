@@ -12,10 +12,19 @@ fn Tracer.bind(edit self, member: Value, lookup: Lookup) {
   :object(receiver) = lookup.owner else return @cells.add(access.cell, member)
   is_instance = receiver.site is not none
   match member {
-    :descriptor(:setter, function) => if is_instance and lookup.is_assignment {
+    :descriptor(:setter, function) if is_instance => if lookup.is_assignment {
       @cells.watch(function, :call(Invocation { ..@as_invocation(access), receiver }))
     }
+    :object(descriptor) if lookup.is_assignment => if is_instance {
+      arguments = Arguments { positional: [@constant(lookup.owner), access.cell] }
+      @call_own_method(descriptor, "__set__", Invocation { ..@as_invocation(access), arguments })
+    }
     _ if lookup.is_assignment => {}
+    :object(descriptor) => {
+      @cells.add(access.cell, member)
+      arguments = Arguments { positional: [@constant(lookup.owner), @constant(lookup.start())] }
+      @call_own_method(descriptor, "__get__", Invocation { ..access.as_reading(), arguments })
+    }
     :descriptor(:getter, function) if is_instance => {
       @cells.watch(function, :call(Invocation { ..access.as_reading(), receiver }))
     }
@@ -38,6 +47,21 @@ fn Tracer.call_method(edit self, owner: Value, name: Str, invocation: Invocation
   @cells.watch(cell, :call(invocation))
 }
 
+// Returns an instance's method, if the exhibit defines it. A library's base isn't asked.
+fn Tracer.own_method(edit self, object: Object, name: Str) -> Cell {
+  cell = @cells.at(:own_method(object, name))
+  if object.site is some(site) and @methods_sought.add(cell) {
+    lookup = Lookup { owner: :object(object), access: Access { caller: :nobody, site, name, cell } }
+    @cells.watch(@members_of(@constant(lookup.start()), name), :bind(lookup))
+  }
+
+  cell
+}
+
+fn Tracer.call_own_method(edit self, object: Object, name: Str, invocation: Invocation) {
+  @cells.watch(@own_method(object, name), :call(invocation))
+}
+
 fn Tracer.new_instance(edit self, class: ClassId, invocation: Invocation) -> Object {
   instance = Object { class, site: invocation.site }
   @add_instance(invocation.result, instance)
@@ -56,13 +80,31 @@ fn Tracer.construct(edit self, class: ClassId, invocation: Invocation) {
   declaration = @stronger(@declaration_of(@program.classes[class].name), invocation.declaration)
   setup = Invocation { ..invocation, declaration, result: @cells.at(:discarded) }
   _ = @cross_boundary(none, setup)
+  @call_own_method(instance, "__new__", Invocation { ..invocation, declaration })
   @call_method(:object(instance), "__init__", setup)
-  @unchecked_instances.push_back((instance, setup))
+  @unchecked_instances.push_back((instance, setup, invocation.result))
 }
 
-// A class with no __init__ of its own is taken for a dataclass, unless it's a named tuple.
+// Does the part of making an instance that needs all its ancestors to be known.
+fn Tracer.finish_instance(edit self, instance: Object, setup: Invocation, result: Cell) {
+  if @begin_record(instance, setup) { return }
+  if @may_be_singleton(instance.class) { @flow(@cells.at(:instances(instance.class)), result) }
+  @fill_fields(instance, setup)
+}
+
+// Whether calling a class may return an instance that was made somewhere else.
+fn Tracer.may_be_singleton(edit self, class: ClassId) -> Bool {
+  var metaclasses = List<Value>()
+  for ancestor in @ancestry([class_value(class)]) {
+    :object(base) = ancestor else continue
+    metaclasses += @cells.values_in(@global(@program.classes[base.class].metaclass))
+  }
+
+  @defines([class_value(class)], "__new__") or @defines(metaclasses, "__call__")
+}
+
+// A class with no __init__ of its own is taken for a dataclass.
 fn Tracer.fill_fields(edit self, instance: Object, invocation: Invocation) {
-  if @begin_record(instance, invocation) { return }
   if @defines([class_value(instance.class)], "__init__") { return }
 
   var names = Set<Text>()

@@ -51,7 +51,24 @@ fn Tracer.inherit(edit self, holder: Value, name: Str, to: Cell) {
 fn Tracer.check_lookup(edit self, holders: Cell, lookup: Lookup) {
   name = lookup.access.name
   if not lookup.is_assignment and @defines(@cells.values_in(holders), name) { return }
+  if lookup.owner is :object(object) { @fall_back(object, lookup) }
+
+  // The assignment that led to a __setattr__ has already been checked against the list of calls.
+  if name == "__setattr__" { return }
   @cells.watch(@outside_bases(@constant(lookup.start())), :inherit_from_library(lookup))
+}
+
+// Does what any object does with an assignment, or with a name that its classes don't define.
+fn Tracer.fall_back(edit self, object: Object, lookup: Lookup) {
+  (access, name) = (lookup.access, @cells.at(:nothing))
+  if lookup.is_assignment {
+    arguments = Arguments { positional: [name, access.cell] }
+    @call_own_method(object, "__setattr__", Invocation { ..@as_invocation(access), arguments })
+  } else if access.name.starts_with("__") {
+    @get_from_standard(:inert, access)
+  } else {
+    @call_own_method(object, "__getattr__", access.as_reading())
+  }
 }
 
 // Returns the ancestors of some classes that aren't the exhibit's own.

@@ -140,7 +140,9 @@ fn Tracer.run(edit self, frame: FrameId, invocation: Invocation) {
 
 // Calls the method behind an operator, if the owner is known to have it.
 fn Tracer.operate(edit self, owner: Value, name: Str, invocation: Invocation) {
-  if owner is :container(container) and container_method(name) is some(method) {
+  if owner is :object(object) {
+    @call_own_method(object, name, invocation)
+  } else if owner is :container(container) and container_method(name) is some(method) {
     @call_container_method(container, method, invocation)
   }
 }

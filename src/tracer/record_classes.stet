@@ -12,12 +12,7 @@ fn Tracer.begin_record(edit self, instance: Object, invocation: Invocation) -> B
   if ancestors.has(:standard(:namespace)) { _ = @attach_record(instance, none) }
   class = @tuple_class_of(instance.class, ancestors) else return false
   record = @attach_record(instance, class)
-  if @defines([class_value(instance.class)], "__new__") {
-    @call_method(:object(instance), "__new__", invocation)
-  } else {
-    @fill_record(record, invocation)
-  }
-
+  if not @defines([class_value(instance.class)], "__new__") { @fill_record(record, invocation) }
   true
 }
 

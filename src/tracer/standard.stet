@@ -40,7 +40,7 @@ type Standard =
   | inert   // It returns nothing of interest, and doesn't call its arguments.
 
 table standard_named(name: Str) -> Standard? {
-  "functools.partial"                       => :partial
+  "functools.partial" or "types.MethodType" => :partial
   "functools.wraps"                         => :wraps
   "functools.update_wrapper" or "functools.cache" or "copy.copy" or "copy.deepcopy" => :same(0)
   "weakref.proxy"                           => :same(0)
@@ -103,8 +103,8 @@ fn Tracer.call_standard(edit self, function: Standard, invocation: Invocation) {
     }
     :describe(kind) => @describe(kind, invocation.argument(0), result)
     :property => {
-      @describe(:getter, invocation.argument(0), result)
-      @describe(:setter, invocation.argument(1), result)
+      @describe(:getter, invocation.argument(0) else invocation.named("fget"), result)
+      @describe(:setter, invocation.argument(1) else invocation.named("fset"), result)
     }
     :dataclass_field => for (name, cell) in invocation.arguments.named {
       if name == "default" { @flow(cell, result) }
@@ -204,6 +204,8 @@ fn Tracer.get_from_standard(edit self, owner: Standard, access: Access) {
   method: Standard = match (owner, access.name[..]) {
     (:namespace, "__init__") | (:make_tuple(_), "__new__") => :initialize
     (:make_tuple(tuple), "_make") => :make_from_row(tuple)
+    (_, "__new__") => :same(0)  // The exhibit's own __new__ was given the instance as its class.
+    (_, "__setattr__") => :inert
     (:dict, "fromkeys") => :from_keys
     (:chain, "from_iterable") => :flatten
     else => return
