@@ -161,3 +161,17 @@ test "a singleton has the callbacks that it was given anywhere" {
     """))
     == "poll"
 }
+
+test "a dataclass's arguments go to the fields that Python gives them to" {
+  base = each(
+    "@dataclass\nclass Base: count: ClassVar[int] = 0",
+    "@dataclass\nclass Base: count: int = field(init=False)",
+    "@dataclass(kw_only=True)\nclass Base: count: int = 0",
+    "class Base: count: int",
+    "class Base:\n  def __init__(self): pass",
+  )
+
+  expect labels_of_work(
+    "from dataclasses import *\n{base}\n@dataclass\nclass Alarm(Base): job: object\nAlarm(work).job()"
+  ) == "main"
+}
