@@ -47,15 +47,20 @@ pub type Purpose =
   | make_decorator  // The call in `@route("/")`.
   | decorate
 
-// `fields` are the names that are annotated in the class, as a dataclass's are, with the variables
-// that hold their defaults.
+// `fields` are the names that are annotated in the class, as a dataclass's are.
 pub data Class {
   name: Text,
   site: SiteId,
   namespace: Namespace,
   metaclass: Variable,
-  fields: Map<Text, Variable>,
+  is_dataclass: Bool,
+  fields: Map<Text, Field>,
 }
+
+// `variable` holds the default. An InitVar is passed on to __post_init__.
+pub data Field { variable: Variable, passing: Passing, is_init_var: Bool }
+
+pub type Passing = positional | keyword_only | not_passed
 
 // A static method or a class method is plain here, since it doesn't take an instance.
 pub type FunctionKind = top_level | plain | method(class_id: ClassId)
@@ -95,6 +100,7 @@ pub type Step =
   | assign(to: Variable, source: Variable)
   | define(to: Variable, function: FunctionId)
   | define_class(to: Variable, class_id: ClassId)
+  | define_initializer(to: Variable, class_id: ClassId)  // A dataclass's __init__.
   | load_super(to: Variable, class_id: ClassId, receiver: Variable)
   | load_module(to: Variable, name: Text)
   | load_library(to: Variable, name: Text)

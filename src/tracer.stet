@@ -12,7 +12,7 @@ import ./python { ClassId, Program, Span, Step, Variable }
 part tracer/attributes
 part tracer/invocations
 part tracer/arguments, tracer/boundaries
-part tracer/classes
+part tracer/classes, tracer/dataclasses
 part tracer/inheritance
 part tracer/containers, tracer/standard
 part tracer/records, tracer/named_tuples, tracer/record_classes
@@ -56,6 +56,7 @@ type Location =
   | variable(FrameId?, Variable)
   | field(Value, Text)
   | method(Value, Text)
+  | field_at(Object, position: Size)  // A dataclass's field, as a `match` finds it.
   | own_method(Object, Text)
   | constant(Value)
   | instances(ClassId)
@@ -94,6 +95,7 @@ type Use =
   | get_tuple_field(to: Cell, position: Size)
   | fill_dict(Container, Caller, SiteId)
   | fill_record(Invocation)
+  | fill_fields(ClassId, Invocation)
   | get_fields(to: Cell)
   | entry(EntryUse)
   | spread(Recipient, shift: Int)
@@ -114,6 +116,7 @@ spec fn Use.caller(self) -> Caller {
     :iterate(access, _) | :wrap(access, _) | :unroll(access) | :wait_for(access) => access.caller
     :fill_dict(_, caller, _) => caller
     :call(invocation) | :operate(_, invocation) | :fill_record(invocation) => invocation.caller
+    :fill_fields(_, invocation) => invocation.caller
     :bind(lookup) | :inherit_from_library(lookup) => lookup.access.caller
     :spread(:work(carrier, _), _) | :entry(:deliver(:work(carrier, _), _)) => carrier.caller
     :spread(_, _) | :entry(_) | :add_entry(_, _, _) | :copy_container(_, _) => :nobody
@@ -141,6 +144,7 @@ type Tracer {
   frames_begun: Size = 0,
   unchecked_lookups: Deque<(Cell, Lookup)> = Deque(),
   unchecked_instances: Deque<(Object, Invocation, Cell)> = Deque(),
+  unfilled: Deque<(ClassId, Object, Invocation)> = Deque(),
   unchecked_arguments: Deque<(Cell, Value)> = Deque(),
   defined: Deque<Closure> = Deque(),
   methods_sought: Set<Cell> = Set(),
@@ -218,6 +222,8 @@ fn Tracer.advance(edit self) -> Bool {
     @add_unless_work(cell, value)
   } else if @unchecked_instances.pop_front() is some((instance, setup, result)) {
     @finish_instance(instance, setup, result)
+  } else if @unfilled.pop_front() is some((class, instance, invocation)) {
+    @fill_fields(class, instance, invocation)
   } else if @defined.pop_front() is some(closure) {
     if not @entered.has(closure) { @trace_uncalled(closure) }
   } else if @unchecked_calls.pop_front() is some((callee, invocation)) {
@@ -255,6 +261,8 @@ fn Tracer.take_step(edit self, frame: FrameId, caller: Caller, step: Step) {
       @cells.add(@variable(frame, to), :function(closure))
     }
     :define_class(to, class) => @cells.add(@variable(frame, to), class_value(class))
+    :define_initializer(to, class) =>
+      @cells.add(@variable(frame, to), :standard(:fill_fields(class)))
     :load_super(to, class, receiver) => {
       @cells.watch(@variable(frame, receiver), :make_super(class, @variable(frame, to)))
     }
@@ -373,10 +381,15 @@ fn Tracer.apply(edit self, use: Use, value: Value) {
     }
     :get_tuple_field(to, position) => if value is :record(record) {
       @read_positions(record, :position(position), none, to)
+    } else if value is :object(instance) {
+      @flow(@cells.at(:field_at(instance, position)), to)
     }
     :fill_dict(dict, caller, site) =>
       @fill_dict(value, dict, Invocation { ..@from_nowhere(site), caller })
     :fill_record(invocation) => if value is :record(record) { @fill_record(record, invocation) }
+    :fill_fields(class, invocation) => if value is :object(instance) {
+      @unfilled.push_back((class, instance, invocation))
+    }
     :get_fields(to) => if value is :record(record) { @cells.add(to, :container(@fields(record))) }
     :entry(entry_use) => @use_entry(entry_use, value)
     :spread(recipient, shift) => if value is :container(container) {

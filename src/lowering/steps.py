@@ -6,6 +6,7 @@ import sys
 
 from stet import Arguments, Attribute, Class, Function, FunctionKind, Parameter, Place, Purpose, Selector, Site, Span, Step
 
+from .dataclass_fields import dataclass_decorator, fields_in, option
 from .field_names import constants_in, passed_as, shape_in
 from .program import NOTHING, numbered, prefixes
 from .scopes import Scope
@@ -552,13 +553,18 @@ class ModuleReader(ast.NodeVisitor):
         bases = self.any_of([self.value(base) for base in node.bases])
         keywords = {keyword.arg: self.value(keyword.value) for keyword in node.keywords}
         outer, scope = self.scope, self.scope.enter(node, node.name, None)
-        names = [spell(line.target) for line in node.body if isinstance(line, ast.AnnAssign)]
-        fields = {name: scope.variables.get(name, NOTHING) for name in names}
+        fields, decorator = fields_in(node, scope), dataclass_decorator(node)
+        gets_initializer = decorator and option(decorator, "init", True) and "__init__" not in scope.variables
+        if gets_initializer:
+            scope.variables["__init__"] = scope.new_variable()
         # A named tuple's defaults don't stay in its class, as a dataclass's do.
         is_tuple = any(spell(base).split(".")[-1] == "NamedTuple" for base in node.bases)
-        namespace = scope.namespace(without=names if is_tuple else ())
-        definition = Class(scope.name, self.site(node, f"class {node.name}"), namespace, scope.new_variable(), fields)
+        namespace = scope.namespace(without=fields if is_tuple else ())
+        site = self.site(node, f"class {node.name}")
+        definition = Class(scope.name, site, namespace, scope.new_variable(), bool(decorator), fields)
         scope.class_id = numbered(self.program.classes, definition)
+        if gets_initializer:
+            self.steps.append(Step.define_initializer(scope.variables["__init__"], scope.class_id))
         self.assign(scope.bases, bases)
         self.assign(definition.metaclass, keywords.get("metaclass", NOTHING))
         self.scope = scope

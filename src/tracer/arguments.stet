@@ -10,7 +10,7 @@ type Arguments {
 
 type Recipient =
   | parameters(FrameId, handed_on: DeclarationId?)
-  | fields(Object, names: List<Text>, handed_on: DeclarationId?)
+  | fields(Object, positional: List<Text>, named: List<Text>, handed_on: DeclarationId?)
   | record(Record)
   | items(Container)
   | work(carrier: Invocation, declared: DeclarationId?)
@@ -33,6 +33,12 @@ fn Invocation.named(self, keyword: Str) -> Cell? {
 }
 
 fn Invocation.without_first(self) -> Invocation { Invocation { ..self, shift: @shift - 1 } }
+
+// Returns a method's self, whether it's bound or passed first, and the rest of its call.
+fn Tracer.split_receiver(edit self, invocation: Invocation) -> (Cell, Invocation)? {
+  if invocation.receiver is some(receiver) { return (@constant(:object(receiver)), invocation) }
+  (try invocation.argument(0), invocation.without_first())
+}
 
 // Returns what may be at a position, even if it's spread there.
 fn Tracer.argument(edit self, invocation: Invocation, position: Size) -> Cell? {
@@ -126,8 +132,9 @@ fn Tracer.deliver(edit self, recipient: Recipient, selector: Selector?, cell: Ce
 
       @pass(frame, parameter, @left_for_callee(handed_on, selector, cell))
     }
-    :fields(instance, names, handed_on) => for position, name in names {
-      if keys_may_match(selector, :position(position)) or selector == :keyword(name) {
+    :fields(instance, positional, named, handed_on) => for name in named {
+      is_at_position = selector is some(:position(position)) and positional.find(name) == position
+      if is_at_position or keys_may_match(selector, :keyword(name)) {
         @flow(@left_for_callee(handed_on, selector, cell), @field(:object(instance), name))
       }
     }

@@ -31,7 +31,7 @@ fn Tracer.bind(edit self, member: Value, lookup: Lookup) {
     :descriptor(:static_method, function) => @flow(function, access.cell)
     :descriptor(:class_method, function) =>
       @cells.add(access.cell, :method(function, Object { class: receiver.class }))
-    :function(_) | :crossing(_, _, _) if is_instance =>
+    :function(_) | :crossing(_, _, _) | :standard(:fill_fields(_)) if is_instance =>
       @cells.add(access.cell, :method(@constant(member), receiver))
     else => @cells.add(access.cell, member)
   }
@@ -89,7 +89,11 @@ fn Tracer.construct(edit self, class: ClassId, invocation: Invocation) {
 fn Tracer.finish_instance(edit self, instance: Object, setup: Invocation, result: Cell) {
   if @begin_record(instance, setup) { return }
   if @may_be_singleton(instance.class) { @flow(@cells.at(:instances(instance.class)), result) }
-  @fill_fields(instance, setup)
+
+  // A class with no __init__ may get one from a library, so it's taken for a dataclass.
+  if not @defines([class_value(instance.class)], "__init__") {
+    @fill_fields(instance.class, instance, setup)
+  }
 }
 
 // Whether calling a class may return an instance that was made somewhere else.
@@ -101,23 +105,6 @@ fn Tracer.may_be_singleton(edit self, class: ClassId) -> Bool {
   }
 
   @defines([class_value(class)], "__new__") or @defines(metaclasses, "__call__")
-}
-
-// A class with no __init__ of its own is taken for a dataclass.
-fn Tracer.fill_fields(edit self, instance: Object, invocation: Invocation) {
-  if @defines([class_value(instance.class)], "__init__") { return }
-
-  var names = Set<Text>()
-  for ancestor in reverse @ancestry([class_value(instance.class)]) {
-    if ancestor is :object(base) { names.extend(@program.classes[base.class].fields.keys()) }
-  }
-
-  @deliver_all(invocation, :fields(instance, names.keys(), @cross_boundary(none, invocation)))
-  if not @defines([class_value(instance.class)], "__post_init__") { return }
-  @call_method(:object(instance), "__post_init__", Invocation {
-    ..invocation,
-    arguments: Arguments {},
-  })
 }
 
 // Traces a function that nothing was seen to call. A library may call it, and then the threads that

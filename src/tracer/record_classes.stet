@@ -27,8 +27,8 @@ fn Tracer.tuple_class_of(edit self, subclass: ClassId, ancestors: [Value]) -> Tu
     bases = @cells.values_in(@global(definition.namespace.bases))
     if not bases.has(:standard(:named_tuple)) { continue }
     defaults = Container { origin: @constant(ancestor), is_dict: true }
-    for name, variable in definition.fields {
-      @flow(@global(variable), @entry(defaults, :keyword(name)))
+    for name, field in definition.fields {
+      @flow(@global(field.variable), @entry(defaults, :keyword(name)))
     }
 
     return TupleClass { names: definition.fields.keys(), defaults, subclass }
@@ -52,11 +52,7 @@ fn Tracer.inherit_from_record(edit self, base: Standard, lookup: Lookup) {
 // Does a namespace's __init__ or a named tuple's __new__, for a subclass. Its own __new__ was given
 // the instance in place of the class.
 fn Tracer.initialize(edit self, invocation: Invocation) {
-  if invocation.receiver is some(receiver) {
-    return @cells.watch(@constant(:object(receiver)), :fill_record(invocation))
-  }
-
-  instance = invocation.argument(0) else return
-  @cells.watch(instance, :fill_record(invocation.without_first()))
+  (instance, rest) = @split_receiver(invocation) else return
+  @cells.watch(instance, :fill_record(rest))
   @flow(instance, invocation.result)
 }

@@ -27,6 +27,7 @@ type Standard =
   | make_tuple(TupleClass)  // The class that namedtuple() returns.
   | make_from_row(TupleClass)
   | initialize
+  | fill_fields(ClassId)
   | replace(TupleClass, fields: Container)
   | pick     // It returns one of its argument's items, or the next argument.
   | extreme  // The same, or one of several arguments.
@@ -94,7 +95,12 @@ pub proof fn standard_modules_are_complete(name: Str) {
 }
 
 fn Tracer.call_standard(edit self, function: Standard, invocation: Invocation) {
-  if function is not :inert | :bytes and @cross_boundary(none, invocation) is not none { return }
+  // A declared dataclass still fills the fields that aren't work.
+  if function is not :inert | :bytes | :fill_fields(_)
+      and @cross_boundary(none, invocation) is not none {
+    return
+  }
+
   (positional, result) = (@positional(invocation), invocation.result)
   match function {
     :partial => {
@@ -157,6 +163,10 @@ fn Tracer.call_standard(edit self, function: Standard, invocation: Invocation) {
     :replace(class, fields) => @fill_tuple(@new_tuple(class, invocation), invocation, fields)
     :make_from_row(class) => @make_from_row(class, invocation)
     :initialize => @initialize(invocation)
+    :fill_fields(class) => {
+      (instance, rest) = @split_receiver(invocation) else return
+      @cells.watch(instance, :fill_fields(class, rest))
+    }
     :pick | :extreme => {
       choices = Container { origin: result }
       @fill(choices, invocation)

@@ -1,0 +1,41 @@
+// The __init__ that Python writes for a dataclass.
+part of tracer
+
+// Returns the fields that a class has or inherits, in the order that its __init__ has them.
+fn Tracer.fields_of(edit self, class: ClassId) -> Map<Text, python.Field> {
+  program = @program
+  var fields = Map<Text, python.Field>()
+  for ancestor in reverse @ancestry([class_value(class)]) {
+    :object(base) = ancestor else continue
+    if program.classes[class].is_dataclass and not program.classes[base.class].is_dataclass {
+      continue
+    }
+
+    for name, field in program.classes[base.class].fields { fields[name] = field }
+  }
+
+  fields
+}
+
+// Runs the __init__ of `class`, which is the instance's own or one of its ancestors.
+fn Tracer.fill_fields(edit self, class: ClassId, instance: Object, invocation: Invocation) {
+  var positional = List<Text>(), named = List<Text>(), passed_on = List<Cell>()
+  for name, field in @fields_of(class) {
+    if field.passing is :not_passed { continue }
+    cell = @field(:object(instance), name)
+    @flow(@global(field.variable), cell)  // A default isn't bound as a method is.
+    named.push(name)
+    if field.is_init_var { passed_on.push(cell) }
+    if field.passing is :positional {
+      @flow(cell, @cells.at(:field_at(instance, positional.size)))
+      positional.push(name)
+    }
+  }
+
+  @deliver_all(invocation, :fields(instance, positional, named, @cross_boundary(none, invocation)))
+  @call_own_method(instance, "__post_init__", Invocation {
+    ..@from_nowhere(invocation.site),
+    caller: invocation.caller,
+    arguments: Arguments { positional: passed_on },
+  })
+}
