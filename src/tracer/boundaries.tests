@@ -64,11 +64,25 @@ test "an argument whose place isn't known may be a handoff's work" {
   expect labels_with("handoff *.post 2", post, use) == "main"
 }
 
-test "an argument is only work if the list names it the way that it's passed" {
-  post = "def post(job): job()"
-  expect labels_with("handoff app.post 1", post, "post(job=work)") == "poll"
-  expect labels_with("handoff app.post 1 job", post, "post(job=work)") == "main"
-  expect labels_with("handoff library.post 1", "", "library.post(job=work)") == ""
+test "work is found whether it's passed by position or by keyword" {
+  post = "def post(job, done=None): job(); done()"
+  for declared in ["1", "job", "1 job"] {
+    expect labels_with("handoff app.post {declared}", post, "post(job=work)") == "main"
+    expect labels_with("handoff app.post {declared}", post, "post(work)") == "main"
+    expect labels_with("handoff app.post {declared}", post, "post(job=1, done=work)") == "poll"
+  }
+
+  expect labels_with("handoff library.post 1", "", "library.post(job=work)") == "main"
+  expect labels_with("handoff library.post 1", "", "library.post(1, done=work)") == ""
+  expect labels_of_work("Thread(None, work)") == "work"
+  expect labels_of_work("Thread(work, target=print)") == ""
+  expect labels_of_work("class A(Timer):\n  def __init__(self): Timer.__init__(self, 1, work)")
+    == "work"
+}
+
+test "a call's work can be named on several lines" {
+  declared = "thread library.listen on_data\nthread library.listen on_error"
+  expect labels_with(declared, "", "library.listen(on_data=print, on_error=work)") == "work"
 }
 
 test "a generator under a handoff's decorator also runs on the thread that resumes it" {
