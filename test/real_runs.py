@@ -62,11 +62,26 @@ class Thread:
         sys.modules["kit"].spawn(self.run)
 
 
+class Spawned:
+    """It takes the arguments that threading.Thread does, and starts at once."""
+
+    def __init__(self, group=None, target=None, name=None, args=(), kwargs={}):
+        sys.modules["kit"].run_on(self.thread_for(target), lambda: target(*args, **kwargs))
+
+    def thread_for(self, target):
+        return f"{report_name(target.__code__)}@{place(sys._getframe())}"
+
+
+class Posted(Spawned):
+    def thread_for(self, target):
+        return "main"
+
+
 class Kit:
     """Runs everything at once, but under the name of the thread that would have run it."""
 
     __all__ = ["spawn"]
-    Widget, Thread = Widget, Thread
+    Widget, Thread, Spawned, Posted = Widget, Thread, Spawned, Posted
 
     def __init__(self):
         self.thread, self.labels, self.violations = "main", defaultdict(set), set()
