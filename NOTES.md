@@ -22,8 +22,9 @@
 - If several declarations fit a call, a handoff wins over a thread start, and both over main-only.
 - A declared handoff's own body runs on its caller's thread. Only the work moves. That goes for
   a declared class, a decorator's wrapper and the setter behind a declared assignment too.
-- If the list doesn't name an argument the way that it's passed, it isn't work. The exhibit's own handoff
-  or thread start then gets it like any other argument, and a library's is taken not to run it.
+- A callback that a handoff or a thread start is given beside its work is passed on to the work. The
+  exhibit's own function gets it like any other argument too, and a library's is taken not to run it.
+- Lines of the list that have the same role and name count as one, which has all their arguments.
 - A callback that's given to a library call that isn't listed runs on its caller's thread, as a sort
   key does. If the library really calls it from a thread of its own, the builder has to list that call.
 - Passing a reserved operation to a library call that isn't listed counts as calling it.

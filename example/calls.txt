@@ -1,3 +1,3 @@
-thread     threading.Thread  target
+thread     threading.Thread  target 2
 handoff    *.after           2
 main-only  tkinter.*.*

@@ -35,10 +35,21 @@ pub fn parse(text: Str) -> List<Declaration> {
     words = content.cut('#').0.words().list()
     if words.is_empty() { continue }
 
-    declarations.push(parse_line(line, words) catch mistake { fail InvalidLine { line, mistake } })
+    declaration = parse_line(line, words) catch mistake { fail InvalidLine { line, mistake } }
+    same_call = declarations.find_where(
+      other => other.role == declaration.role and other.pattern == declaration.pattern
+    )
+    match same_call {
+      some(at) => declarations[at].add_work(declaration.work)
+      none => declarations.push(declaration)
+    }
   }
 
   declarations
+}
+
+fn Declaration.add_work(edit self, more: [Selector]) {
+  if @work.is_empty() or more.is_empty() { @work.clear() } else { @work.extend(more) }
 }
 
 fn parse_line(line: Int, words: [Str]) -> Declaration {
@@ -80,6 +91,19 @@ pub fn Declaration.selects(self, argument: Selector?) -> Bool {
   selector = argument else return true
   if not @work.is_empty() { return @work.has(selector) }
   not (selector is :keyword(keyword) and is_for_arguments(keyword))
+}
+
+// The same, for an argument whose parameter is known to have those spellings.
+pub fn Declaration.selects_either(self, argument: Selector?, spellings: [Selector]) -> Bool {
+  @selects(argument) or spellings.any(spelling => @work.has(spelling))
+}
+
+// A library's parameters can't be seen. So if the work is only named by keywords, and a call leaves
+// one out, any position may stand for it. The same goes the other way round.
+pub fn Declaration.may_mean(self, argument: Selector, passed: [Selector]) -> Bool {
+  if argument is :keyword(keyword) and is_for_arguments(keyword) { return false }
+  @work.all(named => (named is :position(_)) != (argument is :position(_)))
+    and @work.any(named => not passed.has(named))
 }
 
 // Whether the pattern begins with `*.`, and so fits the end of a name whatever comes before.

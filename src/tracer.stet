@@ -70,6 +70,7 @@ type Location =
   | work_in(Cell)
   | spread_from(List<Cell>, position: Selector?)
   | unrolled(Cell)
+  | packed_for(SiteId, result: Cell)
   | unplaced(SiteId, result: Cell)
   | rows_for(Cell)
   | pairs_for(Container)
@@ -355,6 +356,8 @@ fn Tracer.apply(edit self, use: Use, value: Value) {
     :find_outside_bases(to) => @find_outside_bases(value, to)
     :adopt(instance) => @adopt(value, instance)
     :inherit_from_library(lookup) => @inherit_from_library(value, lookup)
+    :get(access) if access.name == "__init__" and value is :declared(id, class) =>
+      @cells.watch(class, :get(Access { ..access, cell: @behind_declaration(id, access.cell) }))
     // The remaining uses look straight through a declaration.
     _ if value is :declared(_, cell) => @cells.watch(cell, use)
     // A subclass may override these, so they're left to its instance.

@@ -13,6 +13,7 @@ type Recipient =
   | fields(Object, positional: List<Text>, named: List<Text>, handed_on: DeclarationId?)
   | record(Record)
   | items(Container)
+  | packed(after: Size?, to: Cell)
   | work(carrier: Invocation, declared: DeclarationId?)
 
 fn Tracer.arguments(edit self, frame: FrameId, passed: python.Arguments) -> Arguments {
@@ -130,32 +131,33 @@ fn Tracer.deliver(edit self, recipient: Recipient, selector: Selector?, cell: Ce
         else => selector
       }
 
-      @pass(frame, parameter, @left_for_callee(handed_on, selector, cell))
+      is_work = handed_on is some(id) and @is_work_parameter(id, frame, selector)
+      @pass(frame, parameter, if is_work { @without_work(cell) } else { cell })
     }
     :fields(instance, positional, named, handed_on) => for name in named {
-      is_at_position = selector is some(:position(position)) and positional.find(name) == position
-      if is_at_position or keys_may_match(selector, :keyword(name)) {
-        @flow(@left_for_callee(handed_on, selector, cell), @field(:object(instance), name))
-      }
+      spellings = spellings_of(name, positional.find(name))
+      if not spellings.any(spelling => keys_may_match(selector, spelling)) { continue }
+      is_work = handed_on is some(id) and @declarations[id].selects_either(selector, spellings)
+      @flow(if is_work { @without_work(cell) } else { cell }, @field(:object(instance), name))
     }
     :record(record) => @put_field(record, selector, cell)
     :items(container) => @flow(cell, @entry(container))
+    :packed(after, to) => if selector is not some(known) or is_packed(known, after) {
+      @flow(cell, to)
+    }
     :work(carrier, declared) => {
-      if declared is some(id) and not @declarations[id].selects(selector) { return }
+      if declared is some(id) and not @holds_work(id, carrier, selector) { return }
       @run_work(@runner(carrier, declared), carrier, selector, cell)
     }
   }
 }
 
-// Returns what the callee's own code gets of an argument.
-fn Tracer.left_for_callee(
-  edit self,
-  handed_on: DeclarationId?,
-  selector: Selector?,
-  cell: Cell,
-) -> Cell {
-  is_handed_on = handed_on is some(id) and @declarations[id].selects(selector)
-  if is_handed_on { @without_work(cell) } else { cell }
+// The ways that a call can pass one parameter.
+fn spellings_of(keyword: Str?, position: Size?) -> List<Selector> {
+  var spellings = List<Selector>()
+  if keyword is some(name) { spellings.push(:keyword(name)) }
+  if position is some(at) { spellings.push(:position(at)) }
+  spellings
 }
 
 fn Tracer.pass(edit self, frame: FrameId, selector: Selector?, cell: Cell) {

@@ -75,6 +75,9 @@ fn Tracer.get(edit self, owner: Value, access: Access) {
       }
       else => {}
     }
+    // In Timer.__init__(self, 1, show), self isn't one of the class's arguments.
+    :library(_) | :unknown if access.name == "__init__" =>
+      @cells.add(access.cell, :partial(@constant(owner), Arguments {}, -1))
     :library(_) | :library_result(_) | :unknown =>
       @cells.add(access.cell, @library_attribute(owner, access.name))
     else => {}

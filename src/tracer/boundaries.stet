@@ -48,6 +48,10 @@ fn Tracer.stronger(self, first: DeclarationId?, second: DeclarationId?) -> Decla
 // `to` gets a value that carries the declaration to wherever it's called.
 fn Tracer.behind_pattern(edit self, to: Cell, spelling: Str) -> Cell {
   id = @declaration_of_spelling(spelling) else return to
+  @behind_declaration(id, to)
+}
+
+fn Tracer.behind_declaration(edit self, id: DeclarationId, to: Cell) -> Cell {
   behind = @cells.at(:behind_declaration(to))
   @cells.add(to, :declared(id, behind))
   behind
@@ -57,6 +61,34 @@ fn Tracer.behind_pattern(edit self, to: Cell, spelling: Str) -> Cell {
 fn Tracer.assign_declared(edit self, access: Access) {
   if access.declaration is none { return }
   _ = @cross_boundary(none, @as_invocation(access))
+}
+
+fn Tracer.holds_work(self, id: DeclarationId, carrier: Invocation, argument: Selector?) -> Bool {
+  claim if @declarations[id].selects(argument) { result }
+
+  if carrier.callee is some(frame) { return @is_work_parameter(id, frame, argument) }
+  passed = carrier.passed().map(((selector, _)) => selector)
+  @declarations[id].selects(argument)
+    or (argument is some(selector) and @declarations[id].may_mean(selector, passed))
+}
+
+// The list may name a parameter of the exhibit's own function in one way, and a call in the other.
+fn Tracer.is_work_parameter(self, id: DeclarationId, frame: FrameId, argument: Selector?) -> Bool {
+  claim if @declarations[id].selects(argument) { result }
+
+  function = @program.functions[@frames.items[frame].closure.function]
+  is_bound = @frames.items[frame].receiver is not none
+  filled = function.parameters.first_where(parameter => {
+    parameter_spellings(parameter, skips_self: is_bound).any(spelling => argument == spelling)
+  }) else return @declarations[id].selects(argument)
+
+  listed = parameter_spellings(filled, skips_self: is_bound or function.kind is :method(_))
+  @declarations[id].selects_either(argument, listed)
+}
+
+fn parameter_spellings(parameter: python.Parameter, skips_self: Bool) -> List<Selector> {
+  position = parameter.position else return spellings_of(parameter.keyword, none)
+  spellings_of(parameter.keyword, Size.of(position - Int(skips_self)))
 }
 
 // Who runs the work that's given to `carrier`, which is a call with that declaration or with none.
@@ -117,9 +149,7 @@ fn Tracer.cross_boundary(edit self, name: Str?, invocation: Invocation) -> Decla
   }
 
   purpose = @program.sites[invocation.site].purpose
-  if purpose is :make_decorator {
-    @cells.add(invocation.result, :declared(id, @cells.at(:behind_declaration(invocation.result))))
-  }
+  if purpose is :make_decorator { _ = @behind_declaration(id, invocation.result) }
 
   if purpose is :decorate and invocation.argument(0) is some(function) {
     runner = @runner(invocation, id)
@@ -180,21 +210,53 @@ fn Tracer.run_work(
 ) {
   work = @work_in(argument)
   run = Invocation { ..@from_nowhere(carrier.site), caller: runner }
-  var packed = carrier.arguments.named
-    .filter(((name, _)) => declarations.is_for_arguments(name))
-    .map(((_, cell)) => cell)
   if selector is some(:position(position)) {
     @cells.watch(work, :call(Invocation {
       ..run,
       arguments: carrier.arguments,
       shift: carrier.shift - position - 1,
     }))
-
-    // Timer(1, show, [5]) packs them too, and can't be told from submit(show, [5]).
-    if runner is :new_thread and carrier.argument(position + 1) is some(next) { packed.push(next) }
   }
 
-  @cells.watch(work, :call(Invocation { ..run, arguments: Arguments { spread: packed } }))
+  named = carrier.arguments.named.filter(
+    ((name, _)) => selector != :keyword(name) and not declarations.is_for_arguments(name)
+  )
+
+  // Timer(1, show, [5]) packs them too, and can't be told from submit(show, [5]).
+  after: Size? = if runner is :new_thread and selector is some(:position(position)) {
+    position
+  } else {
+    none
+  }
+
+  arguments = Arguments { named, spread: @packed_arguments(carrier, after) }
+  @cells.watch(work, :call(Invocation { ..run, arguments }))
+}
+
+// Returns a call's `args` and `kwargs`, and any positional arguments that come after a position.
+fn Tracer.packed_arguments(edit self, carrier: Invocation, after: Size?) -> List<Cell> {
+  var packed = List<Cell>()
+  for (selector, cell) in carrier.passed() {
+    if is_packed(selector, after) { packed.push(cell) }
+  }
+
+  if carrier.arguments.spread.is_empty() { return packed }
+  forwarded = @cells.at(:packed_for(carrier.site, carrier.result))
+  for cell in carrier.arguments.spread {
+    @cells.watch(
+      cell,
+      :spread(:packed(after, forwarded), carrier.arguments.positional.size + carrier.shift),
+    )
+  }
+
+  packed + [forwarded]
+}
+
+fn is_packed(argument: Selector, after: Size?) -> Bool {
+  match argument {
+    :keyword(name) => declarations.is_for_arguments(name)
+    :position(position) => after is some(last) and position > last
+  }
 }
 
 // Returns what can be run in a cell, or in its containers at any depth, as in post([a, b]).

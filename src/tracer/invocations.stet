@@ -13,6 +13,8 @@ type Invocation {
   result: Cell,
   // The declaration that fits the way that the callee was written, if any does.
   declaration: DeclarationId? = none,
+  // The exhibit's own function that's called, once that's known.
+  callee: FrameId? = none,
 }
 
 fn Tracer.link(edit self, caller: Caller, site: SiteId, to: Node) {
@@ -115,7 +117,7 @@ fn Tracer.call_function(edit self, closure: Closure, invocation: Invocation) {
     @pass(frame, :position(0), @constant(:object(receiver)))
   }
 
-  handed_on = @cross_boundary(function.name, invocation)
+  handed_on = @cross_boundary(function.name, Invocation { ..invocation, callee: frame })
   @deliver_all(invocation, :parameters(frame, handed_on))
 
   // Whoever is given a lazy function as work runs it too.
