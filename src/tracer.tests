@@ -156,6 +156,7 @@ test "a partial runs on the thread that calls it, and not the one that made it" 
     "job = partial(work, 1)\ndef poll(): job()",
     "job = partial(lambda a, b: a(), work)\ndef poll(): job(1)",
     "job = partial(lambda a, b: b(), 1)\ndef poll(): job(work)",
+    "job = work\njob = partial(*[job])\ndef poll(): job()",
     "job = work\nwhile True: job = partial(job, 1)\ndef poll(): job()",
   )
 

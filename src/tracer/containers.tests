@@ -126,6 +126,7 @@ test "a callback isn't lost in the standard library's other ways to keep it" {
     ("def add(to): to += [work]\njobs = []; add(jobs)", "jobs[0]()"),
     ("jobs = dict(hot=work)", "jobs.popitem()[1]()"),
     ("import heapq; jobs = []; heapq.heappush(jobs, (1, work))", "heapq.heappop(jobs)[1]()"),
+    ("import weakref", "weakref.ref(print, work)"),
     ("import weakref; job = weakref.ref(work)", "job()()"),
     ("import functools; job = functools.wraps(print)(work)", "job()"),
   )

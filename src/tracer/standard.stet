@@ -154,7 +154,10 @@ fn Tracer.call_standard(edit self, function: Standard, invocation: Invocation) {
       @cells.watch(@argument(invocation, 0) else return, :operate(name, invocation.without_first()))
     :same(position) => @flow(@argument(invocation, position) else return, result)
     :wraps => @cells.add(result, :standard(:same(0)))
-    :reference => @cells.add(result, :standard(:returns(@argument(invocation, 0) else return)))
+    :reference => {
+      @cells.add(result, :standard(:returns(@argument(invocation, 0) else return)))
+      @call_back(invocation.argument(1), invocation, [], @cells.at(:discarded))
+    }
     :returns(cell) => @flow(cell, result)
     :namespace => @fill_record(@new_record(Record { origin: result }), invocation)
     :vars => @cells.watch(invocation.argument(0) else return, :get_fields(result))
@@ -260,8 +263,13 @@ fn Tracer.call_partial(
   if not arguments.spread.is_empty() {
     unplaced = @new_container(@cells.at(:unplaced(invocation.site, invocation.result)))
     for cell in @positional(invocation) { @flow(cell, @entry(unplaced)) }
-    spread = Arguments { spread: [unplaced.origin] }
-    @call_or_guess(target, Invocation { ..invocation, arguments: spread, shift: 0 })
+    rest = Arguments { named: invocation.arguments.named, spread: [unplaced.origin] }
+    @call_or_guess(target, Invocation { ..invocation, arguments: rest, shift: 0 })
+    return @call_or_guess(target, Invocation {
+      ..invocation,
+      arguments: Arguments { spread: invocation.arguments.spread },  // These may have keywords.
+      shift: 0,
+    })
   }
 
   // Without the bound, `f = partial(f, x)` would push the later arguments along forever.
