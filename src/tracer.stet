@@ -107,6 +107,7 @@ type Use =
   | find_outside_bases(to: Cell)
   | gather_work(to: Cell)
   | inherit_from_library(Lookup)
+  | allocate(SiteId, to: Cell)
   | adopt(Object)
   | make_super(above: ClassId, to: Cell)
 
@@ -123,6 +124,7 @@ spec fn Use.caller(self) -> Caller {
     :spread(_, _) | :entry(_) | :add_entry(_, _, _) | :copy_container(_, _) => :nobody
     :copy_unless_work(_) | :gather_work(_) | :get_fields(_) | :get_tuple_field(_, _) => :nobody
     :inherit(_, _) | :find_outside_bases(_) | :adopt(_) | :make_super(_, _) => :nobody
+    :allocate(_, _) => :nobody
   }
 }
 
@@ -402,6 +404,13 @@ fn Tracer.apply(edit self, use: Use, value: Value) {
     }
     :wait_for(access) => @wait_for(value, access)
     :inherit(name, to) => @inherit(value, name, to)
+    :allocate(site, to) => match value {
+      :object(Object { class, site: none }) =>
+        _ = @new_instance(class, Invocation { caller: :nobody, site, result: to })
+      // The exhibit's own __new__ was given the instance in place of its class.
+      :object(instance) => @add_instance(to, instance)
+      else => {}
+    }
     :make_super(class, to) => if value is :object(receiver) {
       @cells.add(to, :super(class, receiver))
     }

@@ -27,6 +27,7 @@ KEEP = "def keep(self, value): self.kept = value\n"
 # A class's body, what the main thread does with its instance `dial`, and what a thread then does.
 USES = [
     ("def __new__(cls, then=int):\n  then()\n  return object.__new__(cls)", "", "Dial(job)"),
+    ("def go(self): job()", "made = Dial.__new__(Dial)", "made.go()"),
     ("@functools.cache\ndef __new__(cls): return super().__new__(cls)", "dial.kept = job", "Dial().kept()"),
     ("def __setattr__(self, name, value): value()", "dial.level = other", "dial.level = job"),
     ("def __setattr__(self, name, value): super().__setattr__(name, value)", "dial.kept = job", "dial.kept()"),

@@ -26,6 +26,7 @@ type Standard =
   | named_tuple
   | make_tuple(TupleClass)  // The class that namedtuple() returns.
   | make_from_row(TupleClass)
+  | allocate  // A built-in __new__.
   | initialize
   | fill_fields(ClassId)
   | replace(TupleClass, fields: Container)
@@ -165,6 +166,8 @@ fn Tracer.call_standard(edit self, function: Standard, invocation: Invocation) {
     :make_tuple(class) => @fill_record(@new_tuple(class, invocation), invocation)
     :replace(class, fields) => @fill_tuple(@new_tuple(class, invocation), invocation, fields)
     :make_from_row(class) => @make_from_row(class, invocation)
+    :allocate =>
+      @cells.watch(@argument(invocation, 0) else return, :allocate(invocation.site, result))
     :initialize => @initialize(invocation)
     :fill_fields(class) => {
       (instance, rest) = @split_receiver(invocation) else return
@@ -217,7 +220,7 @@ fn Tracer.get_from_standard(edit self, owner: Standard, access: Access) {
   method: Standard = match (owner, access.name[..]) {
     (:namespace, "__init__") | (:make_tuple(_), "__new__") => :initialize
     (:make_tuple(tuple), "_make") => :make_from_row(tuple)
-    (_, "__new__") => :same(0)  // The exhibit's own __new__ was given the instance as its class.
+    (_, "__new__") => :allocate
     (_, "__setattr__") => :inert
     (:dict, "fromkeys") => :from_keys
     (:chain, "from_iterable") => :flatten
