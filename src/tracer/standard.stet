@@ -41,46 +41,53 @@ type Standard =
   | opaque  // It returns a library's object, and doesn't call its arguments.
   | inert   // It returns nothing of interest, and doesn't call its arguments.
 
+table builtin_named(name: Str) -> Standard {
+  "open"                                    => :opaque
+  "staticmethod"                            => :describe(:static_method)
+  "classmethod"                             => :describe(:class_method)
+  "property"                                => :property
+  "list" or "tuple" or "set" or "frozenset" => :collect
+  "sorted" or "reversed"                    => :collect
+  "any" or "all"                            => :collect
+  "sum"                                     => :sum
+  "iter"                                    => :iter
+  "bytes" or "bytearray"                    => :bytes
+  "dict"                                    => :dict
+  "vars"                                    => :vars
+  "next" or "random.choice"                 => :pick
+  "min" or "max"                            => :extreme
+  "enumerate"                               => :enumerate
+  "zip"                                     => :zip
+  "map"                                     => :map
+  "filter"                                  => :filter
+  _                                         => :inert
+}
+
 table standard_named(name: Str) -> Standard? {
+  "collections.OrderedDict"                 => :dict
+  "collections.defaultdict"                 => :default_dict
+  "collections.namedtuple" or "typing.NamedTuple" => :named_tuple
+  "dataclasses.field"                       => :dataclass_field
+  "functools.cached_property"               => :property
   "functools.partial" or "types.MethodType" => :partial
-  "functools.wraps"                         => :wraps
   "functools.update_wrapper" or "functools.cache" or "copy.copy" or "copy.deepcopy" => :same(0)
-  "weakref.proxy"                           => :same(0)
-  "typing.cast"                             => :same(1)
-  "weakref.ref" or "weakref.WeakMethod"     => :reference
-  "heapq.heappush" or "bisect.insort"       => :method_of_first("append")
-  "heapq.heappop"                           => :method_of_first("pop")
+  "functools.wraps"                         => :wraps
   "heapq.heapify" or "random.shuffle"       => :inert
-  "builtins.open"                           => :opaque
-  "builtins.staticmethod"                   => :describe(:static_method)
-  "builtins.classmethod"                    => :describe(:class_method)
-  "builtins.property" or "functools.cached_property" => :property
-  "builtins.list" or "builtins.tuple" or "builtins.set" or "builtins.frozenset" => :collect
-  "builtins.sorted" or "builtins.reversed"  => :collect
-  "builtins.any" or "builtins.all"          => :collect
-  "builtins.sum"                            => :sum
-  "queue.Queue" or "queue.SimpleQueue" or "asyncio.Queue" => :collect
-  "queue.LifoQueue" or "queue.PriorityQueue" or "collections.deque" => :collect
-  "weakref.WeakSet"                         => :collect
+  "heapq.heappop"                           => :method_of_first("pop")
+  "heapq.heappush" or "bisect.insort"       => :method_of_first("append")
   "itertools.chain" or "itertools.islice"   => :chain
   "itertools.cycle"                         => :endless
-  "builtins.iter"                           => :iter
-  "builtins.bytes" or "builtins.bytearray"  => :bytes
-  "builtins.dict" or "collections.OrderedDict" => :dict
-  "weakref.WeakKeyDictionary" or "weakref.WeakValueDictionary" => :dict
-  "collections.defaultdict"                 => :default_dict
-  "types.SimpleNamespace"                   => :namespace
-  "collections.namedtuple" or "typing.NamedTuple" => :named_tuple
-  "builtins.vars"                           => :vars
-  "builtins.next" or "random.choice"        => :pick
-  "builtins.min" or "builtins.max"          => :extreme
-  "builtins.enumerate"                      => :enumerate
-  "dataclasses.field"                       => :dataclass_field
+  "itertools.zip_longest"                   => :zip
+  "queue.LifoQueue" or "queue.PriorityQueue" or "collections.deque" => :collect
+  "queue.Queue" or "queue.SimpleQueue" or "asyncio.Queue" => :collect
   "time.sleep"                              => :sleep
-  "builtins.zip" or "itertools.zip_longest" => :zip
-  "builtins.map"                            => :map
-  "builtins.filter"                         => :filter
-  _                                         => if name.starts_with("builtins.") { :inert } else { none }
+  "types.SimpleNamespace"                   => :namespace
+  "typing.cast"                             => :same(1)
+  "weakref.WeakKeyDictionary" or "weakref.WeakValueDictionary" => :dict
+  "weakref.WeakSet"                         => :collect
+  "weakref.proxy"                           => :same(0)
+  "weakref.ref" or "weakref.WeakMethod"     => :reference
+  _                                         => if name.strip_prefix("builtins.") is some(rest) { builtin_named(rest) } else { none }
 }
 
 const standard_modules: List<Text> = [
