@@ -11,6 +11,8 @@ fn Tracer.declaration_of(self, name: Str) -> DeclarationId? {
     declaration.role is :handoff and declaration.matches(name)
   }
 
+  claim (result is not none) == any declaration in @declarations { declaration.matches(name) }
+
   @strongest_where(declaration => declaration.matches(name))
 }
 
@@ -28,6 +30,8 @@ fn Tracer.strongest_where(self, fits: fn(Declaration) -> Bool) -> DeclarationId?
   claim is_handoff(@declarations, result)
     == any declaration in @declarations { declaration.role is :handoff and fits(declaration) }
 
+  claim (result is not none) == any declaration in @declarations { fits(declaration) }
+
   var found: DeclarationId? = none
   for id, declaration in @declarations {
     if fits(declaration) { found = @stronger(found, id) }
@@ -39,6 +43,8 @@ fn Tracer.strongest_where(self, fits: fn(Declaration) -> Bool) -> DeclarationId?
 fn Tracer.stronger(self, first: DeclarationId?, second: DeclarationId?) -> DeclarationId? {
   claim is_handoff(@declarations, result)
     == (is_handoff(@declarations, first) or is_handoff(@declarations, second))
+
+  claim (result is none) == (first is none and second is none)
 
   (some(a), some(b)) = (first, second) else return first else second
   if (Int(@declarations[a].role), a) < (Int(@declarations[b].role), b) { a } else { b }
@@ -120,6 +126,14 @@ spec fn Use.runs_work_on_main(self, declared: [Declaration]) -> Bool {
 
 // Does what's declared of a call. If its work goes to another thread, this returns the declaration.
 fn Tracer.cross_boundary(edit self, name: Str?, invocation: Invocation) -> DeclarationId? {
+  // A listed call is never ignored: it either passes its work on, or is linked to the screen.
+  claim if invocation.declaration is not none
+      or (name is some(known)
+        and any declaration in old @declarations { declaration.matches(known) }) {
+    (result is not none and Tracer.deliver_all(_, invocation, :work(invocation, result)) called)
+      or Tracer.link(_, invocation.caller, invocation.site, :screen) called
+  }
+
   claim if is_handed_off(old @declarations, name, invocation) {
     is_handoff(@declarations, result)
       and Tracer.deliver_all(_, invocation, :work(invocation, result)) called
