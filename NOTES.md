@@ -4,6 +4,18 @@
 - A generator or a coroutine under a handoff's decorator counts as running on the main thread, and also on
   any thread that resumes it. Rule 2 could be read as "on the main thread alone", but a decorator that
   just returns the generator does leave its body to that thread. The safer reading is kept. Is it right?
+- In `class Panel(tkinter.Label, Mixin)`, a method that Mixin defines is taken to be the one that's called,
+  since the library's methods can't be seen. If Label has it too, as with `config` or `__init__`, a screen
+  update or a thread start is missed. Counting both would report every mixin's method under `tkinter.*.*`.
+  Which is better?
+- A generator expression or a `map` that the main thread makes and a sensor's thread loops over counts on
+  the main thread alone, so a freeze there is missed. Should it also count where it's looped over?
+- If the exhibit's own handoff is listed with no argument, every list or dict that it's given is work. So
+  if its body updates the widgets in such a list, that's missed. Should its work have to be named?
+- A link to a folder is skipped with a warning, and the exit code can still be 0. Rule 5 could ask for 2,
+  but that would refuse any folder with a virtual environment or a linked picture. Is the warning enough?
+- Should the report list the calls that a background thread makes and that couldn't be followed? That
+  would show the gaps that README.md names, among many harmless calls.
 
 ## Rules that must always hold
 1. A function carries the label of every thread that can reach it, and of no other.
@@ -37,6 +49,10 @@
   loop is the screen update, and rule 4 may leave no other place.
 - A dataclass's `default_factory` counts as run where the class is defined, and what it makes is shared
   by all the instances, as a plain default is.
+- A class with its own `__new__`, or whose metaclass has a `__call__`, may be a singleton. So calling it
+  may return any of its instances.
+- A copy that `copy.copy` or `copy.deepcopy` makes counts as the original.
+- Deleting a property and reading it aren't told apart, so each counts as running the getter and the deleter.
 - Making a `SimpleNamespace` or a named tuple runs nothing. What's put in a field comes out of that
   field alone, by name, or for a named tuple by position or unpacking too. That goes for
   `typing.NamedTuple` and for subclasses. The items of a slice or a `*rest` aren't told apart.
