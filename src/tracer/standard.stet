@@ -54,7 +54,7 @@ table builtin_named(name: Str) -> Standard {
   "bytes" or "bytearray"                    => :bytes
   "dict"                                    => :dict
   "vars"                                    => :vars
-  "next" or "random.choice"                 => :pick
+  "next"                                    => :pick
   "min" or "max"                            => :extreme
   "enumerate"                               => :enumerate
   "zip"                                     => :zip
@@ -80,6 +80,7 @@ table standard_named(name: Str) -> Standard? {
   "itertools.zip_longest"                   => :zip
   "queue.LifoQueue" or "queue.PriorityQueue" or "collections.deque" => :collect
   "queue.Queue" or "queue.SimpleQueue" or "asyncio.Queue" => :collect
+  "random.choice"                           => :pick
   "time.sleep"                              => :sleep
   "types.SimpleNamespace"                   => :namespace
   "typing.cast"                             => :same(1)
