@@ -77,6 +77,7 @@ type Location =
   | iterator_for(Cell)
   | awaited_for(Cell)
   | behind_declaration(Cell)
+  | initializer_of(Cell)
   | without_work(Cell)
   | nothing    // This is always empty.
   | discarded  // This is never read.
@@ -358,8 +359,11 @@ fn Tracer.apply(edit self, use: Use, value: Value) {
     :find_outside_bases(to) => @find_outside_bases(value, to)
     :adopt(instance) => @adopt(value, instance)
     :inherit_from_library(lookup) => @inherit_from_library(value, lookup)
-    :get(access) if access.name == "__init__" and value is :declared(id, class) =>
-      @cells.watch(class, :get(Access { ..access, cell: @behind_declaration(id, access.cell) }))
+    :get(access) if access.name == "__init__" and value is :declared(id, class) => {
+      initializer = @cells.at(:initializer_of(class))
+      @cells.add(access.cell, :declared(id, initializer))
+      @cells.watch(class, :get(Access { ..access, cell: initializer }))
+    }
     // The remaining uses look straight through a declaration.
     _ if value is :declared(_, cell) => @cells.watch(cell, use)
     // A subclass may override these, so they're left to its instance.

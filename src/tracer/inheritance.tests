@@ -86,3 +86,8 @@ test "a star import's name is kept if it's only rebound sometimes, and fits a *.
   expect labels_in(program, "tools.show") == labels
   expect labels_of_work("from sensors import *\nwatch(work)", "thread *.watch") == "work"
 }
+
+test "a declared class that's saved and put back is traced to an end" {
+  source = "library.Thread = library.Thread\nlibrary.Thread.__init__(1, work)"
+  expect labels_of_work(source, "thread *.Thread 1") == "work"
+}
