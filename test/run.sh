@@ -2,10 +2,10 @@
 # Runs the built program, $PROGRAM, on real files. It starts in an empty folder.
 set -eu
 
-# Checks the folder kiosk, and expects an exit code and some text.
+# Checks the folder kiosk, and expects an exit code and some text. One more source may follow those.
 check() {
   code=0
-  "$PROGRAM" --calls calls kiosk > out 2>&1 || code=$?
+  "$PROGRAM" --calls calls kiosk ${3:+"$3"} > out 2>&1 || code=$?
   if [ "$code" != "$1" ] || ! grep -qF -- "$2" out; then
     echo "expected exit code $1 and '$2', but got $code: $(cat out)"
     exit 1
@@ -59,3 +59,17 @@ for folder in lib lib.v2 lib.py 'old lib'; do
     esac
   done
 done
+
+# Code that's imported through a skipped link stops the check, unless it's named as a source too.
+rm -rf kiosk
+mkdir -p kiosk/env/lib shared
+cp freezing shared/sensor.py
+ln -s ../shared kiosk/common
+ln -s lib kiosk/env/lib64
+echo 'import threading' > kiosk/app.py
+check 0 'not following the link env/lib64, in kiosk'
+
+echo 'from common import sensor' >> kiosk/app.py
+check 2 'kiosk/app.py:2: this import leads into the link kiosk/common, so name that as a source too'
+check 1 'kiosk/common/sensor.py:3:48' kiosk/common
+check 1 'shared/sensor.py:3:48' shared
