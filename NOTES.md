@@ -12,8 +12,6 @@
   the main thread alone, so a freeze there is missed. Should it also count where it's looped over?
 - If the exhibit's own handoff is listed with no argument, every list or dict that it's given is work. So
   if its body updates the widgets in such a list, that's missed. Should its work have to be named?
-- A link to a folder is skipped with a warning, and the exit code can still be 0. Rule 5 could ask for 2,
-  but that would refuse any folder with a virtual environment or a linked picture. Is the warning enough?
 - Should the report list the calls that a background thread makes and that couldn't be followed? That
   would show the gaps that README.md names, among many harmless calls.
 
@@ -67,5 +65,7 @@
 - Of equally small sets of handoffs, the one nearest the screen is suggested.
 - In a folder, the .py and .pyw files are read, and app.pyw is the module `app_pyw`. Hidden names and
   site-packages are skipped. So are links to anything but a Python file, each with a warning.
+- What's behind a skipped link can't be seen, so it's taken for a package, whatever the list of calls
+  names. An import that leads there is refused even in a `try`, or in code that nothing calls.
 - A folder with an `__init__.py` is a package. A file that's named by itself is a top-level module.
 - Screen updates that no known thread runs, and unused declarations, don't change the exit code.

@@ -23,7 +23,10 @@ Options is cli.Cli { calls as "--calls FILE", sources as "SOURCE" }
 
 fn check(options: Options) -> Report {
   // The report is on all the files that were read, by the list of calls that was read.
-  claim before Python.read(files) { last sources.read_all returned found and found == files }
+  claim before Python.read(files, links) {
+    last sources.read_all returned found and found.files == files and found.links == links
+  }
+
   claim before tracer.follow(_, declared) {
     last declarations.parse returned parsed and parsed == declared
   }
@@ -37,7 +40,8 @@ fn check(options: Options) -> Report {
   }
 
   declared = declarations.parse(io.read_text(options.calls.path()))
-  program = Python.read(sources.read_all(options.sources))
+  exhibit = sources.read_all(options.sources)
+  program = Python.read(exhibit.files, exhibit.links)
   report.write(program, tracer.follow(program, declared))
 }
 

@@ -17,8 +17,8 @@ warnings.simplefilter("ignore")
 sys.setrecursionlimit(20_000)
 
 
-def read(files):
-    program = ProgramBuilder(files)
+def read(files, links):
+    program = ProgramBuilder(files, links)
     for file in files:
         try:
             source, tree, table = parse(file)

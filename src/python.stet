@@ -11,8 +11,14 @@ pub type ClassId = Size
 // A package's module is named after its file, as in "sensors.__init__".
 pub data SourceFile { path: Text, module: Text, contents: List<u8> }
 
+// A link that wasn't followed, and its name in an import. If it leads to a folder that was named as
+// a source, `read_as` is that folder's package, or is empty if the folder isn't one.
+pub data FolderLink { path: Text, module: Text, read_as: Text? }
+
 pub data Program {
   modules: Map<Text, Namespace>,
+  // The modules that are links, and what each was read as.
+  aliases: Map<Text, Text>,
   functions: List<Function>,
   classes: List<Class>,
   sites: List<Site>,
@@ -126,5 +132,5 @@ pub type Step =
 pub data InvalidSource { path: Text, line: Int?, reason: Text }
 
 pub port Python {
-  read(files: [SourceFile]) readonly -> Program fails InvalidSource
+  read(files: [SourceFile], links: [FolderLink]) readonly -> Program fails InvalidSource
 }

@@ -1,5 +1,5 @@
 fn read_bytes(contents: [u8]) -> Program {
-  Python.read([SourceFile { path: "app.py", module: "app", contents }])
+  Python.read([SourceFile { path: "app.py", module: "app", contents }], [])
 }
 
 test "functions are named after where they're nested" {

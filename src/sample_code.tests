@@ -17,11 +17,14 @@ pub const usual_declarations = """
   """
 
 pub fn program_of(modules: [(Str, Str)]) -> Program {
-  Python.read(modules.map(((module, source)) => SourceFile {
-    path: "{module}.py",
-    module,
-    contents: source.bytes,
-  }))
+  Python.read(
+    modules.map(((module, source)) => SourceFile {
+      path: "{module}.py",
+      module,
+      contents: source.bytes,
+    }),
+    [],
+  )
 }
 
 // The usual imports come last, so that they don't change the line numbers.

@@ -1,16 +1,25 @@
 // Finds and reads the Python files that the command line names.
 import cli
+import file_details
 import io
-import ./python { SourceFile }
+import system
+import ./python { FolderLink, SourceFile }
 
 pub data BadSource { message: Text }
 
-pub fn read_all(named: [cli.File]) -> List<SourceFile> {
-  var files = Map<Text, SourceFile>()
+pub data Exhibit { files: List<SourceFile>, links: List<FolderLink> = [] }
+
+pub fn read_all(named: [cli.File]) -> Exhibit {
+  var files = Map<Text, SourceFile>(), links = List<FolderLink>()
   for source in named {
-    is_folder = io.stat(source.path()) is some(stat) and stat.kind is :folder
-    found: List<SourceFile> = if is_folder { read_folder(source) } else { [read_file(source)] }
-    for file in take found {
+    found = if is_folder(source) {
+      read_folder(source, named)
+    } else {
+      Exhibit { files: [read_file(source)] }
+    }
+
+    links += found.links
+    for file in take found.files {
       if files.get(file.module) is some(other) {
         fail BadSource { message: "{other.path} and {file.path} are both the module {file.module}" }
       }
@@ -19,7 +28,11 @@ pub fn read_all(named: [cli.File]) -> List<SourceFile> {
     }
   }
 
-  files.values()
+  Exhibit { files: files.values(), links }
+}
+
+fn is_folder(source: cli.File) -> Bool {
+  io.stat(source.path()) is some(stat) and stat.kind is :folder
 }
 
 fn read_file(file: cli.File) -> SourceFile {
@@ -30,14 +43,13 @@ fn read_file(file: cli.File) -> SourceFile {
   }
 }
 
-fn read_folder(folder: cli.File) -> List<SourceFile> {
+fn read_folder(folder: cli.File, named: [cli.File]) -> Exhibit {
   listed = io
     .walk(folder.path(), below => not is_skipped(last_part(below)))
     .filter(entry => entry.stat.kind is not :folder and not is_skipped(last_part(entry.name)))
-  for entry in listed {
-    if entry.stat.kind is :link and not is_python(entry.name) {
-      io.print_error("thread-boundaries: not following the link {entry.name}, in {folder.text()}")
-    }
+  unfollowed = listed.filter(entry => entry.stat.kind is :link and not is_python(entry.name))
+  for entry in unfollowed {
+    io.print_error("thread-boundaries: not following the link {entry.name}, in {folder.text()}")
   }
 
   entries = listed.filter(entry => is_python(entry.name))
@@ -54,17 +66,59 @@ fn read_folder(folder: cli.File) -> List<SourceFile> {
   }
 
   package = if is_package { "{last_part(path)}/" } else { "" }
-  var files = List<SourceFile>()
+  prefix = if path == "." { "" } else { "{path}/" }
+  var files = List<SourceFile>(), links = List<FolderLink>()
   for entry in entries {
     files.push(SourceFile {
-      path: if path == "." { entry.name } else { "{path}/{entry.name}" },
+      path: "{prefix}{entry.name}",
       module: module_name("{package}{entry.name}"),
       contents: io.read(entry.path),
     })
   }
 
-  files
+  for entry in unfollowed {
+    links.push(FolderLink {
+      path: "{prefix}{entry.name}",
+      module: module_name("{package}{entry.name}"),
+      read_as: package_behind(entry, folder, named),
+    })
+  }
+
+  Exhibit { files, links }
 }
+
+// Returns what a link in `folder` is read as, if it or its target is among the sources. The limits
+// don't let a link be followed out of its folder, even to see where it ends, so paths are compared.
+fn package_behind(link: io.WalkEntry, folder: cli.File, named: [cli.File]) -> Text? {
+  stored = system.decode_file_name(file_details.link_target(link.path))
+  start = if stored.starts_with("/") { "" } else { "{io.real_path(folder.path())}/{link.name}/../" }
+  ends = [normalized("{folder.text()}/{link.name}"), normalized("{start}{stored}")]
+  for source in named {
+    if not is_folder(source) { continue }
+    if ends.has(normalized(source.text())) or ends.has(io.real_path(source.path())) {
+      is_package = io.exists("{source.path()}/__init__.py")
+      return if is_package { module_name(last_part(normalized(source.text()))) } else { "" }
+    }
+  }
+
+  none
+}
+
+fn normalized(path: Str) -> Text {
+  var parts = List<Str>()
+  for part in path.split('/') {
+    if part == ".." and parts.last() is some(last) and last != ".." {
+      _ = parts.pop()
+    } else if part is not "" | "." {
+      parts.push(part)
+    }
+  }
+
+  if path.starts_with("/") { "/" + parts.join("/") } else { parts.join("/") }
+}
+
+expect normalized("/hall/kiosk/common/.././../shared/") == "/hall/shared"
+expect normalized("./../../kiosk//common") == "../../kiosk/common"
 
 fn is_python(name: Str) -> Bool { name.ends_with(".py") or name.ends_with(".pyw") }
 

@@ -270,11 +270,12 @@ fn Tracer.take_step(edit self, frame: FrameId, caller: Caller, step: Step) {
     :load_super(to, class, receiver) => {
       @cells.watch(@variable(frame, receiver), :make_super(class, @variable(frame, to)))
     }
-    :load_module(to, name) => @cells.add(@variable(frame, to), :module(name))
+    :load_module(to, name) => @add_module(@variable(frame, to), name)
     :load_library(to, name) => @cells.add(@variable(frame, to), @library(name))
-    :load_neighbor(to, name, library) => {
-      value: Value = if @is_listed(library) { :library(library) } else { :module(name) }
-      @cells.add(@variable(frame, to), value)
+    :load_neighbor(to, name, library) => if @is_listed(library) {
+      @cells.add(@variable(frame, to), :library(library))
+    } else {
+      @add_module(@variable(frame, to), name)
     }
     :inherit(to, bases, name) =>
       @flow(@members_of(@variable(frame, bases), name), @variable(frame, to))

@@ -1,6 +1,7 @@
 """What the modules of one program share: their names, and the numbering of everything in them."""
 
 import sys
+from itertools import accumulate, takewhile
 
 from stet import Namespace, Program
 
@@ -30,19 +31,28 @@ def named_folder(file):
     return folders[-1] if folders else None
 
 
-class ProgramBuilder:
-    def __init__(self, files):
-        self.files = {file.module for file in files}
-        self.named_folders = {named_folder(file) for file in files}
-        self.functions, self.classes, self.sites, self.owners = [], [], [], [None]
-        self.tuple_shapes = {}
+class ModuleFinder:
+    def __init__(self, files, named_folders, aliases):
+        self.files, self.named_folders, self.aliases = files, named_folders, aliases
 
         # A folder can be imported even if it has no __init__.py.
-        folders = [folder for file in files for folder in prefixes(file.module)]
-        self.modules = {folder: Namespace({}, NOTHING, set()) for folder in folders}
+        self.folders = {*aliases, *(folder for module in [*files, *aliases] for folder in prefixes(module))}
+
+    def names_of(self, module):
+        """Returns a module's name, and the one that it was read under if it's behind a link."""
+        behind = ""
+        for part in module.split("."):
+            behind = self.aliases.get(join(behind, part), join(behind, part))
+        return module, behind
+
+    def has_file(self, module):
+        return not self.files.isdisjoint(self.names_of(module))
+
+    def has_code(self, module):
+        return self.has_file(module) or self.has_file(join(module, "__init__"))
 
     def has(self, module):
-        return module in self.files or module in self.modules
+        return self.has_file(module) or not self.folders.isdisjoint(self.names_of(module))
 
     def candidates(self, name, importer):
         """A script imports what's beside it, so any folder above it that isn't a package may be a root."""
@@ -55,7 +65,7 @@ class ProgramBuilder:
         candidates = self.candidates(name, importer)
         for found in candidates:
             is_namesake = found == importer != name  # As backends/pygame.py is, when it imports pygame.
-            if not is_namesake and (found in self.files or join(found, "__init__") in self.files):
+            if not is_namesake and self.has_code(found):
                 return found
 
         # Python prefers any library to a folder with no __init__.py, so that has to have what's asked for.
@@ -73,5 +83,40 @@ class ProgramBuilder:
         found = next(filter(self.has, [join(folder, name), *self.candidates(name, importer)]), None)
         return found and found.removesuffix(".__init__")
 
+    def route(self, parts, importer, level):
+        """Returns the module that each part of an import means, for as long as there is one."""
+        if level:
+            folders = prefixes(importer)
+            first = join(folders[-level], parts[0]) if parts and level <= len(folders) else None
+        elif (first := self.find_module(parts, importer)) is None:
+            first = self.find_neighbor(parts[0], importer)
+        return [] if first is None else list(takewhile(self.has, accumulate(parts[1:], join, initial=first)))
+
+
+class ProgramBuilder:
+    def __init__(self, files, links):
+        read, named_folders = {file.module for file in files}, {named_folder(file) for file in files}
+        self.aliases = {link.module: link.read_as for link in links if link.read_as is not None}
+        self.unread_links = {link.module: link.path for link in links if link.read_as is None}
+        self.finder = ModuleFinder(read, named_folders, self.aliases)
+
+        # What's behind the other links can't be seen, so each may be a package.
+        unread = {join(module, "__init__") for module in self.unread_links}
+        self.link_finder = ModuleFinder(read | unread, named_folders, self.aliases)
+
+        self.functions, self.classes, self.sites, self.owners = [], [], [], [None]
+        self.tuple_shapes = {}
+        self.modules = {folder: Namespace({}, NOTHING, set()) for folder in sorted(self.finder.folders)}
+
+    def link_needed_by(self, module, names, importer, level):
+        """Returns the unread link that `from module import names` leads into, unless it finds what was read."""
+        parts = [*module, *names]
+        found = self.finder.route(parts, importer, level)
+        for depth, step in enumerate(self.link_finder.route(parts, importer, level)):
+            if link := next(filter(None, map(self.unread_links.get, self.finder.names_of(step))), None):
+                finds_member = depth < len(found) == len(module) and self.finder.has_code(found[-1])
+                return None if len(found) == len(parts) or finds_member else link
+        return None
+
     def finish(self):
-        return Program(self.modules, self.functions, self.classes, self.sites, self.owners, self.tuple_shapes)
+        return Program(self.modules, self.aliases, self.functions, self.classes, self.sites, self.owners, self.tuple_shapes)

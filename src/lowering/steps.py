@@ -4,7 +4,9 @@ import ast
 import builtins
 import sys
 
-from stet import Arguments, Attribute, Class, Function, FunctionKind, Parameter, Place, Purpose, Selector, Site, Span, Step
+from stet import (
+    Arguments, Attribute, Class, Function, FunctionKind, InvalidSource, Parameter, Place, Purpose, Selector, Site, Span, Step,
+)
 
 from .dataclass_fields import dataclass_decorator, fields_in, option
 from .field_names import constants_in, passed_as, shape_in
@@ -382,9 +384,9 @@ class ModuleReader(ast.NodeVisitor):
 
     def import_first(self, parts):
         name = parts[0]
-        own = self.program.find_module(parts, self.file.module)
+        own = self.program.finder.find_module(parts, self.file.module)
         if own is None:
-            neighbor = self.program.find_neighbor(name, self.file.module)
+            neighbor = self.program.finder.find_neighbor(name, self.file.module)
             return self.compute(Step.load_neighbor, neighbor, name) if neighbor else self.compute(Step.load_library, name)
         module = self.compute(Step.load_module, own)
         if own != name:
@@ -405,17 +407,25 @@ class ModuleReader(ast.NodeVisitor):
             module = self.member(module, parts[at], ".".join(parts[: at + 1]), node)
         return module
 
+    def refuse_unread_link(self, node, module, names=(), level=0):
+        if link := self.program.link_needed_by(module, names, self.file.module, level):
+            reason = f"this import leads into the link {link}, so name that as a source too"
+            raise InvalidSource(self.file.path, node.lineno, reason)
+
     def visit_Import(self, node):
         for alias in node.names:
             parts = alias.name.split(".")
+            self.refuse_unread_link(node, parts)
             self.bind(alias.asname or parts[0], self.import_path(parts, node) if alias.asname else self.import_first(parts))
 
     def visit_ImportFrom(self, node):
         parts = node.module.split(".") if node.module else []
         for alias in node.names:
             if alias.name == "*":
+                self.refuse_unread_link(node, parts, [], node.level)
                 self.assign(self.scope.bases, self.import_path(parts, node, node.level))
             else:
+                self.refuse_unread_link(node, parts, [alias.name], node.level)
                 self.bind(alias.asname or alias.name, self.import_path([*parts, alias.name], node, node.level))
 
     def keep_star_imports(self, tree):

@@ -45,11 +45,16 @@ fn Tracer.library_attribute(self, owner: Value, attribute: Str) -> Value {
   }
 }
 
+fn Tracer.add_module(edit self, cell: Cell, name: Str) {
+  @cells.add(cell, :module(name))
+  if @program.aliases.get(name) is some(behind) { @cells.add(cell, :module(behind)) }
+}
+
 fn Tracer.get(edit self, owner: Value, access: Access) {
   match owner {
     :module(name) => {
       inner = if name.is_empty() { copy access.name } else { "{name}.{access.name}" }
-      if @program.modules.has(inner) { @cells.add(access.cell, :module(inner)) }
+      if @program.modules.has(inner) { @add_module(access.cell, inner) }
       @look_up(Lookup { owner, access })
     }
     :object(object) if access.name == "__class__" =>
