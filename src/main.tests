@@ -537,3 +537,100 @@ test "a report words every kind of label, and can't be forged by a file's name" 
       """.replace("?", "\u{fffd}"),
   )
 }
+
+test "a mixin's __init__ doesn't hide an earlier thread class's" with scenarios {
+  files: List<(Str, Str)> = [
+    (
+      "calls",
+      """
+        thread threading.Thread target
+        main-only tkinter.Label.config
+        """,
+    ),
+    (
+      "kiosk/app.py",
+      """
+        import threading, tkinter
+        label = tkinter.Label()
+        def show():
+            label.config(text='hot')
+        class Named:
+            def __init__(self):
+                self.title = 'tank'
+        class Sensor(threading.Thread, Named):
+            def __init__(self):
+                super().__init__(target=show)
+                Named.__init__(self)
+        Sensor().start()
+        """,
+    ),
+  ]
+
+  expect_report(files, exit_code: 1, report: """
+    Functions and their threads:
+      kiosk/app.py:3: app.show: app.show@kiosk/app.py:10
+      kiosk/app.py:6: app.Named.__init__: main
+      kiosk/app.py:9: app.Sensor.__init__: main
+
+    Violations:
+      kiosk/app.py:4:11: label.config() updates the screen from app.show@kiosk/app.py:10
+        kiosk/app.py:10:17: super().__init__() starts app.show
+
+    Hand these to the main thread:
+      kiosk/app.py:4:11: label.config()
+
+    1 violation, which 1 handoff would cure.
+
+    """)
+}
+
+test "a mixin's method only hides a listed one if the mixin comes first" with scenarios {
+  files: List<(Str, Str)> = [
+    (
+      "calls",
+      """
+        thread threading.Thread target
+        main-only tkinter.Label.config
+        main-only tkinter.*.*
+        """,
+    ),
+    (
+      "kiosk/app.py",
+      """
+        import threading, tkinter
+        class Saved:
+            def config(self, **options):
+                self.options = options
+            def save(self):
+                print('saved')
+        class Panel(tkinter.Label, Saved): pass
+        class Draft(Saved, tkinter.Label): pass
+        panel = Panel()
+        draft = Draft()
+        def poll():
+            panel.save()
+            draft.config(text='hot')
+            panel.config(text='hot')
+        threading.Thread(target=poll).start()
+        panel.pack()
+        """,
+    ),
+  ]
+
+  expect_report(files, exit_code: 1, report: """
+    Functions and their threads:
+      kiosk/app.py:3: app.Saved.config: app.poll@kiosk/app.py:15
+      kiosk/app.py:5: app.Saved.save: app.poll@kiosk/app.py:15
+      kiosk/app.py:11: app.poll: app.poll@kiosk/app.py:15
+
+    Violations:
+      kiosk/app.py:14:11: panel.config() updates the screen from app.poll@kiosk/app.py:15
+        kiosk/app.py:15:11: threading.Thread() starts app.poll
+
+    Hand these to the main thread:
+      kiosk/app.py:14:11: panel.config()
+
+    1 violation, which 1 handoff would cure.
+
+    """)
+}
