@@ -4,10 +4,6 @@
 - A generator or a coroutine under a handoff's decorator counts as running on the main thread, and also on
   any thread that resumes it. Rule 2 could be read as "on the main thread alone", but a decorator that
   just returns the generator does leave its body to that thread. The safer reading is kept. Is it right?
-- In `class Panel(tkinter.Label, Mixin)`, a method that Mixin defines is taken to be the one that's called,
-  since the library's methods can't be seen. If Label has it too, as with `config` or `__init__`, a screen
-  update or a thread start is missed. Counting both would report every mixin's method under `tkinter.*.*`.
-  Which is better?
 - A generator expression or a `map` that the main thread makes and a sensor's thread loops over counts on
   the main thread alone, so a freeze there is missed. Should it also count where it's looped over?
 - If the exhibit's own handoff is listed with no argument, every list or dict that it's given is work. So

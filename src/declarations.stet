@@ -109,6 +109,10 @@ pub fn Declaration.may_mean(self, argument: Selector, passed: [Selector]) -> Boo
 // Whether the pattern begins with `*.`, and so fits the end of a name whatever comes before.
 pub fn Declaration.fits_any_object(self) -> Bool { @pattern.starts_with("*.") }
 
+pub fn Declaration.has_exact_end(self) -> Bool {
+  @pattern.cut_last('.').1 is some(last) and not last.has('*')
+}
+
 // Whether this declares a dotted name. The name of an assignment ends with `=`.
 pub fn Declaration.matches(self, name: Str) -> Bool {
   if @pattern.ends_with("=") != name.ends_with("=") { return false }

@@ -58,6 +58,7 @@ pub data Class {
   name: Text,
   site: SiteId,
   namespace: Namespace,
+  bases: List<Variable>,  // These are in the order that they're written.
   metaclass: Variable,
   is_dataclass: Bool,
   fields: Map<Text, Field>,

@@ -13,7 +13,7 @@ part tracer/attributes
 part tracer/invocations
 part tracer/arguments, tracer/boundaries
 part tracer/classes, tracer/dataclasses
-part tracer/inheritance
+part tracer/inheritance, tracer/mixins
 part tracer/containers, tracer/standard
 part tracer/records, tracer/named_tuples, tracer/record_classes
 
@@ -147,6 +147,7 @@ type Tracer {
   frames: Numbering<Frame> = Numbering(),
   frames_begun: Size = 0,
   unchecked_lookups: Deque<(Cell, Lookup)> = Deque(),
+  answered_lookups: Deque<Lookup> = Deque(),
   unchecked_instances: Deque<(Object, Invocation, Cell)> = Deque(),
   unfilled: Deque<(ClassId, Object, Invocation)> = Deque(),
   unchecked_arguments: Deque<(Cell, Value)> = Deque(),
@@ -222,6 +223,8 @@ fn Tracer.advance(edit self) -> Bool {
     @frames_begun += 1
   } else if @unchecked_lookups.pop_front() is some((searched, lookup)) {
     @check_lookup(searched, lookup)
+  } else if @answered_lookups.pop_front() is some(lookup) {
+    @ask_earlier_libraries(lookup)
   } else if @unchecked_arguments.pop_front() is some((cell, value)) {
     @add_unless_work(cell, value)
   } else if @unchecked_instances.pop_front() is some((instance, setup, result)) {

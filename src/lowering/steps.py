@@ -560,7 +560,7 @@ class ModuleReader(ast.NodeVisitor):
     # Classes
 
     def visit_ClassDef(self, node):
-        bases = self.any_of([self.value(base) for base in node.bases])
+        bases = [self.value(base) for base in node.bases]
         keywords = {keyword.arg: self.value(keyword.value) for keyword in node.keywords}
         outer, scope = self.scope, self.scope.enter(node, node.name, None)
         fields, decorator = fields_in(node, scope), dataclass_decorator(node)
@@ -571,11 +571,14 @@ class ModuleReader(ast.NodeVisitor):
         is_tuple = any(spell(base).split(".")[-1] == "NamedTuple" for base in node.bases)
         namespace = scope.namespace(without=fields if is_tuple else ())
         site = self.site(node, f"class {node.name}")
-        definition = Class(scope.name, site, namespace, scope.new_variable(), bool(decorator), fields)
+        in_order = [scope.new_variable() for _ in bases]
+        definition = Class(scope.name, site, namespace, in_order, scope.new_variable(), bool(decorator), fields)
         scope.class_id = numbered(self.program.classes, definition)
         if gets_initializer:
             self.steps.append(Step.define_initializer(scope.variables["__init__"], scope.class_id))
-        self.assign(scope.bases, bases)
+        self.assign(scope.bases, self.any_of(bases))
+        for variable, base in zip(in_order, bases):
+            self.assign(variable, base)
         self.assign(definition.metaclass, keywords.get("metaclass", NOTHING))
         self.scope = scope
         self.visit_all(node.body)

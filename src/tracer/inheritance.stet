@@ -5,7 +5,12 @@
 part of tracer
 
 // A search for an attribute of `owner`, which is an object or a module.
-type Lookup { owner: Value, access: Access, is_assignment: Bool = false }
+type Lookup {
+  owner: Value,
+  access: Access,
+  is_assignment: Bool = false,
+  above: ClassId? = none,  // The class whose super() this is.
+}
 
 fn class_value(class: ClassId) -> Value { :object(Object { class }) }
 
@@ -26,7 +31,7 @@ fn Tracer.watch_bases(edit self, holder: Value, use: Use) {
 fn Tracer.look_up(edit self, lookup: Lookup) { @look_in(@constant(lookup.start()), lookup) }
 
 fn Tracer.look_up_above(edit self, class: ClassId, lookup: Lookup) {
-  @look_in(@global(@program.classes[class].namespace.bases), lookup)
+  @look_in(@global(@program.classes[class].namespace.bases), Lookup { ..lookup, above: class })
 }
 
 fn Tracer.look_in(edit self, holders: Cell, lookup: Lookup) {
@@ -47,10 +52,15 @@ fn Tracer.inherit(edit self, holder: Value, name: Str, to: Cell) {
   if not is_member and @bases_of(holder) is some(bases) { @flow(@members_of(bases, name), to) }
 }
 
-// A library's base may have any name, so it's only asked for those that the exhibit doesn't define.
+// A library's base may have any name, so it's only asked for those that the exhibit doesn't define,
+// unless it comes before a mixin.
 fn Tracer.check_lookup(edit self, holders: Cell, lookup: Lookup) {
   name = lookup.access.name
-  if not lookup.is_assignment and @defines(@cells.values_in(holders), name) { return }
+  if not lookup.is_assignment and @defines(@cells.values_in(holders), name) {
+    if lookup.owner is :object(_) { @answered_lookups.push_back(lookup) }
+    return
+  }
+
   if lookup.owner is :object(object) { @fall_back(object, lookup) }
 
   // The assignment that led to a __setattr__ has already been checked against the list of calls.
