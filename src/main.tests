@@ -634,3 +634,86 @@ test "a mixin's method only hides a listed one if the mixin comes first" with sc
 
     """)
 }
+
+test "a map's function also runs on the thread that loops over it" with scenarios {
+  files: List<(Str, Str)> = [
+    (
+      "calls",
+      """
+        thread threading.Thread target
+        main-only tkinter.Label.config
+        """,
+    ),
+    (
+      "kiosk/app.py",
+      """
+        import serial, threading, tkinter
+        label = tkinter.Label()
+        def show(line):
+            label.config(text=line)
+        readings = map(show, serial.Serial())
+        def poll():
+            for reading in readings:
+                print(reading)
+        threading.Thread(target=poll).start()
+        """,
+    ),
+  ]
+
+  expect_report(files, exit_code: 1, report: """
+    Functions and their threads:
+      kiosk/app.py:3: app.show: main, app.poll@kiosk/app.py:9
+      kiosk/app.py:6: app.poll: app.poll@kiosk/app.py:9
+
+    Violations:
+      kiosk/app.py:4:11: label.config() updates the screen from app.poll@kiosk/app.py:9
+        kiosk/app.py:9:11: threading.Thread() starts app.poll
+        kiosk/app.py:7:20: readings.__iter__() runs app.show
+
+    Hand these to the main thread:
+      kiosk/app.py:4:11: label.config()
+
+    1 violation, which 1 handoff would cure.
+
+    """)
+}
+
+test "a generator expression's first iterable is only worked out where it's written"
+    with scenarios {
+  files: List<(Str, Str)> = [
+    (
+      "calls",
+      """
+        thread threading.Thread target
+        """,
+    ),
+    (
+      "kiosk/app.py",
+      """
+        import serial, threading
+        def connect():
+            return serial.Serial()
+        def parse(line):
+            return int(line)
+        def is_high(level):
+            return level > 9
+        levels = (parse(line) for line in connect())
+        peaks = filter(is_high, levels)
+        def poll():
+            print(next(peaks))
+        threading.Thread(target=poll).start()
+        """,
+    ),
+  ]
+
+  expect_report(files, exit_code: 0, report: """
+    Functions and their threads:
+      kiosk/app.py:2: app.connect: main
+      kiosk/app.py:4: app.parse: main, app.poll@kiosk/app.py:12
+      kiosk/app.py:6: app.is_high: main, app.poll@kiosk/app.py:12
+      kiosk/app.py:10: app.poll: app.poll@kiosk/app.py:12
+
+    No violations found.
+
+    """)
+}
