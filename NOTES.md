@@ -4,8 +4,6 @@
 - A generator or a coroutine under a handoff's decorator counts as running on the main thread, and also on
   any thread that resumes it. Rule 2 could be read as "on the main thread alone", but a decorator that
   just returns the generator does leave its body to that thread. The safer reading is kept. Is it right?
-- A generator expression or a `map` that the main thread makes and a sensor's thread loops over counts on
-  the main thread alone, so a freeze there is missed. Should it also count where it's looped over?
 - If the exhibit's own handoff is listed with no argument, every list or dict that it's given is work. So
   if its body updates the widgets in such a list, that's missed. Should its work have to be named?
 - Should the report list the calls that a background thread makes and that couldn't be followed? That
@@ -35,12 +33,16 @@
   key does. If the library really calls it from a thread of its own, the builder has to list that call.
 - Passing a reserved operation to a library call that isn't listed counts as calling it.
 - A library's decorator that isn't listed leaves its function as it is.
-- A generator or a coroutine runs on the thread that resumes it, but a generator expression counts
-  where it's written, and so does the function that's given to `map` or `filter`.
+- A generator or a coroutine runs on the thread that resumes it.
 - `iter(function, sentinel)` calls the function on the thread that loops over it, even through
   `enumerate`, `zip`, `map`, `filter`, `chain` or `cycle`, and its items are what the function returns.
   The loop isn't suggested for a handoff, unless the function is itself a reserved operation. Then the
   loop is the screen update, and rule 4 may leave no other place.
+- What a `map`, a `filter` or a generator expression calls for each item counts where it's written, and
+  on each thread that draws from it, in the same ways and with the same rule for suggestions. That includes
+  resuming its source. A generator expression's first iterable is only worked out where it's written.
+- A generator expression isn't listed as a function. A route goes straight from the loop to what it
+  calls, but a screen update that's written in it keeps its own place.
 - A dataclass's `default_factory` counts as run where the class is defined, and what it makes is shared
   by all the instances, as a plain default is.
 - A class with its own `__new__`, or whose metaclass has a `__call__`, may be a singleton. So calling it
@@ -58,6 +60,8 @@
   it's a statement or a lambda's body, calls only the exhibit's own code, and can't reach a `while`
   loop, `time.sleep`, `iter` or a use of one with a sentinel, `itertools.cycle` or a `for` loop over
   a library's object. Other waiting, such as one blocking read, isn't noticed.
+- Drawing from a `map`, a `filter` or a generator expression rules a call out too, unless it's drawn in
+  the function that wrote it, and from nothing of a library's, as in `sum(x for x in [1, 2])`.
 - Of equally small sets of handoffs, the one nearest the screen is suggested.
 - In a folder, the .py and .pyw files are read, and app.pyw is the module `app_pyw`. Hidden names and
   site-packages are skipped. So are links to anything but a Python file, each with a warning.

@@ -129,6 +129,8 @@ pub type Step =
   | wait_for(to: Variable, method: Attribute)
   | operate(to: Variable, method: Attribute, operand: Variable)
   | call(to: Variable, callee: Variable, arguments: Arguments, site: SiteId)
+  // Whoever draws from this generator expression takes the function's steps from that one to here.
+  | repeat_for_items(made: Variable, first_step: Size)
 
 pub data InvalidSource { path: Text, line: Int?, reason: Text }
 

@@ -14,7 +14,7 @@ part tracer/invocations
 part tracer/arguments, tracer/boundaries
 part tracer/classes, tracer/dataclasses
 part tracer/inheritance, tracer/mixins
-part tracer/containers, tracer/standard
+part tracer/containers, tracer/standard, tracer/lazy
 part tracer/records, tracer/named_tuples, tracer/record_classes
 
 type FrameId = Size
@@ -32,8 +32,10 @@ type Value =
   | function(Closure)
   | paused(FrameId)  // A generator or a coroutine that's been made.
   // What iter(function, sentinel) makes. A loop over it calls the function, whose results go in
-  // `items`. The loop gets them from a container that's always beside this value.
-  | repeater(function: Cell, items: Cell)
+  // `items`. The loop gets them from a container that's always beside this value. A map, a filter
+  // or a generator expression is one too, and has a writer.
+  | repeater(function: Cell, items: Cell, writer: Node?)
+  | call_per_item(writer: Node, own_site: SiteId?, to: Node)  // This is only found in a Lazy.
   | object(Object)
   | method(function: Cell, receiver: Object)
   | super(above: ClassId, receiver: Object)
@@ -73,6 +75,7 @@ type Location =
   | packed_for(SiteId, result: Cell)
   | unplaced(SiteId, result: Cell)
   | rows_for(Cell)
+  | calls_for(Cell)
   | pairs_for(Container)
   | iterator_for(Cell)
   | awaited_for(Cell)
@@ -193,16 +196,16 @@ fn Survey.of(program: Program) -> Survey {
   var survey = Survey {}
   for function in program.functions {
     survey.most_arguments = max(survey.most_arguments, function.parameters.size)
-    var holding_iter = Set<Variable>()
+    var repeating = Set<Variable>()
     for step in function.steps {
-      if step is :load_library(to, name) and standard_named(name) is some(:iter) {
-        holding_iter.add(to)
+      if step is :load_library(to, name) and standard_named(name) is some(:iter | :map | :filter) {
+        repeating.add(to)
       }
 
-      if step is :assign(to, source) and holding_iter.has(source) { holding_iter.add(to) }
+      if step is :assign(to, source) and repeating.has(source) { repeating.add(to) }
       :call(_, callee, arguments, _) = step else continue
       survey.called_variables.add(callee)
-      if holding_iter.has(callee) and arguments.positional is [repeated, _] {
+      if repeating.has(callee) and arguments.positional is [repeated, _, ..] {
         survey.called_variables.add(repeated)
       }
 
@@ -251,8 +254,13 @@ fn Tracer.enter(edit self, frame: Frame) -> FrameId {
 
 fn Tracer.begin(edit self, frame: FrameId) {
   (program, function) = (@program, @frames.items[frame].closure.function)
-  for step in program.functions[function].steps {
-    @take_step(frame, :code(:body(function, frame)), step)
+  caller = Caller.code(:body(function, frame))
+  steps = program.functions[function].steps
+  for at, step in steps {
+    @take_step(frame, caller, step)
+    :repeat_for_items(made, first_step) = step else continue
+    lazy = @begin_lazy(:body(function, frame), @variable(frame, made), is_expression: true)
+    for repeated in steps[first_step..at] { @take_step(frame, :drawer(lazy), repeated) }
   }
 }
 
@@ -332,6 +340,7 @@ fn Tracer.take_step(edit self, frame: FrameId, caller: Caller, step: Step) {
         :operate(method.name, Invocation { ..reading, arguments }),
       )
     }
+    :repeat_for_items(_, _) => {}  // `begin` takes those steps again.
     :call(to, callee, passed, site) => {
       invocation = Invocation {
         caller,
@@ -352,6 +361,7 @@ fn Tracer.apply(edit self, use: Use, value: Value) {
   claim before Cells<Location, Value, Use>.watch(_, _, next) {
     may_follow(use.caller(), next)
       or (value is :crossing(runner, _, _) and next.caller() == runner)
+      or (value is :standard(:map | :filter) and next.caller() is :drawer(_))
       or (use is :adopt(_) and next.caller() is :new_thread)
   }
 
@@ -378,9 +388,9 @@ fn Tracer.apply(edit self, use: Use, value: Value) {
     :get_item(access, key) => @get_item(value, access, key)
     :set_item(access, key, key_cell) => @set_item(value, access, key, key_cell)
     :iterate(access, position) => @iterate(value, access, position)
-    :wrap(_, wrapper) if value is :repeater(_, _) => @cells.add(wrapper, value)
+    :wrap(_, wrapper) if value is :repeater(_, _, _) => @cells.add(wrapper, value)
     :wrap(access, _) => @iterate(value, access, none)
-    :unroll(access) => if value is :paused(_) | :repeater(_, _) | :object(_) {
+    :unroll(access) => if value is :paused(_) | :repeater(_, _, _) | :object(_) {
       @iterate(value, Access { ..access, cell: @entry(@new_container(access.cell)) }, none)
     }
     :operate(name, invocation) => @operate(value, name, invocation)

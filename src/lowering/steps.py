@@ -368,13 +368,18 @@ class ModuleReader(ast.NodeVisitor):
 
     def visit_ListComp(self, node):
         outer, inner = self.scope, self.scope.enter_comprehension(node)
+        first = node.generators[0]
+        start = self.special(self.value(first.iter), "__iter__", first.iter)
+        item = self.compute(Step.iterate, start, None, None)
+        self.scope, first_step = inner, len(self.steps)  # The first iterable is evaluated outside, and at once.
         for loop in node.generators:
-            item = self.iterate(self.value(loop.iter), loop.iter)
-            self.scope = inner  # The first iterable is evaluated outside.
-            self.store(loop.target, item)
+            self.store(loop.target, item if loop is first else self.iterate(self.value(loop.iter), loop.iter))
             self.visit_all(loop.ifs)
         is_dict = isinstance(node, ast.DictComp)
         result = self.visit(ast.Dict([node.key], [node.value])) if is_dict else self.sequence([node.elt])
+        if isinstance(node, ast.GeneratorExp):
+            self.steps.append(Step.iterate(item, Attribute(start.owner, "__next__", start.spelling, start.site), None, None))
+            self.steps.append(Step.repeat_for_items(result, first_step))
         self.scope = outer
         return result
 

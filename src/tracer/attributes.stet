@@ -61,7 +61,7 @@ fn Tracer.get(edit self, owner: Value, access: Access) {
       @cells.add(access.cell, class_value(object.class))
     :object(_) => @look_up(Lookup { owner, access })
     :paused(_) => @cells.add(access.cell, owner)  // Its methods, such as send, all resume it.
-    :repeater(_, _) if access.name == "__next__" => @cells.add(access.cell, owner)
+    :repeater(_, _, _) if access.name is "__next__" | "send" => @cells.add(access.cell, owner)
     :super(class, receiver) => @look_up_above(class, Lookup { owner: :object(receiver), access })
     :container(_) if access.name == "fromkeys" => @get_from_standard(:dict, access)
     :container(container) => @cells.add(access.cell, match container_method(access.name) {

@@ -323,7 +323,7 @@ fn Tracer.is_work(edit self, value: Value) -> Bool {
   match value {
     :function(_) | :paused(_) | :method(_, _) | :partial(_, _, _) | :crossing(_, _, _) => true
     :library(_) | :declared(_, _) | :container(_) | :container_method(_, _) => true
-    :repeater(_, _) | :record(_) => true
+    :repeater(_, _, _) | :call_per_item(_, _, _) | :record(_) => true
     :object(Object { class, site }) => site is none or @defines([class_value(class)], "__call__")
     :module(_) | :super(_, _) | :descriptor(_, _) | :entry(_, _) => false
     :standard(_) | :library_result(_) | :unknown | :withheld => false

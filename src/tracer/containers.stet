@@ -102,14 +102,13 @@ fn Tracer.set_item(edit self, owner: Value, access: Access, key: Selector?, key_
 
 // Finds what a loop over `owner` gets, or just the item that's unpacked at a position.
 fn Tracer.iterate(edit self, owner: Value, access: Access, position: Selector?) {
-  if @program.sites[access.site].purpose is :repeat and @may_be_endless(owner) {
-    @mark_blocking(access.caller)
-  }
+  is_stream = @program.sites[access.site].purpose is :repeat or access.caller is :drawer(_)
+  if is_stream and @may_be_endless(owner) { @mark_blocking(access.caller) }
 
   match owner {
     :container(container) if container.is_dict => @flow(@keys(container), access.cell)
     :paused(frame) => @run(frame, access.as_reading())
-    :repeater(_, _) => @call(owner, access.as_reading())
+    :repeater(_, _, _) => @call(owner, access.as_reading())
     :object(Object { site: some(_), .. }) => {
       iterator = @cells.at(:iterator_for(access.cell))
       awaited = @cells.at(:awaited_for(access.cell))
@@ -119,6 +118,8 @@ fn Tracer.iterate(edit self, owner: Value, access: Access, position: Selector?) 
         ("__next__", access.cell),
         ("__anext__", awaited),
       ] {
+        // The writer of a map or a generator expression has already asked for the iterator.
+        if access.name == "__next__" and result == iterator { continue }
         @call_method(owner, name, Invocation { ..access.as_reading(), result })
       }
 

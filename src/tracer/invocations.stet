@@ -1,7 +1,7 @@
 // Calling a value.
 part of tracer
 
-type Caller = code(Node) | new_thread | nobody
+type Caller = code(Node) | new_thread | drawer(Lazy) | nobody
 
 type Invocation {
   caller: Caller,
@@ -25,13 +25,14 @@ fn Tracer.link(edit self, caller: Caller, site: SiteId, to: Node) {
           :code(node) => call.from == node
           :new_thread =>
             call.from is :start(thread) and thread.site == site and thread.entry == to.function()
-          :nobody => false
+          :drawer(_) | :nobody => false
         }))
   }
 
   from: Node = match caller {
     :code(node) => node
     :new_thread => :start(Thread { site, entry: to.function() })
+    :drawer(lazy) => return @leave_to_drawers(lazy, site, to)
     :nobody => return
   }
 
@@ -40,6 +41,7 @@ fn Tracer.link(edit self, caller: Caller, site: SiteId, to: Node) {
 
 fn Tracer.mark_blocking(edit self, caller: Caller) {
   if caller is :code(:body(function, _)) { @obstacles.blocking.add(function) }
+  if caller is :drawer(lazy) { @cells.add(lazy.calls, :standard(:sleep)) }
 }
 
 // Calls what's in a cell. If nothing ever arrives there, it's taken for a library's function.
@@ -54,14 +56,19 @@ fn Tracer.call(edit self, callee: Value, invocation: Invocation) {
   claim before Cells<Location, Value, Use>.watch(_, _, next) {
     may_follow(invocation.caller, next)
       or (callee is :crossing(runner, _, _) and next.caller() == runner)
+      or (callee is :standard(:map | :filter) and next.caller() is :drawer(_))
   }
 
   match callee {
     :function(closure) => @call_function(closure, invocation)
     :paused(frame) => @run(frame, invocation)
-    :repeater(function, items) => {
-      @mark_blocking(invocation.caller)
+    :repeater(function, items, writer) => {
+      @mark_drawing(invocation, writer)
       @call_back(function, invocation, [], items)
+    }
+    // The writer is linked already.
+    :call_per_item(writer, own_site, to) => if invocation.caller != :code(writer) {
+      @link(invocation.caller, own_site else invocation.site, to)
     }
     :method(function, receiver) =>
       @cells.watch(function, :call(Invocation { ..invocation, receiver }))

@@ -130,7 +130,7 @@ fn Tracer.call_standard(edit self, function: Standard, invocation: Invocation) {
       if function is not :chain { @mark_blocking(invocation.caller) }
       items = @entry(@new_container(result))
       if function is :iter and invocation.argument(1) is not none {
-        @cells.add(result, :repeater(invocation.argument(0) else return, items))
+        @cells.add(result, :repeater(invocation.argument(0) else return, items, none))
       } else {
         for cell in positional { @wrap(cell, invocation, items) }
       }
@@ -202,19 +202,7 @@ fn Tracer.call_standard(edit self, function: Standard, invocation: Invocation) {
         @wrap(rows, invocation, @entry(tuple))
       }
     }
-    :map | :filter => {
-      (row, output) =
-        (Container { origin: @cells.at(:rows_for(result)) }, @entry(@new_container(result)))
-      var items = List<Cell>()
-      for position in 1..max(positional.size, 2) {
-        item = @entry(row, :position(position))
-        @wrap(@argument(invocation, position) else break, invocation, item)
-        if function is :filter { @flow(item, output) }
-        items.push(item)
-      }
-
-      @call_back(@argument(invocation, 0), invocation, items, output)
-    }
+    :map | :filter => @map_or_filter(invocation, is_filter: function is :filter)
     :enter(name) => @cells.add(result, :library_result(name))
     :sleep => @mark_blocking(invocation.caller)
     :opaque => @cells.add(result, :unknown)
