@@ -717,3 +717,97 @@ test "a generator expression's first iterable is only worked out where it's writ
 
     """)
 }
+
+test "a handoff's body gets the widgets in a list" with scenarios {
+  files: List<(Str, Str)> = [
+    (
+      "calls",
+      """
+        thread threading.Thread target
+        main-only tkinter.Label.config
+        handoff app.post
+        """,
+    ),
+    (
+      "kiosk/app.py",
+      """
+        import threading, tkinter
+        label = tkinter.Label()
+        def post(job, busy):
+            for widget in busy:
+                widget.config(text='wait')
+            label.after(0, job)
+        def show():
+            label.config(text='hot')
+        def poll():
+            post(show, [label])
+        threading.Thread(target=poll).start()
+        """,
+    ),
+  ]
+
+  expect_report(files, exit_code: 1, report: """
+    Functions and their threads:
+      kiosk/app.py:3: app.post: app.poll@kiosk/app.py:11
+      kiosk/app.py:7: app.show: main
+      kiosk/app.py:9: app.poll: app.poll@kiosk/app.py:11
+
+    Violations:
+      kiosk/app.py:5:16: widget.config() updates the screen from app.poll@kiosk/app.py:11
+        kiosk/app.py:11:11: threading.Thread() starts app.poll
+        kiosk/app.py:10:5: post() runs app.post
+
+    Hand these to the main thread:
+      kiosk/app.py:5:16: widget.config()
+
+    1 violation, which 1 handoff would cure.
+
+    """)
+}
+
+test "a handoff's body gets the widget that's paired with a job, but not the job" with scenarios {
+  files: List<(Str, Str)> = [
+    (
+      "calls",
+      """
+        thread threading.Thread target
+        main-only tkinter.Label.config
+        handoff app.post 1
+        """,
+    ),
+    (
+      "kiosk/app.py",
+      """
+        import threading, tkinter
+        label = tkinter.Label()
+        def post(jobs):
+            for widget, job in jobs:
+                widget.config(text='wait')
+                label.after(0, job)
+        def show():
+            label.config(text='hot')
+        def poll():
+            post([(label, show)])
+        threading.Thread(target=poll).start()
+        """,
+    ),
+  ]
+
+  expect_report(files, exit_code: 1, report: """
+    Functions and their threads:
+      kiosk/app.py:3: app.post: app.poll@kiosk/app.py:11
+      kiosk/app.py:7: app.show: main
+      kiosk/app.py:9: app.poll: app.poll@kiosk/app.py:11
+
+    Violations:
+      kiosk/app.py:5:16: widget.config() updates the screen from app.poll@kiosk/app.py:11
+        kiosk/app.py:11:11: threading.Thread() starts app.poll
+        kiosk/app.py:10:5: post() runs app.post
+
+    Hand these to the main thread:
+      kiosk/app.py:5:16: widget.config()
+
+    1 violation, which 1 handoff would cure.
+
+    """)
+}
