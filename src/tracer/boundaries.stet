@@ -312,6 +312,17 @@ fn Tracer.add_unless_work(edit self, cell: Cell, value: Value) {
     if value.is_callback() or value is :container(_) { added is :withheld }
   }
 
+  // A library's object, such as a widget, isn't kept from the body, and nor is what may hold one.
+  claim if value is :library_result(_) | :unknown {
+    Cells<Location, Value, Use>.add(_, cell, value) called
+  }
+
+  claim if value is :container(_) | :record(_) {
+    any Cells<Location, Value, Use>.add(_, to, added) returned _ {
+      to == cell and added is :container(_) | :record(_)
+    }
+  }
+
   if value is :record(record) { @cells.add(cell, :record(@record_without_work(record))) }
 
   // If the cell were left empty, a call of it would be taken for a library's, and run its
