@@ -4,8 +4,6 @@
 - A generator or a coroutine under a handoff's decorator counts as running on the main thread, and also on
   any thread that resumes it. Rule 2 could be read as "on the main thread alone", but a decorator that
   just returns the generator does leave its body to that thread. The safer reading is kept. Is it right?
-- If the exhibit's own handoff is listed with no argument, every list or dict that it's given is work. So
-  if its body updates the widgets in such a list, that's missed. Should its work have to be named?
 - Should the report list the calls that a background thread makes and that couldn't be followed? That
   would show the gaps that README.md names, among many harmless calls.
 
@@ -26,6 +24,8 @@
 - If several declarations fit a call, a handoff wins over a thread start, and both over main-only.
 - A declared handoff's own body runs on its caller's thread. Only the work moves. That goes for
   a declared class, a decorator's wrapper and the setter behind a declared assignment too.
+- That body gets whatever isn't a callback in a container or a record, at any depth, as if it had been
+  passed by itself. The callbacks there are work, even those among a dict's keys.
 - A callback that a handoff or a thread start is given beside its work is passed on to the work. The
   exhibit's own function gets it like any other argument too, and a library's is taken not to run it.
 - Lines of the list that have the same role and name count as one, which has all their arguments.

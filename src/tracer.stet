@@ -69,7 +69,7 @@ type Location =
   | entry(Container, key: Selector?)
   | keys(Container)
   | items(Container)
-  | work_in(Cell)
+  | work_in(Cell, with_keys: Bool)
   | spread_from(List<Cell>, position: Selector?)
   | unrolled(Cell)
   | packed_for(SiteId, result: Cell)
@@ -109,7 +109,7 @@ type Use =
   | bind(Lookup)
   | inherit(name: Text, to: Cell)
   | find_outside_bases(to: Cell)
-  | gather_work(to: Cell)
+  | gather_work(to: Cell, with_keys: Bool)
   | inherit_from_library(Lookup)
   | allocate(SiteId, to: Cell)
   | adopt(Object)
@@ -126,7 +126,7 @@ spec fn Use.caller(self) -> Caller {
     :bind(lookup) | :inherit_from_library(lookup) => lookup.access.caller
     :spread(:work(carrier, _), _) | :entry(:deliver(:work(carrier, _), _)) => carrier.caller
     :spread(_, _) | :entry(_) | :add_entry(_, _, _) | :copy_container(_, _) => :nobody
-    :copy_unless_work(_) | :gather_work(_) | :get_fields(_) | :get_tuple_field(_, _) => :nobody
+    :copy_unless_work(_) | :gather_work(_, _) | :get_fields(_) | :get_tuple_field(_, _) => :nobody
     :inherit(_, _) | :find_outside_bases(_) | :adopt(_) | :make_super(_, _) => :nobody
     :allocate(_, _) => :nobody
   }
@@ -369,7 +369,7 @@ fn Tracer.apply(edit self, use: Use, value: Value) {
     :copy_unless_work(cell) => @unchecked_arguments.push_back((cell, value))
     :call(invocation) => @call(value, invocation)
     :bind(lookup) => @bind(value, lookup)
-    :gather_work(to) => @gather_work(value, to)
+    :gather_work(to, with_keys) => @gather_work(value, to, with_keys)
     :find_outside_bases(to) => @find_outside_bases(value, to)
     :adopt(instance) => @adopt(value, instance)
     :inherit_from_library(lookup) => @inherit_from_library(value, lookup)

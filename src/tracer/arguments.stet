@@ -106,7 +106,7 @@ fn Tracer.deliver(edit self, recipient: Recipient, selector: Selector?, cell: Ce
       and is_handoff(@declarations, id)
       and @declarations[id].selects(selector) {
     any Cells<Location, Value, Use>.watch(_, watched, use) returned _ {
-      use is :call(_) and Tracer.work_in(_, cell) returned watched
+      use is :call(_) and Tracer.work_in(_, cell, _) returned watched
     }
   }
 

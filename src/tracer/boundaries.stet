@@ -222,7 +222,7 @@ fn Tracer.run_work(
   selector: Selector?,
   argument: Cell,
 ) {
-  work = @work_in(argument)
+  work = @work_in(argument, with_keys: runner is :code(:main) | :new_thread)
   run = Invocation { ..@from_nowhere(carrier.site), caller: runner }
   if selector is some(:position(position)) {
     @cells.watch(work, :call(Invocation {
@@ -274,9 +274,10 @@ fn is_packed(argument: Selector, after: Size?) -> Bool {
 }
 
 // Returns what can be run in a cell, or in its containers at any depth, as in post([a, b]).
-fn Tracer.work_in(edit self, cell: Cell) -> Cell {
-  work = @cells.at(:work_in(cell))
-  @cells.watch(cell, :gather_work(work))
+// A dict's keys only count for a declared call.
+fn Tracer.work_in(edit self, cell: Cell, with_keys: Bool) -> Cell {
+  work = @cells.at(:work_in(cell, with_keys))
+  @cells.watch(cell, :gather_work(work, with_keys))
   work
 }
 
@@ -285,13 +286,14 @@ spec fn Value.is_callback(self) -> Bool {
   self is :function(_) | :method(_, _) | :partial(_, _, _) | :paused(_) | :crossing(_, _, _)
 }
 
-fn Tracer.gather_work(edit self, value: Value, to: Cell) {
+fn Tracer.gather_work(edit self, value: Value, to: Cell, with_keys: Bool) {
   claim if value.is_callback() { Cells<Location, Value, Use>.add(_, to, value) called }
 
   if value is :container(container) {
-    @flow(@work_in(@items(container)), to)
+    @flow(@work_in(@items(container), with_keys), to)
+    if with_keys { @flow(@work_in(@keys(container), with_keys), to) }
   } else if value is :record(record) {
-    @flow(@work_in(@items(@fields(record))), to)
+    @flow(@work_in(@items(@fields(record)), with_keys), to)
   } else if value is :object(object) and object.site is not none {
     @flow(@own_method(object, "__call__"), to)
   } else if value is :unknown or @is_work(value) {
@@ -309,7 +311,8 @@ fn Tracer.without_work(edit self, argument: Cell) -> Cell {
 
 fn Tracer.add_unless_work(edit self, cell: Cell, value: Value) {
   claim before Cells<Location, Value, Use>.add(_, _, added) {
-    if value.is_callback() or value is :container(_) { added is :withheld }
+    (if value.is_callback() { added is :withheld })
+      and if value is :container(_) { added is :container(view) and view.hides_work }
   }
 
   // A library's object, such as a widget, isn't kept from the body, and nor is what may hold one.
@@ -321,6 +324,10 @@ fn Tracer.add_unless_work(edit self, cell: Cell, value: Value) {
     any Cells<Location, Value, Use>.add(_, to, added) returned _ {
       to == cell and added is :container(_) | :record(_)
     }
+  }
+
+  if value is :container(container) {
+    return @cells.add(cell, :container(@container_without_work(container)))
   }
 
   if value is :record(record) { @cells.add(cell, :record(@record_without_work(record))) }

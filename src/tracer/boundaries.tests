@@ -1,4 +1,4 @@
-import ../sample_code { labels_of_work, polled }
+import ../sample_code { labels_of_work, polled, violating_lines }
 
 // The exhibit's `post` is declared as `declaration`, and a background thread runs `use`.
 fn labels_with(declaration: Str, post: Str, use: Str) -> Text {
@@ -88,4 +88,23 @@ test "a call's work can be named on several lines" {
 test "a generator under a handoff's decorator also runs on the thread that resumes it" {
   post = "@library.mainthread\ndef show(): yield work()"
   expect labels_with("handoff library.mainthread", post, "next(show())") == "main poll"
+}
+
+test "a handoff's body gets a widget from a dict's key or value, and the other's job is handed off" {
+  (pair, names) = each(("work: label", "job, widget"), ("label: work", "widget, job"))
+  source = polled("""
+    def post(jobs):
+      for {names} in jobs.items(): widget.config(); job()
+    def poll(label=tkinter.Label()): post(\{{pair}})
+    """)
+
+  expect violating_lines(source) == [2] and labels_of_work(source) == "main"
+}
+
+test "what a handoff's body adds to a list is there for its caller" {
+  expect violating_lines(polled("""
+    def post(busy): busy.append(tkinter.Label()); busy.append(busy); post(busy)
+    def poll(busy=[]): post(busy); busy[0].config()
+    """))
+    == [2]
 }

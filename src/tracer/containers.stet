@@ -7,6 +7,8 @@ type Container {
   is_dict: Bool = false,
   // It has the items of an instance of the exhibit's own subclass, and goes wherever that does.
   is_inherited: Bool = false,
+  // This is the view of it that a declared function's own body gets.
+  hides_work: Bool = false,
 }
 
 // An entry's key is only kept if it's a tuple's position or a literal string. An entry with no key
@@ -74,6 +76,20 @@ fn Tracer.merge(edit self, source: Container, into: Container) {
 
   @each_entry(source, :copy_into(into))
   @flow(@keys(source), @keys(into))
+}
+
+fn Tracer.container_without_work(edit self, container: Container) -> Container {
+  claim result.hides_work
+
+  if container.hides_work { return container }
+  view = Container { ..container, hides_work: true }
+  @each_entry(container, :copy_without_work(view))
+  @flow(@without_work(@keys(container)), @keys(view))
+
+  // What the body adds, its caller can take out.
+  @each_entry(view, :copy_into(container))
+  @flow(@keys(view), @keys(container))
+  view
 }
 
 fn Tracer.get_item(edit self, owner: Value, access: Access, key: Selector?) {
