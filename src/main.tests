@@ -811,3 +811,47 @@ test "a handoff's body gets the widget that's paired with a job, but not the job
 
     """)
 }
+
+test "an enum's member is an instance of its class" with scenarios {
+  files: List<(Str, Str)> = [
+    (
+      "calls",
+      """
+        thread threading.Thread target
+        main-only tkinter.Label.config
+        """,
+    ),
+    (
+      "kiosk/app.py",
+      """
+        import enum, threading, tkinter
+        label = tkinter.Label()
+        class Mode(enum.Enum):
+            HOT = 1
+            def paint(self):
+                label.config(text=self.name)
+        def poll():
+            mode = Mode.HOT
+            mode.paint()
+        threading.Thread(target=poll).start()
+        """,
+    ),
+  ]
+
+  expect_report(files, exit_code: 1, report: """
+    Functions and their threads:
+      kiosk/app.py:5: app.Mode.paint: app.poll@kiosk/app.py:10
+      kiosk/app.py:7: app.poll: app.poll@kiosk/app.py:10
+
+    Violations:
+      kiosk/app.py:6:15: label.config() updates the screen from app.poll@kiosk/app.py:10
+        kiosk/app.py:10:11: threading.Thread() starts app.poll
+        kiosk/app.py:9:10: mode.paint() runs app.Mode.paint
+
+    Hand these to the main thread:
+      kiosk/app.py:6:15: label.config()
+
+    1 violation, which 1 handoff would cure.
+
+    """)
+}
