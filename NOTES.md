@@ -47,6 +47,9 @@
   by all the instances, as a plain default is.
 - A class with its own `__new__`, or whose metaclass has a `__call__`, may be a singleton. So calling it
   may return any of its instances.
+- An enum's member is an instance of its class, whether it's got by attribute, by name, by value or by a
+  loop. It's made where it's assigned, so the enum's `__init__` counts there. It also counts at `Mode(1)`, as at
+  any call of a class.
 - A copy that `copy.copy` or `copy.deepcopy` makes counts as the original.
 - Deleting a property and reading it aren't told apart, so each counts as running the getter and the deleter.
 - Making a `SimpleNamespace` or a named tuple runs nothing. What's put in a field comes out of that

@@ -108,6 +108,8 @@ pub type Step =
   | define(to: Variable, function: FunctionId)
   | define_class(to: Variable, class_id: ClassId)
   | define_initializer(to: Variable, class_id: ClassId)  // A dataclass's __init__.
+  // An assignment in a subclass's body, which makes a member if that's an enum.
+  | define_member(to: Variable, class_id: ClassId, name: Text, source: Variable, site: SiteId)
   | load_super(to: Variable, class_id: ClassId, receiver: Variable)
   | load_module(to: Variable, name: Text)
   | load_library(to: Variable, name: Text)

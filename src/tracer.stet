@@ -12,7 +12,7 @@ import ./python { ClassId, Program, Span, Step, Variable }
 part tracer/attributes
 part tracer/invocations
 part tracer/arguments, tracer/boundaries
-part tracer/classes, tracer/dataclasses
+part tracer/classes, tracer/dataclasses, tracer/enums
 part tracer/inheritance, tracer/mixins
 part tracer/containers, tracer/standard, tracer/lazy
 part tracer/records, tracer/named_tuples, tracer/record_classes
@@ -149,6 +149,9 @@ type Tracer {
   cells: Cells<Location, Value, Use> = Cells(),
   frames: Numbering<Frame> = Numbering(),
   frames_begun: Size = 0,
+  unchecked_imports: Deque<(Cell, Lookup)> = Deque(),
+  possible_members: Deque<(ClassId, Access, Cell)> = Deque(),
+  class_items: Deque<(ClassId, Selector?, Cell)> = Deque(),
   unchecked_lookups: Deque<(Cell, Lookup)> = Deque(),
   answered_lookups: Deque<Lookup> = Deque(),
   unchecked_instances: Deque<(Object, Invocation, Cell)> = Deque(),
@@ -224,6 +227,12 @@ fn Tracer.advance(edit self) -> Bool {
   } else if @frames_begun < @frames.items.size {
     @begin(@frames_begun)
     @frames_begun += 1
+  } else if @unchecked_imports.pop_front() is some((searched, lookup)) {
+    @check_lookup(searched, lookup)
+  } else if @possible_members.pop_front() is some((class, assignment, to)) {
+    @define_member(class, assignment, to)
+  } else if @class_items.pop_front() is some((class, key, to)) {
+    @get_class_item(class, key, to)
   } else if @unchecked_lookups.pop_front() is some((searched, lookup)) {
     @check_lookup(searched, lookup)
   } else if @answered_lookups.pop_front() is some(lookup) {
@@ -278,6 +287,10 @@ fn Tracer.take_step(edit self, frame: FrameId, caller: Caller, step: Step) {
     :define_class(to, class) => @cells.add(@variable(frame, to), class_value(class))
     :define_initializer(to, class) =>
       @cells.add(@variable(frame, to), :standard(:fill_fields(class)))
+    :define_member(to, class, name, source, site) => {
+      assignment = Access { caller, site, name, cell: @variable(frame, source) }
+      @possible_members.push_back((class, assignment, @variable(frame, to)))
+    }
     :load_super(to, class, receiver) => {
       @cells.watch(@variable(frame, receiver), :make_super(class, @variable(frame, to)))
     }

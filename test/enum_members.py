@@ -35,7 +35,7 @@ USES = [
     ("paint = lambda self, unused: job()", "", "mode.paint(other)"),
     ("@property\ndef color(self): job()", "", "mode.color"),
     ("def __call__(self): job()", "", "kit.now(mode)"),
-    ("def __init__(self, value): self.then = job; other()", "", "Mode.HOT.then()"),
+    ("def __init__(self, value): self.then = job", "", "mode.then()"),
     ("", "Mode.HOT.then = job", "mode.then()"),
 ]
 
@@ -60,4 +60,5 @@ cases += [
     (define(head, body), member + use)
     for head, member, (body, use) in itertools.product([HEADS[0], HEADS[-1]], ["Mode.HOT", "Mode['HOT']"], VALUES)
 ]
+cases += [(define(head, "HOT = auto()\ndef __init__(self, value): job()"), "Mode.HOT, Mode['HOT'], *Mode") for head in HEADS]
 compare_cases(cases)

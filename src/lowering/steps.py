@@ -196,8 +196,15 @@ class ModuleReader(ast.NodeVisitor):
         if variable := self.scope.find(name):
             self.assign(variable, source)
 
+    def may_be_enum_member(self, name):
+        is_reserved = name.startswith("__") or (len(name) > 2 and name[0] == name[-1] == "_")
+        return self.scope.is_class and self.program.classes[self.scope.class_id].bases and not is_reserved
+
     def store(self, target, source):
         match target:
+            case ast.Name(name) if self.may_be_enum_member(name):
+                site = self.site(target, f"{self.scope.class_name}.{name}")
+                self.bind(name, self.compute(Step.define_member, self.scope.class_id, name, source, site))
             case ast.Name():
                 self.bind(target.id, source)
             case ast.Attribute():

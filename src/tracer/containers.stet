@@ -97,7 +97,7 @@ fn Tracer.get_item(edit self, owner: Value, access: Access, key: Selector?) {
     :container(container) if key is none => @flow(@items(container), access.cell)
     :container(container) => @each_entry(container, :read(key, access.cell))
     :record(record) => @read_positions(record, key, access.span, access.cell)
-    :object(Object { site: none, .. }) => @cells.add(access.cell, owner)  // As in Sensor[float].
+    :object(Object { class, site: none }) => @class_items.push_back((class, key, access.cell))
     :standard(_) => @cells.add(access.cell, owner)
     :library(name) if standard_named(name) is not none => @cells.add(access.cell, owner)
     :object(_) => @call_method(owner, "__getitem__", access.as_reading())

@@ -36,7 +36,8 @@ fn Tracer.look_up_above(edit self, class: ClassId, lookup: Lookup) {
 
 fn Tracer.look_in(edit self, holders: Cell, lookup: Lookup) {
   @cells.watch(@members_of(holders, lookup.access.name), :bind(lookup))
-  @unchecked_lookups.push_back((holders, lookup))
+  edit unchecked = if lookup.owner is :module(_) { @unchecked_imports } else { @unchecked_lookups }
+  unchecked.push_back((holders, lookup))
 }
 
 // Returns the members with a name that some classes have or inherit. All lookups share this search.

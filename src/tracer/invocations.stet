@@ -72,7 +72,10 @@ fn Tracer.call(edit self, callee: Value, invocation: Invocation) {
     }
     :method(function, receiver) =>
       @cells.watch(function, :call(Invocation { ..invocation, receiver }))
-    :object(Object { class, site: none }) => @construct(class, invocation)
+    :object(Object { class, site: none }) => {
+      @construct(class, invocation)
+      @flow(@items(@enum_members(class)), invocation.result)
+    }
     :object(_) => @call_method(callee, "__call__", invocation)
     :declared(id, cell) => {
       @call_or_guess(cell, Invocation {
@@ -84,6 +87,7 @@ fn Tracer.call(edit self, callee: Value, invocation: Invocation) {
       @cells.watch(work, :call(Invocation { ..invocation, caller, site }))
     :partial(target, arguments, shift) => @call_partial(target, arguments, shift, invocation)
     :container_method(container, method) => @call_container_method(container, method, invocation)
+    :standard(:enum) => @call_outside(none, invocation, :unknown)
     :standard(function) => @call_standard(function, invocation)
     :library(name) => @call_outside(name, invocation, :library_result(name))
     :library_result(_) | :unknown => @call_outside(none, invocation, :unknown)

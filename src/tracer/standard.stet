@@ -21,6 +21,7 @@ type Standard =
   | wraps
   | reference  // It returns a function that returns its argument.
   | returns(Cell)
+  | enum
   | namespace
   | vars
   | named_tuple
@@ -68,7 +69,9 @@ table standard_named(name: Str) -> Standard? {
   "collections.defaultdict"                 => :default_dict
   "collections.namedtuple" or "typing.NamedTuple" => :named_tuple
   "dataclasses.field"                       => :dataclass_field
-  "functools.cached_property"               => :property
+  "enum.Enum" or "enum.IntEnum" or "enum.StrEnum" or "enum.ReprEnum" => :enum
+  "enum.Flag" or "enum.IntFlag"             => :enum
+  "enum.property" or "functools.cached_property" => :property
   "functools.partial" or "types.MethodType" => :partial
   "functools.update_wrapper" or "functools.cache" or "copy.copy" or "copy.deepcopy" => :same(0)
   "functools.wraps"                         => :wraps
@@ -92,8 +95,8 @@ table standard_named(name: Str) -> Standard? {
 }
 
 const standard_modules: List<Text> = [
-  "asyncio", "bisect", "builtins", "collections", "copy", "dataclasses", "functools", "heapq",
-  "itertools", "queue", "random", "time", "types", "typing", "weakref",
+  "asyncio", "bisect", "builtins", "collections", "copy", "dataclasses", "enum", "functools",
+  "heapq", "itertools", "queue", "random", "time", "types", "typing", "weakref",
 ]
 
 // An import only leads to one of those functions if its module is among these.
@@ -206,7 +209,7 @@ fn Tracer.call_standard(edit self, function: Standard, invocation: Invocation) {
     :enter(name) => @cells.add(result, :library_result(name))
     :sleep => @mark_blocking(invocation.caller)
     :opaque => @cells.add(result, :unknown)
-    :inert => {}
+    :enum | :inert => {}
   }
 }
 
