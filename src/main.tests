@@ -855,3 +855,42 @@ test "an enum's member is an instance of its class" with scenarios {
 
     """)
 }
+
+test "logging a callback doesn't run it" with scenarios {
+  files: List<(Str, Str)> = [
+    (
+      "calls",
+      """
+        thread threading.Thread target
+        main-only tkinter.Label.config
+        handoff *.after 2
+        """,
+    ),
+    (
+      "kiosk/app.py",
+      """
+        import collections, logging, threading, tkinter
+        label = tkinter.Label()
+        log = logging.getLogger('tank')
+        Sensor = collections.namedtuple('Sensor', 'pin on_wave')
+        def show():
+            label.config(text='hot')
+        tank = Sensor(4, show)
+        def poll():
+            logging.info('%s', tank)
+            log.debug('posting %s', tank.on_wave)
+            label.after(0, tank.on_wave)
+        threading.Thread(target=poll).start()
+        """,
+    ),
+  ]
+
+  expect_report(files, exit_code: 0, report: """
+    Functions and their threads:
+      kiosk/app.py:5: app.show: main
+      kiosk/app.py:8: app.poll: app.poll@kiosk/app.py:12
+
+    No violations found.
+
+    """)
+}
