@@ -31,6 +31,9 @@
 - Lines of the list that have the same role and name count as one, which has all their arguments.
 - A callback that's given to a library call that isn't listed runs on its caller's thread, as a sort
   key does. If the library really calls it from a thread of its own, the builder has to list that call.
+- The calls `debug`, `info`, `warning`, `error`, `exception`, `critical` and `log`, of `logging` or of a
+  logger from `logging.getLogger`, run no callback that they're given, even in a container or a record.
+  A line of the list that fits one still applies. If it's main-only, the call is just a screen update.
 - Passing a reserved operation to a library call that isn't listed counts as calling it.
 - A library's decorator that isn't listed leaves its function as it is.
 - A generator or a coroutine runs on the thread that resumes it.

@@ -23,7 +23,10 @@ fn Access.as_reading(self) -> Invocation {
 // Only the names that matter are kept, or a loop such as `node = node.next` would make names
 // forever.
 fn Tracer.library(self, name: Str) -> Value {
-  if standard_modules.has(name) or @is_listed(name) {
+  if standard_modules.has(name)
+      or leads_to_logging(name)
+      or is_logging_call(name)
+      or @is_listed(name) {
     :library(name)
   } else if standard_named(name) is some(function) {
     :standard(function)

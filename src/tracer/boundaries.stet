@@ -175,8 +175,8 @@ fn Tracer.cross_boundary(edit self, name: Str?, invocation: Invocation) -> Decla
   id
 }
 
-// Calls code that can't be seen. Unless it's declared, it runs its callbacks on the caller's
-// thread.
+// Calls code that can't be seen. Unless it's declared or only logs, it runs its callbacks on the
+// caller's thread.
 fn Tracer.call_outside(edit self, name: Str?, invocation: Invocation, returned: Value? = none) {
   // A library's handoff gives its work to the main thread, and to no other.
   claim if is_handed_off(old @declarations, name, invocation) {
@@ -210,7 +210,11 @@ fn Tracer.call_outside(edit self, name: Str?, invocation: Invocation, returned: 
   if returned is some(value) { @cells.add(invocation.result, value) }
   if is_handed_on { return }
 
-  @deliver_all(invocation, :work(invocation, none))
+  if name is some(known) and is_logging_call(known) {
+    _ = @spread_items(invocation, none)  // The caller still loops over what it spreads.
+  } else {
+    @deliver_all(invocation, :work(invocation, none))
+  }
 }
 
 // Has `runner` call one argument of `carrier` with the arguments after it, as `after(0, show, 5)`

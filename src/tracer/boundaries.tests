@@ -108,3 +108,25 @@ test "what a handoff's body adds to a list is there for its caller" {
     """))
     == [2]
 }
+
+const logger = "import logging; log = logging.getLogger()"
+
+test "a line that fits a logging call still applies" {
+  (name, use) = each(
+    ("logging.info", "logging.info(work)"),
+    ("logging.*", "logging.info(work)"),
+    ("logging.getLogger.info", "log.info(work)"),
+    ("*.info", "log.info(work)"),
+  )
+
+  expect labels_with("handoff {name}", logger, use) == "main"
+  expect labels_with("thread {name}", logger, use) == "work"
+  expect labels_with("main-only {name}", logger, use) == ""
+  expect violating_lines(polled("{logger}\ndef poll(): {use}"), "thread *.Thread\nmain-only {name}")
+    == [2]
+}
+
+test "other calls still run their callbacks, however they're named" {
+  call = each("library.info", "library.getLogger().info", "log.addFilter", "logging.basicConfig")
+  expect labels_with("", logger, "{call}(work)") == "poll"
+}

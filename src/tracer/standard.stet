@@ -106,6 +106,15 @@ pub proof fn standard_modules_are_complete(name: Str) {
   }
 }
 
+fn leads_to_logging(name: Str) -> Bool { name is "logging" | "logging.getLogger" }
+
+// These only write out what they're given. They keep their names, so that the list can fit them.
+fn is_logging_call(name: Str) -> Bool {
+  (owner, some(method)) = name.cut_last('.') else return false
+  leads_to_logging(owner)
+    and method is "debug" | "info" | "warning" | "error" | "exception" | "critical" | "log"
+}
+
 fn Tracer.call_standard(edit self, function: Standard, invocation: Invocation) {
   // A declared dataclass still fills the fields that aren't work.
   if function is not :inert | :bytes | :fill_fields(_)
