@@ -1,11 +1,12 @@
 # Notes
 
 ## Open questions
-- A generator or a coroutine under a handoff's decorator counts as running on the main thread, and also on
-  any thread that resumes it. Rule 2 could be read as "on the main thread alone", but a decorator that
-  just returns the generator does leave its body to that thread. The safer reading is kept. Is it right?
-- Should the report list the calls that a background thread makes and that couldn't be followed? That
-  would show the gaps that README.md names, among many harmless calls.
+- A skipped link that's named like a library, such as kiosk/serial, makes `import serial` exit with 2, even
+  if the list of calls names that library. A plain folder there might not have hidden the library, but the
+  link's contents can't be seen, and rule 5 comes first. Should a listed or a standard name be let through?
+- A call that reaches `iter(function, sentinel)` is never suggested for a handoff. Read strictly, the same
+  rule would go for any function with a `sum(x for x in [1, 2])`. Such a function can still be suggested,
+  since it reads no sensor. Is that right?
 
 ## Rules that must always hold
 1. A function carries the label of every thread that can reach it, and of no other.
@@ -28,6 +29,8 @@
   passed by itself. The callbacks there are work, even those among a dict's keys.
 - A callback that a handoff or a thread start is given beside its work is passed on to the work. The
   exhibit's own function gets it like any other argument too, and a library's is taken not to run it.
+- A generator or a coroutine under a handoff's decorator counts as running on the main thread, and also on
+  any thread that resumes it.
 - Lines of the list that have the same role and name count as one, which has all their arguments.
 - A callback that's given to a library call that isn't listed runs on its caller's thread, as a sort
   key does. If the library really calls it from a thread of its own, the builder has to list that call.
@@ -75,3 +78,4 @@
   names. An import that leads there is refused even in a `try`, or in code that nothing calls.
 - A folder with an `__init__.py` is a package. A file that's named by itself is a top-level module.
 - Screen updates that no known thread runs, and unused declarations, don't change the exit code.
+- The report doesn't list the calls that couldn't be followed, and there's no time limit.
