@@ -1,18 +1,19 @@
 # Notes
 
 ## Open questions
-- A skipped link that's named like a library, such as kiosk/serial, makes `import serial` exit with 2, even
-  if the list of calls names that library. A plain folder there might not have hidden the library, but the
-  link's contents can't be seen, and rule 5 comes first. Should a listed or a standard name be let through?
-- A call that reaches `iter(function, sentinel)` is never suggested for a handoff. Read strictly, the same
-  rule would go for any function with a `sum(x for x in [1, 2])`. Such a function can still be suggested,
-  since it reads no sensor. Is that right?
+- If a `handoff` or a `thread` line fits a library's entry as well as a `main-only` line, it wins as at any
+  call, so there's a report. Should that entry be refused all the same?
+- A class may hold a reserved operation under a `background` name, as in `on_tick = pygame.display.flip`. That
+  isn't one of the exhibit's functions, but it would freeze and has no place for a handoff, so it exits with 2
+  as a main-only entry does. Is that right?
 
 ## Rules that must always hold
-1. A function carries the label of every thread that can reach it, and of no other.
+1. A function carries the label of every thread that can reach it, and of no other. That includes the thread
+   from which a library is declared to call it, or to call anything that leads to it.
 2. Work passed through a declared handoff counts as running on the main thread, whoever passed it.
 3. Every screen update that a background thread can reach is reported, with a route that leads there.
-4. The suggested handoffs together cut every route from a background thread to the display.
+4. The suggested handoffs together cut every route from a background thread to the display, including those
+   that begin in a library.
 5. Code that couldn't be read is never reported as clean.
 6. The exhibit's code is only read. It's never run or changed.
 
@@ -63,6 +64,18 @@
   `typing.NamedTuple` and for subclasses. The items of a slice or a `*rest` aren't told apart.
 - A record that's handed off, or given to a library call, takes all its callbacks along, as a tuple or
   a dict does.
+- A `background` line fits nested functions and lambdas by the names that the report shows. It doesn't fit
+  a module's other variables, such as `on_scan = handler` or an imported name, or a class that's in a class.
+- Of several bases with a method that such a line fits, the entry is the one that Python would find, and its
+  `super()` leads on to the next. If a base may be one of several classes, each one's method is an entry.
+- A subclass that overrides an entry doesn't lead to it, so its instances are only `self` there by a call.
+- What the exhibit passes to an entry in its own calls isn't passed on the library's thread.
+- A property that such a line fits is read on the library's thread, and what it returns is called.
+- A generator or a coroutine that an entry returns, as a decorator's wrapper may, is resumed on that entry's
+  thread. One that's directly under a handoff's decorator only counts on the main thread.
+- If such a line fits a class that the exhibit never makes, the library is taken to make one, on no known
+  thread and with unknown arguments. If the exhibit makes a subclass of it, its arguments, and the attributes
+  that only the subclass stores, are followed on the subclass's instances alone.
 - There's one violation for each screen update and thread, shown with one of its shortest routes.
 - Suggestions are as few as can be found without moving a sensor's loop to the main thread.
 - A screen update itself can always be suggested for a handoff. Any other call is only suggested if
