@@ -23,6 +23,21 @@ test "a mistake is refused, with its line" {
   }
 }
 
+test "a background line has one name, which isn't an assignment's" {
+  expect parse("background *.do_* # why")
+    == [Declaration { line: 1, role: :background, pattern: "*.do_*", work: [] }]
+  for rest in ["*.on_message=", "a.b 1", "a.b target", "a.b a.c"] {
+    expect parse("main-only *.text=\nbackground {rest}") fails InvalidLine {
+      line: 2,
+      mistake: :bad_entry,
+    }
+  }
+
+  for name in ["", "update", "a.b()"] {
+    expect parse("background {name}") fails InvalidLine { line: 1, mistake: :bad_name }
+  }
+}
+
 fn reserved(pattern: Str) -> Declaration { parse("main-only {pattern}")[0] }
 
 test "a star stays within one part of a name" {

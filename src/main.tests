@@ -168,7 +168,10 @@ test "there's no report unless everything was read" with scenarios {
     for (arguments, message) in [
       ("calls kiosk gone.py", "gone.py: no such file or folder"),
       ("gone kiosk", "gone: no such file or folder"),
-      ("notes/todo kiosk", "notes/todo:2: a line begins with thread, handoff or main-only"),
+      (
+        "notes/todo kiosk",
+        "notes/todo:2: a line begins with thread, handoff, main-only or background",
+      ),
       ("calls notes", "notes has no Python files"),
       ("calls kiosk/display.py other", "other/app.py:2: invalid syntax"),
       ("calls kiosk other", "kiosk/app.py and other/app.py are both the module app"),

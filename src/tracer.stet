@@ -144,7 +144,8 @@ spec fn may_follow(caller: Caller, next: Use) -> Bool {
 
 type Tracer {
   program: read Program,
-  declarations: [Declaration],
+  declarations: [Declaration],  // These are the lines that may fit the exhibit's calls.
+  background_lines: [Declaration],
   survey: Survey,
   cells: Cells<Location, Value, Use> = Cells(),
   frames: Numbering<Frame> = Numbering(),
@@ -170,7 +171,14 @@ type Tracer {
 pub data Trace { graph: CallGraph, obstacles: Obstacles, unused: List<Declaration> }
 
 pub fn follow(program: Program, declared: [Declaration]) -> Trace {
-  var tracer = Tracer { program, declarations: declared, survey: Survey.of(program) }
+  call_lines = declared.filter(line => line.role is not :background)
+  background_lines = declared.filter(line => line.role is :background)
+  var tracer = Tracer {
+    program,
+    declarations: call_lines,
+    background_lines,
+    survey: Survey.of(program),
+  }
 
   for function, definition in program.functions {
     if definition.has_while_loop { tracer.obstacles.blocking.add(function) }
@@ -296,7 +304,7 @@ fn Tracer.take_step(edit self, frame: FrameId, caller: Caller, step: Step) {
     }
     :load_module(to, name) => @add_module(@variable(frame, to), name)
     :load_library(to, name) => @cells.add(@variable(frame, to), @library(name))
-    :load_neighbor(to, name, library) => if @is_listed(library) {
+    :load_neighbor(to, name, library) => if @names_library(library) {
       @cells.add(@variable(frame, to), :library(library))
     } else {
       @add_module(@variable(frame, to), name)

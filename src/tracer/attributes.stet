@@ -39,6 +39,10 @@ fn Tracer.is_listed(self, name: Str) -> Bool {
   @declarations.any(declaration => declaration.mentions(name))
 }
 
+fn Tracer.names_library(self, name: Str) -> Bool {
+  @is_listed(name) or @background_lines.any(line => line.mentions(name))
+}
+
 fn Tracer.library_attribute(self, owner: Value, attribute: Str) -> Value {
   match owner {
     :library(_) if attribute == "__init__" => owner

@@ -130,3 +130,11 @@ test "other calls still run their callbacks, however they're named" {
   call = each("library.info", "library.getLogger().info", "log.addFilter", "logging.basicConfig")
   expect labels_with("", logger, "{call}(work)") == "poll"
 }
+
+test "a background line changes none of the exhibit's own calls" {
+  expect labels_with(each("background library.run", "background *.run"), "", "library.run(work)")
+    == "poll"
+
+  jobs = "import queue; jobs = queue.Queue(); jobs.put(work)"
+  expect labels_with("background queue.*.put", jobs, "jobs.get()()") == "poll"
+}
