@@ -8,6 +8,7 @@ pub type SiteId = Size
 pub type FunctionId = Size
 
 // A background thread. It has no entry function if it's given a reserved operation to run.
+// A library's thread has the site of its entry's definition.
 pub data Thread { site: SiteId, entry: FunctionId? }
 
 pub type Node =

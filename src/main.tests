@@ -897,3 +897,41 @@ test "logging a callback doesn't run it" with scenarios {
 
     """)
 }
+
+test "a library runs a coroutine, with its defaults and unknown objects" with scenarios {
+  files: List<(Str, Str)> = [
+    (
+      "calls",
+      """
+        background app.on_scan
+        main-only *.text=
+        """,
+    ),
+    (
+      "kiosk/app.py",
+      """
+        def beep():
+            print('beep')
+        async def on_scan(event, done=beep):
+            event.widget.text = 'hello'
+            done()
+        """,
+    ),
+  ]
+
+  expect_report(files, exit_code: 1, report: """
+    Functions and their threads:
+      kiosk/app.py:1: app.beep: app.on_scan@kiosk/app.py:3
+      kiosk/app.py:3: app.on_scan: app.on_scan@kiosk/app.py:3
+
+    Violations:
+      kiosk/app.py:4:18: event.widget.text updates the screen from app.on_scan@kiosk/app.py:3
+        kiosk/app.py:3: a library starts app.on_scan
+
+    Hand these to the main thread:
+      kiosk/app.py:4:18: event.widget.text
+
+    1 violation, which 1 handoff would cure.
+
+    """)
+}

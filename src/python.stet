@@ -75,6 +75,8 @@ pub type FunctionKind = top_level | plain | method(class_id: ClassId)
 pub data Function {
   name: Text,
   site: SiteId,
+  // This holds it once its decorators are applied. A lambda has none.
+  variable: Variable?,
   kind: FunctionKind,
   // A generator or a coroutine, which runs when it's looped over or awaited, and not when it's
   // called.

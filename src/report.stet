@@ -84,11 +84,20 @@ fn violation_lines(program: Program, violation: Violation) -> List<Text> {
   var lines: List<Text> = ["{site_line(program, violation.site)} updates the screen from {label}"]
   for call in violation.route {
     callee = call.to.function() else continue  // The last call is the update itself.
-    verb = if call.from is :start(_) { "starts" } else { "runs" }
-    lines.push("  {site_line(program, call.site)} {verb} {program.functions[callee].name}")
+    lines.push("  {route_line(program, call, program.functions[callee])}")
   }
 
   lines
+}
+
+fn route_line(program: Program, call: Call, callee: python.Function) -> Text {
+  if call.from is :start(_) and call.site == callee.site {
+    place = program.sites[call.site].place
+    return "{place.path}:{place.line}: a library starts {callee.name}"
+  }
+
+  verb = if call.from is :start(_) { "starts" } else { "runs" }
+  "{site_line(program, call.site)} {verb} {callee.name}"
 }
 
 fn site_line(program: Program, id: SiteId) -> Text {

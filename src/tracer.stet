@@ -12,6 +12,7 @@ import ./python { ClassId, Program, Span, Step, Variable }
 part tracer/attributes
 part tracer/invocations
 part tracer/arguments, tracer/boundaries
+part tracer/entries
 part tracer/classes, tracer/dataclasses, tracer/enums
 part tracer/inheritance, tracer/mixins
 part tracer/containers, tracer/standard, tracer/lazy
@@ -25,7 +26,7 @@ type Closure { function: FunctionId, outer: FrameId? }
 
 // One copy of a function's variables. A method has a copy for each object, and a function that
 // calls one of its parameters has a copy for each site that calls it. That way one user's callback
-// doesn't get another user's thread.
+// doesn't get another user's thread. A library's call of an entry has its own copy too.
 type Frame { closure: Closure, receiver: Object? = none, site: SiteId? = none }
 
 type Value =
@@ -114,6 +115,7 @@ type Use =
   | allocate(SiteId, to: Cell)
   | adopt(Object)
   | make_super(above: ClassId, to: Cell)
+  | return_to_library(entry: FrameId)
 
 // The code that's running when a use acts. A use that can't run anything has none.
 spec fn Use.caller(self) -> Caller {
@@ -128,7 +130,7 @@ spec fn Use.caller(self) -> Caller {
     :spread(_, _) | :entry(_) | :add_entry(_, _, _) | :copy_container(_, _) => :nobody
     :copy_unless_work(_) | :gather_work(_, _) | :get_fields(_) | :get_tuple_field(_, _) => :nobody
     :inherit(_, _) | :find_outside_bases(_) | :adopt(_) | :make_super(_, _) => :nobody
-    :allocate(_, _) => :nobody
+    :allocate(_, _) | :return_to_library(_) => :nobody
   }
 }
 
@@ -146,6 +148,7 @@ type Tracer {
   program: read Program,
   declarations: [Declaration],  // These are the lines that may fit the exhibit's calls.
   background_lines: [Declaration],
+  fits: Fits,
   survey: Survey,
   cells: Cells<Location, Value, Use> = Cells(),
   frames: Numbering<Frame> = Numbering(),
@@ -158,6 +161,8 @@ type Tracer {
   unchecked_instances: Deque<(Object, Invocation, Cell)> = Deque(),
   unfilled: Deque<(ClassId, Object, Invocation)> = Deque(),
   unchecked_arguments: Deque<(Cell, Value)> = Deque(),
+  uncalled_entries: Deque<(FunctionId, Cell)> = Deque(),
+  unresumed: Deque<(FrameId, FrameId)> = Deque(),
   defined: Deque<Closure> = Deque(),
   methods_sought: Set<Cell> = Set(),
   entered: Set<Closure> = Set(),
@@ -173,10 +178,13 @@ pub data Trace { graph: CallGraph, obstacles: Obstacles, unused: List<Declaratio
 pub fn follow(program: Program, declared: [Declaration]) -> Trace {
   call_lines = declared.filter(line => line.role is not :background)
   background_lines = declared.filter(line => line.role is :background)
+  fits = Fits.of(program, background_lines)
   var tracer = Tracer {
     program,
     declarations: call_lines,
     background_lines,
+    fits,
+    applied_lines: fits.lines,
     survey: Survey.of(program),
   }
 
@@ -251,6 +259,10 @@ fn Tracer.advance(edit self) -> Bool {
     @finish_instance(instance, setup, result)
   } else if @unfilled.pop_front() is some((class, instance, invocation)) {
     @fill_fields(class, instance, invocation)
+  } else if @uncalled_entries.pop_front() is some((function, holder)) {
+    @call_from_library(holder, @program.functions[function].site)
+  } else if @unresumed.pop_front() is some((entry, paused)) {
+    @resume_result(entry, paused)
   } else if @defined.pop_front() is some(closure) {
     if not @entered.has(closure) { @trace_uncalled(closure) }
   } else if @unchecked_calls.pop_front() is some((callee, invocation)) {
@@ -291,6 +303,10 @@ fn Tracer.take_step(edit self, frame: FrameId, caller: Caller, step: Step) {
       closure = Closure { function, outer: frame }
       @defined.push_back(closure)
       @cells.add(@variable(frame, to), :function(closure))
+      if @fits.functions.has(function) {
+        holder = @variable(frame, @program.functions[function].variable else to)
+        @uncalled_entries.push_back((function, holder))
+      }
     }
     :define_class(to, class) => @cells.add(@variable(frame, to), class_value(class))
     :define_initializer(to, class) =>
@@ -453,6 +469,7 @@ fn Tracer.apply(edit self, use: Use, value: Value) {
     :make_super(class, to) => if value is :object(receiver) {
       @cells.add(to, :super(class, receiver))
     }
+    :return_to_library(entry) => if value is :paused(frame) { @unresumed.push_back((entry, frame)) }
   }
 }
 

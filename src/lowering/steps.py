@@ -112,7 +112,7 @@ class ModuleReader(ast.NodeVisitor):
             self.keep_star_imports(tree)
         self.program.modules[name] = self.scope.namespace()
         site = numbered(self.program.sites, Site(Place(self.file.path, 1, 1), name, Purpose.compute))
-        top_level = Function(name, site, FunctionKind.top_level, False, False, [], None, None, self.returned, self.steps)
+        top_level = Function(name, site, None, FunctionKind.top_level, False, False, [], None, None, self.returned, self.steps)
         self.program.functions.append(top_level)
 
     # Writing steps
@@ -450,7 +450,8 @@ class ModuleReader(ast.NodeVisitor):
     # Functions and calls
 
     def function(self, node, name, kind):
-        args = node.args
+        site = self.site(node, name)  # Threads are ordered by their sites, so this comes before those inside.
+        variable, args = self.scope.find(name), node.args
         positional = [*args.posonlyargs, *args.args]
         written = [*zip(reversed(positional), reversed(args.defaults)), *zip(args.kwonlyargs, args.kw_defaults)]
         defaults = [(parameter.arg, self.value(default)) for parameter, default in written]
@@ -475,7 +476,7 @@ class ModuleReader(ast.NodeVisitor):
         more = [each and self.scope.find(each.arg) for each in (args.vararg, args.kwarg)]
         has_while_loop = any(isinstance(inner, ast.While) for inner in own_nodes(node))
         self.program.functions[number] = Function(
-            self.scope.name, self.site(node, name), kind, is_lazy(node), has_while_loop, parameters, *more, self.returned, self.steps
+            self.scope.name, site, variable, kind, is_lazy(node), has_while_loop, parameters, *more, self.returned, self.steps
         )
         self.scope, self.steps, self.returned = outer
         return self.compute(Step.define, number)

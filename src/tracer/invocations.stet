@@ -1,7 +1,7 @@
 // Calling a value.
 part of tracer
 
-type Caller = code(Node) | new_thread | drawer(Lazy) | nobody
+type Caller = code(Node) | new_thread | library_thread | drawer(Lazy) | nobody
 
 type Invocation {
   caller: Caller,
@@ -21,22 +21,36 @@ fn Tracer.link(edit self, caller: Caller, site: SiteId, to: Node) {
   claim every call: Call {
     @calls.has(call)
       == ((old @calls).has(call)
-        or (call.site == site and call.to == to and match caller {
-          :code(node) => call.from == node
-          :new_thread =>
-            call.from is :start(thread) and thread.site == site and thread.entry == to.function()
-          :drawer(_) | :nobody => false
-        }))
+        or (call.site == site_of_call(@program, caller, site, to)
+          and call.to == to
+          and match caller {
+            :code(node) => call.from == node
+            :new_thread | :library_thread => call.from is :start(thread)
+              and thread.site == call.site
+              and thread.entry == to.function()
+            :drawer(_) | :nobody => false
+          }))
   }
 
+  place = site_of_call(@program, caller, site, to)
   from: Node = match caller {
     :code(node) => node
-    :new_thread => :start(Thread { site, entry: to.function() })
+    :new_thread | :library_thread => :start(Thread { site: place, entry: to.function() })
     :drawer(lazy) => return @leave_to_drawers(lazy, site, to)
     :nobody => return
   }
 
-  @calls.add(Call { from, site, to })
+  @calls.add(Call { from, site: place, to })
+}
+
+// A library's call is placed at the function that it calls, so all its calls of that share a
+// thread.
+fn site_of_call(program: Program, caller: Caller, written: SiteId, to: Node) -> SiteId {
+  if caller is :library_thread and to.function() is some(entry) {
+    return program.functions[entry].site
+  }
+
+  written
 }
 
 fn Tracer.mark_blocking(edit self, caller: Caller) {
@@ -122,7 +136,8 @@ fn Tracer.call_function(edit self, closure: Closure, invocation: Invocation) {
   function = program.functions[closure.function]
   takes_callback =
     function.parameters.any(parameter => @survey.called_variables.has(parameter.variable))
-  site: SiteId? = if takes_callback { invocation.site } else { none }
+  is_entry = invocation.caller is :library_thread
+  site: SiteId? = if takes_callback or is_entry { invocation.site } else { none }
   frame = @enter(Frame { closure, receiver: invocation.receiver, site })
   if invocation.receiver is some(receiver) {
     @pass(frame, :position(0), @constant(:object(receiver)))
@@ -130,6 +145,10 @@ fn Tracer.call_function(edit self, closure: Closure, invocation: Invocation) {
 
   handed_on = @cross_boundary(function.name, Invocation { ..invocation, callee: frame })
   @deliver_all(invocation, :parameters(frame, handed_on))
+  if is_entry { @pass_unknown_objects(frame, invocation) }
+  if is_entry and not function.is_lazy {
+    @cells.watch(@variable(frame, function.returned), :return_to_library(frame))
+  }
 
   // Whoever is given a lazy function as work runs it too.
   if function.is_lazy and invocation.result != @cells.at(:discarded) {

@@ -54,7 +54,7 @@ fn Tracer.leave_to_drawers(edit self, lazy: Lazy, site: SiteId, to: Node) {
 fn Tracer.mark_drawing(edit self, draw: Invocation, writer: Node?) {
   is_own = match draw.caller {
     :code(node) | :drawer(Lazy { writer: node, .. }) => writer == node
-    :new_thread | :nobody => false
+    :new_thread | :library_thread | :nobody => false
   }
 
   if is_own { return }

@@ -1,0 +1,75 @@
+import ../sample_code { app, labels_of_work, usual_declarations, violating_lines }
+
+fn listing(pattern: Str) -> Text {
+  "background {pattern}\nhandoff library.mainthread\n{usual_declarations}"
+}
+
+fn is_applied(source: Str, pattern: Str) -> Bool {
+  follow(app(source), declarations.parse("background {pattern}")).unused.is_empty()
+}
+
+const counted = """
+  def counted(job):
+    def wrapper(*more, **named): return job(*more, **named)
+    return wrapper
+  """
+
+test "a line fits a function by the name that the report shows" {
+  (source, pattern, entry) = each(
+    ("def scan(): work()", "app.scan", "scan"),
+    ("def scan(): yield work()", "*.sc*", "scan"),
+    ("def setup(job=work):\n  def scan(): job()", "app.setup.scan", "setup.scan"),
+    ("def setup(): return lambda: work()", "app.setup.*", "setup.<lambda>"),
+  )
+
+  expect labels_of_work(source, listing(pattern)) == entry and is_applied(source, pattern)
+}
+
+test "a line fits neither a module nor its other variables" {
+  expect not is_applied("scan = work", "app.scan")
+  expect labels_of_work("scan = work", listing("app.scan")) == ""
+
+  trace =
+    follow(sample_code.program_of([("kiosk.app", "")]), declarations.parse("background kiosk.*"))
+  expect trace.graph.threads.is_empty() and trace.unused.size == 1
+}
+
+test "a library calls what a function's decorators made of it" {
+  (decorator, label) =
+    each(("counted", "counted.wrapper"), ("library.retry", "scan"), ("library.mainthread", "main"))
+  source = "{counted}\n@{decorator}\n{each("def", "async def")} scan(): work()"
+  expect labels_of_work(source, listing("app.scan")) == label and is_applied(source, "app.scan")
+}
+
+test "only the library resumes what an entry returns, and it calls no callback there" {
+  source = "def read(): yield work()\ndef scan(): return read()\nscan()"
+  expect labels_of_work(source, listing("app.scan")) == "scan"
+  expect labels_of_work("def scan(): return work", listing("app.scan")) == ""
+}
+
+test "a library doesn't pass what the exhibit's own calls do" {
+  source = "def scan(widget, jobs): widget.config(); jobs[0]()\nscan(tkinter.Label(), [work])"
+  expect labels_of_work(source, listing("app.scan")) == "main"
+  expect violating_lines(source, listing("app.scan")).is_empty()
+}
+
+test "a parameter with a default may hold an unknown object too" {
+  head =
+    each("def scan(run=print)", "def scan(*, run=print)", "@counted\ndef scan(code, run=print)")
+  expect labels_of_work("{counted}\n{head}: run(work)", listing("app.scan"))
+    == if head.starts_with("@") { "counted.wrapper" } else { "scan" }
+}
+
+test "a library's thread is ordered by where its entry begins" {
+  program = app("""
+    Thread(target=work)
+    def scan():
+      Thread(target=work)
+      work()
+    Thread(target=work)
+    def work(): pass
+    """)
+
+  graph = follow(program, declarations.parse(listing("app.scan"))).graph
+  expect graph.threads.map(thread => program.sites[thread.site].place.line) == [1, 2, 3, 5]
+}
