@@ -79,6 +79,8 @@ fn main() -> u8 {
       declarations.InvalidLine(e) => "{options.calls.text()}:{e.line}: {e.mistake.message}"
       python.InvalidSource(e) if e.line is some(line) => "{e.path}:{line}: {e.reason}"
       python.InvalidSource(e) => "{e.path}: {e.reason}"
+      tracer.ReservedEntries(e) =>
+        "a library's call can't be handed off, but it's main-only: {e.names.join(", ")}"
     }
 
     return report_error(2, message)

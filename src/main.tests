@@ -935,3 +935,26 @@ test "a library runs a coroutine, with its defaults and unknown objects" with sc
 
     """)
 }
+
+fn expect_refusal(listed: Str, source: Str, message: Str) {
+  files = [("calls", listed), ("kiosk/app.py", source)]
+  scenarios.run(main, autostart: false, files: files.map(x => (x.0, x.1.bytes)), () => {
+    expect run_command("--calls calls kiosk") == refusal(message)
+  })
+}
+
+test "there's no report if a library's entry is main-only" with scenarios {
+  expect_refusal(
+    "background app.on_*\nmain-only {each("app.*", "*.on_*")}",
+    "def on_scan(): pass\nasync def on_card(): pass",
+    "a library's call can't be handed off, but it's main-only: app.on_card, app.on_scan",
+  )
+}
+
+test "a background line can't name an assignment" with scenarios {
+  expect_refusal(
+    "main-only *.text=\nbackground *.on_message=\n",
+    "def on_message():\n    pass\n",
+    "calls:2: background takes just one name, which can't end with =",
+  )
+}

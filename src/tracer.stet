@@ -171,9 +171,13 @@ type Tracer {
   calls: Set<Call> = Set(),
   obstacles: Obstacles = Obstacles {},
   applied_lines: Set<Int> = Set(),
+  reserved_entries: Set<Text> = Set(),
 }
 
 pub data Trace { graph: CallGraph, obstacles: Obstacles, unused: List<Declaration> }
+
+// A library calls these from its own thread though they're main-only, so no handoff could cure it.
+pub data ReservedEntries { names: List<Text> }
 
 pub fn follow(program: Program, declared: [Declaration]) -> Trace {
   call_lines = declared.filter(line => line.role is not :background)
@@ -196,6 +200,10 @@ pub fn follow(program: Program, declared: [Declaration]) -> Trace {
   }
 
   while tracer.advance() {}
+
+  if not tracer.reserved_entries.is_empty() {
+    fail ReservedEntries { names: tracer.reserved_entries.keys().sorted() }
+  }
 
   for id, site in program.sites {
     if site.purpose is not :act { tracer.obstacles.unsuitable.add(id) }

@@ -158,6 +158,10 @@ fn Tracer.cross_boundary(edit self, name: Str?, invocation: Invocation) -> Decla
   id = try @stronger(by_name, invocation.declaration)
   @applied_lines.add(@declarations[id].line)
   if @declarations[id].role is :main_only {
+    if invocation.caller is :library_thread {
+      @reserved_entries.add(name else @declarations[id].pattern)
+    }
+
     @link(invocation.caller, invocation.site, :screen)
     return none
   }

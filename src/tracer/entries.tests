@@ -73,3 +73,11 @@ test "a library's thread is ordered by where its entry begins" {
   graph = follow(program, declarations.parse(listing("app.scan"))).graph
   expect graph.threads.map(thread => program.sites[thread.site].place.line) == [1, 2, 3, 5]
 }
+
+test "a main-only function is only refused if it's the entry itself" {
+  declared = "main-only app.scan\n{listing("app.scan")}"
+  expect violating_lines("def scan(): pass", declared) fails ReservedEntries { .. }
+  expect violating_lines("{counted}\n@counted\ndef scan(): pass", declared) == [2]
+  expect violating_lines("@library.mainthread\ndef scan(): pass", declared).is_empty()
+  expect violating_lines("def scan(): pass", "handoff app.scan\n{declared}").is_empty()
+}
