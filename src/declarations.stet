@@ -113,9 +113,9 @@ pub fn Declaration.may_mean(self, argument: Selector, passed: [Selector]) -> Boo
 // Whether the pattern begins with `*.`, and so fits the end of a name whatever comes before.
 pub fn Declaration.fits_any_object(self) -> Bool { @pattern.starts_with("*.") }
 
-pub fn Declaration.has_exact_end(self) -> Bool {
-  @pattern.cut_last('.').1 is some(last) and not last.has('*')
-}
+pub fn Declaration.has_exact_end(self) -> Bool { not @last_part().has('*') }
+
+fn Declaration.last_part(self) -> Str { @pattern.cut_last('.').1 else panic("a pattern has a dot") }
 
 // Whether this declares a dotted name. The name of an assignment ends with `=`.
 pub fn Declaration.matches(self, name: Str) -> Bool {
@@ -124,6 +124,13 @@ pub fn Declaration.matches(self, name: Str) -> Bool {
   (wanted, parts) = (@pattern.split('.').list(), name.split('.').list())
   compared = if @fits_any_object() { parts.last_items(wanted.size) } else { parts[..] }
   compared.size == wanted.size and begins(wanted, compared)
+}
+
+// A background line fits a method if these two both hold.
+pub fn Declaration.fits_class(self, class: Str) -> Bool { @matches("{class}.{@last_part()}") }
+
+pub fn Declaration.fits_member(self, name: Str) -> Bool {
+  glob.matches_wildcard(@last_part(), name)
 }
 
 // Whether this spells out `name`, or something inside it, from its module on.

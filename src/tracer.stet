@@ -12,7 +12,7 @@ import ./python { ClassId, Program, Span, Step, Variable }
 part tracer/attributes
 part tracer/invocations
 part tracer/arguments, tracer/boundaries
-part tracer/entries
+part tracer/entries, tracer/fits
 part tracer/classes, tracer/dataclasses, tracer/enums
 part tracer/inheritance, tracer/mixins
 part tracer/containers, tracer/standard, tracer/lazy
@@ -61,6 +61,7 @@ type Location =
   | method(Value, Text)
   | field_at(Object, position: Size)  // A dataclass's field, as a `match` finds it.
   | own_method(Object, Text)
+  | entry_method(Object, Text)
   | constant(Value)
   | instances(ClassId)
   | beside(Object)  // The record or the container that an instance is based on.
@@ -148,7 +149,9 @@ type Tracer {
   program: read Program,
   declarations: [Declaration],  // These are the lines that may fit the exhibit's calls.
   background_lines: [Declaration],
-  fits: Fits,
+  fits: Fits = Fits {},
+  is_scout: Bool = false,  // A scout's trace is only used to find what the background lines fit.
+  assigned_members: Map<ClassId, Set<Text>> = Map(),  // As in `Remote.do_POST = reset`.
   survey: Survey,
   cells: Cells<Location, Value, Use> = Cells(),
   frames: Numbering<Frame> = Numbering(),
@@ -161,8 +164,7 @@ type Tracer {
   unchecked_instances: Deque<(Object, Invocation, Cell)> = Deque(),
   unfilled: Deque<(ClassId, Object, Invocation)> = Deque(),
   unchecked_arguments: Deque<(Cell, Value)> = Deque(),
-  uncalled_entries: Deque<(FunctionId, Cell)> = Deque(),
-  unresumed: Deque<(FrameId, FrameId)> = Deque(),
+  library_actions: Deque<LibraryAction> = Deque(),
   defined: Deque<Closure> = Deque(),
   methods_sought: Set<Cell> = Set(),
   entered: Set<Closure> = Set(),
@@ -182,25 +184,19 @@ pub data ReservedEntries { names: List<Text> }
 pub fn follow(program: Program, declared: [Declaration]) -> Trace {
   call_lines = declared.filter(line => line.role is not :background)
   background_lines = declared.filter(line => line.role is :background)
-  fits = Fits.of(program, background_lines)
   var tracer = Tracer {
     program,
     declarations: call_lines,
     background_lines,
-    fits,
-    applied_lines: fits.lines,
     survey: Survey.of(program),
   }
 
-  for function, definition in program.functions {
-    if definition.has_while_loop { tracer.obstacles.blocking.add(function) }
-    if definition.kind is not :top_level { continue }
-    frame = tracer.enter(Frame { closure: Closure { function, outer: none } })
-    tracer.link(:code(:main), definition.site, :body(function, frame))
+  if not background_lines.is_empty() {
+    tracer.fits = find_fits(tracer)
+    tracer.applied_lines.add_all(tracer.fits.lines)
   }
 
-  while tracer.advance() {}
-
+  tracer.trace_all()
   if not tracer.reserved_entries.is_empty() {
     fail ReservedEntries { names: tracer.reserved_entries.keys().sorted() }
   }
@@ -214,6 +210,18 @@ pub fn follow(program: Program, declared: [Declaration]) -> Trace {
     obstacles: tracer.obstacles,
     unused: declared.filter(declaration => not tracer.applied_lines.has(declaration.line)),
   }
+}
+
+fn Tracer.trace_all(edit self) {
+  program = @program
+  for function, definition in program.functions {
+    if definition.has_while_loop { @obstacles.blocking.add(function) }
+    if definition.kind is not :top_level { continue }
+    frame = @enter(Frame { closure: Closure { function, outer: none } })
+    @link(:code(:main), definition.site, :body(function, frame))
+  }
+
+  while @advance() {}
 }
 
 // What's known of the whole program before it's traced.
@@ -267,10 +275,8 @@ fn Tracer.advance(edit self) -> Bool {
     @finish_instance(instance, setup, result)
   } else if @unfilled.pop_front() is some((class, instance, invocation)) {
     @fill_fields(class, instance, invocation)
-  } else if @uncalled_entries.pop_front() is some((function, holder)) {
-    @call_from_library(holder, @program.functions[function].site)
-  } else if @unresumed.pop_front() is some((entry, paused)) {
-    @resume_result(entry, paused)
+  } else if @library_actions.pop_front() is some(action) {
+    @act_for_library(action)
   } else if @defined.pop_front() is some(closure) {
     if not @entered.has(closure) { @trace_uncalled(closure) }
   } else if @unchecked_calls.pop_front() is some((callee, invocation)) {
@@ -313,10 +319,13 @@ fn Tracer.take_step(edit self, frame: FrameId, caller: Caller, step: Step) {
       @cells.add(@variable(frame, to), :function(closure))
       if @fits.functions.has(function) {
         holder = @variable(frame, @program.functions[function].variable else to)
-        @uncalled_entries.push_back((function, holder))
+        @library_actions.push_back(:call_function(function, holder))
       }
     }
-    :define_class(to, class) => @cells.add(@variable(frame, to), class_value(class))
+    :define_class(to, class) => {
+      @cells.add(@variable(frame, to), class_value(class))
+      if @fits.classes.has(class) { @library_actions.push_back(:get_instance(class)) }
+    }
     :define_initializer(to, class) =>
       @cells.add(@variable(frame, to), :standard(:fill_fields(class)))
     :define_member(to, class, name, source, site) => {
@@ -477,7 +486,9 @@ fn Tracer.apply(edit self, use: Use, value: Value) {
     :make_super(class, to) => if value is :object(receiver) {
       @cells.add(to, :super(class, receiver))
     }
-    :return_to_library(entry) => if value is :paused(frame) { @unresumed.push_back((entry, frame)) }
+    :return_to_library(entry) => if value is :paused(frame) {
+      @library_actions.push_back(:resume(entry, frame))
+    }
   }
 }
 

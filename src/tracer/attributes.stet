@@ -26,7 +26,8 @@ fn Tracer.library(self, name: Str) -> Value {
   if standard_modules.has(name)
       or leads_to_logging(name)
       or is_logging_call(name)
-      or @is_listed(name) {
+      or @is_listed(name)
+      or (@is_scout and @names_library(name)) {
     :library(name)
   } else if standard_named(name) is some(function) {
     :standard(function)
@@ -102,6 +103,10 @@ fn Tracer.get(edit self, owner: Value, access: Access) {
 fn Tracer.set(edit self, owner: Value, access: Access) {
   if owner is :record(record) { return @set_field(record, access) }
   if owner is :object(_) { @look_up(Lookup { owner, access, is_assignment: true }) }
+  if owner is :object(Object { class, site: none }) {
+    @assigned_members.get_or_insert(class, Set()).add(access.name)
+  }
+
   @set_declared(owner, access)
   @flow(access.cell, @field(owner, access.name))
 }

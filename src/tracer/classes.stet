@@ -67,6 +67,7 @@ fn Tracer.new_instance(edit self, class: ClassId, invocation: Invocation) -> Obj
   @add_instance(invocation.result, instance)
   @add_instance(@constant(:object(instance)), instance)  // This is what its methods get as self.
   @adopt(class_value(class), instance)
+  if @fits.classes.has(class) { @library_actions.push_back(:call_methods(instance)) }
   instance
 }
 
@@ -118,11 +119,27 @@ fn Tracer.trace_uncalled(edit self, closure: Closure) {
   }
 }
 
+// A subclass's instance will do, unless a library calls the class's methods.
 fn Tracer.ensure_instance(edit self, class: ClassId) {
   instances = @cells.at(:instances(class))
-  if @cells.is_empty(instances) {
+  if @cells.is_empty(instances)
+      or (@fits.classes.has(class) and not @instances_of(class).any(made => made.class == class)) {
     @construct(class, @from_nowhere(@program.classes[class].site))
   }
+}
+
+// Returns the instances that have been found of a class and of its subclasses.
+fn Tracer.instances_of(edit self, class: ClassId) -> List<Object> {
+  @cells.values_in(@cells.at(:instances(class))).filter_map(value => value.as_object())
+}
+
+fn Value.as_object(self) -> Object? {
+  if self is :object(object) { object } else { none }
+}
+
+// Whether `ensure_instance` made it, and not the exhibit.
+fn Tracer.is_stand_in(self, instance: Object) -> Bool {
+  instance.site == @program.classes[instance.class].site
 }
 
 fn Tracer.from_nowhere(edit self, site: SiteId) -> Invocation {

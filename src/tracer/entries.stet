@@ -1,20 +1,40 @@
 // The functions that a library calls from its own thread, as `background` lines declare.
 part of tracer
 
-// What the background lines fit, and the numbers of those that fit anything.
-type Fits { functions: Set<FunctionId> = Set(), lines: Set<Int> = Set() }
+type LibraryAction =
+  | call_function(FunctionId, holder: Cell)
+  | get_instance(ClassId)
+  | call_methods(Object)
+  | resume(entry: FrameId, paused: FrameId)
 
-fn Fits.of(program: Program, lines: [Declaration]) -> Fits {
-  var fits = Fits {}
-  for line in lines {
-    for id, function in program.functions {
-      if function.kind is :top_level or not line.matches(function.name) { continue }
-      fits.functions.add(id)
-      fits.lines.add(line.line)
-    }
+fn Tracer.act_for_library(edit self, action: LibraryAction) {
+  match action {
+    :call_function(function, holder) =>
+      @call_from_library(holder, @program.functions[function].site)
+    // A stand-in lacks the exhibit's arguments, so it's the last resort for a class that's made.
+    :get_instance(class) if @fits.classes[class].is_made => @needing_instances.push_back(class)
+    :get_instance(class) => @ensure_instance(class)
+    :call_methods(instance) => @call_entry_methods(instance)
+    :resume(entry, paused) => @resume_result(entry, paused)
   }
+}
 
-  fits
+// Only the class is searched, so a callback that's assigned to the instance isn't called.
+fn Tracer.call_entry_methods(edit self, instance: Object) {
+  site = @program.classes[instance.class].site
+  for name in copy @fits.classes[instance.class].methods {
+    cell = @cells.at(:entry_method(instance, name))
+    access = Access { caller: :library_thread, site, name, cell }
+    @cells.watch(
+      @class_member(instance.class, name),
+      :bind(Lookup { owner: :object(instance), access }),
+    )
+    @call_from_library(cell, site)
+  }
+}
+
+fn Tracer.class_member(edit self, class: ClassId, name: Str) -> Cell {
+  @members_of(@constant(class_value(class)), name)
 }
 
 fn Tracer.call_from_library(edit self, callee: Cell, site: SiteId) {

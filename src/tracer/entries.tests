@@ -81,3 +81,100 @@ test "a main-only function is only refused if it's the entry itself" {
   expect violating_lines("@library.mainthread\ndef scan(): pass", declared).is_empty()
   expect violating_lines("def scan(): pass", "handoff app.scan\n{declared}").is_empty()
 }
+
+const scale = "class Scale(library.serial.Reader):"
+
+fn labels_by_reader(source: Str) -> Text {
+  labels_of_work(source, listing("library.serial.Reader.on_*"))
+}
+
+test "a line fits a method by the name of its class or of any base" {
+  source = """
+    class Base(library.serial.Reader): pass
+    class Mixin:
+      def on_line(self): work()
+    class Middle(Mixin, Base): pass
+    class Scale(Middle): pass
+    class Diary: pass
+    """
+
+  for class in [
+    "library.serial.Reader", "lib*.*.*", "app.Base", "app.Mixin", "app.Scale", "*.Base", "*",
+  ] {
+    expect labels_of_work(source, listing("{class}.on_line")) == "Mixin.on_line"
+    expect is_applied(source, "{class}.on_line") and not is_applied(source, "{class}.on_close")
+  }
+
+  for class in ["library.serial", "library.Reader", "app.Diary", "app"] {
+    expect labels_of_work(source, listing("{class}.on_line")) == ""
+    expect not is_applied(source, "{class}.on_line")
+  }
+}
+
+test "a library calls whatever an instance would find in its class" {
+  (body, entry) = each(
+    ("@staticmethod\n  def on_line(line): work()", "Scale.on_line"),
+    ("@classmethod\n  def on_line(cls): cls.paint(cls)", "Scale.on_line"),
+    ("on_line = on_close = paint", "Scale.paint"),
+    ("on_line = lambda self: self.paint()", "Scale.<lambda>"),
+    ("@property\n  def on_line(self): return self.paint", "Scale.paint"),
+    ("pass\nScale.on_line = Scale.paint", "Scale.paint"),
+  )
+
+  source = "{scale}\n  def paint(self): work()\n  {body}"
+  expect labels_by_reader(source) == entry and is_applied(source, "app.Scale.on_line")
+}
+
+test "a line fits neither an instance's callback nor a class's data" {
+  body = each(
+    "def __init__(self): self.on_line = work",
+    "on_line = [work]",
+    "on_line = None",
+    "class on_line:\n    def __init__(self): work()",
+  )
+
+  source = "{scale}\n  {body}\nScale()"
+  expect labels_by_reader(source) == "" and not is_applied(source, "app.Scale.on_line")
+}
+
+test "a private method is fitted by the name that the report shows" {
+  source = "{scale}\n  def __read(self): self.paint()\n  def paint(self): work()"
+  expect labels_of_work(source, listing("app.Scale.__read")) == "Scale.__read"
+}
+
+test "self is only an instance of a class that leads to the entry" {
+  decorator = each("counted", "library.retry")
+  expect labels_by_reader("""
+    {counted}
+    class Mixin:
+      @{decorator}
+      def on_line(self): self.paint()
+    class Scale(Mixin, library.serial.Reader): pass
+    class Quiet(Scale):
+      def on_line(self): pass
+      def paint(self): work()
+    class Diary(Mixin):
+      def paint(self): work()
+    Diary(), Quiet()
+    """)
+    == ""
+}
+
+test "a class or an instance counts even if nothing is seen to reach the code that makes it" {
+  expect labels_by_reader("def setup():\n  {scale}\n    def on_line(self): work()")
+    == "setup.Scale.on_line"
+  expect labels_by_reader("""
+    {scale}
+      def __init__(self, post): self.post = post
+      def on_line(self): self.post(work)
+    def post(job): job()
+    class Exhibit(library.App):
+      def build(self): Scale(post)
+    """)
+    == "main"
+}
+
+test "a reserved operation that stands in for a method is refused" {
+  held = each("tkinter.Label().config", "library.screen.blit")
+  expect labels_by_reader("{scale}\n  on_line = {held}") fails ReservedEntries { .. }
+}

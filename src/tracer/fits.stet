@@ -1,0 +1,108 @@
+// Finding the functions and the methods that `background` lines fit.
+//
+// That depends on each class's bases, which are only known once the program has been traced. So a
+// scout traces it first. Only the scout keeps the names of the libraries' classes for these lines,
+// since a name such as queue.Queue would take the place of what's known about that class.
+part of tracer
+
+type Fits {
+  functions: Set<FunctionId> = Set(),  // Methods aren't among these.
+  classes: Map<ClassId, FittedClass> = Map(),
+  lines: Set<Int> = Set(),  // Those that fit any of the exhibit's functions.
+}
+
+type FittedClass {
+  methods: Set<Text>,
+  is_made: Bool,  // Whether the exhibit makes an instance of just this class.
+}
+
+fn find_fits(take scout: Tracer) -> Fits {
+  scout.is_scout = true
+  scout.trace_all()
+
+  program = scout.program
+  members = Set.of(program.classes.flat_map(class => class.namespace.members.values()))
+  var fits = Fits {}, named_methods = Set<Variable>()
+  for id, function in program.functions {
+    if function.kind is :top_level { continue }
+    fitting = scout.background_lines.filter(line => line.matches(function.name))
+    if fitting.is_empty() { continue }
+
+    fits.lines.extend(fitting.map(line => line.line))
+    if function.variable is some(variable) and members.has(variable) {
+      named_methods.add(variable)
+    } else {
+      fits.functions.add(id)
+    }
+  }
+
+  for class in 0..program.classes.size { scout.fit_class(edit fits, class, named_methods) }
+
+  fits
+}
+
+// `named_methods` are those that a line fits by the name in the report. A private one has another
+// name in its class.
+fn Tracer.fit_class(edit self, edit fits: Fits, class: ClassId, named_methods: Set<Variable>) {
+  program = @program
+  var class_names = List<Text>(), member_names = Set<Text>(), methods = Set<Text>()
+  for ancestor in @lineage(class) {
+    if ancestor is :library(name) | :library_result(name) { class_names.push(name) }
+    :object(own) = ancestor else continue
+    class_names.push(program.classes[own.class].name)
+    if @assigned_members.get(own.class) is some(names) { member_names.add_all(names) }
+    for name, variable in program.classes[own.class].namespace.members {
+      member_names.add(name)
+      if named_methods.has(variable) { methods.add(name) }
+    }
+  }
+
+  for line in @background_lines.filter(line => class_names.any(name => line.fits_class(name))) {
+    for name in member_names.filter(name => line.fits_member(name)) {
+      held = @held_by(class, name)
+      is_method = held.any(value => @is_method(value))
+      if is_method { fits.lines.add(line.line) }
+
+      // A library's function is called too, in case it's a screen update.
+      if is_method or held.any(value => value is :library(_)) { methods.add(name) }
+
+      // A lambda that's a method gets its self from the class.
+      for value in held {
+        if value is :function(Closure { function, .. })
+            and program.functions[function].variable is none {
+          _ = fits.functions.swap_remove(function)
+        }
+      }
+    }
+  }
+
+  if methods.is_empty() { return }
+  made = @instances_of(class).filter(instance => not @is_stand_in(instance))
+  fits.classes[class] = FittedClass {
+    methods,
+    is_made: made.any(instance => instance.class == class),
+  }
+}
+
+fn Tracer.held_by(edit self, class: ClassId, name: Str) -> List<Value> {
+  members = @class_member(class, name)
+  while @advance() {}  // The exhibit itself may never have looked this name up.
+  @cells.values_in(members)
+}
+
+// Like `ancestry`, but it goes on through a base whose spelling a `*.` pattern fits.
+fn Tracer.lineage(edit self, class: ClassId) -> List<Value> {
+  graph
+    .reachable(
+      [class_value(class)],
+      below => @written_bases(below).flat_map(base => @cells.values_in(base)),
+    )
+    .keys()
+}
+
+fn Tracer.is_method(edit self, member: Value) -> Bool {
+  @is_descriptor(member)
+    or member is :method(_, _) | :partial(_, _, _) | :paused(_) | :declared(_, _)
+    or (member is :object(Object { class, site: some(_) })
+      and @defines([class_value(class)], "__call__"))
+}
