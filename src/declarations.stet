@@ -138,6 +138,19 @@ pub fn Declaration.mentions(self, name: Str) -> Bool {
   not @fits_any_object() and begins(@pattern.split('.').list(), name.split('.').list())
 }
 
+// Returns the longest end of `name`, from a dot on, that leads up to the class in a `*.` pattern.
+pub fn Declaration.mentioned_ending(self, name: Str) -> Text? {
+  // A pattern such as `*.*.update` fits every class by its own name.
+  if not @fits_any_object() or @pattern.cut_last('.').0 == "*.*" { return none }
+
+  (wanted, parts) = (@pattern.split('.').list(), name.split('.').list())
+  for count in reverse 2..=min(wanted.size - 1, parts.size) {
+    if begins(wanted, parts.last_items(count)) { return ".{parts.last_items(count - 1).join(".")}" }
+  }
+
+  none
+}
+
 fn begins(wanted: [Str], parts: [Str]) -> Bool {
   parts.size <= wanted.size and every at, part in parts { glob.matches_wildcard(wanted[at], part) }
 }

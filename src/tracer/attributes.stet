@@ -29,6 +29,8 @@ fn Tracer.library(self, name: Str) -> Value {
       or @is_listed(name)
       or (@is_scout and @names_library(name)) {
     :library(name)
+  } else if @scouted_ending(name) is some(ending) {
+    :library(ending)
   } else if standard_named(name) is some(function) {
     :standard(function)
   } else {
@@ -49,6 +51,7 @@ fn Tracer.library_attribute(self, owner: Value, attribute: Str) -> Value {
     :library(_) if attribute == "__init__" => owner
     :library_result(name) if attribute is "__enter__" | "__aenter__" => :standard(:enter(name))
     :library(name) | :library_result(name) => @library("{name}.{attribute}")
+    _ if @is_scout => @library(".{attribute}")
     else => :unknown
   }
 }

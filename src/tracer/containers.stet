@@ -99,7 +99,8 @@ fn Tracer.get_item(edit self, owner: Value, access: Access, key: Selector?) {
     :record(record) => @read_positions(record, key, access.span, access.cell)
     :object(Object { class, site: none }) => @class_items.push_back((class, key, access.cell))
     :standard(_) => @cells.add(access.cell, owner)
-    :library(name) if standard_named(name) is not none => @cells.add(access.cell, owner)
+    :library(name) if @is_scout or standard_named(name) is not none =>
+      @cells.add(access.cell, owner)
     :object(_) => @call_method(owner, "__getitem__", access.as_reading())
     :library(_) | :library_result(_) | :unknown => @cells.add(access.cell, :unknown)
     :withheld => @cells.add(access.cell, owner)

@@ -178,3 +178,32 @@ test "a reserved operation that stands in for a method is refused" {
   held = each("tkinter.Label().config", "library.screen.blit")
   expect labels_by_reader("{scale}\n  on_line = {held}") fails ReservedEntries { .. }
 }
+
+test "a library's base is known by its name, however it's written or listed" {
+  head = each(
+    scale,
+    "from library.serial import Reader as Base\nclass Scale(Base):",
+    "from library.serial import *\nclass Scale(Reader):",
+    "class Scale(library.serial.Reader[int]):",
+    "def base(module): return module.Reader\nclass Scale(base(library.serial)):",
+    "node = library\nnode = node.serial\nclass Scale(node.Reader):",
+  )
+
+  source = "{head}\n  def on_line(self): work()"
+  for class in [
+    "library.serial.Reader", "*.Reader", "*.serial.Read*", "*.*.Reader", "*.*", "*.*.*",
+  ] {
+    declared = "{listing("{class}.on_line")}\nmain-only *.Reader"
+    expect is_applied(source, "{class}.on_line")
+      and labels_of_work(source, declared) == "Scale.on_line"
+  }
+
+  expect not is_applied(source, "*.Writer.on_line")
+    and not is_applied(source, "*.usb.Reader.on_line")
+}
+
+test "a base from the standard library is known by its name, and still holds its items" {
+  source =
+    "import queue\nclass Jobs(queue.Queue):\n  def drain(self): self.get()()\nJobs().put(work)"
+  expect labels_of_work(source, listing(each("queue.Queue.drain", "*.Queue.drain"))) == "Jobs.drain"
+}

@@ -41,6 +41,13 @@ fn find_fits(take scout: Tracer) -> Fits {
   fits
 }
 
+// Returns as much of a library's name as a line such as `background *.Reader.on_line` needs.
+fn Tracer.scouted_ending(self, name: Str) -> Text? {
+  if not @is_scout { return none }
+  endings = @background_lines.filter_map(line => line.mentioned_ending(name))
+  endings.max_by(ending => ending.size)
+}
+
 // `named_methods` are those that a line fits by the name in the report. A private one has another
 // name in its class.
 fn Tracer.fit_class(edit self, edit fits: Fits, class: ClassId, named_methods: Set<Variable>) {
