@@ -66,6 +66,7 @@ type Location =
   | instances(ClassId)
   | beside(Object)  // The record or the container that an instance is based on.
   | members(holders: Cell, name: Text)
+  | first_member(order: List<ClassId>, name: Text)
   | outside_bases(holders: Cell)
   | entries(Container)
   | entry(Container, key: Selector?)

@@ -73,7 +73,10 @@ fn Tracer.get(edit self, owner: Value, access: Access) {
     :object(_) => @look_up(Lookup { owner, access })
     :paused(_) => @cells.add(access.cell, owner)  // Its methods, such as send, all resume it.
     :repeater(_, _, _) if access.name is "__next__" | "send" => @cells.add(access.cell, owner)
-    :super(class, receiver) => @look_up_above(class, Lookup { owner: :object(receiver), access })
+    :super(class, receiver) => {
+      @look_up_above(class, Lookup { owner: :object(receiver), access })
+      @look_up_next(class, receiver, access)
+    }
     :container(_) if access.name == "fromkeys" => @get_from_standard(:dict, access)
     :container(container) => @cells.add(access.cell, match container_method(access.name) {
       some(method) => :container_method(container, method)

@@ -207,3 +207,21 @@ test "a base from the standard library is known by its name, and still holds its
     "import queue\nclass Jobs(queue.Queue):\n  def drain(self): self.get()()\nJobs().put(work)"
   expect labels_of_work(source, listing(each("queue.Queue.drain", "*.Queue.drain"))) == "Jobs.drain"
 }
+
+test "a method that a mixin hides is only reached by that mixin's super()" {
+  (body, bases, labels) = each(
+    ("pass", "Quiet, Loud", ""),
+    ("super().on_line()", "Quiet, Loud", "Quiet.on_line"),
+    ("pass", "Loud, Quiet", "Loud.on_line"),
+    ("pass", "Quiet if night else Loud", "Loud.on_line"),
+  )
+
+  expect labels_by_reader("""
+    class Quiet:
+      def on_line(self): {body}
+    class Loud:
+      def on_line(self): work()
+    class Scale({bases}, library.serial.Reader): pass
+    """)
+    == labels
+}

@@ -13,7 +13,8 @@ type Fits {
 
 type FittedClass {
   methods: Set<Text>,
-  is_made: Bool,  // Whether the exhibit makes an instance of just this class.
+  order: List<ClassId>,  // See `own_search_order`.
+  is_made: Bool,         // Whether the exhibit makes an instance of just this class.
 }
 
 fn find_fits(take scout: Tracer) -> Fits {
@@ -64,9 +65,13 @@ fn Tracer.fit_class(edit self, edit fits: Fits, class: ClassId, named_methods: S
     }
   }
 
-  for line in @background_lines.filter(line => class_names.any(name => line.fits_class(name))) {
+  fitting = @background_lines.filter(line => class_names.any(name => line.fits_class(name)))
+  if fitting.is_empty() { return }
+
+  order = @own_search_order(class)
+  for line in fitting {
     for name in member_names.filter(name => line.fits_member(name)) {
-      held = @held_by(class, name)
+      held = @held_by(class, order, name)
       is_method = held.any(value => @is_method(value))
       if is_method { fits.lines.add(line.line) }
 
@@ -87,12 +92,13 @@ fn Tracer.fit_class(edit self, edit fits: Fits, class: ClassId, named_methods: S
   made = @instances_of(class).filter(instance => not @is_stand_in(instance))
   fits.classes[class] = FittedClass {
     methods,
+    order,
     is_made: made.any(instance => instance.class == class),
   }
 }
 
-fn Tracer.held_by(edit self, class: ClassId, name: Str) -> List<Value> {
-  members = @class_member(class, name)
+fn Tracer.held_by(edit self, class: ClassId, order: [ClassId], name: Str) -> List<Value> {
+  members = @class_member(class, order, name)
   while @advance() {}  // The exhibit itself may never have looked this name up.
   @cells.values_in(members)
 }
@@ -105,6 +111,25 @@ fn Tracer.lineage(edit self, class: ClassId) -> List<Value> {
       below => @written_bases(below).flat_map(base => @cells.values_in(base)),
     )
     .keys()
+}
+
+// Returns the exhibit's classes in a class's __mro__. It's empty where the usual search of every
+// base is right: if there's only one at each level, or one may be any of several classes.
+fn Tracer.own_search_order(edit self, class: ClassId) -> List<ClassId> {
+  var has_mixin = false
+  for ancestor in @lineage(class) {
+    bases = @written_bases(ancestor)
+    if bases.size > 1 { has_mixin = true }
+    for base in bases {
+      if @cells.values_in(base).count(value => value is :object(_) and value != ancestor) > 1 {
+        return []
+      }
+    }
+  }
+
+  if not has_mixin { return [] }
+  var known = Map<Value, List<Value>>()
+  @search_order(class_value(class), edit known).filter_map(ancestor => ancestor.as_object()?.class)
 }
 
 fn Tracer.is_method(edit self, member: Value) -> Bool {
