@@ -12,7 +12,7 @@ import ./python { ClassId, Program, Span, Step, Variable }
 part tracer/attributes
 part tracer/invocations
 part tracer/arguments, tracer/boundaries
-part tracer/entries, tracer/fits
+part tracer/entries, tracer/fits, tracer/stand_ins
 part tracer/classes, tracer/dataclasses, tracer/enums
 part tracer/inheritance, tracer/mixins
 part tracer/containers, tracer/standard, tracer/lazy
@@ -52,6 +52,7 @@ type Value =
   | library_result(Text)  // What a call of that returned.
   | unknown  // Anything from a library that no declaration mentions.
   | withheld  // What a declared function's own body gets in place of its work.
+  | absent  // What a base class's stand-in has in place of what its subclasses are given.
   | declared(DeclarationId, Cell)  // The cell's values, read by a name that a `*.` pattern fits.
   | crossing(Caller, SiteId, Cell)  // A function under a declared decorator, and who runs it.
 

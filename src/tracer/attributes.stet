@@ -70,7 +70,10 @@ fn Tracer.get(edit self, owner: Value, access: Access) {
     }
     :object(object) if access.name == "__class__" =>
       @cells.add(access.cell, class_value(object.class))
+    :object(object) if @is_left_to_subclasses(object, access.name) =>
+      @cells.add(access.cell, :absent)
     :object(_) => @look_up(Lookup { owner, access })
+    :absent => return @cells.add(access.cell, owner)
     :paused(_) => @cells.add(access.cell, owner)  // Its methods, such as send, all resume it.
     :repeater(_, _, _) if access.name is "__next__" | "send" => @cells.add(access.cell, owner)
     :super(class, receiver) => {

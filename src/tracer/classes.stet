@@ -124,7 +124,7 @@ fn Tracer.ensure_instance(edit self, class: ClassId) {
   instances = @cells.at(:instances(class))
   if @cells.is_empty(instances)
       or (@fits.classes.has(class) and not @instances_of(class).any(made => made.class == class)) {
-    @construct(class, @from_nowhere(@program.classes[class].site))
+    @make_stand_in(class)
   }
 }
 
@@ -135,11 +135,6 @@ fn Tracer.instances_of(edit self, class: ClassId) -> List<Object> {
 
 fn Value.as_object(self) -> Object? {
   if self is :object(object) { object } else { none }
-}
-
-// Whether `ensure_instance` made it, and not the exhibit.
-fn Tracer.is_stand_in(self, instance: Object) -> Bool {
-  instance.site == @program.classes[instance.class].site
 }
 
 fn Tracer.from_nowhere(edit self, site: SiteId) -> Invocation {

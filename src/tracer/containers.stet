@@ -103,7 +103,7 @@ fn Tracer.get_item(edit self, owner: Value, access: Access, key: Selector?) {
       @cells.add(access.cell, owner)
     :object(_) => @call_method(owner, "__getitem__", access.as_reading())
     :library(_) | :library_result(_) | :unknown => @cells.add(access.cell, :unknown)
-    :withheld => @cells.add(access.cell, owner)
+    :withheld | :absent => @cells.add(access.cell, owner)
     else => {}
   }
 }

@@ -13,8 +13,9 @@ type Fits {
 
 type FittedClass {
   methods: Set<Text>,
-  order: List<ClassId>,  // See `own_search_order`.
-  is_made: Bool,         // Whether the exhibit makes an instance of just this class.
+  order: List<ClassId>,              // See `own_search_order`.
+  is_made: Bool,                     // Whether the exhibit makes an instance of just this class.
+  stored_by_subclasses: Set<Text>?,  // The attributes of those that it makes instead, if any.
 }
 
 fn find_fits(take scout: Tracer) -> Fits {
@@ -90,10 +91,16 @@ fn Tracer.fit_class(edit self, edit fits: Fits, class: ClassId, named_methods: S
 
   if methods.is_empty() { return }
   made = @instances_of(class).filter(instance => not @is_stand_in(instance))
+  is_made = made.any(instance => instance.class == class)
   fits.classes[class] = FittedClass {
     methods,
     order,
-    is_made: made.any(instance => instance.class == class),
+    is_made,
+    stored_by_subclasses: if is_made or made.is_empty() {
+      none
+    } else {
+      @stored_names(made).difference(member_names)
+    },
   }
 }
 

@@ -155,6 +155,7 @@ fn Tracer.adopt(edit self, ancestor: Value, instance: Object) {
     else => none
   }
 
+  if @is_stand_in(instance) and @is_only_a_base(instance.class) { return }
   if declaration is some(id) and @declarations[id].role is :thread {
     @applied_lines.add(@declarations[id].line)
     @call_method(:object(instance), "run", Invocation {

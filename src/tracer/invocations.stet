@@ -106,6 +106,10 @@ fn Tracer.call(edit self, callee: Value, invocation: Invocation) {
     :library(name) => @call_outside(name, invocation, :library_result(name))
     :library_result(_) | :unknown => @call_outside(none, invocation, :unknown)
     :withheld => _ = @cross_boundary(none, invocation)
+    :absent => {
+      _ = @cross_boundary(none, invocation)
+      @cells.add(invocation.result, callee)
+    }
     :module(_) | :super(_, _) | :descriptor(_, _) | :container(_) | :entry(_, _) => {}
     :record(_) => {}
   }
