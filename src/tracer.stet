@@ -26,7 +26,8 @@ type Closure { function: FunctionId, outer: FrameId? }
 
 // One copy of a function's variables. A method has a copy for each object, and a function that
 // calls one of its parameters has a copy for each site that calls it. That way one user's callback
-// doesn't get another user's thread. A library's call of an entry has its own copy too.
+// doesn't get another user's thread. A library's call of an entry has its own copy too, and so does
+// the entry's decorator, which would otherwise return all the functions that it's put on.
 type Frame { closure: Closure, receiver: Object? = none, site: SiteId? = none }
 
 type Value =

@@ -225,3 +225,16 @@ test "a method that a mixin hides is only reached by that mixin's super()" {
     """)
     == labels
 }
+
+test "a decorator that returns its function makes no entry of the others that it's put on" {
+  entry = each(
+    "@listed\ndef on_line(): pass",
+    "{scale}\n  @listed\n  @listed\n  def on_line(self): pass",
+    "{scale}\n  @listed\n  def read(self): pass\n  on_line = read",
+  )
+
+  source = "def listed(job): return job\n@listed\ndef other(): work()\n{entry}"
+  expect labels_of_work(source, listing("*.on_line")) == ""
+  expect labels_of_work(source.replace("pass", "other()"), listing("*.on_line")) is "on_line"
+    | "Scale.on_line" | "Scale.read"
+}

@@ -8,7 +8,9 @@ part of tracer
 type Fits {
   functions: Set<FunctionId> = Set(),  // Methods aren't among these.
   classes: Map<ClassId, FittedClass> = Map(),
-  lines: Set<Int> = Set(),  // Those that fit any of the exhibit's functions.
+  holders: Set<Variable> = Set(),    // The variables of those functions and methods.
+  decorations: Set<SiteId> = Set(),  // Where their decorators are applied.
+  lines: Set<Int> = Set(),           // Those that fit any of the exhibit's functions.
 }
 
 type FittedClass {
@@ -35,12 +37,35 @@ fn find_fits(take scout: Tracer) -> Fits {
       named_methods.add(variable)
     } else {
       fits.functions.add(id)
+      if function.variable is some(variable) { fits.holders.add(variable) }
     }
   }
 
   for class in 0..program.classes.size { scout.fit_class(edit fits, class, named_methods) }
 
+  fits.decorations = decorations_of(program, fits.holders)
   fits
+}
+
+// Goes back from some variables, through any aliases, to the decorators that filled them.
+fn decorations_of(program: Program, take holders: Set<Variable>) -> Set<SiteId> {
+  var sites = Set<SiteId>()
+  for function in program.functions {
+    for step in reverse function.steps {
+      match step {
+        :assign(to, source) | :define_member(to, _, _, source, _) if holders.has(to) =>
+          _ = holders.add(source)
+        :call(to, _, arguments, site)
+            if holders.has(to) and program.sites[site].purpose is :decorate => {
+          sites.add(site)
+          holders.extend(arguments.positional)
+        }
+        else => {}
+      }
+    }
+  }
+
+  sites
 }
 
 // Returns as much of a library's name as a line such as `background *.Reader.on_line` needs.
@@ -90,6 +115,11 @@ fn Tracer.fit_class(edit self, edit fits: Fits, class: ClassId, named_methods: S
   }
 
   if methods.is_empty() { return }
+  for ancestor in @lineage(class) {
+    members = namespace_of(program, ancestor)?.members else continue
+    fits.holders.extend(methods.filter_map(name => members.get(name)))
+  }
+
   made = @instances_of(class).filter(instance => not @is_stand_in(instance))
   is_made = made.any(instance => instance.class == class)
   fits.classes[class] = FittedClass {

@@ -141,7 +141,8 @@ fn Tracer.call_function(edit self, closure: Closure, invocation: Invocation) {
   takes_callback =
     function.parameters.any(parameter => @survey.called_variables.has(parameter.variable))
   is_entry = invocation.caller is :library_thread
-  site: SiteId? = if takes_callback or is_entry { invocation.site } else { none }
+  has_own_frame = takes_callback or is_entry or @fits.decorations.has(invocation.site)
+  site: SiteId? = if has_own_frame { invocation.site } else { none }
   frame = @enter(Frame { closure, receiver: invocation.receiver, site })
   if invocation.receiver is some(receiver) {
     @pass(frame, :position(0), @constant(:object(receiver)))
