@@ -15,6 +15,7 @@ import subprocess
 import sys
 from collections import defaultdict
 from pathlib import Path
+from types import CoroutineType, GeneratorType
 
 sys.dont_write_bytecode = True
 
@@ -90,9 +91,14 @@ class Kit:
     def record_call(self, frame, callee):
         self.calls.add((self.thread, place(frame), report_name(exhibit_frame(frame).f_code), callee))
 
-    def profile(self, frame, event, _):
+    def profile(self, frame, event, result):
         if event == "call" and self.thread != "main" and is_exhibit(frame):
             self.record_call(frame.f_back, report_name(frame.f_code))
+
+        # A route to what a wrapper returns for a library to resume goes through that wrapper.
+        if event == "return" and is_exhibit(frame) and not is_exhibit(frame.f_back):
+            if type(result) in (GeneratorType, CoroutineType):
+                self.record_call(frame, report_name(getattr(result, "gi_code", None) or result.cr_code))
 
     def run_on(self, thread, job):
         before, self.thread = self.thread, thread
@@ -108,7 +114,7 @@ class Kit:
     unlisted_later = later
 
     def mainthread(self, job):
-        return lambda: self.later(job)
+        return lambda *more: self.later(lambda: job(*more))
 
     def Timer(self, delay, function):
         self.spawn(function)
@@ -152,7 +158,7 @@ def run_script(script):
 def false_steps(report, kit):
     """Yields each step of the report's routes that isn't a call that the one before it really made."""
     for update, thread, route in re.findall(r"(\S+):\d+: \S+ updates the screen from (.*)\n((?:    .*\n)*)", report):
-        (start, entry), *steps = re.findall(r"(\S+):\d+: \S+ (?:starts|runs) (.*)", route)
+        (start, entry), *steps = re.findall(r"(\S+\.py:\d+):(?:\d+: \S+| a library) (?:starts|runs) (.*)", route)
         if f"{entry}@{start}" != thread:
             yield thread, start, entry
         caller = entry

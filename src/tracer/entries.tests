@@ -238,3 +238,21 @@ test "a decorator that returns its function makes no entry of the others that it
   expect labels_of_work(source.replace("pass", "other()"), listing("*.on_line")) is "on_line"
     | "Scale.on_line" | "Scale.read"
 }
+
+test "a method behind a wrapper or a handoff's decorator gets just the instance as its self" {
+  (decorator, use, label) = each(
+    ("counted", "self.paint()", "counted.wrapper"),
+    ("counted", "self.post(work)", "main"),
+    ("library.mainthread", "self.paint()", "main"),
+  )
+
+  expect labels_by_reader("""
+    {counted}
+    {scale}
+      def paint(self): work()
+      def post(self, job): root.after(0, job)
+      @{decorator}
+      def on_line(self, line): {use}
+    """)
+    == label
+}
