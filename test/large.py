@@ -1,17 +1,27 @@
 #!/usr/bin/env python3
-"""Runs the built program, $PROGRAM, on about 50,000 lines: 200 sensor threads and a very deep chain."""
+"""Runs the built program, $PROGRAM, on about 50,000 lines: 200 sensor threads and a very deep chain.
+
+Then it adds 1,000 classes in families 10 deep, whose methods a library calls.
+"""
 
 import os
 import subprocess
 from pathlib import Path
 
 SENSORS, STAGES, DEPTH = 200, 100, 5000
+FAMILIES, GENERATIONS = 100, 10
 
 
 def chain(length, last_call):
     links = "".join(f"def f{at}(value):\n    f{at + 1}(value)\n" for at in range(length))
     start = "threading.Thread(target=f0, args=(1,))"
     return f"import threading, display\n{links}def f{length}(value):\n    {last_call}\n{start}\n"
+
+
+def expect_violations(count):
+    run = subprocess.run([os.environ["PROGRAM"], "--calls", "calls", "kiosk"], capture_output=True, text=True, timeout=60)
+    assert run.returncode == 1, run.stderr
+    assert run.stdout.endswith(f"{count:,} violations, which 1 handoff would cure.\n"), run.stdout[-500:]
 
 
 kiosk = Path("kiosk")
@@ -22,6 +32,12 @@ Path("calls").write_text("thread threading.Thread target\nmain-only pygame.displ
 for number in range(SENSORS):
     (kiosk / f"sensor{number}.py").write_text(chain(STAGES, "display.show(value)"))
 
-run = subprocess.run([os.environ["PROGRAM"], "--calls", "calls", kiosk], capture_output=True, text=True, timeout=60)
-assert run.returncode == 1, run.stderr
-assert run.stdout.endswith(f"{SENSORS + 1} violations, which 1 handoff would cure.\n"), run.stdout[-500:]
+expect_violations(SENSORS + 1)
+
+heirs = "".join(f"class C{at + 1}(C{at}, Saved):\n    def on_{at + 1}(self):\n        self.paint()\n" for at in range(GENERATIONS))
+for number in range(FAMILIES):
+    first = "class Saved: pass\nclass C0(serial.Reader):\n    def paint(self):\n        display.show(1)\n"
+    (kiosk / f"family{number}.py").write_text(f"import serial, display\n{first}{heirs}")
+with open("calls", "a") as calls:
+    calls.write("background serial.Reader.on_*\n")
+expect_violations(SENSORS + 1 + FAMILIES * GENERATIONS)
