@@ -328,6 +328,7 @@ fn Tracer.take_step(edit self, frame: FrameId, caller: Caller, step: Step) {
     :define_class(to, class) => {
       @cells.add(@variable(frame, to), class_value(class))
       if @fits.classes.has(class) { @library_actions.push_back(:get_instance(class)) }
+      if @fits.stood_in_for.has(class) { @needing_instances.push_back(class) }
     }
     :define_initializer(to, class) =>
       @cells.add(@variable(frame, to), :standard(:fill_fields(class)))

@@ -119,13 +119,16 @@ fn Tracer.trace_uncalled(edit self, closure: Closure) {
   }
 }
 
-// A subclass's instance will do, unless a library calls the class's methods.
+// A subclass's instance will do, unless a library calls the class's methods, or it may only be
+// there because of a background line.
 fn Tracer.ensure_instance(edit self, class: ClassId) {
-  instances = @cells.at(:instances(class))
-  if @cells.is_empty(instances)
-      or (@fits.classes.has(class) and not @instances_of(class).any(made => made.class == class)) {
-    @make_stand_in(class)
+  has_instance = if @fits.classes.has(class) or @fits.stood_in_for.has(class) {
+    @instances_of(class).any(instance => instance.class == class)
+  } else {
+    not @cells.is_empty(@cells.at(:instances(class)))
   }
+
+  if not has_instance { @make_stand_in(class) }
 }
 
 // Returns the instances that have been found of a class and of its subclasses.

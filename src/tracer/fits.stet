@@ -8,9 +8,10 @@ part of tracer
 type Fits {
   functions: Set<FunctionId> = Set(),  // Methods aren't among these.
   classes: Map<ClassId, FittedClass> = Map(),
-  holders: Set<Variable> = Set(),    // The variables of those functions and methods.
-  decorations: Set<SiteId> = Set(),  // Where their decorators are applied.
-  lines: Set<Int> = Set(),           // Those that fit any of the exhibit's functions.
+  holders: Set<Variable> = Set(),      // The variables of those functions and methods.
+  decorations: Set<SiteId> = Set(),    // Where their decorators are applied.
+  stood_in_for: Set<ClassId> = Set(),  // These would get a stand-in if there were no such lines.
+  lines: Set<Int> = Set(),             // Those that fit any of the exhibit's functions.
 }
 
 type FittedClass {
@@ -41,7 +42,13 @@ fn find_fits(take scout: Tracer) -> Fits {
     }
   }
 
-  for class in 0..program.classes.size { scout.fit_class(edit fits, class, named_methods) }
+  for class in 0..program.classes.size {
+    scout.fit_class(edit fits, class, named_methods)
+    if scout.instances_of(class)
+        .any(instance => instance.class == class and scout.is_stand_in(instance)) {
+      fits.stood_in_for.add(class)
+    }
+  }
 
   fits.decorations = decorations_of(program, fits.holders)
   fits

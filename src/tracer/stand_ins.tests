@@ -59,3 +59,15 @@ test "a base class doesn't start a second copy of its subclass's thread" {
 
   expect labels_of_work(source, declared) == "Sensor.run"
 }
+
+test "a stand-in for a subclass doesn't take away its base class's thread" {
+  source = """
+    class Poller(Thread):
+      def run(self): work()
+    class Scale(Poller, library.Reader):
+      def run(self): pass
+      def on_line(self): pass
+    """
+
+  expect labels_of_work(source, each("thread threading.Thread", declared)) == "Poller.run"
+}
