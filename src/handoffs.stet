@@ -15,6 +15,15 @@ pub data Obstacles {
 pub fn suggest(graph: CallGraph, obstacles: Obstacles) -> Set<SiteId> {
   claim every thread: Thread { cuts_every_route(graph, :start(thread), result) }
 
+  // Nobody can edit a library's call, so no thread's start is suggested unless it's an update too.
+  claim every thread in graph.threads {
+    every link in graph.links_from(:start(thread)) {
+      if result.has(link.site) {
+        any from: Node { graph.has_call(Call { from, site: link.site, to: :screen }) }
+      }
+    }
+  }
+
   cut = minimum_cut(background_calls(graph), obstacles)
   for thread in graph.threads {
     if not is_cured(graph, :start(thread), cut) { panic("a minimum cut leaves no route") }
@@ -49,6 +58,13 @@ fn is_cured(graph: CallGraph, root: Node, cut: Set<SiteId>) -> Bool {
 }
 
 fn background_calls(graph: CallGraph) -> List<Call> {
+  claim every call in result { graph.has_call(call) }
+  claim every thread in graph.threads {
+    every link in graph.links_from(:start(thread)) {
+      result.has(Call { from: :start(thread), site: link.site, to: link.to })
+    }
+  }
+
   starts = graph.threads.map(thread => Node.start(thread))
   graphs
     .reachable(starts, node => graph.links_from(node).map(link => link.to))
@@ -68,11 +84,25 @@ fn blocking_nodes(all: [Call], blocking: Set<FunctionId>) -> Set<Node> {
   graphs.reachable(found.keys(), node => callers.get(node) else [])
 }
 
+spec fn spares_starts(all: [Call], sites: Set<SiteId>) -> Bool {
+  every start in all {
+    if start.from is :start(_) and sites.has(start.site) {
+      any call in all { call.site == start.site and call.to is :screen }
+    }
+  }
+}
+
 // Returns the sites that may be suggested. A screen update itself always may, so there is a cut.
 fn candidates(all: [Call], obstacles: Obstacles) -> Set<SiteId> {
+  claim spares_starts(all, result)
+
   blocking = blocking_nodes(all, obstacles.blocking)
   var unsuitable = copy obstacles.unsuitable
-  for call in all {
+  for at, call in all {
+    invariant every done in all[..at] {
+      if done.from is :start(_) { unsuitable.has(done.site) }
+    }
+
     if call.from is :start(_) or blocking.has(call.to) { unsuitable.add(call.site) }
   }
 
@@ -95,6 +125,8 @@ fn vertex_of(node: Node) -> Vertex {
 
 // Finds the smallest set of candidates that cuts every route, and of those, the nearest the screen.
 fn minimum_cut(all: [Call], obstacles: Obstacles) -> Set<SiteId> {
+  claim spares_starts(all, result)
+
   sites = candidates(all, obstacles)
   uncuttable = u32.max_value()
   var capacities = Map<(Vertex, Vertex), u32>()

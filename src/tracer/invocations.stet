@@ -21,18 +21,21 @@ fn Tracer.link(edit self, caller: Caller, site: SiteId, to: Node) {
   claim every call: Call {
     @calls.has(call)
       == ((old @calls).has(call)
-        or (call.site == site_of_call(@program, caller, site, to)
-          and call.to == to
-          and match caller {
-            :code(node) => call.from == node
-            :new_thread | :library_thread => call.from is :start(thread)
-              and thread.site == call.site
-              and thread.entry == to.function()
-            :drawer(_) | :nobody => false
-          }))
+        or (call.to == to and match caller {
+          :code(node) => call.site == site and call.from == node
+          :library_thread if to.function() is some(entry) => starts_entry(@program, call, entry)
+          :new_thread | :library_thread =>
+            call.site == site and call.from == :start(Thread { site, entry: to.function() })
+          :drawer(_) | :nobody => false
+        }))
   }
 
-  place = site_of_call(@program, caller, site, to)
+  place = if caller is :library_thread and to.function() is some(entry) {
+    @program.functions[entry].site
+  } else {
+    site
+  }
+
   from: Node = match caller {
     :code(node) => node
     :new_thread | :library_thread => :start(Thread { site: place, entry: to.function() })
@@ -43,14 +46,10 @@ fn Tracer.link(edit self, caller: Caller, site: SiteId, to: Node) {
   @calls.add(Call { from, site: place, to })
 }
 
-// A library's call is placed at the function that it calls, so all its calls of that share a
-// thread.
-fn site_of_call(program: Program, caller: Caller, written: SiteId, to: Node) -> SiteId {
-  if caller is :library_thread and to.function() is some(entry) {
-    return program.functions[entry].site
-  }
-
-  written
+// However a library comes to call a function, it's on one thread, which starts at that function.
+spec fn starts_entry(program: Program, call: Call, entry: FunctionId) -> Bool {
+  program.functions.get(entry)?.site == call.site
+    and call.from == :start(Thread { site: call.site, entry })
 }
 
 fn Tracer.mark_blocking(edit self, caller: Caller) {
