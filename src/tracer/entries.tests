@@ -227,16 +227,15 @@ test "a method that a mixin hides is only reached by that mixin's super()" {
 }
 
 test "a decorator that returns its function makes no entry of the others that it's put on" {
-  entry = each(
-    "@listed\ndef on_line(): pass",
-    "{scale}\n  @listed\n  @listed\n  def on_line(self): pass",
-    "{scale}\n  @listed\n  def read(self): pass\n  on_line = read",
+  (entry, label) = each(
+    ("@listed\ndef on_line(): pass", "on_line"),
+    ("class Scale:\n  @listed\n  @listed\n  def on_line(self): pass", "Scale.on_line"),
+    ("class Scale:\n  @listed\n  def read(self): pass\n  on_line = read", "Scale.read"),
   )
 
   source = "def listed(job): return job\n@listed\ndef other(): work()\n{entry}"
   expect labels_of_work(source, listing("*.on_line")) == ""
-  expect labels_of_work(source.replace("pass", "other()"), listing("*.on_line")) is "on_line"
-    | "Scale.on_line" | "Scale.read"
+  expect labels_of_work(source.replace("pass", "other()"), listing("*.on_line")) == label
 }
 
 test "a method behind a wrapper or a handoff's decorator gets just the instance as its self" {
