@@ -6,6 +6,8 @@
 - A class may hold a reserved operation under a `background` name, as in `on_tick = pygame.display.flip`. That
   isn't one of the exhibit's functions, but it would freeze and has no place for a handoff, so it exits with 2
   as a main-only entry does. Is that right?
+- A coroutine or a generator that's directly under a handoff's decorator counts on the main thread alone when a
+  library calls it, as it does when it's a thread's work. Should the library's thread be taken to resume it too?
 
 ## Rules that must always hold
 1. A function carries the label of every thread that can reach it, and of no other. That includes the thread
