@@ -1,13 +1,13 @@
 # Notes
 
 ## Open questions
-- If a `handoff` or a `thread` line fits a library's entry as well as a `main-only` line, it wins as at any
-  call, so there's a report. Should that entry be refused all the same?
-- A class may hold a reserved operation under a `background` name, as in `on_tick = pygame.display.flip`. That
-  isn't one of the exhibit's functions, but it would freeze and has no place for a handoff, so it exits with 2
-  as a main-only entry does. Is that right?
-- A coroutine or a generator that's directly under a handoff's decorator counts on the main thread alone when a
-  library calls it, as it does when it's a thread's work. Should the library's thread be taken to resume it too?
+- A listed wait that's itself the work of the exhibit's own handoff, as in `post(port.readline)`, isn't waiting,
+  by rule 2. But `post(time.sleep)` does rule its callers out if `post` may call its work directly, and that was
+  kept so that old lists give the same reports. The same goes for a thread start. Should a sleep stop counting there?
+- A generator or a coroutine that a `waits` line fits waits where it's resumed, so making one and handing it off
+  isn't waiting. Should the call that makes it count too?
+- Other lines turn a neighboring module of their name into a library. A `waits` line fits calls by that name,
+  but the neighbor is still followed, so that no violation is lost. Is that right?
 
 ## Rules that must always hold
 1. A function carries the label of every thread that can reach it, and of no other. That includes the thread
@@ -18,6 +18,8 @@
    that begin in a library.
 5. Code that couldn't be read is never reported as clean.
 6. The exhibit's code is only read. It's never run or changed.
+7. A listed wait keeps a call from being suggested wherever a sleep would. Starting a thread on it, or handing
+   it off, isn't waiting.
 
 ## Other rules
 - A background thread is known by its entry function and the place that starts it. Threads that one
@@ -25,7 +27,8 @@
 - A thread start or a handoff counts wherever it's written, even if nothing is seen to call that
   code, or to call the thread's `start`.
 - Every module's top level runs on the main thread, wherever it's imported.
-- If several declarations fit a call, a handoff wins over a thread start, and both over main-only.
+- If several declarations fit a call, a handoff wins over a thread start, and both over main-only. That
+  goes for a library's entry too, which then isn't refused.
 - A declared handoff's own body runs on its caller's thread. Only the work moves. That goes for
   a declared class, a decorator's wrapper and the setter behind a declared assignment too.
 - That body gets whatever isn't a callback in a container or a record, at any depth, as if it had been
@@ -68,6 +71,7 @@
   a dict does.
 - A `background` line fits nested functions and lambdas by the names that the report shows. It doesn't fit
   a module's other variables, such as `on_scan = handler` or an imported name, or a class that's in a class.
+- A reserved operation that a class holds under such a name, as in `on_tick = pygame.display.flip`, exits with 2.
 - Of several bases with a method that such a line fits, the entry is the one that Python would find, and its
   `super()` leads on to the next. If a base may be one of several classes, each one's method is an entry.
 - A subclass that overrides an entry doesn't lead to it, so its instances are only `self` there by a call.
@@ -82,8 +86,13 @@
 - Suggestions are as few as can be found without moving a sensor's loop to the main thread.
 - A screen update itself can always be suggested for a handoff. Any other call is only suggested if
   it's a statement or a lambda's body, calls only the exhibit's own code, and can't reach a `while`
-  loop, `time.sleep`, `iter` or a use of one with a sentinel, `itertools.cycle` or a `for` loop over
-  a library's object. Other waiting, such as one blocking read, isn't noticed.
+  loop, `time.sleep`, `iter` or a use of one with a sentinel, `itertools.cycle`, a `for` loop over
+  a library's object or a call that a `waits` line fits. Other waiting isn't noticed.
+- A `waits` line changes no label, violation or route. It applies beside every other line that fits the call.
+- Passing a listed wait to a library call counts as calling it, unless that call starts a thread or hands it off.
+- A `waits` line that fits one of the exhibit's classes makes each call of that class a wait.
+- A `waits` line is applied even if its call is on the main thread, or in code that nothing calls. It isn't
+  applied by a function that's only defined.
 - Drawing from a `map`, a `filter` or a generator expression rules a call out too, unless it's drawn in
   the function that wrote it, and from nothing of a library's, as in `sum(x for x in [1, 2])`.
 - Of equally small sets of handoffs, the one nearest the screen is suggested.
