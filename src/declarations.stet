@@ -1,14 +1,16 @@
 // The builder's list of the calls that start threads, hand work off, are reserved for the main
-// thread, or come from a library's own thread. README.md describes the format.
+// thread, come from a library's own thread, or wait. README.md describes the format.
 import glob
 
 // If several declarations match a call, the role that's first in this table wins. A background
-// line is about a library's calls, so it's never matched with the exhibit's.
+// line is about a library's calls, so it's never matched with the exhibit's. A waits line applies
+// beside whichever wins.
 pub table Role | word: Str {
   handoff      | "handoff"
   thread       | "thread"
   main_only    | "main-only"
   background   | "background"
+  waits        | "waits"
 }
 
 // An argument of a call. Positions count from 0 here, and from 1 in the file.
@@ -22,11 +24,12 @@ pub data Declaration {
 }
 
 pub table Mistake   | message: Str {
-  unknown_role      | "a line begins with thread, handoff, main-only or background"
+  unknown_role      | "a line begins with thread, handoff, main-only, background or waits"
   bad_name          | "expected a dotted name, such as threading.Thread or *.after"
   bad_argument      | "an argument is a keyword, or a position that counts from 1"
   needless_argument | "main-only takes just one name"
   bad_entry         | "background takes just one name, which can't end with ="
+  bad_wait          | "waits takes just one name, which can't end with ="
 }
 
 pub data InvalidLine { line: Int, mistake: Mistake }
@@ -60,7 +63,9 @@ fn parse_line(line: Int, words: [Str]) -> Declaration {
   pattern = words.get(1) else fail Mistake.bad_name
   if not is_pattern(pattern) { fail Mistake.bad_name }
   if role is :main_only and words.size > 2 { fail Mistake.needless_argument }
-  if role is :background and (words.size > 2 or pattern.ends_with("=")) { fail Mistake.bad_entry }
+  names_one_call = words.size == 2 and not pattern.ends_with("=")
+  if role is :background and not names_one_call { fail Mistake.bad_entry }
+  if role is :waits and not names_one_call { fail Mistake.bad_wait }
 
   var work = List<Selector>()
   for word in words[2..] {

@@ -38,6 +38,18 @@ test "a background line has one name, which isn't an assignment's" {
   }
 }
 
+test "a waits line has one name, which isn't an assignment's" {
+  expect parse("waits *.recv # why")
+    == [Declaration { line: 1, role: :waits, pattern: "*.recv", work: [] }]
+  for rest in ["*.timeout=", "a.b 1", "a.b target", "a.b a.c"] {
+    expect parse("waits *.recv\nwaits {rest}") fails InvalidLine { line: 2, mistake: :bad_wait }
+  }
+
+  for name in ["", "input", "a.b()"] {
+    expect parse("waits {name}") fails InvalidLine { line: 1, mistake: :bad_name }
+  }
+}
+
 fn reserved(pattern: Str) -> Declaration { parse("main-only {pattern}")[0] }
 
 test "a star stays within one part of a name" {

@@ -170,7 +170,7 @@ test "there's no report unless everything was read" with scenarios {
       ("gone kiosk", "gone: no such file or folder"),
       (
         "notes/todo kiosk",
-        "notes/todo:2: a line begins with thread, handoff, main-only or background",
+        "notes/todo:2: a line begins with thread, handoff, main-only, background or waits",
       ),
       ("calls notes", "notes has no Python files"),
       ("calls kiosk/display.py other", "other/app.py:2: invalid syntax"),
@@ -1202,5 +1202,19 @@ test "there's no report if a method that a library calls is main-only" with scen
     "background Leap.Listener.on_frame\nmain-only app.Hands.*\n",
     "import Leap\nclass Hands(Leap.Listener):\n    def on_frame(self, controller):\n        pass\n",
     "a library's call can't be handed off, but it's main-only: app.Hands.on_frame",
+  )
+}
+
+const scale_setup = """
+  import threading, tkinter, time, serial
+  label = tkinter.Label()
+  port = serial.Serial()
+  """
+
+test "a waits line can't name an argument" with scenarios {
+  expect_refusal(
+    "waits *.recv\nwaits serial.Serial.read 1\n",
+    scale_setup,
+    "calls:2: waits takes just one name, which can't end with =",
   )
 }

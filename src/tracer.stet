@@ -185,7 +185,7 @@ pub data Trace { graph: CallGraph, obstacles: Obstacles, unused: List<Declaratio
 pub data ReservedEntries { names: List<Text> }
 
 pub fn follow(program: Program, declared: [Declaration]) -> Trace {
-  call_lines = declared.filter(line => line.role is not :background)
+  call_lines = declared.filter(line => line.role is not :background | :waits)
   background_lines = declared.filter(line => line.role is :background)
   var tracer = Tracer {
     program,

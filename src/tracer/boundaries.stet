@@ -103,7 +103,7 @@ fn Tracer.runner(self, carrier: Invocation, declared: DeclarationId?) -> Caller 
   match @declarations[id].role {
     :handoff => :code(:main)
     :thread => :new_thread
-    :main_only | :background => carrier.caller
+    :main_only | :background | :waits => carrier.caller
   }
 }
 
