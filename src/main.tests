@@ -1218,3 +1218,68 @@ test "a waits line can't name an argument" with scenarios {
     "calls:2: waits takes just one name, which can't end with =",
   )
 }
+
+const scale_loop = """
+  def step():
+      port.readline()
+      label.config(text='a')
+      label.config(fg='red')
+  def poll():
+      while True:
+          step()
+  threading.Thread(target=poll).start()
+  """
+
+fn expect_scale_report(wait_line: Str, source: Str, report: Str) {
+  listed = "thread threading.Thread target\nmain-only tkinter.Label.config\n{wait_line}\n"
+  script = "{scale_setup}\n{source}\n"
+  expect_report([("calls", listed), ("kiosk/app.py", script)], exit_code: 1, report)
+}
+
+test "a call of the exhibit's own listed wait isn't suggested" with scenarios {
+  expect_scale_report("waits app.step", scale_loop, """
+    Functions and their threads:
+      kiosk/app.py:4: app.step: app.poll@kiosk/app.py:11
+      kiosk/app.py:8: app.poll: app.poll@kiosk/app.py:11
+
+    Violations:
+      kiosk/app.py:6:11: label.config() updates the screen from app.poll@kiosk/app.py:11
+        kiosk/app.py:11:11: threading.Thread() starts app.poll
+        kiosk/app.py:10:9: step() runs app.step
+      kiosk/app.py:7:11: label.config() updates the screen from app.poll@kiosk/app.py:11
+        kiosk/app.py:11:11: threading.Thread() starts app.poll
+        kiosk/app.py:10:9: step() runs app.step
+
+    Hand these to the main thread:
+      kiosk/app.py:6:11: label.config()
+      kiosk/app.py:7:11: label.config()
+
+    2 violations, which 2 handoffs would cure.
+
+    """)
+}
+
+test "a waits line that fits no call is listed as never applied" with scenarios {
+  expect_scale_report("waits socket.socket.recv", scale_loop, """
+    Functions and their threads:
+      kiosk/app.py:4: app.step: app.poll@kiosk/app.py:11
+      kiosk/app.py:8: app.poll: app.poll@kiosk/app.py:11
+
+    Violations:
+      kiosk/app.py:6:11: label.config() updates the screen from app.poll@kiosk/app.py:11
+        kiosk/app.py:11:11: threading.Thread() starts app.poll
+        kiosk/app.py:10:9: step() runs app.step
+      kiosk/app.py:7:11: label.config() updates the screen from app.poll@kiosk/app.py:11
+        kiosk/app.py:11:11: threading.Thread() starts app.poll
+        kiosk/app.py:10:9: step() runs app.step
+
+    Hand these to the main thread:
+      kiosk/app.py:10:9: step()
+
+    Declarations that were never applied:
+      line 3: waits socket.socket.recv
+
+    2 violations, which 1 handoff would cure.
+
+    """)
+}

@@ -65,9 +65,9 @@ pub fn violating_lines(source: Str, declared: Str = usual_declarations) -> List<
   Set.of(sites.map(site => program.sites[site].place.line)).keys().sorted()
 }
 
-pub fn suggested_lines(source: Str) -> List<Int> {
+pub fn suggested_lines(source: Str, declared: Str = usual_declarations) -> List<Int> {
   program = app(source)
-  trace = tracer.follow(program, declarations.parse(usual_declarations))
+  trace = tracer.follow(program, declarations.parse(declared))
   handoffs.suggest(trace.graph, trace.obstacles)
     .map(site => program.sites[site].place.line)
     .sorted()

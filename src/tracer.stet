@@ -11,7 +11,7 @@ import ./python { ClassId, Program, Span, Step, Variable }
 
 part tracer/attributes
 part tracer/invocations
-part tracer/arguments, tracer/boundaries
+part tracer/arguments, tracer/boundaries, tracer/waits
 part tracer/entries, tracer/fits, tracer/stand_ins
 part tracer/classes, tracer/dataclasses, tracer/enums
 part tracer/inheritance, tracer/mixins
@@ -150,8 +150,9 @@ spec fn may_follow(caller: Caller, next: Use) -> Bool {
 
 type Tracer {
   program: read Program,
-  declarations: [Declaration],  // These are the lines that may fit the exhibit's calls.
+  declarations: [Declaration],  // These are the thread, handoff and main-only lines.
   background_lines: [Declaration],
+  wait_lines: [Declaration],
   fits: Fits = Fits {},
   is_scout: Bool = false,  // A scout's trace is only used to find what the background lines fit.
   assigned_members: Map<ClassId, Set<Text>> = Map(),  // As in `Remote.do_POST = reset`.
@@ -187,10 +188,12 @@ pub data ReservedEntries { names: List<Text> }
 pub fn follow(program: Program, declared: [Declaration]) -> Trace {
   call_lines = declared.filter(line => line.role is not :background | :waits)
   background_lines = declared.filter(line => line.role is :background)
+  wait_lines = declared.filter(line => line.role is :waits)
   var tracer = Tracer {
     program,
     declarations: call_lines,
     background_lines,
+    wait_lines,
     survey: Survey.of(program),
   }
 
