@@ -1283,3 +1283,99 @@ test "a waits line that fits no call is listed as never applied" with scenarios 
 
     """)
 }
+
+test "a call that reads the scale isn't suggested" with scenarios {
+  expect_scale_report("waits serial.Serial.readline", scale_loop, """
+    Functions and their threads:
+      kiosk/app.py:4: app.step: app.poll@kiosk/app.py:11
+      kiosk/app.py:8: app.poll: app.poll@kiosk/app.py:11
+
+    Violations:
+      kiosk/app.py:6:11: label.config() updates the screen from app.poll@kiosk/app.py:11
+        kiosk/app.py:11:11: threading.Thread() starts app.poll
+        kiosk/app.py:10:9: step() runs app.step
+      kiosk/app.py:7:11: label.config() updates the screen from app.poll@kiosk/app.py:11
+        kiosk/app.py:11:11: threading.Thread() starts app.poll
+        kiosk/app.py:10:9: step() runs app.step
+
+    Hand these to the main thread:
+      kiosk/app.py:6:11: label.config()
+      kiosk/app.py:7:11: label.config()
+
+    2 violations, which 2 handoffs would cure.
+
+    """)
+}
+
+test "a listed wait is found through a callback" with scenarios {
+  source = """
+    def retry(read):
+        return read()
+    def step():
+        retry(port.read_until)
+        label.config(text='a')
+        label.config(fg='red')
+    def poll():
+        while True:
+            step()
+    threading.Thread(target=poll).start()
+    """
+
+  expect_scale_report("waits serial.*.read*", source, """
+    Functions and their threads:
+      kiosk/app.py:4: app.retry: app.poll@kiosk/app.py:13
+      kiosk/app.py:6: app.step: app.poll@kiosk/app.py:13
+      kiosk/app.py:10: app.poll: app.poll@kiosk/app.py:13
+
+    Violations:
+      kiosk/app.py:8:11: label.config() updates the screen from app.poll@kiosk/app.py:13
+        kiosk/app.py:13:11: threading.Thread() starts app.poll
+        kiosk/app.py:12:9: step() runs app.step
+      kiosk/app.py:9:11: label.config() updates the screen from app.poll@kiosk/app.py:13
+        kiosk/app.py:13:11: threading.Thread() starts app.poll
+        kiosk/app.py:12:9: step() runs app.step
+
+    Hand these to the main thread:
+      kiosk/app.py:8:11: label.config()
+      kiosk/app.py:9:11: label.config()
+
+    2 violations, which 2 handoffs would cure.
+
+    """)
+}
+
+test "starting a thread that waits isn't waiting" with scenarios {
+  source = """
+    def drain():
+        port.readline()
+    def step():
+        threading.Thread(target=drain).start()
+        label.config(text='a')
+        label.config(fg='red')
+    def poll():
+        while True:
+            step()
+    threading.Thread(target=poll).start()
+    """
+
+  expect_scale_report("waits serial.Serial.readline", source, """
+    Functions and their threads:
+      kiosk/app.py:4: app.drain: app.drain@kiosk/app.py:7
+      kiosk/app.py:6: app.step: app.poll@kiosk/app.py:13
+      kiosk/app.py:10: app.poll: app.poll@kiosk/app.py:13
+
+    Violations:
+      kiosk/app.py:8:11: label.config() updates the screen from app.poll@kiosk/app.py:13
+        kiosk/app.py:13:11: threading.Thread() starts app.poll
+        kiosk/app.py:12:9: step() runs app.step
+      kiosk/app.py:9:11: label.config() updates the screen from app.poll@kiosk/app.py:13
+        kiosk/app.py:13:11: threading.Thread() starts app.poll
+        kiosk/app.py:12:9: step() runs app.step
+
+    Hand these to the main thread:
+      kiosk/app.py:12:9: step()
+
+    2 violations, which 1 handoff would cure.
+
+    """)
+}

@@ -56,6 +56,7 @@ type Value =
   | absent  // What a base class's stand-in has in place of what its subclasses are given.
   | declared(DeclarationId, Cell)  // The cell's values, read by a name that a `*.` pattern fits.
   | crossing(Caller, SiteId, Cell)  // A function under a declared decorator, and who runs it.
+  | marker(Marker)  // This is only added once the call graph is complete.
 
 type Location =
   | variable(FrameId?, Variable)
@@ -207,6 +208,7 @@ pub fn follow(program: Program, declared: [Declaration]) -> Trace {
     fail ReservedEntries { names: tracer.reserved_entries.keys().sorted() }
   }
 
+  if not wait_lines.is_empty() { tracer.find_waits() }
   for id, site in program.sites {
     if site.purpose is not :act { tracer.obstacles.unsuitable.add(id) }
   }

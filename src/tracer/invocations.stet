@@ -110,7 +110,7 @@ fn Tracer.call(edit self, callee: Value, invocation: Invocation) {
       @cells.add(invocation.result, callee)
     }
     :module(_) | :super(_, _) | :descriptor(_, _) | :container(_) | :entry(_, _) => {}
-    :record(_) => {}
+    :record(_) | :marker(_) => {}
   }
 }
 
@@ -147,7 +147,7 @@ fn Tracer.call_function(edit self, closure: Closure, invocation: Invocation) {
     @pass(frame, :position(0), @constant(:object(receiver)))
   }
 
-  if @apply_own_waits(function.name, invocation) { @obstacles.blocking.add(closure.function) }
+  if @apply_waits(function.name, invocation) { @obstacles.blocking.add(closure.function) }
   handed_on = @cross_boundary(function.name, Invocation { ..invocation, callee: frame })
   @deliver_all(invocation, :parameters(frame, handed_on))
   if is_entry { @pass_unknown_objects(frame, invocation) }

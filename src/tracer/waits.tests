@@ -1,4 +1,6 @@
-import ../sample_code { app, polled, suggested_lines, usual_declarations }
+import ../sample_code {
+  app, labels_in, labels_of_work, polled, program_of, suggested_lines, usual_declarations,
+}
 
 // A thread calls `step`, which updates the screen twice and then runs `statement`.
 fn stepping(statement: Str, setup: Str) -> Text {
@@ -95,4 +97,104 @@ test "every line that fits a function's call is applied, but not by a definition
 test "a screen update is suggested even if it waits, since nothing else would cure it" {
   source = polled("def ask(): pass\ndef step(): ask()\ndef poll(): step()")
   expect suggested_lines(source, "{usual_declarations}\nmain-only app.ask\nwaits app.ask") == [2]
+}
+
+const port = "import serial\nport = serial.Serial()"
+
+fn any_readline() -> Str { each("waits serial.Serial.readline", "waits serial.*.read*") }
+
+test "a call that leads to a library's listed wait is passed over" {
+  expect_waiting(any_readline(), any_call("port.readline"), port)
+}
+
+test "starting or handing off a library's wait isn't waiting" {
+  expect_no_waiting(any_readline(), any_crossing("port.readline"), "{port}\n{own_handoff}")
+}
+
+test "a library's object keeps its name wherever it goes" {
+  (statement, setup) = each(
+    ("with serial.Serial() as opened: opened.readline()", ""),
+    ("with Scale() as opened: opened.readline()", "class Scale(serial.Serial): pass"),
+    ("Opened().readline()", "from serial import Serial as Opened"),
+    ("Serial().readline()", "from serial import *"),
+    ("Scale().readline()", "class Scale(serial.Serial): pass"),
+    ("Scale().readline()", "class Scale(serial.Serial):\n  def readline(self): super().readline()"),
+    ("Scale().line.readline()", "class Scale: line = port"),
+    ("library.root.line.readline()", "library.root.line = port"),
+    ("post(port)", "def post(line): line.readline()"),
+    ("library.run(read())", "async def read(): (await serial.Serial()).readline()"),
+  )
+
+  expect_waiting("waits serial.Serial.readline", statement, "{port}\n{setup}")
+}
+
+test "a library's class is called by way of a subclass too" {
+  body = each(
+    "pass",
+    "def __init__(self): super().__init__()",
+    "def __init__(self): serial.Serial.__init__(self)",
+  )
+
+  setup = "import serial\nclass Scale(serial.Serial):\n  {body}"
+  expect_waiting("waits serial.Serial", "Scale()", setup)
+  expect_no_waiting("waits serial.Serial.*", "Scale()", "{setup}\nScale().read()")
+}
+
+test "a line fits the built-ins and the standard calls that the tracer knows" {
+  (name, statement) = each(
+    ("builtins.input", "input()"),
+    ("builtins.open.read", "with open('port') as opened: opened.read()"),
+    ("queue.Queue.get", "queue.Queue().get()"),
+    ("queue.Queue.get", "queue.Queue[int]().get()"),
+    ("queue.Queue.get", "Jobs().get()"),
+    ("queue.*.join", "queue.Queue().join()"),
+    ("threading.Lock.__enter__", "with threading.Lock(): pass"),
+    ("library.Shelf.__setitem__", "library.Shelf()['a'] = 1"),
+  )
+
+  setup = "import queue, threading\nclass Jobs(queue.Queue): pass"
+  expect_waiting("waits {name}", statement, setup)
+}
+
+test "a queue's wait isn't a dict's, or another of its methods" {
+  statement = each("dict().get(1)", "jobs.put(1)", "jobs.get_nowait()", "alias = jobs.get")
+  setup = "import queue\njobs = queue.Queue()\njobs.get()"
+  expect_no_waiting("waits queue.Queue.get", statement, setup)
+}
+
+test "a listed queue still passes its callbacks on" {
+  source = "import queue\njobs = queue.Queue()\njobs.put(work)\ndef poll(): jobs.get()()"
+  expect labels_of_work(polled(source), "{usual_declarations}\nwaits queue.Queue.get") == "poll"
+}
+
+test "a call that may be either a wait or the exhibit's own code is passed over" {
+  source = polled("""
+    def show():
+      library.blit()
+      library.blit()
+    def poll():
+      for job in [show, input]: job()
+    """)
+
+  expect suggested_lines(source, "{usual_declarations}\nwaits builtins.input") == [2, 3]
+}
+
+test "a thread start or a handoff that's listed as a wait is both" {
+  expect_waiting("waits threading.Thread.join", "Thread(target=print).join()")
+  listed = "handoff library.invoke\nwaits library.invoke\nwaits library.inv*"
+  expect_waiting(listed, "library.invoke(print)")
+  source = polled("def poll(): library.invoke(work)")
+  expect labels_of_work(source, "{usual_declarations}\n{listed}") == "main"
+}
+
+test "a line doesn't hide a neighboring module of its name" {
+  program = program_of([
+    ("kiosk.__init__", ""),
+    ("kiosk.app", "import scale, threading\nthreading.Thread(target=scale.read)"),
+    ("kiosk.scale", "def read(): pass"),
+  ])
+
+  listed = "thread threading.Thread\nwaits scale.read"
+  expect labels_in(program, "kiosk.scale.read", listed) == "kiosk.scale.read"
+  expect follow(program, declarations.parse(listed)).unused == []
 }
