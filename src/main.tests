@@ -1379,3 +1379,41 @@ test "starting a thread that waits isn't waiting" with scenarios {
 
     """)
 }
+
+test "a call beside the wait can still be suggested" with scenarios {
+  source = """
+    def show():
+        label.config(text='a')
+        label.config(fg='red')
+    def step():
+        port.readline()
+        show()
+    def poll():
+        while True:
+            step()
+    threading.Thread(target=poll).start()
+    """
+
+  expect_scale_report("waits *.readline", source, """
+    Functions and their threads:
+      kiosk/app.py:4: app.show: app.poll@kiosk/app.py:13
+      kiosk/app.py:7: app.step: app.poll@kiosk/app.py:13
+      kiosk/app.py:10: app.poll: app.poll@kiosk/app.py:13
+
+    Violations:
+      kiosk/app.py:5:11: label.config() updates the screen from app.poll@kiosk/app.py:13
+        kiosk/app.py:13:11: threading.Thread() starts app.poll
+        kiosk/app.py:12:9: step() runs app.step
+        kiosk/app.py:9:5: show() runs app.show
+      kiosk/app.py:6:11: label.config() updates the screen from app.poll@kiosk/app.py:13
+        kiosk/app.py:13:11: threading.Thread() starts app.poll
+        kiosk/app.py:12:9: step() runs app.step
+        kiosk/app.py:9:5: show() runs app.show
+
+    Hand these to the main thread:
+      kiosk/app.py:9:5: show()
+
+    2 violations, which 1 handoff would cure.
+
+    """)
+}

@@ -81,7 +81,7 @@ fn Tracer.construct(edit self, class: ClassId, invocation: Invocation) {
   declaration = @stronger(@declaration_of(@program.classes[class].name), invocation.declaration)
   setup = Invocation { ..invocation, declaration, result: @cells.at(:discarded) }
   _ = @cross_boundary(none, setup)
-  if @apply_waits(@program.classes[class].name, invocation) { @mark_wait(invocation) }
+  @wait_at(invocation, @waits_for(@program.classes[class].name))
   @call_own_method(instance, "__new__", Invocation { ..invocation, declaration })
   @call_method(:object(instance), "__init__", setup)
   @unchecked_instances.push_back((instance, setup, invocation.result))

@@ -147,7 +147,10 @@ fn Tracer.call_function(edit self, closure: Closure, invocation: Invocation) {
     @pass(frame, :position(0), @constant(:object(receiver)))
   }
 
-  if @apply_waits(function.name, invocation) { @obstacles.blocking.add(closure.function) }
+  if @apply_waits(invocation, @waits_for(function.name)) {
+    @obstacles.blocking.add(closure.function)
+  }
+
   handed_on = @cross_boundary(function.name, Invocation { ..invocation, callee: frame })
   @deliver_all(invocation, :parameters(frame, handed_on))
   if is_entry { @pass_unknown_objects(frame, invocation) }

@@ -11,26 +11,37 @@ type Marker =
   | result(Text)     // What a call of that returned.
   | enter(Text)      // That result's __enter__, which is taken to return it.
 
-// Returns whether any line fits a call by that name.
-fn Tracer.apply_waits(edit self, name: Str, invocation: Invocation) -> Bool {
+// These two return the numbers of the lines that fit.
+fn Tracer.waits_for(self, name: Str) -> List<Int> {
+  @wait_lines.filter(line => line.matches(name)).map(line => line.line)
+}
+
+fn Tracer.waits_for_spelling(self, spelling: Str) -> List<Int> {
+  @wait_lines
+    .filter(line => line.fits_any_object() and line.matches(spelling))
+    .map(line => line.line)
+}
+
+// Applies the lines that fit a call, and returns whether there are any.
+fn Tracer.apply_waits(edit self, invocation: Invocation, lines: [Int]) -> Bool {
   if invocation.caller is :nobody { return false }  // Making a stand-in isn't the exhibit's call.
-  fitting = @wait_lines.filter(line => line.matches(name))
-  @applied_lines.extend(fitting.map(line => line.line))
-  not fitting.is_empty()
+  @applied_lines.extend(lines)
+  not lines.is_empty()
 }
 
 // A wait that's a thread's or a handoff's work doesn't hold up the code that passed it on.
-fn Tracer.mark_wait(edit self, invocation: Invocation) {
+fn Tracer.wait_at(edit self, invocation: Invocation, lines: [Int]) {
+  if not @apply_waits(invocation, lines) { return }
   :code(:body(function, _)) = invocation.caller else return
   @obstacles.blocking.add(function)
   @obstacles.unsuitable.add(invocation.site)
 }
 
 fn Tracer.find_waits(edit self) {
-  program = @program
+  (program, own_waits) = (@program, @own_waits())
   for frame in 0..@frames.items.size {
     for step in program.functions[@frames.items[frame].closure.function].steps {
-      @place_markers(frame, step)
+      @place_markers(frame, step, own_waits)
     }
   }
 
@@ -40,18 +51,59 @@ fn Tracer.find_waits(edit self) {
   }
 }
 
-fn Tracer.place_markers(edit self, frame: FrameId, step: Step) {
-  if step is :load_library(to, name) | :load_neighbor(to, _, name) {
-    @mark_name(@variable(frame, to), name)
+// A line's number, and a function that it fits by name or what that function's decorators return.
+type OwnWait { line: Int, value: Value }
+
+fn Tracer.own_waits(edit self) -> Set<OwnWait> {
+  program = @program
+  var found = Set<OwnWait>()
+  for closure in @entered.keys() {
+    function = program.functions[closure.function]
+    (some(outer), some(variable)) = (closure.outer, function.variable) else continue
+    for line in @waits_for(function.name) {
+      decorated = @cells.values_in(@variable(outer, variable))
+      for value in decorated + [Value.function(closure)] { found.add(OwnWait { line, value }) }
+    }
+  }
+
+  found
+}
+
+fn Tracer.place_markers(edit self, frame: FrameId, step: Step, own_waits: Set<OwnWait>) {
+  match step {
+    :load_library(to, name) | :load_neighbor(to, _, name) => @mark_name(@variable(frame, to), name)
+    :get_attribute(to, attribute) => for line in @waits_for_spelling(attribute.spelling) {
+      // The exhibit's own function waits where it runs, which a decorator may have moved.
+      cell = @variable(frame, to)
+      if not @only_holds(cell, line, own_waits) { @cells.add(cell, :marker(:wait(line))) }
+    }
+    :set_item(method, _, _, _) => {
+      caller = Caller.code(:body(@frames.items[frame].closure.function, frame))
+      assignment = Invocation { ..@from_nowhere(method.site), caller }
+      @wait_at(assignment, @waits_for_spelling(method.spelling))
+    }
+    else => {}
   }
 }
 
+// Whether a cell has functions that a line fits by name, and nothing else.
+fn Tracer.only_holds(self, cell: Cell, line: Int, own_waits: Set<OwnWait>) -> Bool {
+  held = graph
+    .reachable(@cells.values_in(cell), value => {
+      if value is :method(inner, _) | :declared(_, inner) { @cells.values_in(inner) } else { [] }
+    })
+    .filter(value => value is not :method(_, _) | :declared(_, _))
+  not held.is_empty() and held.all(value => {
+    value is :function(_) | :crossing(_, _, _) | :withheld
+      and own_waits.has(OwnWait { line, value })
+  })
+}
+
+// As on other lines, a `*.` pattern fits a name that any line spells out.
 fn Tracer.mark_name(edit self, cell: Cell, name: Str) {
-  for line in @wait_lines {
-    if not line.mentions(name) { continue }
-    @cells.add(cell, :marker(:name(name)))
-    if line.matches(name) { @cells.add(cell, :marker(:wait(line.line))) }
-  }
+  if not (@is_listed(name) or @wait_lines.any(line => line.mentions(name))) { return }
+  @cells.add(cell, :marker(:name(name)))
+  for line in @waits_for(name) { @cells.add(cell, :marker(:wait(line))) }
 }
 
 // Takes a marker wherever `apply` would take a library's value.
@@ -66,7 +118,7 @@ fn Tracer.carry_marker(edit self, use: Use, marker: Marker) {
     :get_item(access, _) if marker is :name(name) and standard_named(name) is not none =>
       @cells.add(access.cell, value)
     :set_item(access, _, _) if marker is :name(name) | :result(name) =>
-      @apply_item_waits("{name}.__setitem__", access)
+      @wait_at(access.as_reading(), @waits_for("{name}.__setitem__"))
     :find_outside_bases(to) => @cells.add(to, value)
     :gather_work(to, _) if marker is :wait(_) => @cells.add(to, value)
     :copy_unless_work(to) if marker is not :wait(_) => @cells.add(to, value)
@@ -76,17 +128,10 @@ fn Tracer.carry_marker(edit self, use: Use, marker: Marker) {
 
 fn Tracer.call_marker(edit self, callee: Marker, invocation: Invocation) {
   match callee {
-    :wait(line) => if invocation.caller is not :nobody {
-      @applied_lines.add(line)
-      @mark_wait(invocation)
-    }
+    :wait(line) => @wait_at(invocation, [line])
     :name(name) | :enter(name) => @cells.add(invocation.result, :marker(:result(name)))
     :result(_) => {}
   }
-}
-
-fn Tracer.apply_item_waits(edit self, name: Str, assignment: Access) {
-  if @apply_waits(name, assignment.as_reading()) { @mark_wait(assignment.as_reading()) }
 }
 
 fn Tracer.mark_attribute(edit self, owner: Marker, attribute: Str, to: Cell) {

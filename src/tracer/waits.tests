@@ -101,7 +101,9 @@ test "a screen update is suggested even if it waits, since nothing else would cu
 
 const port = "import serial\nport = serial.Serial()"
 
-fn any_readline() -> Str { each("waits serial.Serial.readline", "waits serial.*.read*") }
+fn any_readline() -> Str {
+  each("waits serial.Serial.readline", "waits serial.*.read*", "waits *.readline")
+}
 
 test "a call that leads to a library's listed wait is passed over" {
   expect_waiting(any_readline(), any_call("port.readline"), port)
@@ -149,6 +151,9 @@ test "a line fits the built-ins and the standard calls that the tracer knows" {
     ("queue.Queue.get", "Jobs().get()"),
     ("queue.*.join", "queue.Queue().join()"),
     ("threading.Lock.__enter__", "with threading.Lock(): pass"),
+    ("*.__enter__", "with threading.Lock(): pass"),
+    ("*.get", "queue.Queue().get()"),
+    ("*.__setitem__", "library.Shelf()['a'] = 1"),
     ("library.Shelf.__setitem__", "library.Shelf()['a'] = 1"),
   )
 
@@ -197,4 +202,49 @@ test "a line doesn't hide a neighboring module of its name" {
   listed = "thread threading.Thread\nwaits scale.read"
   expect labels_in(program, "kiosk.scale.read", listed) == "kiosk.scale.read"
   expect follow(program, declarations.parse(listed)).unused == []
+}
+
+test "a leading star fits a call however little is known of its object" {
+  (statement, setup) = each(
+    ("never_assigned.recv()", ""),
+    ("library.connect()[0].recv()", ""),
+    ("read()", "from library import recv as read"),
+    ("Link().recv()", "class Link:\n  def __init__(self): self.recv = lambda: 1"),
+    ("link.recv()", "class Fake:\n  async def recv(self): pass\nlink = Fake() or library.link"),
+  )
+
+  expect_waiting("waits *.recv", statement, setup)
+}
+
+test "a variable that has a module's name isn't that module" {
+  source = "def read(socket): socket.recv()\nread(library.link)"
+  expect unused_waits(source, "waits socket.recv") == ["socket.recv"]
+}
+
+test "every line that fits a library's call is applied, but not by reading its name" {
+  patterns = ["serial.Serial.readline", "serial.*.read*", "*.readline", "*.read*", "*.Serial.read*"]
+  listed = patterns.map(pattern => "waits {pattern}\n").join("") + "main-only *.readline"
+  expect unused_waits("{port}\nport.readline()", listed) == []
+  expect unused_waits("{port}\nread = port.readline", listed).size == patterns.size
+  expect unused_waits("import time\ntime.sleep(1)", "waits time.sleep\nwaits *.sleep") == []
+}
+
+test "a call of a listed method isn't waiting if a decorator moves that method" {
+  setup = """
+    def spawned(job): return lambda *more: Thread(target=job, args=more).start()
+    def post(job): return {each("job", "lambda *more: job(*more)")}
+    class Reader:
+      @{each("library.mainthread", "library.threaded", "spawned", "post")}
+      def read_badge(self): pass
+    """
+
+  listed = "handoff library.mainthread\nthread library.threaded"
+  pattern = each("*.read_badge", "app.Reader.read_badge")
+  expect_no_waiting("{listed}\nwaits {pattern}", "Reader().read_badge()", setup)
+}
+
+test "a coroutine that a leading star fits can be handed off" {
+  setup = "class Reader:\n  async def read(self): pass"
+  expect_no_waiting("waits *.read", "library.root.after(0, Reader().read())", setup)
+  expect_waiting("waits *.read", "library.run(Reader().read())", setup)
 }
