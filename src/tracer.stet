@@ -166,6 +166,7 @@ type Tracer {
   class_items: Deque<(ClassId, Selector?, Cell)> = Deque(),
   unchecked_lookups: Deque<(Cell, Lookup)> = Deque(),
   answered_lookups: Deque<Lookup> = Deque(),
+  mixin_lookups: List<Lookup> = [],
   unchecked_instances: Deque<(Object, Invocation, Cell)> = Deque(),
   unfilled: Deque<(ClassId, Object, Invocation)> = Deque(),
   unchecked_arguments: Deque<(Cell, Value)> = Deque(),

@@ -6,17 +6,33 @@ part of tracer
 // Asks the libraries that Python would search before it found the exhibit's own member.
 fn Tracer.ask_earlier_libraries(edit self, lookup: Lookup) {
   if @ancestry([lookup.start()]).all(class => @written_bases(class).size < 2) { return }
+  if not @wait_lines.is_empty() { @mixin_lookups.push(lookup) }
+  for base in @bases_before_mixin(lookup) {
+    if @is_listed_member(base, lookup.access.name) { @inherit_from_library(base, lookup) }
+  }
+}
 
+// The same for the waits lines, once each base has its markers.
+fn Tracer.mark_earlier_libraries(edit self, lookup: Lookup) {
+  name = lookup.access.name
+  for base in @bases_before_mixin(lookup) {
+    for line in @wait_lines.filter(line => line.has_exact_end()) {
+      fits = (base is :marker(:name(class)) and line.matches("{class}.{name}"))
+        or (name == "__init__" and base == :marker(:wait(line.line)))
+      if fits { @cells.add(lookup.access.cell, :marker(:wait(line.line))) }
+    }
+  }
+}
+
+fn Tracer.bases_before_mixin(edit self, lookup: Lookup) -> List<Value> {
   var known = Map<Value, List<Value>>()
   order = @search_order(lookup.start(), edit known)
   skipped = order.find_where(class => class == lookup.above.map(class_value))
   searched = if skipped is some(last) { order[last + 1..] } else { order[..] }
   (program, name) = (@program, lookup.access.name)
   mixin = searched.find_where(class => namespace_of(program, class)?.members.has(name) == true)
-    else return
-  for base in searched[..mixin] {
-    if @is_listed_member(base, name) { @inherit_from_library(base, lookup) }
-  }
+    else return []
+  searched[..mixin]
 }
 
 fn Tracer.is_listed_member(self, base: Value, name: Str) -> Bool {

@@ -45,6 +45,12 @@ fn Tracer.find_waits(edit self) {
     }
   }
 
+  @carry_markers()
+  for lookup in copy @mixin_lookups { @mark_earlier_libraries(lookup) }
+  @carry_markers()
+}
+
+fn Tracer.carry_markers(edit self) {
   while @cells.next() is some((use, value)) {
     :marker(marker) = value else panic("every other value has met its uses")
     @carry_marker(use, marker)

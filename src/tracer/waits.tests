@@ -248,3 +248,20 @@ test "a coroutine that a leading star fits can be handed off" {
   expect_no_waiting("waits *.read", "library.root.after(0, Reader().read())", setup)
   expect_waiting("waits *.read", "library.run(Reader().read())", setup)
 }
+
+test "a library's wait counts before a mixin's method, if a line names it exactly" {
+  mixin = """
+    import serial
+    serial.Serial().read()
+    class Saved:
+      def __init__(self): pass
+      def read(self): pass
+    """
+
+  library_first = "{mixin}\nclass Scale(serial.Serial, Saved): pass"
+  mixin_first = "{mixin}\nclass Scale(Saved, serial.Serial): pass"
+  listed = each("waits serial.*.read", "waits serial.Serial", "waits *.Serial")
+  expect_waiting(listed, "Scale().read()", library_first)
+  expect_no_waiting(listed, "Scale().read()", mixin_first)
+  expect_no_waiting("waits serial.Serial.*", "Scale().read()", library_first)
+}
