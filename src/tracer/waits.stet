@@ -29,8 +29,14 @@ fn Tracer.apply_waits(edit self, invocation: Invocation, lines: [Int]) -> Bool {
   not lines.is_empty()
 }
 
-// A wait that's a thread's or a handoff's work doesn't hold up the code that passed it on.
 fn Tracer.wait_at(edit self, invocation: Invocation, lines: [Int]) {
+  // A wait holds up just the function that makes the call. A thread's or a handoff's work has none.
+  claim every function: FunctionId {
+    is_caller = invocation.caller is :code(:body(caller, _)) and caller == function
+    @obstacles.blocking.has(function)
+      == ((old @obstacles.blocking).has(function) or (is_caller and lines.size > 0))
+  }
+
   if not @apply_waits(invocation, lines) { return }
   :code(:body(function, _)) = invocation.caller else return
   @obstacles.blocking.add(function)
@@ -38,6 +44,9 @@ fn Tracer.wait_at(edit self, invocation: Invocation, lines: [Int]) {
 }
 
 fn Tracer.find_waits(edit self) {
+  // No label or violation is lost or gained.
+  claim @calls == old @calls
+
   (program, own_waits) = (@program, @own_waits())
   for frame in 0..@frames.items.size {
     for step in program.functions[@frames.items[frame].closure.function].steps {
