@@ -1,7 +1,8 @@
 #!/usr/bin/env python3
 """Runs the built program, $PROGRAM, on about 50,000 lines: 200 sensor threads and a very deep chain.
 
-Then it adds 1,000 classes in families 10 deep, whose methods a library calls.
+Then it adds 1,000 classes in families 10 deep, whose methods a library calls, and then a listed wait that
+every route leads to.
 """
 
 import os
@@ -18,10 +19,10 @@ def chain(length, last_call):
     return f"import threading, display\n{links}def f{length}(value):\n    {last_call}\n{start}\n"
 
 
-def expect_violations(count):
+def expect_violations(count, handoffs="1 handoff"):
     run = subprocess.run([os.environ["PROGRAM"], "--calls", "calls", "kiosk"], capture_output=True, text=True, timeout=60)
     assert run.returncode == 1, run.stderr
-    assert run.stdout.endswith(f"{count:,} violations, which 1 handoff would cure.\n"), run.stdout[-500:]
+    assert run.stdout.endswith(f"{count:,} violations, which {handoffs} would cure.\n"), run.stdout[-500:]
 
 
 kiosk = Path("kiosk")
@@ -41,3 +42,11 @@ for number in range(FAMILIES):
 with open("calls", "a") as calls:
     calls.write("background serial.Reader.on_*\n")
 expect_violations(SENSORS + 1 + FAMILIES * GENERATIONS)
+
+# Handing off step() would cure both its updates, until its read is listed.
+step = "def step():\n    port.readline()\n    pygame.display.flip()\n    pygame.display.update()\n"
+(kiosk / "display.py").write_text(f"import pygame, serial\nport = serial.Serial()\n{step}def show(value):\n    step()\n")
+expect_violations(2 * (SENSORS + 1 + FAMILIES * GENERATIONS))
+with open("calls", "a") as calls:
+    calls.write("waits serial.Serial.readline\nwaits *.recv\n")
+expect_violations(2 * (SENSORS + 1 + FAMILIES * GENERATIONS), "2 handoffs")
