@@ -4,6 +4,8 @@
 - A listed wait that's itself the work of the exhibit's own handoff, as in `post(port.readline)`, isn't waiting,
   by rule 2. But `post(time.sleep)` does rule its callers out if `post` may call its work directly, and that was
   kept so that old lists give the same reports. The same goes for a thread start. Should a sleep stop counting there?
+- A call such as `job()`, which may be either the exhibit's function or a listed wait, is passed over. If it may be
+  `time.sleep` itself, it can still be suggested, unless the list has `waits time.sleep`. Should that change too?
 - A generator or a coroutine that a `waits` line fits waits where it's resumed, so making one and handing it off
   isn't waiting. Should the call that makes it count too?
 - Other lines turn a neighboring module of their name into a library. A `waits` line fits calls by that name,
