@@ -1,15 +1,7 @@
 # Notes
 
 ## Open questions
-- A listed wait that's itself the work of the exhibit's own handoff, as in `post(port.readline)`, isn't waiting,
-  by rule 2. But `post(time.sleep)` does rule its callers out if `post` may call its work directly, and that was
-  kept so that old lists give the same reports. The same goes for a thread start. Should a sleep stop counting there?
-- A call such as `job()`, which may be either the exhibit's function or a listed wait, is passed over. If it may be
-  `time.sleep` itself, it can still be suggested, unless the list has `waits time.sleep`. Should that change too?
-- A generator or a coroutine that a `waits` line fits waits where it's resumed, so making one and handing it off
-  isn't waiting. Should the call that makes it count too?
-- Other lines turn a neighboring module of their name into a library. A `waits` line fits calls by that name,
-  but the neighbor is still followed, so that no violation is lost. Is that right?
+None.
 
 ## Rules that must always hold
 1. A function carries the label of every thread that can reach it, and of no other. That includes the thread
@@ -28,7 +20,6 @@
   place starts on the same function, as in a loop, share a label.
 - A thread start or a handoff counts wherever it's written, even if nothing is seen to call that
   code, or to call the thread's `start`.
-- Every module's top level runs on the main thread, wherever it's imported.
 - If several declarations fit a call, a handoff wins over a thread start, and both over main-only. That
   goes for a library's entry too, which then isn't refused.
 - A declared handoff's own body runs on its caller's thread. Only the work moves. That goes for
@@ -93,6 +84,12 @@
 - A `waits` line changes no label, violation or route. It applies beside every other line that fits the call.
 - Passing a listed wait to a library call counts as calling it, unless that call starts a thread or hands it off.
 - A `waits` line that fits one of the exhibit's classes makes each call of that class a wait.
+- A listed wait that's itself the work of the exhibit's own handoff or thread start, as in `post(port.readline)`,
+  isn't waiting. But `post(time.sleep)` rules its callers out if `post` may call its work directly.
+- A call such as `job()`, which may be either the exhibit's function or a listed wait, is passed over. If it may be
+  `time.sleep` itself, it can still be suggested, unless the list has `waits time.sleep`.
+- A generator or a coroutine that a `waits` line fits waits where it's resumed, and not where it's made.
+- A `waits` line fits calls by a neighboring module's name, but that neighbor is still followed.
 - A `waits` line is applied even if its call is on the main thread, or in code that nothing calls. It isn't
   applied by a function that's only defined.
 - Drawing from a `map`, a `filter` or a generator expression rules a call out too, unless it's drawn in
