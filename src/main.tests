@@ -1417,3 +1417,69 @@ test "a call beside the wait can still be suggested" with scenarios {
 
     """)
 }
+
+test "a second thread line that fits a call adds its work" with scenarios {
+  listed = """
+    thread *.schedule 1
+    thread clock.Clock.schedule 2
+    main-only screen.flip
+    """
+
+  source = """
+    import clock, screen
+    def show():
+        screen.flip()
+    timer = clock.Clock()
+    timer.schedule(5, show)
+    show()
+    """
+
+  expect_report([("calls", listed), ("kiosk/app.py", source)], exit_code: 1, report: """
+    Functions and their threads:
+      kiosk/app.py:2: app.show: main, app.show@kiosk/app.py:5
+
+    Violations:
+      kiosk/app.py:3:12: screen.flip() updates the screen from app.show@kiosk/app.py:5
+        kiosk/app.py:5:7: timer.schedule() starts app.show
+
+    Hand these to the main thread:
+      kiosk/app.py:3:12: screen.flip()
+
+    1 violation, which 1 handoff would cure.
+
+    """)
+}
+
+test "a second handoff line that fits a call adds its work" with scenarios {
+  listed = """
+    thread threading.Thread target
+    main-only screen.flip
+    handoff *.post 1
+    handoff app.post 2
+    """
+
+  source = """
+    import threading, screen
+    pending = []
+    def show():
+        screen.flip()
+    def post(delay, job):
+        if threading.current_thread() is threading.main_thread():
+            job()
+        else:
+            pending.append(job)
+    def poll():
+        post(0, show)
+    threading.Thread(target=poll).start()
+    """
+
+  expect_report([("calls", listed), ("kiosk/app.py", source)], exit_code: 0, report: """
+    Functions and their threads:
+      kiosk/app.py:3: app.show: main
+      kiosk/app.py:5: app.post: app.poll@kiosk/app.py:12
+      kiosk/app.py:10: app.poll: app.poll@kiosk/app.py:12
+
+    No violations found.
+
+    """)
+}
