@@ -3,12 +3,13 @@
 
 The list has each declaration in one of its spellings, such as `*.after` or `kit.Widget.text=`, and in
 any order. Some of them overlap, so that a handoff or a thread start has to win over main-only.
+With all the spellings at once, the list's order mustn't change the report.
 """
 
 import random
 import re
 
-from real_runs import compare_and_cure
+from real_runs import compare_and_cure, findings, write
 
 EXHIBITS, FUNCTIONS = 60, 7
 
@@ -27,6 +28,9 @@ DECLARATIONS = [
     ["main-only *.config", "main-only kit.Widget.con*", "main-only kit.Widget.*"],
     ["main-only *.text=", "main-only kit.Widget.text=", "main-only kit.Widget.*="],
 ]
+
+OVERLAPPING = [line for spellings in DECLARATIONS for line in spellings]
+OVERLAPPING += ["thread kit.T* 1", "handoff *.aft* 3", "background app.f3", "background *.run", "waits app.f5", "waits *.now"]
 
 PRELUDE = """\
 import functools, types, kit
@@ -95,5 +99,8 @@ for seed in range(EXHIBITS):
     calls = [rng.choice(spellings) for spellings in rng.sample(DECLARATIONS, len(DECLARATIONS))]
     before, _ = compare_and_cure({"kiosk/app.py": make_exhibit(rng)}, calls)
     cured += bool(before.violations)
+
+    write({"kiosk/app.py": make_exhibit(rng)})
+    assert findings(OVERLAPPING) == findings(rng.sample(OVERLAPPING, len(OVERLAPPING))), seed
 
 assert cured > EXHIBITS / 2, "too few exhibits had a violation to cure"

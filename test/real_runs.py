@@ -168,6 +168,14 @@ def false_steps(report, kit):
             caller = callee
 
 
+def findings(calls):
+    """Returns the report on the exhibit that was last written, without the part that numbers the list's lines."""
+    write({"calls": calls})
+    run = subprocess.run([os.environ["PROGRAM"], "--calls", "calls", "kiosk"], capture_output=True, text=True)
+    assert run.returncode == ("Violations:" in run.stdout), run.stderr
+    return re.sub(r"(?m)^  line \d+: .*\n", "", run.stdout)
+
+
 def compare(exhibit, calls=USUAL_CALLS):
     """Returns the places where handoffs are suggested, and the Kit of the real run."""
     shutil.rmtree("kiosk", ignore_errors=True)
