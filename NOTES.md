@@ -1,7 +1,9 @@
 # Notes
 
 ## Open questions
-None.
+- Lines with the same role and the very same name count as one. So `thread clock.start 1` and
+  `thread clock.start job` are taken to name one parameter, and `clock.start(5, show)` starts no thread, though
+  the second line alone would guess that `show` is the job. Should each of them guess by itself too?
 
 ## Rules that must always hold
 1. A function carries the label of every thread that can reach it, and of no other. That includes the thread
@@ -14,6 +16,7 @@ None.
 6. The exhibit's code is only read. It's never run or changed.
 7. A listed wait keeps a call from being suggested wherever a sleep would. Starting a thread on it, or handing
    it off, isn't waiting.
+8. The order of the list's lines changes no label, violation or suggestion.
 
 ## Other rules
 - A background thread is known by its entry function and the place that starts it. Threads that one

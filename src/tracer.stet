@@ -54,7 +54,7 @@ type Value =
   | unknown  // Anything from a library that no declaration mentions.
   | withheld  // What a declared function's own body gets in place of its work.
   | absent  // What a base class's stand-in has in place of what its subclasses are given.
-  | declared(DeclarationId, Cell)  // The cell's values, read by a name that a `*.` pattern fits.
+  | declared(Listing, Cell)  // The cell's values, read by a name that a `*.` pattern fits.
   | crossing(Caller, SiteId, Cell)  // A function under a declared decorator, and who runs it.
   | marker(Marker)  // This is only added once the call graph is complete.
 
@@ -188,9 +188,11 @@ pub data Trace { graph: CallGraph, obstacles: Obstacles, unused: List<Declaratio
 pub data ReservedEntries { names: List<Text> }
 
 pub fn follow(program: Program, declared: [Declaration]) -> Trace {
-  call_lines = declared.filter(line => line.role is not :background | :waits)
-  background_lines = declared.filter(line => line.role is :background)
-  wait_lines = declared.filter(line => line.role is :waits)
+  // The last guesses depend on the order of the work, so that mustn't depend on the list's.
+  lines = declared.sorted_by(line => (Int(line.role), line.pattern[..]))
+  call_lines = lines.filter(line => line.role is not :background | :waits)
+  background_lines = lines.filter(line => line.role is :background)
+  wait_lines = lines.filter(line => line.role is :waits)
   var tracer = Tracer {
     program,
     declarations: call_lines,
@@ -359,8 +361,8 @@ fn Tracer.take_step(edit self, frame: FrameId, caller: Caller, step: Step) {
       @cells.watch(@variable(frame, attribute.owner), :get(Access.of(caller, attribute, cell)))
     }
     :set_attribute(attribute, source) => {
-      declaration = @declaration_of_spelling("{attribute.spelling}=")
-      access = Access { ..Access.of(caller, attribute, @variable(frame, source)), declaration }
+      listing = @listing_of_spelling("{attribute.spelling}=")
+      access = Access { ..Access.of(caller, attribute, @variable(frame, source)), listing }
       @assign_declared(access)
       @cells.watch(@variable(frame, attribute.owner), :set(access))
     }
@@ -378,8 +380,8 @@ fn Tracer.take_step(edit self, frame: FrameId, caller: Caller, step: Step) {
       @cells.watch(@variable(frame, method.owner), :get_item(access, key))
     }
     :set_item(method, key, key_source, source) => {
-      declaration = @declaration_of_spelling(method.spelling)
-      access = Access { ..Access.of(caller, method, @variable(frame, source)), declaration }
+      listing = @listing_of_spelling(method.spelling)
+      access = Access { ..Access.of(caller, method, @variable(frame, source)), listing }
       @assign_declared(access)
       @cells.watch(
         @variable(frame, method.owner),
@@ -437,9 +439,9 @@ fn Tracer.apply(edit self, use: Use, value: Value) {
     :find_outside_bases(to) => @find_outside_bases(value, to)
     :adopt(instance) => @adopt(value, instance)
     :inherit_from_library(lookup) => @inherit_from_library(value, lookup)
-    :get(access) if access.name == "__init__" and value is :declared(id, class) => {
+    :get(access) if access.name == "__init__" and value is :declared(listing, class) => {
       initializer = @cells.at(:initializer_of(class))
-      @cells.add(access.cell, :declared(id, initializer))
+      @cells.add(access.cell, :declared(listing, initializer))
       @cells.watch(class, :get(Access { ..access, cell: initializer }))
     }
     // The remaining uses look straight through a declaration.

@@ -9,12 +9,12 @@ type Arguments {
 }
 
 type Recipient =
-  | parameters(FrameId, handed_on: DeclarationId?)
-  | fields(Object, positional: List<Text>, named: List<Text>, handed_on: DeclarationId?)
+  | parameters(FrameId, handed_on: Listing?)
+  | fields(Object, positional: List<Text>, named: List<Text>, handed_on: Listing?)
   | record(Record)
   | items(Container)
   | packed(after: Size?, to: Cell)
-  | work(carrier: Invocation, declared: DeclarationId?)
+  | work(carrier: Invocation, declared: Listing?)
 
 fn Tracer.arguments(edit self, frame: FrameId, passed: python.Arguments) -> Arguments {
   Arguments {
@@ -102,23 +102,21 @@ fn Tracer.deliver_entry(edit self, recipient: Recipient, shift: Int, key: Select
 // them.
 fn Tracer.deliver(edit self, recipient: Recipient, selector: Selector?, cell: Cell) {
   // What can be run in a handoff's argument is called from the main thread, and from no other.
-  claim if recipient is :work(_, some(id))
-      and is_handoff(@declarations, id)
-      and @declarations[id].selects(selector) {
+  claim if recipient is :work(_, some(listing))
+      and listing.role is :handoff
+      and listing.selects(@declarations, selector) {
     any Cells<Location, Value, Use>.watch(_, watched, use) returned _ {
       use is :call(_) and Tracer.work_in(_, cell, _) returned watched
     }
   }
 
   claim before Cells<Location, Value, Use>.watch(_, _, use) {
-    if recipient is :work(_, declared) and is_handoff(old @declarations, declared) {
-      use.runs_work_on_main(old @declarations)
-    }
+    if recipient is :work(_, declared) and is_handoff(declared) { use.runs_work_on_main() }
   }
 
   // If the handoff is the exhibit's own function, its body only gets the rest of that argument.
   claim before Tracer.pass(_, _, _, passed) {
-    if recipient is :parameters(_, some(id)) and (old @declarations)[id].selects(selector) {
+    if recipient is :parameters(_, some(listing)) and listing.selects(old @declarations, selector) {
       Tracer.without_work(_, cell) returned passed
     }
   }
@@ -131,13 +129,14 @@ fn Tracer.deliver(edit self, recipient: Recipient, selector: Selector?, cell: Ce
         else => selector
       }
 
-      is_work = handed_on is some(id) and @is_work_parameter(id, frame, selector)
+      is_work = handed_on is some(listing) and @is_work_parameter(listing, frame, selector)
       @pass(frame, parameter, if is_work { @without_work(cell) } else { cell })
     }
     :fields(instance, positional, named, handed_on) => for name in named {
       spellings = spellings_of(name, positional.find(name))
       if not spellings.any(spelling => keys_may_match(selector, spelling)) { continue }
-      is_work = handed_on is some(id) and @declarations[id].selects_either(selector, spellings)
+      is_work =
+        handed_on is some(listing) and listing.selects_either(@declarations, selector, spellings)
       @flow(if is_work { @without_work(cell) } else { cell }, @field(:object(instance), name))
     }
     :record(record) => @put_field(record, selector, cell)
@@ -146,7 +145,7 @@ fn Tracer.deliver(edit self, recipient: Recipient, selector: Selector?, cell: Ce
       @flow(cell, to)
     }
     :work(carrier, declared) => {
-      if declared is some(id) and not @holds_work(id, carrier, selector) { return }
+      if declared is some(listing) and not @holds_work(listing, carrier, selector) { return }
       @run_work(@runner(carrier, declared), carrier, selector, cell)
     }
   }

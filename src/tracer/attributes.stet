@@ -8,8 +8,8 @@ type Access {
   name: Text,
   cell: Cell,
   span: Span? = none,
-  // The declaration that fits the way that an assignment was written, if any does.
-  declaration: DeclarationId? = none,
+  // The lines that fit the way that an assignment was written, if any do.
+  listing: Listing? = none,
 }
 
 fn Access.of(caller: Caller, attribute: python.Attribute, cell: Cell) -> Access {
@@ -122,8 +122,8 @@ fn Tracer.set(edit self, owner: Value, access: Access) {
 
 fn Tracer.set_declared(edit self, owner: Value, access: Access) {
   if owner is :library(name) | :library_result(name) {
-    declaration = @stronger(@declaration_of("{name}.{access.name}="), access.declaration)
-    @assign_declared(Access { ..access, declaration })
+    listing = stronger(@listing_of("{name}.{access.name}="), access.listing)
+    @assign_declared(Access { ..access, listing })
   }
 }
 
@@ -133,7 +133,7 @@ fn Tracer.as_invocation(edit self, assignment: Access) -> Invocation {
     site: assignment.site,
     arguments: Arguments { positional: [assignment.cell] },
     result: @cells.at(:discarded),
-    declaration: assignment.declaration,
+    listing: assignment.listing,
   }
 }
 

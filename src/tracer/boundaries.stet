@@ -1,13 +1,31 @@
 // What the declarations mean: a call that starts a thread, hands work off or updates the screen.
 part of tracer
 
-spec fn is_handoff(declared: [Declaration], id: DeclarationId?) -> Bool {
-  id is some(at) and declared.get(at) is some(declaration) and declaration.role is :handoff
+// The lines that apply to a call. They're all those of the strongest role that fit it.
+type Listing { role: declarations.Role, ids: List<DeclarationId> }
+
+fn Listing.selects(self, declared: [Declaration], argument: Selector?) -> Bool {
+  @ids.any(id => declared[id].selects(argument))
 }
 
-fn Tracer.declaration_of(self, name: Str) -> DeclarationId? {
+fn Listing.selects_either(
+  self,
+  declared: [Declaration],
+  argument: Selector?,
+  spellings: [Selector],
+) -> Bool {
+  @ids.any(id => declared[id].selects_either(argument, spellings))
+}
+
+spec fn is_handoff(listing: Listing?) -> Bool { listing is some(known) and known.role is :handoff }
+
+spec fn has_line(listing: Listing?, id: Int) -> Bool {
+  listing is some(known) and any other in known.ids { other == id }
+}
+
+fn Tracer.listing_of(self, name: Str) -> Listing? {
   // A handoff that fits is never passed over, whatever else fits and wherever it's listed.
-  claim is_handoff(@declarations, result) == any declaration in @declarations {
+  claim is_handoff(result) == any declaration in @declarations {
     declaration.role is :handoff and declaration.matches(name)
   }
 
@@ -18,78 +36,92 @@ fn Tracer.declaration_of(self, name: Str) -> DeclarationId? {
 
 // How something is written only counts for a `*.` pattern. A local variable that happens to have a
 // module's name doesn't make a handoff.
-fn Tracer.declaration_of_spelling(self, spelling: Str) -> DeclarationId? {
-  claim is_handoff(@declarations, result) == any declaration in @declarations {
+fn Tracer.listing_of_spelling(self, spelling: Str) -> Listing? {
+  claim is_handoff(result) == any declaration in @declarations {
     declaration.role is :handoff and declaration.fits_any_object() and declaration.matches(spelling)
   }
 
   @strongest_where(declaration => declaration.fits_any_object() and declaration.matches(spelling))
 }
 
-fn Tracer.strongest_where(self, fits: fn(Declaration) -> Bool) -> DeclarationId? {
-  claim is_handoff(@declarations, result)
+fn Tracer.strongest_where(self, fits: fn(Declaration) -> Bool) -> Listing? {
+  claim is_handoff(result)
     == any declaration in @declarations { declaration.role is :handoff and fits(declaration) }
 
   claim (result is not none) == any declaration in @declarations { fits(declaration) }
 
-  var found: DeclarationId? = none
+  // A line that fits is only left out for one of a stronger role, wherever either is listed.
+  claim every id, declaration in @declarations {
+    has_line(result, id)
+      == (fits(declaration) and every other in @declarations {
+        if fits(other) { Int(declaration.role) <= Int(other.role) }
+      })
+  }
+
+  var found: Listing? = none
   for id, declaration in @declarations {
-    if fits(declaration) { found = @stronger(found, id) }
+    if fits(declaration) {
+      found = stronger(found, Listing { role: declaration.role, ids: [id] })
+    }
   }
 
   found
 }
 
-fn Tracer.stronger(self, first: DeclarationId?, second: DeclarationId?) -> DeclarationId? {
-  claim is_handoff(@declarations, result)
-    == (is_handoff(@declarations, first) or is_handoff(@declarations, second))
-
+// If the two have the same role, the result has the lines of both.
+fn stronger(first: Listing?, second: Listing?) -> Listing? {
+  claim is_handoff(result) == (is_handoff(first) or is_handoff(second))
   claim (result is none) == (first is none and second is none)
 
   (some(a), some(b)) = (first, second) else return first else second
-  if (Int(@declarations[a].role), a) < (Int(@declarations[b].role), b) { a } else { b }
+  if a.role == b.role {
+    return Listing { role: a.role, ids: Set.of(a.ids + b.ids).keys().sorted() }
+  }
+
+  if Int(a.role) < Int(b.role) { a } else { b }
 }
 
 // Returns the cell that an attribute should be read into. If a `*.` pattern fits how it's written,
 // `to` gets a value that carries the declaration to wherever it's called.
 fn Tracer.behind_pattern(edit self, to: Cell, spelling: Str) -> Cell {
-  id = @declaration_of_spelling(spelling) else return to
-  @behind_declaration(id, to)
+  listing = @listing_of_spelling(spelling) else return to
+  @behind_declaration(listing, to)
 }
 
-fn Tracer.behind_declaration(edit self, id: DeclarationId, to: Cell) -> Cell {
+fn Tracer.behind_declaration(edit self, listing: Listing, to: Cell) -> Cell {
   behind = @cells.at(:behind_declaration(to))
-  @cells.add(to, :declared(id, behind))
+  @cells.add(to, :declared(listing, behind))
   behind
 }
 
 // A declared assignment acts as a call whose one argument is the assigned value.
 fn Tracer.assign_declared(edit self, access: Access) {
-  if access.declaration is none { return }
+  if access.listing is none { return }
   _ = @cross_boundary(none, @as_invocation(access))
 }
 
-fn Tracer.holds_work(self, id: DeclarationId, carrier: Invocation, argument: Selector?) -> Bool {
-  claim if @declarations[id].selects(argument) { result }
+fn Tracer.holds_work(self, listing: Listing, carrier: Invocation, argument: Selector?) -> Bool {
+  claim if listing.selects(@declarations, argument) { result }
 
-  if carrier.callee is some(frame) { return @is_work_parameter(id, frame, argument) }
+  if carrier.callee is some(frame) { return @is_work_parameter(listing, frame, argument) }
   passed = carrier.passed().map(((selector, _)) => selector)
-  @declarations[id].selects(argument)
-    or (argument is some(selector) and @declarations[id].may_mean(selector, passed))
+  listing.selects(@declarations, argument)
+    or (argument is some(selector)
+      and listing.ids.any(id => @declarations[id].may_mean(selector, passed)))
 }
 
 // The list may name a parameter of the exhibit's own function in one way, and a call in the other.
-fn Tracer.is_work_parameter(self, id: DeclarationId, frame: FrameId, argument: Selector?) -> Bool {
-  claim if @declarations[id].selects(argument) { result }
+fn Tracer.is_work_parameter(self, listing: Listing, frame: FrameId, argument: Selector?) -> Bool {
+  claim if listing.selects(@declarations, argument) { result }
 
   function = @program.functions[@frames.items[frame].closure.function]
   is_bound = @frames.items[frame].receiver is not none
   filled = function.parameters.first_where(parameter => {
     parameter_spellings(parameter, skips_self: is_bound).any(spelling => argument == spelling)
-  }) else return @declarations[id].selects(argument)
+  }) else return listing.selects(@declarations, argument)
 
   listed = parameter_spellings(filled, skips_self: is_bound or function.kind is :method(_))
-  @declarations[id].selects_either(argument, listed)
+  listing.selects_either(@declarations, argument, listed)
 }
 
 fn parameter_spellings(parameter: python.Parameter, skips_self: Bool) -> List<Selector> {
@@ -97,10 +129,10 @@ fn parameter_spellings(parameter: python.Parameter, skips_self: Bool) -> List<Se
   spellings_of(parameter.keyword, Size.of(position - Int(skips_self)))
 }
 
-// Who runs the work that's given to `carrier`, which is a call with that declaration or with none.
-fn Tracer.runner(self, carrier: Invocation, declared: DeclarationId?) -> Caller {
-  id = declared else return carrier.caller
-  match @declarations[id].role {
+// Who runs the work that's given to `carrier`, which is a call with that listing or with none.
+fn Tracer.runner(self, carrier: Invocation, declared: Listing?) -> Caller {
+  listing = declared else return carrier.caller
+  match listing.role {
     :handoff => :code(:main)
     :thread => :new_thread
     :main_only | :background | :waits => carrier.caller
@@ -109,25 +141,25 @@ fn Tracer.runner(self, carrier: Invocation, declared: DeclarationId?) -> Caller 
 
 // Whether a handoff is declared for a call, by the callee's name or by the way that it's written.
 spec fn is_handed_off(declared: [Declaration], name: Str?, invocation: Invocation) -> Bool {
-  is_handoff(declared, invocation.declaration)
+  is_handoff(invocation.listing)
     or name is some(known) and any declaration in declared {
       declaration.role is :handoff and declaration.matches(known)
     }
 }
 
 // Whether any work that the use runs, now or once an argument is spread, runs on the main thread.
-spec fn Use.runs_work_on_main(self, declared: [Declaration]) -> Bool {
+spec fn Use.runs_work_on_main(self) -> Bool {
   match self {
     :call(run) => run.caller is :code(:main)
-    :spread(:work(_, declaration), _) => is_handoff(declared, declaration)
+    :spread(:work(_, listing), _) => is_handoff(listing)
     else => true
   }
 }
 
-// Does what's declared of a call. If its work goes to another thread, this returns the declaration.
-fn Tracer.cross_boundary(edit self, name: Str?, invocation: Invocation) -> DeclarationId? {
+// Does what's declared of a call. If its work goes to another thread, this returns its listing.
+fn Tracer.cross_boundary(edit self, name: Str?, invocation: Invocation) -> Listing? {
   // A listed call is never ignored: it either passes its work on, or is linked to the screen.
-  claim if invocation.declaration is not none
+  claim if invocation.listing is not none
       or (name is some(known)
         and any declaration in old @declarations { declaration.matches(known) }) {
     (result is not none and Tracer.deliver_all(_, invocation, :work(invocation, result)) called)
@@ -135,14 +167,11 @@ fn Tracer.cross_boundary(edit self, name: Str?, invocation: Invocation) -> Decla
   }
 
   claim if is_handed_off(old @declarations, name, invocation) {
-    is_handoff(@declarations, result)
-      and Tracer.deliver_all(_, invocation, :work(invocation, result)) called
+    is_handoff(result) and Tracer.deliver_all(_, invocation, :work(invocation, result)) called
   }
 
   claim before Cells<Location, Value, Use>.watch(_, _, use) {
-    if is_handed_off(old @declarations, name, invocation) {
-      use.runs_work_on_main(old @declarations)
-    }
+    if is_handed_off(old @declarations, name, invocation) { use.runs_work_on_main() }
   }
 
   claim before Cells<Location, Value, Use>.add(_, _, value) {
@@ -154,12 +183,12 @@ fn Tracer.cross_boundary(edit self, name: Str?, invocation: Invocation) -> Decla
   claim before Tracer.link(_, linked, _, _) { linked == invocation.caller }
   claim before Cells<Location, Value, Use>.watch(_, _, next) { may_follow(invocation.caller, next) }
 
-  by_name = if name is some(known) { @declaration_of(known) } else { none }
-  id = try @stronger(by_name, invocation.declaration)
-  @applied_lines.add(@declarations[id].line)
-  if @declarations[id].role is :main_only {
+  by_name = if name is some(known) { @listing_of(known) } else { none }
+  listing = try stronger(by_name, invocation.listing)
+  @mark_applied(listing)
+  if listing.role is :main_only {
     if invocation.caller is :library_thread {
-      @reserved_entries.add(name else @declarations[id].pattern)
+      for id in listing.ids { @reserved_entries.add(name else @declarations[id].pattern) }
     }
 
     @link(invocation.caller, invocation.site, :screen)
@@ -167,16 +196,20 @@ fn Tracer.cross_boundary(edit self, name: Str?, invocation: Invocation) -> Decla
   }
 
   purpose = @program.sites[invocation.site].purpose
-  if purpose is :make_decorator { _ = @behind_declaration(id, invocation.result) }
+  if purpose is :make_decorator { _ = @behind_declaration(listing, invocation.result) }
 
   if purpose is :decorate and invocation.argument(0) is some(function) {
-    runner = @runner(invocation, id)
+    runner = @runner(invocation, listing)
     @cells.add(invocation.result, :crossing(runner, invocation.site, function))
     @run_work(runner, invocation, :position(0), function)
   }
 
-  @deliver_all(invocation, :work(invocation, id))
-  id
+  @deliver_all(invocation, :work(invocation, listing))
+  listing
+}
+
+fn Tracer.mark_applied(edit self, listing: Listing) {
+  for id in listing.ids { @applied_lines.add(@declarations[id].line) }
 }
 
 // Calls code that can't be seen. Unless it's declared or only logs, it runs its callbacks on the
@@ -186,16 +219,12 @@ fn Tracer.call_outside(edit self, name: Str?, invocation: Invocation, returned: 
   claim if is_handed_off(old @declarations, name, invocation) {
     Tracer.link never called
       and any Tracer.deliver_all(_, call, recipient) returned _ {
-        call == invocation
-          and recipient is :work(_, declared)
-          and is_handoff(@declarations, declared)
+        call == invocation and recipient is :work(_, declared) and is_handoff(declared)
       }
   }
 
   claim before Cells<Location, Value, Use>.watch(_, _, use) {
-    if is_handed_off(old @declarations, name, invocation) {
-      use.runs_work_on_main(old @declarations)
-    }
+    if is_handed_off(old @declarations, name, invocation) { use.runs_work_on_main() }
   }
 
   @obstacles.unsuitable.add(invocation.site)  // It may never return, as in asyncio.run(serve()).

@@ -78,11 +78,11 @@ fn Tracer.add_instance(edit self, cell: Cell, instance: Object) {
 
 fn Tracer.construct(edit self, class: ClassId, invocation: Invocation) {
   instance = @new_instance(class, invocation)
-  declaration = @stronger(@declaration_of(@program.classes[class].name), invocation.declaration)
-  setup = Invocation { ..invocation, declaration, result: @cells.at(:discarded) }
+  listing = stronger(@listing_of(@program.classes[class].name), invocation.listing)
+  setup = Invocation { ..invocation, listing, result: @cells.at(:discarded) }
   _ = @cross_boundary(none, setup)
   @wait_at(invocation, @waits_for(@program.classes[class].name))
-  @call_own_method(instance, "__new__", Invocation { ..invocation, declaration })
+  @call_own_method(instance, "__new__", Invocation { ..invocation, listing })
   @call_method(:object(instance), "__init__", setup)
   @unchecked_instances.push_back((instance, setup, invocation.result))
 }

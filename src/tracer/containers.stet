@@ -151,8 +151,7 @@ fn Tracer.iterate(edit self, owner: Value, access: Access, position: Selector?) 
 // stream.
 fn Tracer.may_be_endless(self, value: Value) -> Bool {
   match value {
-    :library_result(name) =>
-      not (@declaration_of(name) is some(id) and @declarations[id].role is :main_only)
+    :library_result(name) => not (@listing_of(name) is some(listing) and listing.role is :main_only)
     :library(_) | :unknown => true
     else => false
   }
@@ -221,7 +220,7 @@ fn Tracer.call_container_method(
 
   // A queue's `put` may be a handoff, but a dict's `update` isn't a widget's, whatever fits its
   // name.
-  if invocation.declaration is some(id) and @declarations[id].role is not :main_only {
+  if invocation.listing is some(listing) and listing.role is not :main_only {
     _ = @cross_boundary(none, invocation)
     return
   }

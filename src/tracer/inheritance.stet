@@ -132,10 +132,8 @@ fn Tracer.defines(edit self, holders: [Value], name: Str) -> Bool {
   })
 }
 
-// Records an instance with a class that it belongs to. If that's a library's class that's declared
-// to start a thread, the thread runs the instance's `run`.
+// Records an instance with a class that it belongs to.
 fn Tracer.adopt(edit self, ancestor: Value, instance: Object) {
-  site = instance.site else panic("only an instance is adopted")
   if ancestor is :object(Object { class, .. }) {
     @add_instance(@cells.at(:instances(class)), instance)
     @watch_bases(ancestor, :adopt(instance))
@@ -146,21 +144,22 @@ fn Tracer.adopt(edit self, ancestor: Value, instance: Object) {
     @cells.add(container.origin, :container(container))
   }
 
-  declaration: DeclarationId? = match ancestor {
-    :library(name) => @declaration_of(name)
-    :declared(id, behind) => {
-      @cells.watch(behind, :adopt(instance))
-      id
-    }
-    else => none
+  if ancestor is :library(name) and @listing_of(name) is some(listing) {
+    @start_if_thread(listing, instance)
   }
 
-  if @is_stand_in(instance) and @is_only_a_base(instance.class) { return }
-  if declaration is some(id) and @declarations[id].role is :thread {
-    @applied_lines.add(@declarations[id].line)
-    @call_method(:object(instance), "run", Invocation {
-      ..@from_nowhere(site),
-      caller: :new_thread,
-    })
+  if ancestor is :declared(listing, behind) {
+    @cells.watch(behind, :adopt(instance))
+    @start_if_thread(listing, instance)
   }
+}
+
+// If a library's base is declared to start a thread, the thread runs the instance's `run`.
+fn Tracer.start_if_thread(edit self, base: Listing, instance: Object) {
+  if base.role is not :thread { return }
+  if @is_stand_in(instance) and @is_only_a_base(instance.class) { return }
+
+  site = instance.site else panic("only an instance is adopted")
+  @mark_applied(base)
+  @call_method(:object(instance), "run", Invocation { ..@from_nowhere(site), caller: :new_thread })
 }

@@ -11,8 +11,8 @@ type Invocation {
   // This is added to each argument's position. One that ends up below 0 isn't passed.
   shift: Int = 0,
   result: Cell,
-  // The declaration that fits the way that the callee was written, if any does.
-  declaration: DeclarationId? = none,
+  // The lines that fit the way that the callee was written, if any do.
+  listing: Listing? = none,
   // The exhibit's own function that's called, once that's known.
   callee: FrameId? = none,
 }
@@ -90,10 +90,10 @@ fn Tracer.call(edit self, callee: Value, invocation: Invocation) {
       @flow(@items(@enum_members(class)), invocation.result)
     }
     :object(_) => @call_method(callee, "__call__", invocation)
-    :declared(id, cell) => {
+    :declared(listing, cell) => {
       @call_or_guess(cell, Invocation {
         ..invocation,
-        declaration: @stronger(id, invocation.declaration),
+        listing: stronger(listing, invocation.listing),
       })
     }
     :crossing(caller, site, work) =>
@@ -130,8 +130,7 @@ fn Tracer.call_function(edit self, closure: Closure, invocation: Invocation) {
       (old @program).functions[closure.function].name,
       invocation,
     ) {
-      recipient is :work(_, declared) | :parameters(_, declared)
-        and is_handoff(old @declarations, declared)
+      recipient is :work(_, declared) | :parameters(_, declared) and is_handoff(declared)
     }
   }
 

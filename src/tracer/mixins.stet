@@ -36,8 +36,8 @@ fn Tracer.bases_before_mixin(edit self, lookup: Lookup) -> List<Value> {
 }
 
 fn Tracer.is_listed_member(self, base: Value, name: Str) -> Bool {
-  if base is :declared(id, _) {
-    return name == "__init__" and @declarations[id].has_exact_end()
+  if base is :declared(listing, _) {
+    return name == "__init__" and listing.ids.any(id => @declarations[id].has_exact_end())
   }
 
   class = if base is :library(known) { known[..] } else { "" }  // Only `*.` fits one with no name.
