@@ -1483,3 +1483,86 @@ test "a second handoff line that fits a call adds its work" with scenarios {
 
     """)
 }
+
+test "the exhibit's own thread start passes its work a callback" with scenarios {
+  listed = """
+    thread threading.Thread target
+    main-only screen.flip
+    thread app.spawn 1
+    """
+
+  source = """
+    import threading, screen
+    def show():
+        screen.flip()
+    def spawn(job):
+        threading.Thread(target=job, args=(show,)).start()
+    def weigh(report):
+        report()
+    spawn(weigh)
+    show()
+    """
+
+  expect_report([("calls", listed), ("kiosk/app.py", source)], exit_code: 1, report: """
+    Functions and their threads:
+      kiosk/app.py:2: app.show: main, app.weigh@kiosk/app.py:8
+      kiosk/app.py:4: app.spawn: main
+      kiosk/app.py:6: app.weigh: app.weigh@kiosk/app.py:8
+
+    Violations:
+      kiosk/app.py:3:12: screen.flip() updates the screen from app.weigh@kiosk/app.py:8
+        kiosk/app.py:8:1: spawn() starts app.weigh
+        kiosk/app.py:7:5: report() runs app.show
+
+    Hand these to the main thread:
+      kiosk/app.py:3:12: screen.flip()
+
+    1 violation, which 1 handoff would cure.
+
+    """)
+}
+
+test "a listed wait is found on a port that the exhibit's own thread start passes" with scenarios {
+  listed = """
+    thread threading.Thread target
+    main-only screen.flip
+    thread app.spawn 1
+    waits serial.Serial.readline
+    """
+
+  source = """
+    import threading, screen, serial
+    def spawn(job):
+        threading.Thread(target=job, args=(serial.Serial(),)).start()
+    def step(port):
+        port.readline()
+        screen.flip()
+        screen.flip()
+    def weigh(port):
+        while True:
+            step(port)
+    spawn(weigh)
+    """
+
+  expect_report([("calls", listed), ("kiosk/app.py", source)], exit_code: 1, report: """
+    Functions and their threads:
+      kiosk/app.py:2: app.spawn: main
+      kiosk/app.py:4: app.step: app.weigh@kiosk/app.py:11
+      kiosk/app.py:8: app.weigh: app.weigh@kiosk/app.py:11
+
+    Violations:
+      kiosk/app.py:6:12: screen.flip() updates the screen from app.weigh@kiosk/app.py:11
+        kiosk/app.py:11:1: spawn() starts app.weigh
+        kiosk/app.py:10:9: step() runs app.step
+      kiosk/app.py:7:12: screen.flip() updates the screen from app.weigh@kiosk/app.py:11
+        kiosk/app.py:11:1: spawn() starts app.weigh
+        kiosk/app.py:10:9: step() runs app.step
+
+    Hand these to the main thread:
+      kiosk/app.py:6:12: screen.flip()
+      kiosk/app.py:7:12: screen.flip()
+
+    2 violations, which 2 handoffs would cure.
+
+    """)
+}
