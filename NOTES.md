@@ -17,6 +17,7 @@
 7. A listed wait keeps a call from being suggested wherever a sleep would. Starting a thread on it, or handing
    it off, isn't waiting.
 8. The order of the list's lines changes no label, violation or suggestion.
+9. Listing the exhibit's own thread start never hides an update that's reported without that line.
 
 ## Other rules
 - A background thread is known by its entry function and the place that starts it. Threads that one
@@ -29,6 +30,9 @@
   a declared class, a decorator's wrapper and the setter behind a declared assignment too.
 - That body gets whatever isn't a callback in a container or a record, at any depth, as if it had been
   passed by itself. The callbacks there are work, even those among a dict's keys.
+- The exhibit's own thread start can use its work's results and attributes. What it then calls of those runs on
+  the thread that calls it. Work that's a generator or a coroutine stays on the listed thread, whoever resumes it.
+- A container's method that a thread line fits, such as `*.put`, still stores the work for other code to call.
 - A callback that a handoff or a thread start is given beside its work is passed on to the work. The
   exhibit's own function gets it like any other argument too, and a library's is taken not to run it.
 - A generator or a coroutine under a handoff's decorator counts as running on the main thread, and also on

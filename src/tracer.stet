@@ -11,7 +11,7 @@ import ./python { ClassId, Program, Span, Step, Variable }
 
 part tracer/attributes
 part tracer/invocations
-part tracer/arguments, tracer/boundaries, tracer/waits
+part tracer/arguments, tracer/boundaries, tracer/started, tracer/waits
 part tracer/entries, tracer/fits, tracer/stand_ins
 part tracer/classes, tracer/dataclasses, tracer/enums
 part tracer/inheritance, tracer/mixins
@@ -26,8 +26,9 @@ type Closure { function: FunctionId, outer: FrameId? }
 
 // One copy of a function's variables. A method has a copy for each object, and a function that
 // calls one of its parameters has a copy for each site that calls it. That way one user's callback
-// doesn't get another user's thread. A library's call of an entry has its own copy too, and so does
-// the entry's decorator, which would otherwise return all the functions that it's put on.
+// doesn't get another user's thread. A listed thread start has one for each site too. So does a
+// library's call of an entry, and the entry's decorator, which would otherwise return all the
+// functions that it's put on.
 type Frame { closure: Closure, receiver: Object? = none, site: SiteId? = none }
 
 type Value =
@@ -53,6 +54,7 @@ type Value =
   | library_result(Text)  // What a call of that returned.
   | unknown  // Anything from a library that no declaration mentions.
   | withheld  // What a declared function's own body gets in place of its work.
+  | started(SiteId, work: Value)  // What a thread start's body gets beside that.
   | absent  // What a base class's stand-in has in place of what its subclasses are given.
   | declared(Listing, Cell)  // The cell's values, read by a name that a `*.` pattern fits.
   | crossing(Caller, SiteId, Cell)  // A function under a declared decorator, and who runs it.
@@ -88,11 +90,15 @@ type Location =
   | behind_declaration(Cell)
   | initializer_of(Cell)
   | without_work(Cell)
+  | with_work_started(Cell, SiteId)
+  | started_in(holder: Value, SiteId)
   | nothing    // This is always empty.
   | discarded  // This is never read.
 
 type Use =
   | copy_unless_work(Cell)
+  | find_work_to_start(SiteId, to: Cell)
+  | add_started(Value, SiteId, to: Cell)
   | get(Access)
   | set(Access)
   | get_item(Access, key: Selector?)
@@ -136,6 +142,7 @@ spec fn Use.caller(self) -> Caller {
     :copy_unless_work(_) | :gather_work(_, _) | :get_fields(_) | :get_tuple_field(_, _) => :nobody
     :inherit(_, _) | :find_outside_bases(_) | :adopt(_) | :make_super(_, _) => :nobody
     :allocate(_, _) | :return_to_library(_) => :nobody
+    :find_work_to_start(_, _) | :add_started(_, _, _) => :nobody
   }
 }
 
@@ -428,6 +435,7 @@ fn Tracer.apply(edit self, use: Use, value: Value) {
     may_follow(use.caller(), next)
       or (value is :crossing(runner, _, _) and next.caller() == runner)
       or (value is :standard(:map | :filter) and next.caller() is :drawer(_))
+      or (value is :started(_, _) and next.caller() is :new_thread)
       or (use is :adopt(_) and next.caller() is :new_thread)
   }
 
@@ -436,6 +444,13 @@ fn Tracer.apply(edit self, use: Use, value: Value) {
     :call(invocation) => @call(value, invocation)
     :bind(lookup) => @bind(value, lookup)
     :gather_work(to, with_keys) => @gather_work(value, to, with_keys)
+    :find_work_to_start(site, to) => @find_work_to_start(value, site, to)
+    :add_started(work, site, to) => if value is not :unknown { @add_started(work, site, to) }
+    :get(access) if access.name == "__call__" and value is :started(_, _) =>
+      @cells.add(access.cell, value)
+    // The remaining uses don't run started work, unless they resume it.
+    _ if value is :started(_, work) and work is not :paused(_) | :repeater(_, _, _) =>
+      @cells.watch(@constant(work), use)
     :find_outside_bases(to) => @find_outside_bases(value, to)
     :adopt(instance) => @adopt(value, instance)
     :inherit_from_library(lookup) => @inherit_from_library(value, lookup)
@@ -456,7 +471,7 @@ fn Tracer.apply(edit self, use: Use, value: Value) {
     :iterate(access, position) => @iterate(value, access, position)
     :wrap(_, wrapper) if value is :repeater(_, _, _) => @cells.add(wrapper, value)
     :wrap(access, _) => @iterate(value, access, none)
-    :unroll(access) => if value is :paused(_) | :repeater(_, _, _) | :object(_) {
+    :unroll(access) => if value is :paused(_) | :repeater(_, _, _) | :started(_, _) | :object(_) {
       @iterate(value, Access { ..access, cell: @entry(@new_container(access.cell)) }, none)
     }
     :operate(name, invocation) => @operate(value, name, invocation)

@@ -9,8 +9,8 @@ type Arguments {
 }
 
 type Recipient =
-  | parameters(FrameId, handed_on: Listing?)
-  | fields(Object, positional: List<Text>, named: List<Text>, handed_on: Listing?)
+  | parameters(FrameId, handed_on: Listing?, SiteId)
+  | fields(Object, positional: List<Text>, named: List<Text>, handed_on: Listing?, SiteId)
   | record(Record)
   | items(Container)
   | packed(after: Size?, to: Cell)
@@ -114,15 +114,21 @@ fn Tracer.deliver(edit self, recipient: Recipient, selector: Selector?, cell: Ce
     if recipient is :work(_, declared) and is_handoff(declared) { use.runs_work_on_main() }
   }
 
-  // If the handoff is the exhibit's own function, its body only gets the rest of that argument.
+  // If the handoff is the exhibit's own function, its body only gets the rest of that argument. A
+  // thread start's gets the work as well, tied to the listed call.
   claim before Tracer.pass(_, _, _, passed) {
-    if recipient is :parameters(_, some(listing)) and listing.selects(old @declarations, selector) {
-      Tracer.without_work(_, cell) returned passed
+    if recipient is :parameters(_, some(listing), site)
+        and listing.selects(old @declarations, selector) {
+      if listing.role is :thread {
+        Tracer.with_work_started(_, cell, site) returned passed
+      } else {
+        Tracer.without_work(_, cell) returned passed
+      }
     }
   }
 
   match recipient {
-    :parameters(frame, handed_on) => {
+    :parameters(frame, handed_on, site) => {
       has_receiver = @frames.items[frame].receiver is not none
       parameter: Selector? = match selector {
         some(:position(position)) if has_receiver => :position(position + 1)
@@ -130,14 +136,17 @@ fn Tracer.deliver(edit self, recipient: Recipient, selector: Selector?, cell: Ce
       }
 
       is_work = handed_on is some(listing) and @is_work_parameter(listing, frame, selector)
-      @pass(frame, parameter, if is_work { @without_work(cell) } else { cell })
+      @pass(frame, parameter, if is_work { @given_to_body(cell, handed_on, site) } else { cell })
     }
-    :fields(instance, positional, named, handed_on) => for name in named {
+    :fields(instance, positional, named, handed_on, site) => for name in named {
       spellings = spellings_of(name, positional.find(name))
       if not spellings.any(spelling => keys_may_match(selector, spelling)) { continue }
       is_work =
         handed_on is some(listing) and listing.selects_either(@declarations, selector, spellings)
-      @flow(if is_work { @without_work(cell) } else { cell }, @field(:object(instance), name))
+      @flow(
+        if is_work { @given_to_body(cell, handed_on, site) } else { cell },
+        @field(:object(instance), name),
+      )
     }
     :record(record) => @put_field(record, selector, cell)
     :items(container) => @flow(cell, @entry(container))
@@ -148,6 +157,15 @@ fn Tracer.deliver(edit self, recipient: Recipient, selector: Selector?, cell: Ce
       if declared is some(listing) and not @holds_work(listing, carrier, selector) { return }
       @run_work(@runner(carrier, declared), carrier, selector, cell)
     }
+  }
+}
+
+// What a listed function's own body gets for an argument that holds its work.
+fn Tracer.given_to_body(edit self, argument: Cell, listing: Listing?, site: SiteId) -> Cell {
+  if listing?.role is some(:thread) {
+    @with_work_started(argument, site)
+  } else {
+    @without_work(argument)
   }
 }
 

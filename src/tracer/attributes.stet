@@ -74,7 +74,8 @@ fn Tracer.get(edit self, owner: Value, access: Access) {
       @cells.add(access.cell, :absent)
     :object(_) => @look_up(Lookup { owner, access })
     :absent => return @cells.add(access.cell, owner)
-    :paused(_) => @cells.add(access.cell, owner)  // Its methods, such as send, all resume it.
+    // Its methods, such as send, all resume it.
+    :paused(_) | :started(_, _) => @cells.add(access.cell, owner)
     :repeater(_, _, _) if access.name is "__next__" | "send" => @cells.add(access.cell, owner)
     :super(class, receiver) => {
       @look_up_above(class, Lookup { owner: :object(receiver), access })

@@ -320,7 +320,12 @@ fn Tracer.work_in(edit self, cell: Cell, with_keys: Bool) -> Cell {
 
 // The values that run the exhibit's code, apart from a class or an object that can be called.
 spec fn Value.is_callback(self) -> Bool {
-  self is :function(_) | :method(_, _) | :partial(_, _, _) | :paused(_) | :crossing(_, _, _)
+  self is :function(_)
+    | :method(_, _)
+    | :partial(_, _, _)
+    | :paused(_)
+    | :crossing(_, _, _)
+    | :started(_, _)
 }
 
 fn Tracer.gather_work(edit self, value: Value, to: Cell, with_keys: Bool) {
@@ -378,7 +383,7 @@ fn Tracer.is_work(edit self, value: Value) -> Bool {
   match value {
     :function(_) | :paused(_) | :method(_, _) | :partial(_, _, _) | :crossing(_, _, _) => true
     :library(_) | :declared(_, _) | :container(_) | :container_method(_, _) => true
-    :repeater(_, _, _) | :call_per_item(_, _, _) | :record(_) => true
+    :repeater(_, _, _) | :call_per_item(_, _, _) | :record(_) | :started(_, _) => true
     :object(Object { class, site }) => site is none or @defines([class_value(class)], "__call__")
     :module(_) | :super(_, _) | :descriptor(_, _) | :entry(_, _) | :marker(_) => false
     :standard(_) | :library_result(_) | :unknown | :withheld | :absent => false

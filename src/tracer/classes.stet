@@ -31,8 +31,8 @@ fn Tracer.bind(edit self, member: Value, lookup: Lookup) {
     :descriptor(:static_method, function) => @flow(function, access.cell)
     :descriptor(:class_method, function) =>
       @cells.add(access.cell, :method(function, Object { class: receiver.class }))
-    :function(_) | :crossing(_, _, _) | :standard(:fill_fields(_)) if is_instance =>
-      @cells.add(access.cell, :method(@constant(member), receiver))
+    :function(_) | :crossing(_, _, _) | :started(_, :function(_)) | :standard(:fill_fields(_))
+      if is_instance => @cells.add(access.cell, :method(@constant(member), receiver))
     else => @cells.add(access.cell, member)
   }
 }

@@ -48,6 +48,7 @@ type EntryUse =
   | read(key: Selector?, to: Cell)
   | copy_into(Container)
   | copy_without_work(Container)
+  | copy_started(Container, SiteId)
   | deliver(Recipient, shift: Int)
 
 fn Tracer.each_entry(edit self, container: Container, use: EntryUse) {
@@ -67,6 +68,7 @@ fn Tracer.use_entry(edit self, use: EntryUse, entry: Value) {
     :deliver(recipient, shift) => @deliver_entry(recipient, shift, key, cell)
     :copy_into(other) => @flow(cell, @entry(other, key))
     :copy_without_work(other) => @flow(@without_work(cell), @entry(other, key))
+    :copy_started(other, site) => @flow(@with_work_started(cell, site), @entry(other, key))
   }
 }
 
@@ -125,7 +127,7 @@ fn Tracer.iterate(edit self, owner: Value, access: Access, position: Selector?) 
   match owner {
     :container(container) if container.is_dict => @flow(@keys(container), access.cell)
     :paused(frame) => @run(frame, access.as_reading())
-    :repeater(_, _, _) => @call(owner, access.as_reading())
+    :repeater(_, _, _) | :started(_, _) => @call(owner, access.as_reading())
     :object(Object { site: some(_), .. }) => {
       iterator = @cells.at(:iterator_for(access.cell))
       awaited = @cells.at(:awaited_for(access.cell))

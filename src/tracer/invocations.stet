@@ -15,6 +15,8 @@ type Invocation {
   listing: Listing? = none,
   // The exhibit's own function that's called, once that's known.
   callee: FrameId? = none,
+  // The callee is `:started` work. If it's a generator, it stays on its thread when it's resumed.
+  is_started: Bool = false,
 }
 
 fn Tracer.link(edit self, caller: Caller, site: SiteId, to: Node) {
@@ -69,6 +71,7 @@ fn Tracer.call(edit self, callee: Value, invocation: Invocation) {
   claim before Cells<Location, Value, Use>.watch(_, _, next) {
     may_follow(invocation.caller, next)
       or (callee is :crossing(runner, _, _) and next.caller() == runner)
+      or (callee is :started(_, _) and next.caller() is :new_thread)
       or (callee is :standard(:map | :filter) and next.caller() is :drawer(_))
   }
 
@@ -99,6 +102,10 @@ fn Tracer.call(edit self, callee: Value, invocation: Invocation) {
     :crossing(caller, site, work) =>
       @cells.watch(work, :call(Invocation { ..invocation, caller, site }))
     :partial(target, arguments, shift) => @call_partial(target, arguments, shift, invocation)
+    :started(site, work) => @call_started(site, work, invocation)
+    :container_method(_, _) | :standard(:initialize)
+      if invocation.listing is some(listing) and listing.role is :thread =>
+        @store_started(callee, listing, invocation)
     :container_method(container, method) => @call_container_method(container, method, invocation)
     :standard(:enum) => @call_outside(none, invocation, :unknown)
     :standard(function) => @call_standard(function, invocation)
@@ -130,7 +137,7 @@ fn Tracer.call_function(edit self, closure: Closure, invocation: Invocation) {
       (old @program).functions[closure.function].name,
       invocation,
     ) {
-      recipient is :work(_, declared) | :parameters(_, declared) and is_handoff(declared)
+      recipient is :work(_, declared) | :parameters(_, declared, _) and is_handoff(declared)
     }
   }
 
@@ -139,7 +146,10 @@ fn Tracer.call_function(edit self, closure: Closure, invocation: Invocation) {
   takes_callback =
     function.parameters.any(parameter => @survey.called_variables.has(parameter.variable))
   is_entry = invocation.caller is :library_thread
-  has_own_frame = takes_callback or is_entry or @fits.decorations.has(invocation.site)
+  listing = stronger(@listing_of(function.name), invocation.listing)
+  starts_thread = listing?.role is some(:thread)
+  has_own_frame =
+    takes_callback or starts_thread or is_entry or @fits.decorations.has(invocation.site)
   site: SiteId? = if has_own_frame { invocation.site } else { none }
   frame = @enter(Frame { closure, receiver: invocation.receiver, site })
   if invocation.receiver is some(receiver) {
@@ -150,8 +160,13 @@ fn Tracer.call_function(edit self, closure: Closure, invocation: Invocation) {
     @obstacles.blocking.add(closure.function)
   }
 
-  handed_on = @cross_boundary(function.name, Invocation { ..invocation, callee: frame })
-  @deliver_all(invocation, :parameters(frame, handed_on))
+  handed_on: Listing? = if listing is none {
+    none
+  } else {
+    @cross_boundary(function.name, Invocation { ..invocation, callee: frame })
+  }
+
+  @deliver_all(invocation, :parameters(frame, handed_on, invocation.site))
   if is_entry { @pass_unknown_objects(frame, invocation) }
   if is_entry and not function.is_lazy {
     @cells.watch(@variable(frame, function.returned), :return_to_library(frame))
@@ -159,7 +174,11 @@ fn Tracer.call_function(edit self, closure: Closure, invocation: Invocation) {
 
   // Whoever is given a lazy function as work runs it too.
   if function.is_lazy and invocation.result != @cells.at(:discarded) {
-    @cells.add(invocation.result, :paused(frame))
+    paused = Value.paused(frame)
+    @cells.add(
+      invocation.result,
+      if invocation.is_started { :started(invocation.site, paused) } else { paused },
+    )
   } else if handed_on is not none and program.sites[invocation.site].purpose is :make_decorator {
     // The declaration goes for the decorator that it returns too.
     @run(frame, Invocation {
@@ -191,6 +210,8 @@ fn Tracer.operate(edit self, owner: Value, name: Str, invocation: Invocation) {
 fn Tracer.wait_for(edit self, awaited: Value, access: Access) {
   if awaited is :paused(frame) {
     @run(frame, access.as_reading())
+  } else if awaited is :started(site, work) {
+    @call_started(site, work, access.as_reading())
   } else {
     @cells.add(access.cell, awaited)
   }

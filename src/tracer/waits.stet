@@ -109,7 +109,7 @@ fn Tracer.only_holds(self, cell: Cell, line: Int, own_waits: Set<OwnWait>) -> Bo
     })
     .filter(value => value is not :method(_, _) | :declared(_, _))
   not held.is_empty() and held.all(value => {
-    value is :function(_) | :crossing(_, _, _) | :withheld
+    value is :function(_) | :crossing(_, _, _) | :withheld | :started(_, _)
       and own_waits.has(OwnWait { line, value })
   })
 }
