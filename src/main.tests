@@ -1566,3 +1566,43 @@ test "a listed wait is found on a port that the exhibit's own thread start passe
 
     """)
 }
+
+test "a library's __enter__ gives the exhibit's own object" with scenarios {
+  listed = """
+    thread threading.Thread target
+    main-only screen.flip
+    """
+
+  source = """
+    import threading, screen, serial
+    def show():
+        screen.flip()
+    class Scale(serial.Serial):
+        def weigh(self):
+            show()
+    def poll():
+        with Scale() as scale:
+            scale.weigh()
+    threading.Thread(target=poll).start()
+    show()
+    """
+
+  expect_report([("calls", listed), ("kiosk/app.py", source)], exit_code: 1, report: """
+    Functions and their threads:
+      kiosk/app.py:2: app.show: main, app.poll@kiosk/app.py:10
+      kiosk/app.py:5: app.Scale.weigh: app.poll@kiosk/app.py:10
+      kiosk/app.py:7: app.poll: app.poll@kiosk/app.py:10
+
+    Violations:
+      kiosk/app.py:3:12: screen.flip() updates the screen from app.poll@kiosk/app.py:10
+        kiosk/app.py:10:11: threading.Thread() starts app.poll
+        kiosk/app.py:9:15: scale.weigh() runs app.Scale.weigh
+        kiosk/app.py:6:9: show() runs app.show
+
+    Hand these to the main thread:
+      kiosk/app.py:3:12: screen.flip()
+
+    1 violation, which 1 handoff would cure.
+
+    """)
+}
