@@ -49,10 +49,22 @@ fn Tracer.names_library(self, name: Str) -> Bool {
 fn Tracer.library_attribute(self, owner: Value, attribute: Str) -> Value {
   match owner {
     :library(_) if attribute == "__init__" => owner
-    :library_result(name) if attribute is "__enter__" | "__aenter__" => :standard(:enter(name))
     :library(name) | :library_result(name) => @library("{name}.{attribute}")
     _ if @is_scout => @library(".{attribute}")
     else => :unknown
+  }
+}
+
+fn is_enter(attribute: Str) -> Bool { attribute is "__enter__" | "__aenter__" }
+
+// Reads the __enter__ of a library's class or variable, to which any lines that fit still apply.
+fn Tracer.get_enter(edit self, owner: Value, access: Access, entered: Value) {
+  enter = Value.standard(:enter(@constant(entered)))
+  if @library_attribute(owner, access.name) is :library(name)
+      and @listing_of(name) is some(listing) {
+    @cells.add(access.cell, :declared(listing, @constant(enter)))
+  } else {
+    @cells.add(access.cell, enter)
   }
 }
 
@@ -101,6 +113,16 @@ fn Tracer.get(edit self, owner: Value, access: Access) {
     // In Timer.__init__(self, 1, show), self isn't one of the class's arguments.
     :library(_) | :unknown if access.name == "__init__" =>
       @cells.add(access.cell, :partial(@constant(owner), Arguments {}, -1))
+    :library_result(_) | :unknown if is_enter(access.name) =>
+      @cells.add(access.cell, :standard(:enter(@constant(owner))))
+    :library(_) if is_enter(access.name) => {
+      method = @library_attribute(owner, access.name)
+      @get_enter(
+        owner,
+        access,
+        if method is :library(name) { :library_result(name) } else { :unknown },
+      )
+    }
     :library(_) | :library_result(_) | :unknown =>
       @cells.add(access.cell, @library_attribute(owner, access.name))
     else => {}

@@ -107,6 +107,7 @@ fn Tracer.inherit_from_library(edit self, base: Value, lookup: Lookup) {
     :declared(_, _) if access.name == "__init__" => @cells.add(access.cell, base)
     :declared(_, behind) => @cells.watch(@outside_bases(behind), :inherit_from_library(lookup))
     _ if lookup.is_assignment => @set_declared(base, access)
+    :library(_) | :unknown if is_enter(access.name) => @get_enter(base, access, lookup.owner)
     :library(_) | :unknown => @cells.add(access.cell, @library_attribute(base, access.name))
     :standard(class) if class.makes_container() => if lookup.owner is :object(instance) {
       @get(:container(@inherited_container(instance, class)), access)

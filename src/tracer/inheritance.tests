@@ -91,3 +91,10 @@ test "a declared class that's saved and put back is traced to an end" {
   source = "library.Thread = library.Thread\nlibrary.Thread.__init__(1, work)"
   expect labels_of_work(source, "thread *.Thread 1") == "work"
 }
+
+test "a line that fits an inherited __enter__ still applies" {
+  source =
+    polled("class Pad(library.Canvas): pass\ndef poll():\n  with Pad() as pad:\n    pad.fill()")
+  (reserved, lines) = each(("__enter__", [3][..]), ("fill", [4][..]), ("*", [3, 4][..]))
+  expect violating_lines(source, "thread *.Thread\nmain-only library.Canvas.{reserved}") == lines
+}

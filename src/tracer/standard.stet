@@ -36,7 +36,7 @@ type Standard =
   | enumerate
   | zip
   | sleep
-  | enter(Text)  // The __enter__ of a library's object, which is taken to return that object.
+  | enter(Cell)  // A library's __enter__. It returns that object, unless it's passed its self.
   | map
   | filter
   | opaque  // It returns a library's object, and doesn't call its arguments.
@@ -116,9 +116,10 @@ fn is_logging_call(name: Str) -> Bool {
 }
 
 fn Tracer.call_standard(edit self, function: Standard, invocation: Invocation) {
-  // A declared dataclass still fills the fields that aren't work.
+  // A declared dataclass still fills the fields that aren't work, and `with` gets its object.
   if function is not :inert | :bytes | :fill_fields(_)
-      and @cross_boundary(none, invocation) is not none {
+      and @cross_boundary(none, invocation) is not none
+      and function is not :enter(_) {
     return
   }
 
@@ -215,7 +216,7 @@ fn Tracer.call_standard(edit self, function: Standard, invocation: Invocation) {
       }
     }
     :map | :filter => @map_or_filter(invocation, is_filter: function is :filter)
-    :enter(name) => @cells.add(result, :library_result(name))
+    :enter(object) => @flow(invocation.argument(0) else object, result)
     :sleep => @mark_blocking(invocation.caller)
     :opaque => @cells.add(result, :unknown)
     :enum | :inert => {}

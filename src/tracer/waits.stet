@@ -126,6 +126,10 @@ fn Tracer.carry_marker(edit self, use: Use, marker: Marker) {
   value = Value.marker(marker)
   match use {
     :call(invocation) => @call_marker(marker, invocation)
+    // This gives the exhibit's own object, whose methods may hide the library's.
+    :inherit_from_library(lookup) if is_enter(lookup.access.name) => if marker is :name(class) {
+      @mark_name(lookup.access.cell, "{class}.{lookup.access.name}")
+    }
     :get(access) | :inherit_from_library(Lookup { access, is_assignment: false, .. }) =>
       @mark_attribute(marker, access.name, access.cell)
     :bind(Lookup { access, is_assignment: false, .. }) | :wait_for(access) =>

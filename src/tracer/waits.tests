@@ -265,3 +265,13 @@ test "a library's wait counts before a mixin's method, if a line names it exactl
   expect_no_waiting(listed, "Scale().read()", mixin_first)
   expect_no_waiting("waits serial.Serial.*", "Scale().read()", library_first)
 }
+
+test "a wait is found on the exhibit's own object after a with, unless its class hides it" {
+  listed = "waits library.Port.read"
+  scale = "class Scale(library.Port):\n  def weigh(self): self.read()"
+  expect_waiting(listed, "with Scale() as scale: scale.{each("weigh", "read")}()", scale)
+  expect_waiting("waits library.Port.__enter__", "with Scale(): pass", scale)
+
+  hidden = "{scale}\n  def read(self): pass\nlibrary.Port().read()"
+  expect_no_waiting(listed, "with Scale() as scale: scale.read()", hidden)
+}
