@@ -1606,3 +1606,80 @@ test "a library's __enter__ gives the exhibit's own object" with scenarios {
 
     """)
 }
+
+test "a mixin's super() passes a callback to the next base" with scenarios {
+  listed = """
+    thread threading.Thread target
+    main-only screen.flip
+    """
+
+  source = """
+    import threading, screen
+    def show():
+        screen.flip()
+    class Sensor:
+        def __init__(self, callback):
+            self.callback = callback
+    class Named:
+        def __init__(self, name, *rest):
+            super().__init__(*rest)
+    class Scale(Named, Sensor):
+        pass
+    scale = Scale("fish", show)
+    def poll():
+        scale.callback()
+    threading.Thread(target=poll).start()
+    """
+
+  expect_report([("calls", listed), ("kiosk/app.py", source)], exit_code: 1, report: """
+    Functions and their threads:
+      kiosk/app.py:2: app.show: app.poll@kiosk/app.py:15
+      kiosk/app.py:5: app.Sensor.__init__: main
+      kiosk/app.py:8: app.Named.__init__: main
+      kiosk/app.py:13: app.poll: app.poll@kiosk/app.py:15
+
+    Violations:
+      kiosk/app.py:3:12: screen.flip() updates the screen from app.poll@kiosk/app.py:15
+        kiosk/app.py:15:11: threading.Thread() starts app.poll
+        kiosk/app.py:14:11: scale.callback() runs app.show
+
+    Hand these to the main thread:
+      kiosk/app.py:3:12: screen.flip()
+
+    1 violation, which 1 handoff would cure.
+
+    """)
+}
+
+test "a mixin's method hides the next base's, which it hands off" with scenarios {
+  listed = """
+    thread threading.Thread target
+    handoff screen.later 1
+    main-only screen.flip
+    """
+
+  source = """
+    import threading, screen
+    class View:
+        def draw(self):
+            screen.flip()
+    class Safe:
+        def draw(self):
+            screen.later(super().draw)
+    class Gauge(Safe, View):
+        pass
+    def poll():
+        Gauge().draw()
+    threading.Thread(target=poll).start()
+    """
+
+  expect_report([("calls", listed), ("kiosk/app.py", source)], exit_code: 0, report: """
+    Functions and their threads:
+      kiosk/app.py:3: app.View.draw: main
+      kiosk/app.py:6: app.Safe.draw: app.poll@kiosk/app.py:12
+      kiosk/app.py:10: app.poll: app.poll@kiosk/app.py:12
+
+    No violations found.
+
+    """)
+}
