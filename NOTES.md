@@ -62,6 +62,10 @@
 - An enum's member is an instance of its class, whether it's got by attribute, by name, by value or by a
   loop. It's made where it's assigned, so the enum's `__init__` counts there. It also counts at `Mode(1)`, as at
   any call of a class.
+- If a base may be one of several classes, each order that results is followed. If there are more than eight ways
+  to choose, every base's method counts. That can add a route, but doesn't lose one.
+- Two libraries' classes may share a base that can't be seen, so the order that this would give is followed too.
+- A name that a mixin only annotates, or defines under an `if` or a `try`, doesn't hide a later base's.
 - A copy that `copy.copy` or `copy.deepcopy` makes counts as the original.
 - Deleting a property and reading it aren't told apart, so each counts as running the getter and the deleter.
 - Making a `SimpleNamespace` or a named tuple runs nothing. What's put in a field comes out of that

@@ -59,6 +59,8 @@ pub data Class {
   site: SiteId,
   namespace: Namespace,
   bases: List<Variable>,  // These are in the order that they're written.
+  // The members that hide a later base's. One that's only annotated, or is under an `if`, may not.
+  sure_members: Set<Text>,
   metaclass: Variable,
   is_dataclass: Bool,
   fields: Map<Text, Field>,
@@ -113,6 +115,8 @@ pub type Step =
   // An assignment in a subclass's body, which makes a member if that's an enum.
   | define_member(to: Variable, class_id: ClassId, name: Text, source: Variable, site: SiteId)
   | load_super(to: Variable, class_id: ClassId, receiver: Variable)
+  // The same for `super(Other, self)`, where `named` holds Other.
+  | load_named_super(to: Variable, class_id: ClassId, receiver: Variable, named: Variable)
   | load_module(to: Variable, name: Text)
   | load_library(to: Variable, name: Text)
   // It loads the module beside the importing file, unless the list of calls names the library.

@@ -14,7 +14,7 @@ part tracer/invocations
 part tracer/arguments, tracer/boundaries, tracer/started, tracer/waits
 part tracer/entries, tracer/fits, tracer/stand_ins
 part tracer/classes, tracer/dataclasses, tracer/enums
-part tracer/inheritance, tracer/mixins
+part tracer/inheritance, tracer/orders, tracer/mixins
 part tracer/containers, tracer/standard, tracer/lazy
 part tracer/records, tracer/named_tuples, tracer/record_classes
 
@@ -42,6 +42,7 @@ type Value =
   | object(Object)
   | method(function: Cell, receiver: Object)
   | super(above: ClassId, receiver: Object)
+  | order(Order)  // This is only found in a class's `:orders`.
   | descriptor(Descriptor, function: Cell)
   | partial(target: Cell, arguments: Arguments, shift: Int)
   | container(Container)
@@ -71,6 +72,7 @@ type Location =
   | instances(ClassId)
   | beside(Object)  // The record or the container that an instance is based on.
   | members(holders: Cell, name: Text)
+  | orders(ClassId)
   | first_member(order: List<ClassId>, name: Text)
   | outside_bases(holders: Cell)
   | entries(Container)
@@ -120,12 +122,16 @@ type Use =
   | operate(method: Text, Invocation)
   | bind(Lookup)
   | inherit(name: Text, to: Cell)
+  | reorder(ClassId)
+  | inherit_in_order(ClassId, name: Text, to: Cell)
+  | look_up_next(above: ClassId, Lookup)
   | find_outside_bases(to: Cell)
   | gather_work(to: Cell, with_keys: Bool)
   | inherit_from_library(Lookup)
   | allocate(SiteId, to: Cell)
   | adopt(Object)
   | make_super(above: ClassId, to: Cell)
+  | name_super(written_in: ClassId, receiver: Cell, to: Cell)
   | return_to_library(entry: FrameId)
 
 // The code that's running when a use acts. A use that can't run anything has none.
@@ -136,13 +142,14 @@ spec fn Use.caller(self) -> Caller {
     :fill_dict(_, caller, _) => caller
     :call(invocation) | :operate(_, invocation) | :fill_record(invocation) => invocation.caller
     :fill_fields(_, invocation) => invocation.caller
-    :bind(lookup) | :inherit_from_library(lookup) => lookup.access.caller
+    :bind(lookup) | :inherit_from_library(lookup) | :look_up_next(_, lookup) => lookup.access.caller
     :spread(:work(carrier, _), _) | :entry(:deliver(:work(carrier, _), _)) => carrier.caller
     :spread(_, _) | :entry(_) | :add_entry(_, _, _) | :copy_container(_, _) => :nobody
     :copy_unless_work(_) | :gather_work(_, _) | :get_fields(_) | :get_tuple_field(_, _) => :nobody
     :inherit(_, _) | :find_outside_bases(_) | :adopt(_) | :make_super(_, _) => :nobody
     :allocate(_, _) | :return_to_library(_) => :nobody
     :find_work_to_start(_, _) | :add_started(_, _, _) => :nobody
+    :reorder(_) | :inherit_in_order(_, _, _) | :name_super(_, _, _) => :nobody
   }
 }
 
@@ -171,6 +178,7 @@ type Tracer {
   unchecked_imports: Deque<(Cell, Lookup)> = Deque(),
   possible_members: Deque<(ClassId, Access, Cell)> = Deque(),
   class_items: Deque<(ClassId, Selector?, Cell)> = Deque(),
+  unordered: Set<ClassId> = Set(),
   unchecked_lookups: Deque<(Cell, Lookup)> = Deque(),
   answered_lookups: Deque<Lookup> = Deque(),
   mixin_lookups: List<Lookup> = [],
@@ -243,10 +251,10 @@ fn Tracer.trace_all(edit self) {
 }
 
 // What's known of the whole program before it's traced.
-type Survey { called_variables: Set<Variable> = Set(), most_arguments: Size = 0 }
+type Survey { called_variables: Set<Variable> = Set(), most_arguments: Size = 0, has_mixins: Bool }
 
 fn Survey.of(program: Program) -> Survey {
-  var survey = Survey {}
+  var survey = Survey { has_mixins: program.classes.any(class => class.bases.size > 1) }
   for function in program.functions {
     survey.most_arguments = max(survey.most_arguments, function.parameters.size)
     var repeating = Set<Variable>()
@@ -283,6 +291,8 @@ fn Tracer.advance(edit self) -> Bool {
     @define_member(class, assignment, to)
   } else if @class_items.pop_front() is some((class, key, to)) {
     @get_class_item(class, key, to)
+  } else if not @unordered.is_empty() {
+    for class in replace(edit @unordered, Set()) { @add_orders(class) }
   } else if @unchecked_lookups.pop_front() is some((searched, lookup)) {
     @check_lookup(searched, lookup)
   } else if @answered_lookups.pop_front() is some(lookup) {
@@ -353,6 +363,10 @@ fn Tracer.take_step(edit self, frame: FrameId, caller: Caller, step: Step) {
     }
     :load_super(to, class, receiver) => {
       @cells.watch(@variable(frame, receiver), :make_super(class, @variable(frame, to)))
+    }
+    :load_named_super(to, class, receiver, named) => {
+      use = Use.name_super(class, @variable(frame, receiver), @variable(frame, to))
+      @cells.watch(@variable(frame, named), use)
     }
     :load_module(to, name) => @add_module(@variable(frame, to), name)
     :load_library(to, name) => @cells.add(@variable(frame, to), @library(name))
@@ -503,6 +517,13 @@ fn Tracer.apply(edit self, use: Use, value: Value) {
     }
     :wait_for(access) => @wait_for(value, access)
     :inherit(name, to) => @inherit(value, name, to)
+    :reorder(class) => @reorder(class, value)
+    :inherit_in_order(class, name, to) => if value is :order(order) {
+      @inherit_in_order(order, class, name, to)
+    }
+    :look_up_next(class, lookup) => if value is :order(order) {
+      @look_up_next(order, class, lookup)
+    }
     :allocate(site, to) => match value {
       :object(Object { class, site: none }) =>
         _ = @new_instance(class, Invocation { caller: :nobody, site, result: to })
@@ -513,6 +534,8 @@ fn Tracer.apply(edit self, use: Use, value: Value) {
     :make_super(class, to) => if value is :object(receiver) {
       @cells.add(to, :super(class, receiver))
     }
+    :name_super(written_in, receiver, to) =>
+      @cells.watch(receiver, :make_super(value.as_object()?.class else written_in, to))
     :return_to_library(entry) => if value is :paused(frame) {
       @library_actions.push_back(:resume(entry, frame))
     }

@@ -94,6 +94,18 @@ def is_lazy(function):
     return has_yield or isinstance(function, ast.AsyncFunctionDef)
 
 
+def surely_bound(body):
+    """Yields the names that some statements bind, whichever branches they take."""
+    for line in body:
+        match line:
+            case ast.FunctionDef(name) | ast.AsyncFunctionDef(name) | ast.ClassDef(name):
+                yield name
+            case ast.AnnAssign(ast.Name(name), _, ast.expr()):
+                yield name
+            case ast.Assign(targets):
+                yield from (target.id for target in targets if isinstance(target, ast.Name))
+
+
 class ModuleReader(ast.NodeVisitor):
     """Visiting an expression returns the variable that holds its value, if it may be of interest."""
 
@@ -546,6 +558,11 @@ class ModuleReader(ast.NodeVisitor):
 
     def visit_Call(self, node, purpose=Purpose.compute):
         match node:
+            case ast.Call(ast.Name("super"), [named, receiver]) if method := self.scope.method:
+                operands = method.class_scope.class_id, self.value(receiver)
+                if spell(named) in (method.class_scope.class_name, "__class__"):
+                    return self.compute(Step.load_super, *operands)
+                return self.compute(Step.load_named_super, *operands, self.value(named))
             case ast.Call(ast.Name("super")) if method := self.scope.method:
                 return self.compute(Step.load_super, method.class_scope.class_id, method.receiver)
             case ast.Call(ast.Name("type"), [instance]) if not self.scope.find("type"):
@@ -578,14 +595,16 @@ class ModuleReader(ast.NodeVisitor):
         outer, scope = self.scope, self.scope.enter(node, node.name, None)
         fields, decorator = fields_in(node, scope), dataclass_decorator(node)
         gets_initializer = decorator and option(decorator, "init", True) and "__init__" not in scope.variables
+        sure_members = set(map(scope.mangle, surely_bound(node.body)))
         if gets_initializer:
             scope.variables["__init__"] = scope.new_variable()
+            sure_members.add("__init__")
         # A named tuple's defaults don't stay in its class, as a dataclass's do.
         is_tuple = any(spell(base).split(".")[-1] == "NamedTuple" for base in node.bases)
         namespace = scope.namespace(without=fields if is_tuple else ())
         site = self.site(node, f"class {node.name}")
         in_order = [scope.new_variable() for _ in bases]
-        definition = Class(scope.name, site, namespace, in_order, scope.new_variable(), bool(decorator), fields)
+        definition = Class(scope.name, site, namespace, in_order, sure_members, scope.new_variable(), bool(decorator), fields)
         scope.class_id = numbered(self.program.classes, definition)
         if gets_initializer:
             self.steps.append(Step.define_initializer(scope.variables["__init__"], scope.class_id))

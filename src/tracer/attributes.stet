@@ -89,10 +89,8 @@ fn Tracer.get(edit self, owner: Value, access: Access) {
     // Its methods, such as send, all resume it.
     :paused(_) | :started(_, _) => @cells.add(access.cell, owner)
     :repeater(_, _, _) if access.name is "__next__" | "send" => @cells.add(access.cell, owner)
-    :super(class, receiver) => {
-      @look_up_above(class, Lookup { owner: :object(receiver), access })
-      @look_up_next(class, receiver, access)
-    }
+    :super(class, receiver) =>
+      @look_up_above(class, Lookup { owner: :object(receiver), access, above: class })
     :container(_) if access.name == "fromkeys" => @get_from_standard(:dict, access)
     :container(container) => @cells.add(access.cell, match container_method(access.name) {
       some(method) => :container_method(container, method)

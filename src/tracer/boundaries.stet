@@ -385,7 +385,7 @@ fn Tracer.is_work(edit self, value: Value) -> Bool {
     :library(_) | :declared(_, _) | :container(_) | :container_method(_, _) => true
     :repeater(_, _, _) | :call_per_item(_, _, _) | :record(_) | :started(_, _) => true
     :object(Object { class, site }) => site is none or @defines([class_value(class)], "__call__")
-    :module(_) | :super(_, _) | :descriptor(_, _) | :entry(_, _) | :marker(_) => false
+    :module(_) | :super(_, _) | :descriptor(_, _) | :entry(_, _) | :order(_) | :marker(_) => false
     :standard(_) | :library_result(_) | :unknown | :withheld | :absent => false
   }
 }

@@ -5,7 +5,9 @@ part of tracer
 fn Tracer.fields_of(edit self, class: ClassId) -> Map<Text, python.Field> {
   program = @program
   var fields = Map<Text, python.Field>()
-  for ancestor in reverse @ancestry([class_value(class)]) {
+  heir = class_value(class)
+  ancestors = if @has_mixin(heir) { @search_order(heir) } else { @ancestry([heir]) }
+  for ancestor in reverse ancestors {
     :object(base) = ancestor else continue
     if program.classes[class].is_dataclass and not program.classes[base.class].is_dataclass {
       continue

@@ -26,38 +26,11 @@ fn Tracer.call_entry_methods(edit self, instance: Object) {
     cell = @cells.at(:entry_method(instance, name))
     access = Access { caller: :library_thread, site, name, cell }
     @cells.watch(
-      @class_member(instance.class, fitted.order, name),
+      @members_of(@constant(class_value(instance.class)), name),
       :bind(Lookup { owner: :object(instance), access }),
     )
     @call_from_library(cell, site)
   }
-}
-
-// A search of every base would make an entry of a method that a mixin hides.
-fn Tracer.class_member(edit self, class: ClassId, order: [ClassId], name: Str) -> Cell {
-  @first_member(order, name) else @members_of(@constant(class_value(class)), name)
-}
-
-// So the hidden method has to be reached by the mixin's super(), which follows the instance's
-// order.
-fn Tracer.look_up_next(edit self, class: ClassId, receiver: Object, access: Access) {
-  fitted = @fits.classes.get(receiver.class) else return
-  at = fitted.order.find(class) else return
-  member = @first_member(fitted.order[at + 1..], access.name) else return
-  @cells.watch(member, :bind(Lookup { owner: :object(receiver), access }))
-}
-
-fn Tracer.first_member(edit self, order: [ClassId], name: Str) -> Cell? {
-  if order.is_empty() { return none }
-
-  // Until a class defines the name, it may have been assigned from outside.
-  found = @cells.at(:first_member(order, name))
-  for class in order {
-    @flow(@field(class_value(class), name), found)
-    if @program.classes[class].namespace.members.has(name) { break }
-  }
-
-  found
 }
 
 fn Tracer.call_from_library(edit self, callee: Cell, site: SiteId) {

@@ -16,7 +16,6 @@ type Fits {
 
 type FittedClass {
   methods: Set<Text>,
-  order: List<ClassId>,              // See `own_search_order`.
   is_made: Bool,                     // Whether the exhibit makes an instance of just this class.
   stored_by_subclasses: Set<Text>?,  // The attributes of those that it makes instead, if any.
 }
@@ -87,7 +86,7 @@ fn Tracer.scouted_ending(self, name: Str) -> Text? {
 fn Tracer.fit_class(edit self, edit fits: Fits, class: ClassId, named_methods: Set<Variable>) {
   program = @program
   var class_names = List<Text>(), member_names = Set<Text>(), methods = Set<Text>()
-  for ancestor in @lineage(class) {
+  for ancestor in @lineage(class_value(class)) {
     if ancestor is :library(name) | :library_result(name) { class_names.push(name) }
     :object(own) = ancestor else continue
     class_names.push(program.classes[own.class].name)
@@ -101,10 +100,9 @@ fn Tracer.fit_class(edit self, edit fits: Fits, class: ClassId, named_methods: S
   fitting = @background_lines.filter(line => class_names.any(name => line.fits_class(name)))
   if fitting.is_empty() { return }
 
-  order = @own_search_order(class)
   for line in fitting {
     for name in member_names.filter(name => line.fits_member(name)) {
-      held = @held_by(class, order, name)
+      held = @held_by(class, name)
       is_method = held.any(value => @is_method(value))
       if is_method { fits.lines.add(line.line) }
 
@@ -122,7 +120,7 @@ fn Tracer.fit_class(edit self, edit fits: Fits, class: ClassId, named_methods: S
   }
 
   if methods.is_empty() { return }
-  for ancestor in @lineage(class) {
+  for ancestor in @lineage(class_value(class)) {
     members = namespace_of(program, ancestor)?.members else continue
     fits.holders.extend(methods.filter_map(name => members.get(name)))
   }
@@ -131,7 +129,6 @@ fn Tracer.fit_class(edit self, edit fits: Fits, class: ClassId, named_methods: S
   is_made = made.any(instance => instance.class == class)
   fits.classes[class] = FittedClass {
     methods,
-    order,
     is_made,
     stored_by_subclasses: if is_made or made.is_empty() {
       none
@@ -141,39 +138,17 @@ fn Tracer.fit_class(edit self, edit fits: Fits, class: ClassId, named_methods: S
   }
 }
 
-fn Tracer.held_by(edit self, class: ClassId, order: [ClassId], name: Str) -> List<Value> {
-  members = @class_member(class, order, name)
+fn Tracer.held_by(edit self, class: ClassId, name: Str) -> List<Value> {
+  members = @members_of(@constant(class_value(class)), name)
   while @advance() {}  // The exhibit itself may never have looked this name up.
   @cells.values_in(members)
 }
 
 // Like `ancestry`, but it goes on through a base whose spelling a `*.` pattern fits.
-fn Tracer.lineage(edit self, class: ClassId) -> List<Value> {
+fn Tracer.lineage(edit self, class: Value) -> List<Value> {
   graph
-    .reachable(
-      [class_value(class)],
-      below => @written_bases(below).flat_map(base => @cells.values_in(base)),
-    )
+    .reachable([class], below => @written_bases(below).flat_map(base => @cells.values_in(base)))
     .keys()
-}
-
-// Returns the exhibit's classes in a class's __mro__. It's empty where the usual search of every
-// base is right: if there's only one at each level, or one may be any of several classes.
-fn Tracer.own_search_order(edit self, class: ClassId) -> List<ClassId> {
-  var has_mixin = false
-  for ancestor in @lineage(class) {
-    bases = @written_bases(ancestor)
-    if bases.size > 1 { has_mixin = true }
-    for base in bases {
-      if @cells.values_in(base).count(value => value is :object(_) and value != ancestor) > 1 {
-        return []
-      }
-    }
-  }
-
-  if not has_mixin { return [] }
-  var known = Map<Value, List<Value>>()
-  @search_order(class_value(class), edit known).filter_map(ancestor => ancestor.as_object()?.class)
 }
 
 fn Tracer.is_method(edit self, member: Value) -> Bool {

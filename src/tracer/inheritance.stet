@@ -1,7 +1,7 @@
 // Finding a member in a class's bases. A module inherits from its star imports in the same way.
 //
-// Each base is searched, and not just the first that has the name. That finds a little more than
-// Python would, and so covers the mixins that reach each other by super().
+// A search goes up through the bases, until it comes to a class that has several. From there it
+// follows that class's order.
 part of tracer
 
 // A search for an attribute of `owner`, which is an object or a module.
@@ -31,7 +31,15 @@ fn Tracer.watch_bases(edit self, holder: Value, use: Use) {
 fn Tracer.look_up(edit self, lookup: Lookup) { @look_in(@constant(lookup.start()), lookup) }
 
 fn Tracer.look_up_above(edit self, class: ClassId, lookup: Lookup) {
-  @look_in(@global(@program.classes[class].namespace.bases), Lookup { ..lookup, above: class })
+  if @survey.has_mixins and lookup.owner is :object(receiver) {
+    @watch_orders(receiver.class, :look_up_next(class, lookup))
+  } else {
+    @look_in_bases(class, lookup)
+  }
+}
+
+fn Tracer.look_in_bases(edit self, class: ClassId, lookup: Lookup) {
+  @look_in(@global(@program.classes[class].namespace.bases), lookup)
 }
 
 fn Tracer.look_in(edit self, holders: Cell, lookup: Lookup) {
@@ -50,7 +58,13 @@ fn Tracer.members_of(edit self, holders: Cell, name: Str) -> Cell {
 fn Tracer.inherit(edit self, holder: Value, name: Str, to: Cell) {
   is_member = namespace_of(@program, holder)?.members.has(name) else return
   @flow(@field(holder, name), to)
-  if not is_member and @bases_of(holder) is some(bases) { @flow(@members_of(bases, name), to) }
+  if is_member { return }
+
+  if holder is :object(Object { class, .. }) and @program.classes[class].bases.size > 1 {
+    @watch_orders(class, :inherit_in_order(class, name, to))
+  } else if @bases_of(holder) is some(bases) {
+    @flow(@members_of(bases, name), to)
+  }
 }
 
 // A library's base may have any name, so it's only asked for those that the exhibit doesn't define,
@@ -62,11 +76,19 @@ fn Tracer.check_lookup(edit self, holders: Cell, lookup: Lookup) {
     return
   }
 
+  @look_outside([@constant(lookup.start())], lookup)
+}
+
+// Looks for a name that none of the exhibit's classes has, among the ancestors of those in some
+// cells.
+fn Tracer.look_outside(edit self, searched: [Cell], lookup: Lookup) {
   if lookup.owner is :object(object) { @fall_back(object, lookup) }
 
   // The assignment that led to a __setattr__ has already been checked against the list of calls.
-  if name == "__setattr__" { return }
-  @cells.watch(@outside_bases(@constant(lookup.start())), :inherit_from_library(lookup))
+  if lookup.access.name == "__setattr__" { return }
+  for holders in searched {
+    @cells.watch(@outside_bases(holders), :inherit_from_library(copy lookup))
+  }
 }
 
 // Does what any object does with an assignment, or with a name that its classes don't define.

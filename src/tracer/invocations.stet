@@ -117,7 +117,7 @@ fn Tracer.call(edit self, callee: Value, invocation: Invocation) {
       @cells.add(invocation.result, callee)
     }
     :module(_) | :super(_, _) | :descriptor(_, _) | :container(_) | :entry(_, _) => {}
-    :record(_) | :marker(_) => {}
+    :record(_) | :order(_) | :marker(_) => {}
   }
 }
 

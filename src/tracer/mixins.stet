@@ -5,8 +5,11 @@ part of tracer
 
 // Asks the libraries that Python would search before it found the exhibit's own member.
 fn Tracer.ask_earlier_libraries(edit self, lookup: Lookup) {
-  if @ancestry([lookup.start()]).all(class => @written_bases(class).size < 2) { return }
+  if not @has_mixin(lookup.start()) { return }
   if not @wait_lines.is_empty() { @mixin_lookups.push(lookup) }
+  libraries = @lineage(lookup.start()).filter(class => class is not :object(_))
+  if not libraries.any(base => @is_listed_member(base, lookup.access.name)) { return }
+
   for base in @bases_before_mixin(lookup) {
     if @is_listed_member(base, lookup.access.name) { @inherit_from_library(base, lookup) }
   }
@@ -25,8 +28,7 @@ fn Tracer.mark_earlier_libraries(edit self, lookup: Lookup) {
 }
 
 fn Tracer.bases_before_mixin(edit self, lookup: Lookup) -> List<Value> {
-  var known = Map<Value, List<Value>>()
-  order = @search_order(lookup.start(), edit known)
+  order = @search_order(lookup.start())
   skipped = order.find_where(class => class == lookup.above.map(class_value))
   searched = if skipped is some(last) { order[last + 1..] } else { order[..] }
   (program, name) = (@program, lookup.access.name)
@@ -47,6 +49,10 @@ fn Tracer.is_listed_member(self, base: Value, name: Str) -> Bool {
   })
 }
 
+fn Tracer.has_mixin(edit self, class: Value) -> Bool {
+  @ancestry([class]).any(heir => @written_bases(heir).size > 1)
+}
+
 fn Tracer.written_bases(edit self, class: Value) -> List<Cell> {
   program = @program
   match class {
@@ -54,45 +60,4 @@ fn Tracer.written_bases(edit self, class: Value) -> List<Cell> {
     :declared(_, behind) => [behind]
     else => []
   }
-}
-
-// Returns a class's __mro__, as far as it can be seen.
-fn Tracer.search_order(
-  edit self,
-  class: Value,
-  edit known: Map<Value, List<Value>>,
-) -> List<Value> {
-  if known.get(class) is some(order) { return order }
-  known[class] = []  // After `class Panel(Panel)`, a class is among its own bases.
-
-  // If a base may be one of several classes, a library's is put first, so that it isn't hidden.
-  bases = @written_bases(class)
-    .flat_map(cell => @cells.values_in(cell).sorted_by(base => base is :object(_)))
-    .filter(base => base != class)
-  orders = bases.map(base => @search_order(base, edit known))
-  order: List<Value> = [class] + merge_orders(orders + [bases])
-  known[class] = order
-  order
-}
-
-// This is Python's C3 merge. If the orders disagree, the first one wins.
-fn merge_orders(take orders: List<List<Value>>) -> List<Value> {
-  var merged = List<Value>()
-  loop {
-    orders.retain(order => not order.is_empty())
-    if orders.is_empty() { return merged }
-
-    ready = orders.find_where(order => {
-      not orders.any(other => other[1..].any(later => is_same_class(later, order[0])))
-    })
-
-    next = orders[ready else 0].remove(0)
-    for edit order in orders { order.retain(class => not is_same_class(class, next)) }
-    merged.push(next)
-  }
-}
-
-fn is_same_class(a: Value, b: Value) -> Bool {
-  if (a, b) is (:declared(first, _), :declared(second, _)) { return first == second }
-  a == b and a is not :unknown | :standard(_)  // Each of these stands for many classes.
 }
