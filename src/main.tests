@@ -1683,3 +1683,45 @@ test "a mixin's method hides the next base's, which it hands off" with scenarios
 
     """)
 }
+
+test "a line for one of a queue's methods leaves the others their items" with scenarios {
+  listed = """
+    thread threading.Thread target
+    main-only screen.flip
+    handoff queue.Queue.put_nowait
+    """
+
+  source = """
+    import threading, screen, queue
+    def greet():
+        screen.flip()
+    def show():
+        screen.flip()
+    ui = queue.Queue()
+    ui.put_nowait(greet)
+    jobs = queue.Queue()
+    jobs.put(show)
+    def poll():
+        job = jobs.get()
+        job()
+    threading.Thread(target=poll).start()
+    """
+
+  expect_report([("calls", listed), ("kiosk/app.py", source)], exit_code: 1, report: """
+    Functions and their threads:
+      kiosk/app.py:2: app.greet: main
+      kiosk/app.py:4: app.show: app.poll@kiosk/app.py:13
+      kiosk/app.py:10: app.poll: app.poll@kiosk/app.py:13
+
+    Violations:
+      kiosk/app.py:5:12: screen.flip() updates the screen from app.poll@kiosk/app.py:13
+        kiosk/app.py:13:11: threading.Thread() starts app.poll
+        kiosk/app.py:12:5: job() runs app.show
+
+    Hand these to the main thread:
+      kiosk/app.py:5:12: screen.flip()
+
+    1 violation, which 1 handoff would cure.
+
+    """)
+}
