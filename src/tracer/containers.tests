@@ -133,3 +133,73 @@ test "a callback isn't lost in the standard library's other ways to keep it" {
 
   expect labels_after(setup, use) == "poll"
 }
+
+// Each of these spells out the class's name, but fits no call that moves an item.
+fn any_line_about(class: Str) -> Text {
+  module = class.cut('.').0
+  name =
+    each("{class}.other", "{module}.*.other", "{class}.*.other", "{class}.other=", "{module}.*")
+  "thread threading.Thread\n{each("handoff", "thread", "main-only")} {name}"
+}
+
+test "a line takes nothing from the calls on a container that it doesn't fit" {
+  (class, put, use) = each(
+    ("queue.Queue", "jobs.put(work)", "jobs.get()()"),
+    ("queue.SimpleQueue", "jobs.put_nowait(work)", "for job in iter(jobs.get, None): job()"),
+    ("queue.PriorityQueue", "jobs.put((1, work))", "jobs.get()[1]()"),
+    ("asyncio.Queue", "jobs.put_nowait(work)", "jobs.get_nowait()()"),
+    ("collections.deque", "jobs += [work]", "for job in jobs: job()"),
+    ("collections.OrderedDict", "jobs['a'] = work", "jobs['a']()"),
+  )
+
+  made = each("Jobs = {class}", "Jobs = {class}[object]", "class Jobs({class}): pass")
+  source = "import asyncio, collections, queue\n{made}\njobs = Jobs()\n{put}\ndef poll():\n  {use}"
+  expect labels_of_work(polled(source), any_line_about(class)) == "poll"
+}
+
+test "a line takes nothing from a standard function that it doesn't fit" {
+  (name, setup, use) = each(
+    ("collections.deque", "jobs = F([work])", "jobs.pop()()"),
+    ("collections.OrderedDict", "jobs = F.fromkeys([1], work)", "jobs[1]()"),
+    ("collections.namedtuple", "jobs = F('Jobs', 'a')(work)", "jobs.a()"),
+    ("types.SimpleNamespace", "jobs = F(a=work)", "jobs.a()"),
+    ("functools.partial", "job = F(work)", "job()"),
+    ("heapq.heappush", "jobs = []; F(jobs, work)", "jobs[0]()"),
+  )
+
+  module = name.cut('.').0
+  source = polled("import {module}\n{setup.replace("F", name)}\ndef poll(): {use}")
+  listed = "thread threading.Thread\nhandoff {each("{name}", "{module}.*")}.other"
+  expect labels_of_work(source, listed) == "poll"
+}
+
+test "a line still applies to the calls on a container that it fits" {
+  made = each("Jobs = collections.deque", "class Jobs(collections.deque): pass")
+  (name, use) = each(
+    ("", "Jobs([work])"),
+    (".append", "jobs.append(work)"),
+    (".other", "jobs.other(work)"),
+    (".other=", "jobs.other = work"),
+    (".other.more", "jobs.other.more(work)"),
+    (".pop.more", "jobs.pop().more(work)"),
+    (".__setitem__", "jobs[0] = work"),
+  )
+
+  source = polled("def poll(): {use}\nimport collections\n{made}\njobs = Jobs()")
+  listed = "thread threading.Thread\nROLE collections.deque{name}"
+  expect labels_of_work(source, listed.replace("ROLE", "handoff")) == "main"
+  expect labels_of_work(source, listed.replace("ROLE", "thread")) == "work"
+  expect violating_lines(source, listed.replace("ROLE", "main-only")) == [1]
+}
+
+test "a queue's item is only lost to its taker if it was handed off" {
+  (line, labels) = each(
+    ("handoff queue.Queue.*_nowait", "poll"),
+    ("main-only queue.Queue.get_nowait", "poll"),
+    ("main-only queue.Queue.put", "main poll"),
+    ("handoff queue.Queue.put*", "main"),
+  )
+
+  source = "import queue; jobs = queue.Queue(); jobs.put(work)\ndef poll(): jobs.get_nowait()()"
+  expect labels_of_work(polled(source), "thread threading.Thread\n{line}") == labels
+}
