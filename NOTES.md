@@ -18,6 +18,7 @@
    it off, isn't waiting.
 8. The order of the list's lines changes no label, violation or suggestion.
 9. Listing the exhibit's own thread start never hides an update that's reported without that line.
+10. A line takes nothing from the calls on a queue that it doesn't fit.
 
 ## Other rules
 - A background thread is known by its entry function and the place that starts it. Threads that one

@@ -15,7 +15,7 @@ part tracer/arguments, tracer/boundaries, tracer/started, tracer/waits
 part tracer/entries, tracer/fits, tracer/stand_ins
 part tracer/classes, tracer/dataclasses, tracer/enums
 part tracer/inheritance, tracer/orders, tracer/mixins
-part tracer/containers, tracer/standard, tracer/lazy
+part tracer/containers, tracer/standard, tracer/listed_standard, tracer/lazy
 part tracer/records, tracer/named_tuples, tracer/record_classes
 
 type FrameId = Size

@@ -92,10 +92,7 @@ fn Tracer.get(edit self, owner: Value, access: Access) {
     :super(class, receiver) =>
       @look_up_above(class, Lookup { owner: :object(receiver), access, above: class })
     :container(_) if access.name == "fromkeys" => @get_from_standard(:dict, access)
-    :container(container) => @cells.add(access.cell, match container_method(access.name) {
-      some(method) => :container_method(container, method)
-      none => :standard(:inert)
-    })
+    :container(container) => @get_from_container(container, access)
     :record(record) => return @get_field(record, access)
     :standard(function) => @get_from_standard(function, access)
     :descriptor(kind, function) => match (kind, access.name[..]) {
@@ -111,6 +108,10 @@ fn Tracer.get(edit self, owner: Value, access: Access) {
     // In Timer.__init__(self, 1, show), self isn't one of the class's arguments.
     :library(_) | :unknown if access.name == "__init__" =>
       @cells.add(access.cell, :partial(@constant(owner), Arguments {}, -1))
+    :library(name)
+      if access.name == "fromkeys"
+        and standard_named(name) is some(:dict)
+        and @listing_of("{name}.fromkeys") is none => @get_from_standard(:dict, access)
     :library_result(_) | :unknown if is_enter(access.name) =>
       @cells.add(access.cell, :standard(:enter(@constant(owner))))
     :library(_) if is_enter(access.name) => {
@@ -142,7 +143,9 @@ fn Tracer.set(edit self, owner: Value, access: Access) {
 }
 
 fn Tracer.set_declared(edit self, owner: Value, access: Access) {
-  if owner is :library(name) | :library_result(name) {
+  if owner is :library(name)
+      | :library_result(name)
+      | :container(Container { class: some(name), .. }) {
     listing = stronger(@listing_of("{name}.{access.name}="), access.listing)
     @assign_declared(Access { ..access, listing })
   }

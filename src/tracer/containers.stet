@@ -5,6 +5,7 @@ part of tracer
 type Container {
   origin: Cell,
   is_dict: Bool = false,
+  class: Text? = none,  // Its class's name, such as queue.Queue, if a line spells that out.
   // It has the items of an instance of the exhibit's own subclass, and goes wherever that does.
   is_inherited: Bool = false,
   // This is the view of it that a declared function's own body gets.
@@ -15,16 +16,27 @@ type Container {
 // may be found under any, and a search with no key finds every entry.
 fn keys_may_match(a: Selector?, b: Selector?) -> Bool { a is none or b is none or a == b }
 
-fn Tracer.new_container(edit self, origin: Cell, is_dict: Bool = false) -> Container {
-  container = Container { origin, is_dict }
+fn Tracer.new_container(
+  edit self,
+  origin: Cell,
+  is_dict: Bool = false,
+  class: Str? = none,
+) -> Container {
+  container = Container { origin, is_dict, class }
   @cells.add(origin, :container(container))
   container
 }
 
-fn Tracer.inherited_container(edit self, instance: Object, base: Standard) -> Container {
+// Returns an instance's items, if `base` is a container's class.
+fn Tracer.inherited_container(edit self, instance: Object, base: Value) -> Container? {
+  class: Str? = if base is :library(name) { name } else { none }
+  kind = if base is :standard(known) { known } else { try standard_named(try class) }
+  if not kind.makes_container() { return none }
+
   Container {
     origin: @cells.at(:beside(instance)),
-    is_dict: base is not :collect,
+    is_dict: kind is not :collect,
+    class,
     is_inherited: true,
   }
 }
@@ -111,7 +123,7 @@ fn Tracer.get_item(edit self, owner: Value, access: Access, key: Selector?) {
 }
 
 fn Tracer.set_item(edit self, owner: Value, access: Access, key: Selector?, key_cell: Cell) {
-  if owner is :container(container) {
+  if owner is :container(container) and @listed_member(container, "__setitem__") is none {
     @add_entry(container, key, key_cell, access.cell)
   } else {
     arguments = Arguments { positional: [key_cell, access.cell] }

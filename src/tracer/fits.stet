@@ -2,7 +2,7 @@
 //
 // That depends on each class's bases, which are only known once the program has been traced. So a
 // scout traces it first. Only the scout keeps the names of the libraries' classes for these lines,
-// since a name such as queue.Queue would take the place of what's known about that class.
+// so that they change none of the exhibit's own calls.
 part of tracer
 
 type Fits {

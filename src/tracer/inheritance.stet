@@ -129,11 +129,12 @@ fn Tracer.inherit_from_library(edit self, base: Value, lookup: Lookup) {
     :declared(_, _) if access.name == "__init__" => @cells.add(access.cell, base)
     :declared(_, behind) => @cells.watch(@outside_bases(behind), :inherit_from_library(lookup))
     _ if lookup.is_assignment => @set_declared(base, access)
+    _
+      if lookup.owner is :object(instance)
+        and @inherited_container(instance, base) is some(container) =>
+          @get(:container(container), access)
     :library(_) | :unknown if is_enter(access.name) => @get_enter(base, access, lookup.owner)
     :library(_) | :unknown => @cells.add(access.cell, @library_attribute(base, access.name))
-    :standard(class) if class.makes_container() => if lookup.owner is :object(instance) {
-      @get(:container(@inherited_container(instance, class)), access)
-    }
     :standard(record_class) => @inherit_from_record(record_class, lookup)
     else => {}
   }
@@ -162,8 +163,7 @@ fn Tracer.adopt(edit self, ancestor: Value, instance: Object) {
     @watch_bases(ancestor, :adopt(instance))
   }
 
-  if ancestor is :standard(class) and class.makes_container() {
-    container = @inherited_container(instance, class)
+  if @inherited_container(instance, ancestor) is some(container) {
     @cells.add(container.origin, :container(container))
   }
 

@@ -109,7 +109,7 @@ fn Tracer.call(edit self, callee: Value, invocation: Invocation) {
     :container_method(container, method) => @call_container_method(container, method, invocation)
     :standard(:enum) => @call_outside(none, invocation, :unknown)
     :standard(function) => @call_standard(function, invocation)
-    :library(name) => @call_outside(name, invocation, :library_result(name))
+    :library(name) => @call_library(name, invocation)
     :library_result(_) | :unknown => @call_outside(none, invocation, :unknown)
     :withheld => _ = @cross_boundary(none, invocation)
     :absent => {

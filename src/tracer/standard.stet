@@ -115,11 +115,21 @@ fn is_logging_call(name: Str) -> Bool {
     and method is "debug" | "info" | "warning" | "error" | "exception" | "critical" | "log"
 }
 
-fn Tracer.call_standard(edit self, function: Standard, invocation: Invocation) {
+// `listed_as` is the name of a container's class, if a line spells it out.
+fn Tracer.call_standard(
+  edit self,
+  function: Standard,
+  invocation: Invocation,
+  listed_as: Str? = none,
+) {
   // A declared dataclass still fills the fields that aren't work, and `with` gets its object.
   if function is not :inert | :bytes | :fill_fields(_)
-      and @cross_boundary(none, invocation) is not none
+      and @cross_boundary(listed_as, invocation) is not none
       and function is not :enter(_) {
+    if function.makes_container() {
+      _ = @new_container(invocation.result, is_dict: function is not :collect, class: listed_as)
+    }
+
     return
   }
 
@@ -138,7 +148,7 @@ fn Tracer.call_standard(edit self, function: Standard, invocation: Invocation) {
       if name == "default" { @flow(cell, result) }
       if name == "default_factory" { @call_back(cell, invocation, [], result) }
     }
-    :collect => @fill(@new_container(result), invocation)
+    :collect => @fill(@new_container(result, class: listed_as), invocation)
     :chain | :endless | :iter => {
       if function is not :chain { @mark_blocking(invocation.caller) }
       items = @entry(@new_container(result))
@@ -149,9 +159,9 @@ fn Tracer.call_standard(edit self, function: Standard, invocation: Invocation) {
       }
     }
     :bytes => for cell in positional { @drain(cell, invocation, @cells.at(:discarded)) }
-    :dict => @fill(@new_container(result, is_dict: true), invocation)
+    :dict => @fill(@new_container(result, is_dict: true, class: listed_as), invocation)
     :default_dict => {
-      dict = @new_container(result, is_dict: true)
+      dict = @new_container(result, is_dict: true, class: listed_as)
       @call_back(@argument(invocation, 0), invocation, [], @entry(dict))
       @fill(dict, invocation.without_first())
     }

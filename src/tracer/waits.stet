@@ -1,8 +1,7 @@
 // Finding the calls that `waits` lines fit. They only matter in choosing handoffs.
 //
-// The trace doesn't keep a library's names for these lines, since a name such as queue.Queue would
-// take the place of what's known about that class, and its callbacks would be lost. So once the
-// trace is complete, markers for those names are sent along the ways that its values took.
+// The trace doesn't keep a library's names for these lines, so that they can't change the call
+// graph. Once it's complete, markers for those names are sent along the ways that its values took.
 part of tracer
 
 type Marker =
