@@ -5,13 +5,18 @@ part of tracer
 
 // Asks the libraries that Python would search before it found the exhibit's own member.
 fn Tracer.ask_earlier_libraries(edit self, lookup: Lookup) {
-  if not @has_mixin(lookup.start()) { return }
-  if not @wait_lines.is_empty() { @mixin_lookups.push(lookup) }
+  name = lookup.access.name
+  if not @wait_lines.is_empty() and @has_mixin(lookup.start()) { @mixin_lookups.push(lookup) }
+
+  // Few lookups get as far as needing the order.
+  may_be_listed =
+    name == "__init__" or @declarations.any(line => line.has_exact_end() and line.fits_member(name))
+  if not may_be_listed or not @has_mixin(lookup.start()) { return }
   libraries = @lineage(lookup.start()).filter(class => class is not :object(_))
-  if not libraries.any(base => @is_listed_member(base, lookup.access.name)) { return }
+  if not libraries.any(base => @is_listed_member(base, name)) { return }
 
   for base in @bases_before_mixin(lookup) {
-    if @is_listed_member(base, lookup.access.name) { @inherit_from_library(base, lookup) }
+    if @is_listed_member(base, name) { @inherit_from_library(base, lookup) }
   }
 }
 

@@ -170,7 +170,7 @@ fn merge_orders(take orders: List<List<Value>>, are_libraries_kin: Bool) -> List
   var merged = List<Value>()
   loop {
     orders.retain(order => not order.is_empty())
-    if orders.is_empty() { return merged }
+    if orders.size <= 1 { return merged + (orders.pop() else []) }
 
     var ready: Size? = none
     for at, order in orders {
@@ -178,6 +178,7 @@ fn merge_orders(take orders: List<List<Value>>, are_libraries_kin: Bool) -> List
       ready = at
       is_held_back = are_libraries_kin
         and is_library_class(order[0])
+        and order.size > 1
         and orders[at + 1..].any(other => other[1..].any(is_library_class))
       if not is_held_back { break }
     }
