@@ -60,6 +60,18 @@ fn Tracer.strongest_where(self, fits: fn(Declaration) -> Bool) -> Listing? {
 
   var found: Listing? = none
   for id, declaration in @declarations {
+    invariant every at, done in @declarations {
+      has_line(found, at) == (at < id and fits(done) and found?.role == done.role)
+    }
+
+    invariant every done in @declarations[..id] {
+      if fits(done) { found is some(best) and Int(best.role) <= Int(done.role) }
+    }
+
+    invariant if found is some(best) {
+      any done in @declarations[..id] { fits(done) and done.role == best.role }
+    }
+
     if fits(declaration) {
       found = stronger(found, Listing { role: declaration.role, ids: [id] })
     }
