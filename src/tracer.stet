@@ -181,6 +181,7 @@ type Tracer {
   unordered: Set<ClassId> = Set(),
   unchecked_lookups: Deque<(Cell, Lookup)> = Deque(),
   answered_lookups: Deque<Lookup> = Deque(),
+  mixin_orders: Map<ClassId, List<Value>> = Map(),  // Each is dropped if a base gets a new value.
   mixin_lookups: List<Lookup> = [],
   unchecked_instances: Deque<(Object, Invocation, Cell)> = Deque(),
   unfilled: Deque<(ClassId, Object, Invocation)> = Deque(),

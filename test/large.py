@@ -2,15 +2,17 @@
 """Runs the built program, $PROGRAM, on about 50,000 lines: 200 sensor threads and a very deep chain.
 
 Then it adds 1,000 classes in families 10 deep, whose methods a library calls, and then a listed wait that
-every route leads to.
+every route leads to. Last, a second exhibit has a stack of mixins, a listed queue and its own thread start.
 """
 
 import os
+import shutil
 import subprocess
 from pathlib import Path
 
 SENSORS, STAGES, DEPTH = 200, 100, 5000
 FAMILIES, GENERATIONS = 100, 10
+DIAMONDS = 40
 
 
 def chain(length, last_call):
@@ -50,3 +52,23 @@ expect_violations(2 * (SENSORS + 1 + FAMILIES * GENERATIONS))
 with open("calls", "a") as calls:
     calls.write("waits serial.Serial.readline\nwaits *.recv\n")
 expect_violations(2 * (SENSORS + 1 + FAMILIES * GENERATIONS), "2 handoffs")
+
+# Each thread is passed a queue, and draws the gauge in it by way of every mixin's super().
+forward = "    def draw(self): super().draw()\n"
+source = """\
+import pygame, queue, serial, threading
+def spawn(job, gauges): threading.Thread(target=job, args=(gauges,)).start()
+def poll(gauges, take=lambda gauges: gauges.get()):
+    with take(gauges) as gauge: gauge.draw()
+class C0(serial.Serial):
+    def draw(self): pygame.display.flip()
+"""
+for at in range(DIAMONDS):
+    source += f"class A{at}(C{at}):\n{forward}class B{at}(C{at}):\n{forward}class C{at + 1}(A{at}, B{at}): pass\n"
+    source += f"q{at} = queue.Queue()\nq{at}.put(C{at + 1}())\nspawn(poll, q{at})\n"
+shutil.rmtree(kiosk)
+kiosk.mkdir()
+(kiosk / "app.py").write_text(source)
+with open("calls", "a") as calls:
+    calls.write("thread app.spawn 1\nhandoff queue.Queue.put_nowait\n")
+expect_violations(DIAMONDS)

@@ -5,18 +5,10 @@ part of tracer
 
 // Asks the libraries that Python would search before it found the exhibit's own member.
 fn Tracer.ask_earlier_libraries(edit self, lookup: Lookup) {
-  name = lookup.access.name
-  if not @wait_lines.is_empty() and @has_mixin(lookup.start()) { @mixin_lookups.push(lookup) }
-
-  // Few lookups get as far as needing the order.
-  may_be_listed =
-    name == "__init__" or @declarations.any(line => line.has_exact_end() and line.fits_member(name))
-  if not may_be_listed or not @has_mixin(lookup.start()) { return }
-  libraries = @lineage(lookup.start()).filter(class => class is not :object(_))
-  if not libraries.any(base => @is_listed_member(base, name)) { return }
-
+  if @mixin_order(lookup.start()).is_empty() { return }
+  if not @wait_lines.is_empty() { @mixin_lookups.push(lookup) }
   for base in @bases_before_mixin(lookup) {
-    if @is_listed_member(base, name) { @inherit_from_library(base, lookup) }
+    if @is_listed_member(base, lookup.access.name) { @inherit_from_library(base, lookup) }
   }
 }
 
@@ -33,13 +25,13 @@ fn Tracer.mark_earlier_libraries(edit self, lookup: Lookup) {
 }
 
 fn Tracer.bases_before_mixin(edit self, lookup: Lookup) -> List<Value> {
-  order = @search_order(lookup.start())
+  order = @mixin_order(lookup.start())
   skipped = order.find_where(class => class == lookup.above.map(class_value))
   searched = if skipped is some(last) { order[last + 1..] } else { order[..] }
   (program, name) = (@program, lookup.access.name)
   mixin = searched.find_where(class => namespace_of(program, class)?.members.has(name) == true)
     else return []
-  searched[..mixin]
+  searched[..mixin].filter(class => class is not :object(_))
 }
 
 fn Tracer.is_listed_member(self, base: Value, name: Str) -> Bool {
@@ -52,10 +44,6 @@ fn Tracer.is_listed_member(self, base: Value, name: Str) -> Bool {
     line.has_exact_end()
       and (line.matches("{class}.{name}") or (name == "__init__" and line.matches(class)))
   })
-}
-
-fn Tracer.has_mixin(edit self, class: Value) -> Bool {
-  @ancestry([class]).any(heir => @written_bases(heir).size > 1)
 }
 
 fn Tracer.written_bases(edit self, class: Value) -> List<Cell> {

@@ -24,6 +24,7 @@ fn Tracer.watch_orders(edit self, class: ClassId, use: Use) {
 
 fn Tracer.reorder(edit self, class: ClassId, new_ancestor: Value) {
   @unordered.add(class)
+  _ = @mixin_orders.swap_remove(class)
   @watch_bases(new_ancestor, :reorder(class))
 }
 
@@ -130,16 +131,25 @@ fn Tracer.surely_defines(self, class: Value, name: Str) -> Bool {
 }
 
 // Returns one order, which has all that each base may be. A library's class is put first among
-// those, so that it isn't hidden.
-fn Tracer.search_order(edit self, class: Value) -> List<Value> {
-  var family = Family()
+// those, so that it isn't hidden. It's empty unless an ancestor has several bases.
+fn Tracer.mixin_order(edit self, class: Value) -> List<Value> {
+  :object(own) = class else return []
+  if not @survey.has_mixins { return [] }
+  if @mixin_orders.get(own.class) is some(order) { return order }
+
+  var family = Family(), has_mixin = false
   for heir in @lineage(class) {
-    family[heir] = @written_bases(heir)
+    bases = @written_bases(heir)
+    if bases.size > 1 { has_mixin = true }
+    family[heir] = bases
       .flat_map(cell => @cells.values_in(cell).sorted_by(base => base is :object(_)))
       .filter(base => base != heir)
   }
 
-  order_in(family, class)
+  order: List<Value> = if has_mixin { order_in(family, class) } else { [] }
+  @mixin_orders[own.class] = order
+  @cells.watch(@constant(class), :reorder(own.class))
+  order
 }
 
 // The libraries' own bases can't be seen. If they're kin, they share one, which holds back whatever
@@ -160,7 +170,15 @@ fn linearize(
   known[class] = []  // After `class Panel(Panel)`, a class is among its own ancestors.
 
   orders = bases.map(base => linearize(family, base, are_libraries_kin, edit known))
-  order: List<Value> = [class] + merge_orders(orders + [bases], are_libraries_kin)
+
+  // Classes that can't be told apart are only kept once in a row, or each diamond would double
+  // them.
+  var order: List<Value> = [class], row_start = 1
+  for next in merge_orders(orders + [bases], are_libraries_kin) {
+    if not order[row_start..].has(next) { order.push(next) }
+    if next is :object(_) { row_start = order.size }
+  }
+
   known[class] = order
   order
 }
