@@ -1,5 +1,7 @@
 # Reviews
 
+Bugs 1, 2, 5, 10 and 13 have since been fixed, and so has the `super(B, self)` case of bug 9.
+
 ## 2027-01-08, at 7f6d3e4
 
 I read the code, and compared the reports on about 100 small exhibits with real runs. I also tried 30 ways to

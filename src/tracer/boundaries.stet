@@ -355,8 +355,8 @@ fn Tracer.gather_work(edit self, value: Value, to: Cell, with_keys: Bool) {
   }
 }
 
-// A declared function's own body doesn't get the work, so however it's written, the work only runs
-// where it's declared to.
+// A declared function's own body doesn't get the work itself, so however it's written, the work
+// only runs where it's declared to.
 fn Tracer.without_work(edit self, argument: Cell) -> Cell {
   rest = @cells.at(:without_work(argument))
   @cells.watch(argument, :copy_unless_work(rest))
