@@ -93,6 +93,21 @@ fn Tracer.deliver_all(edit self, invocation: Invocation, recipient: Recipient) {
   }
 }
 
+fn Tracer.spread(edit self, packed: Value, recipient: Recipient, shift: Int) {
+  if packed is :container(container) {
+    @each_entry(container, :deliver(recipient, shift))
+  } else if packed is :record(record) {
+    @each_entry(@positions(record), :deliver(recipient, shift))
+  }
+}
+
+// Makes a list of the items of a generator or of an object, so that they can be spread.
+fn Tracer.unroll(edit self, source: Value, access: Access) {
+  if source is :paused(_) | :repeater(_, _, _) | :started(_, _) | :object(_) {
+    @iterate(source, Access { ..access, cell: @entry(@new_container(access.cell)) }, none)
+  }
+}
+
 fn Tracer.deliver_entry(edit self, recipient: Recipient, shift: Int, key: Selector?, cell: Cell) {
   some(:position(index)) = key else return @deliver(recipient, key, cell)
   if Size.of(index + shift) is some(position) { @deliver(recipient, :position(position), cell) }

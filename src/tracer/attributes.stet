@@ -68,6 +68,13 @@ fn Tracer.get_enter(edit self, owner: Value, access: Access, entered: Value) {
   }
 }
 
+// A line that fits a class fits the calls of its __init__ too.
+fn Tracer.get_listed_initializer(edit self, listing: Listing, class: Cell, access: Access) {
+  initializer = @cells.at(:initializer_of(class))
+  @cells.add(access.cell, :declared(listing, initializer))
+  @cells.watch(class, :get(Access { ..access, cell: initializer }))
+}
+
 fn Tracer.add_module(edit self, cell: Cell, name: Str) {
   @cells.add(cell, :module(name))
   if @program.aliases.get(name) is some(behind) { @cells.add(cell, :module(behind)) }
@@ -86,6 +93,9 @@ fn Tracer.get(edit self, owner: Value, access: Access) {
       @cells.add(access.cell, :absent)
     :object(_) => @look_up(Lookup { owner, access })
     :absent => return @cells.add(access.cell, owner)
+    :started(_, _) if access.name == "__call__" => return @cells.add(access.cell, owner)
+    :declared(listing, class) if access.name == "__init__" =>
+      return @get_listed_initializer(listing, class, access)
     // Its methods, such as send, all resume it.
     :paused(_) | :started(_, _) => @cells.add(access.cell, owner)
     :repeater(_, _, _) if access.name is "__next__" | "send" => @cells.add(access.cell, owner)

@@ -76,6 +76,17 @@ fn Tracer.add_instance(edit self, cell: Cell, instance: Object) {
   @flow(@cells.at(:beside(instance)), cell)
 }
 
+// Does a built-in __new__.
+fn Tracer.allocate(edit self, given: Value, site: SiteId, to: Cell) {
+  match given {
+    :object(Object { class, site: none }) =>
+      _ = @new_instance(class, Invocation { caller: :nobody, site, result: to })
+    // The exhibit's own __new__ was given the instance in place of its class.
+    :object(instance) => @add_instance(to, instance)
+    else => {}
+  }
+}
+
 fn Tracer.construct(edit self, class: ClassId, invocation: Invocation) {
   instance = @new_instance(class, invocation)
   listing = stronger(@listing_of(@program.classes[class].name), invocation.listing)

@@ -50,7 +50,8 @@ fn Tracer.entry(edit self, container: Container, key: Selector? = none) -> Cell 
 
 fn Tracer.keys(edit self, container: Container) -> Cell { @cells.at(:keys(container)) }
 
-fn Tracer.add_entry(edit self, container: Container, key: Selector?, key_cell: Cell, cell: Cell) {
+fn Tracer.add_entry(edit self, owner: Value, key: Selector?, key_cell: Cell, cell: Cell) {
+  :container(container) = owner else return
   @flow(key_cell, @keys(container))
   @flow(cell, @entry(container, key))
 }
@@ -92,6 +93,14 @@ fn Tracer.merge(edit self, source: Container, into: Container) {
   @flow(@keys(source), @keys(into))
 }
 
+fn Tracer.copy_container(edit self, source: Value, to: Cell, span: Span?) {
+  if source is :container(container) {
+    @merge(container, @new_container(to, container.is_dict))
+  } else if source is :record(record) {
+    @read_positions(record, none, span, @entry(@new_container(to)))
+  }
+}
+
 fn Tracer.container_without_work(edit self, container: Container) -> Container {
   claim result.hides_work
 
@@ -124,7 +133,7 @@ fn Tracer.get_item(edit self, owner: Value, access: Access, key: Selector?) {
 
 fn Tracer.set_item(edit self, owner: Value, access: Access, key: Selector?, key_cell: Cell) {
   if owner is :container(container) and @listed_member(container, "__setitem__") is none {
-    @add_entry(container, key, key_cell, access.cell)
+    @add_entry(owner, key, key_cell, access.cell)
   } else {
     arguments = Arguments { positional: [key_cell, access.cell] }
     @call_method(owner, "__setitem__", Invocation { ..@as_invocation(access), arguments })
@@ -186,6 +195,11 @@ fn Tracer.drain(
 // result.
 fn Tracer.wrap(edit self, argument: Cell, invocation: Invocation, to: Cell) {
   @cells.watch(argument, :wrap(invocation.as_loop(to), invocation.result))
+}
+
+fn Tracer.wrap_source(edit self, source: Value, access: Access, wrapper: Cell) {
+  if source is :repeater(_, _, _) { return @cells.add(wrapper, source) }
+  @iterate(source, access, none)
 }
 
 fn Invocation.as_loop(self, items: Cell) -> Access {
@@ -288,8 +302,9 @@ fn Tracer.fill(edit self, container: Container, invocation: Invocation) {
 }
 
 // A dict is filled from another dict, or from pairs.
-fn Tracer.fill_dict(edit self, source: Value, dict: Container, invocation: Invocation) {
+fn Tracer.fill_dict(edit self, source: Value, dict: Container, caller: Caller, site: SiteId) {
   if source is :container(other) and other.is_dict { return @merge(other, dict) }
+  invocation = Invocation { ..@from_nowhere(site), caller }
   pairs = @cells.at(:pairs_for(dict))
   @drain(@constant(source), invocation, pairs)
   @drain(pairs, invocation, @keys(dict), :position(0))

@@ -19,6 +19,10 @@ fn Tracer.fields_of(edit self, class: ClassId) -> Map<Text, python.Field> {
   fields
 }
 
+fn Tracer.fill_fields_later(edit self, receiver: Value, class: ClassId, invocation: Invocation) {
+  if receiver is :object(instance) { @unfilled.push_back((class, instance, invocation)) }
+}
+
 // Runs the __init__ of `class`, which is the instance's own or one of its ancestors.
 fn Tracer.fill_fields(edit self, class: ClassId, instance: Object, invocation: Invocation) {
   var positional = List<Text>(), named = List<Text>(), passed_on = List<Cell>()

@@ -52,6 +52,10 @@ fn Tracer.pass_unknown_objects(edit self, frame: FrameId, invocation: Invocation
   }
 }
 
+fn Tracer.return_to_library(edit self, returned: Value, entry: FrameId) {
+  if returned is :paused(frame) { @library_actions.push_back(:resume(entry, frame)) }
+}
+
 // The library resumes a generator or a coroutine that its entry returns, as a wrapper does. The
 // route goes through the entry's call that made it.
 fn Tracer.resume_result(edit self, entry: FrameId, paused: FrameId) {

@@ -30,6 +30,15 @@ fn Tracer.watch_bases(edit self, holder: Value, use: Use) {
 
 fn Tracer.look_up(edit self, lookup: Lookup) { @look_in(@constant(lookup.start()), lookup) }
 
+fn Tracer.make_super(edit self, receiver: Value, above: ClassId, to: Cell) {
+  if receiver is :object(object) { @cells.add(to, :super(above, object)) }
+}
+
+// Does `super(Other, self)`. If Other isn't the exhibit's own, it's taken for a plain `super()`.
+fn Tracer.name_super(edit self, other: Value, written_in: ClassId, receiver: Cell, to: Cell) {
+  @cells.watch(receiver, :make_super(other.as_object()?.class else written_in, to))
+}
+
 fn Tracer.look_up_above(edit self, class: ClassId, lookup: Lookup) {
   if @survey.has_mixins and lookup.owner is :object(receiver) {
     @watch_orders(receiver.class, :look_up_next(class, lookup))

@@ -26,6 +26,15 @@ fn counted_forward(index: Int, size: Size) -> Int {
   if index < 0 { index + size } else { index }
 }
 
+// Finds what a pattern such as `case Alarm(_, job)` takes from a named tuple or a dataclass.
+fn Tracer.get_tuple_field(edit self, subject: Value, to: Cell, position: Size) {
+  if subject is :record(record) {
+    @read_positions(record, :position(position), none, to)
+  } else if subject is :object(instance) {
+    @flow(@cells.at(:field_at(instance, position)), to)
+  }
+}
+
 fn Tracer.define_tuple_class(edit self, invocation: Invocation) {
   program = @program
   shape: read python.TupleShape? = program.tuple_shapes.get(invocation.site)

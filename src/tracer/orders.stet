@@ -14,6 +14,11 @@ type Order =
   | plain  // No ancestor has two bases, so a search can just go up through them.
   | any(ancestors: List<Value>)
 
+fn Value.as_order(self) -> read Order {
+  :order(order) = self else panic("a class's orders are all orders")
+  order
+}
+
 // Each class's bases, as they're written.
 type Family = Map<Value, List<Value>>
 

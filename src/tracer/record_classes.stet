@@ -56,3 +56,7 @@ fn Tracer.initialize(edit self, invocation: Invocation) {
   @cells.watch(instance, :fill_record(rest))
   @flow(instance, invocation.result)
 }
+
+fn Tracer.fill_if_record(edit self, receiver: Value, invocation: Invocation) {
+  if receiver is :record(record) { @fill_record(record, invocation) }
+}

@@ -44,6 +44,11 @@ fn Tracer.get_field(edit self, record: Record, access: Access) {
   @each_entry(@fields(record), :read(:keyword(access.name), access.cell))
 }
 
+// Does vars().
+fn Tracer.get_fields(edit self, owner: Value, to: Cell) {
+  if owner is :record(record) { @cells.add(to, :container(@fields(record))) }
+}
+
 fn Tracer.record_without_work(edit self, record: Record) -> Record {
   view = Record { ..record, hides_work: true }
   if not record.hides_work {

@@ -17,9 +17,12 @@ fn Tracer.find_work_to_start(edit self, value: Value, site: SiteId, to: Cell) {
   @cells.watch(@work_in(@constant(value), with_keys: true), :add_started(value, site, to))
 }
 
-// If one listed function passes its work on to another, that's still one thread.
-fn Tracer.add_started(edit self, work: Value, site: SiteId, to: Cell) {
+// `found` is something that can be run in `work`, or is `work` itself.
+fn Tracer.add_started(edit self, found: Value, work: Value, site: SiteId, to: Cell) {
+  if found is :unknown { return }  // That isn't withheld, so the body already has it.
+
   match work {
+    // If one listed function passes its work on to another, that's still one thread.
     :started(_, _) => @cells.add(to, work)
     :container(container) => if not container.hides_work {
       view = Container { ..container, origin: @cells.at(:started_in(work, site)), hides_work: true }

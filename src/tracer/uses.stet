@@ -2,41 +2,48 @@
 part of tracer
 
 type Use =
+  // Attributes
+  | get(Access)
+  | set(Access)
+  // Calls
+  | call(Invocation)
+  | operate(method: Text, Invocation)
+  | wait_for(Access)
+  | spread(Recipient, shift: Int)
+  | unroll(Access)
+  | return_to_library(entry: FrameId)
+  // The work that a call is given
+  | gather_work(to: Cell, with_keys: Bool)
   | copy_unless_work(Cell)
   | find_work_to_start(SiteId, to: Cell)
   | add_started(Value, SiteId, to: Cell)
-  | get(Access)
-  | set(Access)
+  // Containers
   | get_item(Access, key: Selector?)
   | set_item(Access, key: Selector?, key_cell: Cell)
   | iterate(Access, position: Selector?)
   | wrap(Access, wrapper: Cell)
-  | unroll(Access)  // It makes a list of the items of a generator or of an object.
-  | wait_for(Access)
   | add_entry(key: Selector?, key_cell: Cell, cell: Cell)
   | copy_container(to: Cell, Span?)
-  | get_tuple_field(to: Cell, position: Size)
   | fill_dict(Container, Caller, SiteId)
-  | fill_record(Invocation)
-  | fill_fields(ClassId, Invocation)
-  | get_fields(to: Cell)
   | entry(EntryUse)
-  | spread(Recipient, shift: Int)
-  | call(Invocation)
-  | operate(method: Text, Invocation)
+  // Records
+  | fill_record(Invocation)
+  | get_fields(to: Cell)
+  | get_tuple_field(to: Cell, position: Size)
+  // Instances
+  | allocate(SiteId, to: Cell)
+  | adopt(Object)
+  | fill_fields(ClassId, Invocation)
   | bind(Lookup)
+  // Inheritance
   | inherit(name: Text, to: Cell)
+  | find_outside_bases(to: Cell)
+  | inherit_from_library(Lookup)
+  | make_super(above: ClassId, to: Cell)
+  | name_super(written_in: ClassId, receiver: Cell, to: Cell)
   | reorder(ClassId)
   | inherit_in_order(ClassId, name: Text, to: Cell)
   | look_up_next(above: ClassId, Lookup)
-  | find_outside_bases(to: Cell)
-  | gather_work(to: Cell, with_keys: Bool)
-  | inherit_from_library(Lookup)
-  | allocate(SiteId, to: Cell)
-  | adopt(Object)
-  | make_super(above: ClassId, to: Cell)
-  | name_super(written_in: ClassId, receiver: Cell, to: Cell)
-  | return_to_library(entry: FrameId)
 
 // The code that's running when a use acts. A use that can't run anything has none.
 spec fn Use.caller(self) -> Caller {
@@ -79,91 +86,87 @@ fn Tracer.apply(edit self, use: Use, value: Value) {
       or (use is :adopt(_) and next.caller() is :new_thread)
   }
 
+  // Two kinds of value wrap others, and most uses only act on what's inside.
+  match value {
+    :started(_, work) if not use.needs_thread_of(work) => @cells.watch(@constant(work), use)
+    :declared(_, behind) if not use.needs_listing() => @cells.watch(behind, use)
+    // The subclass's instance is in the same cell, and leads here unless it has its own method.
+    :container(Container { is_inherited: true, .. }) if use.may_be_overridden() => {}
+    else => @dispatch(use, value)
+  }
+}
+
+// These run work or pass it on, so they mustn't lose what the list says of it.
+fn Use.handles_work(self) -> Bool {
+  self is :call(_)
+    | :bind(_)
+    | :gather_work(_, _)
+    | :copy_unless_work(_)
+    | :find_work_to_start(_, _)
+    | :add_started(_, _, _)
+}
+
+// Whether this may lead to running `work`. Almost any use may resume a generator or an iterator.
+fn Use.needs_thread_of(self, work: Value) -> Bool {
+  @handles_work() or @reads("__call__") or work is :paused(_) | :repeater(_, _, _)
+}
+
+// A class's listing also goes for its __init__ and its subclasses.
+fn Use.needs_listing(self) -> Bool {
+  @handles_work()
+    or @reads("__init__")
+    or self is :find_outside_bases(_) | :adopt(_) | :inherit_from_library(_)
+}
+
+fn Use.reads(self, attribute: Str) -> Bool { self is :get(access) and access.name == attribute }
+
+fn Use.may_be_overridden(self) -> Bool {
+  self is :get(_) | :get_item(_, _) | :set_item(_, _, _) | :iterate(_, _) | :wrap(_, _)
+}
+
+// Each use has just one arm, so their order doesn't matter.
+fn Tracer.dispatch(edit self, use: Use, value: Value) {
   match use {
-    :copy_unless_work(cell) => @unchecked_arguments.push_back((cell, value))
-    :call(invocation) => @call(value, invocation)
-    :bind(lookup) => @bind(value, lookup)
-    :gather_work(to, with_keys) => @gather_work(value, to, with_keys)
-    :find_work_to_start(site, to) => @find_work_to_start(value, site, to)
-    :add_started(work, site, to) => if value is not :unknown { @add_started(work, site, to) }
-    :get(access) if access.name == "__call__" and value is :started(_, _) =>
-      @cells.add(access.cell, value)
-    // The remaining uses don't run started work, unless they resume it.
-    _ if value is :started(_, work) and work is not :paused(_) | :repeater(_, _, _) =>
-      @cells.watch(@constant(work), use)
-    :find_outside_bases(to) => @find_outside_bases(value, to)
-    :adopt(instance) => @adopt(value, instance)
-    :inherit_from_library(lookup) => @inherit_from_library(value, lookup)
-    :get(access) if access.name == "__init__" and value is :declared(listing, class) => {
-      initializer = @cells.at(:initializer_of(class))
-      @cells.add(access.cell, :declared(listing, initializer))
-      @cells.watch(class, :get(Access { ..access, cell: initializer }))
-    }
-    // The remaining uses look straight through a declaration.
-    _ if value is :declared(_, cell) => @cells.watch(cell, use)
-    // A subclass may override these, so they're left to its instance.
-    :get(_) | :get_item(_, _) | :set_item(_, _, _) | :iterate(_, _) | :wrap(_, _)
-      if value is :container(Container { is_inherited: true, .. }) => {}
     :get(access) => @get(value, access)
     :set(access) => @set(value, access)
+
+    :call(invocation) => @call(value, invocation)
+    :operate(name, invocation) => @operate(value, name, invocation)
+    :wait_for(access) => @wait_for(value, access)
+    :spread(recipient, shift) => @spread(value, recipient, shift)
+    :unroll(access) => @unroll(value, access)
+    :return_to_library(entry) => @return_to_library(value, entry)
+
+    :gather_work(to, with_keys) => @gather_work(value, to, with_keys)
+    :copy_unless_work(to) => @copy_unless_work(value, to)
+    :find_work_to_start(site, to) => @find_work_to_start(value, site, to)
+    :add_started(work, site, to) => @add_started(value, work, site, to)
+
     :get_item(access, key) => @get_item(value, access, key)
     :set_item(access, key, key_cell) => @set_item(value, access, key, key_cell)
     :iterate(access, position) => @iterate(value, access, position)
-    :wrap(_, wrapper) if value is :repeater(_, _, _) => @cells.add(wrapper, value)
-    :wrap(access, _) => @iterate(value, access, none)
-    :unroll(access) => if value is :paused(_) | :repeater(_, _, _) | :started(_, _) | :object(_) {
-      @iterate(value, Access { ..access, cell: @entry(@new_container(access.cell)) }, none)
-    }
-    :operate(name, invocation) => @operate(value, name, invocation)
-    :add_entry(key, key_cell, cell) => if value is :container(container) {
-      @add_entry(container, key, key_cell, cell)
-    }
-    :copy_container(to, span) => if value is :container(source) {
-      @merge(source, @new_container(to, source.is_dict))
-    } else if value is :record(record) {
-      @read_positions(record, none, span, @entry(@new_container(to)))
-    }
-    :get_tuple_field(to, position) => if value is :record(record) {
-      @read_positions(record, :position(position), none, to)
-    } else if value is :object(instance) {
-      @flow(@cells.at(:field_at(instance, position)), to)
-    }
-    :fill_dict(dict, caller, site) =>
-      @fill_dict(value, dict, Invocation { ..@from_nowhere(site), caller })
-    :fill_record(invocation) => if value is :record(record) { @fill_record(record, invocation) }
-    :fill_fields(class, invocation) => if value is :object(instance) {
-      @unfilled.push_back((class, instance, invocation))
-    }
-    :get_fields(to) => if value is :record(record) { @cells.add(to, :container(@fields(record))) }
+    :wrap(access, wrapper) => @wrap_source(value, access, wrapper)
+    :add_entry(key, key_cell, cell) => @add_entry(value, key, key_cell, cell)
+    :copy_container(to, span) => @copy_container(value, to, span)
+    :fill_dict(dict, caller, site) => @fill_dict(value, dict, caller, site)
     :entry(entry_use) => @use_entry(entry_use, value)
-    :spread(recipient, shift) => if value is :container(container) {
-      @each_entry(container, :deliver(recipient, shift))
-    } else if value is :record(record) {
-      @each_entry(@positions(record), :deliver(recipient, shift))
-    }
-    :wait_for(access) => @wait_for(value, access)
+
+    :fill_record(invocation) => @fill_if_record(value, invocation)
+    :get_fields(to) => @get_fields(value, to)
+    :get_tuple_field(to, position) => @get_tuple_field(value, to, position)
+
+    :allocate(site, to) => @allocate(value, site, to)
+    :adopt(instance) => @adopt(value, instance)
+    :fill_fields(class, invocation) => @fill_fields_later(value, class, invocation)
+    :bind(lookup) => @bind(value, lookup)
+
     :inherit(name, to) => @inherit(value, name, to)
+    :find_outside_bases(to) => @find_outside_bases(value, to)
+    :inherit_from_library(lookup) => @inherit_from_library(value, lookup)
+    :make_super(above, to) => @make_super(value, above, to)
+    :name_super(written_in, receiver, to) => @name_super(value, written_in, receiver, to)
     :reorder(class) => @reorder(class, value)
-    :inherit_in_order(class, name, to) => if value is :order(order) {
-      @inherit_in_order(order, class, name, to)
-    }
-    :look_up_next(class, lookup) => if value is :order(order) {
-      @look_up_next(order, class, lookup)
-    }
-    :allocate(site, to) => match value {
-      :object(Object { class, site: none }) =>
-        _ = @new_instance(class, Invocation { caller: :nobody, site, result: to })
-      // The exhibit's own __new__ was given the instance in place of its class.
-      :object(instance) => @add_instance(to, instance)
-      else => {}
-    }
-    :make_super(class, to) => if value is :object(receiver) {
-      @cells.add(to, :super(class, receiver))
-    }
-    :name_super(written_in, receiver, to) =>
-      @cells.watch(receiver, :make_super(value.as_object()?.class else written_in, to))
-    :return_to_library(entry) => if value is :paused(frame) {
-      @library_actions.push_back(:resume(entry, frame))
-    }
+    :inherit_in_order(class, name, to) => @inherit_in_order(value.as_order(), class, name, to)
+    :look_up_next(class, lookup) => @look_up_next(value.as_order(), class, lookup)
   }
 }
