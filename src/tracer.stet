@@ -9,7 +9,7 @@ import ./declarations { Declaration, Selector }
 import ./handoffs { Obstacles }
 import ./python { ClassId, Program, Span, Step, Variable }
 
-part tracer/steps, tracer/uses
+part tracer/steps, tracer/uses, tracer/backlog
 part tracer/attributes
 part tracer/invocations
 part tracer/arguments, tracer/boundaries, tracer/started, tracer/waits
@@ -110,23 +110,11 @@ type Tracer {
   cells: Cells<Location, Value, Use> = Cells(),
   frames: Numbering<Frame> = Numbering(),
   frames_begun: Size = 0,
-  unchecked_imports: Deque<(Cell, Lookup)> = Deque(),
-  possible_members: Deque<(ClassId, Access, Cell)> = Deque(),
-  class_items: Deque<(ClassId, Selector?, Cell)> = Deque(),
-  unordered: Set<ClassId> = Set(),
-  unchecked_lookups: Deque<(Cell, Lookup)> = Deque(),
-  answered_lookups: Deque<Lookup> = Deque(),
+  backlog: Backlog = Backlog {},
   mixin_orders: Map<ClassId, List<Value>> = Map(),  // Each is dropped if a base gets a new value.
   mixin_lookups: List<Lookup> = [],
-  unchecked_instances: Deque<(Object, Invocation, Cell)> = Deque(),
-  unfilled: Deque<(ClassId, Object, Invocation)> = Deque(),
-  unchecked_arguments: Deque<(Cell, Value)> = Deque(),
-  library_actions: Deque<LibraryAction> = Deque(),
-  defined: Deque<Closure> = Deque(),
   methods_sought: Set<Cell> = Set(),
   entered: Set<Closure> = Set(),
-  unchecked_calls: Deque<(Cell, Invocation)> = Deque(),
-  needing_instances: Deque<ClassId> = Deque(),
   calls: Set<Call> = Set(),
   obstacles: Obstacles = Obstacles {},
   applied_lines: Set<Int> = Set(),
@@ -211,47 +199,6 @@ fn Survey.of(program: Program) -> Survey {
   }
 
   survey
-}
-
-// Does one piece of work, or returns false if there's none left. The later kinds act on what hasn't
-// been found, so they wait until the earlier ones have nothing more to find.
-fn Tracer.advance(edit self) -> Bool {
-  if @cells.next() is some((use, value)) {
-    @apply(use, value)
-  } else if @frames_begun < @frames.items.size {
-    @begin(@frames_begun)
-    @frames_begun += 1
-  } else if @unchecked_imports.pop_front() is some((searched, lookup)) {
-    @check_lookup(searched, lookup)
-  } else if @possible_members.pop_front() is some((class, assignment, to)) {
-    @define_member(class, assignment, to)
-  } else if @class_items.pop_front() is some((class, key, to)) {
-    @get_class_item(class, key, to)
-  } else if not @unordered.is_empty() {
-    for class in replace(edit @unordered, Set()) { @add_orders(class) }
-  } else if @unchecked_lookups.pop_front() is some((searched, lookup)) {
-    @check_lookup(searched, lookup)
-  } else if @answered_lookups.pop_front() is some(lookup) {
-    @ask_earlier_libraries(lookup)
-  } else if @unchecked_arguments.pop_front() is some((cell, value)) {
-    @add_unless_work(cell, value)
-  } else if @unchecked_instances.pop_front() is some((instance, setup, result)) {
-    @finish_instance(instance, setup, result)
-  } else if @unfilled.pop_front() is some((class, instance, invocation)) {
-    @fill_fields(class, instance, invocation)
-  } else if @library_actions.pop_front() is some(action) {
-    @act_for_library(action)
-  } else if @defined.pop_front() is some(closure) {
-    if not @entered.has(closure) { @trace_uncalled(closure) }
-  } else if @unchecked_calls.pop_front() is some((callee, invocation)) {
-    if @cells.is_empty(callee) { @call_outside(none, invocation) }
-  } else if @needing_instances.pop_front() is some(class) {
-    @ensure_instance(class)
-  } else {
-    return false
-  }
-
-  true
 }
 
 fn Tracer.enter(edit self, frame: Frame) -> FrameId {

@@ -365,7 +365,7 @@ fn Tracer.without_work(edit self, argument: Cell) -> Cell {
 
 // An object is work if it has a __call__, which can't be told until its bases are known.
 fn Tracer.copy_unless_work(edit self, value: Value, to: Cell) {
-  @unchecked_arguments.push_back((to, value))
+  @backlog.arguments.push_back((to, value))
 }
 
 fn Tracer.add_unless_work(edit self, cell: Cell, value: Value) {

@@ -67,7 +67,7 @@ fn Tracer.new_instance(edit self, class: ClassId, invocation: Invocation) -> Obj
   @add_instance(invocation.result, instance)
   @add_instance(@constant(:object(instance)), instance)  // This is what its methods get as self.
   @adopt(class_value(class), instance)
-  if @fits.classes.has(class) { @library_actions.push_back(:call_methods(instance)) }
+  if @fits.classes.has(class) { @backlog.library_actions.push_back(:call_methods(instance)) }
   instance
 }
 
@@ -95,7 +95,7 @@ fn Tracer.construct(edit self, class: ClassId, invocation: Invocation) {
   @wait_at(invocation, @waits_for(@program.classes[class].name))
   @call_own_method(instance, "__new__", Invocation { ..invocation, listing })
   @call_method(:object(instance), "__init__", setup)
-  @unchecked_instances.push_back((instance, setup, invocation.result))
+  @backlog.instances.push_back((instance, setup, invocation.result))
 }
 
 // Does the part of making an instance that needs all its ancestors to be known.
@@ -127,7 +127,7 @@ fn Tracer.trace_uncalled(edit self, closure: Closure) {
   frame = @enter(Frame { closure })
   if @program.functions[closure.function].kind is :method(class) {
     @pass(frame, :position(0), @cells.at(:instances(class)))
-    @needing_instances.push_back(class)
+    @backlog.needing_instances.push_back(class)
   }
 }
 

@@ -120,7 +120,8 @@ fn Tracer.get_item(edit self, owner: Value, access: Access, key: Selector?) {
     :container(container) if key is none => @flow(@items(container), access.cell)
     :container(container) => @each_entry(container, :read(key, access.cell))
     :record(record) => @read_positions(record, key, access.span, access.cell)
-    :object(Object { class, site: none }) => @class_items.push_back((class, key, access.cell))
+    :object(Object { class, site: none }) =>
+      @backlog.class_items.push_back((class, key, access.cell))
     :standard(_) => @cells.add(access.cell, owner)
     :library(name) if @is_scout or standard_named(name) is not none =>
       @cells.add(access.cell, owner)

@@ -20,7 +20,7 @@ fn Tracer.fields_of(edit self, class: ClassId) -> Map<Text, python.Field> {
 }
 
 fn Tracer.fill_fields_later(edit self, receiver: Value, class: ClassId, invocation: Invocation) {
-  if receiver is :object(instance) { @unfilled.push_back((class, instance, invocation)) }
+  if receiver is :object(instance) { @backlog.unfilled.push_back((class, instance, invocation)) }
 }
 
 // Runs the __init__ of `class`, which is the instance's own or one of its ancestors.

@@ -12,7 +12,8 @@ fn Tracer.act_for_library(edit self, action: LibraryAction) {
     :call_function(function, holder) =>
       @call_from_library(holder, @program.functions[function].site)
     // A stand-in lacks the exhibit's arguments, so it's the last resort for a class that's made.
-    :get_instance(class) if @fits.classes[class].is_made => @needing_instances.push_back(class)
+    :get_instance(class) if @fits.classes[class].is_made =>
+      @backlog.needing_instances.push_back(class)
     :get_instance(class) => @ensure_instance(class)
     :call_methods(instance) => @call_entry_methods(instance)
     :resume(entry, paused) => @resume_result(entry, paused)
@@ -53,7 +54,7 @@ fn Tracer.pass_unknown_objects(edit self, frame: FrameId, invocation: Invocation
 }
 
 fn Tracer.return_to_library(edit self, returned: Value, entry: FrameId) {
-  if returned is :paused(frame) { @library_actions.push_back(:resume(entry, frame)) }
+  if returned is :paused(frame) { @backlog.library_actions.push_back(:resume(entry, frame)) }
 }
 
 // The library resumes a generator or a coroutine that its entry returns, as a wrapper does. The

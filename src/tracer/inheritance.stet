@@ -53,7 +53,7 @@ fn Tracer.look_in_bases(edit self, class: ClassId, lookup: Lookup) {
 
 fn Tracer.look_in(edit self, holders: Cell, lookup: Lookup) {
   @cells.watch(@members_of(holders, lookup.access.name), :bind(lookup))
-  edit unchecked = if lookup.owner is :module(_) { @unchecked_imports } else { @unchecked_lookups }
+  edit unchecked = if lookup.owner is :module(_) { @backlog.imports } else { @backlog.lookups }
   unchecked.push_back((holders, lookup))
 }
 
@@ -81,7 +81,7 @@ fn Tracer.inherit(edit self, holder: Value, name: Str, to: Cell) {
 fn Tracer.check_lookup(edit self, holders: Cell, lookup: Lookup) {
   name = lookup.access.name
   if not lookup.is_assignment and @defines(@cells.values_in(holders), name) {
-    if lookup.owner is :object(_) { @answered_lookups.push_back(lookup) }
+    if lookup.owner is :object(_) { @backlog.answered_lookups.push_back(lookup) }
     return
   }
 

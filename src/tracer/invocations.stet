@@ -62,7 +62,7 @@ fn Tracer.mark_blocking(edit self, caller: Caller) {
 // Calls what's in a cell. If nothing ever arrives there, it's taken for a library's function.
 fn Tracer.call_or_guess(edit self, callee: Cell, invocation: Invocation) {
   @cells.watch(callee, :call(invocation))
-  @unchecked_calls.push_back((callee, invocation))
+  @backlog.calls.push_back((callee, invocation))
 }
 
 fn Tracer.call(edit self, callee: Value, invocation: Invocation) {

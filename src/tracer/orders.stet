@@ -28,7 +28,7 @@ fn Tracer.watch_orders(edit self, class: ClassId, use: Use) {
 }
 
 fn Tracer.reorder(edit self, class: ClassId, new_ancestor: Value) {
-  @unordered.add(class)
+  @backlog.unordered.add(class)
   _ = @mixin_orders.swap_remove(class)
   @watch_bases(new_ancestor, :reorder(class))
 }
@@ -112,7 +112,9 @@ fn Tracer.look_up_next(edit self, order: Order, class: ClassId, lookup: Lookup) 
   at = classes.find(class_value(class)) else return @look_in_bases(class, lookup)
   later = classes[at + 1..]
   @cells.watch(@first_member(later, name), :bind(lookup))
-  if later.any(next => @surely_defines(next, name)) { return @answered_lookups.push_back(lookup) }
+  if later.any(next => @surely_defines(next, name)) {
+    return @backlog.answered_lookups.push_back(lookup)
+  }
 
   // A library's class is asked by way of the place where it's written, which gets its markers too.
   written = classes

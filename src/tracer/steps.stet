@@ -21,23 +21,23 @@ fn Tracer.take_step(edit self, frame: FrameId, caller: Caller, step: Step) {
     :assign(to, source) => @flow(@variable(frame, source), @variable(frame, to))
     :define(to, function) => {
       closure = Closure { function, outer: frame }
-      @defined.push_back(closure)
+      @backlog.defined.push_back(closure)
       @cells.add(@variable(frame, to), :function(closure))
       if @fits.functions.has(function) {
         holder = @variable(frame, @program.functions[function].variable else to)
-        @library_actions.push_back(:call_function(function, holder))
+        @backlog.library_actions.push_back(:call_function(function, holder))
       }
     }
     :define_class(to, class) => {
       @cells.add(@variable(frame, to), class_value(class))
-      if @fits.classes.has(class) { @library_actions.push_back(:get_instance(class)) }
-      if @fits.stood_in_for.has(class) { @needing_instances.push_back(class) }
+      if @fits.classes.has(class) { @backlog.library_actions.push_back(:get_instance(class)) }
+      if @fits.stood_in_for.has(class) { @backlog.needing_instances.push_back(class) }
     }
     :define_initializer(to, class) =>
       @cells.add(@variable(frame, to), :standard(:fill_fields(class)))
     :define_member(to, class, name, source, site) => {
       assignment = Access { caller, site, name, cell: @variable(frame, source) }
-      @possible_members.push_back((class, assignment, @variable(frame, to)))
+      @backlog.assignments.push_back((class, assignment, @variable(frame, to)))
     }
     :load_super(to, class, receiver) => {
       @cells.watch(@variable(frame, receiver), :make_super(class, @variable(frame, to)))
