@@ -13,7 +13,7 @@ part tracer/steps, tracer/uses, tracer/backlog
 part tracer/attributes
 part tracer/invocations
 part tracer/arguments, tracer/boundaries, tracer/started, tracer/waits
-part tracer/entries, tracer/fits, tracer/stand_ins
+part tracer/entries, tracer/fits, tracer/scout, tracer/stand_ins
 part tracer/classes, tracer/dataclasses, tracer/enums
 part tracer/inheritance, tracer/orders, tracer/mixins
 part tracer/containers, tracer/standard, tracer/listed_standard, tracer/lazy
@@ -100,25 +100,26 @@ type Location =
 
 type Tracer {
   program: read Program,
-  declarations: [Declaration],  // These are the thread, handoff and main-only lines.
-  background_lines: [Declaration],
-  wait_lines: [Declaration],
-  fits: Fits = Fits {},
-  is_scout: Bool = false,  // A scout's trace is only used to find what the background lines fit.
-  assigned_members: Map<ClassId, Set<Text>> = Map(),  // As in `Remote.do_POST = reset`.
   survey: Survey,
+  call_lines: [Declaration],  // These are the thread, handoff and main-only lines.
+  background: Background,
+  waits: Waits,
+
+  // How far the trace has got.
   cells: Cells<Location, Value, Use> = Cells(),
   frames: Numbering<Frame> = Numbering(),
   frames_begun: Size = 0,
-  backlog: Backlog = Backlog {},
-  mixin_orders: Map<ClassId, List<Value>> = Map(),  // Each is dropped if a base gets a new value.
-  mixin_lookups: List<Lookup> = [],
-  methods_sought: Set<Cell> = Set(),
   entered: Set<Closure> = Set(),
+  backlog: Backlog = Backlog {},
+
+  // What's remembered so that it isn't worked out twice.
+  methods_sought: Set<Cell> = Set(),
+  mixin_orders: Map<ClassId, List<Value>> = Map(),  // Each is dropped if a base gets a new value.
+
+  // What has been found.
   calls: Set<Call> = Set(),
   obstacles: Obstacles = Obstacles {},
   applied_lines: Set<Int> = Set(),
-  reserved_entries: Set<Text> = Set(),
 }
 
 pub data Trace { graph: CallGraph, obstacles: Obstacles, unused: List<Declaration> }
@@ -134,20 +135,20 @@ pub fn follow(program: Program, declared: [Declaration]) -> Trace {
   wait_lines = lines.filter(line => line.role is :waits)
   var tracer = Tracer {
     program,
-    declarations: call_lines,
-    background_lines,
-    wait_lines,
     survey: Survey.of(program),
+    call_lines,
+    background: Background { lines: background_lines },
+    waits: Waits { lines: wait_lines },
   }
 
   if not background_lines.is_empty() {
-    tracer.fits = find_fits(tracer)
-    tracer.applied_lines.add_all(tracer.fits.lines)
+    tracer.background.fits = find_fits(tracer)
+    tracer.applied_lines.add_all(tracer.background.fits.lines)
   }
 
   tracer.trace_all()
-  if not tracer.reserved_entries.is_empty() {
-    fail ReservedEntries { names: tracer.reserved_entries.keys().sorted() }
+  if not tracer.background.reserved_entries.is_empty() {
+    fail ReservedEntries { names: tracer.background.reserved_entries.keys().sorted() }
   }
 
   if not wait_lines.is_empty() { tracer.find_waits() }

@@ -119,7 +119,7 @@ fn Tracer.deliver(edit self, recipient: Recipient, selector: Selector?, cell: Ce
   // What can be run in a handoff's argument is called from the main thread, and from no other.
   claim if recipient is :work(_, some(listing))
       and listing.role is :handoff
-      and listing.selects(@declarations, selector) {
+      and listing.selects(@call_lines, selector) {
     any Cells<Location, Value, Use>.watch(_, watched, use) returned _ {
       use is :call(_) and Tracer.work_in(_, cell, _) returned watched
     }
@@ -133,7 +133,7 @@ fn Tracer.deliver(edit self, recipient: Recipient, selector: Selector?, cell: Ce
   // thread start's gets the work as well, tied to the listed call.
   claim before Tracer.pass(_, _, _, passed) {
     if recipient is :parameters(_, some(listing), site)
-        and listing.selects(old @declarations, selector) {
+        and listing.selects(old @call_lines, selector) {
       if listing.role is :thread {
         Tracer.with_work_started(_, cell, site) returned passed
       } else {
@@ -157,7 +157,7 @@ fn Tracer.deliver(edit self, recipient: Recipient, selector: Selector?, cell: Ce
       spellings = spellings_of(name, positional.find(name))
       if not spellings.any(spelling => keys_may_match(selector, spelling)) { continue }
       is_work =
-        handed_on is some(listing) and listing.selects_either(@declarations, selector, spellings)
+        handed_on is some(listing) and listing.selects_either(@call_lines, selector, spellings)
       @flow(
         if is_work { @given_to_body(cell, handed_on, site) } else { cell },
         @field(:object(instance), name),

@@ -26,11 +26,10 @@ fn Tracer.library(self, name: Str) -> Value {
   if standard_modules.has(name)
       or leads_to_logging(name)
       or is_logging_call(name)
-      or @is_listed(name)
-      or (@is_scout and @names_library(name)) {
+      or @is_listed(name) {
     :library(name)
-  } else if @scouted_ending(name) is some(ending) {
-    :library(ending)
+  } else if @scouted_name(name) is some(kept) {
+    :library(kept)
   } else if standard_named(name) is some(function) {
     :standard(function)
   } else {
@@ -39,19 +38,18 @@ fn Tracer.library(self, name: Str) -> Value {
 }
 
 fn Tracer.is_listed(self, name: Str) -> Bool {
-  @declarations.any(declaration => declaration.mentions(name))
+  @call_lines.any(declaration => declaration.mentions(name))
 }
 
 fn Tracer.names_library(self, name: Str) -> Bool {
-  @is_listed(name) or @background_lines.any(line => line.mentions(name))
+  @is_listed(name) or @background.lines.any(line => line.mentions(name))
 }
 
 fn Tracer.library_attribute(self, owner: Value, attribute: Str) -> Value {
   match owner {
     :library(_) if attribute == "__init__" => owner
     :library(name) | :library_result(name) => @library("{name}.{attribute}")
-    _ if @is_scout => @library(".{attribute}")
-    else => :unknown
+    else => @attribute_of_unnamed(attribute)
   }
 }
 
@@ -145,7 +143,7 @@ fn Tracer.set(edit self, owner: Value, access: Access) {
   if owner is :record(record) { return @set_field(record, access) }
   if owner is :object(_) { @look_up(Lookup { owner, access, is_assignment: true }) }
   if owner is :object(Object { class, site: none }) {
-    @assigned_members.get_or_insert(class, Set()).add(access.name)
+    @background.assigned_members.get_or_insert(class, Set()).add(access.name)
   }
 
   @set_declared(owner, access)

@@ -25,11 +25,10 @@ spec fn has_line(listing: Listing?, id: Int) -> Bool {
 
 fn Tracer.listing_of(self, name: Str) -> Listing? {
   // A handoff that fits is never passed over, whatever else fits and wherever it's listed.
-  claim is_handoff(result) == any declaration in @declarations {
-    declaration.role is :handoff and declaration.matches(name)
-  }
+  claim is_handoff(result)
+    == any declaration in @call_lines { declaration.role is :handoff and declaration.matches(name) }
 
-  claim (result is not none) == any declaration in @declarations { declaration.matches(name) }
+  claim (result is not none) == any declaration in @call_lines { declaration.matches(name) }
 
   @strongest_where(declaration => declaration.matches(name))
 }
@@ -37,7 +36,7 @@ fn Tracer.listing_of(self, name: Str) -> Listing? {
 // How something is written only counts for a `*.` pattern. A local variable that happens to have a
 // module's name doesn't make a handoff.
 fn Tracer.listing_of_spelling(self, spelling: Str) -> Listing? {
-  claim is_handoff(result) == any declaration in @declarations {
+  claim is_handoff(result) == any declaration in @call_lines {
     declaration.role is :handoff and declaration.fits_any_object() and declaration.matches(spelling)
   }
 
@@ -46,30 +45,30 @@ fn Tracer.listing_of_spelling(self, spelling: Str) -> Listing? {
 
 fn Tracer.strongest_where(self, fits: fn(Declaration) -> Bool) -> Listing? {
   claim is_handoff(result)
-    == any declaration in @declarations { declaration.role is :handoff and fits(declaration) }
+    == any declaration in @call_lines { declaration.role is :handoff and fits(declaration) }
 
-  claim (result is not none) == any declaration in @declarations { fits(declaration) }
+  claim (result is not none) == any declaration in @call_lines { fits(declaration) }
 
   // A line that fits is only left out for one of a stronger role, wherever either is listed.
-  claim every id, declaration in @declarations {
+  claim every id, declaration in @call_lines {
     has_line(result, id)
-      == (fits(declaration) and every other in @declarations {
+      == (fits(declaration) and every other in @call_lines {
         if fits(other) { Int(declaration.role) <= Int(other.role) }
       })
   }
 
   var found: Listing? = none
-  for id, declaration in @declarations {
-    invariant every at, done in @declarations {
+  for id, declaration in @call_lines {
+    invariant every at, done in @call_lines {
       has_line(found, at) == (at < id and fits(done) and found?.role == done.role)
     }
 
-    invariant every done in @declarations[..id] {
+    invariant every done in @call_lines[..id] {
       if fits(done) { found is some(best) and Int(best.role) <= Int(done.role) }
     }
 
     invariant if found is some(best) {
-      any done in @declarations[..id] { fits(done) and done.role == best.role }
+      any done in @call_lines[..id] { fits(done) and done.role == best.role }
     }
 
     if fits(declaration) {
@@ -113,27 +112,27 @@ fn Tracer.assign_declared(edit self, access: Access) {
 }
 
 fn Tracer.holds_work(self, listing: Listing, carrier: Invocation, argument: Selector?) -> Bool {
-  claim if listing.selects(@declarations, argument) { result }
+  claim if listing.selects(@call_lines, argument) { result }
 
   if carrier.callee is some(frame) { return @is_work_parameter(listing, frame, argument) }
   passed = carrier.passed().map(((selector, _)) => selector)
-  listing.selects(@declarations, argument)
+  listing.selects(@call_lines, argument)
     or (argument is some(selector)
-      and listing.ids.any(id => @declarations[id].may_mean(selector, passed)))
+      and listing.ids.any(id => @call_lines[id].may_mean(selector, passed)))
 }
 
 // The list may name a parameter of the exhibit's own function in one way, and a call in the other.
 fn Tracer.is_work_parameter(self, listing: Listing, frame: FrameId, argument: Selector?) -> Bool {
-  claim if listing.selects(@declarations, argument) { result }
+  claim if listing.selects(@call_lines, argument) { result }
 
   function = @program.functions[@frames.items[frame].closure.function]
   is_bound = @frames.items[frame].receiver is not none
   filled = function.parameters.first_where(parameter => {
     parameter_spellings(parameter, skips_self: is_bound).any(spelling => argument == spelling)
-  }) else return listing.selects(@declarations, argument)
+  }) else return listing.selects(@call_lines, argument)
 
   listed = parameter_spellings(filled, skips_self: is_bound or function.kind is :method(_))
-  listing.selects_either(@declarations, argument, listed)
+  listing.selects_either(@call_lines, argument, listed)
 }
 
 fn parameter_spellings(parameter: python.Parameter, skips_self: Bool) -> List<Selector> {
@@ -173,21 +172,21 @@ fn Tracer.cross_boundary(edit self, name: Str?, invocation: Invocation) -> Listi
   // A listed call is never ignored: it either passes its work on, or is linked to the screen.
   claim if invocation.listing is not none
       or (name is some(known)
-        and any declaration in old @declarations { declaration.matches(known) }) {
+        and any declaration in old @call_lines { declaration.matches(known) }) {
     (result is not none and Tracer.deliver_all(_, invocation, :work(invocation, result)) called)
       or Tracer.link(_, invocation.caller, invocation.site, :screen) called
   }
 
-  claim if is_handed_off(old @declarations, name, invocation) {
+  claim if is_handed_off(old @call_lines, name, invocation) {
     is_handoff(result) and Tracer.deliver_all(_, invocation, :work(invocation, result)) called
   }
 
   claim before Cells<Location, Value, Use>.watch(_, _, use) {
-    if is_handed_off(old @declarations, name, invocation) { use.runs_work_on_main() }
+    if is_handed_off(old @call_lines, name, invocation) { use.runs_work_on_main() }
   }
 
   claim before Cells<Location, Value, Use>.add(_, _, value) {
-    if is_handed_off(old @declarations, name, invocation) and value is :crossing(runner, _, _) {
+    if is_handed_off(old @call_lines, name, invocation) and value is :crossing(runner, _, _) {
       runner is :code(:main)
     }
   }
@@ -200,7 +199,9 @@ fn Tracer.cross_boundary(edit self, name: Str?, invocation: Invocation) -> Listi
   @mark_applied(listing)
   if listing.role is :main_only {
     if invocation.caller is :library_thread {
-      for id in listing.ids { @reserved_entries.add(name else @declarations[id].pattern) }
+      for id in listing.ids {
+        @background.reserved_entries.add(name else @call_lines[id].pattern)
+      }
     }
 
     @link(invocation.caller, invocation.site, :screen)
@@ -221,14 +222,14 @@ fn Tracer.cross_boundary(edit self, name: Str?, invocation: Invocation) -> Listi
 }
 
 fn Tracer.mark_applied(edit self, listing: Listing) {
-  for id in listing.ids { @applied_lines.add(@declarations[id].line) }
+  for id in listing.ids { @applied_lines.add(@call_lines[id].line) }
 }
 
 // Calls code that can't be seen. Unless it's declared or only logs, it runs its callbacks on the
 // caller's thread.
 fn Tracer.call_outside(edit self, name: Str?, invocation: Invocation, returned: Value? = none) {
   // A library's handoff gives its work to the main thread, and to no other.
-  claim if is_handed_off(old @declarations, name, invocation) {
+  claim if is_handed_off(old @call_lines, name, invocation) {
     Tracer.link never called
       and any Tracer.deliver_all(_, call, recipient) returned _ {
         call == invocation and recipient is :work(_, declared) and is_handoff(declared)
@@ -236,7 +237,7 @@ fn Tracer.call_outside(edit self, name: Str?, invocation: Invocation, returned: 
   }
 
   claim before Cells<Location, Value, Use>.watch(_, _, use) {
-    if is_handed_off(old @declarations, name, invocation) { use.runs_work_on_main() }
+    if is_handed_off(old @call_lines, name, invocation) { use.runs_work_on_main() }
   }
 
   @obstacles.unsuitable.add(invocation.site)  // It may never return, as in asyncio.run(serve()).

@@ -67,7 +67,10 @@ fn Tracer.new_instance(edit self, class: ClassId, invocation: Invocation) -> Obj
   @add_instance(invocation.result, instance)
   @add_instance(@constant(:object(instance)), instance)  // This is what its methods get as self.
   @adopt(class_value(class), instance)
-  if @fits.classes.has(class) { @backlog.library_actions.push_back(:call_methods(instance)) }
+  if @background.fits.classes.has(class) {
+    @backlog.library_actions.push_back(:call_methods(instance))
+  }
+
   instance
 }
 
@@ -134,7 +137,8 @@ fn Tracer.trace_uncalled(edit self, closure: Closure) {
 // A subclass's instance will do, unless a library calls the class's methods, or it may only be
 // there because of a background line.
 fn Tracer.ensure_instance(edit self, class: ClassId) {
-  has_instance = if @fits.classes.has(class) or @fits.stood_in_for.has(class) {
+  has_instance = if @background.fits.classes.has(class)
+      or @background.fits.stood_in_for.has(class) {
     @instances_of(class).any(instance => instance.class == class)
   } else {
     not @cells.is_empty(@cells.at(:instances(class)))

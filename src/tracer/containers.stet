@@ -123,8 +123,7 @@ fn Tracer.get_item(edit self, owner: Value, access: Access, key: Selector?) {
     :object(Object { class, site: none }) =>
       @backlog.class_items.push_back((class, key, access.cell))
     :standard(_) => @cells.add(access.cell, owner)
-    :library(name) if @is_scout or standard_named(name) is not none =>
-      @cells.add(access.cell, owner)
+    :library(name) if @may_be_generic(name) => @cells.add(access.cell, owner)
     :object(_) => @call_method(owner, "__getitem__", access.as_reading())
     :library(_) | :library_result(_) | :unknown => @cells.add(access.cell, :unknown)
     :withheld | :absent => @cells.add(access.cell, owner)

@@ -1,6 +1,14 @@
 // The functions that a library calls from its own thread, as `background` lines declare.
 part of tracer
 
+type Background {
+  lines: [Declaration],
+  fits: Fits = Fits {},
+  is_scout: Bool = false,
+  assigned_members: Map<ClassId, Set<Text>> = Map(),  // As in `Remote.do_POST = reset`.
+  reserved_entries: Set<Text> = Set(),                // The entries that are main-only.
+}
+
 type LibraryAction =
   | call_function(FunctionId, holder: Cell)
   | get_instance(ClassId)
@@ -12,7 +20,7 @@ fn Tracer.act_for_library(edit self, action: LibraryAction) {
     :call_function(function, holder) =>
       @call_from_library(holder, @program.functions[function].site)
     // A stand-in lacks the exhibit's arguments, so it's the last resort for a class that's made.
-    :get_instance(class) if @fits.classes[class].is_made =>
+    :get_instance(class) if @background.fits.classes[class].is_made =>
       @backlog.needing_instances.push_back(class)
     :get_instance(class) => @ensure_instance(class)
     :call_methods(instance) => @call_entry_methods(instance)
@@ -22,7 +30,7 @@ fn Tracer.act_for_library(edit self, action: LibraryAction) {
 
 // Only the class is searched, so a callback that's assigned to the instance isn't called.
 fn Tracer.call_entry_methods(edit self, instance: Object) {
-  (site, fitted) = (@program.classes[instance.class].site, @fits.classes[instance.class])
+  (site, fitted) = (@program.classes[instance.class].site, @background.fits.classes[instance.class])
   for name in fitted.methods {
     cell = @cells.at(:entry_method(instance, name))
     access = Access { caller: :library_thread, site, name, cell }

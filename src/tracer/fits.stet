@@ -1,8 +1,7 @@
 // Finding the functions and the methods that `background` lines fit.
 //
 // That depends on each class's bases, which are only known once the program has been traced. So a
-// scout traces it first. Only the scout keeps the names of the libraries' classes for these lines,
-// so that they change none of the exhibit's own calls.
+// scout traces it first.
 part of tracer
 
 type Fits {
@@ -21,15 +20,14 @@ type FittedClass {
 }
 
 fn find_fits(take scout: Tracer) -> Fits {
-  scout.is_scout = true
-  scout.trace_all()
+  scout.trace_as_scout()
 
   program = scout.program
   members = Set.of(program.classes.flat_map(class => class.namespace.members.values()))
   var fits = Fits {}, named_methods = Set<Variable>()
   for id, function in program.functions {
     if function.kind is :top_level { continue }
-    fitting = scout.background_lines.filter(line => line.matches(function.name))
+    fitting = scout.background.lines.filter(line => line.matches(function.name))
     if fitting.is_empty() { continue }
 
     fits.lines.extend(fitting.map(line => line.line))
@@ -74,13 +72,6 @@ fn decorations_of(program: Program, take holders: Set<Variable>) -> Set<SiteId> 
   sites
 }
 
-// Returns as much of a library's name as a line such as `background *.Reader.on_line` needs.
-fn Tracer.scouted_ending(self, name: Str) -> Text? {
-  if not @is_scout { return none }
-  endings = @background_lines.filter_map(line => line.mentioned_ending(name))
-  endings.max_by(ending => ending.size)
-}
-
 // `named_methods` are those that a line fits by the name in the report. A private one has another
 // name in its class.
 fn Tracer.fit_class(edit self, edit fits: Fits, class: ClassId, named_methods: Set<Variable>) {
@@ -90,14 +81,14 @@ fn Tracer.fit_class(edit self, edit fits: Fits, class: ClassId, named_methods: S
     if ancestor is :library(name) | :library_result(name) { class_names.push(name) }
     :object(own) = ancestor else continue
     class_names.push(program.classes[own.class].name)
-    if @assigned_members.get(own.class) is some(names) { member_names.add_all(names) }
+    if @background.assigned_members.get(own.class) is some(names) { member_names.add_all(names) }
     for name, variable in program.classes[own.class].namespace.members {
       member_names.add(name)
       if named_methods.has(variable) { methods.add(name) }
     }
   }
 
-  fitting = @background_lines.filter(line => class_names.any(name => line.fits_class(name)))
+  fitting = @background.lines.filter(line => class_names.any(name => line.fits_class(name)))
   if fitting.is_empty() { return }
 
   for line in fitting {

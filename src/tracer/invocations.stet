@@ -132,11 +132,7 @@ fn Tracer.call_function(edit self, closure: Closure, invocation: Invocation) {
   }
 
   claim before Tracer.deliver_all(_, _, recipient) {
-    if is_handed_off(
-      old @declarations,
-      (old @program).functions[closure.function].name,
-      invocation,
-    ) {
+    if is_handed_off(old @call_lines, (old @program).functions[closure.function].name, invocation) {
       recipient is :work(_, declared) | :parameters(_, declared, _) and is_handoff(declared)
     }
   }
@@ -149,7 +145,7 @@ fn Tracer.call_function(edit self, closure: Closure, invocation: Invocation) {
   listing = stronger(@listing_of(function.name), invocation.listing)
   starts_thread = listing?.role is some(:thread)
   has_own_frame =
-    takes_callback or starts_thread or is_entry or @fits.decorations.has(invocation.site)
+    takes_callback or starts_thread or is_entry or @background.fits.decorations.has(invocation.site)
   site: SiteId? = if has_own_frame { invocation.site } else { none }
   frame = @enter(Frame { closure, receiver: invocation.receiver, site })
   if invocation.receiver is some(receiver) {

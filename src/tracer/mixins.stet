@@ -6,7 +6,7 @@ part of tracer
 // Asks the libraries that Python would search before it found the exhibit's own member.
 fn Tracer.ask_earlier_libraries(edit self, lookup: Lookup) {
   if @mixin_order(lookup.start()).is_empty() { return }
-  if not @wait_lines.is_empty() { @mixin_lookups.push(lookup) }
+  if not @waits.lines.is_empty() { @waits.mixin_lookups.push(lookup) }
   for base in @bases_before_mixin(lookup) {
     if @is_listed_member(base, lookup.access.name) { @inherit_from_library(base, lookup) }
   }
@@ -16,7 +16,7 @@ fn Tracer.ask_earlier_libraries(edit self, lookup: Lookup) {
 fn Tracer.mark_earlier_libraries(edit self, lookup: Lookup) {
   name = lookup.access.name
   for base in @bases_before_mixin(lookup) {
-    for line in @wait_lines.filter(line => line.has_exact_end()) {
+    for line in @waits.lines.filter(line => line.has_exact_end()) {
       fits = (base is :marker(:name(class)) and line.matches("{class}.{name}"))
         or (name == "__init__" and base == :marker(:wait(line.line)))
       if fits { @cells.add(lookup.access.cell, :marker(:wait(line.line))) }
@@ -36,11 +36,11 @@ fn Tracer.bases_before_mixin(edit self, lookup: Lookup) -> List<Value> {
 
 fn Tracer.is_listed_member(self, base: Value, name: Str) -> Bool {
   if base is :declared(listing, _) {
-    return name == "__init__" and listing.ids.any(id => @declarations[id].has_exact_end())
+    return name == "__init__" and listing.ids.any(id => @call_lines[id].has_exact_end())
   }
 
   class = if base is :library(known) { known[..] } else { "" }  // Only `*.` fits one with no name.
-  @declarations.any(line => {
+  @call_lines.any(line => {
     line.has_exact_end()
       and (line.matches("{class}.{name}") or (name == "__init__" and line.matches(class)))
   })

@@ -21,11 +21,11 @@ fn Tracer.is_stand_in(self, instance: Object) -> Bool {
 }
 
 fn Tracer.is_only_a_base(self, class: ClassId) -> Bool {
-  @fits.classes.get(class)?.stored_by_subclasses is not none
+  @background.fits.classes.get(class)?.stored_by_subclasses is not none
 }
 
 fn Tracer.is_left_to_subclasses(self, object: Object, attribute: Str) -> Bool {
-  @fits.classes.get(object.class)?.stored_by_subclasses is some(stored)
+  @background.fits.classes.get(object.class)?.stored_by_subclasses is some(stored)
     and stored.has(attribute)
     and @is_stand_in(object)
 }

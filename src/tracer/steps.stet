@@ -23,15 +23,18 @@ fn Tracer.take_step(edit self, frame: FrameId, caller: Caller, step: Step) {
       closure = Closure { function, outer: frame }
       @backlog.defined.push_back(closure)
       @cells.add(@variable(frame, to), :function(closure))
-      if @fits.functions.has(function) {
+      if @background.fits.functions.has(function) {
         holder = @variable(frame, @program.functions[function].variable else to)
         @backlog.library_actions.push_back(:call_function(function, holder))
       }
     }
     :define_class(to, class) => {
       @cells.add(@variable(frame, to), class_value(class))
-      if @fits.classes.has(class) { @backlog.library_actions.push_back(:get_instance(class)) }
-      if @fits.stood_in_for.has(class) { @backlog.needing_instances.push_back(class) }
+      if @background.fits.classes.has(class) {
+        @backlog.library_actions.push_back(:get_instance(class))
+      }
+
+      if @background.fits.stood_in_for.has(class) { @backlog.needing_instances.push_back(class) }
     }
     :define_initializer(to, class) =>
       @cells.add(@variable(frame, to), :standard(:fill_fields(class)))

@@ -4,6 +4,11 @@
 // graph. Once it's complete, markers for those names are sent along the ways that its values took.
 part of tracer
 
+type Waits {
+  lines: [Declaration],
+  mixin_lookups: List<Lookup> = [],  // These may have passed a library's base that a line fits.
+}
+
 type Marker =
   | wait(line: Int)  // Something that this line of the list fits, if it's called.
   | name(Text)       // Something in a library, by its dotted name.
@@ -12,11 +17,11 @@ type Marker =
 
 // These two return the numbers of the lines that fit.
 fn Tracer.waits_for(self, name: Str) -> List<Int> {
-  @wait_lines.filter(line => line.matches(name)).map(line => line.line)
+  @waits.lines.filter(line => line.matches(name)).map(line => line.line)
 }
 
 fn Tracer.waits_for_spelling(self, spelling: Str) -> List<Int> {
-  @wait_lines
+  @waits.lines
     .filter(line => line.fits_any_object() and line.matches(spelling))
     .map(line => line.line)
 }
@@ -55,7 +60,7 @@ fn Tracer.find_waits(edit self) {
 
   @carry_markers()
   @mixin_orders.clear()  // The bases now have markers too.
-  for lookup in copy @mixin_lookups { @mark_earlier_libraries(lookup) }
+  for lookup in copy @waits.mixin_lookups { @mark_earlier_libraries(lookup) }
   @carry_markers()
 }
 
@@ -116,7 +121,7 @@ fn Tracer.only_holds(self, cell: Cell, line: Int, own_waits: Set<OwnWait>) -> Bo
 
 // As on other lines, a `*.` pattern fits a name that any line spells out.
 fn Tracer.mark_name(edit self, cell: Cell, name: Str) {
-  if not (@is_listed(name) or @wait_lines.any(line => line.mentions(name))) { return }
+  if not (@is_listed(name) or @waits.lines.any(line => line.mentions(name))) { return }
   @cells.add(cell, :marker(:name(name)))
   for line in @waits_for(name) { @cells.add(cell, :marker(:wait(line))) }
 }
