@@ -15,7 +15,7 @@ part tracer/invocations
 part tracer/arguments, tracer/boundaries, tracer/started, tracer/waits
 part tracer/entries, tracer/fits, tracer/scout, tracer/stand_ins
 part tracer/classes, tracer/dataclasses, tracer/enums
-part tracer/inheritance, tracer/orders, tracer/mixins
+part tracer/ancestors, tracer/orders, tracer/inheritance, tracer/earlier_libraries
 part tracer/containers, tracer/standard, tracer/listed_standard, tracer/lazy
 part tracer/records, tracer/named_tuples, tracer/record_classes
 
@@ -114,7 +114,8 @@ type Tracer {
 
   // What's remembered so that it isn't worked out twice.
   methods_sought: Set<Cell> = Set(),
-  mixin_orders: Map<ClassId, List<Value>> = Map(),  // Each is dropped if a base gets a new value.
+  // Each is dropped if a base gets a new value.
+  combined_orders: Map<ClassId, List<Value>> = Map(),
 
   // What has been found.
   calls: Set<Call> = Set(),

@@ -115,7 +115,7 @@ fn Tracer.finish_instance(edit self, instance: Object, setup: Invocation, result
 // Whether calling a class may return an instance that was made somewhere else.
 fn Tracer.may_be_singleton(edit self, class: ClassId) -> Bool {
   var metaclasses = List<Value>()
-  for ancestor in @ancestry([class_value(class)]) {
+  for ancestor in @ancestors([class_value(class)]) {
     :object(base) = ancestor else continue
     metaclasses += @cells.values_in(@global(@program.classes[base.class].metaclass))
   }

@@ -5,8 +5,8 @@ part of tracer
 fn Tracer.fields_of(edit self, class: ClassId) -> Map<Text, python.Field> {
   program = @program
   var fields = Map<Text, python.Field>()
-  order = @mixin_order(class_value(class))
-  ancestors = if order.is_empty() { @ancestry([class_value(class)]) } else { order }
+  order = @combined_order(class)
+  ancestors = if order.is_empty() { @ancestors([class_value(class)]) } else { order }
   for ancestor in reverse ancestors {
     :object(base) = ancestor else continue
     if program.classes[class].is_dataclass and not program.classes[base.class].is_dataclass {

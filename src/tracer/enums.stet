@@ -1,9 +1,7 @@
 // The exhibit's own enums. Each member is an instance, which is made where it's assigned.
 part of tracer
 
-fn Tracer.is_enum(edit self, class: ClassId) -> Bool {
-  @ancestry([class_value(class)]).has(:standard(:enum))
-}
+fn Tracer.is_enum(edit self, class: ClassId) -> Bool { @inherits_from(class, :enum) }
 
 // Returns a class's __members__, which is empty unless it's an enum.
 fn Tracer.enum_members(edit self, class: ClassId) -> Container {
@@ -35,7 +33,7 @@ fn Tracer.define_member(edit self, class: ClassId, assignment: Access, to: Cell)
   @flow(@field(:object(member), "_value_"), @field(:object(member), "value"))
 
   // In `class Mode(tuple, Enum)`, a member has its value's items.
-  if @ancestry([class_value(class)]).has(:standard(:collect)) { @flow(assignment.cell, to) }
+  if @inherits_from(class, :collect) { @flow(assignment.cell, to) }
 }
 
 fn Tracer.is_descriptor(edit self, value: Value) -> Bool {

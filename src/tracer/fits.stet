@@ -77,7 +77,7 @@ fn decorations_of(program: Program, take holders: Set<Variable>) -> Set<SiteId> 
 fn Tracer.fit_class(edit self, edit fits: Fits, class: ClassId, named_methods: Set<Variable>) {
   program = @program
   var class_names = List<Text>(), member_names = Set<Text>(), methods = Set<Text>()
-  for ancestor in @lineage(class_value(class)) {
+  for ancestor in @ancestors([class_value(class)], :written) {
     if ancestor is :library(name) | :library_result(name) { class_names.push(name) }
     :object(own) = ancestor else continue
     class_names.push(program.classes[own.class].name)
@@ -111,7 +111,7 @@ fn Tracer.fit_class(edit self, edit fits: Fits, class: ClassId, named_methods: S
   }
 
   if methods.is_empty() { return }
-  for ancestor in @lineage(class_value(class)) {
+  for ancestor in @ancestors([class_value(class)], :written) {
     members = namespace_of(program, ancestor)?.members else continue
     fits.holders.extend(methods.filter_map(name => members.get(name)))
   }
@@ -133,13 +133,6 @@ fn Tracer.held_by(edit self, class: ClassId, name: Str) -> List<Value> {
   members = @members_of(@constant(class_value(class)), name)
   while @advance() {}  // The exhibit itself may never have looked this name up.
   @cells.values_in(members)
-}
-
-// Like `ancestry`, but it goes on through a base whose spelling a `*.` pattern fits.
-fn Tracer.lineage(edit self, class: Value) -> List<Value> {
-  graph
-    .reachable([class], below => @written_bases(below).flat_map(base => @cells.values_in(base)))
-    .keys()
 }
 
 fn Tracer.is_method(edit self, member: Value) -> Bool {

@@ -19,15 +19,6 @@ fn Lookup.start(self) -> Value {
   if @owner is :object(object) { class_value(object.class) } else { @owner }
 }
 
-fn Tracer.bases_of(edit self, holder: Value) -> Cell? {
-  bases = try namespace_of(@program, holder)?.bases
-  @global(bases)
-}
-
-fn Tracer.watch_bases(edit self, holder: Value, use: Use) {
-  if @bases_of(holder) is some(bases) { @cells.watch(bases, use) }
-}
-
 fn Tracer.look_up(edit self, lookup: Lookup) { @look_in(@constant(lookup.start()), lookup) }
 
 fn Tracer.make_super(edit self, receiver: Value, above: ClassId, to: Cell) {
@@ -71,9 +62,58 @@ fn Tracer.inherit(edit self, holder: Value, name: Str, to: Cell) {
 
   if holder is :object(Object { class, .. }) and @program.classes[class].bases.size > 1 {
     @watch_orders(class, :inherit_in_order(class, name, to))
-  } else if @bases_of(holder) is some(bases) {
+  } else if @pooled_bases(holder) is some(bases) {
     @flow(@members_of(bases, name), to)
   }
+}
+
+// Finds what a class with several bases inherits.
+fn Tracer.inherit_in_order(edit self, order: Order, class: ClassId, name: Str, to: Cell) {
+  members = if order is :exact(classes) {
+    @first_member(classes[1..], name)
+  } else {
+    @members_of(@global(@program.classes[class].namespace.bases), name)
+  }
+
+  @flow(members, to)
+}
+
+// Does `super().name` in a method of `class`, for an object that has this order.
+fn Tracer.look_up_next(edit self, order: Order, class: ClassId, lookup: Lookup) {
+  name = lookup.access.name
+  if order is :any(ancestors) {
+    for ancestor in ancestors.filter(other => other is :object(own) and own.class != class) {
+      @cells.watch(@field(ancestor, name), :bind(copy lookup))
+    }
+  }
+
+  :exact(classes) = order else return @look_in_bases(class, lookup)
+  at = classes.find(class_value(class)) else return @look_in_bases(class, lookup)
+  later = classes[at + 1..]
+  @cells.watch(@first_member(later, name), :bind(lookup))
+  if later.any(next => @surely_defines(next, name)) {
+    return @backlog.answered_lookups.push_back(lookup)
+  }
+
+  // A library's class is asked by way of the place where it's written, which gets its markers too.
+  written = classes
+    .flat_map(heir => @written_bases(heir))
+    .filter(base => @classes_in(base).any(held => held is not :object(_) and later.has(held)))
+  @look_outside(written, lookup)
+}
+
+fn Tracer.first_member(edit self, order: [Value], name: Str) -> Cell {
+  last = order.find_where(class => @surely_defines(class, name)) else order.size - 1
+  searched = order[..last + 1].filter_map(class => class.as_object()?.class)
+
+  // Until a class defines the name, it may have been assigned from outside.
+  found = @cells.at(:first_member(searched, name))
+  for class in searched { @flow(@field(class_value(class), name), found) }
+  found
+}
+
+fn Tracer.surely_defines(self, class: Value, name: Str) -> Bool {
+  class is :object(own) and @program.classes[own.class].sure_members.has(name)
 }
 
 // A library's base may have any name, so it's only asked for those that the exhibit doesn't define,
@@ -121,7 +161,7 @@ fn Tracer.outside_bases(edit self, holders: Cell) -> Cell {
 }
 
 fn Tracer.find_outside_bases(edit self, holder: Value, to: Cell) {
-  if @bases_of(holder) is some(bases) { @flow(@outside_bases(bases), to) }
+  if @pooled_bases(holder) is some(bases) { @flow(@outside_bases(bases), to) }
   if holder is :library(_)
       | :unknown
       | :declared(_, _)
@@ -147,22 +187,6 @@ fn Tracer.inherit_from_library(edit self, base: Value, lookup: Lookup) {
     :standard(record_class) => @inherit_from_record(record_class, lookup)
     else => {}
   }
-}
-
-// Returns some classes or modules, followed by all that they inherit from, nearest first.
-fn Tracer.ancestry(edit self, holders: [Value]) -> List<Value> {
-  graph
-    .reachable(holders, holder => {
-      if @bases_of(holder) is some(bases) { @cells.values_in(bases) } else { [] }
-    })
-    .keys()
-}
-
-fn Tracer.defines(edit self, holders: [Value], name: Str) -> Bool {
-  @ancestry(holders).any(holder => {
-    namespace_of(@program, holder) is some(names)
-      and (names.members.has(name) or names.own_names.has(name))
-  })
 }
 
 // Records an instance with a class that it belongs to.

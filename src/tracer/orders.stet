@@ -1,8 +1,10 @@
 // The order in which Python searches a class and its ancestors: its __mro__.
 //
 // That depends on what each base turns out to be. So it's worked out when no more values are on
-// their way, and again if a base gets another. A search follows every order that the class may
-// have.
+// their way, and again if a base gets another. A base may be one of several classes, so there are
+// two ways to ask. A search for a member uses `watch_orders`, and follows every order that the
+// class may have. Code that needs one answer at once, as for a dataclass's fields, uses
+// `combined_order`.
 part of tracer
 
 // Each base that may be one of several classes multiplies the orders. Past this many ways to
@@ -23,13 +25,48 @@ fn Value.as_order(self) -> read Order {
 type Family = Map<Value, List<Value>>
 
 fn Tracer.watch_orders(edit self, class: ClassId, use: Use) {
-  @cells.watch(@constant(class_value(class)), :reorder(class))
+  @watch_ancestors(class)
   @cells.watch(@cells.at(:orders(class)), use)
+}
+
+// Returns one order, which has all that each base may be. A library's class is put first among
+// those, so that it isn't hidden. It's empty unless an ancestor has several bases.
+fn Tracer.combined_order(edit self, class: ClassId) -> List<Value> {
+  if not @survey.has_mixins { return [] }
+
+  // Every lookup that finds a member asks for this, so it's kept.
+  if @combined_orders.get(class) is some(order) { return order }
+
+  ancestors = @ancestors([class_value(class)], :written)
+  var order = List<Value>()
+  if @has_mixin(ancestors) {
+    var family = Family()
+    for heir in ancestors {
+      family[heir] = @written_bases(heir)
+        .flat_map(cell => @cells.values_in(cell).sorted_by(base => base is :object(_)))
+        .filter(base => base != heir)
+    }
+
+    order = order_in(family, class_value(class))
+  }
+
+  @combined_orders[class] = order
+  @watch_ancestors(class)
+  order
+}
+
+fn Tracer.has_mixin(edit self, classes: [Value]) -> Bool {
+  classes.any(heir => @written_bases(heir).size > 1)
+}
+
+// Has both kinds of order worked out again whenever the class gets a new ancestor.
+fn Tracer.watch_ancestors(edit self, class: ClassId) {
+  @cells.watch(@constant(class_value(class)), :reorder(class))
 }
 
 fn Tracer.reorder(edit self, class: ClassId, new_ancestor: Value) {
   @backlog.unordered.add(class)
-  _ = @mixin_orders.swap_remove(class)
+  _ = @combined_orders.swap_remove(class)
   @watch_bases(new_ancestor, :reorder(class))
 }
 
@@ -40,9 +77,8 @@ fn Tracer.add_orders(edit self, class: ClassId) {
 }
 
 fn Tracer.possible_orders(edit self, class: Value) -> List<Order> {
-  ancestors =
-    graph.reachable([class], heir => @written_bases(heir).flat_map(base => @classes_in(base)))
-  if ancestors.all(heir => @written_bases(heir).size < 2) { return [:plain] }
+  ancestors = @ancestors([class], :unwrapped)
+  if not @has_mixin(ancestors) { return [:plain] }
 
   var families: List<Family> = [Family()], library_count = 0
   for heir in ancestors {
@@ -50,7 +86,7 @@ fn Tracer.possible_orders(edit self, class: Value) -> List<Order> {
       choices = @classes_in(base).filter(choice => choice != heir)
       if choices.is_empty() { continue }
       if families.size * choices.size > max_choices {
-        return [:any(ancestors.keys().filter(ancestor => ancestor != class))]
+        return [:any(ancestors.filter(ancestor => ancestor != class))]
       }
 
       if choices.any(is_library_class) { library_count += 1 }
@@ -72,91 +108,8 @@ fn Tracer.possible_orders(edit self, class: Value) -> List<Order> {
   orders
 }
 
-// Returns what a written base may be.
-fn Tracer.classes_in(self, base: Cell) -> List<Value> {
-  graph
-    .reachable(@cells.values_in(base), value => match value {
-      :declared(_, behind) => @cells.values_in(behind)
-      :started(_, work) => [work]
-      else => []
-    })
-    .keys()
-    .filter(value => value is not :declared(_, _) | :started(_, _))
-}
-
 fn is_library_class(class: Value) -> Bool {
   class is :library(_) | :unknown | :standard(_) and class is not :standard(:inert)
-}
-
-// Finds what a class with several bases inherits.
-fn Tracer.inherit_in_order(edit self, order: Order, class: ClassId, name: Str, to: Cell) {
-  members = if order is :exact(classes) {
-    @first_member(classes[1..], name)
-  } else {
-    @members_of(@global(@program.classes[class].namespace.bases), name)
-  }
-
-  @flow(members, to)
-}
-
-// Does `super().name` in a method of `class`, for an object that has this order.
-fn Tracer.look_up_next(edit self, order: Order, class: ClassId, lookup: Lookup) {
-  name = lookup.access.name
-  if order is :any(ancestors) {
-    for ancestor in ancestors.filter(other => other is :object(own) and own.class != class) {
-      @cells.watch(@field(ancestor, name), :bind(copy lookup))
-    }
-  }
-
-  :exact(classes) = order else return @look_in_bases(class, lookup)
-  at = classes.find(class_value(class)) else return @look_in_bases(class, lookup)
-  later = classes[at + 1..]
-  @cells.watch(@first_member(later, name), :bind(lookup))
-  if later.any(next => @surely_defines(next, name)) {
-    return @backlog.answered_lookups.push_back(lookup)
-  }
-
-  // A library's class is asked by way of the place where it's written, which gets its markers too.
-  written = classes
-    .flat_map(heir => @written_bases(heir))
-    .filter(base => @classes_in(base).any(held => held is not :object(_) and later.has(held)))
-  @look_outside(written, lookup)
-}
-
-fn Tracer.first_member(edit self, order: [Value], name: Str) -> Cell {
-  last = order.find_where(class => @surely_defines(class, name)) else order.size - 1
-  searched = order[..last + 1].filter_map(class => class.as_object()?.class)
-
-  // Until a class defines the name, it may have been assigned from outside.
-  found = @cells.at(:first_member(searched, name))
-  for class in searched { @flow(@field(class_value(class), name), found) }
-  found
-}
-
-fn Tracer.surely_defines(self, class: Value, name: Str) -> Bool {
-  class is :object(own) and @program.classes[own.class].sure_members.has(name)
-}
-
-// Returns one order, which has all that each base may be. A library's class is put first among
-// those, so that it isn't hidden. It's empty unless an ancestor has several bases.
-fn Tracer.mixin_order(edit self, class: Value) -> List<Value> {
-  :object(own) = class else return []
-  if not @survey.has_mixins { return [] }
-  if @mixin_orders.get(own.class) is some(order) { return order }
-
-  var family = Family(), has_mixin = false
-  for heir in @lineage(class) {
-    bases = @written_bases(heir)
-    if bases.size > 1 { has_mixin = true }
-    family[heir] = bases
-      .flat_map(cell => @cells.values_in(cell).sorted_by(base => base is :object(_)))
-      .filter(base => base != heir)
-  }
-
-  order: List<Value> = if has_mixin { order_in(family, class) } else { [] }
-  @mixin_orders[own.class] = order
-  @cells.watch(@constant(class), :reorder(own.class))
-  order
 }
 
 // The libraries' own bases can't be seen. If they're kin, they share one, which holds back whatever

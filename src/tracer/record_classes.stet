@@ -8,7 +8,7 @@ fn Tracer.attach_record(edit self, instance: Object, class: TupleClass?) -> Reco
 
 // Gives a new instance its record, if it has one, and returns whether that's a named tuple.
 fn Tracer.begin_record(edit self, instance: Object, invocation: Invocation) -> Bool {
-  ancestors = @ancestry([class_value(instance.class)])
+  ancestors = @ancestors([class_value(instance.class)])
   if ancestors.has(:standard(:namespace)) { _ = @attach_record(instance, none) }
   class = @tuple_class_of(instance.class, ancestors) else return false
   record = @attach_record(instance, class)
@@ -42,7 +42,7 @@ fn Tracer.inherit_from_record(edit self, base: Standard, lookup: Lookup) {
   access = lookup.access
   if base is :namespace and access.name == "__init__" and owner.site is not none {
     @cells.add(access.cell, :method(@constant(:standard(:initialize)), owner))
-  } else if @tuple_class_of(owner.class, @ancestry([lookup.start()])) is some(class) {
+  } else if @tuple_class_of(owner.class, @ancestors([lookup.start()])) is some(class) {
     @get_from_standard(:make_tuple(class), access)
   } else {
     @get_from_standard(base, access)

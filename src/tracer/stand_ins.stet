@@ -33,7 +33,7 @@ fn Tracer.is_left_to_subclasses(self, object: Object, attribute: Str) -> Bool {
 // Returns the attributes that some instances' methods assign to self.
 fn Tracer.stored_names(edit self, instances: [Object]) -> Set<Text> {
   var names = Set<Text>()
-  for ancestor in @ancestry(instances.map(instance => class_value(instance.class))) {
+  for ancestor in @ancestors(instances.map(instance => class_value(instance.class))) {
     if namespace_of(@program, ancestor) is some(namespace) { names.add_all(namespace.own_names) }
   }
 

@@ -59,7 +59,7 @@ fn Tracer.find_waits(edit self) {
   }
 
   @carry_markers()
-  @mixin_orders.clear()  // The bases now have markers too.
+  @combined_orders.clear()  // The bases now have markers too.
   for lookup in copy @waits.mixin_lookups { @mark_earlier_libraries(lookup) }
   @carry_markers()
 }

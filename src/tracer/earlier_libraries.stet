@@ -5,7 +5,7 @@ part of tracer
 
 // Asks the libraries that Python would search before it found the exhibit's own member.
 fn Tracer.ask_earlier_libraries(edit self, lookup: Lookup) {
-  if @mixin_order(lookup.start()).is_empty() { return }
+  if @order_searched(lookup).is_empty() { return }
   if not @waits.lines.is_empty() { @waits.mixin_lookups.push(lookup) }
   for base in @bases_before_mixin(lookup) {
     if @is_listed_member(base, lookup.access.name) { @inherit_from_library(base, lookup) }
@@ -24,8 +24,12 @@ fn Tracer.mark_earlier_libraries(edit self, lookup: Lookup) {
   }
 }
 
+fn Tracer.order_searched(edit self, lookup: Lookup) -> List<Value> {
+  if lookup.owner is :object(owner) { @combined_order(owner.class) } else { [] }
+}
+
 fn Tracer.bases_before_mixin(edit self, lookup: Lookup) -> List<Value> {
-  order = @mixin_order(lookup.start())
+  order = @order_searched(lookup)
   skipped = order.find_where(class => class == lookup.above.map(class_value))
   searched = if skipped is some(last) { order[last + 1..] } else { order[..] }
   (program, name) = (@program, lookup.access.name)
@@ -44,13 +48,4 @@ fn Tracer.is_listed_member(self, base: Value, name: Str) -> Bool {
     line.has_exact_end()
       and (line.matches("{class}.{name}") or (name == "__init__" and line.matches(class)))
   })
-}
-
-fn Tracer.written_bases(edit self, class: Value) -> List<Cell> {
-  program = @program
-  match class {
-    :object(own) => program.classes[own.class].bases.map(base => @global(base))
-    :declared(_, behind) => [behind]
-    else => []
-  }
 }
