@@ -58,7 +58,7 @@ type Value =
   | withheld  // What a declared function's own body gets in place of its work.
   | started(SiteId, work: Value)  // What a thread start's body gets beside that.
   | absent  // What a base class's stand-in has in place of what its subclasses are given.
-  | declared(Listing, Cell)  // The cell's values, read by a name that a `*.` pattern fits.
+  | listed(Listing, Cell)  // The cell's values, read by a name that a `*.` pattern fits.
   | crossing(Caller, SiteId, Cell)  // A function under a declared decorator, and who runs it.
   | marker(Marker)  // This is only added once the call graph is complete.
 
@@ -90,7 +90,7 @@ type Location =
   | pairs_for(Container)
   | iterator_for(Cell)
   | awaited_for(Cell)
-  | behind_declaration(Cell)
+  | behind_listing(Cell)
   | initializer_of(Cell)
   | without_work(Cell)
   | with_work_started(Cell, SiteId)

@@ -6,11 +6,11 @@
 part of tracer
 
 // How a walk reads the bases. The views differ on a base that's wrapped in another value, as
-// `tkinter.Label` is in a `:declared` if the list has `*.Label`.
+// `tkinter.Label` is in a `:listed` if the list has `*.Label`.
 type BaseView =
   // It stops at a wrapper. This is the usual view, and the only one that works for modules.
   | pooled
-  // It gives a `:declared` and goes on behind it. Use this to match a line with a library's class.
+  // It gives a `:listed` and goes on behind it. Use this to match a line with a library's class.
   | written
   // It gives just the classes, as Python sees them, with every wrapper taken off.
   | unwrapped
@@ -43,7 +43,7 @@ fn Tracer.written_bases(edit self, class: Value) -> List<Cell> {
   program = @program
   match class {
     :object(own) => program.classes[own.class].bases.map(base => @global(base))
-    :declared(_, behind) => [behind]
+    :listed(_, behind) => [behind]
     else => []
   }
 }
@@ -52,12 +52,12 @@ fn Tracer.written_bases(edit self, class: Value) -> List<Cell> {
 fn Tracer.classes_in(self, base: Cell) -> List<Value> {
   graph
     .reachable(@cells.values_in(base), value => match value {
-      :declared(_, behind) => @cells.values_in(behind)
+      :listed(_, behind) => @cells.values_in(behind)
       :started(_, work) => [work]
       else => []
     })
     .keys()
-    .filter(value => value is not :declared(_, _) | :started(_, _))
+    .filter(value => value is not :listed(_, _) | :started(_, _))
 }
 
 fn Tracer.inherits_from(edit self, class: ClassId, base: Standard) -> Bool {

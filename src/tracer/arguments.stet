@@ -8,13 +8,15 @@ type Arguments {
   spread: List<Cell> = [],
 }
 
+// What gets a call's arguments. It only has a listing if that moves the call's work to another
+// thread.
 type Recipient =
-  | parameters(FrameId, handed_on: Listing?, SiteId)
-  | fields(Object, positional: List<Text>, named: List<Text>, handed_on: Listing?, SiteId)
+  | parameters(FrameId, listing: Listing?, SiteId)
+  | fields(Object, positional: List<Text>, named: List<Text>, listing: Listing?, SiteId)
   | record(Record)
   | items(Container)
   | packed(after: Size?, to: Cell)
-  | work(carrier: Invocation, declared: Listing?)
+  | work(carrier: Invocation, listing: Listing?)
 
 fn Tracer.arguments(edit self, frame: FrameId, passed: python.Arguments) -> Arguments {
   Arguments {
@@ -126,7 +128,7 @@ fn Tracer.deliver(edit self, recipient: Recipient, selector: Selector?, cell: Ce
   }
 
   claim before Cells<Location, Value, Use>.watch(_, _, use) {
-    if recipient is :work(_, declared) and is_handoff(declared) { use.runs_work_on_main() }
+    if recipient is :work(_, listing) and is_handoff(listing) { use.runs_work_on_main() }
   }
 
   // If the handoff is the exhibit's own function, its body only gets the rest of that argument. A
@@ -143,23 +145,22 @@ fn Tracer.deliver(edit self, recipient: Recipient, selector: Selector?, cell: Ce
   }
 
   match recipient {
-    :parameters(frame, handed_on, site) => {
+    :parameters(frame, listing, site) => {
       has_receiver = @frames.items[frame].receiver is not none
       parameter: Selector? = match selector {
         some(:position(position)) if has_receiver => :position(position + 1)
         else => selector
       }
 
-      is_work = handed_on is some(listing) and @is_work_parameter(listing, frame, selector)
-      @pass(frame, parameter, if is_work { @given_to_body(cell, handed_on, site) } else { cell })
+      is_work = listing is some(known) and @is_work_parameter(known, frame, selector)
+      @pass(frame, parameter, if is_work { @given_to_body(cell, listing, site) } else { cell })
     }
-    :fields(instance, positional, named, handed_on, site) => for name in named {
+    :fields(instance, positional, named, listing, site) => for name in named {
       spellings = spellings_of(name, positional.find(name))
       if not spellings.any(spelling => keys_may_match(selector, spelling)) { continue }
-      is_work =
-        handed_on is some(listing) and listing.selects_either(@call_lines, selector, spellings)
+      is_work = listing is some(known) and known.selects_either(@call_lines, selector, spellings)
       @flow(
-        if is_work { @given_to_body(cell, handed_on, site) } else { cell },
+        if is_work { @given_to_body(cell, listing, site) } else { cell },
         @field(:object(instance), name),
       )
     }
@@ -168,9 +169,9 @@ fn Tracer.deliver(edit self, recipient: Recipient, selector: Selector?, cell: Ce
     :packed(after, to) => if selector is not some(known) or is_packed(known, after) {
       @flow(cell, to)
     }
-    :work(carrier, declared) => {
-      if declared is some(listing) and not @holds_work(listing, carrier, selector) { return }
-      @run_work(@runner(carrier, declared), carrier, selector, cell)
+    :work(carrier, listing) => {
+      if listing is some(known) and not @holds_work(known, carrier, selector) { return }
+      @run_work(@runner(carrier, listing), carrier, selector, cell)
     }
   }
 }

@@ -60,7 +60,7 @@ fn Tracer.get_enter(edit self, owner: Value, access: Access, entered: Value) {
   enter = Value.standard(:enter(@constant(entered)))
   if @library_attribute(owner, access.name) is :library(name)
       and @listing_of(name) is some(listing) {
-    @cells.add(access.cell, :declared(listing, @constant(enter)))
+    @cells.add(access.cell, :listed(listing, @constant(enter)))
   } else {
     @cells.add(access.cell, enter)
   }
@@ -69,7 +69,7 @@ fn Tracer.get_enter(edit self, owner: Value, access: Access, entered: Value) {
 // A line that fits a class fits the calls of its __init__ too.
 fn Tracer.get_listed_initializer(edit self, listing: Listing, class: Cell, access: Access) {
   initializer = @cells.at(:initializer_of(class))
-  @cells.add(access.cell, :declared(listing, initializer))
+  @cells.add(access.cell, :listed(listing, initializer))
   @cells.watch(class, :get(Access { ..access, cell: initializer }))
 }
 
@@ -92,7 +92,7 @@ fn Tracer.get(edit self, owner: Value, access: Access) {
     :object(_) => @look_up(Lookup { owner, access })
     :absent => return @cells.add(access.cell, owner)
     :started(_, _) if access.name == "__call__" => return @cells.add(access.cell, owner)
-    :declared(listing, class) if access.name == "__init__" =>
+    :listed(listing, class) if access.name == "__init__" =>
       return @get_listed_initializer(listing, class, access)
     // Its methods, such as send, all resume it.
     :paused(_) | :started(_, _) => @cells.add(access.cell, owner)
@@ -146,16 +146,16 @@ fn Tracer.set(edit self, owner: Value, access: Access) {
     @background.assigned_members.get_or_insert(class, Set()).add(access.name)
   }
 
-  @set_declared(owner, access)
+  @set_listed(owner, access)
   @flow(access.cell, @field(owner, access.name))
 }
 
-fn Tracer.set_declared(edit self, owner: Value, access: Access) {
+fn Tracer.set_listed(edit self, owner: Value, access: Access) {
   if owner is :library(name)
       | :library_result(name)
       | :container(Container { class: some(name), .. }) {
     listing = stronger(@listing_of("{name}.{access.name}="), access.listing)
-    @assign_declared(Access { ..access, listing })
+    @assign_listed(Access { ..access, listing })
   }
 }
 

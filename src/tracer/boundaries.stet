@@ -4,17 +4,17 @@ part of tracer
 // The lines that apply to a call. They're all those of the strongest role that fit it.
 type Listing { role: declarations.Role, ids: List<DeclarationId> }
 
-fn Listing.selects(self, declared: [Declaration], argument: Selector?) -> Bool {
-  @ids.any(id => declared[id].selects(argument))
+fn Listing.selects(self, lines: [Declaration], argument: Selector?) -> Bool {
+  @ids.any(id => lines[id].selects(argument))
 }
 
 fn Listing.selects_either(
   self,
-  declared: [Declaration],
+  lines: [Declaration],
   argument: Selector?,
   spellings: [Selector],
 ) -> Bool {
-  @ids.any(id => declared[id].selects_either(argument, spellings))
+  @ids.any(id => lines[id].selects_either(argument, spellings))
 }
 
 spec fn is_handoff(listing: Listing?) -> Bool { listing is some(known) and known.role is :handoff }
@@ -96,17 +96,17 @@ fn stronger(first: Listing?, second: Listing?) -> Listing? {
 // `to` gets a value that carries the declaration to wherever it's called.
 fn Tracer.behind_pattern(edit self, to: Cell, spelling: Str) -> Cell {
   listing = @listing_of_spelling(spelling) else return to
-  @behind_declaration(listing, to)
+  @behind_listing(listing, to)
 }
 
-fn Tracer.behind_declaration(edit self, listing: Listing, to: Cell) -> Cell {
-  behind = @cells.at(:behind_declaration(to))
-  @cells.add(to, :declared(listing, behind))
+fn Tracer.behind_listing(edit self, listing: Listing, to: Cell) -> Cell {
+  behind = @cells.at(:behind_listing(to))
+  @cells.add(to, :listed(listing, behind))
   behind
 }
 
 // A declared assignment acts as a call whose one argument is the assigned value.
-fn Tracer.assign_declared(edit self, access: Access) {
+fn Tracer.assign_listed(edit self, access: Access) {
   if access.listing is none { return }
   _ = @cross_boundary(none, @as_invocation(access))
 }
@@ -141,9 +141,9 @@ fn parameter_spellings(parameter: python.Parameter, skips_self: Bool) -> List<Se
 }
 
 // Who runs the work that's given to `carrier`, which is a call with that listing or with none.
-fn Tracer.runner(self, carrier: Invocation, declared: Listing?) -> Caller {
-  listing = declared else return carrier.caller
-  match listing.role {
+fn Tracer.runner(self, carrier: Invocation, listing: Listing?) -> Caller {
+  role = listing?.role else return carrier.caller
+  match role {
     :handoff => :code(:main)
     :thread => :new_thread
     :main_only | :background | :waits => carrier.caller
@@ -151,11 +151,10 @@ fn Tracer.runner(self, carrier: Invocation, declared: Listing?) -> Caller {
 }
 
 // Whether a handoff is declared for a call, by the callee's name or by the way that it's written.
-spec fn is_handed_off(declared: [Declaration], name: Str?, invocation: Invocation) -> Bool {
+spec fn is_handed_off(lines: [Declaration], name: Str?, invocation: Invocation) -> Bool {
   is_handoff(invocation.listing)
-    or name is some(known) and any declaration in declared {
-      declaration.role is :handoff and declaration.matches(known)
-    }
+    or name is some(known)
+      and any declaration in lines { declaration.role is :handoff and declaration.matches(known) }
 }
 
 // Whether any work that the use runs, now or once an argument is spread, runs on the main thread.
@@ -209,7 +208,7 @@ fn Tracer.cross_boundary(edit self, name: Str?, invocation: Invocation) -> Listi
   }
 
   purpose = @program.sites[invocation.site].purpose
-  if purpose is :make_decorator { _ = @behind_declaration(listing, invocation.result) }
+  if purpose is :make_decorator { _ = @behind_listing(listing, invocation.result) }
 
   if purpose is :decorate and invocation.argument(0) is some(function) {
     runner = @runner(invocation, listing)
@@ -232,7 +231,7 @@ fn Tracer.call_outside(edit self, name: Str?, invocation: Invocation, returned: 
   claim if is_handed_off(old @call_lines, name, invocation) {
     Tracer.link never called
       and any Tracer.deliver_all(_, call, recipient) returned _ {
-        call == invocation and recipient is :work(_, declared) and is_handoff(declared)
+        call == invocation and recipient is :work(_, listing) and is_handoff(listing)
       }
   }
 
@@ -241,20 +240,20 @@ fn Tracer.call_outside(edit self, name: Str?, invocation: Invocation, returned: 
   }
 
   @obstacles.unsuitable.add(invocation.site)  // It may never return, as in asyncio.run(serve()).
-  is_handed_on = @cross_boundary(name, invocation) is not none
+  is_moved = @cross_boundary(name, invocation) is not none
   purpose = @program.sites[invocation.site].purpose
   if purpose is :decorate {
     // A library's decorator is taken to leave the function as it is.
-    if not is_handed_on and invocation.argument(0) is some(function) {
+    if not is_moved and invocation.argument(0) is some(function) {
       @flow(function, invocation.result)
     }
 
     return
   }
 
-  if is_handed_on and purpose is :make_decorator { return }
+  if is_moved and purpose is :make_decorator { return }
   if returned is some(value) { @cells.add(invocation.result, value) }
-  if is_handed_on { return }
+  if is_moved { return }
 
   if name is some(known) and is_logging_call(known) {
     _ = @spread_items(invocation, none)  // The caller still loops over what it spreads.
@@ -400,7 +399,7 @@ fn Tracer.add_unless_work(edit self, cell: Cell, value: Value) {
 fn Tracer.is_work(edit self, value: Value) -> Bool {
   match value {
     :function(_) | :paused(_) | :method(_, _) | :partial(_, _, _) | :crossing(_, _, _) => true
-    :library(_) | :declared(_, _) | :container(_) | :container_method(_, _) => true
+    :library(_) | :listed(_, _) | :container(_) | :container_method(_, _) => true
     :repeater(_, _, _) | :call_per_item(_, _, _) | :record(_) | :started(_, _) => true
     :object(Object { class, site }) => site is none or @defines([class_value(class)], "__call__")
     :module(_) | :super(_, _) | :descriptor(_, _) | :entry(_, _) | :order(_) | :marker(_) => false

@@ -38,8 +38,8 @@ fn Tracer.fill_fields(edit self, class: ClassId, instance: Object, invocation: I
     }
   }
 
-  handed_on = @cross_boundary(none, invocation)
-  @deliver_all(invocation, :fields(instance, positional, named, handed_on, invocation.site))
+  listing = @cross_boundary(none, invocation)
+  @deliver_all(invocation, :fields(instance, positional, named, listing, invocation.site))
   @call_own_method(instance, "__post_init__", Invocation {
     ..@from_nowhere(invocation.site),
     caller: invocation.caller,

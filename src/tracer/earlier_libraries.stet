@@ -39,7 +39,7 @@ fn Tracer.bases_before_mixin(edit self, lookup: Lookup) -> List<Value> {
 }
 
 fn Tracer.is_listed_member(self, base: Value, name: Str) -> Bool {
-  if base is :declared(listing, _) {
+  if base is :listed(listing, _) {
     return name == "__init__" and listing.ids.any(id => @call_lines[id].has_exact_end())
   }
 

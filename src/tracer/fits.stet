@@ -137,7 +137,7 @@ fn Tracer.held_by(edit self, class: ClassId, name: Str) -> List<Value> {
 
 fn Tracer.is_method(edit self, member: Value) -> Bool {
   @is_descriptor(member)
-    or member is :method(_, _) | :partial(_, _, _) | :paused(_) | :declared(_, _)
+    or member is :method(_, _) | :partial(_, _, _) | :paused(_) | :listed(_, _)
     or (member is :object(Object { class, site: some(_) })
       and @defines([class_value(class)], "__call__"))
 }

@@ -164,7 +164,7 @@ fn Tracer.find_outside_bases(edit self, holder: Value, to: Cell) {
   if @pooled_bases(holder) is some(bases) { @flow(@outside_bases(bases), to) }
   if holder is :library(_)
       | :unknown
-      | :declared(_, _)
+      | :listed(_, _)
       | :standard(:collect | :dict | :default_dict) {
     @cells.add(to, holder)
   }
@@ -175,9 +175,9 @@ fn Tracer.find_outside_bases(edit self, holder: Value, to: Cell) {
 fn Tracer.inherit_from_library(edit self, base: Value, lookup: Lookup) {
   access = lookup.access
   match base {
-    :declared(_, _) if access.name == "__init__" => @cells.add(access.cell, base)
-    :declared(_, behind) => @cells.watch(@outside_bases(behind), :inherit_from_library(lookup))
-    _ if lookup.is_assignment => @set_declared(base, access)
+    :listed(_, _) if access.name == "__init__" => @cells.add(access.cell, base)
+    :listed(_, behind) => @cells.watch(@outside_bases(behind), :inherit_from_library(lookup))
+    _ if lookup.is_assignment => @set_listed(base, access)
     _
       if lookup.owner is :object(instance)
         and @inherited_container(instance, base) is some(container) =>
@@ -204,7 +204,7 @@ fn Tracer.adopt(edit self, ancestor: Value, instance: Object) {
     @start_if_thread(listing, instance)
   }
 
-  if ancestor is :declared(listing, behind) {
+  if ancestor is :listed(listing, behind) {
     @cells.watch(behind, :adopt(instance))
     @start_if_thread(listing, instance)
   }

@@ -93,7 +93,7 @@ fn Tracer.call(edit self, callee: Value, invocation: Invocation) {
       @flow(@items(@enum_members(class)), invocation.result)
     }
     :object(_) => @call_method(callee, "__call__", invocation)
-    :declared(listing, cell) => {
+    :listed(listing, cell) => {
       @call_or_guess(cell, Invocation {
         ..invocation,
         listing: stronger(listing, invocation.listing),
@@ -133,7 +133,7 @@ fn Tracer.call_function(edit self, closure: Closure, invocation: Invocation) {
 
   claim before Tracer.deliver_all(_, _, recipient) {
     if is_handed_off(old @call_lines, (old @program).functions[closure.function].name, invocation) {
-      recipient is :work(_, declared) | :parameters(_, declared, _) and is_handoff(declared)
+      recipient is :work(_, listing) | :parameters(_, listing, _) and is_handoff(listing)
     }
   }
 
@@ -142,7 +142,7 @@ fn Tracer.call_function(edit self, closure: Closure, invocation: Invocation) {
   takes_callback =
     function.parameters.any(parameter => @survey.called_variables.has(parameter.variable))
   is_entry = invocation.caller is :library_thread
-  listing = stronger(@listing_of(function.name), invocation.listing)
+  var listing = stronger(@listing_of(function.name), invocation.listing)
   starts_thread = listing?.role is some(:thread)
   has_own_frame =
     takes_callback or starts_thread or is_entry or @background.fits.decorations.has(invocation.site)
@@ -156,13 +156,12 @@ fn Tracer.call_function(edit self, closure: Closure, invocation: Invocation) {
     @obstacles.blocking.add(closure.function)
   }
 
-  handed_on: Listing? = if listing is none {
-    none
-  } else {
-    @cross_boundary(function.name, Invocation { ..invocation, callee: frame })
+  // From here on, the listing only matters if it moves the work.
+  if listing is not none {
+    listing = @cross_boundary(function.name, Invocation { ..invocation, callee: frame })
   }
 
-  @deliver_all(invocation, :parameters(frame, handed_on, invocation.site))
+  @deliver_all(invocation, :parameters(frame, listing, invocation.site))
   if is_entry { @pass_unknown_objects(frame, invocation) }
   if is_entry and not function.is_lazy {
     @cells.watch(@variable(frame, function.returned), :return_to_library(frame))
@@ -175,12 +174,9 @@ fn Tracer.call_function(edit self, closure: Closure, invocation: Invocation) {
       invocation.result,
       if invocation.is_started { :started(invocation.site, paused) } else { paused },
     )
-  } else if handed_on is not none and program.sites[invocation.site].purpose is :make_decorator {
+  } else if listing is not none and program.sites[invocation.site].purpose is :make_decorator {
     // The declaration goes for the decorator that it returns too.
-    @run(frame, Invocation {
-      ..invocation,
-      result: @cells.at(:behind_declaration(invocation.result)),
-    })
+    @run(frame, Invocation { ..invocation, result: @cells.at(:behind_listing(invocation.result)) })
   } else {
     @run(frame, invocation)
   }

@@ -168,6 +168,6 @@ fn merge_orders(take orders: List<List<Value>>, are_libraries_kin: Bool) -> List
 }
 
 fn is_same_class(a: Value, b: Value) -> Bool {
-  if (a, b) is (:declared(first, _), :declared(second, _)) { return first == second }
+  if (a, b) is (:listed(first, _), :listed(second, _)) { return first == second }
   a == b and a is not :unknown | :standard(_)  // Each of these stands for many classes.
 }

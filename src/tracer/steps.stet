@@ -65,7 +65,7 @@ fn Tracer.take_step(edit self, frame: FrameId, caller: Caller, step: Step) {
     :set_attribute(attribute, source) => {
       listing = @listing_of_spelling("{attribute.spelling}=")
       access = Access { ..Access.of(caller, attribute, @variable(frame, source)), listing }
-      @assign_declared(access)
+      @assign_listed(access)
       @cells.watch(@variable(frame, attribute.owner), :set(access))
     }
     :make_container(to, is_dict) => _ = @new_container(@variable(frame, to), is_dict)
@@ -84,7 +84,7 @@ fn Tracer.take_step(edit self, frame: FrameId, caller: Caller, step: Step) {
     :set_item(method, key, key_source, source) => {
       listing = @listing_of_spelling(method.spelling)
       access = Access { ..Access.of(caller, method, @variable(frame, source)), listing }
-      @assign_declared(access)
+      @assign_listed(access)
       @cells.watch(
         @variable(frame, method.owner),
         :set_item(access, key, @variable(frame, key_source)),

@@ -69,8 +69,8 @@ spec fn Use.caller(self) -> Caller {
 spec fn may_follow(caller: Caller, next: Use) -> Bool {
   next.caller() == caller
     or (next.caller() is :nobody and next is not :call(_))
-    or any Tracer.runner(_, _, declared) returned runner {
-      declared is not none and next.caller() == runner
+    or any Tracer.runner(_, _, listing) returned runner {
+      listing is not none and next.caller() == runner
     }
 }
 
@@ -89,7 +89,7 @@ fn Tracer.apply(edit self, use: Use, value: Value) {
   // Two kinds of value wrap others, and most uses only act on what's inside.
   match value {
     :started(_, work) if not use.needs_thread_of(work) => @cells.watch(@constant(work), use)
-    :declared(_, behind) if not use.needs_listing() => @cells.watch(behind, use)
+    :listed(_, behind) if not use.needs_listing() => @cells.watch(behind, use)
     // The subclass's instance is in the same cell, and leads here unless it has its own method.
     :container(Container { is_inherited: true, .. }) if use.may_be_overridden() => {}
     else => @dispatch(use, value)

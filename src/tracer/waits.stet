@@ -110,9 +110,9 @@ fn Tracer.place_markers(edit self, frame: FrameId, step: Step, own_waits: Set<Ow
 fn Tracer.only_holds(self, cell: Cell, line: Int, own_waits: Set<OwnWait>) -> Bool {
   held = graph
     .reachable(@cells.values_in(cell), value => {
-      if value is :method(inner, _) | :declared(_, inner) { @cells.values_in(inner) } else { [] }
+      if value is :method(inner, _) | :listed(_, inner) { @cells.values_in(inner) } else { [] }
     })
-    .filter(value => value is not :method(_, _) | :declared(_, _))
+    .filter(value => value is not :method(_, _) | :listed(_, _))
   not held.is_empty() and held.all(value => {
     value is :function(_) | :crossing(_, _, _) | :withheld | :started(_, _)
       and own_waits.has(OwnWait { line, value })
