@@ -10,9 +10,8 @@ import ./handoffs { Obstacles }
 import ./python { ClassId, Program, Span, Step, Variable }
 
 part tracer/steps, tracer/uses, tracer/backlog
-part tracer/attributes
-part tracer/invocations
-part tracer/arguments, tracer/boundaries, tracer/started, tracer/waits
+part tracer/attributes, tracer/invocations, tracer/arguments
+part tracer/listings, tracer/boundaries, tracer/work, tracer/started, tracer/waits
 part tracer/entries, tracer/fits, tracer/scout, tracer/stand_ins
 part tracer/classes, tracer/dataclasses, tracer/enums
 part tracer/ancestors, tracer/orders, tracer/inheritance, tracer/earlier_libraries
