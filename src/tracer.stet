@@ -11,7 +11,7 @@ import ./python { ClassId, Program, Span, Step, Variable }
 
 part tracer/steps, tracer/uses, tracer/backlog
 part tracer/attributes, tracer/invocations, tracer/arguments
-part tracer/listings, tracer/boundaries, tracer/work, tracer/started, tracer/waits
+part tracer/listings, tracer/boundaries, tracer/work, tracer/listed_bodies, tracer/waits
 part tracer/entries, tracer/fits, tracer/scout, tracer/stand_ins
 part tracer/classes, tracer/dataclasses, tracer/enums
 part tracer/ancestors, tracer/orders, tracer/inheritance, tracer/earlier_libraries
@@ -54,7 +54,7 @@ type Value =
   | library(Text)  // Something in a library, by its dotted name.
   | library_result(Text)  // What a call of that returned.
   | unknown  // Anything from a library that no declaration mentions.
-  | withheld  // What a declared function's own body gets in place of its work.
+  | withheld  // What a listed function's own body gets in place of its work.
   | started(SiteId, work: Value)  // What a thread start's body gets beside that.
   | absent  // What a base class's stand-in has in place of what its subclasses are given.
   | listed(Listing, Cell)  // The cell's values, read by a name that a `*.` pattern fits.

@@ -176,15 +176,6 @@ fn Tracer.deliver(edit self, recipient: Recipient, selector: Selector?, cell: Ce
   }
 }
 
-// What a listed function's own body gets for an argument that holds its work.
-fn Tracer.given_to_body(edit self, argument: Cell, listing: Listing?, site: SiteId) -> Cell {
-  if listing?.role is some(:thread) {
-    @with_work_started(argument, site)
-  } else {
-    @without_work(argument)
-  }
-}
-
 // The ways that a call can pass one parameter.
 fn spellings_of(keyword: Str?, position: Size?) -> List<Selector> {
   var spellings = List<Selector>()

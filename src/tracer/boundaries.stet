@@ -124,44 +124,3 @@ fn Tracer.call_outside(edit self, name: Str?, invocation: Invocation, returned: 
     @deliver_all(invocation, :work(invocation, none))
   }
 }
-
-// A declared function's own body doesn't get the work itself, so however it's written, the work
-// only runs where it's declared to.
-fn Tracer.without_work(edit self, argument: Cell) -> Cell {
-  rest = @cells.at(:without_work(argument))
-  @cells.watch(argument, :copy_unless_work(rest))
-  rest
-}
-
-// An object is work if it has a __call__, which can't be told until its bases are known.
-fn Tracer.copy_unless_work(edit self, value: Value, to: Cell) {
-  @backlog.arguments.push_back((to, value))
-}
-
-fn Tracer.add_unless_work(edit self, cell: Cell, value: Value) {
-  claim before Cells<Location, Value, Use>.add(_, _, added) {
-    (if value.is_callback() { added is :withheld })
-      and if value is :container(_) { added is :container(view) and view.hides_work }
-  }
-
-  // A library's object, such as a widget, isn't kept from the body, and nor is what may hold one.
-  claim if value is :library_result(_) | :unknown {
-    Cells<Location, Value, Use>.add(_, cell, value) called
-  }
-
-  claim if value is :container(_) | :record(_) {
-    any Cells<Location, Value, Use>.add(_, to, added) returned _ {
-      to == cell and added is :container(_) | :record(_)
-    }
-  }
-
-  if value is :container(container) {
-    return @cells.add(cell, :container(@container_without_work(container)))
-  }
-
-  if value is :record(record) { @cells.add(cell, :record(@record_without_work(record))) }
-
-  // If the cell were left empty, a call of it would be taken for a library's, and run its
-  // arguments.
-  @cells.add(cell, if @is_work(value) { :withheld } else { value })
-}

@@ -8,8 +8,8 @@ type Container {
   class: Text? = none,  // Its class's name, such as queue.Queue, if a line spells that out.
   // It has the items of an instance of the exhibit's own subclass, and goes wherever that does.
   is_inherited: Bool = false,
-  // This is the view of it that a declared function's own body gets.
-  hides_work: Bool = false,
+  // This is a copy for a listed function's own body.
+  is_view: Bool = false,
 }
 
 // An entry's key is only kept if it's a tuple's position or a literal string. An entry with no key
@@ -60,8 +60,7 @@ fn Tracer.add_entry(edit self, owner: Value, key: Selector?, key_cell: Cell, cel
 type EntryUse =
   | read(key: Selector?, to: Cell)
   | copy_into(Container)
-  | copy_without_work(Container)
-  | copy_started(Container, SiteId)
+  | copy_to_view(Container, WorkForm)
   | deliver(Recipient, shift: Int)
 
 fn Tracer.each_entry(edit self, container: Container, use: EntryUse) {
@@ -80,8 +79,7 @@ fn Tracer.use_entry(edit self, use: EntryUse, entry: Value) {
     :read(wanted, to) => if keys_may_match(key, wanted) { @flow(cell, to) }
     :deliver(recipient, shift) => @deliver_entry(recipient, shift, key, cell)
     :copy_into(other) => @flow(cell, @entry(other, key))
-    :copy_without_work(other) => @flow(@without_work(cell), @entry(other, key))
-    :copy_started(other, site) => @flow(@with_work_started(cell, site), @entry(other, key))
+    :copy_to_view(view, form) => @flow(@with_work_as(cell, form), @entry(view, key))
   }
 }
 
@@ -99,20 +97,6 @@ fn Tracer.copy_container(edit self, source: Value, to: Cell, span: Span?) {
   } else if source is :record(record) {
     @read_positions(record, none, span, @entry(@new_container(to)))
   }
-}
-
-fn Tracer.container_without_work(edit self, container: Container) -> Container {
-  claim result.hides_work
-
-  if container.hides_work { return container }
-  view = Container { ..container, hides_work: true }
-  @each_entry(container, :copy_without_work(view))
-  @flow(@without_work(@keys(container)), @keys(view))
-
-  // What the body adds, its caller can take out.
-  @each_entry(view, :copy_into(container))
-  @flow(@keys(view), @keys(container))
-  view
 }
 
 fn Tracer.get_item(edit self, owner: Value, access: Access, key: Selector?) {

@@ -4,7 +4,7 @@ part of tracer
 type Record {
   origin: Cell,               // A record is known by the cell that it was first put in.
   class: TupleClass? = none,  // A namespace has none.
-  hides_work: Bool = false,   // This is the view of it that a declared function's own body gets.
+  is_view: Bool = false,      // This is a copy for a listed function's own body.
 }
 
 fn Tracer.fields(edit self, record: Record) -> Container {
@@ -35,7 +35,7 @@ fn Tracer.put_field(edit self, record: Record, selector: Selector?, cell: Cell) 
 
 fn Tracer.set_field(edit self, record: Record, access: Access) {
   if record.class is not none { return }  // A tuple can't be changed.
-  @put_field(Record { ..record, hides_work: false }, :keyword(access.name), access.cell)
+  @put_field(Record { ..record, is_view: false }, :keyword(access.name), access.cell)
 }
 
 fn Tracer.get_field(edit self, record: Record, access: Access) {
@@ -47,14 +47,4 @@ fn Tracer.get_field(edit self, record: Record, access: Access) {
 // Does vars().
 fn Tracer.get_fields(edit self, owner: Value, to: Cell) {
   if owner is :record(record) { @cells.add(to, :container(@fields(record))) }
-}
-
-fn Tracer.record_without_work(edit self, record: Record) -> Record {
-  view = Record { ..record, hides_work: true }
-  if not record.hides_work {
-    @each_entry(@fields(record), :copy_without_work(@fields(view)))
-    @each_entry(@positions(record), :copy_without_work(@positions(view)))
-  }
-
-  view
 }
