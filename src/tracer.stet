@@ -15,7 +15,7 @@ part tracer/listings, tracer/boundaries, tracer/work, tracer/listed_bodies, trac
 part tracer/entries, tracer/fits, tracer/scout, tracer/stand_ins
 part tracer/classes, tracer/dataclasses, tracer/enums
 part tracer/ancestors, tracer/orders, tracer/inheritance, tracer/earlier_libraries
-part tracer/containers, tracer/standard, tracer/listed_standard, tracer/lazy
+part tracer/containers, tracer/standard, tracer/standard_calls, tracer/listed_standard, tracer/lazy
 part tracer/records, tracer/named_tuples, tracer/record_classes
 
 type FrameId = Size

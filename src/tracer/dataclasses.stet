@@ -19,6 +19,19 @@ fn Tracer.fields_of(edit self, class: ClassId) -> Map<Text, python.Field> {
   fields
 }
 
+// Does dataclasses.field().
+fn Tracer.make_default(edit self, invocation: Invocation) {
+  for (name, cell) in invocation.arguments.named {
+    if name == "default" { @flow(cell, invocation.result) }
+    if name == "default_factory" { @call_back(cell, invocation, [], invocation.result) }
+  }
+}
+
+fn Tracer.initialize_dataclass(edit self, class: ClassId, invocation: Invocation) {
+  (instance, rest) = @split_receiver(invocation) else return
+  @cells.watch(instance, :fill_fields(class, rest))
+}
+
 fn Tracer.fill_fields_later(edit self, receiver: Value, class: ClassId, invocation: Invocation) {
   if receiver is :object(instance) { @backlog.unfilled.push_back((class, instance, invocation)) }
 }

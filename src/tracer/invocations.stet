@@ -54,8 +54,12 @@ spec fn starts_entry(program: Program, call: Call, entry: FunctionId) -> Bool {
     and call.from == :start(Thread { site: call.site, entry })
 }
 
+// Records that the caller may wait, so that no call that leads to it is suggested for a handoff.
 fn Tracer.mark_blocking(edit self, caller: Caller) {
   if caller is :code(:body(function, _)) { @obstacles.blocking.add(function) }
+
+  // Who draws from a map or a generator expression may not be known yet. Each drawer calls all
+  // that's in `lazy.calls`, so a sleep there brings each one back here as the caller.
   if caller is :drawer(lazy) { @cells.add(lazy.calls, :standard(:sleep)) }
 }
 

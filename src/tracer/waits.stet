@@ -162,6 +162,6 @@ fn Tracer.mark_attribute(edit self, owner: Marker, attribute: Str, to: Cell) {
   if attribute == "__init__" { return @cells.add(to, :marker(owner)) }
   if owner is :name(name) | :result(name) {
     @mark_name(to, "{name}.{attribute}")
-    if attribute is "__enter__" | "__aenter__" { @cells.add(to, :marker(:enter(name))) }
+    if is_enter(attribute) { @cells.add(to, :marker(:enter(name))) }
   }
 }
