@@ -22,7 +22,7 @@ def read(files, links):
     for file in files:
         try:
             source, tree, table = parse(file)
-            ModuleReader(program, file, source).read(tree, table)
+            ModuleReader(program, file, source, table).read(tree)
         except RecursionError:
             raise InvalidSource(file.path, None, "the code is nested too deeply") from None
     return program.finish()

@@ -2,82 +2,21 @@
 
 import ast
 import builtins
-import sys
 
-from stet import (
-    Arguments, Attribute, Class, Function, FunctionKind, InvalidSource, Parameter, Place, Purpose, Selector, Site, Span, Step,
-)
+from stet import Arguments, Attribute, Class, Function, FunctionKind, Parameter, Place, Purpose, Site, Step
 
+from . import imports
 from .dataclass_fields import dataclass_decorator, fields_in, option
 from .field_names import constants_in, passed_as, shape_in
-from .program import NOTHING, numbered, prefixes
-from .scopes import Scope
+from .program import NOTHING, numbered
+from .syntax import literal_key, literal_position, literal_span, positions, spans, spell
+from .writer import StepWriter
 
 OPERATORS = {
     ast.Add: "add", ast.Sub: "sub", ast.Mult: "mul", ast.MatMult: "matmul", ast.Div: "truediv",
     ast.FloorDiv: "floordiv", ast.Mod: "mod", ast.Pow: "pow", ast.LShift: "lshift", ast.RShift: "rshift",
     ast.BitOr: "or", ast.BitXor: "xor", ast.BitAnd: "and",
 }
-
-
-def spell(node):
-    """Returns a short form of an expression, such as self.labels[].config."""
-    match node:
-        case ast.Name():
-            return node.id
-        case ast.Attribute():
-            return f"{spell(node.value)}.{node.attr}"
-        case ast.Call():
-            return f"{spell(node.func)}()"
-        case ast.Subscript():
-            return f"{spell(node.value)}[]"
-    return "(…)"
-
-
-def literal_key(node):
-    match node:
-        case ast.Constant(str() as text):
-            return Selector.keyword(text.encode(errors="backslashreplace").decode())
-    return None
-
-
-def literal_position(node):
-    index = literal_index(node)
-    return None if index is None or index < 0 else Selector.position(index)
-
-
-def positions(elements):
-    """Pairs each element of a tuple with its position, which isn't known from the first * on."""
-    is_known = True
-    for at, element in enumerate(elements):
-        is_known = is_known and not isinstance(element, ast.Starred)
-        yield Selector.position(at) if is_known else None, element
-
-
-def literal_index(node):
-    match node:
-        case ast.Constant(int() as index) if index < 2**32:
-            return int(index)
-        case ast.UnaryOp(ast.USub(), ast.Constant(int() as index)) if index < 2**32:
-            return -index
-    return None
-
-
-def literal_span(node):
-    """Returns what an index or a slice takes, if its numbers are written out."""
-    match node:
-        case ast.Slice(lower, upper, None):
-            start, stop = literal_index(lower) if lower else 0, literal_index(upper)
-            return None if start is None or (upper and stop is None) else Span(start, stop)
-    index = literal_index(node)
-    return None if index is None else Span(index, index + 1 or None)
-
-
-def spans(targets):
-    """Returns what each target of an unpacking takes. From a * on, that's counted from the end."""
-    count = len(targets)
-    star = next((at for at, each in enumerate(targets) if isinstance(each, ast.Starred | ast.MatchStar)), count)
-    return [Span(at if at <= star else at - count, at + 1 if at < star else at + 1 - count or None) for at in range(count)]
 
 
 def own_nodes(function):
@@ -106,22 +45,17 @@ def surely_bound(body):
                 yield from (target.id for target in targets if isinstance(target, ast.Name))
 
 
-class ModuleReader(ast.NodeVisitor):
+class ModuleReader(StepWriter, ast.NodeVisitor):
     """Visiting an expression returns the variable that holds its value, if it may be of interest."""
 
-    def __init__(self, program, file, source):
-        self.program, self.file, self.lines = program, file, source.split("\n")
-
-    def read(self, tree, table):
-        name = self.file.module.removesuffix(".__init__")
-        self.scope, self.steps = Scope(self.program, table, name), []
-        self.returned = self.scope.new_variable()
+    def read(self, tree):
+        name = self.scope.name
         nodes = list(ast.walk(tree))
         self.has_star_import = any(isinstance(node, ast.alias) and node.name == "*" for node in nodes)
         self.constants = constants_in(nodes)
         self.visit(tree)
         if self.has_star_import:
-            self.keep_star_imports(tree)
+            imports.keep_star_imports(self, tree)
         self.program.modules[name] = self.scope.namespace()
         site = numbered(self.program.sites, Site(Place(self.file.path, 1, 1), name, Purpose.compute))
         top_level = Function(name, site, None, FunctionKind.top_level, False, False, [], None, None, self.returned, self.steps)
@@ -139,35 +73,6 @@ class ModuleReader(ast.NodeVisitor):
     def visit_all(self, nodes):
         for node in nodes:
             self.visit(node)
-
-    def compute(self, step, *operands):
-        """Adds a step that has a result, and returns the variable that holds it."""
-        result = self.scope.new_variable()
-        self.steps.append(step(result, *operands))
-        return result
-
-    def assign(self, variable, source):
-        if source != NOTHING:
-            self.steps.append(Step.assign(variable, source))
-
-    def any_of(self, sources):
-        result = self.scope.new_variable()
-        for source in sources:
-            self.assign(result, source)
-        return result
-
-    def place(self, node):
-        # All the calls in a.b().c() begin at a, so an attribute is placed at its own name.
-        if isinstance(node, ast.Attribute):
-            line, offset, back = node.end_lineno, node.end_col_offset, len(node.attr)
-        else:
-            line, offset, back = node.lineno, node.col_offset, 0
-        text = self.lines[line - 1]
-        characters = offset if text.isascii() else len(text.encode()[:offset].decode(errors="ignore"))
-        return Place(self.file.path, line, characters - back + 1)
-
-    def site(self, node, text, purpose=Purpose.compute):
-        return numbered(self.program.sites, Site(self.place(node), text, purpose))
 
     # Names and attributes
 
@@ -193,20 +98,7 @@ class ModuleReader(ast.NodeVisitor):
     def visit_Attribute(self, node):
         return self.compute(Step.get_attribute, self.attribute(node))
 
-    def special(self, owner, name, node, purpose=Purpose.compute):
-        """Returns a method, such as __iter__, that Python calls by itself on the value of `node`."""
-        spelling = f"{spell(node)}.{name}"
-        return Attribute(owner, name, spelling, self.site(node, f"{spelling}()", purpose))
-
-    def member(self, owner, name, spelling, node):
-        """Reads an attribute that isn't written with a dot of its own."""
-        return self.compute(Step.get_attribute, Attribute(owner, name, spelling, self.site(node, spelling)))
-
     # Assignments
-
-    def bind(self, name, source):
-        if variable := self.scope.find(name):
-            self.assign(variable, source)
 
     def may_be_enum_member(self, name):
         is_reserved = name.startswith("__") or (len(name) > 2 and name[0] == name[-1] == "_")
@@ -245,11 +137,6 @@ class ModuleReader(ast.NodeVisitor):
     def visit_AnnAssign(self, node):
         if node.value:
             self.store(node.target, self.value(node.value))
-
-    def operate(self, owner, name, operand, node):
-        if owner == NOTHING:
-            return NOTHING
-        return self.compute(Step.operate, self.special(owner, f"__{name}__", node), operand)
 
     def combine(self, operator, left, left_node, right, right_node):
         name, result = OPERATORS[type(operator)], self.join(left, right)
@@ -321,12 +208,6 @@ class ModuleReader(ast.NodeVisitor):
         return self.any_of([self.value(operand) for operand in node.values])
 
     # Containers and loops
-
-    def put(self, container, source, node, key=None, key_source=NOTHING):
-        self.steps.append(Step.set_item(self.special(container, "__setitem__", node), key, key_source, source))
-
-    def iterate(self, source, node, position=None, span=None):
-        return self.compute(Step.iterate, self.special(source, "__iter__", node), position, span)
 
     def join(self, *sources):
         return self.compute(Step.copy_container, self.any_of(sources), None)
@@ -404,60 +285,8 @@ class ModuleReader(ast.NodeVisitor):
 
     visit_SetComp = visit_DictComp = visit_GeneratorExp = visit_ListComp
 
-    # Imports
-
-    def import_first(self, parts):
-        name = parts[0]
-        own = self.program.finder.find_module(parts, self.file.module)
-        if own is None:
-            neighbor = self.program.finder.find_neighbor(name, self.file.module)
-            return self.compute(Step.load_neighbor, neighbor, name) if neighbor else self.compute(Step.load_library, name)
-        module = self.compute(Step.load_module, own)
-        if own != name:
-            # That only hides a library if a script is run from the right folder, so it may be either.
-            is_standard = name in sys.stdlib_module_names
-            self.steps.append(Step.load_library(module, name) if is_standard else Step.load_neighbor(module, own, name))
-        return module
-
-    def import_path(self, parts, node, level=0):
-        folders = prefixes(self.file.module)
-        if level > len(folders):
-            return self.compute(Step.load_library, "." * level)
-        if level:
-            module, done = self.compute(Step.load_module, folders[-level]), 0
-        else:
-            module, done = self.import_first(parts), 1
-        for at in range(done, len(parts)):
-            module = self.member(module, parts[at], ".".join(parts[: at + 1]), node)
-        return module
-
-    def refuse_unread_link(self, node, module, names=(), level=0):
-        if link := self.program.link_needed_by(module, names, self.file.module, level):
-            reason = f"this import leads into the link {link}, so name that as a source too"
-            raise InvalidSource(self.file.path, node.lineno, reason)
-
-    def visit_Import(self, node):
-        for alias in node.names:
-            parts = alias.name.split(".")
-            self.refuse_unread_link(node, parts)
-            self.bind(alias.asname or parts[0], self.import_path(parts, node) if alias.asname else self.import_first(parts))
-
-    def visit_ImportFrom(self, node):
-        parts = node.module.split(".") if node.module else []
-        for alias in node.names:
-            if alias.name == "*":
-                self.refuse_unread_link(node, parts, [], node.level)
-                self.assign(self.scope.bases, self.import_path(parts, node, node.level))
-            else:
-                self.refuse_unread_link(node, parts, [alias.name], node.level)
-                self.bind(alias.asname or alias.name, self.import_path([*parts, alias.name], node, node.level))
-
-    def keep_star_imports(self, tree):
-        """A name that the module binds may hold what a star import gave it, unless it's plainly redefined."""
-        defined = {line.name for line in tree.body if isinstance(line, ast.FunctionDef | ast.AsyncFunctionDef | ast.ClassDef)}
-        for name, variable in self.scope.variables.items():
-            if name not in defined:
-                self.steps.append(Step.inherit(variable, self.scope.bases, name))
+    visit_Import = imports.read_import
+    visit_ImportFrom = imports.read_import_from
 
     # Functions and calls
 
@@ -520,9 +349,6 @@ class ModuleReader(ast.NodeVisitor):
         item = self.iterate(self.value(node.value), node.value)
         self.assign(self.returned, item)
         return item
-
-    def wait_for(self, source, node):
-        return self.compute(Step.wait_for, self.special(source, "__await__", node))
 
     def visit_Await(self, node):
         return self.wait_for(self.value(node.value), node.value)
