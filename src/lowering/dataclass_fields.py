@@ -24,6 +24,11 @@ def dataclass_decorator(node):
     return next((decorator for decorator in node.decorator_list if last_name(decorator) == "dataclass"), None)
 
 
+def gets_initializer(node, scope):
+    decorator = dataclass_decorator(node)
+    return decorator and option(decorator, "init", True) and "__init__" not in scope.variables
+
+
 def fields_in(node, scope):
     fields, is_keyword_only = {}, option(dataclass_decorator(node), "kw_only", False)
     for line in node.body:

@@ -58,3 +58,11 @@ def shape_in(call, constants):
         case ast.List(values) | ast.Tuple(values) if not any(isinstance(each, ast.Starred) for each in values):
             return TupleShape(names, len(values))
     return TupleShape(names, None)
+
+
+def row_in(call, shape):
+    """Returns the argument that may fill a named tuple by position: _make's row, or a definition's defaults."""
+    match call:
+        case ast.Call(ast.Attribute(attr="_make"), [row]):
+            return row
+    return shape and passed_as(call, "defaults")

@@ -3,12 +3,11 @@
 import ast
 import builtins
 
-from stet import Arguments, Attribute, Class, Function, FunctionKind, Parameter, Place, Purpose, Site, Step
+from stet import Arguments, Attribute, Purpose, Step
 
-from . import imports
-from .dataclass_fields import dataclass_decorator, fields_in, option
-from .field_names import constants_in, passed_as, shape_in
-from .program import NOTHING, numbered
+from . import calls, classes, functions, imports
+from .field_names import constants_in
+from .program import NOTHING
 from .syntax import literal_key, literal_position, literal_span, positions, spans, spell
 from .writer import StepWriter
 
@@ -19,47 +18,18 @@ OPERATORS = {
 }
 
 
-def own_nodes(function):
-    """Yields what's in a function, apart from what's in the functions inside it."""
-    waiting = list(ast.iter_child_nodes(function))
-    while waiting:
-        yield (node := waiting.pop())
-        if not isinstance(node, ast.FunctionDef | ast.AsyncFunctionDef | ast.Lambda):
-            waiting.extend(ast.iter_child_nodes(node))
-
-
-def is_lazy(function):
-    has_yield = any(isinstance(node, ast.Yield | ast.YieldFrom) for node in own_nodes(function))
-    return has_yield or isinstance(function, ast.AsyncFunctionDef)
-
-
-def surely_bound(body):
-    """Yields the names that some statements bind, whichever branches they take."""
-    for line in body:
-        match line:
-            case ast.FunctionDef(name) | ast.AsyncFunctionDef(name) | ast.ClassDef(name):
-                yield name
-            case ast.AnnAssign(ast.Name(name), _, ast.expr()):
-                yield name
-            case ast.Assign(targets):
-                yield from (target.id for target in targets if isinstance(target, ast.Name))
-
-
 class ModuleReader(StepWriter, ast.NodeVisitor):
     """Visiting an expression returns the variable that holds its value, if it may be of interest."""
 
     def read(self, tree):
-        name = self.scope.name
         nodes = list(ast.walk(tree))
         self.has_star_import = any(isinstance(node, ast.alias) and node.name == "*" for node in nodes)
         self.constants = constants_in(nodes)
         self.visit(tree)
         if self.has_star_import:
             imports.keep_star_imports(self, tree)
-        self.program.modules[name] = self.scope.namespace()
-        site = numbered(self.program.sites, Site(Place(self.file.path, 1, 1), name, Purpose.compute))
-        top_level = Function(name, site, None, FunctionKind.top_level, False, False, [], None, None, self.returned, self.steps)
-        self.program.functions.append(top_level)
+        self.program.modules[self.scope.name] = self.scope.namespace()
+        self.program.functions.append(functions.top_level(self))
 
     # Writing steps
 
@@ -287,58 +257,12 @@ class ModuleReader(StepWriter, ast.NodeVisitor):
 
     visit_Import = imports.read_import
     visit_ImportFrom = imports.read_import_from
+    visit_FunctionDef = visit_AsyncFunctionDef = functions.read_def
+    visit_Lambda = functions.read_lambda
+    visit_ClassDef = classes.read_class
+    visit_Call = calls.read_call
 
-    # Functions and calls
-
-    def function(self, node, name, kind):
-        site = self.site(node, name)  # Threads are ordered by their sites, so this comes before those inside.
-        variable, args = self.scope.find(name), node.args
-        positional = [*args.posonlyargs, *args.args]
-        written = [*zip(reversed(positional), reversed(args.defaults)), *zip(args.kwonlyargs, args.kw_defaults)]
-        defaults = [(parameter.arg, self.value(default)) for parameter, default in written]
-
-        number = numbered(self.program.functions, None)
-        outer = self.scope, self.steps, self.returned
-        self.scope, self.steps = self.scope.enter(node, name, number), []
-        self.returned = self.scope.new_variable()
-        for parameter, default in defaults:
-            self.bind(parameter, default)
-        if isinstance(node, ast.Lambda):
-            # A lambda that's just a call is usually there for the call's effect.
-            self.assign(self.returned, self.value_for(Purpose.act, node.body))
-        else:
-            self.visit_all(node.body)
-
-        placed = [*enumerate(positional), *((None, parameter) for parameter in args.kwonlyargs)]
-        parameters = [
-            Parameter(None if each in args.posonlyargs else self.scope.mangle(each.arg), position, self.scope.find(each.arg))
-            for position, each in placed
-        ]
-        more = [each and self.scope.find(each.arg) for each in (args.vararg, args.kwarg)]
-        has_while_loop = any(isinstance(inner, ast.While) for inner in own_nodes(node))
-        self.program.functions[number] = Function(
-            self.scope.name, site, variable, kind, is_lazy(node), has_while_loop, parameters, *more, self.returned, self.steps
-        )
-        self.scope, self.steps, self.returned = outer
-        return self.compute(Step.define, number)
-
-    def decorate_and_bind(self, node, defined):
-        for written in reversed(node.decorator_list):
-            decorator = self.value_for(Purpose.make_decorator, written)
-            site = self.site(written, f"@{spell(written)}", Purpose.decorate)
-            defined = self.compute(Step.call, decorator, Arguments([defined], [], []), site)
-        self.bind(node.name, defined)
-
-    def visit_FunctionDef(self, node):
-        is_static = any(spell(decorator) in ("staticmethod", "classmethod") for decorator in node.decorator_list)
-        is_method = self.scope.is_class and not is_static
-        kind = FunctionKind.method(self.scope.class_id) if is_method else FunctionKind.plain
-        self.decorate_and_bind(node, self.function(node, node.name, kind))
-
-    visit_AsyncFunctionDef = visit_FunctionDef
-
-    def visit_Lambda(self, node):
-        return self.function(node, "<lambda>", FunctionKind.plain)
+    # Other statements and expressions
 
     def visit_Return(self, node):
         self.assign(self.returned, self.value(node.value))
@@ -353,95 +277,8 @@ class ModuleReader(StepWriter, ast.NodeVisitor):
     def visit_Await(self, node):
         return self.wait_for(self.value(node.value), node.value)
 
-    def arguments(self, call, row):
-        """`row` is the argument, if any, that fills a named tuple. Even a list keeps its positions there."""
-
-        def value(node):
-            return self.sequence(node.elts, True) if node is row and isinstance(node, ast.List) else self.value(node)
-
-        plain = [argument for position, argument in positions(call.args) if position]
-        positional = [value(argument) for argument in plain]
-        match call.args[len(plain) :]:
-            case []:
-                spread = []
-            case [starred]:
-                spread = [self.value(starred.value)]
-            case several:
-                spread = [self.sequence(several)]
-        keywords = [(keyword.arg, value(keyword.value)) for keyword in call.keywords]
-        spread += [source for name, source in keywords if not name]
-        return Arguments(positional, [(name, source) for name, source in keywords if name], spread)
-
-    def reflect(self, function, attribute, last_argument):
-        """Does getattr or setattr, for a name that's written out."""
-        if function == "getattr":
-            return self.any_of([self.compute(Step.get_attribute, attribute), last_argument])
-        self.steps.append(Step.set_attribute(attribute, last_argument))
-        return NOTHING
-
     def visit_Expr(self, node):
         self.value_for(Purpose.act, node.value)
-
-    def visit_Call(self, node, purpose=Purpose.compute):
-        match node:
-            case ast.Call(ast.Name("super"), [named, receiver]) if method := self.scope.method:
-                operands = method.class_scope.class_id, self.value(receiver)
-                if spell(named) in (method.class_scope.class_name, "__class__"):
-                    return self.compute(Step.load_super, *operands)
-                return self.compute(Step.load_named_super, *operands, self.value(named))
-            case ast.Call(ast.Name("super")) if method := self.scope.method:
-                return self.compute(Step.load_super, method.class_scope.class_id, method.receiver)
-            case ast.Call(ast.Name("type"), [instance]) if not self.scope.find("type"):
-                return self.member(self.value(instance), "__class__", spell(node), node)
-            case ast.Call(ast.Attribute(ast.Name("object"), "__setattr__"), [_, ast.Constant(), _]):
-                function = ast.copy_location(ast.Name("setattr"), node.func)
-                return self.visit_Call(ast.copy_location(ast.Call(function, node.args, []), node), purpose)
-            case ast.Call(ast.Name("getattr" | "setattr" as name), [owner, ast.Constant(str() as text), *rest]):
-                if text.isidentifier() and not self.scope.find(name):
-                    spelling = f"{spell(owner)}.{text}"
-                    attribute = Attribute(self.value(owner), text, spelling, self.site(node, spelling))
-                    return self.reflect(name, attribute, self.any_of([self.value(each) for each in rest]))
-        shape = shape_in(node, self.constants)
-        match node:
-            case ast.Call(ast.Attribute(attr="_make"), [row]):
-                pass
-            case _:
-                row = shape and passed_as(node, "defaults")
-        callee, arguments = self.value(node.func), self.arguments(node, row)
-        site = self.site(node.func, spell(node), purpose)
-        if shape:
-            self.program.tuple_shapes[site] = shape
-        return self.compute(Step.call, callee, arguments, site)
-
-    # Classes
-
-    def visit_ClassDef(self, node):
-        bases = [self.value(base) for base in node.bases]
-        keywords = {keyword.arg: self.value(keyword.value) for keyword in node.keywords}
-        outer, scope = self.scope, self.scope.enter(node, node.name, None)
-        fields, decorator = fields_in(node, scope), dataclass_decorator(node)
-        gets_initializer = decorator and option(decorator, "init", True) and "__init__" not in scope.variables
-        sure_members = set(map(scope.mangle, surely_bound(node.body)))
-        if gets_initializer:
-            scope.variables["__init__"] = scope.new_variable()
-            sure_members.add("__init__")
-        # A named tuple's defaults don't stay in its class, as a dataclass's do.
-        is_tuple = any(spell(base).split(".")[-1] == "NamedTuple" for base in node.bases)
-        namespace = scope.namespace(without=fields if is_tuple else ())
-        site = self.site(node, f"class {node.name}")
-        in_order = [scope.new_variable() for _ in bases]
-        definition = Class(scope.name, site, namespace, in_order, sure_members, scope.new_variable(), bool(decorator), fields)
-        scope.class_id = numbered(self.program.classes, definition)
-        if gets_initializer:
-            self.steps.append(Step.define_initializer(scope.variables["__init__"], scope.class_id))
-        self.assign(scope.bases, self.any_of(bases))
-        for variable, base in zip(in_order, bases):
-            self.assign(variable, base)
-        self.assign(definition.metaclass, keywords.get("metaclass", NOTHING))
-        self.scope = scope
-        self.visit_all(node.body)
-        self.scope = outer
-        self.decorate_and_bind(node, self.compute(Step.define_class, scope.class_id))
 
     def call_method(self, owner, name, node, is_async):
         method = self.special(owner, f"__a{name}__" if is_async else f"__{name}__", node)
