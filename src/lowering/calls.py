@@ -4,6 +4,7 @@ import ast
 
 from stet import Arguments, Attribute, Purpose, Step
 
+from .containers import sequence
 from .field_names import row_in, shape_in
 from .program import NOTHING
 from .syntax import positions, spell
@@ -24,7 +25,7 @@ def read_arguments(reader, call, row):
     """`row` is the argument, if any, that fills a named tuple. Even a list keeps its positions there."""
 
     def value(node):
-        return reader.sequence(node.elts, True) if node is row and isinstance(node, ast.List) else reader.value(node)
+        return sequence(reader, node.elts, True) if node is row and isinstance(node, ast.List) else reader.value(node)
 
     plain = [argument for position, argument in positions(call.args) if position]
     positional = [value(argument) for argument in plain]
@@ -34,7 +35,7 @@ def read_arguments(reader, call, row):
         case [starred]:
             spread = [reader.value(starred.value)]
         case several:
-            spread = [reader.sequence(several)]
+            spread = [sequence(reader, several)]
     keywords = [(keyword.arg, value(keyword.value)) for keyword in call.keywords]
     spread += [source for name, source in keywords if not name]
     return Arguments(positional, [(name, source) for name, source in keywords if name], spread)
