@@ -4,13 +4,10 @@ A case is two pieces of code, which the main thread and then a background thread
 functions `job` and `other`, whose labels are what's compared.
 """
 
-import os
-import re
-import shutil
-import subprocess
 import textwrap
 
-from real_runs import USUAL_CALLS, run_script, write
+from checker import replace_exhibit, report_with
+from real_runs import USUAL_CALLS, run_script
 
 MODULE = """\
 import kit
@@ -30,14 +27,12 @@ def compare_cases(cases, calls=USUAL_CALLS, may_add_labels=False):
     exhibit = {"kiosk/app.py": [f"import c{number}" for number in range(len(cases))]}
     for number, (setup, use) in enumerate(cases):
         exhibit[f"kiosk/c{number}.py"] = MODULE.format(setup, textwrap.indent(use, "    ")).splitlines()
-    shutil.rmtree("kiosk", ignore_errors=True)
-    write({"calls": calls, **exhibit})
+    replace_exhibit(exhibit)
     real = run_script("kiosk/app.py").labels
 
-    run = subprocess.run([os.environ["PROGRAM"], "--calls", "calls", "kiosk"], capture_output=True, text=True)
-    assert run.returncode == 0, run.stderr
-    lines = re.findall(r"^  \S+\.py:\d+: (\S+): (.*)", run.stdout, re.M)
-    reported = {name: set(threads.split(", ")) - {"(none known)"} for name, threads in lines}
+    report = report_with(calls)
+    assert report.exit_code == 0, report.violations
+    reported = {function.name: set(function.labels) for function in report.functions}
 
     wrong = []
     for number, (setup, use) in enumerate(cases):

@@ -9,7 +9,8 @@ With all the spellings at once, the list's order mustn't change the report.
 import random
 import re
 
-from real_runs import compare_and_cure, findings, write
+from checker import report_with, write
+from real_runs import compare_and_cure
 
 EXHIBITS, FUNCTIONS = 60, 7
 
@@ -101,6 +102,7 @@ for seed in range(EXHIBITS):
     cured += bool(before.violations)
 
     write({"kiosk/app.py": make_exhibit(rng)})
-    assert findings(OVERLAPPING) == findings(rng.sample(OVERLAPPING, len(OVERLAPPING))), seed
+    in_order, shuffled = report_with(OVERLAPPING), report_with(rng.sample(OVERLAPPING, len(OVERLAPPING)))
+    assert in_order.without_unused_lines() == shuffled.without_unused_lines(), seed
 
 assert cured > EXHIBITS / 2, "too few exhibits had a violation to cure"

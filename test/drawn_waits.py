@@ -6,12 +6,11 @@ those that the list gives without the lines. And in a real run, applying the sug
 violation and moves no wait to the main thread.
 """
 
-import os
 import random
 import re
-import subprocess
 
-from real_runs import USUAL_CALLS, Kit, compare_and_cure, write
+from checker import report_with, write
+from real_runs import USUAL_CALLS, Kit, compare_and_cure
 
 EXHIBITS, FUNCTIONS = 40, 8
 
@@ -98,15 +97,6 @@ def with_sleep(template, wait):
     return [line.replace("WAIT", "(time.sleep or kit.unlisted)") for line in template]
 
 
-def report(lines, calls):
-    """Returns the report up to its suggestions, and the rest."""
-    write({"calls": calls, "kiosk/app.py": lines})
-    run = subprocess.run([os.environ["PROGRAM"], "--calls", "calls", "kiosk"], capture_output=True, text=True)
-    assert run.returncode == ("Violations:" in run.stdout), run.stderr
-    findings, _, rest = run.stdout.partition("Hand these to the main thread:")
-    return findings, rest
-
-
 def waits_on_main(kit):
     return {name for name, threads in kit.labels.items() if re.fullmatch(r"app\.w\d", name) and "main" in threads}
 
@@ -119,12 +109,13 @@ for seed in range(EXHIBITS):
     lines = [line.replace("WAIT", wait) for line in template]
     source = "\n".join(calls + lines)
 
-    findings, suggestions = report(lines, calls)
-    unlisted_findings, unlisted_suggestions = report(lines, USUAL_CALLS)
-    _, sleep_suggestions = report(with_sleep(template, wait), USUAL_CALLS)
-    assert findings == unlisted_findings, source
-    assert suggestions == sleep_suggestions, f"{source}\n{suggestions}\nWith a sleep:{sleep_suggestions}"
-    changed += suggestions != unlisted_suggestions
+    write({"kiosk/app.py": lines})
+    listed, unlisted = report_with(calls), report_with(USUAL_CALLS)
+    write({"kiosk/app.py": with_sleep(template, wait)})
+    sleeping = report_with(USUAL_CALLS)
+    assert listed.findings == unlisted.findings, source
+    assert listed.advice == sleeping.advice, f"{source}\n{listed.advice}\nWith a sleep:{sleeping.advice}"
+    changed += listed.advice != unlisted.advice
 
     before, after = compare_and_cure({"kiosk/app.py": lines}, calls)
     assert waits_on_main(after) == waits_on_main(before), source

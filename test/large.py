@@ -5,10 +5,10 @@ Then it adds 1,000 classes in families 10 deep, whose methods a library calls, a
 every route leads to. Last, a second exhibit has a stack of mixins, a listed queue and its own thread start.
 """
 
-import os
 import shutil
-import subprocess
 from pathlib import Path
+
+import checker
 
 SENSORS, STAGES, DEPTH = 200, 100, 5000
 FAMILIES, GENERATIONS = 100, 10
@@ -22,7 +22,7 @@ def chain(length, last_call):
 
 
 def expect_violations(count, handoffs="1 handoff"):
-    run = subprocess.run([os.environ["PROGRAM"], "--calls", "calls", "kiosk"], capture_output=True, text=True, timeout=60)
+    run = checker.run(timeout=60)
     assert run.returncode == 1, run.stderr
     assert run.stdout.endswith(f"{count:,} violations, which {handoffs} would cure.\n"), run.stdout[-500:]
 

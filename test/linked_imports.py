@@ -11,7 +11,7 @@ import subprocess
 import sys
 from pathlib import Path
 
-from real_runs import write
+import checker
 
 IMPORTS = [
     "import parts.common.sensor; show = parts.common.sensor.show",
@@ -27,15 +27,11 @@ PACKAGES = [[], FOLDERS[:1], FOLDERS[2:], FOLDERS]
 SHOW = ["def show(screen): screen.draw()", "print(__file__)"]
 
 
-def check(*more):
-    return subprocess.run([os.environ["PROGRAM"], "--calls", "calls", "kiosk", *more], capture_output=True, text=True)
-
-
 def try_link(statement, link, packages, spell):
     for folder in ("kiosk", "shared"):
         shutil.rmtree(folder, ignore_errors=True)
-    write({f"{folder}/__init__.py": [] for folder in packages})
-    write({
+    checker.write({f"{folder}/__init__.py": [] for folder in packages})
+    checker.write({
         "calls": ["thread threading.Thread target", "main-only *.draw"],
         "kiosk/app.py": [statement, "import threading", "threading.Thread(target=show)"],
         "kiosk/elsewhere.py": SHOW,
@@ -46,13 +42,13 @@ def try_link(statement, link, packages, spell):
 
     real = [sys.executable, "-BSc", "import sys; sys.path.append('kiosk'); import kiosk.app"]
     loaded = Path(subprocess.check_output(real, text=True).strip()).resolve()
-    case, run = (statement, link, packages), check()
+    case, run = (statement, link, packages), checker.run()
     if loaded.is_relative_to(Path("shared").resolve()):
         assert (run.returncode, run.stdout) == (2, "") and f"the link {link}," in run.stderr, (case, run)
     else:
         assert run.returncode == 1 and "not following the link" in run.stderr, (case, run)
     for source in (link, "shared"):
-        run = check(spell(source, "."))
+        run = checker.run(spell(source, "."))
         assert run.returncode == 1 and "\n1 violation," in run.stdout, (case, run)
 
 

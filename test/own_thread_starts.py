@@ -5,10 +5,8 @@ In a real run, every case updates the screen from a thread. Just those updates h
 the start is listed. If it is, `weigh` has to have just the label that begins at the listed call.
 """
 
-import re
-import shutil
-
-from real_runs import USUAL_CALLS, findings, run_script, write
+from checker import replace_exhibit, report_with
+from real_runs import USUAL_CALLS, run_script
 
 PRELUDE = """\
 import asyncio, collections, dataclasses, functools, queue, types, kit
@@ -84,27 +82,23 @@ DECORATORS = [
 ]
 
 
-def updates_in(report):
-    return set(re.findall(r"(\S+\.py:\d+):\d+: \S+ updates the screen", report))
-
-
 def check(listed, template, works):
     exhibit, starts = {"kiosk/app.py": [f"import c{number}" for number in range(len(works))]}, []
     for number, (definition, work, use) in enumerate(works):
         path, source = f"kiosk/c{number}.py", PRELUDE + template.replace("DEFINITION", definition).replace("USE", use)
         starts.append((path, source[: source.index("WORK")].count("\n") + 1))
         exhibit[path] = source.replace("WORK", work).splitlines()
-    shutil.rmtree("kiosk", ignore_errors=True)
-    write(exhibit)
+    replace_exhibit(exhibit)
     real = {place for place, _ in run_script("kiosk/app.py").violations}
     assert len(real) == len(works), template
 
     calls = [*USUAL_CALLS, "thread kit.Spawned target"]
-    for report in (findings(calls), findings([*calls, f"thread {listed}"])):
-        assert updates_in(report) == real, f"{template}\nIn just one: {updates_in(report) ^ real}"
+    for report in (report_with(calls), report_with([*calls, f"thread {listed}"])):
+        updates = {violation.place for violation in report.violations}
+        assert updates == real, f"{template}\nIn just one: {updates ^ real}"
     for path, line in starts:
-        name, labels = re.search(rf"{path}:\d+: (\S+\.weigh): (.*)", report).groups()
-        assert labels == f"{name}@{path}:{line}", "\n".join([*exhibit[path], labels])
+        weigh = next(each for each in report.functions if each.path == path and each.name.endswith(".weigh"))
+        assert weigh.labels == [f"{weigh.name}@{path}:{line}"], "\n".join([*exhibit[path], *weigh.labels])
 
 
 for listed, start in STARTS:

@@ -10,12 +10,12 @@ import importlib
 import os
 import re
 import runpy
-import shutil
-import subprocess
 import sys
 from collections import defaultdict
 from pathlib import Path
 from types import CoroutineType, GeneratorType
+
+from checker import replace_exhibit, report_with
 
 sys.dont_write_bytecode = True
 
@@ -135,12 +135,6 @@ class Kit:
             self.record_call(sys._getframe(1), "screen")
 
 
-def write(exhibit):
-    for path, lines in exhibit.items():
-        Path(path).parent.mkdir(parents=True, exist_ok=True)
-        Path(path).write_text("\n".join(lines))
-
-
 def run_script(script):
     modules, path = set(sys.modules), list(sys.path)
     kit = sys.modules["kit"] = Kit()
@@ -157,8 +151,7 @@ def run_script(script):
 
 def false_steps(report, kit):
     """Yields each step of the report's routes that isn't a call that the one before it really made."""
-    for update, thread, route in re.findall(r"(\S+):\d+: \S+ updates the screen from (.*)\n((?:    .*\n)*)", report):
-        (start, entry), *steps = re.findall(r"(\S+\.py:\d+):(?:\d+: \S+| a library) (?:starts|runs) (.*)", route)
+    for update, thread, [(start, entry), *steps] in report.violations:
         if f"{entry}@{start}" != thread:
             yield thread, start, entry
         caller = entry
@@ -168,36 +161,25 @@ def false_steps(report, kit):
             caller = callee
 
 
-def findings(calls):
-    """Returns the report on the exhibit that was last written, without the part that numbers the list's lines."""
-    write({"calls": calls})
-    run = subprocess.run([os.environ["PROGRAM"], "--calls", "calls", "kiosk"], capture_output=True, text=True)
-    assert run.returncode == ("Violations:" in run.stdout), run.stderr
-    return re.sub(r"(?m)^  line \d+: .*\n", "", run.stdout)
-
-
 def compare(exhibit, calls=USUAL_CALLS):
     """Returns the places where handoffs are suggested, and the Kit of the real run."""
-    shutil.rmtree("kiosk", ignore_errors=True)
-    write({"calls": calls, **exhibit})
+    replace_exhibit(exhibit)
+    report = report_with(calls)
     kit = run_script(next(iter(exhibit)))
 
-    run = subprocess.run([os.environ["PROGRAM"], "--calls", "calls", "kiosk"], capture_output=True, text=True)
     labels = {
-        name: set(threads.split(", "))
-        for path, line, name, threads in re.findall(r"^  (\S+\.py):(\d+): (\S+): (.*)", run.stdout, re.M)
-        if "kit.note()" in "".join(exhibit[path][int(line) : int(line) + 1]) and threads != "(none known)"
+        name: set(threads)
+        for path, line, name, threads in report.functions
+        if threads and "kit.note()" in "".join(exhibit[path][line : line + 1])
     }
-    violations = set(re.findall(r"(\S+\.py:\d+):\d+: \S+ updates the screen from (.*)", run.stdout))
+    violations = {(violation.place, violation.thread) for violation in report.violations}
     expected = (int(bool(kit.violations)), dict(kit.labels), kit.violations)
     source = "\n".join(f"# {path}\n" + "\n".join(lines) for path, lines in {"calls": calls, **exhibit}.items())
     differing = {name: kit.labels.get(name) for name in {*labels, *kit.labels} if labels.get(name) != kit.labels.get(name)}
-    message = f"{source}\n{run.stdout}{run.stderr}\nReal labels: {differing}. In just one: {violations ^ kit.violations}"
-    assert (run.returncode, labels, violations) == expected, message
-    assert not (steps := list(false_steps(run.stdout, kit))), f"{source}\n{run.stdout}\n{steps}"
-
-    suggestions = run.stdout.partition("Hand these to the main thread:")[2].partition("\n\n")[0]
-    return set(re.findall(r"(\S+\.py):(\d+)", suggestions)), kit
+    message = f"{source}\n{report.text}\nReal labels: {differing}. In just one: {violations ^ kit.violations}"
+    assert (report.exit_code, labels, violations) == expected, message
+    assert not (steps := list(false_steps(report, kit))), f"{source}\n{report.text}\n{steps}"
+    return report.suggestions, kit
 
 
 def compare_and_cure(exhibit, calls=USUAL_CALLS):
@@ -207,7 +189,7 @@ def compare_and_cure(exhibit, calls=USUAL_CALLS):
     """
     suggested, before = compare(exhibit, calls)
     for path, line in suggested:
-        lines, at = exhibit[path], int(line) - 1
+        lines, at = exhibit[path], line - 1
         as_call = re.sub(r"(\S+)\.(\w+) = (.*)", r"setattr(\1, '\2', \3)", lines[at])
         lines[at] = re.sub(r"\S.*", r"kit.later(lambda: \g<0>)", as_call)
     suggested, after = compare(exhibit, calls)
