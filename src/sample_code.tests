@@ -57,6 +57,12 @@ pub fn labels_of_work(source: Str, declared: Str = usual_declarations) -> Text {
 // Adds a thread that runs the source's function `poll`.
 pub fn polled(source: Str) -> Text { "{source}\nThread(target=poll).start()" }
 
+// The main thread runs `setup`, and a background thread runs `use`.
+pub fn polled_after(setup: Str, use: Str) -> Text { polled("{setup}\ndef poll():\n  {use}") }
+
+// Returns the labels that `work` then has.
+pub fn labels_after(setup: Str, use: Str) -> Text { labels_of_work(polled_after(setup, use)) }
+
 // Returns the lines where a background thread updates the screen.
 pub fn violating_lines(source: Str, declared: Str = usual_declarations) -> List<Int> {
   program = app(source)

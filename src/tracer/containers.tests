@@ -1,9 +1,4 @@
-import ../sample_code { labels_of_work, polled, violating_lines }
-
-// The main thread runs `setup`, and a background thread runs `use`.
-fn labels_after(setup: Str, use: Str) -> Text {
-  labels_of_work(polled("{setup}\ndef poll():\n  {use}"))
-}
+import ../sample_code { labels_after, labels_of_work, polled, violating_lines }
 
 test "a stored callback runs on the thread that takes it out" {
   (setup, use) = each(

@@ -1,6 +1,7 @@
 import ../sample_code { labels_of_work, polled }
 
-fn labels_after(base: Str, use: Str) -> Text {
+// A thread runs `use`, with a class Mode that's based on `base`.
+fn labels_using_mode(base: Str, use: Str) -> Text {
   labels_of_work(polled("""
     import enum
     class Mode({base}):
@@ -16,12 +17,13 @@ fn labels_after(base: Str, use: Str) -> Text {
 }
 
 test "an enum's member is found from its own methods too" {
-  expect labels_after("enum.Enum", each("Mode.first().color", "Mode.HOT.HOT.paint()")) == "poll"
+  expect labels_using_mode("enum.Enum", each("Mode.first().color", "Mode.HOT.HOT.paint()"))
+    == "poll"
 }
 
 test "neither another class's constant nor an enum's setting is a member" {
-  expect labels_after(each("", "library.Base"), "Mode.HOT.paint()") == ""
-  expect labels_after("enum.Enum", each("Mode._ignore_.paint()", "Mode._Mode__hidden.paint()"))
+  expect labels_using_mode(each("", "library.Base"), "Mode.HOT.paint()") == ""
+  expect labels_using_mode("enum.Enum", each("Mode._ignore_.paint()", "Mode._Mode__hidden.paint()"))
     == ""
 }
 

@@ -1,13 +1,7 @@
-import ../sample_code { labels_of_work, polled, violating_lines }
+import ../sample_code { labels_after, polled_after, violating_lines }
 
-// The main thread runs `setup`, and a background thread runs `use`.
-fn exhibit(setup: Str, use: Str) -> Text {
-  polled("from collections import namedtuple\n{setup}\ndef poll():\n  {use}")
-}
-
-fn labels_after(setup: Str, use: Str) -> Text { labels_of_work(exhibit(setup, use)) }
-
-const pair = "Pair = namedtuple('Pair', 'cold hot')"
+const imports = "from collections import namedtuple"
+const pair: Text = "{imports}\nPair = namedtuple('Pair', 'cold hot')"
 
 test "a named tuple's field is found by its name, its position or unpacking, and no other is" {
   made = each(
@@ -44,14 +38,16 @@ test "a named tuple is still a tuple" {
 }
 
 test "a default is in its own field, unless that's given" {
-  setup = "R = namedtuple('R', 'a b c', defaults={each("[work, print]", "(work, print)")})"
+  setup =
+    "{imports}\nR = namedtuple('R', 'a b c', defaults={each("[work, print]", "(work, print)")})"
   expect labels_after(setup, "R(1).b()") == "poll"
   expect labels_after(setup, "R(1).a(); R(1).c(); R(1, print).b(); R(1, b=print)[1]()") == ""
-  expect labels_after("R = namedtuple('R', 'a b', defaults=(work,) * 2)", "R()[1]()") == "poll"
+  expect labels_after("{imports}\nR = namedtuple('R', 'a b', defaults=(work,) * 2)", "R()[1]()")
+    == "poll"
 }
 
 test "the names may be in a variable that's only assigned once" {
-  definition = each(
+  definition = "{imports}\n" + each(
     "NAMES: str = 'cold,hot'; Pair = namedtuple('Pair', NAMES.split(','))",
     "def define():\n  names = ['cold', 'hot']\n  return namedtuple('Pair', names)\nPair = define()",
   )
@@ -61,7 +57,7 @@ test "the names may be in a variable that's only assigned once" {
 }
 
 test "if the names aren't written out, nothing is lost" {
-  definition = each(
+  definition = "{imports}\n" + each(
     "Pair = namedtuple('Pair', library.names)",
     "names = ['hot']; names.insert(0, 'cold'); Pair = namedtuple('Pair', names)",
     "from library import names\ndef other(): names = 'hot cold'\nPair = namedtuple('Pair', names)",
@@ -76,7 +72,7 @@ test "if the names aren't written out, nothing is lost" {
 
 test "a widget is found in a named tuple" {
   setup = "{pair}; r = Pair(library.Port(), tkinter.Label())"
-  expect violating_lines(exhibit(setup, "r.cold.config()\n  r.hot.config()")) == [5]
+  expect violating_lines(polled_after(setup, "r.cold.config()\n  r.hot.config()")) == [5]
 }
 
 test "a named tuple's position may be counted from the end, be in a slice or be matched" {
@@ -91,6 +87,6 @@ test "a named tuple's position may be counted from the end, be in a slice or be 
     ("match r:\n    case R(_, job): job()", "match r:\n    case R(job): job()"),
   )
 
-  setup = "R = namedtuple('R', 'a b c'); r = R(print, work, print)"
+  setup = "{imports}\nR = namedtuple('R', 'a b c'); r = R(print, work, print)"
   expect labels_after(setup, found) == "poll" and labels_after(setup, missed) == ""
 }

@@ -1,9 +1,4 @@
-import ../sample_code { labels_of_work, polled }
-
-// The main thread runs `setup`, and a background thread runs `use`.
-fn labels_after(setup: Str, use: Str) -> Text {
-  labels_of_work(polled("import collections, types, typing\n{setup}\ndef poll():\n  {use}"))
-}
+import ../sample_code { labels_after }
 
 test "a record's subclass has both its fields and its methods" {
   definition = each(
@@ -22,12 +17,13 @@ test "a record's subclass has both its fields and its methods" {
       """,
   )
 
-  setup = "{definition}\n  def go(self): self.hot()\nr = R(cold=print, hot=work)"
+  setup = "import collections, types, typing\n{definition}\n  def go(self): self.hot()\nr = R(cold=print, hot=work)"
   expect labels_after(setup, each("r.hot()", "r.go()")) == "poll"
   expect labels_after(setup, "r.cold()") == ""
 }
 
 const alarm = """
+  import typing
   class Alarm(typing.NamedTuple):
     level: int
     job: object = work

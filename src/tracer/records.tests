@@ -1,12 +1,9 @@
-import ../sample_code { labels_of_work, polled, suggested_lines, violating_lines }
+import ../sample_code { labels_after, polled_after, suggested_lines, violating_lines }
 
 const imports = "from types import SimpleNamespace"
 
-// The main thread runs `setup`, and a background thread runs `use`.
-fn exhibit(setup: Str, use: Str) -> Text { polled("{imports}\n{setup}\ndef poll():\n  {use}") }
-
 test "a namespace's field holds what's put in it, and nothing else" {
-  setup = each(
+  setup = "{imports}\n" + each(
     "r = SimpleNamespace(hot=work, cold=print)",
     `r = SimpleNamespace(**{"hot": work, "cold": print})`,
     `r = SimpleNamespace({"hot": work}, cold=print)`,
@@ -16,40 +13,41 @@ test "a namespace's field holds what's put in it, and nothing else" {
     "r = SimpleNamespace(inner=SimpleNamespace(hot=work), cold=print).inner",
   )
 
-  expect labels_of_work(exhibit(setup, "r.hot()")) == "poll"
-  expect labels_of_work(exhibit(setup, "r.cold()")) == ""
+  expect labels_after(setup, "r.hot()") == "poll"
+  expect labels_after(setup, "r.cold()") == ""
 }
 
 test "two namespaces don't share a field's name" {
-  setup = "r, s = SimpleNamespace(), SimpleNamespace(); r.hot = work; s.hot = print"
-  expect labels_of_work(exhibit(setup, "s.hot(); library.state.hot()")) == ""
+  setup = "{imports}\nr, s = SimpleNamespace(), SimpleNamespace(); r.hot = work; s.hot = print"
+  expect labels_after(setup, "s.hot(); library.state.hot()") == ""
 }
 
 test "a field may be named like a container's method, or have a name that isn't written out" {
-  expect labels_of_work(exhibit("r = SimpleNamespace(update=work)", "r.update()")) == "poll"
-  expect labels_of_work(exhibit("r = SimpleNamespace(**\{library.name: work})", "r.hot()"))
+  expect labels_after("{imports}\nr = SimpleNamespace(update=work)", "r.update()") == "poll"
+  expect labels_after("{imports}\nr = SimpleNamespace(**\{library.name: work})", "r.hot()")
     == "poll"
 }
 
 test "a record's callbacks go where the record is handed off or given" {
-  setup = "r = SimpleNamespace(job=work)\ndef post(task): task.job()"
-  expect labels_of_work(exhibit(setup, "post(r)")) == "main"
-  expect labels_of_work(exhibit(setup, "library.after(0, lambda task: task.job(), r)")) == "main"
-  expect labels_of_work(exhibit(setup, "library.watch(r)")) == "poll"
+  setup = "{imports}\nr = SimpleNamespace(job=work)\ndef post(task): task.job()"
+  expect labels_after(setup, "post(r)") == "main"
+  expect labels_after(setup, "library.after(0, lambda task: task.job(), r)") == "main"
+  expect labels_after(setup, "library.watch(r)") == "poll"
 }
 
 test "a handoff's own body still gets the widgets in a record" {
-  setup = "def post(ui): ui.score.config(); ui.inner = ui; post(ui.inner)"
-  expect violating_lines(exhibit(setup, "post(SimpleNamespace(score=tkinter.Label()))")) == [2]
+  setup = "{imports}\ndef post(ui): ui.score.config(); ui.inner = ui; post(ui.inner)"
+  expect violating_lines(polled_after(setup, "post(SimpleNamespace(score=tkinter.Label()))")) == [2]
 }
 
 test "a loop over a sensor in a record isn't suggested for a handoff" {
   setup = """
+    {imports}
     r = SimpleNamespace(port=library.Serial())
     def sense():
       for line in r.port: library.blit()
       library.blit()
     """
 
-  expect suggested_lines(exhibit(setup, "sense()")) == [4, 5]
+  expect suggested_lines(polled_after(setup, "sense()")) == [4, 5]
 }
