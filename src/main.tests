@@ -1,6 +1,39 @@
 // These tests run the real main, and the real Python reader, on a simulated machine.
 import server/scenarios { CommandResult, run_command, write_file }
 
+pub const label_calls = "thread threading.Thread target\nmain-only tkinter.Label.config"
+pub const flip_calls = "thread threading.Thread target\nmain-only screen.flip"
+
+pub fn with_files(files: [(Str, Str)], scene: fn()) {
+  scenarios.run(main, autostart: false, files: files.map(x => (x.0, x.1.bytes)), scene)
+}
+
+// Checks the folder kiosk against the file calls, which are both among `files`.
+pub fn expect_report(files: [(Str, Str)], exit_code: u8, report: Str) {
+  with_files(files, () => {
+    expect run_command("--calls calls kiosk") == CommandResult { exit_code, stdout: report }
+  })
+}
+
+// In these three, `source` is kiosk/app.py, the exhibit's only file.
+pub fn expect_violations(listed: Str, source: Str, report: Str) {
+  expect_report([("calls", listed), ("kiosk/app.py", source)], exit_code: 1, report)
+}
+
+pub fn expect_clean(listed: Str, source: Str, report: Str) {
+  expect_report([("calls", listed), ("kiosk/app.py", source)], exit_code: 0, report)
+}
+
+pub fn expect_refusal(listed: Str, source: Str, message: Str) {
+  with_files([("calls", listed), ("kiosk/app.py", source)], () => {
+    expect run_command("--calls calls kiosk") == refusal(message)
+  })
+}
+
+fn refusal(message: Str) -> CommandResult {
+  CommandResult { exit_code: 2, stderr: "thread-boundaries: {message}\n" }
+}
+
 const calls = """
   thread    threading.Thread target
   handoff   *.after 2
@@ -27,8 +60,7 @@ const display = """
   """
 
 fn with_exhibit(scene: fn()) {
-  files = [("calls", calls), ("kiosk/app.py", app), ("kiosk/display.py", display)]
-  scenarios.run(main, autostart: false, files: files.map(x => (x.0, x.1.bytes)), scene)
+  with_files([("calls", calls), ("kiosk/app.py", app), ("kiosk/display.py", display)], scene)
 }
 
 test "a report has the labels, the violations and a cure" with scenarios {
@@ -156,10 +188,6 @@ test "a .pyw script is read, and doesn't hide the module that it's named after" 
   })
 }
 
-fn refusal(message: Str) -> CommandResult {
-  CommandResult { exit_code: 2, stderr: "thread-boundaries: {message}\n" }
-}
-
 test "there's no report unless everything was read" with scenarios {
   with_exhibit(() => {
     write_file("notes/todo", "\nfix it")
@@ -184,22 +212,9 @@ test "there's no report unless everything was read" with scenarios {
   })
 }
 
-// Checks the folder kiosk against the file calls, which are both among `files`.
-fn expect_report(files: [(Str, Str)], exit_code: u8, report: Str) {
-  scenarios.run(main, autostart: false, files: files.map(x => (x.0, x.1.bytes)), () => {
-    expect run_command("--calls calls kiosk") == CommandResult { exit_code, stdout: report }
-  })
-}
-
 test "a script imports what's beside it, though its folder has an __init__.py" with scenarios {
   files: List<(Str, Str)> = [
-    (
-      "calls",
-      """
-        thread threading.Thread target
-        main-only tkinter.Label.config
-        """,
-    ),
+    ("calls", label_calls),
     ("kiosk/__init__.py", ""),
     (
       "kiosk/app.py",
@@ -242,13 +257,7 @@ test "a script imports what's beside it, though its folder has an __init__.py" w
 
 test "a file in a package doesn't hide a standard or a listed library" with scenarios {
   files: List<(Str, Str)> = [
-    (
-      "calls",
-      """
-        thread threading.Thread target
-        main-only pygame.display.flip
-        """,
-    ),
+    ("calls", "thread threading.Thread target\nmain-only pygame.display.flip"),
     ("kiosk/__init__.py", ""),
     (
       "kiosk/app.py",
@@ -287,32 +296,20 @@ test "a file in a package doesn't hide a standard or a listed library" with scen
 }
 
 test "a worker can take its jobs from iter(jobs.get, None)" with scenarios {
-  files: List<(Str, Str)> = [
-    (
-      "calls",
-      """
-        thread threading.Thread target
-        main-only tkinter.Label.config
-        """,
-    ),
-    (
-      "kiosk/app.py",
-      """
-        import queue, threading, tkinter
-        label = tkinter.Label()
-        jobs = queue.Queue()
-        def show():
-            label.config(text='hot')
-        def work():
-            for job in iter(jobs.get, None):
-                job()
-        jobs.put(show)
-        threading.Thread(target=work).start()
-        """,
-    ),
-  ]
+  source = """
+    import queue, threading, tkinter
+    label = tkinter.Label()
+    jobs = queue.Queue()
+    def show():
+        label.config(text='hot')
+    def work():
+        for job in iter(jobs.get, None):
+            job()
+    jobs.put(show)
+    threading.Thread(target=work).start()
+    """
 
-  expect_report(files, exit_code: 1, report: """
+  expect_violations(label_calls, source, """
     Functions and their threads:
       kiosk/app.py:4: app.show: app.work@kiosk/app.py:10
       kiosk/app.py:6: app.work: app.work@kiosk/app.py:10
@@ -331,33 +328,21 @@ test "a worker can take its jobs from iter(jobs.get, None)" with scenarios {
 }
 
 test "a job from iter(next_job, None) can be handed off" with scenarios {
-  files: List<(Str, Str)> = [
-    (
-      "calls",
-      """
-        thread threading.Thread target
-        main-only tkinter.Label.config
-        handoff *.after 2
-        """,
-    ),
-    (
-      "kiosk/app.py",
-      """
-        import threading, tkinter
-        label = tkinter.Label()
-        def show():
-            label.config(text='hot')
-        def next_job():
-            return show
-        def work():
-            for job in iter(next_job, None):
-                label.after(0, job)
-        threading.Thread(target=work).start()
-        """,
-    ),
-  ]
+  listed = "{label_calls}\nhandoff *.after 2"
+  source = """
+    import threading, tkinter
+    label = tkinter.Label()
+    def show():
+        label.config(text='hot')
+    def next_job():
+        return show
+    def work():
+        for job in iter(next_job, None):
+            label.after(0, job)
+    threading.Thread(target=work).start()
+    """
 
-  expect_report(files, exit_code: 0, report: """
+  expect_clean(listed, source, """
     Functions and their threads:
       kiosk/app.py:3: app.show: main
       kiosk/app.py:5: app.next_job: app.work@kiosk/app.py:10
@@ -370,28 +355,16 @@ test "a job from iter(next_job, None) can be handed off" with scenarios {
 
 test "a widget is found in a SimpleNamespace, and isn't mistaken for the field beside it"
     with scenarios {
-  files: List<(Str, Str)> = [
-    (
-      "calls",
-      """
-        thread threading.Thread target
-        main-only tkinter.Label.config
-        """,
-    ),
-    (
-      "kiosk/app.py",
-      """
-        import threading, tkinter, types, serial
-        ui = types.SimpleNamespace(score=tkinter.Label(), port=serial.Serial())
-        def poll():
-            ui.port.config()
-            ui.score.config(text='9')
-        threading.Thread(target=poll).start()
-        """,
-    ),
-  ]
+  source = """
+    import threading, tkinter, types, serial
+    ui = types.SimpleNamespace(score=tkinter.Label(), port=serial.Serial())
+    def poll():
+        ui.port.config()
+        ui.score.config(text='9')
+    threading.Thread(target=poll).start()
+    """
 
-  expect_report(files, exit_code: 1, report: """
+  expect_violations(label_calls, source, """
     Functions and their threads:
       kiosk/app.py:3: app.poll: app.poll@kiosk/app.py:6
 
@@ -408,35 +381,23 @@ test "a widget is found in a SimpleNamespace, and isn't mistaken for the field b
 }
 
 test "a named tuple's callbacks each run on the thread that takes them out" with scenarios {
-  files: List<(Str, Str)> = [
-    (
-      "calls",
-      """
-        thread threading.Thread target
-        main-only tkinter.Label.config
-        """,
-    ),
-    (
-      "kiosk/app.py",
-      """
-        import collections, threading, tkinter
-        label = tkinter.Label()
-        Sensor = collections.namedtuple('Sensor', 'on_wave on_reset')
-        def show():
-            label.config(text='hot')
-        def clear():
-            label.config(text='')
-        tank = Sensor(show, on_reset=clear)
-        def poll():
-            tank.on_wave()
-        threading.Thread(target=poll).start()
-        _, reset = tank
-        reset()
-        """,
-    ),
-  ]
+  source = """
+    import collections, threading, tkinter
+    label = tkinter.Label()
+    Sensor = collections.namedtuple('Sensor', 'on_wave on_reset')
+    def show():
+        label.config(text='hot')
+    def clear():
+        label.config(text='')
+    tank = Sensor(show, on_reset=clear)
+    def poll():
+        tank.on_wave()
+    threading.Thread(target=poll).start()
+    _, reset = tank
+    reset()
+    """
 
-  expect_report(files, exit_code: 1, report: """
+  expect_violations(label_calls, source, """
     Functions and their threads:
       kiosk/app.py:4: app.show: app.poll@kiosk/app.py:11
       kiosk/app.py:6: app.clear: main
@@ -456,34 +417,22 @@ test "a named tuple's callbacks each run on the thread that takes them out" with
 }
 
 test "a callback in a SimpleNamespace can be handed off" with scenarios {
-  files: List<(Str, Str)> = [
-    (
-      "calls",
-      """
-        thread threading.Thread target
-        main-only tkinter.Label.config
-        handoff *.after 2
-        """,
-    ),
-    (
-      "kiosk/app.py",
-      """
-        import threading, tkinter, types
-        label = tkinter.Label()
-        def show():
-            label.config(text='hot')
-        def log():
-            print('wave')
-        hooks = types.SimpleNamespace(draw=show, note=log)
-        def poll():
-            hooks.note()
-            label.after(0, hooks.draw)
-        threading.Thread(target=poll).start()
-        """,
-    ),
-  ]
+  listed = "{label_calls}\nhandoff *.after 2"
+  source = """
+    import threading, tkinter, types
+    label = tkinter.Label()
+    def show():
+        label.config(text='hot')
+    def log():
+        print('wave')
+    hooks = types.SimpleNamespace(draw=show, note=log)
+    def poll():
+        hooks.note()
+        label.after(0, hooks.draw)
+    threading.Thread(target=poll).start()
+    """
 
-  expect_report(files, exit_code: 0, report: """
+  expect_clean(listed, source, """
     Functions and their threads:
       kiosk/app.py:3: app.show: main
       kiosk/app.py:5: app.log: app.poll@kiosk/app.py:11
@@ -542,34 +491,22 @@ test "a report words every kind of label, and can't be forged by a file's name" 
 }
 
 test "a mixin's __init__ doesn't hide an earlier thread class's" with scenarios {
-  files: List<(Str, Str)> = [
-    (
-      "calls",
-      """
-        thread threading.Thread target
-        main-only tkinter.Label.config
-        """,
-    ),
-    (
-      "kiosk/app.py",
-      """
-        import threading, tkinter
-        label = tkinter.Label()
-        def show():
-            label.config(text='hot')
-        class Named:
-            def __init__(self):
-                self.title = 'tank'
-        class Sensor(threading.Thread, Named):
-            def __init__(self):
-                super().__init__(target=show)
-                Named.__init__(self)
-        Sensor().start()
-        """,
-    ),
-  ]
+  source = """
+    import threading, tkinter
+    label = tkinter.Label()
+    def show():
+        label.config(text='hot')
+    class Named:
+        def __init__(self):
+            self.title = 'tank'
+    class Sensor(threading.Thread, Named):
+        def __init__(self):
+            super().__init__(target=show)
+            Named.__init__(self)
+    Sensor().start()
+    """
 
-  expect_report(files, exit_code: 1, report: """
+  expect_violations(label_calls, source, """
     Functions and their threads:
       kiosk/app.py:3: app.show: app.show@kiosk/app.py:10
       kiosk/app.py:6: app.Named.__init__: main
@@ -588,39 +525,27 @@ test "a mixin's __init__ doesn't hide an earlier thread class's" with scenarios 
 }
 
 test "a mixin's method only hides a listed one if the mixin comes first" with scenarios {
-  files: List<(Str, Str)> = [
-    (
-      "calls",
-      """
-        thread threading.Thread target
-        main-only tkinter.Label.config
-        main-only tkinter.*.*
-        """,
-    ),
-    (
-      "kiosk/app.py",
-      """
-        import threading, tkinter
-        class Saved:
-            def config(self, **options):
-                self.options = options
-            def save(self):
-                print('saved')
-        class Panel(tkinter.Label, Saved): pass
-        class Draft(Saved, tkinter.Label): pass
-        panel = Panel()
-        draft = Draft()
-        def poll():
-            panel.save()
-            draft.config(text='hot')
-            panel.config(text='hot')
-        threading.Thread(target=poll).start()
-        panel.pack()
-        """,
-    ),
-  ]
+  listed = "{label_calls}\nmain-only tkinter.*.*"
+  source = """
+    import threading, tkinter
+    class Saved:
+        def config(self, **options):
+            self.options = options
+        def save(self):
+            print('saved')
+    class Panel(tkinter.Label, Saved): pass
+    class Draft(Saved, tkinter.Label): pass
+    panel = Panel()
+    draft = Draft()
+    def poll():
+        panel.save()
+        draft.config(text='hot')
+        panel.config(text='hot')
+    threading.Thread(target=poll).start()
+    panel.pack()
+    """
 
-  expect_report(files, exit_code: 1, report: """
+  expect_violations(listed, source, """
     Functions and their threads:
       kiosk/app.py:3: app.Saved.config: app.poll@kiosk/app.py:15
       kiosk/app.py:5: app.Saved.save: app.poll@kiosk/app.py:15
@@ -639,31 +564,19 @@ test "a mixin's method only hides a listed one if the mixin comes first" with sc
 }
 
 test "a map's function also runs on the thread that loops over it" with scenarios {
-  files: List<(Str, Str)> = [
-    (
-      "calls",
-      """
-        thread threading.Thread target
-        main-only tkinter.Label.config
-        """,
-    ),
-    (
-      "kiosk/app.py",
-      """
-        import serial, threading, tkinter
-        label = tkinter.Label()
-        def show(line):
-            label.config(text=line)
-        readings = map(show, serial.Serial())
-        def poll():
-            for reading in readings:
-                print(reading)
-        threading.Thread(target=poll).start()
-        """,
-    ),
-  ]
+  source = """
+    import serial, threading, tkinter
+    label = tkinter.Label()
+    def show(line):
+        label.config(text=line)
+    readings = map(show, serial.Serial())
+    def poll():
+        for reading in readings:
+            print(reading)
+    threading.Thread(target=poll).start()
+    """
 
-  expect_report(files, exit_code: 1, report: """
+  expect_violations(label_calls, source, """
     Functions and their threads:
       kiosk/app.py:3: app.show: main, app.poll@kiosk/app.py:9
       kiosk/app.py:6: app.poll: app.poll@kiosk/app.py:9
@@ -683,33 +596,23 @@ test "a map's function also runs on the thread that loops over it" with scenario
 
 test "a generator expression's first iterable is only worked out where it's written"
     with scenarios {
-  files: List<(Str, Str)> = [
-    (
-      "calls",
-      """
-        thread threading.Thread target
-        """,
-    ),
-    (
-      "kiosk/app.py",
-      """
-        import serial, threading
-        def connect():
-            return serial.Serial()
-        def parse(line):
-            return int(line)
-        def is_high(level):
-            return level > 9
-        levels = (parse(line) for line in connect())
-        peaks = filter(is_high, levels)
-        def poll():
-            print(next(peaks))
-        threading.Thread(target=poll).start()
-        """,
-    ),
-  ]
+  listed = "thread threading.Thread target"
+  source = """
+    import serial, threading
+    def connect():
+        return serial.Serial()
+    def parse(line):
+        return int(line)
+    def is_high(level):
+        return level > 9
+    levels = (parse(line) for line in connect())
+    peaks = filter(is_high, levels)
+    def poll():
+        print(next(peaks))
+    threading.Thread(target=poll).start()
+    """
 
-  expect_report(files, exit_code: 0, report: """
+  expect_clean(listed, source, """
     Functions and their threads:
       kiosk/app.py:2: app.connect: main
       kiosk/app.py:4: app.parse: main, app.poll@kiosk/app.py:12
@@ -722,34 +625,22 @@ test "a generator expression's first iterable is only worked out where it's writ
 }
 
 test "a handoff's body gets the widgets in a list" with scenarios {
-  files: List<(Str, Str)> = [
-    (
-      "calls",
-      """
-        thread threading.Thread target
-        main-only tkinter.Label.config
-        handoff app.post
-        """,
-    ),
-    (
-      "kiosk/app.py",
-      """
-        import threading, tkinter
-        label = tkinter.Label()
-        def post(job, busy):
-            for widget in busy:
-                widget.config(text='wait')
-            label.after(0, job)
-        def show():
-            label.config(text='hot')
-        def poll():
-            post(show, [label])
-        threading.Thread(target=poll).start()
-        """,
-    ),
-  ]
+  listed = "{label_calls}\nhandoff app.post"
+  source = """
+    import threading, tkinter
+    label = tkinter.Label()
+    def post(job, busy):
+        for widget in busy:
+            widget.config(text='wait')
+        label.after(0, job)
+    def show():
+        label.config(text='hot')
+    def poll():
+        post(show, [label])
+    threading.Thread(target=poll).start()
+    """
 
-  expect_report(files, exit_code: 1, report: """
+  expect_violations(listed, source, """
     Functions and their threads:
       kiosk/app.py:3: app.post: app.poll@kiosk/app.py:11
       kiosk/app.py:7: app.show: main
@@ -769,34 +660,22 @@ test "a handoff's body gets the widgets in a list" with scenarios {
 }
 
 test "a handoff's body gets the widget that's paired with a job, but not the job" with scenarios {
-  files: List<(Str, Str)> = [
-    (
-      "calls",
-      """
-        thread threading.Thread target
-        main-only tkinter.Label.config
-        handoff app.post 1
-        """,
-    ),
-    (
-      "kiosk/app.py",
-      """
-        import threading, tkinter
-        label = tkinter.Label()
-        def post(jobs):
-            for widget, job in jobs:
-                widget.config(text='wait')
-                label.after(0, job)
-        def show():
-            label.config(text='hot')
-        def poll():
-            post([(label, show)])
-        threading.Thread(target=poll).start()
-        """,
-    ),
-  ]
+  listed = "{label_calls}\nhandoff app.post 1"
+  source = """
+    import threading, tkinter
+    label = tkinter.Label()
+    def post(jobs):
+        for widget, job in jobs:
+            widget.config(text='wait')
+            label.after(0, job)
+    def show():
+        label.config(text='hot')
+    def poll():
+        post([(label, show)])
+    threading.Thread(target=poll).start()
+    """
 
-  expect_report(files, exit_code: 1, report: """
+  expect_violations(listed, source, """
     Functions and their threads:
       kiosk/app.py:3: app.post: app.poll@kiosk/app.py:11
       kiosk/app.py:7: app.show: main
@@ -816,32 +695,20 @@ test "a handoff's body gets the widget that's paired with a job, but not the job
 }
 
 test "an enum's member is an instance of its class" with scenarios {
-  files: List<(Str, Str)> = [
-    (
-      "calls",
-      """
-        thread threading.Thread target
-        main-only tkinter.Label.config
-        """,
-    ),
-    (
-      "kiosk/app.py",
-      """
-        import enum, threading, tkinter
-        label = tkinter.Label()
-        class Mode(enum.Enum):
-            HOT = 1
-            def paint(self):
-                label.config(text=self.name)
-        def poll():
-            mode = Mode.HOT
-            mode.paint()
-        threading.Thread(target=poll).start()
-        """,
-    ),
-  ]
+  source = """
+    import enum, threading, tkinter
+    label = tkinter.Label()
+    class Mode(enum.Enum):
+        HOT = 1
+        def paint(self):
+            label.config(text=self.name)
+    def poll():
+        mode = Mode.HOT
+        mode.paint()
+    threading.Thread(target=poll).start()
+    """
 
-  expect_report(files, exit_code: 1, report: """
+  expect_violations(label_calls, source, """
     Functions and their threads:
       kiosk/app.py:5: app.Mode.paint: app.poll@kiosk/app.py:10
       kiosk/app.py:7: app.poll: app.poll@kiosk/app.py:10
@@ -860,35 +727,23 @@ test "an enum's member is an instance of its class" with scenarios {
 }
 
 test "logging a callback doesn't run it" with scenarios {
-  files: List<(Str, Str)> = [
-    (
-      "calls",
-      """
-        thread threading.Thread target
-        main-only tkinter.Label.config
-        handoff *.after 2
-        """,
-    ),
-    (
-      "kiosk/app.py",
-      """
-        import collections, logging, threading, tkinter
-        label = tkinter.Label()
-        log = logging.getLogger('tank')
-        Sensor = collections.namedtuple('Sensor', 'pin on_wave')
-        def show():
-            label.config(text='hot')
-        tank = Sensor(4, show)
-        def poll():
-            logging.info('%s', tank)
-            log.debug('posting %s', tank.on_wave)
-            label.after(0, tank.on_wave)
-        threading.Thread(target=poll).start()
-        """,
-    ),
-  ]
+  listed = "{label_calls}\nhandoff *.after 2"
+  source = """
+    import collections, logging, threading, tkinter
+    label = tkinter.Label()
+    log = logging.getLogger('tank')
+    Sensor = collections.namedtuple('Sensor', 'pin on_wave')
+    def show():
+        label.config(text='hot')
+    tank = Sensor(4, show)
+    def poll():
+        logging.info('%s', tank)
+        log.debug('posting %s', tank.on_wave)
+        label.after(0, tank.on_wave)
+    threading.Thread(target=poll).start()
+    """
 
-  expect_report(files, exit_code: 0, report: """
+  expect_clean(listed, source, """
     Functions and their threads:
       kiosk/app.py:5: app.show: main
       kiosk/app.py:8: app.poll: app.poll@kiosk/app.py:12
@@ -899,27 +754,20 @@ test "logging a callback doesn't run it" with scenarios {
 }
 
 test "a library runs a coroutine, with its defaults and unknown objects" with scenarios {
-  files: List<(Str, Str)> = [
-    (
-      "calls",
-      """
-        background app.on_scan
-        main-only *.text=
-        """,
-    ),
-    (
-      "kiosk/app.py",
-      """
-        def beep():
-            print('beep')
-        async def on_scan(event, done=beep):
-            event.widget.text = 'hello'
-            done()
-        """,
-    ),
-  ]
+  listed = """
+    background app.on_scan
+    main-only *.text=
+    """
 
-  expect_report(files, exit_code: 1, report: """
+  source = """
+    def beep():
+        print('beep')
+    async def on_scan(event, done=beep):
+        event.widget.text = 'hello'
+        done()
+    """
+
+  expect_violations(listed, source, """
     Functions and their threads:
       kiosk/app.py:1: app.beep: app.on_scan@kiosk/app.py:3
       kiosk/app.py:3: app.on_scan: app.on_scan@kiosk/app.py:3
@@ -934,13 +782,6 @@ test "a library runs a coroutine, with its defaults and unknown objects" with sc
     1 violation, which 1 handoff would cure.
 
     """)
-}
-
-fn expect_refusal(listed: Str, source: Str, message: Str) {
-  files = [("calls", listed), ("kiosk/app.py", source)]
-  scenarios.run(main, autostart: false, files: files.map(x => (x.0, x.1.bytes)), () => {
-    expect run_command("--calls calls kiosk") == refusal(message)
-  })
 }
 
 test "there's no report if a library's entry is main-only" with scenarios {
@@ -960,36 +801,29 @@ test "a background line can't name an assignment" with scenarios {
 }
 
 test "a library calls a method of its own class's subclass" with scenarios {
-  files: List<(Str, Str)> = [
-    (
-      "calls",
-      """
-        background serial.threaded.LineReader.handle_line
-        background serial.threaded.LineReader.connection_lost
-        main-only tkinter.*.config
-        """,
-    ),
-    (
-      "kiosk/app.py",
-      """
-        import tkinter
-        from serial.threaded import LineReader, ReaderThread
-        label = tkinter.Label()
-        class Scale(LineReader):
-            def handle_line(self, line):
-                self.paint(line)
-            def paint(self, line):
-                label.config(text=line)
-                label.config(fg='red')
-        class Diary:
-            def handle_line(self, line):
-                print(line)
-        ReaderThread(None, Scale).start()
-        """,
-    ),
-  ]
+  listed = """
+    background serial.threaded.LineReader.handle_line
+    background serial.threaded.LineReader.connection_lost
+    main-only tkinter.*.config
+    """
 
-  expect_report(files, exit_code: 1, report: """
+  source = """
+    import tkinter
+    from serial.threaded import LineReader, ReaderThread
+    label = tkinter.Label()
+    class Scale(LineReader):
+        def handle_line(self, line):
+            self.paint(line)
+        def paint(self, line):
+            label.config(text=line)
+            label.config(fg='red')
+    class Diary:
+        def handle_line(self, line):
+            print(line)
+    ReaderThread(None, Scale).start()
+    """
+
+  expect_violations(listed, source, """
     Functions and their threads:
       kiosk/app.py:5: app.Scale.handle_line: app.Scale.handle_line@kiosk/app.py:5
       kiosk/app.py:7: app.Scale.paint: app.Scale.handle_line@kiosk/app.py:5
@@ -1015,36 +849,29 @@ test "a library calls a method of its own class's subclass" with scenarios {
 }
 
 test "an entry that the exhibit calls too has both labels" with scenarios {
-  files: List<(Str, Str)> = [
-    (
-      "calls",
-      """
-        background smartcard.CardMonitoring.CardObserver.update
-        background app.Badge.update
-        main-only tkinter.*.config
-        """,
-    ),
-    (
-      "kiosk/app.py",
-      """
-        import tkinter
-        from smartcard.CardMonitoring import CardMonitor, CardObserver
-        label = tkinter.Label()
-        class Badge(CardObserver):
-            def __init__(self, on_card):
-                self.on_card = on_card
-            def update(self, monitor, cards):
-                self.on_card(cards)
-        def greet(cards):
-            label.config(text=cards)
-        badge = Badge(greet)
-        badge.update(None, 'welcome')
-        CardMonitor().addObserver(badge)
-        """,
-    ),
-  ]
+  listed = """
+    background smartcard.CardMonitoring.CardObserver.update
+    background app.Badge.update
+    main-only tkinter.*.config
+    """
 
-  expect_report(files, exit_code: 1, report: """
+  source = """
+    import tkinter
+    from smartcard.CardMonitoring import CardMonitor, CardObserver
+    label = tkinter.Label()
+    class Badge(CardObserver):
+        def __init__(self, on_card):
+            self.on_card = on_card
+        def update(self, monitor, cards):
+            self.on_card(cards)
+    def greet(cards):
+        label.config(text=cards)
+    badge = Badge(greet)
+    badge.update(None, 'welcome')
+    CardMonitor().addObserver(badge)
+    """
+
+  expect_violations(listed, source, """
     Functions and their threads:
       kiosk/app.py:5: app.Badge.__init__: main
       kiosk/app.py:7: app.Badge.update: main, app.Badge.update@kiosk/app.py:7
@@ -1064,35 +891,28 @@ test "an entry that the exhibit calls too has both labels" with scenarios {
 }
 
 test "a mixin's method is one entry, whatever its aliases and classes" with scenarios {
-  files: List<(Str, Str)> = [
-    (
-      "calls",
-      """
-        background watchdog.events.*.on_*
-        main-only pygame.display.*
-        """,
-    ),
-    (
-      "kiosk/app.py",
-      """
-        import pygame
-        from watchdog import events
-        class Repaints:
-            def repaint(self, event):
-                pygame.display.flip()
-            on_created = on_modified = repaint
-        class Watcher(events.FileSystemEventHandler):
-            def describe(self):
-                return 'slides'
-        class Slides(Repaints, Watcher):
-            pass
-        class Films(Repaints, Watcher):
-            pass
-        """,
-    ),
-  ]
+  listed = """
+    background watchdog.events.*.on_*
+    main-only pygame.display.*
+    """
 
-  expect_report(files, exit_code: 1, report: """
+  source = """
+    import pygame
+    from watchdog import events
+    class Repaints:
+        def repaint(self, event):
+            pygame.display.flip()
+        on_created = on_modified = repaint
+    class Watcher(events.FileSystemEventHandler):
+        def describe(self):
+            return 'slides'
+    class Slides(Repaints, Watcher):
+        pass
+    class Films(Repaints, Watcher):
+        pass
+    """
+
+  expect_violations(listed, source, """
     Functions and their threads:
       kiosk/app.py:4: app.Repaints.repaint: app.Repaints.repaint@kiosk/app.py:4
       kiosk/app.py:8: app.Watcher.describe: (none known)
@@ -1110,35 +930,28 @@ test "a mixin's method is one entry, whatever its aliases and classes" with scen
 }
 
 test "what an entry hands off runs on the main thread" with scenarios {
-  files: List<(Str, Str)> = [
-    (
-      "calls",
-      """
-        background *.do_*
-        handoff *.after 2
-        handoff kivy.clock.mainthread
-        main-only tkinter.*.config
-        """,
-    ),
-    (
-      "kiosk/app.py",
-      """
-        import http.server, tkinter
-        from kivy.clock import mainthread
-        label = tkinter.Label()
-        class Remote(http.server.BaseHTTPRequestHandler):
-            def do_GET(self):
-                label.after(0, self.paint)
-            @mainthread
-            def do_POST(self):
-                label.config(text='reset')
-            def paint(self):
-                label.config(text='hello')
-        """,
-    ),
-  ]
+  listed = """
+    background *.do_*
+    handoff *.after 2
+    handoff kivy.clock.mainthread
+    main-only tkinter.*.config
+    """
 
-  expect_report(files, exit_code: 0, report: """
+  source = """
+    import http.server, tkinter
+    from kivy.clock import mainthread
+    label = tkinter.Label()
+    class Remote(http.server.BaseHTTPRequestHandler):
+        def do_GET(self):
+            label.after(0, self.paint)
+        @mainthread
+        def do_POST(self):
+            label.config(text='reset')
+        def paint(self):
+            label.config(text='hello')
+    """
+
+  expect_clean(listed, source, """
     Functions and their threads:
       kiosk/app.py:5: app.Remote.do_GET: app.Remote.do_GET@kiosk/app.py:5
       kiosk/app.py:8: app.Remote.do_POST: main
@@ -1150,34 +963,27 @@ test "what an entry hands off runs on the main thread" with scenarios {
 }
 
 test "a decorator's wrapper is the entry" with scenarios {
-  files: List<(Str, Str)> = [
-    (
-      "calls",
-      """
-        background can.Listener.on_message_received
-        main-only tkinter.*.config
-        """,
-    ),
-    (
-      "kiosk/app.py",
-      """
-        import can, tkinter
-        def counted(method):
-            def wrapper(self, message):
-                method(self, message)
-            return wrapper
-        class Crank(can.Listener):
-            def __init__(self):
-                self.dial = tkinter.Label()
-            @counted
-            def on_message_received(self, message):
-                self.dial.config(text=message)
-        can.Notifier(can.Bus(), [Crank()])
-        """,
-    ),
-  ]
+  listed = """
+    background can.Listener.on_message_received
+    main-only tkinter.*.config
+    """
 
-  expect_report(files, exit_code: 1, report: """
+  source = """
+    import can, tkinter
+    def counted(method):
+        def wrapper(self, message):
+            method(self, message)
+        return wrapper
+    class Crank(can.Listener):
+        def __init__(self):
+            self.dial = tkinter.Label()
+        @counted
+        def on_message_received(self, message):
+            self.dial.config(text=message)
+    can.Notifier(can.Bus(), [Crank()])
+    """
+
+  expect_violations(listed, source, """
     Functions and their threads:
       kiosk/app.py:2: app.counted: main
       kiosk/app.py:3: app.counted.wrapper: app.counted.wrapper@kiosk/app.py:3
@@ -1231,9 +1037,7 @@ const scale_loop = """
   """
 
 fn expect_scale_report(wait_line: Str, source: Str, report: Str) {
-  listed = "thread threading.Thread target\nmain-only tkinter.Label.config\n{wait_line}\n"
-  script = "{scale_setup}\n{source}\n"
-  expect_report([("calls", listed), ("kiosk/app.py", script)], exit_code: 1, report)
+  expect_violations("{label_calls}\n{wait_line}\n", "{scale_setup}\n{source}\n", report)
 }
 
 test "a call of the exhibit's own listed wait isn't suggested" with scenarios {
@@ -1434,7 +1238,7 @@ test "a second thread line that fits a call adds its work" with scenarios {
     show()
     """
 
-  expect_report([("calls", listed), ("kiosk/app.py", source)], exit_code: 1, report: """
+  expect_violations(listed, source, """
     Functions and their threads:
       kiosk/app.py:2: app.show: main, app.show@kiosk/app.py:5
 
@@ -1451,13 +1255,7 @@ test "a second thread line that fits a call adds its work" with scenarios {
 }
 
 test "a second handoff line that fits a call adds its work" with scenarios {
-  listed = """
-    thread threading.Thread target
-    main-only screen.flip
-    handoff *.post 1
-    handoff app.post 2
-    """
-
+  listed = "{flip_calls}\nhandoff *.post 1\nhandoff app.post 2"
   source = """
     import threading, screen
     pending = []
@@ -1473,7 +1271,7 @@ test "a second handoff line that fits a call adds its work" with scenarios {
     threading.Thread(target=poll).start()
     """
 
-  expect_report([("calls", listed), ("kiosk/app.py", source)], exit_code: 0, report: """
+  expect_clean(listed, source, """
     Functions and their threads:
       kiosk/app.py:3: app.show: main
       kiosk/app.py:5: app.post: app.poll@kiosk/app.py:12
@@ -1485,12 +1283,7 @@ test "a second handoff line that fits a call adds its work" with scenarios {
 }
 
 test "the exhibit's own thread start passes its work a callback" with scenarios {
-  listed = """
-    thread threading.Thread target
-    main-only screen.flip
-    thread app.spawn 1
-    """
-
+  listed = "{flip_calls}\nthread app.spawn 1"
   source = """
     import threading, screen
     def show():
@@ -1503,7 +1296,7 @@ test "the exhibit's own thread start passes its work a callback" with scenarios 
     show()
     """
 
-  expect_report([("calls", listed), ("kiosk/app.py", source)], exit_code: 1, report: """
+  expect_violations(listed, source, """
     Functions and their threads:
       kiosk/app.py:2: app.show: main, app.weigh@kiosk/app.py:8
       kiosk/app.py:4: app.spawn: main
@@ -1523,13 +1316,7 @@ test "the exhibit's own thread start passes its work a callback" with scenarios 
 }
 
 test "a listed wait is found on a port that the exhibit's own thread start passes" with scenarios {
-  listed = """
-    thread threading.Thread target
-    main-only screen.flip
-    thread app.spawn 1
-    waits serial.Serial.readline
-    """
-
+  listed = "{flip_calls}\nthread app.spawn 1\nwaits serial.Serial.readline"
   source = """
     import threading, screen, serial
     def spawn(job):
@@ -1544,7 +1331,7 @@ test "a listed wait is found on a port that the exhibit's own thread start passe
     spawn(weigh)
     """
 
-  expect_report([("calls", listed), ("kiosk/app.py", source)], exit_code: 1, report: """
+  expect_violations(listed, source, """
     Functions and their threads:
       kiosk/app.py:2: app.spawn: main
       kiosk/app.py:4: app.step: app.weigh@kiosk/app.py:11
@@ -1568,11 +1355,6 @@ test "a listed wait is found on a port that the exhibit's own thread start passe
 }
 
 test "a library's __enter__ gives the exhibit's own object" with scenarios {
-  listed = """
-    thread threading.Thread target
-    main-only screen.flip
-    """
-
   source = """
     import threading, screen, serial
     def show():
@@ -1587,7 +1369,7 @@ test "a library's __enter__ gives the exhibit's own object" with scenarios {
     show()
     """
 
-  expect_report([("calls", listed), ("kiosk/app.py", source)], exit_code: 1, report: """
+  expect_violations(flip_calls, source, """
     Functions and their threads:
       kiosk/app.py:2: app.show: main, app.poll@kiosk/app.py:10
       kiosk/app.py:5: app.Scale.weigh: app.poll@kiosk/app.py:10
@@ -1608,11 +1390,6 @@ test "a library's __enter__ gives the exhibit's own object" with scenarios {
 }
 
 test "a mixin's super() passes a callback to the next base" with scenarios {
-  listed = """
-    thread threading.Thread target
-    main-only screen.flip
-    """
-
   source = """
     import threading, screen
     def show():
@@ -1631,7 +1408,7 @@ test "a mixin's super() passes a callback to the next base" with scenarios {
     threading.Thread(target=poll).start()
     """
 
-  expect_report([("calls", listed), ("kiosk/app.py", source)], exit_code: 1, report: """
+  expect_violations(flip_calls, source, """
     Functions and their threads:
       kiosk/app.py:2: app.show: app.poll@kiosk/app.py:15
       kiosk/app.py:5: app.Sensor.__init__: main
@@ -1673,7 +1450,7 @@ test "a mixin's method hides the next base's, which it hands off" with scenarios
     threading.Thread(target=poll).start()
     """
 
-  expect_report([("calls", listed), ("kiosk/app.py", source)], exit_code: 0, report: """
+  expect_clean(listed, source, """
     Functions and their threads:
       kiosk/app.py:3: app.View.draw: main
       kiosk/app.py:6: app.Safe.draw: app.poll@kiosk/app.py:12
@@ -1685,12 +1462,7 @@ test "a mixin's method hides the next base's, which it hands off" with scenarios
 }
 
 test "a line for one of a queue's methods leaves the others their items" with scenarios {
-  listed = """
-    thread threading.Thread target
-    main-only screen.flip
-    handoff queue.Queue.put_nowait
-    """
-
+  listed = "{flip_calls}\nhandoff queue.Queue.put_nowait"
   source = """
     import threading, screen, queue
     def greet():
@@ -1707,7 +1479,7 @@ test "a line for one of a queue's methods leaves the others their items" with sc
     threading.Thread(target=poll).start()
     """
 
-  expect_report([("calls", listed), ("kiosk/app.py", source)], exit_code: 1, report: """
+  expect_violations(listed, source, """
     Functions and their threads:
       kiosk/app.py:2: app.greet: main
       kiosk/app.py:4: app.show: app.poll@kiosk/app.py:13
