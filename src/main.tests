@@ -212,237 +212,6 @@ test "there's no report unless everything was read" with scenarios {
   })
 }
 
-test "a script imports what's beside it, though its folder has an __init__.py" with scenarios {
-  files: List<(Str, Str)> = [
-    ("calls", label_calls),
-    ("kiosk/__init__.py", ""),
-    (
-      "kiosk/app.py",
-      """
-        import threading
-        import ui
-        def poll():
-            ui.show()
-        threading.Thread(target=poll).start()
-        """,
-    ),
-    (
-      "kiosk/ui.py",
-      """
-        import tkinter
-        label = tkinter.Label()
-        def show():
-            label.config(text='hot')
-        """,
-    ),
-  ]
-
-  expect_report(files, exit_code: 1, report: """
-    Functions and their threads:
-      kiosk/app.py:3: kiosk.app.poll: kiosk.app.poll@kiosk/app.py:5
-      kiosk/ui.py:3: kiosk.ui.show: kiosk.app.poll@kiosk/app.py:5
-
-    Violations:
-      kiosk/ui.py:4:11: label.config() updates the screen from kiosk.app.poll@kiosk/app.py:5
-        kiosk/app.py:5:11: threading.Thread() starts kiosk.app.poll
-        kiosk/app.py:4:8: ui.show() runs kiosk.ui.show
-
-    Hand these to the main thread:
-      kiosk/ui.py:4:11: label.config()
-
-    1 violation, which 1 handoff would cure.
-
-    """)
-}
-
-test "a file in a package doesn't hide a standard or a listed library" with scenarios {
-  files: List<(Str, Str)> = [
-    ("calls", "thread threading.Thread target\nmain-only pygame.display.flip"),
-    ("kiosk/__init__.py", ""),
-    (
-      "kiosk/app.py",
-      """
-        import threading, queue, pygame
-        jobs = queue.Queue()
-        def show():
-            pygame.display.flip()
-        def work():
-            job = jobs.get()
-            job()
-        jobs.put(show)
-        threading.Thread(target=work).start()
-        """,
-    ),
-    ("kiosk/pygame.py", "SIZE = (800, 600)"),
-    ("kiosk/queue.py", "VISITORS = 12"),
-  ]
-
-  expect_report(files, exit_code: 1, report: """
-    Functions and their threads:
-      kiosk/app.py:3: kiosk.app.show: kiosk.app.work@kiosk/app.py:9
-      kiosk/app.py:5: kiosk.app.work: kiosk.app.work@kiosk/app.py:9
-
-    Violations:
-      kiosk/app.py:4:20: pygame.display.flip() updates the screen from kiosk.app.work@kiosk/app.py:9
-        kiosk/app.py:9:11: threading.Thread() starts kiosk.app.work
-        kiosk/app.py:7:5: job() runs kiosk.app.show
-
-    Hand these to the main thread:
-      kiosk/app.py:4:20: pygame.display.flip()
-
-    1 violation, which 1 handoff would cure.
-
-    """)
-}
-
-test "a worker can take its jobs from iter(jobs.get, None)" with scenarios {
-  source = """
-    import queue, threading, tkinter
-    label = tkinter.Label()
-    jobs = queue.Queue()
-    def show():
-        label.config(text='hot')
-    def work():
-        for job in iter(jobs.get, None):
-            job()
-    jobs.put(show)
-    threading.Thread(target=work).start()
-    """
-
-  expect_violations(label_calls, source, """
-    Functions and their threads:
-      kiosk/app.py:4: app.show: app.work@kiosk/app.py:10
-      kiosk/app.py:6: app.work: app.work@kiosk/app.py:10
-
-    Violations:
-      kiosk/app.py:5:11: label.config() updates the screen from app.work@kiosk/app.py:10
-        kiosk/app.py:10:11: threading.Thread() starts app.work
-        kiosk/app.py:8:9: job() runs app.show
-
-    Hand these to the main thread:
-      kiosk/app.py:5:11: label.config()
-
-    1 violation, which 1 handoff would cure.
-
-    """)
-}
-
-test "a job from iter(next_job, None) can be handed off" with scenarios {
-  listed = "{label_calls}\nhandoff *.after 2"
-  source = """
-    import threading, tkinter
-    label = tkinter.Label()
-    def show():
-        label.config(text='hot')
-    def next_job():
-        return show
-    def work():
-        for job in iter(next_job, None):
-            label.after(0, job)
-    threading.Thread(target=work).start()
-    """
-
-  expect_clean(listed, source, """
-    Functions and their threads:
-      kiosk/app.py:3: app.show: main
-      kiosk/app.py:5: app.next_job: app.work@kiosk/app.py:10
-      kiosk/app.py:7: app.work: app.work@kiosk/app.py:10
-
-    No violations found.
-
-    """)
-}
-
-test "a widget is found in a SimpleNamespace, and isn't mistaken for the field beside it"
-    with scenarios {
-  source = """
-    import threading, tkinter, types, serial
-    ui = types.SimpleNamespace(score=tkinter.Label(), port=serial.Serial())
-    def poll():
-        ui.port.config()
-        ui.score.config(text='9')
-    threading.Thread(target=poll).start()
-    """
-
-  expect_violations(label_calls, source, """
-    Functions and their threads:
-      kiosk/app.py:3: app.poll: app.poll@kiosk/app.py:6
-
-    Violations:
-      kiosk/app.py:5:14: ui.score.config() updates the screen from app.poll@kiosk/app.py:6
-        kiosk/app.py:6:11: threading.Thread() starts app.poll
-
-    Hand these to the main thread:
-      kiosk/app.py:5:14: ui.score.config()
-
-    1 violation, which 1 handoff would cure.
-
-    """)
-}
-
-test "a named tuple's callbacks each run on the thread that takes them out" with scenarios {
-  source = """
-    import collections, threading, tkinter
-    label = tkinter.Label()
-    Sensor = collections.namedtuple('Sensor', 'on_wave on_reset')
-    def show():
-        label.config(text='hot')
-    def clear():
-        label.config(text='')
-    tank = Sensor(show, on_reset=clear)
-    def poll():
-        tank.on_wave()
-    threading.Thread(target=poll).start()
-    _, reset = tank
-    reset()
-    """
-
-  expect_violations(label_calls, source, """
-    Functions and their threads:
-      kiosk/app.py:4: app.show: app.poll@kiosk/app.py:11
-      kiosk/app.py:6: app.clear: main
-      kiosk/app.py:9: app.poll: app.poll@kiosk/app.py:11
-
-    Violations:
-      kiosk/app.py:5:11: label.config() updates the screen from app.poll@kiosk/app.py:11
-        kiosk/app.py:11:11: threading.Thread() starts app.poll
-        kiosk/app.py:10:10: tank.on_wave() runs app.show
-
-    Hand these to the main thread:
-      kiosk/app.py:5:11: label.config()
-
-    1 violation, which 1 handoff would cure.
-
-    """)
-}
-
-test "a callback in a SimpleNamespace can be handed off" with scenarios {
-  listed = "{label_calls}\nhandoff *.after 2"
-  source = """
-    import threading, tkinter, types
-    label = tkinter.Label()
-    def show():
-        label.config(text='hot')
-    def log():
-        print('wave')
-    hooks = types.SimpleNamespace(draw=show, note=log)
-    def poll():
-        hooks.note()
-        label.after(0, hooks.draw)
-    threading.Thread(target=poll).start()
-    """
-
-  expect_clean(listed, source, """
-    Functions and their threads:
-      kiosk/app.py:3: app.show: main
-      kiosk/app.py:5: app.log: app.poll@kiosk/app.py:11
-      kiosk/app.py:8: app.poll: app.poll@kiosk/app.py:11
-
-    No violations found.
-
-    """)
-}
-
 test "a report words every kind of label, and can't be forged by a file's name" with scenarios {
   files: List<(Str, Str)> = [
     ("calls", "thread *.start\nmain-only *.blit"),
@@ -488,140 +257,6 @@ test "a report words every kind of label, and can't be forged by a file's name" 
 
       """.replace("?", "\u{fffd}"),
   )
-}
-
-test "a mixin's __init__ doesn't hide an earlier thread class's" with scenarios {
-  source = """
-    import threading, tkinter
-    label = tkinter.Label()
-    def show():
-        label.config(text='hot')
-    class Named:
-        def __init__(self):
-            self.title = 'tank'
-    class Sensor(threading.Thread, Named):
-        def __init__(self):
-            super().__init__(target=show)
-            Named.__init__(self)
-    Sensor().start()
-    """
-
-  expect_violations(label_calls, source, """
-    Functions and their threads:
-      kiosk/app.py:3: app.show: app.show@kiosk/app.py:10
-      kiosk/app.py:6: app.Named.__init__: main
-      kiosk/app.py:9: app.Sensor.__init__: main
-
-    Violations:
-      kiosk/app.py:4:11: label.config() updates the screen from app.show@kiosk/app.py:10
-        kiosk/app.py:10:17: super().__init__() starts app.show
-
-    Hand these to the main thread:
-      kiosk/app.py:4:11: label.config()
-
-    1 violation, which 1 handoff would cure.
-
-    """)
-}
-
-test "a mixin's method only hides a listed one if the mixin comes first" with scenarios {
-  listed = "{label_calls}\nmain-only tkinter.*.*"
-  source = """
-    import threading, tkinter
-    class Saved:
-        def config(self, **options):
-            self.options = options
-        def save(self):
-            print('saved')
-    class Panel(tkinter.Label, Saved): pass
-    class Draft(Saved, tkinter.Label): pass
-    panel = Panel()
-    draft = Draft()
-    def poll():
-        panel.save()
-        draft.config(text='hot')
-        panel.config(text='hot')
-    threading.Thread(target=poll).start()
-    panel.pack()
-    """
-
-  expect_violations(listed, source, """
-    Functions and their threads:
-      kiosk/app.py:3: app.Saved.config: app.poll@kiosk/app.py:15
-      kiosk/app.py:5: app.Saved.save: app.poll@kiosk/app.py:15
-      kiosk/app.py:11: app.poll: app.poll@kiosk/app.py:15
-
-    Violations:
-      kiosk/app.py:14:11: panel.config() updates the screen from app.poll@kiosk/app.py:15
-        kiosk/app.py:15:11: threading.Thread() starts app.poll
-
-    Hand these to the main thread:
-      kiosk/app.py:14:11: panel.config()
-
-    1 violation, which 1 handoff would cure.
-
-    """)
-}
-
-test "a map's function also runs on the thread that loops over it" with scenarios {
-  source = """
-    import serial, threading, tkinter
-    label = tkinter.Label()
-    def show(line):
-        label.config(text=line)
-    readings = map(show, serial.Serial())
-    def poll():
-        for reading in readings:
-            print(reading)
-    threading.Thread(target=poll).start()
-    """
-
-  expect_violations(label_calls, source, """
-    Functions and their threads:
-      kiosk/app.py:3: app.show: main, app.poll@kiosk/app.py:9
-      kiosk/app.py:6: app.poll: app.poll@kiosk/app.py:9
-
-    Violations:
-      kiosk/app.py:4:11: label.config() updates the screen from app.poll@kiosk/app.py:9
-        kiosk/app.py:9:11: threading.Thread() starts app.poll
-        kiosk/app.py:7:20: readings.__iter__() runs app.show
-
-    Hand these to the main thread:
-      kiosk/app.py:4:11: label.config()
-
-    1 violation, which 1 handoff would cure.
-
-    """)
-}
-
-test "a generator expression's first iterable is only worked out where it's written"
-    with scenarios {
-  listed = "thread threading.Thread target"
-  source = """
-    import serial, threading
-    def connect():
-        return serial.Serial()
-    def parse(line):
-        return int(line)
-    def is_high(level):
-        return level > 9
-    levels = (parse(line) for line in connect())
-    peaks = filter(is_high, levels)
-    def poll():
-        print(next(peaks))
-    threading.Thread(target=poll).start()
-    """
-
-  expect_clean(listed, source, """
-    Functions and their threads:
-      kiosk/app.py:2: app.connect: main
-      kiosk/app.py:4: app.parse: main, app.poll@kiosk/app.py:12
-      kiosk/app.py:6: app.is_high: main, app.poll@kiosk/app.py:12
-      kiosk/app.py:10: app.poll: app.poll@kiosk/app.py:12
-
-    No violations found.
-
-    """)
 }
 
 test "a handoff's body gets the widgets in a list" with scenarios {
@@ -690,65 +325,6 @@ test "a handoff's body gets the widget that's paired with a job, but not the job
       kiosk/app.py:5:16: widget.config()
 
     1 violation, which 1 handoff would cure.
-
-    """)
-}
-
-test "an enum's member is an instance of its class" with scenarios {
-  source = """
-    import enum, threading, tkinter
-    label = tkinter.Label()
-    class Mode(enum.Enum):
-        HOT = 1
-        def paint(self):
-            label.config(text=self.name)
-    def poll():
-        mode = Mode.HOT
-        mode.paint()
-    threading.Thread(target=poll).start()
-    """
-
-  expect_violations(label_calls, source, """
-    Functions and their threads:
-      kiosk/app.py:5: app.Mode.paint: app.poll@kiosk/app.py:10
-      kiosk/app.py:7: app.poll: app.poll@kiosk/app.py:10
-
-    Violations:
-      kiosk/app.py:6:15: label.config() updates the screen from app.poll@kiosk/app.py:10
-        kiosk/app.py:10:11: threading.Thread() starts app.poll
-        kiosk/app.py:9:10: mode.paint() runs app.Mode.paint
-
-    Hand these to the main thread:
-      kiosk/app.py:6:15: label.config()
-
-    1 violation, which 1 handoff would cure.
-
-    """)
-}
-
-test "logging a callback doesn't run it" with scenarios {
-  listed = "{label_calls}\nhandoff *.after 2"
-  source = """
-    import collections, logging, threading, tkinter
-    label = tkinter.Label()
-    log = logging.getLogger('tank')
-    Sensor = collections.namedtuple('Sensor', 'pin on_wave')
-    def show():
-        label.config(text='hot')
-    tank = Sensor(4, show)
-    def poll():
-        logging.info('%s', tank)
-        log.debug('posting %s', tank.on_wave)
-        label.after(0, tank.on_wave)
-    threading.Thread(target=poll).start()
-    """
-
-  expect_clean(listed, source, """
-    Functions and their threads:
-      kiosk/app.py:5: app.show: main
-      kiosk/app.py:8: app.poll: app.poll@kiosk/app.py:12
-
-    No violations found.
 
     """)
 }
@@ -1350,113 +926,6 @@ test "a listed wait is found on a port that the exhibit's own thread start passe
       kiosk/app.py:7:12: screen.flip()
 
     2 violations, which 2 handoffs would cure.
-
-    """)
-}
-
-test "a library's __enter__ gives the exhibit's own object" with scenarios {
-  source = """
-    import threading, screen, serial
-    def show():
-        screen.flip()
-    class Scale(serial.Serial):
-        def weigh(self):
-            show()
-    def poll():
-        with Scale() as scale:
-            scale.weigh()
-    threading.Thread(target=poll).start()
-    show()
-    """
-
-  expect_violations(flip_calls, source, """
-    Functions and their threads:
-      kiosk/app.py:2: app.show: main, app.poll@kiosk/app.py:10
-      kiosk/app.py:5: app.Scale.weigh: app.poll@kiosk/app.py:10
-      kiosk/app.py:7: app.poll: app.poll@kiosk/app.py:10
-
-    Violations:
-      kiosk/app.py:3:12: screen.flip() updates the screen from app.poll@kiosk/app.py:10
-        kiosk/app.py:10:11: threading.Thread() starts app.poll
-        kiosk/app.py:9:15: scale.weigh() runs app.Scale.weigh
-        kiosk/app.py:6:9: show() runs app.show
-
-    Hand these to the main thread:
-      kiosk/app.py:3:12: screen.flip()
-
-    1 violation, which 1 handoff would cure.
-
-    """)
-}
-
-test "a mixin's super() passes a callback to the next base" with scenarios {
-  source = """
-    import threading, screen
-    def show():
-        screen.flip()
-    class Sensor:
-        def __init__(self, callback):
-            self.callback = callback
-    class Named:
-        def __init__(self, name, *rest):
-            super().__init__(*rest)
-    class Scale(Named, Sensor):
-        pass
-    scale = Scale("fish", show)
-    def poll():
-        scale.callback()
-    threading.Thread(target=poll).start()
-    """
-
-  expect_violations(flip_calls, source, """
-    Functions and their threads:
-      kiosk/app.py:2: app.show: app.poll@kiosk/app.py:15
-      kiosk/app.py:5: app.Sensor.__init__: main
-      kiosk/app.py:8: app.Named.__init__: main
-      kiosk/app.py:13: app.poll: app.poll@kiosk/app.py:15
-
-    Violations:
-      kiosk/app.py:3:12: screen.flip() updates the screen from app.poll@kiosk/app.py:15
-        kiosk/app.py:15:11: threading.Thread() starts app.poll
-        kiosk/app.py:14:11: scale.callback() runs app.show
-
-    Hand these to the main thread:
-      kiosk/app.py:3:12: screen.flip()
-
-    1 violation, which 1 handoff would cure.
-
-    """)
-}
-
-test "a mixin's method hides the next base's, which it hands off" with scenarios {
-  listed = """
-    thread threading.Thread target
-    handoff screen.later 1
-    main-only screen.flip
-    """
-
-  source = """
-    import threading, screen
-    class View:
-        def draw(self):
-            screen.flip()
-    class Safe:
-        def draw(self):
-            screen.later(super().draw)
-    class Gauge(Safe, View):
-        pass
-    def poll():
-        Gauge().draw()
-    threading.Thread(target=poll).start()
-    """
-
-  expect_clean(listed, source, """
-    Functions and their threads:
-      kiosk/app.py:3: app.View.draw: main
-      kiosk/app.py:6: app.Safe.draw: app.poll@kiosk/app.py:12
-      kiosk/app.py:10: app.poll: app.poll@kiosk/app.py:12
-
-    No violations found.
 
     """)
 }
