@@ -107,6 +107,63 @@ test "taking the suggestion cures the exhibit" with scenarios {
   })
 }
 
+test "a call that sleeps, or whose result is used, isn't suggested" with scenarios {
+  script = """
+    import threading, ui
+    def poll():
+        ui.blink()
+        level = ui.measure()
+    threading.Thread(target=poll).start()
+    """
+
+  ui = """
+    import screen, time
+    def blink():
+        screen.flip()
+        time.sleep(1)
+        screen.flip()
+    def measure():
+        screen.flip()
+        screen.flip()
+        return 3
+    """
+
+  expected = """
+    Functions and their threads:
+      app.py:2: app.poll: app.poll@app.py:5
+      ui.py:2: ui.blink: app.poll@app.py:5
+      ui.py:6: ui.measure: app.poll@app.py:5
+
+    Violations:
+      ui.py:3:12: screen.flip() updates the screen from app.poll@app.py:5
+        app.py:5:11: threading.Thread() starts app.poll
+        app.py:3:8: ui.blink() runs ui.blink
+      ui.py:5:12: screen.flip() updates the screen from app.poll@app.py:5
+        app.py:5:11: threading.Thread() starts app.poll
+        app.py:3:8: ui.blink() runs ui.blink
+      ui.py:7:12: screen.flip() updates the screen from app.poll@app.py:5
+        app.py:5:11: threading.Thread() starts app.poll
+        app.py:4:16: ui.measure() runs ui.measure
+      ui.py:8:12: screen.flip() updates the screen from app.poll@app.py:5
+        app.py:5:11: threading.Thread() starts app.poll
+        app.py:4:16: ui.measure() runs ui.measure
+
+    Hand these to the main thread:
+      ui.py:3:12: screen.flip()
+      ui.py:5:12: screen.flip()
+      ui.py:7:12: screen.flip()
+      ui.py:8:12: screen.flip()
+
+    4 violations, which 4 handoffs would cure.
+
+    """
+
+  with_files([("calls", flip_calls), ("app.py", script), ("ui.py", ui)], () => {
+    expect run_command("--calls calls ui.py app.py")
+      == CommandResult { exit_code: 1, stdout: expected }
+  })
+}
+
 test "a report says what it couldn't check" with scenarios {
   with_exhibit(() => {
     expect run_command("--calls calls kiosk/display.py").stdout.ends_with("""
@@ -123,6 +180,28 @@ test "a report says what it couldn't check" with scenarios {
 
       """)
   })
+}
+
+test "an update that nothing calls is listed, but isn't a violation" with scenarios {
+  source = """
+    import screen
+    def spare():
+        screen.flip()
+    """
+
+  expect_clean(flip_calls, source, """
+    Functions and their threads:
+      kiosk/app.py:2: app.spare: (none known)
+
+    Screen updates that no known thread runs:
+      kiosk/app.py:3:12: screen.flip()
+
+    Declarations that were never applied:
+      line 1: thread threading.Thread
+
+    No violations found.
+
+    """)
 }
 
 test "a package can import itself by name" with scenarios {
@@ -212,6 +291,18 @@ test "there's no report unless everything was read" with scenarios {
     }
 
     expect run_command("--calls calls").exit_code == 2
+  })
+}
+
+test "one file's bad syntax stops the check of a clean folder" with scenarios {
+  files: List<(Str, Str)> = [
+    ("calls", flip_calls),
+    ("kiosk/app.py", "import screen\nscreen.flip()\n"),
+    ("kiosk/tank.py", "import serial\ndef poll(:\n    pass\n"),
+  ]
+
+  with_files(files, () => {
+    expect run_command("--calls calls kiosk") == refusal("kiosk/tank.py:2: invalid syntax")
   })
 }
 

@@ -213,3 +213,40 @@ test "a mixin's method only hides a listed one if the mixin comes first" with sc
 
     """)
 }
+
+test "a mixin's super() reaches a listed method that comes before another mixin's" with scenarios {
+  listed = """
+    thread threading.Thread target
+    main-only tkinter.*.config
+    """
+
+  source = """
+    import threading, tkinter
+    class Logged:
+        def config(self):
+            super().config()
+    class Saved:
+        def config(self):
+            pass
+    class Panel(Logged, tkinter.Label, Saved):
+        pass
+    panel = Panel()
+    threading.Thread(target=panel.config).start()
+    """
+
+  expect_violations(listed, source, """
+    Functions and their threads:
+      kiosk/app.py:3: app.Logged.config: app.Logged.config@kiosk/app.py:11
+      kiosk/app.py:6: app.Saved.config: app.Logged.config@kiosk/app.py:11
+
+    Violations:
+      kiosk/app.py:4:17: super().config() updates the screen from app.Logged.config@kiosk/app.py:11
+        kiosk/app.py:11:11: threading.Thread() starts app.Logged.config
+
+    Hand these to the main thread:
+      kiosk/app.py:4:17: super().config()
+
+    1 violation, which 1 handoff would cure.
+
+    """)
+}

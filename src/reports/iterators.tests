@@ -1,6 +1,6 @@
 // Reports on work that's done as an iterator's items are drawn.
 import server/scenarios
-import ../main { expect_clean, expect_violations, label_calls }
+import ../main { expect_clean, expect_violations, flip_calls, label_calls }
 
 test "a worker can take its jobs from iter(jobs.get, None)" with scenarios {
   source = """
@@ -117,6 +117,42 @@ test "a generator expression's first iterable is only worked out where it's writ
       kiosk/app.py:10: app.poll: app.poll@kiosk/app.py:12
 
     No violations found.
+
+    """)
+}
+
+test "a dataclass's generator runs its callback on the thread that resumes it" with scenarios {
+  source = """
+    import dataclasses, threading, screen
+    def show():
+        screen.flip()
+    @dataclasses.dataclass
+    class Tank:
+        on_wave: object
+        def waves(self):
+            yield self.on_wave()
+    waves = Tank(show).waves()
+    def poll():
+        next(waves)
+    threading.Thread(target=poll).start()
+    """
+
+  expect_violations(flip_calls, source, """
+    Functions and their threads:
+      kiosk/app.py:2: app.show: app.poll@kiosk/app.py:12
+      kiosk/app.py:7: app.Tank.waves: app.poll@kiosk/app.py:12
+      kiosk/app.py:10: app.poll: app.poll@kiosk/app.py:12
+
+    Violations:
+      kiosk/app.py:3:12: screen.flip() updates the screen from app.poll@kiosk/app.py:12
+        kiosk/app.py:12:11: threading.Thread() starts app.poll
+        kiosk/app.py:11:5: next() runs app.Tank.waves
+        kiosk/app.py:8:20: self.on_wave() runs app.show
+
+    Hand these to the main thread:
+      kiosk/app.py:3:12: screen.flip()
+
+    1 violation, which 1 handoff would cure.
 
     """)
 }

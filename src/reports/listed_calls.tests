@@ -2,6 +2,109 @@
 import server/scenarios
 import ../main { expect_clean, expect_violations, flip_calls, label_calls }
 
+test "a thread's subclass and a timer each have their own label and violation" with scenarios {
+  listed = """
+    thread threading.Thread target
+    thread threading.Timer function 2
+    main-only screen.flip
+    """
+
+  source = """
+    import threading, screen
+    def show():
+        screen.flip()
+    class Tank(threading.Thread):
+        def run(self):
+            show()
+    Tank().start()
+    threading.Timer(5, show).start()
+    show()
+    """
+
+  expect_violations(listed, source, """
+    Functions and their threads:
+      kiosk/app.py:2: app.show: main, app.Tank.run@kiosk/app.py:7, app.show@kiosk/app.py:8
+      kiosk/app.py:5: app.Tank.run: app.Tank.run@kiosk/app.py:7
+
+    Violations:
+      kiosk/app.py:3:12: screen.flip() updates the screen from app.Tank.run@kiosk/app.py:7
+        kiosk/app.py:7:1: Tank() starts app.Tank.run
+        kiosk/app.py:6:9: show() runs app.show
+      kiosk/app.py:3:12: screen.flip() updates the screen from app.show@kiosk/app.py:8
+        kiosk/app.py:8:11: threading.Timer() starts app.show
+
+    Hand these to the main thread:
+      kiosk/app.py:3:12: screen.flip()
+
+    2 violations, which 1 handoff would cure.
+
+    """)
+}
+
+test "assigning a button's callback starts a thread" with scenarios {
+  listed = """
+    thread *.when_pressed=
+    main-only tkinter.Label.config
+    """
+
+  source = """
+    import gpiozero, tkinter
+    label = tkinter.Label()
+    button = gpiozero.Button(2)
+    def greet():
+        label.config(text='hello')
+    button.when_pressed = greet
+    """
+
+  expect_violations(listed, source, """
+    Functions and their threads:
+      kiosk/app.py:4: app.greet: app.greet@kiosk/app.py:6
+
+    Violations:
+      kiosk/app.py:5:11: label.config() updates the screen from app.greet@kiosk/app.py:6
+        kiosk/app.py:6:8: button.when_pressed starts app.greet
+
+    Hand these to the main thread:
+      kiosk/app.py:5:11: label.config()
+
+    1 violation, which 1 handoff would cure.
+
+    """)
+}
+
+test "two lines with the same name each start their own work" with scenarios {
+  listed = """
+    thread sensors.listen on_data
+    thread sensors.listen on_error
+    main-only screen.flip
+    """
+
+  source = """
+    import sensors, screen
+    def record():
+        print('data')
+    def warn():
+        screen.flip()
+    sensors.listen(on_data=record, on_error=warn)
+    """
+
+  expect_violations(listed, source, """
+    Functions and their threads:
+      kiosk/app.py:2: app.record: app.record@kiosk/app.py:6
+      kiosk/app.py:4: app.warn: app.warn@kiosk/app.py:6
+
+    Violations:
+      kiosk/app.py:5:12: screen.flip() updates the screen from app.warn@kiosk/app.py:6
+        kiosk/app.py:6:9: sensors.listen() starts app.warn
+
+    Hand these to the main thread:
+      kiosk/app.py:5:12: screen.flip()
+
+    1 violation, which 1 handoff would cure.
+
+    """)
+}
+
 test "a second thread line that fits a call adds its work" with scenarios {
   listed = """
     thread *.schedule 1
