@@ -99,9 +99,8 @@
 - A listed wait counts wherever it may be called. That includes each call of a listed class of the exhibit's, a call
   such as `job()` that may be the exhibit's function instead, and a library call that it's passed to. A listed
   generator or coroutine waits where it's resumed, and not where it's made.
-- A sleep differs from a listed wait in two ways. As the work of the exhibit's own handoff or thread start,
-  `post(port.readline)` isn't waiting, but `post(time.sleep)` rules its callers out if `post` may call its work
-  directly. And a `job()` that may be `time.sleep` itself can still be suggested, unless the list has `waits time.sleep`.
+- A listed wait that's itself the work of the exhibit's own handoff or thread start, as in `post(port.readline)`,
+  isn't waiting. But `post(time.sleep)` rules its callers out if `post` may call its work directly.
 - A `waits` line is applied by any call that it fits, even on the main thread or in code that nothing calls, but not
   by a function that's only defined.
 
