@@ -22,8 +22,7 @@
   place starts on the same function, as in a loop, share a label.
 - A thread start or a handoff counts wherever it's written, even if nothing is seen to call that
   code, or to call the thread's `start`.
-- If several declarations fit a call, a handoff wins over a thread start, and both over main-only. That
-  goes for a library's entry too, which then isn't refused.
+- A library's entry that's main-only isn't refused if a handoff or a thread line fits it too, since that line wins.
 - The body of a listed handoff or thread start runs on its caller's thread, and only the work moves. That goes for
   a listed class, a decorator's wrapper and the setter behind a listed assignment too. In a container or a record
   that holds work, the callbacks at any depth are work, even those among a dict's keys, and the body gets the rest
@@ -33,9 +32,7 @@
 - A container's method that a thread line fits, such as `*.put`, still stores the work for other code to call.
 
 ### Libraries' calls that aren't listed
-- A callback that's given to a library call that isn't listed runs on its caller's thread, as a sort
-  key does. If the library really calls it from a thread of its own, the builder has to list that call.
-- Passing a reserved operation to such a call counts as calling it.
+- Passing a reserved operation to a library call that isn't listed counts as calling it.
 - A library's decorator that isn't listed leaves its function as it is.
 - The calls `debug`, `info`, `warning`, `error`, `exception`, `critical` and `log`, of `logging` or of a
   logger from `logging.getLogger`, run no callback that they're given, even in a container or a record.
@@ -105,11 +102,7 @@
   by a function that's only defined.
 
 ### Files and the report
-- In a folder, the .py and .pyw files are read, and app.pyw is the module `app_pyw`. Hidden names and
-  site-packages are skipped. So are links to anything but a Python file, each with a warning.
+- In a folder, a link to anything but a Python file is skipped, with a warning.
 - What's behind a skipped link can't be seen, so it's taken for a package, whatever the list of calls
   names. An import that leads there is refused even in a `try`, or in code that nothing calls.
-- A folder with an `__init__.py` is a package. A file that's named by itself is a top-level module.
-- There's one violation for each screen update and thread, shown with one of its shortest routes.
-- Screen updates that no known thread runs, and unused declarations, don't change the exit code.
 - The report doesn't list the calls that couldn't be followed, and there's no time limit.
