@@ -94,8 +94,9 @@
   `sum(x for x in [1, 2])`. Other waiting isn't noticed. A loop over one of those iterators is only suggested if
   its function is itself a reserved operation. Then the loop is the screen update, and rule 4 may leave no other place.
 - A listed wait counts wherever it may be called. That includes each call of a listed class of the exhibit's, a call
-  such as `job()` that may be the exhibit's function instead, and a library call that it's passed to. A listed
-  generator or coroutine waits where it's resumed, and not where it's made.
+  such as `job()` that may be the exhibit's function instead, and a library call that it's passed to, unless that
+  starts a thread on it or hands it off. A listed generator or coroutine waits where it's resumed, and not where
+  it's made.
 - A listed wait that's itself the work of the exhibit's own handoff or thread start, as in `post(port.readline)`,
   isn't waiting. But `post(time.sleep)` rules its callers out if `post` may call its work directly.
 - A `waits` line is applied by any call that it fits, even on the main thread or in code that nothing calls, but not
