@@ -9,12 +9,21 @@ import ./declarations { Declaration, Selector }
 import ./handoffs { Obstacles }
 import ./python { ClassId, Program, Span, Step, Variable }
 
+// What the tracer does with each step and value, and in what order. Read these first.
 part tracer/steps, tracer/uses, tracer/backlog
 part tracer/attributes, tracer/invocations, tracer/arguments
-part tracer/listings, tracer/boundaries, tracer/work, tracer/listed_bodies, tracer/waits
-part tracer/entries, tracer/fits, tracer/scout, tracer/stand_ins
+
+// The thread, handoff and main-only lines.
+part tracer/listings, tracer/boundaries, tracer/work, tracer/listed_bodies
+
+// The background and waits lines.
+part tracer/entries, tracer/fits, tracer/scout, tracer/stand_ins, tracer/waits
+
+// The exhibit's classes.
 part tracer/classes, tracer/dataclasses, tracer/enums
 part tracer/ancestors, tracer/orders, tracer/inheritance, tracer/earlier_libraries
+
+// The standard library.
 part tracer/containers, tracer/standard, tracer/standard_calls, tracer/listed_standard, tracer/lazy
 part tracer/records, tracer/named_tuples, tracer/record_classes
 
