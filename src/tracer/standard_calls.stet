@@ -28,6 +28,12 @@ fn Tracer.call_standard(
 fn Standard.takes_listing(self) -> Bool { self is not :inert | :bytes | :fill_fields(_) }
 
 fn Tracer.do_standard(edit self, function: Standard, invocation: Invocation, listed_as: Str?) {
+  // Work stays with its caller, as `call` claims. Saying so here too keeps that proof quick.
+  claim before Cells<Location, Value, Use>.watch(_, _, next) {
+    may_follow(invocation.caller, next)
+      or (function is :map | :filter and next.caller() is :drawer(_))
+  }
+
   // This loops over what's spread, as the caller does whatever the function is.
   positional = @positional(invocation)
   result = invocation.result
